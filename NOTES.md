@@ -1,0 +1,45 @@
+# Notes
+
+## Open questions
+1. **After a withdrawal, may a price that had fallen climb back toward its ceiling?** The brief calls the accepted price a ceiling, but it also says that a price never rises, and that *any* gap falls to the author. We keep the stronger promise, so a price that has fallen stays down. This means that a school which joins and then leaves lowers its neighbors' prices for good, at the author's expense.
+2. **Should someone vouch for schools and authors?** Today anyone with an email address can be either, so made-up schools could use the first point against an author. The author sees who came and went, and staff can disable an account.
+3. **Who pays for the night of a day that no school has booked?** We show it to the author as uncovered, until a school books that day or the author drops it.
+
+## Rules that must always hold
+### Money
+- A school never owes more than the price it accepted.
+- A school's price never rises, whoever leaves and whatever the author changes.
+- Travel is divided among all of a tour's schools, and each night among that day's schools. The fee is for each half-day.
+- A withdrawal changes no other school's price, and isn't charged to those who join later. The gap falls to the author.
+- A commitment goes through only if the price is the same as the one on the librarian's screen, or lower.
+- Together, the schools never pay more than the tour costs.
+
+### Bookings
+- No half-day is given to two schools, and no school is on a tour twice.
+- Nobody commits for a school but its own librarian, and nobody moves its visit.
+- Nobody commits to a canceled tour, or to a day that has begun.
+
+### Who may see and do what
+- **A visitor** can only join or sign in.
+- **Everyone who is signed in** sees each tour, its costs, which schools are on it, and what joining would cost.
+- **A librarian** commits and withdraws their own school. They aren't shown another school's price or ceiling, though someone who watched a tour could work those out.
+- **An author** posts tours, and changes or cancels only their own. On those they see each school's price and what's uncovered, and can cancel a visit.
+- **Contact details** pass only between an author and a school that has a visit on their tour.
+- **Staff** see accounts' email addresses, disable accounts, and can cancel any tour. They see no school's price, and nobody's contact details. **Admins** also give out roles.
+
+## Other rules
+- An account is one author or one school. It can switch until it first posts a tour or commits to one.
+- Amounts are in US dollars, and each cost is at most $100,000. The app takes no payments.
+- When a cost doesn't divide evenly, the schools that committed first pay the odd cents.
+- A school books a morning, an afternoon or a full day. A full day is two fees, one share of travel and the whole night.
+- If the price has fallen by the time a commitment arrives, the lower price becomes the ceiling.
+- A school pays the lowest that its share has been since it committed. So after a withdrawal, newcomers first close the author's gap, and then lower prices again.
+- A tour has 1 to 20 days, each with one night, and none more than two years ahead. The author can add days, and drop any that has no school.
+- Days begin at midnight in the schools' time zone, which the author picks when posting and can't change.
+- A school can commit or withdraw until its day begins, and withdrawing costs it nothing.
+- A school that has left a tour twice, by its own choice or the author's, can't join it again. Otherwise it could hop from day to day and halve everyone's night.
+- The author can edit a tour until its last day ends. Lower costs reach committed schools at once, and higher ones only reach those who join later.
+- Prices are final when the tour's last day ends. Until then even a school that has had its visit gains from a newcomer.
+- The author can cancel a visit until its day ends, and that school then owes nothing.
+- Canceling a tour cancels the visits from that day on, and can't be undone. Earlier visits are still owed.
+- A school and its author both get an email when a visit is booked. When one of them calls it off, the other does. A fall in price is only shown in the app.
