@@ -1,0 +1,54 @@
+// Where someone says which school or author they are.
+import editing { Draft }
+import icons { Icon }
+import widgets/toasts
+import ../../src/profiles { Details }
+import ./layout { Field, Settings }
+
+view ProfileScreen() at "/" in Settings {
+  live saved = await Server.profiles.mine()
+  var draft = Draft.of(@saved).preset((edit new) => new.switch(true))
+  live is_author = @draft.kind.text() == "author"
+
+  <title>"Your profile"</title>
+  <header>
+    <h1>
+      if @saved is none { "Tell us who you are" } else { "Your profile" }
+    </h1>
+    <a href="/account">"Change your password"</a>
+  </header>
+  <form
+    class="card"
+    edits={edit @draft}
+    key={1}
+    on.submit={
+      await Server.profiles.save(form)
+      toasts.show("Your profile is saved.", kind: :success)
+    }
+  >
+    <KindChoice draft={edit @draft}/>
+    <Field
+      label={if @is_author { "Name on your books" } else { "School name" }}
+      value={edit @draft.name}
+      required
+    />
+    <Field label="Town" value={edit @draft.town} placeholder="Kingston, NY" required/>
+    <footer><button class="primary">"Save profile"</button></footer>
+  </form>
+}
+
+view KindChoice(edit draft: Draft<Details?>) {
+  <fieldset class="choices">
+    <legend class="sr-only">"Who you are"</legend>
+    <label>
+      <input type="radio" value="school" checked={edit @draft.kind}/>
+      <Icon name={icons.school}/>
+      "I'm a school librarian"
+    </label>
+    <label>
+      <input type="radio" value="author" checked={edit @draft.kind}/>
+      <Icon name={icons.feather}/>
+      "I'm an author"
+    </label>
+  </fieldset>
+}

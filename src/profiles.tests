@@ -1,0 +1,39 @@
+import test_tabs
+import server/scenarios { TestClient }
+import ./account { joined }
+import ./main { play }
+
+// Joins as name@example.com, for a school such as "Oak School".
+pub fn librarian(name: Str) -> TestClient {
+  with_profile(name, Details { kind: :school, name: "{name} School", town: "Hudson, NY" })
+}
+
+pub fn author(name: Str = "Ada") -> TestClient {
+  with_profile(name, Details { kind: :author, name: "{name} Quill", town: "Portland, ME" })
+}
+
+fn with_profile(name: Str, details: Details) -> TestClient {
+  person = joined(name)
+  _ = person.send(Server.profiles.save(Edit<Details?>.of(none, details)))
+  person
+}
+
+test "a newcomer says who they are, and can correct it" with scenarios, test_tabs {
+  play(() => {
+    ada = joined("ada")
+    tab = ada.open_tab("/")
+    tab.click("I'm an author")
+    tab.type("Name on your books", " ")
+    tab.type("Town", "Portland")
+    tab.click("Save profile")
+    expect tab.is_visible("Enter a name of up to 100 characters.")
+    tab.type("Name on your books", "Ada Quill")
+    tab.click("Save profile")
+
+    tab.click("Profile")
+    tab.type("Town", "Portland, ME")
+    tab.click("Save profile")
+    expect ada.send(Server.profiles.mine())
+      == Details { kind: :author, name: "Ada Quill", town: "Portland, ME" }
+  })
+}
