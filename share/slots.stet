@@ -1,0 +1,19 @@
+// The times that a school can book.
+import time { Date }
+
+pub table Session | label: Str  | half_days: Int {
+  morning         | "Morning"   | 1
+  afternoon       | "Afternoon" | 1
+  full_day        | "Full day"  | 2
+}
+
+pub data Slot { day: Date, session: Session }
+
+pub fn Slot.overlaps(self, other: Slot) -> Bool {
+  claim result
+    == (@day == other.day
+      and (@session, other.session) is not (:morning, :afternoon) | (:afternoon, :morning))
+
+  @day == other.day
+    and (@session == other.session or @session is :full_day or other.session is :full_day)
+}

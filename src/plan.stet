@@ -1,0 +1,130 @@
+// A tour's costs, days and visits, and what each school owes. Nothing here knows the time or who
+// is asking.
+import time { Date }
+import ../share/money { Cost, Usd, part_of }
+import ../share/slots { Slot }
+
+pub data Costs { travel: Cost, night: Cost, fee: Cost }
+
+// A school's commitment. `price` is what it owes now, which starts at `ceiling` and only falls.
+pub data Visit { id: Text, school_id: Text, slot: Slot, ceiling: Usd, price: Usd }
+  where 0 <= price <= ceiling
+
+// `visits` are in the order in which the schools committed.
+pub data Plan { costs: Costs, days: List<Date>, visits: List<Visit> = [] }
+
+// ## Dividing the costs
+
+// A school's part of the costs, which is what it would pay if it had no guarantee.
+pub data Share { fee: Usd, travel: Usd, night: Usd, total: Usd, on_tour: Int, on_day: Int }
+
+// Where a school comes in a line of `count` schools that divide a cost.
+data Turn { count: Size, place: Size } where place < count
+
+fn Costs.share(self, slot: Slot, on_tour: Turn, on_day: Turn) -> Share {
+  fee = @fee * slot.session.half_days
+  travel = part_of(@travel, on_tour.count, on_tour.place)
+  night = part_of(@night, on_day.count, on_day.place)
+  total = fee + travel + night
+  Share { fee, travel, night, total, on_tour: on_tour.count, on_day: on_day.count }
+}
+
+pub fn schools_on(visits: [Visit], day: Date) -> Size {
+  visits.count(visit => visit.slot.day == day)
+}
+
+// The share of the school whose visit is at `index`.
+pub fn Plan.share(self, index: Size) -> Share {
+  require index < @visits.size
+
+  slot = @visits[index].slot
+  earlier = schools_on(@visits[..index], slot.day)
+  on_day = Turn { count: schools_on(@visits, slot.day), place: earlier }
+  @costs.share(slot, Turn { count: @visits.size, place: index }, on_day)
+}
+
+// What one more school would pay for `slot`. It doesn't depend on what the others pay, so a
+// newcomer is never charged for a gap.
+pub fn Plan.quote(self, slot: Slot) -> Share {
+  @costs.share(slot, last_after(@visits.size), last_after(schools_on(@visits, slot.day)))
+}
+
+fn last_after(others: Size) -> Turn { Turn { count: others + 1, place: others } }
+
+pub fn Plan.is_free(self, slot: Slot) -> Bool {
+  @visits.all(visit => not visit.slot.overlaps(slot))
+}
+
+pub fn Plan.has_school(self, school_id: Str) -> Bool {
+  @visits.any(visit => visit.school_id == school_id)
+}
+
+// ## Changing a plan
+
+pub type Refusal = no_such_day | already_on_tour | taken | price_rose(Usd)
+
+// Adds a school at today's price, unless that's more than the one that it `accepted`.
+pub fn Plan.commit(edit self, id: Str, school_id: Str, slot: Slot, accepted: Usd) -> Usd {
+  spec is_open = (old @days).has(slot.day) and old @is_free(slot) and not old @has_school(school_id)
+  claim succeeds == (is_open and (old @quote(slot)).total <= accepted)
+  claim if fails { identical(self, old self) }
+  claim @costs == old @costs and @days == old @days
+  claim if succeeds {
+    result == (old @quote(slot)).total and @visits.size == (old @visits).size + 1
+  }
+
+  claim if succeeds {
+    @visits[@visits.size - 1] == Visit { id, school_id, slot, ceiling: result, price: result }
+  }
+
+  claim every i in 0..(old @visits).size { @visits[i].honors((old @visits)[i]) }
+
+  if @has_school(school_id) { fail Refusal.already_on_tour }
+  if not @days.has(slot.day) { fail Refusal.no_such_day }
+  if not @is_free(slot) { fail Refusal.taken }
+  price = @quote(slot).total
+  if price > accepted { fail Refusal.price_rose(price) }
+
+  @visits.push(Visit { id, school_id, slot, ceiling: price, price })
+  @lower_prices()
+  price
+}
+
+// The other schools keep their prices, so the gap falls to the author.
+pub fn Plan.withdraw(edit self, school_id: Str) {
+  claim self == Plan { ..old self, visits: @visits }
+  claim @visits == (old @visits).filter(visit => visit.school_id != school_id)
+
+  @visits.retain(visit => visit.school_id != school_id)
+}
+
+pub fn Plan.change_costs(edit self, costs: Costs) {
+  claim @costs == costs and @days == old @days and @visits.size == (old @visits).size
+  claim every i in 0..@visits.size { @visits[i].honors((old @visits)[i]) }
+
+  @costs = costs
+  @lower_prices()
+}
+
+// Brings each price down to its school's share, wherever that's lower.
+fn Plan.lower_prices(edit self) {
+  claim @costs == old @costs and @days == old @days and @visits.size == (old @visits).size
+  claim every i in 0..@visits.size { @visits[i].honors((old @visits)[i]) }
+  claim every i in 0..@visits.size {
+    @visits[i].price == min((old @visits)[i].price, (old self).share(i).total)
+  }
+
+  @visits = List.filled_by(@visits.size, i => Visit {
+    ..@visits[i],
+    price: min(@visits[i].price, @share(i).total),
+  })
+}
+
+// The guarantee: this is the visit that `earlier` was, and its price is no higher.
+pub fn Visit.honors(self, earlier: Visit) -> Bool {
+  @id == earlier.id
+    and @school_id == earlier.school_id
+    and @slot == earlier.slot
+    and @ceiling == earlier.ceiling
+    and @price <= earlier.price
+}
