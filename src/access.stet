@@ -1,7 +1,42 @@
 // Who may see and do what. Queries and mutations get their rows from these functions, and don't
 // test the user themselves.
+import calls
+import time
 import server/backend { User }
 import ./state { Profile, State }
+import ./tour { Tour }
+
+// ## Profiles
 
 // This is none until the user has said whether they're an author or a librarian.
 pub fn own_profile(db: State, user: User) -> Profile? { db.profiles.get(user.id) }
+
+// The profile of a tour's author, or of a school that has been on one. Everyone may see those.
+pub fn profile_of(db: State, id: Str) -> Profile {
+  db.profiles.get(id) else panic("nobody is part of a tour without a profile")
+}
+
+pub fn check_is_author(db: State, user_id: Str) {
+  if db.profiles.get(user_id)?.kind != :author {
+    fail calls.forbidden("Only an author can post a tour.")
+  }
+}
+
+// ## Tours
+// Everyone may see a tour's listing, costs and schedule.
+
+pub fn any_tour(db: State, id: Str) -> Tour {
+  db.tours.get(id) else fail calls.not_found("There's no tour at this address.")
+}
+
+pub fn unfinished_tours(db: State, now: Moment) -> List<(Text, Tour)> {
+  // No zone is more than a day behind UTC.
+  recent = db.tours.all_by(it => it.last_day).from(time.date(now - 24h)).to_list()
+  recent.filter(((_, saved)) => saved.last_day() >= saved.today(now))
+}
+
+pub fn own_tour(db: State, user_id: Str, id: Str) -> Tour {
+  saved = any_tour(db, id)
+  if saved.author_id != user_id { fail calls.forbidden("Only this tour's author can do that.") }
+  saved
+}

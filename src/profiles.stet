@@ -2,11 +2,12 @@
 import calls { Edit }
 import server/backend { User }
 import ./access
-import ./state { Profile, State, Town, UserName }
+import ./state { Profile, State, UserName }
+import ./tour { Place }
 
 pub type Kind = state.Kind
 
-pub data Details { kind: Kind = :school, name: UserName, town: Town }
+pub data Details { kind: Kind = :school, name: UserName, town: Place }
 
 fn saved_details(db: State, user: User) -> Details? {
   Profile { kind, name, town } = try access.own_profile(db, user)

@@ -1,26 +1,34 @@
 // What the server saves, and the rules that it follows. Rows are held in memory, and each change is
 // synced to a log on disk before the reply is sent.
+import time
 import server/members
 import server/saved_state
 import server/store
 import ./roles { Role }
+import ./tour { Place, Tour }
 
 // A form shows the message that follows each `where`.
 pub type UserName = Text
   where not it.is_blank() and it.char_count() <= 100, "Enter a name of up to 100 characters."
 
-pub type Town = Text
-  where not it.is_blank() and it.char_count() <= 80, "Enter a place of up to 80 characters."
-
 pub type Kind = school | author
 
 // Who an account stands for. `name` is the school's, or the one on the author's books.
-pub data Profile { kind: Kind, name: UserName, town: Town }
+pub data Profile { kind: Kind, name: UserName, town: Place }
+
+pub data TourIndexes { last_day: store.Index<time.Date> }
+
+pub TourIndexes is store.Indexes<Text, Tour> {
+  fn add_keys(edit self, _id: Text, saved: Tour) {
+    if not saved.is_canceled and saved.plan.days.last() is some(day) { @last_day.add(day) }
+  }
+}
 
 pub type State {
   // By user id. Show these to others, and not email addresses.
   pub names: store.Table<Text, UserName> = store.Table(),
-  pub profiles: store.Table<Text, Profile> = store.Table(),  // by user id
+  pub profiles: store.Table<Text, Profile> = store.Table(),                         // by user id
+  pub tours: store.Table<Text, Tour, store.InMemory, TourIndexes> = store.Table(),  // by id
 }
 
 pub State is store.Tables
@@ -47,7 +55,7 @@ pub State is saved_state.Stored {
   // nothing is saved. state.tests breaks each one on purpose.
   fn rules(before: State, after: State, edit tx: saved_state.Tx) {
     // A new table won't compile until it's listed here. Give it a rule, or write `name: _`.
-    State { names, profiles } = after
+    State { names, profiles, tours } = after
 
     only_own_name = names.all_changes(before.names, (member_id, _, _) => member_id == tx.user_id)
     tx.guard_rule(
@@ -57,5 +65,16 @@ pub State is saved_state.Stored {
 
     only_own_profile = profiles.all_changes(before.profiles, (id, _, _) => id == tx.user_id)
     tx.guard_rule("nobody changes someone else's profile", only_own_profile)
+
+    only_own_terms = tours.all_changes(before.tours, (_, old_tour, new_tour) => {
+      current = new_tour else return false
+      earlier = old_tour else return current.author_id == tx.user_id
+      current.author_id == earlier.author_id
+        and (current.author_id == tx.user_id or current.has_terms_of(earlier))
+    })
+
+    kept_terms =
+      tx.keeps_rule("only its author sets a tour's terms, and nobody erases it", only_own_terms)
+    proved require kept_terms
   }
 }

@@ -1,13 +1,28 @@
 // These tests break each rule in `State.rules` on purpose. The mutations never do, so nothing else
 // would notice if a rule were weakened or removed.
+import ./plan { april, plan_for_three }
+import ./tour { Listing }
 
-// Returns whether the rules let `user_id` make this edit.
+// Oak and Elm share April 5 at $675 each, and Ash has the morning of April 6 at $750.
+fn adas_tour() -> Tour {
+  listing = Listing { title: "Moon Soup", region: "Hudson Valley" }
+  Tour { author_id: "ada", listing, zone: :eastern, plan: plan_for_three() }
+}
+
+// Returns whether the rules let `user_id` make this edit to a State that has Ada's tour.
 fn is_allowed(user_id: Str, role: Int = 0, make_edit: fn(edit State)) -> Bool {
-  before = State {}
+  var before = State {}
+  before.tours.insert("1", adas_tour())
   var after = copy before, tx = saved_state.fake_tx(user_id, Moment.epoch(), role)
   make_edit(edit after)
   saved_state.run_rules(before, after, edit tx)
   tx.broken_rule is none  // It's an Error, whose text() is the rule's message, or else its name.
+}
+
+fn may_change_tour(user_id: Str, role: Int = 0, change: fn(edit Tour)) -> Bool {
+  var changed = adas_tour()
+  change(edit changed)
+  is_allowed(user_id, role, current => current.tours.put("1", changed))
 }
 
 test "only staff can set someone else's name" {
@@ -20,4 +35,13 @@ test "nobody changes someone else's profile" {
   profile = Profile { kind: :school, name: "Oak", town: "Hudson" }
   expect is_allowed("oak", current => current.profiles.put("oak", profile))
   expect not is_allowed("elm", current => current.profiles.put("oak", profile))
+}
+
+test "only its author sets a tour's terms, and nobody erases it" {
+  expect may_change_tour("ada", it => { it.plan.costs.travel = 900 })
+  expect not may_change_tour("oak", it => { it.plan.costs.travel = 900 })
+  expect not may_change_tour("oak", it => it.plan.days.push(april(7)))
+  expect not may_change_tour("oak", it => { it.listing.title = "Mine" })
+  expect not may_change_tour(each("ada", "oak"), it => { it.author_id = "oak" })
+  expect not is_allowed("ada", current => current.tours.remove("1"))
 }

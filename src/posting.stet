@@ -1,0 +1,76 @@
+// How an author posts a tour and changes it.
+import calls { Edit }
+import time { Date }
+import server/backend { Tx, User }
+import ../share/days { day_text }
+import ../share/zones { Zone }
+import ./access
+import ./plan { Costs, Plan, schools_on }
+import ./state { State }
+import ./tour { Listing, Tour, max_days, today_in }
+
+// All that an author can edit.
+pub data Terms { listing: Listing, costs: Costs, days: List<Date> = [] }
+
+fn Terms.new(saved: Tour) -> Terms {
+  Terms { listing: saved.listing, costs: saved.plan.costs, days: saved.plan.days }
+}
+
+export query terms_of(user: User, db: State, id: Text) -> Terms {
+  Terms(access.own_tour(db, user.id, id))
+}
+
+export mutation post(edit db: State, edit tx: Tx, terms: Terms, zone: Zone) -> Text {
+  access.check_is_author(db, tx.user_id)
+  var new_plan = Plan { costs: terms.costs, days: [] }
+  new_plan.days = checked_days(new_plan, terms.days, today_in(zone, tx.now))
+  id = tx.new_id()
+  db.tours.insert(id, Tour { author_id: tx.user_id, listing: terms.listing, zone, plan: new_plan })
+  id
+}
+
+export mutation update(edit db: State, edit tx: Tx, id: Text, change: Edit<Terms>) -> Terms {
+  saved = access.own_tour(db, tx.user_id, id)
+  today = saved.today(tx.now)
+  check_not_over(saved, today)
+  terms = change.over(Terms(saved))
+
+  var edited = Tour { ..saved, listing: terms.listing }
+  edited.plan.days = checked_days(saved.plan, terms.days, today)
+  edited.plan.change_costs(terms.costs)
+  db.tours.put(id, edited)
+  Terms(edited)
+}
+
+fn check_not_over(saved: Tour, today: Date) {
+  match saved.status(today) {
+    :canceled => fail calls.invalid("This tour has been canceled, so it can't be changed.")
+    :finished => fail calls.invalid("This tour has ended, so it can't be changed.")
+    :open | :closed => {}
+  }
+}
+
+// Returns the `wanted` days in order, if they can take the place of the `current` plan's.
+fn checked_days(current: Plan, wanted: [Date], today: Date) -> List<Date> {
+  if not (1 <= wanted.size <= max_days) { fail bad_days("Pick from 1 to {max_days} days.") }
+
+  for day in wanted {
+    if wanted.count(other => other == day) > 1 { fail bad_days("Pick each day only once.") }
+    if current.days.has(day) { continue }
+    if day <= today {
+      fail bad_days("{day_text(day)} has already begun. Pick a later day.")
+    }
+
+    if today.months_until(day) >= 24 { fail bad_days("Pick days in the next two years.") }
+  }
+
+  for day in current.days {
+    if not wanted.has(day) and schools_on(current.visits, day) > 0 {
+      fail bad_days("A school has booked {day_text(day)}, so that day has to stay.")
+    }
+  }
+
+  wanted.sorted()
+}
+
+fn bad_days(message: Str) -> calls.CallError { calls.invalid(message, field: "days") }

@@ -1,0 +1,97 @@
+import server/scenarios { TestClient, anonymous, wait }
+import ./account { joined }
+import ./main { play }
+import ./plan { april }
+import ./profiles { author, librarian }
+import ./tours
+
+with scenarios
+
+// Travel is $600, a night is $150 and a half-day is $400. The days are Monday and Tuesday.
+pub fn usual_terms() -> Terms {
+  Terms {
+    listing: Listing { title: "Moon Soup", region: "Hudson Valley" },
+    costs: Costs { travel: 600, night: 150, fee: 400 },
+    days: [april(5), april(6)],
+  }
+}
+
+pub fn post_tour(owner: TestClient) -> Text {
+  owner.send(Server.posting.post(usual_terms(), :eastern))
+}
+
+pub fn edit_tour(owner: TestClient, id: Str, change: fn(edit Terms)) {
+  saved = owner.send(Server.posting.terms_of(id))
+  var edited = copy saved
+  change(edit edited)
+  _ = owner.send(Server.posting.update(id, Edit.of(saved, edited)))
+}
+
+// A scene starts on March 1, at four in the morning in New York.
+pub fn march(day: Int) -> Date { Date.of(2027, 3, day) else panic("that's a day in March") }
+
+// Its first day begins 20 hours into the scene, and its second and last day ends after 68.
+pub fn post_tour_for_tomorrow(owner: TestClient) -> Text {
+  owner.send(Server.posting.post(Terms { ..usual_terms(), days: [march(2), march(3)] }, :eastern))
+}
+
+test "only an author posts a tour, and only they can edit it" {
+  play(() => {
+    id = post_tour(author())
+    for other in [librarian("Oak"), joined("new")] {
+      expect post_tour(other) fails e and e.message == "Only an author can post a tour."
+    }
+
+    expect post_tour(anonymous()) fails e and e.kind is :signed_out
+    rival = author("Bea")
+    expect rival.send(Server.posting.terms_of(id)) fails e and e.kind is :forbidden
+    expect rival.send(Server.posting.update(id, Edit.of(usual_terms(), usual_terms()))) fails e
+      and e.message == "Only this tour's author can do that."
+  })
+}
+
+test "days that make no sense are refused, with the reason" {
+  play(() => {
+    ada = author()
+    cases: List<(List<Date>, Text)> = [
+      ([], "Pick from 1 to 20 days."),
+      (april(1).through(april(21)), "Pick from 1 to 20 days."),
+      ([april(5), april(6), april(5)], "Pick each day only once."),
+      ([march(1), march(2)], "Mon, Mar 1 has already begun. Pick a later day."),
+      ([Date { year: 9999, month: 12, day: 31 }], "Pick days in the next two years."),
+    ]
+
+    for (days, reason) in cases {
+      expect ada.send(Server.posting.post(Terms { ..usual_terms(), days }, :eastern)) fails e
+        and e.message == reason
+    }
+
+    // In Hawaii it's still February.
+    _ = ada.send(Server.posting.post(Terms { ..usual_terms(), days: [march(1)] }, :hawaii))
+  })
+}
+
+test "an edit puts the days in order, and doesn't overwrite a newer edit" {
+  play(() => {
+    ada = author()
+    id = post_tour(ada)
+    edit_tour(ada, id, terms => { terms.days = [april(9), april(5)] })
+    expect ada.send(Server.posting.update(id, Edit.of(usual_terms(), usual_terms()))) fails e
+      and e.code == "changed_elsewhere"
+    expect ada.send(Server.posting.terms_of(id)).days == [april(5), april(9)]
+  })
+}
+
+test "a tour is listed, and can be edited, until its last day ends where the schools are" {
+  play(() => {
+    ada = author()
+    id = post_tour_for_tomorrow(ada)
+    wait(67h)
+    edit_tour(ada, id, terms => { terms.costs.travel = 500 })
+    expect ada.send(Server.tours.upcoming("")).tours.map(it => it.status) == [:closed]
+    wait(1h)
+    expect edit_tour(ada, id, terms => { terms.costs.travel = 400 }) fails e
+      and e.message == "This tour has ended, so it can't be changed."
+    expect ada.send(Server.tours.upcoming("")).total == 0
+  })
+}

@@ -1,0 +1,67 @@
+// A tour as it's saved, and what the calendar means for it.
+import time { Date }
+import tzdata
+import ../share/slots { Session, Slot }
+import ../share/zones { Zone }
+import ./plan { Plan }
+
+pub const max_days = 20
+
+pub type Title = Text
+  where not it.is_blank() and it.char_count() <= 80, "Enter a title of up to 80 characters."
+
+pub type Place = Text
+  where not it.is_blank() and it.char_count() <= 80, "Enter a place of up to 80 characters."
+
+pub type Paragraph = Text where it.char_count() <= 1_000, "Keep this to 1,000 characters."
+
+pub type Cover = rabbit | rocket | turtle | bird | sailboat | cat
+
+// What the author says about a tour.
+pub data Listing { title: Title, region: Place, about: Paragraph = "", cover: Cover = :rabbit }
+
+pub data Tour {
+  author_id: Text,
+  listing: Listing,
+  zone: Zone,
+  plan: Plan,
+  is_canceled: Bool = false,
+}
+
+pub fn Tour.has_terms_of(self, other: Tour) -> Bool {
+  @listing == other.listing
+    and @zone == other.zone
+    and @plan.costs == other.plan.costs
+    and @plan.days == other.plan.days
+}
+
+// A tour is `closed` when it has nothing left to book, but hasn't ended.
+pub type Status = open | closed | finished | canceled
+
+pub fn today_in(zone: Zone, now: Moment) -> Date {
+  tzdata.load(zone.iana_name)?.to_local(now).date else panic("every Zone is in the database")
+}
+
+pub fn Tour.today(self, now: Moment) -> Date { today_in(@zone, now) }
+
+pub fn Tour.first_day(self) -> Date { @plan.days.first() else panic("a tour has a day") }
+pub fn Tour.last_day(self) -> Date { @plan.days.last() else panic("a tour has a day") }
+
+// What a school could still book, in order. A free day has three: each half, and the whole.
+pub fn Tour.open_slots(self, today: Date) -> List<Slot> {
+  if @is_canceled { return [] }
+  @plan.days
+    .filter(day => day > today)
+    .flat_map(day => Session.all.map(session => Slot { day, session }))
+    .filter(slot => @plan.is_free(slot))
+}
+
+pub fn Tour.open_half_days(self, today: Date) -> List<Slot> {
+  @open_slots(today).filter(slot => slot.session is not :full_day)
+}
+
+pub fn Tour.status(self, today: Date) -> Status {
+  if @is_canceled { return :canceled }
+  if @last_day() < today { return :finished }
+  if @open_slots(today).is_empty() { :closed } else { :open }
+}
