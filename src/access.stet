@@ -40,3 +40,30 @@ pub fn own_tour(db: State, user_id: Str, id: Str) -> Tour {
   if saved.author_id != user_id { fail calls.forbidden("Only this tour's author can do that.") }
   saved
 }
+
+// ## Visits
+
+// Says why the user may not join this tour, or gives none if they may. The page shows this too, so
+// it offers only what the server would allow.
+pub fn join_refusal(db: State, user_id: Str, saved: Tour) -> Text? {
+  if db.profiles.get(user_id)?.kind != :school { return "Only a school can commit to a tour." }
+  if saved.is_canceled { return "This tour has been canceled." }
+
+  // Each time that a school joins a day, it lowers its neighbor's price for good.
+  if saved.leavers.count(id => id == user_id) >= 2 {
+    return "Your school has left this tour twice, so it can't join again."
+  }
+
+  none
+}
+
+pub fn tour_to_join(db: State, user_id: Str, id: Str) -> Tour {
+  saved = any_tour(db, id)
+  if join_refusal(db, user_id, saved) is some(reason) { fail calls.forbidden(reason) }
+  saved
+}
+
+// A school is shown the price of no visit but this one.
+pub fn own_visit_index(saved: Tour, user_id: Str) -> Size? {
+  saved.plan.visits.find_where(visit => visit.school_id == user_id)
+}

@@ -6,6 +6,7 @@ import ./main { play }
 import ./people { invited }
 import ./posting { edit_tour, post_tour }
 import ./profiles { author, librarian }
+import ./visits { book }
 
 // This fails if a user can see or change what's another's, or use what's only for staff. It finds
 // each export by itself. The list is of those that are meant for everyone.
@@ -15,6 +16,10 @@ test "each route keeps users apart" with scenarios {
     :shared("/_calls/account/join"),
     :shared("/_calls/reset/*"),
     :shared("/_calls/tours/*"),
+
+    // Any school may join any tour, and ask whether it's on one.
+    :shared_input("POST /_calls/visits/commit", "tour_id"),
+    :shared_input("POST /_calls/visits/mine_on", "tour_id"),
   ])
 }
 
@@ -46,6 +51,7 @@ fn set_up_users(name: Str) -> Customer {
   (writer, school) = (author(name), librarian("school-{name}"))
   tour_id = post_tour(writer)
   edit_tour(writer, tour_id, terms => { terms.costs.travel = 500 })
+  _ = school.send(book(tour_id, 5, :morning))
 
   (signed_out, admin) = (joined("old-{name}"), signed_in("admin"))
   expect signed_out.post("/_calls/sign_out", "").status() == 204

@@ -51,6 +51,15 @@ pub fn Plan.quote(self, slot: Slot) -> Share {
 
 fn last_after(others: Size) -> Turn { Turn { count: others + 1, place: others } }
 
+// What the school at `index` would pay if other schools took all of `slots`.
+pub fn Plan.price_if_joined(self, index: Size, slots: [Slot]) -> Usd {
+  require index < @visits.size
+
+  newcomers = slots.map(slot => Visit { id: "", school_id: "", slot, ceiling: 0, price: 0 })
+  fuller = Plan { ..self, visits: @visits + newcomers }
+  min(@visits[index].price, fuller.share(index).total)
+}
+
 pub fn Plan.is_free(self, slot: Slot) -> Bool {
   @visits.all(visit => not visit.slot.overlaps(slot))
 }

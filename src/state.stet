@@ -4,8 +4,10 @@ import time
 import server/members
 import server/saved_state
 import server/store
+import ./coverage { coverage_of }
 import ./roles { Role }
 import ./tour { Place, Tour }
+import ./tour_rules
 
 // A form shows the message that follows each `where`.
 pub type UserName = Text
@@ -76,5 +78,46 @@ pub State is saved_state.Stored {
     kept_terms =
       tx.keeps_rule("only its author sets a tour's terms, and nobody erases it", only_own_terms)
     proved require kept_terms
+
+    no_price_rises = tours.all_changes(before.tours, (_, old_tour, new_tour) => {
+      (some(earlier), some(current)) = (old_tour, new_tour) else return true
+      tour_rules.keeps_promises(earlier.plan, current.plan)
+    })
+
+    kept_prices = tx.keeps_rule("a price never rises, and a visit never moves", no_price_rises)
+    proved require kept_prices
+
+    fair_joins = tours.all_changes(before.tours, (_, old_tour, new_tour) => {
+      current = new_tour else return true
+      earlier = old_tour else return current.plan.visits.is_empty()
+      tour_rules.joins_fairly(earlier, current.plan, tx.user_id, earlier.today(tx.now))
+    })
+
+    kept_joins = tx.keeps_rule("a school commits for itself, in time, at the quote", fair_joins)
+    proved require kept_joins
+
+    only_own_visits = tours.all_changes(before.tours, (_, old_tour, new_tour) => {
+      (some(earlier), some(current)) = (old_tour, new_tour) else return true
+      tour_rules.keeps_other_schools(earlier.plan, current.plan, tx.user_id)
+    })
+
+    kept_visits = tx.keeps_rule("a school can only withdraw itself", only_own_visits)
+    proved require kept_visits
+  }
+
+  fn invariants(before: State, after: State, edit checks: saved_state.Checks) {
+    no_clashes = after.tours.all_new_values(
+      before.tours,
+      it => it.plan,
+      plan => tour_rules.has_no_double_booking(plan),
+    )
+    checks.guard_rule("no half-day and no school is booked twice", no_clashes)
+
+    no_profit = after.tours.all_new_values(
+      before.tours,
+      it => it.plan,
+      plan => coverage_of(plan).uncovered >= 0,
+    )
+    checks.guard_rule("the schools never pay more than the tour costs", no_profit)
   }
 }

@@ -1,6 +1,7 @@
 // These tests break each rule in `State.rules` on purpose. The mutations never do, so nothing else
 // would notice if a rule were weakened or removed.
-import ./plan { april, plan_for_three }
+import ../share/money { Usd }
+import ./plan { Visit, april, plan_for_three, slot_on }
 import ./tour { Listing }
 
 // Oak and Elm share April 5 at $675 each, and Ash has the morning of April 6 at $750.
@@ -9,11 +10,12 @@ fn adas_tour() -> Tour {
   Tour { author_id: "ada", listing, zone: :eastern, plan: plan_for_three() }
 }
 
-// Returns whether the rules let `user_id` make this edit to a State that has Ada's tour.
+// Returns whether the rules let `user_id` make this edit to a State that has Ada's tour, on
+// April 1.
 fn is_allowed(user_id: Str, role: Int = 0, make_edit: fn(edit State)) -> Bool {
   var before = State {}
   before.tours.insert("1", adas_tour())
-  var after = copy before, tx = saved_state.fake_tx(user_id, Moment.epoch(), role)
+  var after = copy before, tx = saved_state.fake_tx(user_id, april(2).start_of_day(), role)
   make_edit(edit after)
   saved_state.run_rules(before, after, edit tx)
   tx.broken_rule is none  // It's an Error, whose text() is the rule's message, or else its name.
@@ -44,4 +46,45 @@ test "only its author sets a tour's terms, and nobody erases it" {
   expect not may_change_tour("oak", it => { it.listing.title = "Mine" })
   expect not may_change_tour(each("ada", "oak"), it => { it.author_id = "oak" })
   expect not is_allowed("ada", current => current.tours.remove("1"))
+}
+
+test "a price never rises, and a visit never moves" {
+  user = each("ada", "oak", "elm")
+  expect may_change_tour(user, it => { it.plan.visits[0].price = 600 })
+  expect not may_change_tour(user, it => {
+    it.plan.visits[1].price = 600
+    it.plan.visits[0].price = 675.01
+  })
+
+  expect not may_change_tour(user, it => { it.plan.visits[0].ceiling = 2000 })
+  expect not may_change_tour(user, it => { it.plan.visits[0].slot = slot_on(6, :afternoon) })
+}
+
+// Its price is 0, so that it can't break the rule about the total.
+fn firs_visit(day: Int, ceiling: Usd) -> Visit {
+  Visit { id: "4", school_id: "fir", slot: slot_on(day, :afternoon), ceiling, price: 0 }
+}
+
+test "a school commits for itself, in time, at the quote" {
+  expect may_change_tour("fir", it => it.plan.visits.push(firs_visit(6, 625)))
+  expect not may_change_tour("ada", it => it.plan.visits.push(firs_visit(6, 625)))
+  expect not may_change_tour("fir", it => it.plan.visits.push(firs_visit(6, each(624, 626))))
+  expect not may_change_tour("fir", it => it.plan.visits.push(firs_visit(1, 700)))
+  expect not is_allowed("ada", current => current.tours.put("2", adas_tour()))
+}
+
+test "a school can only withdraw itself" {
+  expect may_change_tour("oak", it => it.remove_school("oak"))
+  expect not may_change_tour("elm", it => it.remove_school("oak"))
+}
+
+test "no half-day and no school is booked twice" {
+  expect not may_change_tour("fir", it => it.plan.visits.push(firs_visit(5, 600)))
+  expect not may_change_tour("fir", it => it.plan.visits.extend([
+    firs_visit(6, 625), firs_visit(7, 700),
+  ]))
+}
+
+test "the schools never pay more than the tour costs" {
+  expect not may_change_tour("ada", it => { it.plan.costs.travel = 599.99 })
 }

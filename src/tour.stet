@@ -25,7 +25,13 @@ pub data Tour {
   listing: Listing,
   zone: Zone,
   plan: Plan,
+  leavers: List<Text> = [],  // A school's id, for each time that it has left.
   is_canceled: Bool = false,
+}
+
+pub fn Tour.remove_school(edit self, school_id: Str) {
+  @plan.withdraw(school_id)
+  @leavers.push(school_id)
 }
 
 pub fn Tour.has_terms_of(self, other: Tour) -> Bool {

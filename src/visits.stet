@@ -1,0 +1,92 @@
+// How a school commits to a tour, and how it withdraws.
+import calls
+import server/backend { Now, Tx, User }
+import ../share/days { day_text }
+import ../share/money { Usd, dollars }
+import ../share/slots { Slot }
+import ./access
+import ./plan { Refusal, Share }
+import ./state { State }
+import ./tour { Tour }
+
+pub data OwnVisit {
+  id: Text,
+  slot: Slot,
+  ceiling: Usd,
+  price: Usd,
+  share: Share,
+  price_if_full: Usd,
+  may_withdraw: Bool,
+}
+
+pub fn own_visit(saved: Tour, user: User, now: Moment) -> OwnVisit? {
+  index = try access.own_visit_index(saved, user.id)
+  visit = saved.plan.visits[index]
+  today = saved.today(now)
+  OwnVisit {
+    id: visit.id,
+    slot: visit.slot,
+    ceiling: visit.ceiling,
+    price: visit.price,
+    share: saved.plan.share(index),
+    price_if_full: saved.plan.price_if_joined(index, saved.open_half_days(today)),
+    may_withdraw: visit.slot.day > today,
+  }
+}
+
+export query mine_on(user: User, db: State, now: Now, tour_id: Text) -> OwnVisit? {
+  own_visit(access.any_tour(db, tour_id), user, now)
+}
+
+// `accepted` is the price on the librarian's screen, which may be old. It's only compared, and the
+// school gets today's price, which this returns.
+export mutation commit(
+  edit db: State,
+  edit tx: Tx,
+  tour_id: Text,
+  slot: Slot,
+  accepted: Usd,
+) -> Usd {
+  saved = access.tour_to_join(db, tx.user_id, tour_id)
+  if slot.day <= saved.today(tx.now) {
+    fail calls.invalid("It's too late to book {day_text(slot.day)}.")
+  }
+
+  var changed = copy saved
+  price = changed.plan.commit(tx.new_id(), tx.user_id, slot, accepted) catch refusal {
+    fail calls.invalid(explain(refusal))
+  }
+
+  db.tours.put(tour_id, changed)
+  price
+}
+
+fn explain(refusal: Refusal) -> Text {
+  match refusal {
+    :no_such_day => "The author isn't offering that day any more."
+    :already_on_tour => "Your school is already on this tour."
+    :taken => "Another school has just booked that time."
+    :price_rose(price) =>
+      "The price has gone up to {dollars(price)}, so you haven't been committed."
+  }
+}
+
+// This names the visit, so that an old screen can't withdraw one that has been booked since.
+export mutation withdraw(edit db: State, edit tx: Tx, tour_id: Text, visit_id: Text) {
+  saved = access.any_tour(db, tour_id)
+  index = access.own_visit_index(saved, tx.user_id)
+    else fail calls.not_found("Your school isn't on this tour.")
+
+  visit = saved.plan.visits[index]
+  if visit.id != visit_id {
+    fail calls.invalid("Your school has booked again since then, so nothing was withdrawn.")
+  }
+
+  if visit.slot.day <= saved.today(tx.now) {
+    fail calls.invalid("It's too late to withdraw. Please talk to the author.")
+  }
+
+  var changed = copy saved
+  changed.remove_school(tx.user_id)
+  db.tours.put(tour_id, changed)
+}

@@ -1,0 +1,164 @@
+import calls { ExportCall }
+import tasks
+import server/scenarios { TestClient, anonymous, kill, start, wait }
+import ../share/slots { Session }
+import ./account { joined }
+import ./main { play }
+import ./plan { april, slot_on }
+import ./posting { edit_tour, march, post_tour, post_tour_for_tomorrow }
+import ./profiles { author, librarian }
+
+with scenarios
+
+// Commits to a day in April, whatever it costs.
+pub fn book(tour_id: Str, day: Int, session: Session) -> ExportCall<Usd> {
+  Server.visits.commit(tour_id, slot_on(day, session), 9999)
+}
+
+pub fn visit_of(school: TestClient, tour_id: Str) -> OwnVisit {
+  school.send(Server.visits.mine_on(tour_id)) else panic("that school isn't on the tour")
+}
+
+pub fn leave(school: TestClient, tour_id: Str) {
+  school.send(Server.visits.withdraw(tour_id, visit_of(school, tour_id).id))
+}
+
+// Ada's usual tour, on which Oak has Monday morning at $1,150, and then Elm takes the afternoon.
+// That brings both to $775.
+pub data SharedMonday { id: Text, ada: TestClient, oak: TestClient, elm: TestClient }
+
+pub fn shared_monday() -> SharedMonday {
+  (ada, oak, elm) = (author(), librarian("Oak"), librarian("Elm"))
+  id = post_tour(ada)
+  expect oak.send(book(id, 5, :morning)) == 1150
+  expect elm.send(book(id, 5, :afternoon)) == 775
+  SharedMonday { id, ada, oak, elm }
+}
+
+test "a price stays down through a withdrawal, higher costs and a restart" {
+  play(() => {
+    SharedMonday { id, ada, oak, elm } = shared_monday()
+    leave(elm, id)
+    edit_tour(ada, id, terms => { terms.costs.fee = 900 })
+    kill()
+    start([])
+    visit = visit_of(oak, id)
+    expect (visit.ceiling, visit.price, visit.share.total) == (1150, 775, 1650)
+    expect elm.send(Server.visits.mine_on(id)) is none
+  })
+}
+
+test "a commitment from an old screen goes through only at the same price or a lower one" {
+  play(() => {
+    SharedMonday { id, elm, .. } = shared_monday()
+    ash = librarian("Ash")
+    leave(elm, id)
+    expect ash.send(Server.visits.commit(id, slot_on(6, :morning), 750)) fails e
+      and e.message == "The price has gone up to $850, so you haven't been committed."
+    expect ash.send(Server.visits.mine_on(id)) is none
+
+    _ = elm.send(book(id, 5, :afternoon))
+    expect ash.send(Server.visits.commit(id, slot_on(6, :morning), 850)) == 750
+  })
+}
+
+test "of four schools that race for one morning, exactly one gets it" {
+  play(() => {
+    id = post_tour(author())
+    schools = ["Oak", "Elm", "Ash", "Fir"].map(name => librarian(name))
+    simulate(only: [], () => {
+      replies = tasks.map_index(4, i => schools[i].post_call(book(id, 5, :morning)))
+      expect replies.count(reply => reply.status() == 200) == 1
+      expect replies.count(reply => reply.contains("Another school has just booked")) == 3
+    })
+  })
+}
+
+test "four schools that commit at once to different times end up with the same price" {
+  play(() => {
+    id = post_tour(author())
+    schools = ["Oak", "Elm", "Ash", "Fir"].map(name => librarian(name))
+    simulate(only: [], () => {
+      _ = tasks.map_index(4, i => {
+        schools[i].send(Server.visits.commit(id, slot_on(5 + i / 2, Session.all[i % 2]), 1150))
+      })
+    })
+
+    expect schools.all(school => visit_of(school, id).price == 625)
+  })
+}
+
+test "a commitment is saved once, even if the server crashes or its disk fails" {
+  play(() => {
+    SharedMonday { id, oak, .. } = shared_monday()
+    ash = librarian("Ash").with_header("idempotency-key", "one-press")
+    _ = simulate(() => ash.post_call(book(id, 6, :morning)))
+    expect ash.send(book(id, 6, :morning)) == 750
+    expect visit_of(oak, id).price == 675
+  })
+}
+
+test "only a school commits, and only once to a tour" {
+  play(() => {
+    SharedMonday { id, ada, oak, .. } = shared_monday()
+    tuesday = book(id, 6, :morning)
+    expect anonymous().send(tuesday) fails e and e.kind is :signed_out
+    for other in [ada, joined("new")] {
+      expect other.send(tuesday) fails e and e.message == "Only a school can commit to a tour."
+    }
+
+    expect oak.send(tuesday) fails e and e.message == "Your school is already on this tour."
+  })
+}
+
+test "a withdrawal reaches only the caller's own visit, and only the one that they saw" {
+  play(() => {
+    SharedMonday { id, oak, elm, .. } = shared_monday()
+    withdrawal = Server.visits.withdraw(id, visit_of(elm, id).id)
+    expect oak.send(withdrawal) fails e and e.kind is :invalid
+    elm.send(withdrawal)
+    expect elm.send(withdrawal) fails e and e.message == "Your school isn't on this tour."
+    _ = elm.send(book(id, 6, :morning))
+    expect elm.send(withdrawal) fails e and e.message.contains("has booked again")
+    expect visit_of(oak, id).share.on_tour == 2
+  })
+}
+
+test "a school can't keep hopping from day to day" {
+  play(() => {
+    SharedMonday { id, elm, .. } = shared_monday()
+    leave(elm, id)
+    _ = elm.send(book(id, 6, :morning))
+    leave(elm, id)
+    expect elm.send(book(id, 5, :afternoon)) fails e and e.message.contains("left this tour twice")
+  })
+}
+
+test "an author can drop an empty day, but not one that a school has booked" {
+  play(() => {
+    SharedMonday { id, ada, .. } = shared_monday()
+    expect edit_tour(ada, id, terms => { terms.days = [april(6)] }) fails e
+      and e.message == "A school has booked Mon, Apr 5, so that day has to stay."
+    edit_tour(ada, id, terms => { terms.days = [april(5)] })
+    expect librarian("Ash").send(book(id, 6, :morning)) fails e
+      and e.message == "The author isn't offering that day any more."
+  })
+}
+
+test "committing and withdrawing stop at midnight where the schools are" {
+  play(() => {
+    (id, oak, elm) = (post_tour_for_tomorrow(author()), librarian("Oak"), librarian("Elm"))
+    wait(19h)
+    _ = oak.send(Server.visits.commit(id, Slot { day: march(2), session: :morning }, 1150))
+    expect visit_of(oak, id).may_withdraw
+
+    wait(1h)
+    too_late = Server.visits.commit(id, Slot { day: march(2), session: :afternoon }, 1150)
+    expect elm.send(too_late) fails e and e.message == "It's too late to book Tue, Mar 2."
+    expect not visit_of(oak, id).may_withdraw
+    expect leave(oak, id) fails e and e.message.starts_with("It's too late to withdraw.")
+
+    // Nobody can share Oak's night now, but two schools could still share its travel.
+    expect visit_of(oak, id).price_if_full == 750
+  })
+}
