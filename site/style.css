@@ -8,6 +8,11 @@
   --font-heading: "Iowan Old Style", "Palatino Linotype", Charter, Georgia, serif;
 }
 
+body { background: light-dark(#fcfaf5, var(--background)) }
+h1 { font-size: 2rem }
+h2 { font-size: 1.3rem }
+.brand { font-family: var(--font-heading); font-size: 1.15rem }
+
 /* Radio buttons that are drawn as tiles. */
 .choices { display: flex; flex-flow: row wrap; gap: 0.5rem }
 .choices > label {

@@ -22,6 +22,7 @@ test "a newcomer says who they are, and can correct it" with scenarios, test_tab
   play(() => {
     ada = joined("ada")
     tab = ada.open_tab("/")
+    tab.click("Tell us who you are")
     tab.click("I'm an author")
     tab.type("Name on your books", " ")
     tab.type("Town", "Portland")

@@ -33,7 +33,10 @@ pub view Shell(children: view()) in Layout {
     <header>
       <a class="brand" href="/"><Icon name={icons.book_open}/>"Share an Author"</a>
       <nav>
-        <a href="/" aria-current={if is_under("") { "page" }}>
+        <a href="/" aria-current={if is_under("") or is_under("tours") { "page" }}>
+          <Icon name={icons.library}/>"Tours"
+        </a>
+        <a href="/profile" aria-current={if is_under("profile") { "page" }}>
           <Icon name={icons.circle_user}/>"Profile"
         </a>
         if @is_staff {

@@ -1,11 +1,12 @@
 // Where someone says which school or author they are.
 import editing { Draft }
 import icons { Icon }
+import router
 import widgets/toasts
 import ../../src/profiles { Details }
 import ./layout { Field, Settings }
 
-view ProfileScreen() at "/" in Settings {
+view ProfileScreen() at "/profile" in Settings {
   live saved = await Server.profiles.mine()
   var draft = Draft.of(@saved).preset((edit new) => new.switch(true))
   live is_author = @draft.kind.text() == "author"
@@ -24,6 +25,7 @@ view ProfileScreen() at "/" in Settings {
     on.submit={
       await Server.profiles.save(form)
       toasts.show("Your profile is saved.", kind: :success)
+      router.push("/")
     }
   >
     <KindChoice draft={edit @draft}/>

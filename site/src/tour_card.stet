@@ -1,0 +1,56 @@
+// A tour in a list, and the pieces of that which its own screen shows too.
+import icons { Icon }
+import ../../share/days { span_text }
+import ../../share/money { dollars }
+import ../../src/tour { Cover }
+import ../../src/tours { Summary }
+
+pub view TourCard(summary: Summary) {
+  <li class="card tour-card">
+    <BookCover cover={summary.listing.cover}/>
+    <div class="words">
+      <h2><a href="/tours/{summary.id}">{summary.listing.title}</a></h2>
+      <p class="muted">"with {summary.author}"</p>
+      <TourFacts summary={summary}/>
+    </div>
+    <footer>
+      if summary.lowest_price is some(price) {
+        <p>"Join from " <strong>{dollars(price)}</strong></p>
+      }
+      <StatusBadge summary={summary}/>
+    </footer>
+  </li>
+}
+
+pub view TourFacts(summary: Summary) {
+  <ul class="facts">
+    <li><Icon name={icons.map_pin}/>{summary.listing.region}</li>
+    <li><Icon name={icons.calendar}/>{span_text(summary.first_day, summary.last_day)}</li>
+    <li><Icon name={icons.school}/>{summary.school_count.with_noun("school", "schools")}</li>
+  </ul>
+}
+
+pub view StatusBadge(summary: Summary) {
+  match summary.status {
+    :open => {
+      open = summary.open_half_days.with_noun("half-day", "half-days")
+      <span class="badge success">"{open} open"</span>
+    }
+    :closed => <span class="badge">"Nothing left to book"</span>
+    :finished => <span class="badge">"Ended"</span>
+    :canceled => <span class="badge danger">"Canceled"</span>
+  }
+}
+
+pub view BookCover(cover: Cover) {
+  <span class="book book-{cover.name}" aria-hidden="true">
+    match cover {
+      :rabbit => <Icon name={icons.rabbit}/>
+      :rocket => <Icon name={icons.rocket}/>
+      :turtle => <Icon name={icons.turtle}/>
+      :bird => <Icon name={icons.bird}/>
+      :sailboat => <Icon name={icons.sailboat}/>
+      :cat => <Icon name={icons.cat}/>
+    }
+  </span>
+}

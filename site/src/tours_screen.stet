@@ -1,0 +1,51 @@
+// The first screen, which lists the tours that haven't ended.
+import icons { Icon }
+import ../../src/profiles
+import ../../src/tours
+import ./layout { Shell }
+import ./tour_card { TourCard }
+
+view ToursScreen(edit search: Text = "") at "/" in Shell {
+  live profile = await Server.profiles.mine()
+  live found = await Server.tours.upcoming(@search)
+
+  <title>"Upcoming tours"</title>
+  <main class="flow">
+    if @profile is none { <ProfileNeeded/> }
+    <header>
+      <hgroup>
+        <h1>"Upcoming tours"</h1>
+        <p>"Commit at today's price. It falls as your neighbors join, and it never rises."</p>
+      </hgroup>
+      <div class="input search">
+        <Icon name={icons.search}/>
+        <input
+          type="search"
+          aria-label="Search"
+          placeholder="Area, author or title"
+          value={edit @search}
+        />
+      </div>
+    </header>
+    if @found.tours.is_empty() {
+      <p class="empty">
+        if @search.is_blank() { "No tours are coming up yet." } else { "No tour matches that." }
+      </p>
+    }
+    <ul class="shelf">
+      for summary in @found.tours { <TourCard summary={summary}/> }
+    </ul>
+    if @found.total > @found.tours.size {
+      <p class="muted">"These are the soonest of {@found.total} tours. Search to find the rest."</p>
+    }
+  </main>
+}
+
+pub view ProfileNeeded() {
+  <div class="alert primary row">
+    <p>
+      "Welcome! Say whether you're a librarian or an author, and you can join a tour or post one."
+    </p>
+    <a class="button primary end" href="/profile">"Tell us who you are"</a>
+  </div>
+}
