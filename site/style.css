@@ -13,6 +13,19 @@ h1 { font-size: 2rem }
 h2 { font-size: 1.3rem }
 .brand { font-family: var(--font-heading); font-size: 1.15rem }
 
+/* A panel and then the main column. On a wide screen the panel is on the right. */
+.with-panel { display: grid; grid-template-columns: minmax(0, 1fr); gap: 1.5rem 2.5rem; align-items: start }
+@media (min-width: 56rem) {
+  .with-panel { grid-template-columns: minmax(0, 1fr) 23rem }
+  .with-panel > aside { grid-area: 1 / 2 }
+}
+
+/* Amounts that add up, as on a receipt. */
+.sum { display: grid; grid-template-columns: 1fr; gap: 0.35rem }
+.sum > div { display: flex; justify-content: space-between; gap: 1rem }
+.sum :is(dt, dd) { margin: 0; color: inherit; font-size: inherit; font-weight: inherit }
+.sum > .total { padding-top: 0.45rem; border-top: 1px solid var(--border); font-weight: 600 }
+
 /* Radio buttons that are drawn as tiles. */
 .choices { display: flex; flex-flow: row wrap; gap: 0.5rem }
 .choices > label {

@@ -35,9 +35,14 @@ pub fn unfinished_tours(db: State, now: Moment) -> List<(Text, Tour)> {
   recent.filter(((_, saved)) => saved.last_day() >= saved.today(now))
 }
 
+pub fn is_author_of(saved: Tour, user_id: Str) -> Bool { saved.author_id == user_id }
+
 pub fn own_tour(db: State, user_id: Str, id: Str) -> Tour {
   saved = any_tour(db, id)
-  if saved.author_id != user_id { fail calls.forbidden("Only this tour's author can do that.") }
+  if not is_author_of(saved, user_id) {
+    fail calls.forbidden("Only this tour's author can do that.")
+  }
+
   saved
 }
 

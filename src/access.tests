@@ -15,7 +15,8 @@ test "each route keeps users apart" with scenarios {
   access_test.run(play, set_up_users, [
     :shared("/_calls/account/join"),
     :shared("/_calls/reset/*"),
-    :shared("/_calls/tours/*"),
+    :shared("/_calls/schedule/of_tour"),
+    :shared("/_calls/tours/upcoming"),
 
     // Any school may join any tour, and ask whether it's on one.
     :shared_input("POST /_calls/visits/commit", "tour_id"),

@@ -7,6 +7,7 @@ import ./people
 import ./posting
 import ./profiles
 import ./reset
+import ./schedule
 import ./state { database }
 import ./tours
 import ./visits
@@ -25,6 +26,7 @@ pub fn add(edit router: backend.Router) {
   posting.add_routes(edit router)
   profiles.add_routes(edit router)
   reset.add_routes(edit router)
+  schedule.add_routes(edit router)
   tours.add_routes(edit router)
   visits.add_routes(edit router)
   backend.add_sign_out(edit router, database)

@@ -1,0 +1,55 @@
+// Where a librarian accepts a price.
+import widgets/dialog
+import widgets/toasts
+import ../../share/days { day_text }
+import ../../share/money { dollars }
+import ../../src/schedule { Offer, Schedule }
+import ../../src/visits
+import ./breakdown { Breakdown }
+
+// `tour` follows other people's changes, but `offer` stays as it was chosen. So a price can't rise
+// under someone's finger: they have to ask for the new one, which `on.review` then gives.
+pub view CommitDialog(tour: Schedule, offer: Offer, on.review: Offer, on.close) {
+  claim before Server.visits.commit(_, slot, accepted) {
+    slot == offer.slot and accepted == offer.share.total
+  }
+
+  live shown = offer.share.total
+  live current = tour.days.flat_map(day => day.offers).first_where(it => it.slot == offer.slot)
+
+  <dialog.Dialog aria-label="Commit your school" on.close={on.close()}>
+    <form
+      on.submit={
+        price = await Server.visits.commit(tour.summary.id, offer.slot, offer.share.total)
+        toasts.show("You're on the tour, at {dollars(price)} or less.", kind: :success)
+        on.close()
+      }
+    >
+      <hgroup>
+        <h2>"{offer.slot.session.label} on {day_text(offer.slot.day)}"</h2>
+        <p>"with {tour.summary.author}"</p>
+      </hgroup>
+      <Breakdown share={offer.share} price={@shown} total_label="The most you'll pay"/>
+      <p class="muted">
+        "Your price falls as more schools join, and never rises. You can withdraw at no charge until that day begins, {tour.zone.label} time."
+      </p>
+      match @current {
+        none => <p class="alert warning" role="status">"This time is no longer free."</p>
+        some(now) if now.share.total > @shown => {
+          <p class="alert warning" role="status">"The price is now {dollars(now.share.total)}."</p>
+        }
+        else => {}
+      }
+      <footer>
+        <button type="button" on.click={on.close()}>"Not now"</button>
+        match @current {
+          none => {}
+          some(now) if now.share.total > @shown => {
+            <button type="button" on.click={on.review(now)}>"See the new price"</button>
+          }
+          else => <button class="primary">"Commit at {dollars(@shown)}"</button>
+        }
+      </footer>
+    </form>
+  </dialog.Dialog>
+}

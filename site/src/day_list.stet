@@ -1,0 +1,50 @@
+// A tour's days, each with its schools and the prices of its free times.
+import ../../share/days { day_text, month_and_day, weekday }
+import ../../share/money { dollars }
+import ../../share/slots { Session }
+import ../../src/schedule { Booking, Day, Offer }
+
+pub view DayList(days: [Day], may_join: Bool, on.choose: Offer) {
+  <ol class="days">
+    for day in days {
+      <li>
+        <p class="date"><strong>{weekday(day.date)}</strong>" "{month_and_day(day.date)}</p>
+        for session in Session.all {
+          if day.bookings.first_where(it => it.session == session) is some(booking) {
+            <BookedTile booking={booking}/>
+          } else if day.offers.first_where(it => it.slot.session == session) is some(offer) {
+            <OfferTile offer={offer} disabled={not may_join} on.click={on.choose(offer)}/>
+          } else if session is not :full_day
+              and day.bookings.all(it => it.session is not :full_day) {
+            <div class="tile closed {session.name}"><small>{session.label}</small>" Closed"</div>
+          }
+        }
+      </li>
+    }
+  </ol>
+}
+
+view BookedTile(booking: Booking) {
+  <div class="tile booked {booking.session.name}" class.mine={booking.is_mine}>
+    <small>"{booking.session.label} "</small>
+    <strong>"{booking.school} "</strong>
+    <small>
+      if booking.is_mine { "Your school" } else { {booking.town} }
+    </small>
+  </div>
+}
+
+view OfferTile(offer: Offer, ...button) {
+  live session = offer.slot.session
+  live price = dollars(offer.share.total)
+
+  <button
+    class="plain tile offer {@session.name}"
+    aria-label="{@session.label} on {day_text(offer.slot.day)}, {@price}"
+    ...
+  >
+    <small>"{@session.label} "</small>
+    <strong>{@price}</strong>
+    if offer.share.on_day > 1 { <small class="success">" Shares the night"</small> }
+  </button>
+}

@@ -1,0 +1,96 @@
+// One tour. The panel beside its schedule depends on who is looking.
+import icons { Icon }
+import ../../share/money { dollars }
+import ../../src/plan { Costs }
+import ../../src/profiles
+import ../../src/schedule { Offer, Schedule }
+import ../../src/visits
+import ./commit_dialog { CommitDialog }
+import ./day_list { DayList }
+import ./layout { Shell }
+import ./tour_card { BookCover, StatusBadge, TourFacts }
+import ./tours_screen { ProfileNeeded }
+
+view TourScreen(id: Text) at "/tours/{id}" in Shell {
+  live tour = await Server.schedule.of_tour(id)
+  live profile = await Server.profiles.mine()
+  live visit = await Server.visits.mine_on(id)
+  live may_join = @tour.join_refusal is none and @visit is none and @tour.summary.status is :open
+  var chosen: Offer? = none
+
+  <title>{@tour.summary.listing.title}</title>
+  <main class="flow">
+    if @profile is none { <ProfileNeeded/> }
+    <TourHeading tour={@tour}/>
+    <div class="with-panel">
+      <aside class="stack">
+        <HowItsShared costs={@tour.costs}/>
+      </aside>
+      <div class="stack">
+        <hgroup>
+          <h2>
+            if @may_join { "Pick a time" } else { "Schedule" }
+          </h2>
+          if @profile?.kind == :school and @tour.join_refusal is some(reason) {
+            <p>{reason}</p>
+          } else if @may_join {
+            <p>"Each price is the most that your school would ever pay."</p>
+          } else if @tour.summary.status is :open {
+            <p>"The free times show what the next school would pay."</p>
+          }
+        </hgroup>
+        <DayList days={@tour.days} may_join={@may_join} on.choose={@chosen = value}/>
+      </div>
+    </div>
+    if @chosen is some(offer) {
+      <CommitDialog
+        tour={@tour}
+        offer={offer}
+        on.review={@chosen = value}
+        on.close={@chosen = none}
+      />
+    }
+  </main>
+}
+
+view TourHeading(tour: Schedule) {
+  live listing = tour.summary.listing
+
+  <div class="heading">
+    <BookCover cover={@listing.cover}/>
+    <div class="words">
+      <div class="row"><h1>{@listing.title}</h1><StatusBadge summary={tour.summary}/></div>
+      <p class="muted">"with {tour.summary.author}, traveling from {tour.author_town}"</p>
+      <TourFacts summary={tour.summary}/>
+    </div>
+    if not @listing.about.is_blank() { <p class="about">{@listing.about}</p> }
+  </div>
+}
+
+view HowItsShared(costs: Costs) {
+  <section class="card stack sharing">
+    <h2>"How the costs are shared"</h2>
+    <ul>
+      <li>
+        <Icon name={icons.book_open}/>
+        <span><strong>{dollars(costs.fee)}</strong>" for each half-day visit"</span>
+      </li>
+      <li>
+        <Icon name={icons.train_front}/>
+        <span>
+          <strong>{dollars(costs.travel)}</strong>" of travel, split among all the schools"
+        </span>
+      </li>
+      <li>
+        <Icon name={icons.moon}/>
+        <span>
+          <strong>{dollars(costs.night)}</strong>" a night, split among that day's schools"
+        </span>
+      </li>
+      <li>
+        <Icon name={icons.shield_check}/>
+        <span>"If a school withdraws, the author covers the gap."</span>
+      </li>
+    </ul>
+  </section>
+}

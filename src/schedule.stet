@@ -1,0 +1,54 @@
+// One tour's days: who has booked them, and what the free times would cost.
+import time { Date }
+import server/backend { Now, User }
+import ../share/slots { Session, Slot }
+import ../share/zones { Zone }
+import ./access
+import ./plan { Costs, Share }
+import ./state { State }
+import ./tour { Tour }
+import ./tours { Summary, summary }
+
+// A visit as every school sees it, which is without its price.
+pub data Booking { session: Session, school: Text, town: Text, is_mine: Bool }
+
+pub data Offer { slot: Slot, share: Share }
+
+pub data Day { key date: Date, bookings: List<Booking>, offers: List<Offer> }
+
+pub data Schedule {
+  summary: Summary,
+  author_town: Text,
+  costs: Costs,
+  zone: Zone,
+  days: List<Day>,
+  is_mine: Bool,
+  join_refusal: Text?,
+}
+
+export query of_tour(user: User, db: State, now: Now, id: Text) -> Schedule {
+  saved = access.any_tour(db, id)
+  today = saved.today(now)
+  offers = saved.open_slots(today).map(slot => Offer { slot, share: saved.plan.quote(slot) })
+  Schedule {
+    summary: summary(db, id, saved, now),
+    author_town: access.profile_of(db, saved.author_id).town,
+    costs: saved.plan.costs,
+    zone: saved.zone,
+    days: saved.plan.days.map(date => Day {
+      date,
+      bookings: bookings_on(db, user, saved, date),
+      offers: offers.filter(offer => offer.slot.day == date),
+    }),
+    is_mine: access.is_author_of(saved, user.id),
+    join_refusal: access.join_refusal(db, user.id, saved),
+  }
+}
+
+fn bookings_on(db: State, user: User, saved: Tour, day: Date) -> List<Booking> {
+  saved.plan.visits.filter(visit => visit.slot.day == day).map(visit => {
+    school = access.profile_of(db, visit.school_id)
+    is_mine = visit.school_id == user.id
+    Booking { session: visit.slot.session, school: school.name, town: school.town, is_mine }
+  })
+}

@@ -1,0 +1,96 @@
+import test_tabs { css }
+import server/scenarios { anonymous, becomes_true, wait }
+import ./main { play }
+import ./posting { post_tour, post_tour_for_tomorrow }
+import ./profiles { author, librarian }
+import ./visits { SharedMonday, book, leave, shared_monday, visit_of }
+
+with scenarios, test_tabs
+
+test "a librarian sees who is coming and what each time costs, and commits" {
+  play(() => {
+    id = post_tour(author())
+    _ = librarian("Oak").send(book(id, 5, :morning))
+    tab = librarian("Elm").open_tab("/")
+    tab.click("Moon Soup")
+    expect tab.texts(css(".date")) == ["Mon Apr 5", "Tue Apr 6"]
+    expect tab.texts(css(".sharing strong")) == ["$400", "$600", "$150"]
+    expect tab.texts(css(".tile")) == [
+      "Morning Oak School Hudson, NY",
+      "Afternoon $775 Shares the night",
+      "Morning $850",
+      "Afternoon $850",
+      "Full day $1,250",
+    ]
+
+    tab.click("Full day on Tue, Apr 6, $1,250")
+    expect tab.texts(css("dialog .sum div")) == [
+      "Author's fee $800",
+      "Travel, split 2 ways $300",
+      "The night, not shared $150",
+      "The most you'll pay $1,250",
+    ]
+
+    tab.click("Commit at $1,250")
+    expect tab.texts(css(".tile.mine")) == ["Full day Elm School Your school"]
+    expect tab.is_disabled("Afternoon on Mon, Apr 5, $675") and not tab.is_visible("Not now")
+  })
+}
+
+test "a price that rises while the dialog is open has to be accepted again" {
+  play(() => {
+    SharedMonday { id, elm, .. } = shared_monday()
+    tab = librarian("Ash").open_tab("/tours/{id}")
+    tab.click("Morning on Tue, Apr 6, $750")
+    leave(elm, id)
+    expect becomes_true(15s, () => tab.is_visible("The price is now $850."))
+    expect not tab.is_visible("Commit at $850")
+    tab.click("See the new price")
+    tab.click("Commit at $850")
+    expect tab.is_visible("You're on the tour, at $850 or less.")
+  })
+}
+
+test "a slow commitment is refused if the price rises on the way" {
+  play(() => {
+    SharedMonday { id, elm, .. } = shared_monday()
+    tab = librarian("Ash").open_tab("/tours/{id}")
+    tab.click("Morning on Tue, Apr 6, $750")
+    tab.set_network(:late_request(2s))
+    tab.click("Commit at $750")
+    leave(elm, id)
+    wait(15s)
+    expect tab.is_visible("The price has gone up to $850, so you haven't been committed.")
+    expect tab.count(css(".tile.mine")) == 0
+  })
+}
+
+test "a commitment from an old screen gets the lower price, once, whatever the network does" {
+  play(() => {
+    SharedMonday { id, .. } = shared_monday()
+    ash = librarian("Ash")
+    tab = ash.open_tab("/tours/{id}")
+    tab.click("Morning on Tue, Apr 6, $750")
+    _ = librarian("Fir").send(book(id, 6, :afternoon))
+    tab.set_network(each(:ok, :lost_request(1), :lost_reply(1), :repeat(5s)))
+    tab.click("Commit at $750")
+    expect becomes_true(45s, () => tab.is_visible("You're on the tour, at $625 or less."))
+    wait(45s)
+    expect visit_of(ash, id).ceiling == 625 and tab.count(css(".tile.booked")) == 4
+  })
+}
+
+test "a day that has begun isn't offered, and an author can't pick a time" {
+  play(() => {
+    ada = author()
+    id = post_tour_for_tomorrow(ada)
+    wait(20h)
+    tab = ada.open_tab("/tours/{id}")
+    expect tab.texts(css(".tile.closed")) == ["Morning Closed", "Afternoon Closed"]
+    expect tab.is_disabled("Morning on Wed, Mar 3, $1,150")
+
+    tab.visit("/tours/nowhere")
+    expect tab.is_visible("There's no tour at this address.")
+    expect anonymous().send(Server.schedule.of_tour(id)) fails e and e.kind is :signed_out
+  })
+}
