@@ -1,5 +1,6 @@
 // The times that a school can book.
 import time { Date }
+import ./days { day_text }
 
 pub table Session | label: Str  | half_days: Int {
   morning         | "Morning"   | 1
@@ -8,6 +9,8 @@ pub table Session | label: Str  | half_days: Int {
 }
 
 pub data Slot { day: Date, session: Session }
+
+pub fn Slot.label(self) -> Text { "{@session.label} on {day_text(@day)}" }
 
 pub fn Slot.overlaps(self, other: Slot) -> Bool {
   claim result

@@ -1,6 +1,7 @@
 import calls { ExportCall }
 import tasks
-import server/scenarios { TestClient, anonymous, kill, start, wait }
+import test_tabs { css }
+import server/scenarios { TestClient, anonymous, becomes_true, kill, start, wait }
 import ../share/slots { Session }
 import ./account { joined }
 import ./main { play }
@@ -160,5 +161,58 @@ test "committing and withdrawing stop at midnight where the schools are" {
 
     // Nobody can share Oak's night now, but two schools could still share its travel.
     expect visit_of(oak, id).price_if_full == 750
+  })
+}
+
+// ## Through the page
+
+test "a librarian watches their price fall, and then hold when a neighbor leaves" with test_tabs {
+  play(() => {
+    (id, oak, elm) = (post_tour(author()), librarian("Oak"), librarian("Elm"))
+    _ = oak.send(book(id, 5, :morning))
+    tab = oak.open_tab("/tours/{id}")
+    expect tab.texts(css(".figure")) == ["$1,150"] and tab.count(css(".price-card .badge")) == 0
+
+    _ = elm.send(book(id, 5, :afternoon))
+    expect becomes_true(15s, () => tab.texts(css(".figure")) == ["$775"])
+    expect tab.is_visible("Down $375")
+    expect (tab.attribute(css(".gauge div"), "style") else "").contains("67%")
+    expect tab.texts(css(".outlook"))
+      == ["You committed at $1,150. If a school takes each free half-day, you'll pay $625."]
+
+    leave(elm, id)
+    wait(15s)
+    expect tab.texts(css(".price-card .sum div")) == [
+      "Author's fee $400",
+      "Travel, not shared $600",
+      "The night, not shared $150",
+      "Covered by the author -$375",
+      "You owe $775",
+    ]
+  })
+}
+
+test "a librarian is asked before withdrawing" with test_tabs {
+  play(() => {
+    SharedMonday { id, elm, .. } = shared_monday()
+    tab = elm.open_tab("/tours/{id}")
+    tab.click("Withdraw from this tour")
+    tab.click("Stay")
+    expect tab.is_visible("Your price")
+    tab.click("Withdraw from this tour")
+    tab.click("Withdraw")
+    expect tab.is_visible("Your school has withdrawn, and owes nothing.")
+    expect tab.is_visible("Pick a time") and not tab.is_visible("Your price")
+  })
+}
+
+test "once a tour has ended, its price is final" with test_tabs {
+  play(() => {
+    (id, oak) = (post_tour_for_tomorrow(author()), librarian("Oak"))
+    _ = oak.send(Server.visits.commit(id, Slot { day: march(2), session: :morning }, 1150))
+    wait(68h)
+    tab = oak.open_tab("/tours/{id}")
+    expect tab.is_visible("Your final price") and tab.is_visible("You committed at $1,150.")
+    expect not tab.is_visible("Withdraw from this tour")
   })
 }

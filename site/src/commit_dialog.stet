@@ -1,7 +1,6 @@
 // Where a librarian accepts a price.
 import widgets/dialog
 import widgets/toasts
-import ../../share/days { day_text }
 import ../../share/money { dollars }
 import ../../src/schedule { Offer, Schedule }
 import ../../src/visits
@@ -26,7 +25,7 @@ pub view CommitDialog(tour: Schedule, offer: Offer, on.review: Offer, on.close) 
       }
     >
       <hgroup>
-        <h2>"{offer.slot.session.label} on {day_text(offer.slot.day)}"</h2>
+        <h2>{offer.slot.label()}</h2>
         <p>"with {tour.summary.author}"</p>
       </hgroup>
       <Breakdown share={offer.share} price={@shown} total_label="The most you'll pay"/>

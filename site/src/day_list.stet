@@ -38,11 +38,7 @@ view OfferTile(offer: Offer, ...button) {
   live session = offer.slot.session
   live price = dollars(offer.share.total)
 
-  <button
-    class="plain tile offer {@session.name}"
-    aria-label="{@session.label} on {day_text(offer.slot.day)}, {@price}"
-    ...
-  >
+  <button class="plain tile offer {@session.name}" aria-label="{offer.slot.label()}, {@price}" ...>
     <small>"{@session.label} "</small>
     <strong>{@price}</strong>
     if offer.share.on_day > 1 { <small class="success">" Shares the night"</small> }

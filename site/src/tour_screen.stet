@@ -8,6 +8,7 @@ import ../../src/visits
 import ./commit_dialog { CommitDialog }
 import ./day_list { DayList }
 import ./layout { Shell }
+import ./price_card { PriceCard }
 import ./tour_card { BookCover, StatusBadge, TourFacts }
 import ./tours_screen { ProfileNeeded }
 
@@ -24,6 +25,7 @@ view TourScreen(id: Text) at "/tours/{id}" in Shell {
     <TourHeading tour={@tour}/>
     <div class="with-panel">
       <aside class="stack">
+        if @visit is some(visit) { <PriceCard tour={@tour.summary} visit={visit}/> }
         <HowItsShared costs={@tour.costs}/>
       </aside>
       <div class="stack">
