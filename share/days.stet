@@ -1,7 +1,7 @@
 // How days are written. The page, refusals and mail all use these, so they agree.
 import time { Date }
 
-const weekdays: [Str; 7] = ["Mon", "Tue", "Wed", "Thu", "Fri", "Sat", "Sun"]
+pub const weekdays: [Str; 7] = ["Mon", "Tue", "Wed", "Thu", "Fri", "Sat", "Sun"]
 
 pub fn weekday(day: Date) -> Text { weekdays[day.weekday() - 1] }
 

@@ -1,3 +1,4 @@
+import test_tabs { css }
 import server/scenarios { TestClient, anonymous, wait }
 import ./account { joined }
 import ./main { play }
@@ -93,5 +94,53 @@ test "a tour is listed, and can be edited, until its last day ends where the sch
     expect edit_tour(ada, id, terms => { terms.costs.travel = 400 }) fails e
       and e.message == "This tour has ended, so it can't be changed."
     expect ada.send(Server.tours.upcoming("")).total == 0
+  })
+}
+
+// ## Through the page
+
+test "an author posts a tour, after mending their mistakes" with test_tabs {
+  play(() => {
+    tab = author().open_tab("/")
+    tab.click("Post a tour")
+    tab.type("Title", "Moon Soup")
+    tab.type("Area", "Hudson Valley")
+    tab.click("turtle")
+    tab.type("Fee per half-day", "400")
+    tab.type("Travel, round trip", "-1")
+    tab.type("Lodging per night", "150.50")
+    tab.click("Post tour")
+    expect tab.is_visible("Enter an amount from $0 to $100,000.")
+    tab.type("Travel, round trip", "600")
+    tab.click("Post tour")
+    expect tab.is_visible("Pick from 1 to 20 days.")
+
+    expect tab.is_disabled("Mon, Mar 1")
+    tab.click("Next month")
+    tab.click("Thu, Apr 1")
+    tab.click("Previous month")
+    tab.click("Wed, Mar 31")
+    expect tab.is_visible("2 days: Mar 31, Apr 1")
+    expect tab.texts(css(".sum div"))
+      == ["The first school commits at $1,150.50", "With all 4 half-days booked, each pays $625.25"]
+
+    tab.click("Post tour")
+    expect tab.texts(css(".date")) == ["Wed Mar 31", "Thu Apr 1"]
+    expect tab.count(css(".book-turtle")) == 1
+  })
+}
+
+test "an author edits a tour, and is warned about changing its costs" with test_tabs {
+  play(() => {
+    ada = author()
+    tab = ada.open_tab("/tours/{post_tour(ada)}/edit")
+    tab.click("Tue, Apr 6")
+    tab.click("Fri, Apr 2")
+    expect tab.count(css(".alert")) == 0
+    tab.type("Travel, round trip", "450")
+    expect tab.has_text(css(".alert"), "a lower price for good")
+    tab.click("Save changes")
+    expect tab.texts(css(".date")) == ["Fri Apr 2", "Mon Apr 5"]
+    expect tab.texts(css(".sharing strong")) == ["$400", "$450", "$150"]
   })
 }

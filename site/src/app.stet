@@ -7,6 +7,7 @@ import ./account_screen
 import ./people_screen
 import ./profile_screen
 import ./reset_screens
+import ./tour_form
 import ./tour_screen
 import ./tours_screen
 import ./welcome { Welcome }

@@ -4,6 +4,7 @@ import router
 import widgets/dialog
 import widgets/toasts
 import ../../src/account
+import ../../src/profiles
 import ./sign_in { SignInAgain }
 
 // Goes around every screen.
@@ -25,6 +26,7 @@ pub view Layout(children: view()) {
 // Goes around the screens that need an account.
 pub view Shell(children: view()) in Layout {
   live is_staff = await Server.account.is_staff()
+  live profile = await Server.profiles.mine()
 
   // This is how a librarian sees their price fall without reloading.
   task live { await Server.follow_changes() }
@@ -36,6 +38,11 @@ pub view Shell(children: view()) in Layout {
         <a href="/" aria-current={if is_under("") or is_under("tours") { "page" }}>
           <Icon name={icons.library}/>"Tours"
         </a>
+        if @profile?.kind == :author {
+          <a href="/post" aria-current={if is_under("post") { "page" }}>
+            <Icon name={icons.calendar_plus}/>"Post a tour"
+          </a>
+        }
         <a href="/profile" aria-current={if is_under("profile") { "page" }}>
           <Icon name={icons.circle_user}/>"Profile"
         </a>

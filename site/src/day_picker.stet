@@ -1,0 +1,49 @@
+// A calendar on which an author ticks a tour's days.
+import editing { Draft }
+import icons { Icon }
+import locale
+import time { Date, YearMonth }
+import ../../share/days { day_text, month_and_day, weekdays }
+
+pub view DayPicker(edit days: Draft<List<Date>>) {
+  var today = locale.local_date(Clock.now()) else time.date(Clock.now())
+  live picked = (@days.value() else []).sorted()
+  var month = (@picked.first() else @today).year_month()
+
+  fn turn(months: Int) { @month = @month.plus_months(months) else @month }
+
+  <fieldset name="days" class="picker" form-part={edit @days} tabindex="-1">
+    <legend>"Days you can visit"</legend>
+    <div class="turner">
+      <button type="button" class="icon ghost" aria-label="Previous month" on.click={turn(-1)}>
+        <Icon name={icons.chevron_left}/>
+      </button>
+      <strong aria-live="polite">"{time.month_names[@month.month - 1]} {@month.year}"</strong>
+      <button type="button" class="icon ghost" aria-label="Next month" on.click={turn(1)}>
+        <Icon name={icons.chevron_right}/>
+      </button>
+    </div>
+    <div class="month">
+      for name in weekdays { <small aria-hidden="true">{name}</small> }
+      for day in @month.first_day().through(@month.last_day()) key day.day_number() {
+        <label style.grid-column={day.weekday()}>
+          <input
+            type="checkbox"
+            aria-label={day_text(day)}
+            value="{day}"
+            checked={edit @days}
+            disabled={day <= @today and not @picked.has(day)}
+          />
+          "{day.day}"
+        </label>
+      }
+    </div>
+    <p class="picked muted">
+      if @picked.is_empty() {
+        "Each day has a morning and an afternoon."
+      } else {
+        "{@picked.size.with_noun("day", "days")}: {@picked.map(month_and_day).join(", ")}"
+      }
+    </p>
+  </fieldset>
+}

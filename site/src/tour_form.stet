@@ -1,0 +1,131 @@
+// The screens on which an author posts a tour and edits it.
+import editing { Draft }
+import locale
+import router
+import ../../share/money { Cost, part_of }
+import ../../share/zones { Zone }
+import ../../src/plan { Costs }
+import ../../src/posting { Terms }
+import ../../src/tour { Cover, Listing }
+import ./breakdown { Line }
+import ./day_picker { DayPicker }
+import ./layout { Field, Settings }
+import ./tour_card { BookCover }
+
+view NewTourScreen() at "/post" in Settings {
+  var draft = Draft<Terms>.blank()
+  var own_zone = Zone.all.first_where(zone => locale.zone_name() == zone.iana_name) else :eastern
+
+  <title>"Post a tour"</title>
+  <h1>"Post a tour"</h1>
+  <form
+    edits={edit @draft}
+    key={1}
+    on.submit={
+      id = await Server.posting.post(form)
+      router.push("/tours/{id}")
+    }
+  >
+    <ListingFields listing={edit @draft.listing}/>
+    <div class="card stack">
+      <DayPicker days={edit @draft.days}/>
+      <label>
+        "The schools' time zone"
+        <select name="zone" value={@own_zone.name}>
+          for zone in Zone.all { <option value={zone.name}>{zone.label}</option> }
+        </select>
+      </label>
+    </div>
+    <CostFields costs={edit @draft.costs} day_count={@draft.days.size}/>
+    <footer><button class="primary">"Post tour"</button></footer>
+  </form>
+}
+
+view EditTourScreen(id: Text) at "/tours/{id}/edit" in Settings {
+  live terms = await Server.posting.terms_of(id)
+  var draft = Draft.of(@terms)
+
+  <title>"Edit {@terms.listing.title}"</title>
+  <h1>"Edit your tour"</h1>
+  <form
+    edits={edit @draft}
+    key={id}
+    on.submit={
+      await Server.posting.update(id, form)
+      router.push("/tours/{id}")
+    }
+  >
+    <ListingFields listing={edit @draft.listing}/>
+    <div class="card"><DayPicker days={edit @draft.days}/></div>
+    <CostFields costs={edit @draft.costs} day_count={@draft.days.size}/>
+    if @draft.costs.value() != @terms.costs {
+      <p class="alert warning">
+        "Check these costs before you save. If they're lower, schools that have committed get a lower price for good. If they're higher, only schools that join later pay more."
+      </p>
+    }
+    <footer>
+      <button type="button" on.click={router.push("/tours/{id}")}>"Cancel"</button>
+      <button class="primary">"Save changes"</button>
+    </footer>
+  </form>
+}
+
+view ListingFields(edit listing: Draft<Listing>) {
+  <div class="card stack">
+    <Field label="Title" value={edit @listing.title} placeholder="The Moon Soup Tour" required/>
+    <Field label="Area" value={edit @listing.region} placeholder="Hudson Valley, NY" required/>
+    <label>
+      "What a visit is like"
+      <textarea
+        value={edit @listing.about}
+        placeholder="Which grades it suits, how many children, and what you need in the room"
+      ></textarea>
+    </label>
+    <fieldset class="choices covers">
+      <legend>"Cover"</legend>
+      for cover in Cover.all {
+        <label>
+          <input
+            type="radio"
+            aria-label={cover.name}
+            value={cover.name}
+            checked={edit @listing.cover}
+          />
+          <BookCover cover={cover}/>
+        </label>
+      }
+    </fieldset>
+  </div>
+}
+
+view CostFields(edit costs: Draft<Costs>, day_count: Size) {
+  <div class="card stack">
+    <div class="columns amounts">
+      <DollarField label="Fee per half-day" amount={edit @costs.fee}/>
+      <DollarField label="Travel, round trip" amount={edit @costs.travel}/>
+      <DollarField label="Lodging per night" amount={edit @costs.night}/>
+    </div>
+    if @costs.value() is some(Costs { fee, travel, night }) and day_count > 0 {
+      schools = day_count * 2
+      <dl class="sum muted">
+        <Line label="The first school commits at" amount={fee + travel + night}/>
+        <Line
+          label="With all {schools} half-days booked, each pays"
+          amount={fee + part_of(travel, schools, 0) + part_of(night, 2, 0)}
+        />
+      </dl>
+    }
+  </div>
+}
+
+view DollarField(label: Str, edit amount: Draft<Cost>) {
+  <div>
+    <label>
+      {label}
+      <span class="input">
+        <span aria-hidden="true">"$"</span>
+        <input inputmode="decimal" aria-label={label} value={edit @amount} required/>
+      </span>
+    </label>
+  </div>
+}
