@@ -20,6 +20,9 @@ h2 { font-size: 1.3rem }
   .with-panel > aside { grid-area: 1 / 2 }
 }
 
+/* The one amount that a card is about. */
+.figure { font: 600 2.5rem / 1 var(--font-heading) }
+
 /* Amounts that add up, as on a receipt. */
 .sum { display: grid; grid-template-columns: 1fr; gap: 0.35rem }
 .sum > div { display: flex; justify-content: space-between; gap: 1rem }

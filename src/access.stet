@@ -3,6 +3,7 @@
 import calls
 import time
 import server/backend { User }
+import ./plan { Plan }
 import ./state { Profile, State }
 import ./tour { Tour }
 
@@ -71,4 +72,10 @@ pub fn tour_to_join(db: State, user_id: Str, id: Str) -> Tour {
 // A school is shown the price of no visit but this one.
 pub fn own_visit_index(saved: Tour, user_id: Str) -> Size? {
   saved.plan.visits.find_where(visit => visit.school_id == user_id)
+}
+
+// A whole plan has every school's price, so it's only for the tour's author.
+pub fn own_plan(db: State, user_id: Str, tour_id: Str) -> Plan? {
+  saved = any_tour(db, tour_id)
+  if is_author_of(saved, user_id) { saved.plan } else { none }
 }

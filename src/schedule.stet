@@ -22,7 +22,7 @@ pub data Schedule {
   costs: Costs,
   zone: Zone,
   days: List<Day>,
-  is_mine: Bool,
+  may_edit: Bool,
   join_refusal: Text?,
 }
 
@@ -40,7 +40,7 @@ export query of_tour(user: User, db: State, now: Now, id: Text) -> Schedule {
       bookings: bookings_on(db, user, saved, date),
       offers: offers.filter(offer => offer.slot.day == date),
     }),
-    is_mine: access.is_author_of(saved, user.id),
+    may_edit: access.is_author_of(saved, user.id) and not saved.is_over(today),
     join_refusal: access.join_refusal(db, user.id, saved),
   }
 }

@@ -71,3 +71,5 @@ pub fn Tour.status(self, today: Date) -> Status {
   if @last_day() < today { return :finished }
   if @open_slots(today).is_empty() { :closed } else { :open }
 }
+
+pub fn Tour.is_over(self, today: Date) -> Bool { @status(today) is :finished | :canceled }

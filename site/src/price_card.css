@@ -1,5 +1,4 @@
 .price-card { border-top: 4px solid var(--primary) }
-.figure { font: 600 2.75rem / 1 var(--font-heading) }
 
 .gauge {
   height: 0.75rem;

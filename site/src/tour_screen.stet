@@ -1,6 +1,7 @@
 // One tour. The panel beside its schedule depends on who is looking.
 import icons { Icon }
 import ../../share/money { dollars }
+import ../../src/ledger
 import ../../src/plan { Costs }
 import ../../src/profiles
 import ../../src/schedule { Offer, Schedule }
@@ -8,6 +9,7 @@ import ../../src/visits
 import ./commit_dialog { CommitDialog }
 import ./day_list { DayList }
 import ./layout { Shell }
+import ./ledger_views { CoverageCard, LedgerTable }
 import ./price_card { PriceCard }
 import ./tour_card { BookCover, StatusBadge, TourFacts }
 import ./tours_screen { ProfileNeeded }
@@ -16,6 +18,7 @@ view TourScreen(id: Text) at "/tours/{id}" in Shell {
   live tour = await Server.schedule.of_tour(id)
   live profile = await Server.profiles.mine()
   live visit = await Server.visits.mine_on(id)
+  live accounts = await Server.ledger.of_tour(id)
   live may_join = @tour.join_refusal is none and @visit is none and @tour.summary.status is :open
   var chosen: Offer? = none
 
@@ -26,6 +29,10 @@ view TourScreen(id: Text) at "/tours/{id}" in Shell {
     <div class="with-panel">
       <aside class="stack">
         if @visit is some(visit) { <PriceCard tour={@tour.summary} visit={visit}/> }
+        if @accounts is some(accounts) { <CoverageCard coverage={accounts.coverage}/> }
+        if @tour.may_edit {
+          <a class="button" href="/tours/{id}/edit"><Icon name={icons.pencil}/>"Edit tour"</a>
+        }
         <HowItsShared costs={@tour.costs}/>
       </aside>
       <div class="stack">
@@ -44,6 +51,7 @@ view TourScreen(id: Text) at "/tours/{id}" in Shell {
         <DayList days={@tour.days} may_join={@may_join} on.choose={@chosen = value}/>
       </div>
     </div>
+    if @accounts is some(accounts) { <LedgerTable entries={accounts.entries}/> }
     if @chosen is some(offer) {
       <CommitDialog
         tour={@tour}

@@ -1,0 +1,44 @@
+// What only a tour's author sees: each school's price, and what's uncovered.
+import fields
+import time { Date }
+import server/backend { User }
+import ../share/money { Usd }
+import ../share/slots { Session, Slot }
+import ./access
+import ./coverage { Coverage, coverage_of }
+import ./state { State }
+
+pub data Entry {
+  key visit_id: Text,
+  school: Text,
+  day: Date,
+  session: Session,
+  ceiling: Usd,
+  price: Usd,
+  gap: Usd,
+}
+
+pub Entry is fields.Fields
+
+pub data Ledger { coverage: Coverage, entries: List<Entry> }
+
+// This is none for anyone but the tour's author.
+export query of_tour(user: User, db: State, tour_id: Text) -> Ledger? {
+  plan = try access.own_plan(db, user.id, tour_id)
+  var entries = List<Entry>()
+  for index, visit in plan.visits {
+    Slot { day, session } = visit.slot
+    entries.push(Entry {
+      visit_id: visit.id,
+      school: access.profile_of(db, visit.school_id).name,
+      day,
+      session,
+      ceiling: visit.ceiling,
+      price: visit.price,
+      gap: plan.share(index).total - visit.price,
+    })
+  }
+
+  entries.sort_by(entry => (entry.day, Int(entry.session)))
+  Ledger { coverage: coverage_of(plan), entries }
+}

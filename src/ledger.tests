@@ -1,0 +1,59 @@
+import test_tabs { css }
+import server/scenarios { wait }
+import ./account { signed_in }
+import ./main { play }
+import ./posting { post_tour }
+import ./profiles { author, librarian }
+import ./visits { SharedMonday, book, leave, shared_monday }
+
+with scenarios, test_tabs
+
+test "an author watches their costs get covered, and sees the gap that a withdrawal leaves" {
+  play(() => {
+    (ada, ash) = (author(), librarian("Ash"))
+    id = post_tour(ada)
+    tab = ada.open_tab("/tours/{id}")
+    expect tab.texts(css(".figure")) == ["$900"] and tab.is_visible("No school is on this tour.")
+    expect tab.texts(css(".reasons div"))
+      == ["Travel, until a school commits $600", "Nights with no school $300"]
+
+    _ = ash.send(book(id, 6, :morning))
+    _ = librarian("Elm").send(book(id, 5, :afternoon))
+    _ = librarian("Oak").send(book(id, 5, :morning))
+    wait(15s)
+    expect tab.texts(css(".figure")) == ["$0"] and tab.is_visible("Fully covered")
+
+    leave(ash, id)
+    wait(15s)
+    expect tab.texts(css(".figure")) == ["$350"]
+    expect (tab.attribute(css(".gauge div"), "style") else "").contains("79%")
+    expect tab.texts(css(".reasons div"))
+      == ["Nights with no school $150", "Keeping prices from rising $200"]
+    expect tab.texts(css(".totals div"))
+      == ["Travel, nights and fees $1,700", "Schools owe you $1,350"]
+    expect column(tab, 1) == ["Oak School", "Elm School"]
+    expect column(tab, 2) == ["Morning on Mon, Apr 5", "Afternoon on Mon, Apr 5"]
+    expect column(tab, 3) == ["$675", "$850"]
+    expect column(tab, 4) == ["$675", "$675"]
+    expect column(tab, 5) == ["$100", "$100"]
+
+    // Dropping the empty day saves its night.
+    tab.click("Edit tour")
+    tab.click("Tue, Apr 6")
+    tab.click("Save changes")
+    expect tab.texts(css(".figure")) == ["$200"]
+  })
+}
+
+fn column(tab: test_tabs.BrowserTab, number: Int) -> List<Text> {
+  tab.texts(css("tbody tr > :nth-child({number})")).filter(text => not text.is_empty())
+}
+
+test "nobody but its author gets a tour's ledger" {
+  play(() => {
+    SharedMonday { id, oak, .. } = shared_monday()
+    for other in [oak, author("Bea"), signed_in("admin")] {
+      expect other.send(Server.ledger.of_tour(id)) is none
+    }
+  })
+}
