@@ -4,13 +4,14 @@
 @palette { color: #3d4db7; gray: warm }
 
 :root {
-  --radius: 0.75rem;
+  --radius: 0.6rem;
+  --font-size: 0.9375rem;
   --font-heading: "Iowan Old Style", "Palatino Linotype", Charter, Georgia, serif;
 }
 
-body { background: light-dark(#fcfaf5, var(--background)) }
 h1 { font-size: 2rem }
-h2 { font-size: 1.3rem }
+h2 { font-family: var(--font-heading); font-size: 1.35rem }
+main form { max-width: none }
 .brand { font-family: var(--font-heading); font-size: 1.15rem }
 
 /* A panel and then the main column. On a wide screen the panel is on the right. */

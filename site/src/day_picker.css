@@ -1,4 +1,4 @@
-.picker { max-width: 26rem; gap: 0.5rem }
+.picker { gap: 0.5rem }
 .turner { display: flex; align-items: center; justify-content: space-between }
 .month { display: grid; grid-template-columns: repeat(7, 1fr); gap: 0.25rem; text-align: center }
 

@@ -1,1 +1,1 @@
-.coverage { border-top: 4px solid var(--primary); --gauge-rest: var(--warning-mark) }
+.coverage { --gauge-rest: var(--warning-mark) }

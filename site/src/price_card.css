@@ -1,5 +1,3 @@
-.price-card { border-top: 4px solid var(--primary) }
-
 .gauge {
   height: 0.75rem;
   border-radius: 1rem;

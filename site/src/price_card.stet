@@ -39,7 +39,6 @@ pub view PriceCard(tour: Summary, visit: OwnVisit) {
 
 view WithdrawButton(tour: Summary, visit: OwnVisit) {
   <button
-    class="ghost"
     on.click={
       detail = "You'll owe nothing, and {tour.author} will cover your share of the trip. A school can rejoin a tour once, at whatever the price is then."
       if await dialog.confirm(

@@ -2,6 +2,7 @@
   display: grid;
   grid-template-columns: auto minmax(0, 1fr);
   gap: 0.75rem 1rem;
+  margin-bottom: 2rem;
   overflow-wrap: anywhere;
   --book-width: 4.5rem;
 }

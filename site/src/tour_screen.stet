@@ -99,7 +99,7 @@ view HowItsShared(costs: Costs) {
       </li>
       <li>
         <Icon name={icons.shield_check}/>
-        <span>"If a school withdraws, the author covers the gap."</span>
+        <span>"The author covers any withdrawal"</span>
       </li>
     </ul>
   </section>

@@ -8,6 +8,7 @@
   padding: 2rem 1.25rem;
 }
 .pitch { display: grid; gap: 1rem }
+.pitch > * { margin: 0 }
 .pitch p { font-size: 1.15rem; color: var(--muted-foreground) }
 h1 { font-size: clamp(2rem, 5vw, 3rem); line-height: 1.08 }
 
