@@ -2,8 +2,8 @@
 // test the user themselves.
 import calls
 import time
-import server/backend { User }
-import ./plan { Plan }
+import server/backend { Tx, User }
+import ./roles { Role }
 import ./state { Profile, State }
 import ./tour { Tour }
 
@@ -47,6 +47,20 @@ pub fn own_tour(db: State, user_id: Str, id: Str) -> Tour {
   saved
 }
 
+// Staff can too, so that they can take down a tour that isn't real.
+pub fn may_cancel(saved: Tour, user_id: Str, role: Int) -> Bool {
+  is_author_of(saved, user_id) or role >= Role.staff.rank()
+}
+
+pub fn tour_to_cancel(db: State, tx: Tx, id: Str) -> Tour {
+  saved = any_tour(db, id)
+  if not may_cancel(saved, tx.user_id, tx.role) {
+    fail calls.forbidden("Only this tour's author can cancel it.")
+  }
+
+  saved
+}
+
 // ## Visits
 
 // Says why the user may not join this tour, or gives none if they may. The page shows this too, so
@@ -74,8 +88,8 @@ pub fn own_visit_index(saved: Tour, user_id: Str) -> Size? {
   saved.plan.visits.find_where(visit => visit.school_id == user_id)
 }
 
-// A whole plan has every school's price, so it's only for the tour's author.
-pub fn own_plan(db: State, user_id: Str, tour_id: Str) -> Plan? {
+// A ledger has every school's price, so it's only for the tour's author.
+pub fn tour_for_ledger(db: State, user_id: Str, tour_id: Str) -> Tour? {
   saved = any_tour(db, tour_id)
-  if is_author_of(saved, user_id) { saved.plan } else { none }
+  if is_author_of(saved, user_id) { saved } else { none }
 }

@@ -1,11 +1,12 @@
 // What only a tour's author sees: each school's price, and what's uncovered.
 import fields
 import time { Date }
-import server/backend { User }
+import server/backend { Now, User }
 import ../share/money { Usd }
 import ../share/slots { Session, Slot }
 import ./access
 import ./coverage { Coverage, coverage_of }
+import ./plan { schools_on }
 import ./state { State }
 
 pub data Entry {
@@ -16,6 +17,7 @@ pub data Entry {
   ceiling: Usd,
   price: Usd,
   gap: Usd,
+  may_cancel: Bool,
 }
 
 pub Entry is fields.Fields
@@ -23,8 +25,16 @@ pub Entry is fields.Fields
 pub data Ledger { coverage: Coverage, entries: List<Entry> }
 
 // This is none for anyone but the tour's author.
-export query of_tour(user: User, db: State, tour_id: Text) -> Ledger? {
-  plan = try access.own_plan(db, user.id, tour_id)
+export query of_tour(user: User, db: State, now: Now, tour_id: Text) -> Ledger? {
+  saved = try access.tour_for_ledger(db, user.id, tour_id)
+  today = saved.today(now)
+
+  // The author of a canceled tour doesn't stay for its empty nights.
+  var plan = copy saved.plan
+  if saved.is_canceled {
+    plan.days.retain(day => schools_on(saved.plan.visits, day) > 0)
+  }
+
   var entries = List<Entry>()
   for index, visit in plan.visits {
     Slot { day, session } = visit.slot
@@ -36,6 +46,7 @@ export query of_tour(user: User, db: State, tour_id: Text) -> Ledger? {
       ceiling: visit.ceiling,
       price: visit.price,
       gap: plan.share(index).total - visit.price,
+      may_cancel: day >= today,
     })
   }
 

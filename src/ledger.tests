@@ -15,7 +15,7 @@ test "an author watches their costs get covered, and sees the gap that a withdra
     tab = ada.open_tab("/tours/{id}")
     expect tab.texts(css(".figure")) == ["$900"] and tab.is_visible("No school is on this tour.")
     expect tab.texts(css(".reasons div"))
-      == ["Travel, until a school commits $600", "Nights with no school $300"]
+      == ["Travel with no school $600", "Nights with no school $300"]
 
     _ = ash.send(book(id, 6, :morning))
     _ = librarian("Elm").send(book(id, 5, :afternoon))

@@ -4,6 +4,7 @@ import server/backend { Now, User }
 import ../share/slots { Session, Slot }
 import ../share/zones { Zone }
 import ./access
+import ./canceling { Stakes }
 import ./plan { Costs, Share }
 import ./state { State }
 import ./tour { Tour }
@@ -23,6 +24,7 @@ pub data Schedule {
   zone: Zone,
   days: List<Day>,
   may_edit: Bool,
+  if_canceled: Stakes?,  // This is none unless the user may cancel the tour.
   join_refusal: Text?,
 }
 
@@ -30,6 +32,7 @@ export query of_tour(user: User, db: State, now: Now, id: Text) -> Schedule {
   saved = access.any_tour(db, id)
   today = saved.today(now)
   offers = saved.open_slots(today).map(slot => Offer { slot, share: saved.plan.quote(slot) })
+  may_cancel = access.may_cancel(saved, user.id, user.role) and not saved.is_over(today)
   Schedule {
     summary: summary(db, id, saved, now),
     author_town: access.profile_of(db, saved.author_id).town,
@@ -41,6 +44,7 @@ export query of_tour(user: User, db: State, now: Now, id: Text) -> Schedule {
       offers: offers.filter(offer => offer.slot.day == date),
     }),
     may_edit: access.is_author_of(saved, user.id) and not saved.is_over(today),
+    if_canceled: if may_cancel { Stakes(id, saved) } else { none },
     join_refusal: access.join_refusal(db, user.id, saved),
   }
 }

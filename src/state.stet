@@ -98,10 +98,12 @@ pub State is saved_state.Stored {
 
     only_own_visits = tours.all_changes(before.tours, (_, old_tour, new_tour) => {
       (some(earlier), some(current)) = (old_tour, new_tour) else return true
-      tour_rules.keeps_other_schools(earlier.plan, current.plan, tx.user_id)
+      earlier.author_id == tx.user_id
+        or tx.role >= Role.staff.rank()
+        or tour_rules.keeps_other_schools(earlier.plan, current.plan, tx.user_id)
     })
 
-    kept_visits = tx.keeps_rule("a school can only withdraw itself", only_own_visits)
+    kept_visits = tx.keeps_rule("only its school, its author or staff end a visit", only_own_visits)
     proved require kept_visits
   }
 

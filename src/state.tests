@@ -73,8 +73,9 @@ test "a school commits for itself, in time, at the quote" {
   expect not is_allowed("ada", current => current.tours.put("2", adas_tour()))
 }
 
-test "a school can only withdraw itself" {
-  expect may_change_tour("oak", it => it.remove_school("oak"))
+test "only its school, its author or staff end a visit" {
+  expect may_change_tour(each("oak", "ada"), it => it.remove_school("oak"))
+  expect may_change_tour("clerk", Role.staff.rank(), it => it.remove_school("oak"))
   expect not may_change_tour("elm", it => it.remove_school("oak"))
 }
 

@@ -5,6 +5,7 @@ import ../../share/slots { Slot }
 import ../../src/coverage { Coverage }
 import ../../src/ledger { Entry }
 import ./breakdown { Line }
+import ./cancel_buttons { CancelVisitButton }
 import ./price_card { Gauge }
 
 pub view CoverageCard(coverage: Coverage) {
@@ -18,7 +19,7 @@ pub view CoverageCard(coverage: Coverage) {
     if coverage.uncovered > 0 {
       <dl class="sum warning reasons">
         if coverage.unshared_travel > 0 {
-          <Line label="Travel, until a school commits" amount={coverage.unshared_travel}/>
+          <Line label="Travel with no school" amount={coverage.unshared_travel}/>
         }
         if coverage.empty_nights > 0 {
           <Line label="Nights with no school" amount={coverage.empty_nights}/>
@@ -35,13 +36,14 @@ pub view CoverageCard(coverage: Coverage) {
   </section>
 }
 
-pub view LedgerTable(entries: List<Entry>) {
+pub view LedgerTable(tour_id: Str, entries: List<Entry>) {
   live columns = [
     data_table.column("school", "School", cell_class: "wrap"),
     data_table.column("day", "Visit"),
     data_table.column("ceiling", "Committed at"),
     data_table.column("price", "Owes"),
     data_table.column("gap", "You cover"),
+    data_table.actions_column("Cancel"),
   ]
   live table = data_table.table(entries, entry => entry.visit_id, @columns, is_paged: false)
 
@@ -56,6 +58,7 @@ pub view LedgerTable(entries: List<Entry>) {
           "gap" => <span class={if entry.gap > 0 { "warning" } else { "muted" }}>
             {dollars(entry.gap)}
           </span>
+          "actions" => if entry.may_cancel { <CancelVisitButton tour_id={tour_id} entry={entry}/> }
           else => "{entry.school}"
         }
       }

@@ -6,6 +6,7 @@ import ../../src/plan { Costs }
 import ../../src/profiles
 import ../../src/schedule { Offer, Schedule }
 import ../../src/visits
+import ./cancel_buttons { CancelTourButton }
 import ./commit_dialog { CommitDialog }
 import ./day_list { DayList }
 import ./layout { Shell }
@@ -30,9 +31,6 @@ view TourScreen(id: Text) at "/tours/{id}" in Shell {
       <aside class="stack">
         if @visit is some(visit) { <PriceCard tour={@tour.summary} visit={visit}/> }
         if @accounts is some(accounts) { <CoverageCard coverage={accounts.coverage}/> }
-        if @tour.may_edit {
-          <a class="button" href="/tours/{id}/edit"><Icon name={icons.pencil}/>"Edit tour"</a>
-        }
         <HowItsShared costs={@tour.costs}/>
       </aside>
       <div class="stack">
@@ -51,7 +49,7 @@ view TourScreen(id: Text) at "/tours/{id}" in Shell {
         <DayList days={@tour.days} may_join={@may_join} on.choose={@chosen = value}/>
       </div>
     </div>
-    if @accounts is some(accounts) { <LedgerTable entries={accounts.entries}/> }
+    if @accounts is some(accounts) { <LedgerTable tour_id={id} entries={accounts.entries}/> }
     if @chosen is some(offer) {
       <CommitDialog
         tour={@tour}
@@ -74,6 +72,14 @@ view TourHeading(tour: Schedule) {
       <TourFacts summary={tour.summary}/>
     </div>
     if not @listing.about.is_blank() { <p class="about">{@listing.about}</p> }
+    <div class="row actions">
+      if tour.may_edit {
+        <a class="button" href="/tours/{tour.summary.id}/edit">
+          <Icon name={icons.pencil}/>"Edit tour"
+        </a>
+      }
+      if tour.if_canceled is some(stakes) { <CancelTourButton stakes={stakes}/> }
+    </div>
   </div>
 }
 

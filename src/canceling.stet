@@ -1,0 +1,46 @@
+// How an author calls off one visit, or the rest of a tour.
+import calls { Seen }
+import server/backend { Tx }
+import ./access
+import ./state { State }
+import ./tour { Tour }
+
+export mutation cancel_visit(edit db: State, edit tx: Tx, tour_id: Text, visit_id: Text) {
+  saved = access.own_tour(db, tx.user_id, tour_id)
+  visit = saved.plan.visits.first_where(it => it.id == visit_id)
+    else fail calls.not_found("That visit has already been called off.")
+
+  if visit.slot.day < saved.today(tx.now) {
+    fail calls.invalid("That visit's day has passed, so it can't be canceled.")
+  }
+
+  var changed = copy saved
+  changed.remove_school(visit.school_id)
+  db.tours.put(tour_id, changed)
+}
+
+// What someone saw when they chose to cancel a tour. A school that has joined since might change
+// their mind.
+pub data Stakes { tour_id: Text, visit_ids: List<Text> }
+
+pub fn Stakes.new(tour_id: Str, saved: Tour) -> Stakes {
+  Stakes { tour_id, visit_ids: saved.plan.visits.map(visit => visit.id) }
+}
+
+export mutation cancel_tour(edit db: State, edit tx: Tx, seen: Seen<Stakes>) {
+  tour_id = seen.value.tour_id
+  saved = access.tour_to_cancel(db, tx, tour_id)
+  today = saved.today(tx.now)
+  if saved.is_over(today) {
+    fail calls.invalid("This tour has already ended or been canceled.")
+  }
+
+  seen.check_unchanged(
+    Stakes(tour_id, saved),
+    message: "A school has just joined or left. Please look again.",
+  )
+
+  var changed = Tour { ..saved, is_canceled: true }
+  changed.plan.visits.retain(visit => visit.slot.day < today)
+  db.tours.put(tour_id, changed)
+}
