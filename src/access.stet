@@ -3,8 +3,9 @@
 import calls
 import time
 import server/backend { Tx, User }
+import server/private_rows { Private }
 import ./roles { Role }
-import ./state { Profile, State }
+import ./state { Notice, Profile, State }
 import ./tour { Tour }
 
 // ## Profiles
@@ -92,4 +93,21 @@ pub fn own_visit_index(saved: Tour, user_id: Str) -> Size? {
 pub fn tour_for_ledger(db: State, user_id: Str, tour_id: Str) -> Tour? {
   saved = any_tour(db, tour_id)
   if is_author_of(saved, user_id) { saved } else { none }
+}
+
+// ## Private rows
+
+// Returns none if the row is someone else's.
+pub fn own<T>(user_id: Str, stored: Private<T>) -> read T? {
+  from stored
+
+  claim if result is not none { stored.owner == user_id }
+
+  stored.read(private_rows.read_as(user_id))
+}
+
+// The user's latest 200 notices about a tour, newest first, with their ids.
+pub fn own_notices(db: State, user_id: Str, tour_id: Str) -> List<(Text, Notice)> {
+  latest = db.notices.all().under((user_id, tour_id)).reversed().limit(200).to_list()
+  latest.filter_map(((key, stored)) => some((key.2, try own(user_id, stored))))
 }

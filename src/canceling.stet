@@ -2,6 +2,7 @@
 import calls { Seen }
 import server/backend { Tx }
 import ./access
+import ./announcing { save_tour }
 import ./state { State }
 import ./tour { Tour }
 
@@ -16,7 +17,7 @@ export mutation cancel_visit(edit db: State, edit tx: Tx, tour_id: Text, visit_i
 
   var changed = copy saved
   changed.remove_school(visit.school_id)
-  db.tours.put(tour_id, changed)
+  save_tour(edit db, edit tx, tour_id, saved, changed)
 }
 
 // What someone saw when they chose to cancel a tour. A school that has joined since might change
@@ -42,5 +43,5 @@ export mutation cancel_tour(edit db: State, edit tx: Tx, seen: Seen<Stakes>) {
 
   var changed = Tour { ..saved, is_canceled: true }
   changed.plan.visits.retain(visit => visit.slot.day < today)
-  db.tours.put(tour_id, changed)
+  save_tour(edit db, edit tx, tour_id, saved, changed)
 }

@@ -5,6 +5,7 @@ import server/backend { Tx, User }
 import ../share/days { day_text }
 import ../share/zones { Zone }
 import ./access
+import ./announcing { save_tour }
 import ./plan { Costs, Plan, schools_on }
 import ./state { State }
 import ./tour { Listing, Tour, max_days, today_in }
@@ -38,7 +39,7 @@ export mutation update(edit db: State, edit tx: Tx, id: Text, change: Edit<Terms
   var edited = Tour { ..saved, listing: terms.listing }
   edited.plan.days = checked_days(saved.plan, terms.days, today)
   edited.plan.change_costs(terms.costs)
-  db.tours.put(id, edited)
+  save_tour(edit db, edit tx, id, saved, edited)
   Terms(edited)
 }
 

@@ -5,6 +5,7 @@ import ./account
 import ./account_mail
 import ./canceling
 import ./ledger
+import ./news
 import ./people
 import ./posting
 import ./profiles
@@ -26,6 +27,7 @@ pub fn add(edit router: backend.Router) {
   account.add_routes(edit router)
   canceling.add_routes(edit router)
   ledger.add_routes(edit router)
+  news.add_routes(edit router)
   people.add_routes(edit router)
   posting.add_routes(edit router)
   profiles.add_routes(edit router)

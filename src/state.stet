@@ -2,8 +2,10 @@
 // synced to a log on disk before the reply is sent.
 import time
 import server/members
+import server/private_rows { Private }
 import server/saved_state
 import server/store
+import ../share/money { Usd }
 import ./coverage { coverage_of }
 import ./roles { Role }
 import ./tour { Place, Tour }
@@ -26,11 +28,17 @@ pub TourIndexes is store.Indexes<Text, Tour> {
   }
 }
 
+// Something that happened on a tour, as it's told to one person. `price` is their school's new one.
+pub data Notice { at: Moment, text: Text, price: Usd? }
+
 pub type State {
   // By user id. Show these to others, and not email addresses.
   pub names: store.Table<Text, UserName> = store.Table(),
   pub profiles: store.Table<Text, Profile> = store.Table(),                         // by user id
   pub tours: store.Table<Text, Tour, store.InMemory, TourIndexes> = store.Table(),  // by id
+
+  // By the ids of its reader, its tour and itself.
+  pub notices: store.Table<(Text, Text, Text), Private<Notice>> = store.Table(),
 }
 
 pub State is store.Tables
@@ -57,7 +65,7 @@ pub State is saved_state.Stored {
   // nothing is saved. state.tests breaks each one on purpose.
   fn rules(before: State, after: State, edit tx: saved_state.Tx) {
     // A new table won't compile until it's listed here. Give it a rule, or write `name: _`.
-    State { names, profiles, tours } = after
+    State { names, profiles, tours, notices } = after
 
     only_own_name = names.all_changes(before.names, (member_id, _, _) => member_id == tx.user_id)
     tx.guard_rule(
@@ -67,6 +75,9 @@ pub State is saved_state.Stored {
 
     only_own_profile = profiles.all_changes(before.profiles, (id, _, _) => id == tx.user_id)
     tx.guard_rule("nobody changes someone else's profile", only_own_profile)
+
+    history_is_fixed = notices.all_old_rows(before.notices, _ => false)
+    tx.guard_rule("a notice is never changed or removed", history_is_fixed)
 
     only_own_terms = tours.all_changes(before.tours, (_, old_tour, new_tour) => {
       current = new_tour else return false

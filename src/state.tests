@@ -10,11 +10,16 @@ fn adas_tour() -> Tour {
   Tour { author_id: "ada", listing, zone: :eastern, plan: plan_for_three() }
 }
 
+fn oaks_notice(text: Str) -> Private<Notice> {
+  Private("oak", Notice { at: Moment.epoch(), text, price: none })
+}
+
 // Returns whether the rules let `user_id` make this edit to a State that has Ada's tour, on
 // April 1.
 fn is_allowed(user_id: Str, role: Int = 0, make_edit: fn(edit State)) -> Bool {
   var before = State {}
   before.tours.insert("1", adas_tour())
+  before.notices.insert(("oak", "1", "1"), oaks_notice("You committed."))
   var after = copy before, tx = saved_state.fake_tx(user_id, april(2).start_of_day(), role)
   make_edit(edit after)
   saved_state.run_rules(before, after, edit tx)
@@ -37,6 +42,12 @@ test "nobody changes someone else's profile" {
   profile = Profile { kind: :school, name: "Oak", town: "Hudson" }
   expect is_allowed("oak", current => current.profiles.put("oak", profile))
   expect not is_allowed("elm", current => current.profiles.put("oak", profile))
+}
+
+test "a notice is never changed or removed" {
+  expect is_allowed("ada", current => current.notices.put(("oak", "1", "2"), oaks_notice("Hello")))
+  expect not is_allowed("ada", current => current.notices.put(("oak", "1", "1"), oaks_notice("")))
+  expect not is_allowed("oak", current => current.notices.remove(("oak", "1", "1")))
 }
 
 test "only its author sets a tour's terms, and nobody erases it" {

@@ -5,6 +5,7 @@ import ../share/days { day_text }
 import ../share/money { Usd, dollars }
 import ../share/slots { Slot }
 import ./access
+import ./announcing { save_tour }
 import ./plan { Refusal, Share }
 import ./state { State }
 import ./tour { Tour }
@@ -57,7 +58,7 @@ export mutation commit(
     fail calls.invalid(explain(refusal))
   }
 
-  db.tours.put(tour_id, changed)
+  save_tour(edit db, edit tx, tour_id, saved, changed)
   price
 }
 
@@ -88,5 +89,5 @@ export mutation withdraw(edit db: State, edit tx: Tx, tour_id: Text, visit_id: T
 
   var changed = copy saved
   changed.remove_school(tx.user_id)
-  db.tours.put(tour_id, changed)
+  save_tour(edit db, edit tx, tour_id, saved, changed)
 }

@@ -176,7 +176,7 @@ test "a librarian watches their price fall, and then hold when a neighbor leaves
     _ = elm.send(book(id, 5, :afternoon))
     expect becomes_true(15s, () => tab.texts(css(".figure")) == ["$775"])
     expect tab.is_visible("Down $375")
-    expect (tab.attribute(css(".gauge div"), "style") else "").contains("67%")
+    expect (tab.attribute(css(".price-card .gauge div"), "style") else "").contains("67%")
     expect tab.texts(css(".outlook"))
       == ["You committed at $1,150. If a school takes each free half-day, you'll pay $625."]
 

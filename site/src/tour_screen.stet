@@ -2,6 +2,7 @@
 import icons { Icon }
 import ../../share/money { dollars }
 import ../../src/ledger
+import ../../src/news
 import ../../src/plan { Costs }
 import ../../src/profiles
 import ../../src/schedule { Offer, Schedule }
@@ -11,6 +12,7 @@ import ./commit_dialog { CommitDialog }
 import ./day_list { DayList }
 import ./layout { Shell }
 import ./ledger_views { CoverageCard, LedgerTable }
+import ./news_list { NewsList }
 import ./price_card { PriceCard }
 import ./tour_card { BookCover, StatusBadge, TourFacts }
 import ./tours_screen { ProfileNeeded }
@@ -20,6 +22,7 @@ view TourScreen(id: Text) at "/tours/{id}" in Shell {
   live profile = await Server.profiles.mine()
   live visit = await Server.visits.mine_on(id)
   live accounts = await Server.ledger.of_tour(id)
+  live story = await Server.news.mine_on(id)
   live may_join = @tour.join_refusal is none and @visit is none and @tour.summary.status is :open
   var chosen: Offer? = none
 
@@ -50,6 +53,7 @@ view TourScreen(id: Text) at "/tours/{id}" in Shell {
       </div>
     </div>
     if @accounts is some(accounts) { <LedgerTable tour_id={id} entries={accounts.entries}/> }
+    if not @story.is_empty() { <NewsList items={@story}/> }
     if @chosen is some(offer) {
       <CommitDialog
         tour={@tour}

@@ -1,0 +1,74 @@
+// Works out who needs to hear what when a tour changes.
+import server/backend { Tx }
+import server/private_rows { Private }
+import ../share/money { Usd, dollars }
+import ./access
+import ./coverage { coverage_of }
+import ./plan { Visit }
+import ./state { Notice, State }
+import ./tour { Tour }
+
+// Every change to a posted tour is saved through this, so that none goes unannounced.
+pub fn save_tour(edit db: State, edit tx: Tx, tour_id: Str, before: Tour, after: Tour) {
+  for Message { reader_id, text, price } in messages(db, tx.user_id, before, after) {
+    notice = Notice { at: tx.now, text, price }
+    db.notices.insert((reader_id, tour_id, tx.new_id()), Private(reader_id, notice))
+  }
+
+  db.tours.put(tour_id, after)
+}
+
+data Message { reader_id: Text, text: Text, price: Usd? = none }
+
+fn messages(db: State, actor_id: Str, before: Tour, after: Tour) -> List<Message> {
+  joined = after.plan.visits.filter(visit => not before.plan.has_school(visit.school_id))
+  left = before.plan.visits.filter(visit => not after.plan.has_school(visit.school_id))
+  cause = match joined {
+    [visit, ..] => "{school_name(db, visit)} joined"
+    [] => "The author changed the costs"
+  }
+
+  joined.flat_map(visit => on_joining(db, after, visit))
+    + left.flat_map(visit => on_leaving(db, actor_id, after, visit))
+    + on_falling_prices(before, after, cause)
+    + on_takedown(actor_id, before, after)
+}
+
+fn school_name(db: State, visit: Visit) -> Text { access.profile_of(db, visit.school_id).name }
+
+fn on_joining(db: State, after: Tour, visit: Visit) -> List<Message> {
+  booking = "committed at {dollars(visit.ceiling)} ({visit.slot.label()})."
+  [
+    Message { reader_id: visit.school_id, text: "You {booking}", price: visit.price },
+    Message { reader_id: after.author_id, text: "{school_name(db, visit)} {booking}" },
+  ]
+}
+
+fn on_leaving(db: State, actor_id: Str, after: Tour, visit: Visit) -> List<Message> {
+  (school, when) = (school_name(db, visit), visit.slot.label())
+  gap = "That leaves {dollars(coverage_of(after.plan).uncovered)} uncovered in all."
+  (to_school, to_author) = if actor_id == visit.school_id {
+    ("You withdrew ({when}).", "{school} withdrew ({when}). {gap}")
+  } else {
+    ("Your visit was canceled ({when}).", "The visit to {school} was canceled ({when}).")
+  }
+
+  [
+    Message { reader_id: visit.school_id, text: "{to_school} You owe nothing." },
+    Message { reader_id: after.author_id, text: to_author },
+  ]
+}
+
+fn on_falling_prices(before: Tour, after: Tour, cause: Str) -> List<Message> {
+  after.plan.visits.filter_map(visit => {
+    earlier = try before.plan.visits.first_where(it => it.id == visit.id)
+    if visit.price == earlier.price { return none }
+    text = "{cause}, so your price fell by {dollars(earlier.price - visit.price)}."
+    some(Message { reader_id: visit.school_id, text, price: visit.price })
+  })
+}
+
+fn on_takedown(actor_id: Str, before: Tour, after: Tour) -> List<Message> {
+  if after.is_canceled == before.is_canceled or actor_id == after.author_id { return [] }
+  [Message { reader_id: after.author_id, text: "This site's staff canceled your tour." }]
+}

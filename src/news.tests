@@ -1,0 +1,50 @@
+import test_tabs { css }
+import server/scenarios { TestClient }
+import ./account { signed_in }
+import ./canceling { cancellation }
+import ./main { play }
+import ./posting { edit_tour, post_tour }
+import ./visits { SharedMonday, book, leave, shared_monday }
+
+with scenarios
+
+fn story(reader: TestClient, tour_id: Str) -> List<Text> {
+  reader.send(Server.news.mine_on(tour_id)).map(item => item.text).reversed()
+}
+
+test "a librarian sees each step by which their price fell, and why" with test_tabs {
+  play(() => {
+    SharedMonday { id, ada, oak, elm } = shared_monday()
+    edit_tour(ada, id, terms => { terms.costs.travel = 500 })
+    leave(elm, id)
+    _ = oak.send(book(post_tour(ada), 6, :morning))
+
+    tab = oak.open_tab("/tours/{id}")
+    expect tab.texts(css(".news p")) == [
+      "The author changed the costs, so your price fell by $50.",
+      "Elm School joined, so your price fell by $375.",
+      "You committed at $1,150 (Morning on Mon, Apr 5).",
+    ]
+    expect tab.texts(css(".news strong")) == ["$725", "$775", "$1,150"]
+    expect (tab.attribute(css(".news li:first-child .gauge div"), "style") else "").contains("63%")
+  })
+}
+
+test "an author hears who came and went, and each school hears how its visit ended" {
+  play(() => {
+    SharedMonday { id, ada, oak, elm } = shared_monday()
+    leave(elm, id)
+    signed_in("admin").send(cancellation(ada, id))
+    expect story(ada, id) == [
+      "Oak School committed at $1,150 (Morning on Mon, Apr 5).",
+      "Elm School committed at $775 (Afternoon on Mon, Apr 5).",
+      "Elm School withdrew (Afternoon on Mon, Apr 5). That leaves $525 uncovered in all.",
+      "The visit to Oak School was canceled (Morning on Mon, Apr 5).",
+      "This site's staff canceled your tour.",
+    ]
+    expect story(oak, id).last()
+      == "Your visit was canceled (Morning on Mon, Apr 5). You owe nothing."
+    expect story(elm, id).last() == "You withdrew (Afternoon on Mon, Apr 5). You owe nothing."
+    expect story(signed_in("admin"), id).is_empty()
+  })
+}
