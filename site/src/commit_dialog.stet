@@ -9,17 +9,13 @@ import ./breakdown { Breakdown }
 // `tour` follows other people's changes, but `offer` stays as it was chosen. So a price can't rise
 // under someone's finger: they have to ask for the new one, which `on.review` then gives.
 pub view CommitDialog(tour: Schedule, offer: Offer, on.review: Offer, on.close) {
-  claim before Server.visits.commit(_, slot, accepted) {
-    slot == offer.slot and accepted == offer.share.total
-  }
-
   live shown = offer.share.total
   live current = tour.days.flat_map(day => day.offers).first_where(it => it.slot == offer.slot)
 
   <dialog.Dialog aria-label="Commit your school" on.close={on.close()}>
     <form
       on.submit={
-        price = await Server.visits.commit(tour.summary.id, offer.slot, offer.share.total)
+        price = await Server.visits.commit(tour.summary.id, offer.slot, @shown)
         toasts.show("You're on the tour, at {dollars(price)} or less.", kind: :success)
         on.close()
       }
