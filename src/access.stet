@@ -5,13 +5,13 @@ import time
 import server/backend { Tx, User }
 import server/private_rows { Private }
 import ./roles { Role }
-import ./state { Notice, Profile, State }
+import ./state { Contact, Notice, Profile, State }
 import ./tour { Tour }
 
 // ## Profiles
 
 // This is none until the user has said whether they're an author or a librarian.
-pub fn own_profile(db: State, user: User) -> Profile? { db.profiles.get(user.id) }
+pub fn own_profile(db: State, user_id: Str) -> Profile? { db.profiles.get(user_id) }
 
 // The profile of a tour's author, or of a school that has been on one. Everyone may see those.
 pub fn profile_of(db: State, id: Str) -> Profile {
@@ -27,8 +27,10 @@ pub fn check_is_author(db: State, user_id: Str) {
 // ## Tours
 // Everyone may see a tour's listing, costs and schedule.
 
+pub fn find_tour(db: State, id: Str) -> Tour? { db.tours.get(id) }
+
 pub fn any_tour(db: State, id: Str) -> Tour {
-  db.tours.get(id) else fail calls.not_found("There's no tour at this address.")
+  find_tour(db, id) else fail calls.not_found("There's no tour at this address.")
 }
 
 pub fn unfinished_tours(db: State, now: Moment) -> List<(Text, Tour)> {
@@ -110,4 +112,22 @@ pub fn own<T>(user_id: Str, stored: Private<T>) -> read T? {
 pub fn own_notices(db: State, user_id: Str, tour_id: Str) -> List<(Text, Notice)> {
   latest = db.notices.all().under((user_id, tour_id)).reversed().limit(200).to_list()
   latest.filter_map(((key, stored)) => some((key.2, try own(user_id, stored))))
+}
+
+pub fn own_contact(db: State, user_id: Str) -> Contact? {
+  stored = try db.contacts.get(user_id)
+  own(user_id, stored)
+}
+
+// Someone else's contact details, if the user has a visit with them on this tour.
+pub fn contact(saved: Tour, user_id: Str, stored: Private<Contact>) -> Contact? {
+  claim (result is not none) == any visit in saved.plan.visits {
+    (user_id == saved.author_id and stored.owner == visit.school_id)
+      or (user_id == visit.school_id and stored.owner == saved.author_id)
+  }
+
+  is_visiting = is_author_of(saved, user_id) and saved.plan.has_school(stored.owner)
+  is_hosting = is_author_of(saved, stored.owner) and saved.plan.has_school(user_id)
+  if not (is_visiting or is_hosting) { return none }
+  stored.read(private_rows.read_as(stored.owner))
 }

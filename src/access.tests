@@ -1,12 +1,14 @@
+import calls { Edit }
 import server/access_test { Customer }
-import server/scenarios { anonymous }
+import server/scenarios { Reply, TestClient, anonymous }
 import server/two_worlds
 import ./account { joined, signed_in }
 import ./main { play }
 import ./people { invited }
 import ./posting { edit_tour, post_tour }
-import ./profiles { author, librarian }
-import ./visits { book }
+import ./profiles { Details, author, librarian }
+import ./state { ShortText }
+import ./visits { SharedMonday, book, shared_monday }
 
 // This fails if a user can see or change what's another's, or use what's only for staff. It finds
 // each export by itself. The list is of those that are meant for everyone.
@@ -25,8 +27,7 @@ test "each route keeps users apart" with scenarios {
 }
 
 // The test above lets a `:shared` route send anything. This one plays a scene twice, changing only
-// a secret, and fails if any route then sends an outsider something different. Copy it for each
-// thing that your app hides, such as a private title or a bid.
+// a secret, and fails if any route then sends an outsider something different.
 test "only staff can tell what a member's email address is" with scenarios {
   set_time_limit(5m)
   two_worlds.run(play, worlds => {
@@ -38,6 +39,24 @@ test "only staff can tell what a member's email address is" with scenarios {
       () => admin.post_call(Server.people.invite("Ann", "amy@example.com", :member)),
     )
   })
+}
+
+test "a school's phone number is hidden from all but its author" with scenarios {
+  set_time_limit(5m)
+  two_worlds.run(play, worlds => {
+    SharedMonday { oak, elm, .. } = shared_monday()
+    saved = oak.send(Server.profiles.mine()) else panic("Oak has a profile")
+    _ = worlds.secretly_either(
+      owner: oak,
+      outsiders: [elm, author("Bea"), anonymous()],
+      () => set_phone(oak, saved, "555-0101"),
+      () => set_phone(oak, saved, "555-0199"),
+    )
+  })
+}
+
+fn set_phone(person: TestClient, saved: Details, phone: ShortText) -> Reply {
+  person.post_call(Server.profiles.save(Edit<Details?>.of(saved, Details { ..saved, phone })))
 }
 
 // List what a lower role may use after `except`, so that a route that's added later is refused too.

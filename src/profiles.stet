@@ -1,24 +1,38 @@
-// Who an account stands for: a school or an author.
+// Who an account stands for, a school or an author, and how to reach them.
 import calls { Edit }
-import server/backend { User }
+import server/backend { Tx, User }
+import server/private_rows { Private }
 import ./access
-import ./state { Profile, State, UserName }
-import ./tour { Place }
+import ./state { Contact, Profile, ShortText, State, UserName }
+import ./tour { Paragraph, Place }
 
 pub type Kind = state.Kind
 
-pub data Details { kind: Kind = :school, name: UserName, town: Place }
-
-fn saved_details(db: State, user: User) -> Details? {
-  Profile { kind, name, town } = try access.own_profile(db, user)
-  Details { kind, name, town }
+pub data Details {
+  kind: Kind = :school,
+  name: UserName,
+  town: Place,
+  phone: ShortText = "",
+  address: ShortText = "",
+  notes: Paragraph = "",
 }
 
-export query mine(user: User, db: State) -> Details? { saved_details(db, user) }
+fn saved_details(db: State, user_id: Str) -> Details? {
+  Profile { kind, name, town } = try access.own_profile(db, user_id)
+  Contact { phone, address, notes, .. } = try access.own_contact(db, user_id)
+  Details { kind, name, town, phone, address, notes }
+}
 
-export mutation save(user: User, edit db: State, change: Edit<Details?>) -> Details? {
-  details = change.over(saved_details(db, user)) else fail calls.invalid("Fill in your profile.")
-  Details { kind, name, town } = details
-  db.profiles.put(user.id, Profile { kind, name, town })
+export query mine(user: User, db: State) -> Details? { saved_details(db, user.id) }
+
+export mutation save(edit db: State, edit tx: Tx, change: Edit<Details?>) -> Details? {
+  id = tx.user_id
+  saved = saved_details(db, id)
+  details = change.over(saved) else fail calls.invalid("Fill in your profile.")
+  Details { kind, name, town, phone, address, notes } = details
+
+  email = tx.members.get(id)?.name else panic("whoever is signed in has an account")
+  db.profiles.put(id, Profile { kind, name, town })
+  db.contacts.put(id, Private(id, Contact { email, phone, address, notes }))
   details
 }

@@ -4,6 +4,7 @@ import server/http
 import ./account
 import ./account_mail
 import ./canceling
+import ./contacts
 import ./ledger
 import ./news
 import ./people
@@ -26,6 +27,7 @@ pub fn config() -> http.Config {
 pub fn add(edit router: backend.Router) {
   account.add_routes(edit router)
   canceling.add_routes(edit router)
+  contacts.add_routes(edit router)
   ledger.add_routes(edit router)
   news.add_routes(edit router)
   people.add_routes(edit router)

@@ -8,7 +8,7 @@ import server/store
 import ../share/money { Usd }
 import ./coverage { coverage_of }
 import ./roles { Role }
-import ./tour { Place, Tour }
+import ./tour { Paragraph, Place, Tour }
 import ./tour_rules
 
 // A form shows the message that follows each `where`.
@@ -19,6 +19,10 @@ pub type Kind = school | author
 
 // Who an account stands for. `name` is the school's, or the one on the author's books.
 pub data Profile { kind: Kind, name: UserName, town: Place }
+
+pub type ShortText = Text where it.char_count() <= 200, "Keep this to 200 characters."
+
+pub data Contact { email: Text, phone: ShortText, address: ShortText, notes: Paragraph }
 
 pub data TourIndexes { last_day: store.Index<time.Date> }
 
@@ -35,6 +39,7 @@ pub type State {
   // By user id. Show these to others, and not email addresses.
   pub names: store.Table<Text, UserName> = store.Table(),
   pub profiles: store.Table<Text, Profile> = store.Table(),                         // by user id
+  pub contacts: store.Table<Text, Private<Contact>> = store.Table(),                // by user id
   pub tours: store.Table<Text, Tour, store.InMemory, TourIndexes> = store.Table(),  // by id
 
   // By the ids of its reader, its tour and itself.
@@ -65,7 +70,7 @@ pub State is saved_state.Stored {
   // nothing is saved. state.tests breaks each one on purpose.
   fn rules(before: State, after: State, edit tx: saved_state.Tx) {
     // A new table won't compile until it's listed here. Give it a rule, or write `name: _`.
-    State { names, profiles, tours, notices } = after
+    State { names, profiles, contacts, tours, notices } = after
 
     only_own_name = names.all_changes(before.names, (member_id, _, _) => member_id == tx.user_id)
     tx.guard_rule(
@@ -74,6 +79,7 @@ pub State is saved_state.Stored {
     )
 
     only_own_profile = profiles.all_changes(before.profiles, (id, _, _) => id == tx.user_id)
+      and contacts.all_changes(before.contacts, (id, _, _) => id == tx.user_id)
     tx.guard_rule("nobody changes someone else's profile", only_own_profile)
 
     history_is_fixed = notices.all_old_rows(before.notices, _ => false)

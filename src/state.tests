@@ -42,6 +42,10 @@ test "nobody changes someone else's profile" {
   profile = Profile { kind: :school, name: "Oak", town: "Hudson" }
   expect is_allowed("oak", current => current.profiles.put("oak", profile))
   expect not is_allowed("elm", current => current.profiles.put("oak", profile))
+
+  contact = Private("oak", Contact { email: "oak@example.com", phone: "", address: "", notes: "" })
+  expect is_allowed("oak", current => current.contacts.put("oak", contact))
+  expect not is_allowed("elm", current => current.contacts.put("oak", contact))
 }
 
 test "a notice is never changed or removed" {

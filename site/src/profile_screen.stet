@@ -35,6 +35,7 @@ view ProfileScreen() at "/profile" in Settings {
       required
     />
     <Field label="Town" value={edit @draft.town} placeholder="Kingston, NY" required/>
+    <ContactFields draft={edit @draft} is_author={@is_author}/>
     <footer><button class="primary">"Save profile"</button></footer>
   </form>
 }
@@ -53,4 +54,22 @@ view KindChoice(edit draft: Draft<Details?>) {
       "I'm an author"
     </label>
   </fieldset>
+}
+
+view ContactFields(edit draft: Draft<Details?>, is_author: Bool) {
+  live readers = if is_author { "schools on your tours" } else { "authors whose tours you're on" }
+
+  <hgroup>
+    <h2>"How to reach you"</h2>
+    <p>"These are optional. Only {@readers} see them, along with your email address."</p>
+  </hgroup>
+  <Field label="Phone" type="tel" autocomplete="tel" value={edit @draft.phone}/>
+  <Field
+    label={if is_author { "Mailing address" } else { "Street address" }}
+    value={edit @draft.address}
+  />
+  <label>
+    if is_author { "How to pay you" } else { "Notes for the author" }
+    <textarea value={edit @draft.notes}></textarea>
+  </label>
 }

@@ -1,6 +1,7 @@
 // One tour. The panel beside its schedule depends on who is looking.
 import icons { Icon }
 import ../../share/money { dollars }
+import ../../src/contacts
 import ../../src/ledger
 import ../../src/news
 import ../../src/plan { Costs }
@@ -9,6 +10,7 @@ import ../../src/schedule { Offer, Schedule }
 import ../../src/visits
 import ./cancel_buttons { CancelTourButton }
 import ./commit_dialog { CommitDialog }
+import ./contact_cards { ContactCards }
 import ./day_list { DayList }
 import ./layout { Shell }
 import ./ledger_views { CoverageCard, LedgerTable }
@@ -22,6 +24,7 @@ view TourScreen(id: Text) at "/tours/{id}" in Shell {
   live profile = await Server.profiles.mine()
   live visit = await Server.visits.mine_on(id)
   live accounts = await Server.ledger.of_tour(id)
+  live cards = await Server.contacts.on_tour(id)
   live story = await Server.news.mine_on(id)
   live may_join = @tour.join_refusal is none and @visit is none and @tour.summary.status is :open
   var chosen: Offer? = none
@@ -53,6 +56,7 @@ view TourScreen(id: Text) at "/tours/{id}" in Shell {
       </div>
     </div>
     if @accounts is some(accounts) { <LedgerTable tour_id={id} entries={accounts.entries}/> }
+    if not @cards.is_empty() { <ContactCards cards={@cards}/> }
     if not @story.is_empty() { <NewsList items={@story}/> }
     if @chosen is some(offer) {
       <CommitDialog
