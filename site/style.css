@@ -14,6 +14,17 @@ h2 { font-family: var(--font-heading); font-size: 1.35rem }
 main form { max-width: none }
 .brand { font-family: var(--font-heading); font-size: 1.15rem }
 
+.search { width: min(100%, 18rem) }
+
+/* Cards in as many columns as fit. */
+.shelf {
+  display: grid;
+  grid-template-columns: repeat(auto-fill, minmax(min(100%, 21rem), 1fr));
+  gap: 1rem;
+  padding: 0;
+  list-style: none;
+}
+
 /* A panel and then the main column. On a wide screen the panel is on the right. */
 .with-panel { display: grid; grid-template-columns: minmax(0, 1fr); gap: 1.5rem 2.5rem; align-items: start }
 @media (min-width: 56rem) {

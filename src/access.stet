@@ -39,6 +39,11 @@ pub fn unfinished_tours(db: State, now: Moment) -> List<(Text, Tour)> {
   recent.filter(((_, saved)) => saved.last_day() >= saved.today(now))
 }
 
+// Those that the user has posted, or that their school is or was on.
+pub fn tours_of(db: State, user_id: Str) -> List<(Text, Tour)> {
+  db.tours.all_with_key(it => it.people, user_id).to_list()
+}
+
 pub fn is_author_of(saved: Tour, user_id: Str) -> Bool { saved.author_id == user_id }
 
 pub fn own_tour(db: State, user_id: Str, id: Str) -> Tour {

@@ -41,7 +41,7 @@ export mutation cancel_tour(edit db: State, edit tx: Tx, seen: Seen<Stakes>) {
     message: "A school has just joined or left. Please look again.",
   )
 
-  var changed = Tour { ..saved, is_canceled: true }
-  changed.plan.visits.retain(visit => visit.slot.day < today)
+  var changed = copy saved
+  changed.cancel_from(today)
   save_tour(edit db, edit tx, tour_id, saved, changed)
 }

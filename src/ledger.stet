@@ -6,7 +6,6 @@ import ../share/money { Usd }
 import ../share/slots { Session, Slot }
 import ./access
 import ./coverage { Coverage, coverage_of }
-import ./plan { schools_on }
 import ./state { State }
 
 pub data Entry {
@@ -28,15 +27,8 @@ pub data Ledger { coverage: Coverage, entries: List<Entry> }
 export query of_tour(user: User, db: State, now: Now, tour_id: Text) -> Ledger? {
   saved = try access.tour_for_ledger(db, user.id, tour_id)
   today = saved.today(now)
-
-  // The author of a canceled tour doesn't stay for its empty nights.
-  var plan = copy saved.plan
-  if saved.is_canceled {
-    plan.days.retain(day => schools_on(saved.plan.visits, day) > 0)
-  }
-
   var entries = List<Entry>()
-  for index, visit in plan.visits {
+  for index, visit in saved.plan.visits {
     Slot { day, session } = visit.slot
     entries.push(Entry {
       visit_id: visit.id,
@@ -45,11 +37,11 @@ export query of_tour(user: User, db: State, now: Now, tour_id: Text) -> Ledger? 
       session,
       ceiling: visit.ceiling,
       price: visit.price,
-      gap: plan.share(index).total - visit.price,
+      gap: saved.plan.share(index).total - visit.price,
       may_cancel: day >= today,
     })
   }
 
   entries.sort_by(entry => (entry.day, Int(entry.session)))
-  Ledger { coverage: coverage_of(plan), entries }
+  Ledger { coverage: saved.coverage(), entries }
 }

@@ -30,6 +30,9 @@ export mutation save(edit db: State, edit tx: Tx, change: Edit<Details?>) -> Det
   saved = saved_details(db, id)
   details = change.over(saved) else fail calls.invalid("Fill in your profile.")
   Details { kind, name, town, phone, address, notes } = details
+  if saved?.kind != kind and not access.tours_of(db, id).is_empty() {
+    fail calls.invalid("You've been part of a tour, so you can't switch between school and author.")
+  }
 
   email = tx.members.get(id)?.name else panic("whoever is signed in has an account")
   db.profiles.put(id, Profile { kind, name, town })

@@ -6,6 +6,7 @@ import ./account_mail
 import ./canceling
 import ./contacts
 import ./ledger
+import ./my_tours
 import ./news
 import ./people
 import ./posting
@@ -29,6 +30,7 @@ pub fn add(edit router: backend.Router) {
   canceling.add_routes(edit router)
   contacts.add_routes(edit router)
   ledger.add_routes(edit router)
+  my_tours.add_routes(edit router)
   news.add_routes(edit router)
   people.add_routes(edit router)
   posting.add_routes(edit router)

@@ -24,11 +24,15 @@ pub type ShortText = Text where it.char_count() <= 200, "Keep this to 200 charac
 
 pub data Contact { email: Text, phone: ShortText, address: ShortText, notes: Paragraph }
 
-pub data TourIndexes { last_day: store.Index<time.Date> }
+// `people` has a tour's author, and each school that is or was on it.
+pub data TourIndexes { last_day: store.Index<time.Date>, people: store.Index<Text> }
 
 pub TourIndexes is store.Indexes<Text, Tour> {
   fn add_keys(edit self, _id: Text, saved: Tour) {
     if not saved.is_canceled and saved.plan.days.last() is some(day) { @last_day.add(day) }
+    @people.add(saved.author_id)
+    for visit in saved.plan.visits { @people.add(visit.school_id) }
+    for school_id in saved.leavers { @people.add(school_id) }
   }
 }
 

@@ -3,7 +3,8 @@ import time { Date }
 import tzdata
 import ../share/slots { Session, Slot }
 import ../share/zones { Zone }
-import ./plan { Plan }
+import ./coverage { Coverage, coverage_of }
+import ./plan { Plan, schools_on }
 
 pub const max_days = 20
 
@@ -32,6 +33,19 @@ pub data Tour {
 pub fn Tour.remove_school(edit self, school_id: Str) {
   @plan.withdraw(school_id)
   @leavers.push(school_id)
+}
+
+pub fn Tour.cancel_from(edit self, today: Date) {
+  called_off = @plan.visits.filter(visit => visit.slot.day >= today)
+  @leavers += called_off.map(visit => visit.school_id)
+  @plan.visits.retain(visit => visit.slot.day < today)
+  @is_canceled = true
+}
+
+pub fn Tour.coverage(self) -> Coverage {
+  // The author of a canceled tour doesn't stay for its empty nights.
+  days = @plan.days.filter(day => not @is_canceled or schools_on(@plan.visits, day) > 0)
+  coverage_of(Plan { ..@plan, days })
 }
 
 pub fn Tour.has_terms_of(self, other: Tour) -> Bool {

@@ -5,7 +5,7 @@ import ../../src/contacts { Card }
 pub view ContactCards(cards: [Card]) {
   <section>
     <h2>"Get in touch"</h2>
-    <div class="cards">
+    <div class="shelf">
       for card in cards {
         <address class="card">
           <h3>{card.name}</h3>

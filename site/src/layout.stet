@@ -38,9 +38,10 @@ pub view Shell(children: view()) in Layout {
         <a href="/" aria-current={if is_under("") or is_under("tours") { "page" }}>
           <Icon name={icons.library}/>"Tours"
         </a>
-        if @profile?.kind == :author {
-          <a href="/post" aria-current={if is_under("post") { "page" }}>
-            <Icon name={icons.calendar_plus}/>"Post a tour"
+        if @profile is some(profile) {
+          <a href="/mine" aria-current={if is_under("mine") or is_under("post") { "page" }}>
+            <Icon name={icons.calendar_check}/>
+            if profile.kind is :author { "My tours" } else { "Our visits" }
           </a>
         }
         <a href="/profile" aria-current={if is_under("profile") { "page" }}>

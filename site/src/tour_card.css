@@ -17,11 +17,13 @@ footer {
   display: flex;
   align-items: center;
   justify-content: space-between;
+  flex-wrap: wrap;
+  gap: 0.5rem;
   min-height: 2.75rem;
   padding-top: 0.75rem;
   border-top: 1px solid var(--border);
 }
-footer strong { font-size: 1.2rem }
+footer :global(strong) { font-size: 1.2rem }
 
 .facts { display: flex; flex-wrap: wrap; gap: 0.15rem 1.25rem; padding: 0; list-style: none }
 .facts li { display: flex; align-items: center; gap: 0.4rem; margin: 0 }

@@ -1,11 +1,11 @@
 // A tour in a list, and the pieces of that which its own screen shows too.
 import icons { Icon }
 import ../../share/days { span_text }
-import ../../share/money { dollars }
 import ../../src/tour { Cover }
 import ../../src/tours { Summary }
 
-pub view TourCard(summary: Summary) {
+// `children` gives the amounts at its foot.
+pub view TourCard(summary: Summary, children: view()) {
   <li class="card tour-card">
     <BookCover cover={summary.listing.cover}/>
     <div class="words">
@@ -14,9 +14,7 @@ pub view TourCard(summary: Summary) {
       <TourFacts summary={summary}/>
     </div>
     <footer>
-      if summary.lowest_price is some(price) {
-        <p>"Join from " <strong>{dollars(price)}</strong></p>
-      }
+      <div>children()</div>
       <StatusBadge summary={summary}/>
     </footer>
   </li>

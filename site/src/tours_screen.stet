@@ -1,5 +1,6 @@
 // The first screen, which lists the tours that haven't ended.
 import icons { Icon }
+import ../../share/money { dollars }
 import ../../src/profiles
 import ../../src/tours
 import ./layout { Shell }
@@ -26,6 +27,7 @@ view ToursScreen(edit search: Text = "") at "/" in Shell {
           value={edit @search}
         />
       </div>
+      if @profile?.kind == :author { <a class="button primary" href="/post">"Post a tour"</a> }
     </header>
     if @found.tours.is_empty() {
       <p class="empty">
@@ -33,7 +35,13 @@ view ToursScreen(edit search: Text = "") at "/" in Shell {
       </p>
     }
     <ul class="shelf">
-      for summary in @found.tours { <TourCard summary={summary}/> }
+      for summary in @found.tours {
+        <TourCard summary={summary}>
+          if summary.lowest_price is some(price) {
+            <p>"Join from " <strong>{dollars(price)}</strong></p>
+          }
+        </TourCard>
+      }
     </ul>
     if @found.total > @found.tours.size {
       <p class="muted">"These are the soonest of {@found.total} tours. Search to find the rest."</p>

@@ -1,0 +1,35 @@
+// The tours that the user has posted, or that their school has been on.
+import server/backend { Now, User }
+import ./access
+import ./coverage { Coverage }
+import ./state { State }
+import ./tours { Summary, summary }
+import ./visits { OwnVisit, own_visit }
+
+pub type Part = author(Coverage) | school(OwnVisit) | left
+
+pub data MyTour { summary: Summary, part: Part }
+
+// `current` has the soonest first, and `past` the latest.
+pub data MyTours { current: List<MyTour>, past: List<MyTour> }
+
+export query list(user: User, db: State, now: Now) -> MyTours {
+  var all = access.tours_of(db, user.id).map(((id, saved)) => {
+    part: Part = if access.is_author_of(saved, user.id) {
+      :author(saved.coverage())
+    } else if own_visit(saved, user, now) is some(visit) {
+      :school(visit)
+    } else {
+      :left
+    }
+
+    MyTour { summary: summary(db, id, saved, now), part }
+  })
+
+  all.sort_by(it => it.summary.first_day)
+  MyTours { current: all.filter(it => not is_past(it)), past: all.filter(is_past).reversed() }
+}
+
+fn is_past(mine: MyTour) -> Bool {
+  mine.part is :left or mine.summary.status is :finished | :canceled
+}

@@ -1,0 +1,43 @@
+import test_tabs { css }
+import server/scenarios
+import ./canceling { cancellation }
+import ./main { play }
+import ./plan { april }
+import ./posting { Terms, post_tour, usual_terms }
+import ./visits { SharedMonday, book, leave, shared_monday }
+
+with scenarios, test_tabs
+
+test "each person's own screen has their tours, soonest first, and their amounts" {
+  play(() => {
+    SharedMonday { id, ada, oak, elm } = shared_monday()
+    sooner = ada.send(Server.posting.post(Terms { ..usual_terms(), days: [april(1)] }, :eastern))
+    _ = oak.send(book(sooner, 1, :full_day))
+    leave(elm, id)
+
+    amounts = css(".tour-card footer p")
+    expect oak.open_tab("/mine").texts(amounts)
+      == ["$1,550", "Full day on Thu, Apr 1", "$775 down from $1,150", "Morning on Mon, Apr 5"]
+    expect ada.open_tab("/mine").texts(amounts)
+      == ["You're owed $1,550", "$0 uncovered", "You're owed $775", "$525 uncovered"]
+
+    tab = elm.open_tab("/mine")
+    expect tab.is_visible("Your school has no visit coming up.")
+    expect tab.texts(css(".past footer p")) == ["Called off. You owe nothing."]
+  })
+}
+
+test "a tour is listed once for a school that rejoined it, even after it's canceled" {
+  play(() => {
+    SharedMonday { id, ada, oak, elm } = shared_monday()
+    leave(elm, id)
+    _ = elm.send(book(id, 6, :morning))
+    expect elm.send(Server.my_tours.list()).current.size == 1
+
+    ada.send(cancellation(ada, id))
+    for person in [ada, oak, elm] {
+      mine = person.send(Server.my_tours.list())
+      expect (mine.current.size, mine.past.size) == (0, 1)
+    }
+  })
+}
