@@ -113,6 +113,11 @@ pub fn own<T>(user_id: Str, stored: Private<T>) -> read T? {
   stored.read(private_rows.read_as(user_id))
 }
 
+pub fn own_notice(db: State, user_id: Str, tour_id: Str, id: Str) -> Notice? {
+  stored = try db.notices.get((user_id, tour_id, id))
+  own(user_id, stored)
+}
+
 // The user's latest 200 notices about a tour, newest first, with their ids.
 pub fn own_notices(db: State, user_id: Str, tour_id: Str) -> List<(Text, Notice)> {
   latest = db.notices.all().under((user_id, tour_id)).reversed().limit(200).to_list()

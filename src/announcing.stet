@@ -3,22 +3,25 @@ import server/backend { Tx }
 import server/private_rows { Private }
 import ../share/money { Usd, dollars }
 import ./access
-import ./coverage { coverage_of }
+import ./notice_mail { NoticeKey }
 import ./plan { Visit }
 import ./state { Notice, State }
 import ./tour { Tour }
 
 // Every change to a posted tour is saved through this, so that none goes unannounced.
 pub fn save_tour(edit db: State, edit tx: Tx, tour_id: Str, before: Tour, after: Tour) {
-  for Message { reader_id, text, price } in messages(db, tx.user_id, before, after) {
-    notice = Notice { at: tx.now, text, price }
-    db.notices.insert((reader_id, tour_id, tx.new_id()), Private(reader_id, notice))
+  for Message { reader_id, text, price, is_mailed } in messages(db, tx.user_id, before, after) {
+    (id, notice) = (tx.new_id(), Notice { at: tx.now, text, price })
+    db.notices.insert((reader_id, tour_id, id), Private(reader_id, notice))
+    if is_mailed {
+      notice_mail.send_later(edit tx, NoticeKey { reader_id, tour_id, id })
+    }
   }
 
   db.tours.put(tour_id, after)
 }
 
-data Message { reader_id: Text, text: Text, price: Usd? = none }
+data Message { reader_id: Text, text: Text, price: Usd? = none, is_mailed: Bool = true }
 
 fn messages(db: State, actor_id: Str, before: Tour, after: Tour) -> List<Message> {
   joined = after.plan.visits.filter(visit => not before.plan.has_school(visit.school_id))
@@ -46,7 +49,7 @@ fn on_joining(db: State, after: Tour, visit: Visit) -> List<Message> {
 
 fn on_leaving(db: State, actor_id: Str, after: Tour, visit: Visit) -> List<Message> {
   (school, when) = (school_name(db, visit), visit.slot.label())
-  gap = "That leaves {dollars(coverage_of(after.plan).uncovered)} uncovered in all."
+  gap = "That leaves {dollars(after.coverage().uncovered)} uncovered in all."
   (to_school, to_author) = if actor_id == visit.school_id {
     ("You withdrew ({when}).", "{school} withdrew ({when}). {gap}")
   } else {
@@ -54,8 +57,12 @@ fn on_leaving(db: State, actor_id: Str, after: Tour, visit: Visit) -> List<Messa
   }
 
   [
-    Message { reader_id: visit.school_id, text: "{to_school} You owe nothing." },
-    Message { reader_id: after.author_id, text: to_author },
+    Message {
+      reader_id: visit.school_id,
+      text: "{to_school} You owe nothing.",
+      is_mailed: actor_id != visit.school_id,
+    },
+    Message { reader_id: after.author_id, text: to_author, is_mailed: actor_id != after.author_id },
   ]
 }
 
@@ -64,7 +71,7 @@ fn on_falling_prices(before: Tour, after: Tour, cause: Str) -> List<Message> {
     earlier = try before.plan.visits.first_where(it => it.id == visit.id)
     if visit.price == earlier.price { return none }
     text = "{cause}, so your price fell by {dollars(earlier.price - visit.price)}."
-    some(Message { reader_id: visit.school_id, text, price: visit.price })
+    some(Message { reader_id: visit.school_id, text, price: visit.price, is_mailed: false })
   })
 }
 

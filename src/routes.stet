@@ -8,6 +8,7 @@ import ./contacts
 import ./ledger
 import ./my_tours
 import ./news
+import ./notice_mail
 import ./people
 import ./posting
 import ./profiles
@@ -42,6 +43,7 @@ pub fn add(edit router: backend.Router) {
   backend.add_sign_out(edit router, database)
   router.background(() => account_mail.send_codes(database))
   router.background(() => account_mail.send_links(database))
+  router.background(() => notice_mail.send_queued())
 }
 
 // Says who sent each request.

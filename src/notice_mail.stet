@@ -1,0 +1,50 @@
+// Mails the notices that someone mustn't miss, such as that a visit has been called off.
+import error
+import json { Json }
+import smtp
+import server/backend { Tx }
+import server/jobs
+import server/mail
+import ./access
+import ./mail_settings { Mailer }
+import ./state { database }
+
+pub data NoticeKey { reader_id: Text, tour_id: Text, id: Text }
+pub NoticeKey is Json { is_saved = true }
+
+data Outbox {}
+
+Outbox is jobs.Queue {
+  name = "notice_mail"
+  Value = NoticeKey
+}
+
+// The job is saved in the same change as its notice, so a crash can't lose the mail.
+pub fn send_later(edit tx: Tx, key: NoticeKey) { Outbox {}.add(edit tx, key.tour_id, key) }
+
+// Sends mail until the server stops. `account_mail.send_links` logs what's wrong with the settings.
+pub fn send_queued() {
+  (mailer, site_url) = (mail_settings.mailer(), mail_settings.site_url()) catch _ { return }
+  Outbox {}.run_calls(database, :one_peer, job => send(mailer, site_url, job.value))
+}
+
+// If this fails, it's called again later.
+fn send(mailer: Mailer, site_url: Href, key: NoticeKey) {
+  NoticeKey { reader_id, tour_id, id } = key
+  reader = database.members().get(reader_id) else return
+  if reader.disabled { return }
+  address =
+    smtp.Address.parse_international(reader.name) else fail jobs.give_up(error.other("bad address"))
+
+  notice = access.own_notice(database.state(), reader_id, tour_id, id) else return
+  title = access.find_tour(database.state(), tour_id)?.listing.title else return
+  link: Href = "{site_url}/tours/{tour_id}"
+  message = smtp.Mail {
+    sender: smtp.Mailbox { name: "Share an Author", address: mailer.sender },
+    to: [smtp.Mailbox { name: "", address }],
+    subject: "News about an author visit",
+    text: "{title}\n\n{notice.text}\n\n{link}\n",
+  }
+
+  with mail.Transport = mailer.relay { jobs.require_sent(mail.try_send("", message)) }
+}
