@@ -62,3 +62,7 @@ main form { max-width: none }
 .sign-in-again > .row { order: -1 }
 .sign-in-again::backdrop { background: var(--background) }
 fieldset[name=code] { display: contents }
+
+@media print {
+  .screen-only { display: none }
+}

@@ -214,5 +214,25 @@ test "once a tour has ended, its price is final" with test_tabs {
     tab = oak.open_tab("/tours/{id}")
     expect tab.is_visible("Your final price") and tab.is_visible("You committed at $1,150.")
     expect not tab.is_visible("Withdraw from this tour")
+    tab.click("Statement")
+    expect tab.is_visible("This price is final.")
+  })
+}
+
+test "a librarian invites a neighbor, and opens a statement for the office" with test_tabs {
+  play(() => {
+    SharedMonday { id, oak, .. } = shared_monday()
+    tab = oak.open_tab("/tours/{id}")
+    tab.click("Invite a school")
+    invitation = tab.copied() else ""
+    expect invitation.contains("join from $750,") and invitation.ends_with("/tours/{id}")
+
+    tab.click("Statement")
+    expect tab.is_visible("Morning on Mon, Apr 5, 2027")
+    expect tab.texts(css(".sum dd")) == ["$400", "$300", "$75", "$775"]
+    expect tab.has_text(css(".alert"), "A purchase order for $775 will cover this visit.")
+    leave(oak, id)
+    wait(15s)
+    expect tab.is_visible("You have no visit on this tour, so you owe nothing.")
   })
 }

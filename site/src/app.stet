@@ -8,6 +8,7 @@ import ./my_tours_screen
 import ./people_screen
 import ./profile_screen
 import ./reset_screens
+import ./statement_screen
 import ./tour_form
 import ./tour_screen
 import ./tours_screen

@@ -31,14 +31,16 @@ pub view PriceCard(tour: Summary, visit: OwnVisit) {
       }
     </p>
     <Breakdown share={visit.share} price={visit.price} total_label="You owe"/>
-    if visit.may_withdraw {
-      <WithdrawButton tour={tour} visit={visit} key={visit.id}/>
-    }
+    <div class="row">
+      <a class="button" href="/tours/{tour.id}/statement"><Icon name={icons.file_text}/>"Statement"</a>
+      if visit.may_withdraw { <WithdrawButton tour={tour} visit={visit} key={visit.id}/> }
+    </div>
   </section>
 }
 
 view WithdrawButton(tour: Summary, visit: OwnVisit) {
   <button
+    class="ghost end"
     on.click={
       detail = "You'll owe nothing, and {tour.author} will cover your share of the trip. A school can rejoin a tour once, at whatever the price is then."
       if await dialog.confirm(

@@ -12,6 +12,7 @@ import ./cancel_buttons { CancelTourButton }
 import ./commit_dialog { CommitDialog }
 import ./contact_cards { ContactCards }
 import ./day_list { DayList }
+import ./invite_button { InviteButton }
 import ./layout { Shell }
 import ./ledger_views { CoverageCard, LedgerTable }
 import ./news_list { NewsList }
@@ -81,6 +82,7 @@ view TourHeading(tour: Schedule) {
     </div>
     if not @listing.about.is_blank() { <p class="about">{@listing.about}</p> }
     <div class="row actions">
+      if tour.summary.lowest_price is some(price) { <InviteButton tour={tour.summary} price={price}/> }
       if tour.may_edit {
         <a class="button" href="/tours/{tour.summary.id}/edit">
           <Icon name={icons.pencil}/>"Edit tour"
