@@ -144,3 +144,10 @@ test "an author edits a tour, and is warned about changing its costs" with test_
     expect tab.texts(css(".sharing strong")) == ["$400", "$450", "$150"]
   })
 }
+
+test "a librarian isn't given the form to post a tour" with test_tabs {
+  play(() => {
+    tab = librarian("Oak").open_tab("/post")
+    expect tab.is_visible("Only an author can post a tour.") and not tab.is_visible("Post tour")
+  })
+}

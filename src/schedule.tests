@@ -1,5 +1,6 @@
-import test_tabs { css }
+import test_tabs { css, open_tab }
 import server/scenarios { anonymous, becomes_true, wait }
+import ./account { join_by_form }
 import ./main { play }
 import ./posting { post_tour, post_tour_for_tomorrow }
 import ./profiles { author, librarian }
@@ -74,7 +75,11 @@ test "a commitment from an old screen gets the lower price, once, whatever the n
     _ = librarian("Fir").send(book(id, 6, :afternoon))
     tab.set_network(each(:ok, :lost_request(1), :lost_reply(1), :repeat(5s)))
     tab.click("Commit at $750")
-    expect becomes_true(45s, () => tab.is_visible("You're on the tour, at $625 or less."))
+    expect becomes_true(45s, () => {
+      expect not tab.is_visible("This time is no longer free.")
+      tab.is_visible("You're on the tour, at $625 or less.")
+    })
+
     wait(45s)
     expect visit_of(ash, id).ceiling == 625 and tab.count(css(".tile.booked")) == 4
   })
@@ -92,5 +97,31 @@ test "a day that has begun isn't offered, and an author can't pick a time" {
     tab.visit("/tours/nowhere")
     expect tab.is_visible("There's no tour at this address.")
     expect anonymous().send(Server.schedule.of_tour(id)) fails e and e.kind is :signed_out
+  })
+}
+
+test "a librarian is told if a time is taken while they decide" {
+  play(() => {
+    id = post_tour(author())
+    tab = librarian("Oak").open_tab("/tours/{id}")
+    tab.click("Full day on Mon, Apr 5, $1,550")
+    _ = librarian("Elm").send(book(id, 5, :afternoon))
+    expect becomes_true(15s, () => tab.is_visible("This time is no longer free."))
+    expect tab.texts(css("dialog button")) == ["Not now"]
+  })
+}
+
+test "someone who follows an invitation joins, names their school, and is back at that tour" {
+  play(() => {
+    tab = open_tab("/tours/{post_tour(author())}")
+    join_by_form(tab, "oak")
+    expect tab.is_disabled("Morning on Mon, Apr 5, $1,150")
+    tab.click("Tell us who you are")
+    tab.type("School name", "Oak School")
+    tab.type("Town", "Hudson, NY")
+    tab.click("Save profile")
+    tab.click("Morning on Mon, Apr 5, $1,150")
+    tab.click("Commit at $1,150")
+    expect tab.is_visible("Your price")
   })
 }

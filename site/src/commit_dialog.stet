@@ -12,6 +12,9 @@ pub view CommitDialog(tour: Schedule, offer: Offer, on.review: Offer, on.close) 
   live shown = offer.share.total
   live current = tour.days.flat_map(day => day.offers).first_where(it => it.slot == offer.slot)
 
+  // If a reply is lost, the schedule can show the commitment before this hears of it.
+  live has_joined = tour.days.any(day => day.bookings.any(booking => booking.is_mine))
+
   <dialog.Dialog aria-label="Commit your school" on.close={on.close()}>
     <form
       on.submit={
@@ -29,6 +32,7 @@ pub view CommitDialog(tour: Schedule, offer: Offer, on.review: Offer, on.close) 
         "Your price falls as more schools join, and never rises. You can withdraw at no charge until that day begins, {tour.zone.label} time."
       </p>
       match @current {
+        none if @has_joined => <p class="alert success">"Your school is on this tour."</p>
         none => <p class="alert warning" role="status">"This time is no longer free."</p>
         some(now) if now.share.total > @shown => {
           <p class="alert warning" role="status">"The price is now {dollars(now.share.total)}."</p>

@@ -32,8 +32,12 @@ pub view PriceCard(tour: Summary, visit: OwnVisit) {
     </p>
     <Breakdown share={visit.share} price={visit.price} total_label="You owe"/>
     <div class="row">
-      <a class="button" href="/tours/{tour.id}/statement"><Icon name={icons.file_text}/>"Statement"</a>
-      if visit.may_withdraw { <WithdrawButton tour={tour} visit={visit} key={visit.id}/> }
+      <a class="button" href="/tours/{tour.id}/statement">
+        <Icon name={icons.file_text}/>"Statement"
+      </a>
+      if visit.may_withdraw {
+        <WithdrawButton tour={tour} visit={visit} key={visit.id}/>
+      }
     </div>
   </section>
 }

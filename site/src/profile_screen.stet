@@ -6,7 +6,8 @@ import widgets/toasts
 import ../../src/profiles { Details }
 import ./layout { Field, Settings }
 
-view ProfileScreen() at "/profile" in Settings {
+// Someone who came by an invitation to `tour` goes back to it afterward.
+view ProfileScreen(tour: Text = "") at "/profile" in Settings {
   live saved = await Server.profiles.mine()
   var draft = Draft.of(@saved).preset((edit new) => new.switch(true))
   live is_author = @draft.kind.text() == "author"
@@ -25,7 +26,7 @@ view ProfileScreen() at "/profile" in Settings {
     on.submit={
       await Server.profiles.save(form)
       toasts.show("Your profile is saved.", kind: :success)
-      router.push("/")
+      if tour.is_empty() { router.push("/") } else { router.push("/tours/{tour}") }
     }
   >
     <KindChoice draft={edit @draft}/>
@@ -72,4 +73,13 @@ view ContactFields(edit draft: Draft<Details?>, is_author: Bool) {
     if is_author { "How to pay you" } else { "Notes for the author" }
     <textarea value={edit @draft.notes}></textarea>
   </label>
+}
+
+pub view ProfileNeeded(tour_id: Str = "") {
+  <div class="alert primary row">
+    <p>
+      "Welcome! Say whether you're a librarian or an author, and you can join a tour or post one."
+    </p>
+    <a class="button primary end" href="/profile?tour={tour_id}">"Tell us who you are"</a>
+  </div>
 }

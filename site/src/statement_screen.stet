@@ -21,7 +21,9 @@ view StatementScreen(id: Text) at "/tours/{id}/statement" in Settings {
   <div class="row screen-only">
     <a href="/tours/{id}">"Back to the tour"</a>
     if @visit is not none {
-      <button class="primary end" on.click={Window.print()}><Icon name={icons.printer}/>"Print"</button>
+      <button class="primary end" on.click={Window.print()}>
+        <Icon name={icons.printer}/>"Print"
+      </button>
     }
   </div>
   if @visit is some(visit) and @school is some(school) {

@@ -6,6 +6,7 @@ import ../../share/money { Cost, part_of }
 import ../../share/zones { Zone }
 import ../../src/plan { Costs }
 import ../../src/posting { Terms }
+import ../../src/profiles
 import ../../src/tour { Cover, Listing }
 import ./breakdown { Line }
 import ./day_picker { DayPicker }
@@ -13,11 +14,21 @@ import ./layout { Field, Settings }
 import ./tour_card { BookCover }
 
 view NewTourScreen() at "/post" in Settings {
-  var draft = Draft<Terms>.blank()
-  var own_zone = Zone.all.first_where(zone => locale.zone_name() == zone.iana_name) else :eastern
+  live profile = await Server.profiles.mine()
 
   <title>"Post a tour"</title>
   <h1>"Post a tour"</h1>
+  if @profile?.kind == :author {
+    <NewTourForm/>
+  } else {
+    <p class="empty">"Only an author can post a tour."</p>
+  }
+}
+
+view NewTourForm() {
+  var draft = Draft<Terms>.blank()
+  var own_zone = Zone.all.first_where(zone => locale.zone_name() == zone.iana_name) else :eastern
+
   <form
     edits={edit @draft}
     key={1}

@@ -17,8 +17,8 @@ import ./layout { Shell }
 import ./ledger_views { CoverageCard, LedgerTable }
 import ./news_list { NewsList }
 import ./price_card { PriceCard }
+import ./profile_screen { ProfileNeeded }
 import ./tour_card { BookCover, StatusBadge, TourFacts }
-import ./tours_screen { ProfileNeeded }
 
 view TourScreen(id: Text) at "/tours/{id}" in Shell {
   live tour = await Server.schedule.of_tour(id)
@@ -32,7 +32,7 @@ view TourScreen(id: Text) at "/tours/{id}" in Shell {
 
   <title>{@tour.summary.listing.title}</title>
   <main class="flow">
-    if @profile is none { <ProfileNeeded/> }
+    if @profile is none { <ProfileNeeded tour_id={id}/> }
     <TourHeading tour={@tour}/>
     <div class="with-panel">
       <aside class="stack">
@@ -82,7 +82,9 @@ view TourHeading(tour: Schedule) {
     </div>
     if not @listing.about.is_blank() { <p class="about">{@listing.about}</p> }
     <div class="row actions">
-      if tour.summary.lowest_price is some(price) { <InviteButton tour={tour.summary} price={price}/> }
+      if tour.summary.lowest_price is some(price) {
+        <InviteButton tour={tour.summary} price={price}/>
+      }
       if tour.may_edit {
         <a class="button" href="/tours/{tour.summary.id}/edit">
           <Icon name={icons.pencil}/>"Edit tour"

@@ -4,6 +4,7 @@ import ../../share/money { dollars }
 import ../../src/profiles
 import ../../src/tours
 import ./layout { Shell }
+import ./profile_screen { ProfileNeeded }
 import ./tour_card { TourCard }
 
 view ToursScreen(edit search: Text = "") at "/" in Shell {
@@ -47,13 +48,4 @@ view ToursScreen(edit search: Text = "") at "/" in Shell {
       <p class="muted">"These are the soonest of {@found.total} tours. Search to find the rest."</p>
     }
   </main>
-}
-
-pub view ProfileNeeded() {
-  <div class="alert primary row">
-    <p>
-      "Welcome! Say whether you're a librarian or an author, and you can join a tour or post one."
-    </p>
-    <a class="button primary end" href="/profile">"Tell us who you are"</a>
-  </div>
 }
