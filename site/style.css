@@ -14,7 +14,8 @@ h2 { font-family: var(--font-heading); font-size: 1.35rem }
 main form { max-width: none }
 .brand { font-family: var(--font-heading); font-size: 1.15rem }
 
-.search { width: min(100%, 18rem) }
+.whoami { max-width: 20vw; overflow: hidden; text-overflow: ellipsis; white-space: nowrap }
+.search { width: 18rem; max-width: 100% }
 
 /* Cards in as many columns as fit. */
 .shelf {

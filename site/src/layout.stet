@@ -54,6 +54,7 @@ pub view Shell(children: view()) in Layout {
         }
       </nav>
       <div class="row">
+        if @profile is some(profile) { <span class="muted wide-only whoami">{profile.name}</span> }
         <button class="ghost" on.click={Server.sign_out("/")}>"Sign out"</button>
       </div>
     </header>

@@ -38,7 +38,7 @@ pub view CoverageCard(coverage: Coverage) {
 
 pub view LedgerTable(tour_id: Str, entries: List<Entry>) {
   live columns = [
-    data_table.column("school", "School", cell_class: "wrap"),
+    data_table.column("school", "School", width: 320),
     data_table.column("day", "Visit"),
     data_table.column("ceiling", "Committed at"),
     data_table.column("price", "Owes"),

@@ -37,7 +37,7 @@ view StatementScreen(id: Text) at "/tours/{id}/statement" in Settings {
 view Statement(tour: Summary, visit: OwnVisit, school: Str) {
   var opened_at = Clock.now()
 
-  <article class="card stack">
+  <div class="card stack">
     <hgroup>
       <h1>"Price statement"</h1>
       <p>"For {school}, as of {locale.moment_date(@opened_at)}"</p>
@@ -54,5 +54,5 @@ view Statement(tour: Summary, visit: OwnVisit, school: Str) {
         "A purchase order for {dollars(visit.price)} will cover this visit. The price can't rise, but may fall until the tour ends."
       }
     </p>
-  </article>
+  </div>
 }

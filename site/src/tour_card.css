@@ -7,7 +7,8 @@
 }
 .tour-card:hover { border-color: var(--primary) }
 .words { display: grid; align-content: start; gap: 0.25rem; overflow-wrap: anywhere }
-.words .facts { flex-direction: column; flex-wrap: nowrap; margin-top: 0.35rem }
+.tour-card :global(:is(h2, p, ul)) { margin-block: 0 }
+.tour-card .words .facts { flex-direction: column; flex-wrap: nowrap; margin-top: 0.35rem }
 h2 { font-size: 1.25rem; line-height: 1.2 }
 h2 a { color: inherit; text-decoration: none }
 h2 a::after { content: ""; position: absolute; inset: 0 }
@@ -17,12 +18,14 @@ footer {
   display: flex;
   align-items: center;
   justify-content: space-between;
-  flex-wrap: wrap;
+  flex-wrap: nowrap;
   gap: 0.5rem;
   min-height: 2.75rem;
+  margin: 0;
   padding-top: 0.75rem;
   border-top: 1px solid var(--border);
 }
+footer .badge { flex: none }
 footer :global(strong) { font-size: 1.2rem }
 
 .facts { display: flex; flex-wrap: wrap; gap: 0.15rem 1.25rem; padding: 0; list-style: none }

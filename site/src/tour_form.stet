@@ -48,6 +48,9 @@ view NewTourForm() {
       </label>
     </div>
     <CostFields costs={edit @draft.costs} day_count={@draft.days.size}/>
+    <p class="muted">
+      "By posting, you promise that no school's price will rise. You cover the gap if one withdraws, and any night that has no school."
+    </p>
     <footer><button class="primary">"Post tour"</button></footer>
   </form>
 }

@@ -6,6 +6,7 @@
   overflow-wrap: anywhere;
   --book-width: 4.5rem;
 }
+.heading :global(:is(p, ul)) { margin-block: 0 }
 .words { display: grid; gap: 0.35rem; align-content: start }
 .about, .actions { grid-column: 1 / -1 }
 .about { max-width: 46rem; white-space: pre-line }

@@ -57,8 +57,8 @@ view TourScreen(id: Text) at "/tours/{id}" in Shell {
       </div>
     </div>
     if @accounts is some(accounts) { <LedgerTable tour_id={id} entries={accounts.entries}/> }
-    if not @cards.is_empty() { <ContactCards cards={@cards}/> }
     if not @story.is_empty() { <NewsList items={@story}/> }
+    if not @cards.is_empty() { <ContactCards cards={@cards}/> }
     if @chosen is some(offer) {
       <CommitDialog
         tour={@tour}

@@ -19,15 +19,7 @@ view ToursScreen(edit search: Text = "") at "/" in Shell {
         <h1>"Upcoming tours"</h1>
         <p>"Commit at today's price. It falls as your neighbors join, and it never rises."</p>
       </hgroup>
-      <div class="input search">
-        <Icon name={icons.search}/>
-        <input
-          type="search"
-          aria-label="Search"
-          placeholder="Area, author or title"
-          value={edit @search}
-        />
-      </div>
+      <input type="search" class="search" aria-label="Search" placeholder="Area, author or title" value={edit @search}/>
       if @profile?.kind == :author { <a class="button primary" href="/post">"Post a tour"</a> }
     </header>
     if @found.tours.is_empty() {
