@@ -73,12 +73,15 @@ fn set_up_users(name: Str) -> Customer {
   edit_tour(writer, tour_id, terms => { terms.costs.travel = 500 })
   _ = school.send(book(tour_id, 5, :morning))
 
+  // This shows the test a call that works. It ends the school's session, so they sign in again.
+  school.send(Server.account.change_password("a-password", "a-password"))
+
   (signed_out, admin) = (joined("old-{name}"), signed_in("admin"))
   expect signed_out.post("/_calls/sign_out", "").status() == 204
   ((clerk, _), (leaver, leaver_id)) =
     (invited("clerk-{name}", :staff), invited("left-{name}", :staff))
   Customer {
-    people: [writer, school],
+    people: [writer, signed_in("school-{name}")],
     staff: [copy admin, copy clerk],  // They may see every user's data.
     staff_only: ["/_calls/people/*"],
     refused: [(signed_out, "/_calls/account/my_name"), (clerk, only_for_admins)],

@@ -1,8 +1,10 @@
 import test_tabs { css }
 import server/scenarios { wait }
+import ../share/money { Cost }
 import ./account { signed_in }
 import ./main { play }
-import ./posting { post_tour }
+import ./plan { Costs, april, slot_on }
+import ./posting { Terms, post_tour, usual_terms }
 import ./profiles { author, librarian }
 import ./visits { SharedMonday, book, leave, shared_monday }
 
@@ -55,5 +57,24 @@ test "nobody but its author gets a tour's ledger" {
     for other in [oak, author("Bea"), signed_in("admin")] {
       expect other.send(Server.ledger.of_tour(id)) is none
     }
+  })
+}
+
+test "the longest tour fills up and balances, at the highest costs and at none" {
+  set_time_limit(2m)
+  cost: Cost = each(100_000, 0)
+  play(() => {
+    (ada, costs) = (author(), Costs { travel: cost, night: cost, fee: cost })
+    terms = Terms { ..usual_terms(), costs, days: april(1).through(april(20)) }
+    id = ada.send(Server.posting.post(terms, :eastern))
+    for i in 0..40 {
+      slot = slot_on(1 + i % 20, Session.all[i / 20])
+      _ = librarian("s{i}").send(Server.visits.commit(id, slot, 300_000))
+    }
+
+    Ledger { coverage, entries } = ada.send(Server.ledger.of_tour(id)) else panic("it's Ada's")
+    expect coverage.uncovered == 0 and entries.size == 40
+    expect entries.all(entry => entry.price == if cost == 0 { 0 } else { 152_500 })
+    expect column(ada.open_tab("/tours/{id}"), 1).size == 40
   })
 }

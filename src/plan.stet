@@ -65,6 +65,9 @@ pub fn Plan.is_free(self, slot: Slot) -> Bool {
 }
 
 pub fn Plan.has_school(self, school_id: Str) -> Bool {
+  // The rules call this too, so only this claim would notice a mistake in it.
+  claim result == any visit in @visits { visit.school_id == school_id }
+
   @visits.any(visit => visit.school_id == school_id)
 }
 

@@ -48,6 +48,12 @@ export mutation commit(
   slot: Slot,
   accepted: Usd,
 ) -> Usd {
+  claim if succeeds {
+    result <= accepted and db.tours.row(tour_id) is some(row) and any visit in row.plan.visits {
+      visit.school_id == tx.user_id and visit.slot == slot and visit.ceiling == result
+    }
+  }
+
   saved = access.tour_to_join(db, tx.user_id, tour_id)
   if slot.day <= saved.today(tx.now) {
     fail calls.invalid("It's too late to book {day_text(slot.day)}.")

@@ -1,5 +1,4 @@
 // The first screen, which lists the tours that haven't ended.
-import icons { Icon }
 import ../../share/money { dollars }
 import ../../src/profiles
 import ../../src/tours
@@ -19,7 +18,13 @@ view ToursScreen(edit search: Text = "") at "/" in Shell {
         <h1>"Upcoming tours"</h1>
         <p>"Commit at today's price. It falls as your neighbors join, and it never rises."</p>
       </hgroup>
-      <input type="search" class="search" aria-label="Search" placeholder="Area, author or title" value={edit @search}/>
+      <input
+        type="search"
+        class="search"
+        aria-label="Search"
+        placeholder="Area, author or title"
+        value={edit @search}
+      />
       if @profile?.kind == :author { <a class="button primary" href="/post">"Post a tour"</a> }
     </header>
     if @found.tours.is_empty() {
