@@ -1,9 +1,10 @@
 import test_tabs { css }
-import server/scenarios
+import server/scenarios { wait }
 import ./canceling { cancellation }
 import ./main { play }
 import ./plan { april }
-import ./posting { Terms, post_tour, usual_terms }
+import ./posting { Terms, post_tour_for_tomorrow, usual_terms }
+import ./profiles { author }
 import ./visits { SharedMonday, book, leave, shared_monday }
 
 with scenarios, test_tabs
@@ -39,5 +40,15 @@ test "a tour is listed once for a school that rejoined it, even after it's cance
       mine = person.send(Server.my_tours.list())
       expect (mine.current.size, mine.past.size) == (0, 1)
     }
+  })
+}
+
+test "a tour moves to the past when it ends" {
+  play(() => {
+    ada = author()
+    _ = post_tour_for_tomorrow(ada)
+    wait(68h)
+    tab = ada.open_tab("/mine")
+    expect tab.texts(css(".past .badge")) == ["Ended"] and tab.count(css(".tour-card")) == 1
   })
 }

@@ -5,6 +5,7 @@ import ./main { play }
 import ./plan { april }
 import ./profiles { author, librarian }
 import ./tours
+import ./schedule
 
 with scenarios
 
@@ -101,11 +102,13 @@ test "a tour is listed, and can be edited, until its last day ends where the sch
 
 test "an author posts a tour, after mending their mistakes" with test_tabs {
   play(() => {
-    tab = author().open_tab("/")
+    ada = author()
+    tab = ada.open_tab("/")
     tab.click("Post a tour")
     tab.type("Title", "Moon Soup")
     tab.type("Area", "Hudson Valley")
     tab.click("turtle")
+    tab.type("The schools' time zone", "Pacific")
     tab.type("Fee per half-day", "400")
     tab.type("Travel, round trip", "-1")
     tab.type("Lodging per night", "150.50")
@@ -127,6 +130,8 @@ test "an author posts a tour, after mending their mistakes" with test_tabs {
     tab.click("Post tour")
     expect tab.texts(css(".date")) == ["Wed Mar 31", "Thu Apr 1"]
     expect tab.count(css(".book-turtle")) == 1
+    id = copy ada.send(Server.tours.upcoming("")).tours[0].id
+    expect ada.send(Server.schedule.of_tour(id)).zone is :pacific
   })
 }
 
@@ -137,11 +142,11 @@ test "an author edits a tour, and is warned about changing its costs" with test_
     tab.click("Tue, Apr 6")
     tab.click("Fri, Apr 2")
     expect tab.count(css(".alert")) == 0
-    tab.type("Travel, round trip", "450")
+    tab.type("Travel, round trip", "1,200")
     expect tab.has_text(css(".alert"), "a lower price for good")
     tab.click("Save changes")
     expect tab.texts(css(".date")) == ["Fri Apr 2", "Mon Apr 5"]
-    expect tab.texts(css(".sharing strong")) == ["$400", "$450", "$150"]
+    expect tab.texts(css(".sharing strong")) == ["$400", "$1,200", "$150"]
   })
 }
 

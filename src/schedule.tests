@@ -13,7 +13,9 @@ test "a librarian sees who is coming and what each time costs, and commits" {
     id = post_tour(author())
     _ = librarian("Oak").send(book(id, 5, :morning))
     tab = librarian("Elm").open_tab("/")
+    expect tab.is_visible("Join from $775")
     tab.click("Moon Soup")
+    expect tab.is_visible("with Ada Quill, traveling from Portland, ME")
     expect tab.texts(css(".date")) == ["Mon Apr 5", "Tue Apr 6"]
     expect tab.texts(css(".sharing strong")) == ["$400", "$600", "$150"]
     expect tab.texts(css(".tile")) == [

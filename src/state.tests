@@ -88,6 +88,14 @@ test "a school commits for itself, in time, at the quote" {
   expect not is_allowed("ada", current => current.tours.put("2", adas_tour()))
 }
 
+test "no school joins a canceled tour" {
+  var joined = plan_for_three()
+  joined.visits.push(firs_visit(6, 625))
+  is_canceled = each(false, true)
+  earlier = Tour { ..adas_tour(), is_canceled }
+  expect tour_rules.joins_fairly(earlier, joined, "fir", april(1)) != is_canceled
+}
+
 test "only its school, its author or staff end a visit" {
   expect may_change_tour(each("oak", "ada"), it => it.remove_school("oak"))
   expect may_change_tour("clerk", Role.staff.rank(), it => it.remove_school("oak"))
