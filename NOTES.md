@@ -39,7 +39,8 @@
 - A school can commit or withdraw until its day begins, and withdrawing costs it nothing.
 - A school that has left a tour twice, by its own choice or the author's, can't join it again. Otherwise it could hop from day to day and halve everyone's night.
 - The author can edit a tour until its last day ends. Lower costs reach committed schools at once, and higher ones only reach those who join later.
-- Prices are final when the tour's last day ends. Until then even a school that has had its visit gains from a newcomer.
+- Prices are final when the tour's last day ends, or it's canceled. Until then even a school that has had its visit gains from a newcomer.
 - The author can cancel a visit until its day ends, and that school then owes nothing.
-- Canceling a tour cancels the visits from that day on, and can't be undone. Earlier visits are still owed.
+- Canceling a tour cancels the visits from that day on, and can't be undone. Earlier visits are still owed, and its empty nights no longer count as uncovered.
 - A school and its author both get an email when a visit is booked. When one of them calls it off, the other does. A fall in price is only shown in the app.
+- The first screen lists the 60 soonest tours that match the search. A tour shows each person their latest 200 notices.

@@ -2,7 +2,7 @@
 // test the user themselves.
 import calls
 import time
-import server/backend { Tx, User }
+import server/backend { Tx }
 import server/private_rows { Private }
 import ./roles { Role }
 import ./state { Contact, Notice, Profile, State }

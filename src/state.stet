@@ -40,10 +40,11 @@ pub TourIndexes is store.Indexes<Text, Tour> {
 pub data Notice { at: Moment, text: Text, price: Usd? }
 
 pub type State {
-  // By user id. Show these to others, and not email addresses.
+  // These three are by user id.
   pub names: store.Table<Text, UserName> = store.Table(),
-  pub profiles: store.Table<Text, Profile> = store.Table(),                         // by user id
-  pub contacts: store.Table<Text, Private<Contact>> = store.Table(),                // by user id
+  pub profiles: store.Table<Text, Profile> = store.Table(),
+  pub contacts: store.Table<Text, Private<Contact>> = store.Table(),
+
   pub tours: store.Table<Text, Tour, store.InMemory, TourIndexes> = store.Table(),  // by id
 
   // By the ids of its reader, its tour and itself.
@@ -60,7 +61,7 @@ pub const store_options: saved_state.Options = saved_state.Options {
     token_transport: :cookie,
     names: :confirmed_emails,
     // So that an admin who leaves can be removed by another. Any admin can then demote or disable
-    // the rest, so say that in your README.
+    // the rest.
     top_role: Role.admin.rank(),
   },
 }

@@ -62,7 +62,7 @@ view ContactFields(edit draft: Draft<Details?>, is_author: Bool) {
 
   <hgroup>
     <h2>"How to reach you"</h2>
-    <p>"These are optional. Only {@readers} see them, along with your email address."</p>
+    <p>"These are optional. Only {@readers} see them, along with your name and email address."</p>
   </hgroup>
   <Field label="Phone" type="tel" autocomplete="tel" value={edit @draft.phone}/>
   <Field
