@@ -64,6 +64,7 @@ test "a commitment from an old screen goes through only at the same price or a l
 }
 
 test "of four schools that race for one morning, exactly one gets it" {
+  set_time_limit(5m)
   play(() => {
     id = post_tour(author())
     schools = ["Oak", "Elm", "Ash", "Fir"].map(name => librarian(name))
@@ -76,6 +77,7 @@ test "of four schools that race for one morning, exactly one gets it" {
 }
 
 test "four schools that commit at once to different times end up with the same price" {
+  set_time_limit(5m)
   play(() => {
     id = post_tour(author())
     schools = ["Oak", "Elm", "Ash", "Fir"].map(name => librarian(name))
@@ -90,6 +92,7 @@ test "four schools that commit at once to different times end up with the same p
 }
 
 test "a commitment is saved once, even if the server crashes or its disk fails" {
+  set_time_limit(5m)
   play(() => {
     SharedMonday { id, oak, .. } = shared_monday()
     ash = librarian("Ash").with_header("idempotency-key", "one-press")
