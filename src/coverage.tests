@@ -37,7 +37,7 @@ type TourDay = Int where 5 <= it <= 7
 type Cents = Int where 0 <= it <= 500
 type Step = commit(School, TourDay, Session) | withdraw(School) | set_costs(Cents, Cents, Cents)
 
-data Booked { school: School, day: Int, session: Session, cents: Int }
+data Booked { school: School, day: Int, session: Session, cents: Int, ceiling: Int }
 data Model { travel: Int, night: Int, fee: Int, booked: List<Booked> = [] }
 
 fn Model.has_room(self, school: School, day: Int, session: Session) -> Bool {
@@ -52,9 +52,9 @@ fn Model.has_room(self, school: School, day: Int, session: Session) -> Bool {
   fits and not @booked.any(it => it.school == school)
 }
 
-// Deals each cost out a cent at a time, like cards, and lets each school keep its best hand.
-fn Model.deal(edit self) {
-  if @booked.is_empty() { return }
+// Deals each cost out a cent at a time, like cards.
+fn Model.hands(self) -> List<Int> {
+  if @booked.is_empty() { return [] }
   var hands = @booked.map(it => if it.session is :full_day { 2 * @fee } else { @fee })
   for cent in 0..@travel { hands[cent % hands.size] += 1 }
   for day in 5..=7 {
@@ -63,14 +63,25 @@ fn Model.deal(edit self) {
     for cent in 0..@night { hands[players[cent % players.size]] += 1 }
   }
 
-  for i, hand in hands { @booked[i].cents = min(@booked[i].cents, hand) }
+  hands
+}
+
+// Each school keeps the best hand that it has had.
+fn Model.deal(edit self) {
+  for i, hand in @hands() { @booked[i].cents = min(@booked[i].cents, hand) }
+}
+
+// The hand that one more school would be dealt.
+fn Model.quote(self, day: Int, session: Session) -> Int {
+  newcomer = Booked { school: :oak, day, session, cents: 0, ceiling: 0 }
+  Model { ..self, booked: @booked + [newcomer] }.hands()[@booked.size]
 }
 
 fn Model.costs(self) -> Costs {
   Costs { travel: Usd.units(@travel), night: Usd.units(@night), fee: Usd.units(@fee) }
 }
 
-test "after any steps, prices match a plain model and the gap is accounted for" (
+test "after any steps, quotes, ceilings and prices match a plain model, and the gap adds up" (
   steps: List<Step>,
 ) {
   var model = Model { travel: 499, night: 151, fee: 300 }
@@ -78,10 +89,12 @@ test "after any steps, prices match a plain model and the gap is accounted for" 
   for step in steps {
     match step {
       :commit(school, day, session) => {
+        quote = model.quote(day, session)
+        expect plan.quote(slot_on(day, session)).total.units == quote
         is_refused = plan.commit("", school.name, slot_on(day, session), 100) fails _
         expect is_refused != model.has_room(school, day, session)
         if not is_refused {
-          model.booked.push(Booked { school, day, session, cents: 10_000 })
+          model.booked.push(Booked { school, day, session, cents: quote, ceiling: quote })
         }
       }
       :withdraw(school) => {
@@ -96,6 +109,8 @@ test "after any steps, prices match a plain model and the gap is accounted for" 
 
     model.deal()
     expect plan.visits.map(visit => visit.price.units) == model.booked.map(it => it.cents)
+    expect plan.visits.map(visit => visit.ceiling.units) == model.booked.map(it => it.ceiling)
+    expect List.filled_by(plan.visits.size, i => plan.share(i).total.units) == model.hands()
     Coverage { uncovered, unshared_travel, empty_nights, held_prices, .. } = coverage_of(plan)
     expect held_prices >= 0 and uncovered == unshared_travel + empty_nights + held_prices
   }

@@ -3,6 +3,7 @@
 import time { Date }
 import ../share/money { Cost, Usd, part_of }
 import ../share/slots { Slot }
+import ./fair
 
 pub data Costs { travel: Cost, night: Cost, fee: Cost }
 
@@ -36,6 +37,11 @@ pub fn schools_on(visits: [Visit], day: Date) -> Size {
 // The share of the school whose visit is at `index`.
 pub fn Plan.share(self, index: Size) -> Share {
   require index < @visits.size
+  claim result.fee.units == fair.fee(@costs, @visits[index].slot)
+  claim result.travel.units == fair.travel(self, index) and result.on_tour == @visits.size
+  claim result.night.units == fair.night(self, index)
+  claim result.on_day == fair.count_on(@visits, @visits[index].slot.day)
+  claim result.total.units == fair.share(self, index)
 
   slot = @visits[index].slot
   earlier = schools_on(@visits[..index], slot.day)
@@ -46,6 +52,8 @@ pub fn Plan.share(self, index: Size) -> Share {
 // What one more school would pay for `slot`. It doesn't depend on what the others pay, so a
 // newcomer is never charged for a gap.
 pub fn Plan.quote(self, slot: Slot) -> Share {
+  claim result.total.units == fair.quote(self, slot)
+
   @costs.share(slot, last_after(@visits.size), last_after(schools_on(@visits, slot.day)))
 }
 
@@ -90,6 +98,9 @@ pub fn Plan.commit(edit self, id: Str, school_id: Str, slot: Slot, accepted: Usd
   }
 
   claim every i in 0..(old @visits).size { @visits[i].honors((old @visits)[i]) }
+
+  // The quote is the share that the school then has.
+  claim if succeeds { result.units == fair.share(self, @visits.size - 1) }
 
   if @has_school(school_id) { fail Refusal.already_on_tour }
   if not @days.has(slot.day) { fail Refusal.no_such_day }

@@ -1,6 +1,7 @@
 // What `State.rules` and `State.invariants` ask of a tour. No mutation calls these, so a slip in
 // one isn't repeated in its rule.
 import time { Date }
+import ./fair
 import ./plan { Plan }
 import ./tour { Tour }
 
@@ -15,7 +16,7 @@ pub fn joins_fairly(earlier: Tour, current: Plan, user_id: Str, today: Date) -> 
   current.visits.all(visit => {
     earlier.plan.has_school(visit.school_id)
       or (visit.school_id == user_id
-        and visit.ceiling == earlier.plan.quote(visit.slot).total
+        and visit.ceiling.units == fair.quote(earlier.plan, visit.slot)
         and visit.slot.day > today
         and not earlier.is_canceled)
   })

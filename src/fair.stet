@@ -1,0 +1,49 @@
+// The brief's way of dividing costs, in cents. Claims and the store's rules judge plan.stet by
+// this, so it mustn't call any of the code that works out a price.
+import time { Date }
+import ../share/money { Cost }
+import ../share/slots { Slot }
+import ./plan { Costs, Plan, Visit }
+
+// What a school gets if `cost` is dealt out a cent at a time, along a line that has `ahead` schools
+// before it and `behind` after it.
+pub fn part(cost: Cost, ahead: Size, behind: Size) -> Int {
+  claim 0 <= result <= cost.units
+
+  (cost.units + behind) / (ahead + 1 + behind)
+}
+
+pub fn count_on(visits: [Visit], day: Date) -> Size { visits.count(it => it.slot.day == day) }
+
+pub fn fee(costs: Costs, slot: Slot) -> Int {
+  if slot.session is :full_day { 2 * costs.fee.units } else { costs.fee.units }
+}
+
+// Travel is divided among all the schools.
+pub fn travel(plan: Plan, index: Size) -> Int {
+  require index < plan.visits.size
+
+  part(plan.costs.travel, index, plan.visits.size - index - 1)
+}
+
+// A night is divided among that day's schools.
+pub fn night(plan: Plan, index: Size) -> Int {
+  require index < plan.visits.size
+
+  day = plan.visits[index].slot.day
+  (ahead, behind) = (plan.visits[..index], plan.visits[index + 1..])
+  part(plan.costs.night, count_on(ahead, day), count_on(behind, day))
+}
+
+pub fn share(plan: Plan, index: Size) -> Int {
+  require index < plan.visits.size
+
+  fee(plan.costs, plan.visits[index].slot) + travel(plan, index) + night(plan, index)
+}
+
+// The share of one more school, at the end of both lines.
+pub fn quote(plan: Plan, slot: Slot) -> Int {
+  fee(plan.costs, slot)
+    + part(plan.costs.travel, plan.visits.size, 0)
+    + part(plan.costs.night, count_on(plan.visits, slot.day), 0)
+}
