@@ -4,6 +4,7 @@ import time { Date }
 import ../share/money { Cost, Usd, part_of }
 import ../share/slots { Slot }
 import ./fair
+import ./sound { is_sound }
 
 pub data Costs { travel: Cost, night: Cost, fee: Cost }
 
@@ -98,6 +99,7 @@ pub fn Plan.commit(edit self, id: Str, school_id: Str, slot: Slot, accepted: Usd
   }
 
   claim every i in 0..(old @visits).size { @visits[i].honors((old @visits)[i]) }
+  claim if is_sound(old self) { is_sound(self) }
 
   // The quote is the share that the school then has.
   claim if succeeds { result.units == fair.share(self, @visits.size - 1) }
@@ -117,6 +119,7 @@ pub fn Plan.commit(edit self, id: Str, school_id: Str, slot: Slot, accepted: Usd
 pub fn Plan.withdraw(edit self, school_id: Str) {
   claim self == Plan { ..old self, visits: @visits }
   claim @visits == (old @visits).filter(visit => visit.school_id != school_id)
+  claim if is_sound(old self) { is_sound(self) }
 
   @visits.retain(visit => visit.school_id != school_id)
 }
@@ -124,6 +127,7 @@ pub fn Plan.withdraw(edit self, school_id: Str) {
 pub fn Plan.change_costs(edit self, costs: Costs) {
   claim @costs == costs and @days == old @days and @visits.size == (old @visits).size
   claim every i in 0..@visits.size { @visits[i].honors((old @visits)[i]) }
+  claim if is_sound(old self) { is_sound(self) }
 
   @costs = costs
   @lower_prices()

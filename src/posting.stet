@@ -53,6 +53,18 @@ fn check_not_over(saved: Tour, today: Date) {
 
 // Returns the `wanted` days in order, if they can take the place of the `current` plan's.
 fn checked_days(current: Plan, wanted: [Date], today: Date) -> List<Date> {
+  claim if succeeds {
+    every j in 0..result.size {
+      every i in 0..j { result[i] < result[j] }
+    }
+  }
+
+  claim if succeeds {
+    every visit in current.visits {
+      if current.days.has(visit.slot.day) { result.has(visit.slot.day) }
+    }
+  }
+
   if not (1 <= wanted.size <= max_days) { fail bad_days("Pick from 1 to {max_days} days.") }
 
   for day in wanted {

@@ -8,6 +8,7 @@ import server/store
 import ../share/money { Usd }
 import ./coverage { coverage_of }
 import ./roles { Role }
+import ./sound { is_sound }
 import ./tour { Paragraph, Place, Tour }
 import ./tour_rules
 
@@ -127,15 +128,28 @@ pub State is saved_state.Stored {
 
     kept_visits = tx.keeps_rule("only its school, its author or staff end a visit", only_own_visits)
     proved require kept_visits
+
+    // So `invariants` never has to refuse a change.
+    if not tx.skips_proof {
+      proved require if before.is_valid() { after.is_valid() }
+    }
   }
 
   fn invariants(before: State, after: State, edit checks: saved_state.Checks) {
     no_clashes = after.tours.all_new_values(
       before.tours,
       it => it.plan,
-      plan => tour_rules.has_no_double_booking(plan),
+      plan => sound.has_no_double_booking(plan),
     )
     checks.guard_rule("no half-day and no school is booked twice", no_clashes)
+
+    in_order =
+      after.tours.all_new_values(before.tours, it => it.plan, plan => sound.has_days_in_order(plan))
+    checks.guard_rule("a tour's days are in order, each once", in_order)
+
+    days_stay =
+      after.tours.all_new_values(before.tours, it => it.plan, plan => sound.has_booked_days(plan))
+    checks.guard_rule("a booked day is on its tour", days_stay)
 
     no_profit = after.tours.all_new_values(
       before.tours,
@@ -143,5 +157,17 @@ pub State is saved_state.Stored {
       plan => coverage_of(plan).uncovered >= 0,
     )
     checks.guard_rule("the schools never pay more than the tour costs", no_profit)
+
+    // So a server only starts on valid rows. `have_passed` alone doesn't tell the prover enough.
+    all_hold = no_clashes and in_order and days_stay
+    proved require if before.is_valid() and checks.have_passed() and all_hold { after.is_valid() }
   }
 }
+
+pub spec fn State.is_valid(self) -> Bool {
+  every id: Text {
+    if @tours.row(id) is some(saved) { is_sound(saved.plan) }
+  }
+}
+
+pub proof fn new_state_is_valid() { claim State {}.is_valid() }

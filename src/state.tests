@@ -112,3 +112,13 @@ test "no half-day and no school is booked twice" {
 test "the schools never pay more than the tour costs" {
   expect not may_change_tour("ada", it => { it.plan.costs.travel = 599.99 })
 }
+
+test "a tour's days are in order, each once" {
+  expect may_change_tour("ada", it => it.plan.days.push(april(7)))
+  expect not may_change_tour("ada", it => it.plan.days.push(april(each(4, 6))))
+}
+
+test "a booked day is on its tour" {
+  expect not may_change_tour("ada", it => { it.plan.days = [april(each(5, 6))] })
+  expect not may_change_tour("fir", it => it.plan.visits.push(firs_visit(7, 700)))
+}

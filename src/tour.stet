@@ -5,6 +5,7 @@ import ../share/slots { Session, Slot }
 import ../share/zones { Zone }
 import ./coverage { Coverage, coverage_of }
 import ./plan { Plan, schools_on }
+import ./sound { is_sound }
 
 pub const max_days = 20
 
@@ -36,6 +37,8 @@ pub fn Tour.remove_school(edit self, school_id: Str) {
 }
 
 pub fn Tour.cancel_from(edit self, today: Date) {
+  claim if is_sound(old @plan) { is_sound(@plan) }
+
   called_off = @plan.visits.filter(visit => visit.slot.day >= today)
   @leavers += called_off.map(visit => visit.school_id)
   @plan.visits.retain(visit => visit.slot.day < today)

@@ -1,5 +1,5 @@
-// What `State.rules` and `State.invariants` ask of a tour. No mutation calls these, so a slip in
-// one isn't repeated in its rule.
+// What `State.rules` asks of a change to a tour. No mutation calls these, so a slip in one isn't
+// repeated in its rule.
 import time { Date }
 import ./fair
 import ./plan { Plan }
@@ -24,16 +24,4 @@ pub fn joins_fairly(earlier: Tour, current: Plan, user_id: Str, today: Date) -> 
 
 pub fn keeps_other_schools(earlier: Plan, current: Plan, user_id: Str) -> Bool {
   earlier.visits.all(visit => visit.school_id == user_id or current.has_school(visit.school_id))
-}
-
-pub fn has_no_double_booking(current: Plan) -> Bool {
-  visits = current.visits
-  for j in 0..visits.size {
-    later = visits[j]
-    if visits[..j].any(it => it.school_id == later.school_id or it.slot.overlaps(later.slot)) {
-      return false
-    }
-  }
-
-  true
 }

@@ -1,0 +1,55 @@
+// What's true of every saved plan. `State.rules` proves that no mutation breaks it, and
+// `State.invariants` tests each part, which also covers the rows that a server starts with.
+import time { Date }
+import ./plan { Plan, Visit }
+
+pub spec fn is_sound(plan: Plan) -> Bool {
+  are_in_order(plan.days) and has_booked_days(plan) and are_all_apart(plan.visits)
+}
+
+// So no night is counted twice, and the last day in the list is the one on which the tour ends.
+pub spec fn are_in_order(days: [Date]) -> Bool {
+  every j in 0..days.size {
+    every i in 0..j { days[i] < days[j] }
+  }
+}
+
+pub spec fn are_all_apart(visits: [Visit]) -> Bool {
+  every j in 0..visits.size {
+    every i in 0..j { are_apart(visits[i], visits[j]) }
+  }
+}
+
+// This doesn't call `Slot.overlaps`, which is what a commitment goes by.
+pub fn are_apart(one: Visit, other: Visit) -> Bool {
+  sessions = (one.slot.session, other.slot.session)
+  one.school_id != other.school_id
+    and (one.slot.day != other.slot.day
+      or sessions is (:morning, :afternoon) | (:afternoon, :morning))
+}
+
+// ## The tests that run
+
+pub fn has_days_in_order(plan: Plan) -> Bool {
+  claim result == are_in_order(plan.days)
+
+  for j, later in plan.days {
+    if not plan.days[..j].all(day => day < later) { return false }
+  }
+
+  true
+}
+
+pub fn has_booked_days(plan: Plan) -> Bool {
+  plan.visits.all(visit => plan.days.has(visit.slot.day))
+}
+
+pub fn has_no_double_booking(plan: Plan) -> Bool {
+  claim result == are_all_apart(plan.visits)
+
+  for j, later in plan.visits {
+    if not plan.visits[..j].all(visit => are_apart(visit, later)) { return false }
+  }
+
+  true
+}
