@@ -1,5 +1,6 @@
 // These tests break each rule in `State.rules` on purpose. The mutations never do, so nothing else
-// would notice if a rule were weakened or removed.
+// would notice if a rule were weakened or removed. A bad change often breaks several rules, so each
+// test names the one that has to refuse it.
 import ../share/money { Usd }
 import ./plan { Visit, april, plan_for_three, slot_on }
 import ./tour { Listing }
@@ -14,65 +15,86 @@ fn oaks_notice(text: Str) -> Private<Notice> {
   Private("oak", Notice { at: Moment.epoch(), text, price: none })
 }
 
-// Returns whether the rules let `user_id` make this edit to a State that has Ada's tour, on
-// April 1.
-fn is_allowed(user_id: Str, role: Int = 0, make_edit: fn(edit State)) -> Bool {
-  var before = State {}
-  before.tours.insert("1", adas_tour())
-  before.notices.insert(("oak", "1", "1"), oaks_notice("You committed."))
-  var after = copy before, tx = saved_state.fake_tx(user_id, april(2).start_of_day(), role)
-  make_edit(edit after)
-  saved_state.run_rules(before, after, edit tx)
-  tx.broken_rule is none  // It's an Error, whose text() is the rule's message, or else its name.
+// Who makes a change, on which day of April, and to which tour.
+data Attempt { user_id: Text, role: Role, day: Int, saved: Tour }
+
+fn by(user_id: Str, role: Role = :member, day: Int = 1) -> Attempt {
+  Attempt { user_id, role, day, saved: adas_tour() }
 }
 
-fn may_change_tour(user_id: Str, role: Int = 0, change: fn(edit Tour)) -> Bool {
-  var changed = adas_tour()
-  change(edit changed)
-  is_allowed(user_id, role, current => current.tours.put("1", changed))
+// Sets the tour up first, without asking the rules.
+fn Attempt.given(self, set_up: fn(edit Tour)) -> Attempt {
+  var attempt = copy self
+  set_up(edit attempt.saved)
+  attempt
+}
+
+const allowed = "allowed"
+
+// Returns the name of the first rule that this edit breaks, or else `allowed`.
+fn Attempt.edit_state(self, make_edit: fn(edit State)) -> Text {
+  var before = State {}
+  before.tours.insert("1", @saved)
+  before.notices.insert(("oak", "1", "1"), oaks_notice("You committed."))
+  evening = april(@day + 1).start_of_day()  // It's already the next day in UTC.
+  var after = copy before, tx = saved_state.fake_tx(@user_id, evening, @role.rank())
+  make_edit(edit after)
+  saved_state.run_rules(before, after, edit tx)
+  if tx.broken_rule is some(broken) { "{broken}" } else { allowed }
+}
+
+fn Attempt.change(self, make_change: fn(edit Tour)) -> Text {
+  changed = @given(make_change).saved
+  @edit_state(it => it.tours.put("1", changed))
 }
 
 test "only staff can set someone else's name" {
-  expect is_allowed("ann", current => current.names.put("ann", "Ann"))
-  expect not is_allowed("bo", current => current.names.put("ann", "Ann"))
-  expect is_allowed("bo", Role.staff.rank(), current => current.names.put("ann", "Ann"))
+  rule = "only staff can set someone else's name"
+  expect by("ann").edit_state(it => it.names.put("ann", "Ann")) == allowed
+  expect by("bo").edit_state(it => it.names.put("ann", "Ann")) == rule
+  expect by("bo", :staff).edit_state(it => it.names.put("ann", "Ann")) == allowed
 }
 
 test "nobody changes someone else's profile" {
+  rule = "nobody changes someone else's profile"
   profile = Profile { kind: :school, name: "Oak", town: "Hudson" }
-  expect is_allowed("oak", current => current.profiles.put("oak", profile))
-  expect not is_allowed("elm", current => current.profiles.put("oak", profile))
+  expect by("oak").edit_state(it => it.profiles.put("oak", profile)) == allowed
+  expect by("elm").edit_state(it => it.profiles.put("oak", profile)) == rule
 
   contact = Private("oak", Contact { email: "oak@example.com", phone: "", address: "", notes: "" })
-  expect is_allowed("oak", current => current.contacts.put("oak", contact))
-  expect not is_allowed("elm", current => current.contacts.put("oak", contact))
+  expect by("oak").edit_state(it => it.contacts.put("oak", contact)) == allowed
+  expect by("elm").edit_state(it => it.contacts.put("oak", contact)) == rule
 }
 
 test "a notice is never changed or removed" {
-  expect is_allowed("ada", current => current.notices.put(("oak", "1", "2"), oaks_notice("Hello")))
-  expect not is_allowed("ada", current => current.notices.put(("oak", "1", "1"), oaks_notice("")))
-  expect not is_allowed("oak", current => current.notices.remove(("oak", "1", "1")))
+  rule = "a notice is never changed or removed"
+  hello = oaks_notice("Hello")
+  expect by("ada").edit_state(it => it.notices.put(("oak", "1", "2"), hello)) == allowed
+  expect by("ada").edit_state(it => it.notices.put(("oak", "1", "1"), hello)) == rule
+  expect by("oak").edit_state(it => it.notices.remove(("oak", "1", "1"))) == rule
 }
 
 test "only its author sets a tour's terms, and nobody erases it" {
-  expect may_change_tour("ada", it => { it.plan.costs.travel = 900 })
-  expect not may_change_tour("oak", it => { it.plan.costs.travel = 900 })
-  expect not may_change_tour("oak", it => it.plan.days.push(april(7)))
-  expect not may_change_tour("oak", it => { it.listing.title = "Mine" })
-  expect not may_change_tour(each("ada", "oak"), it => { it.author_id = "oak" })
-  expect not is_allowed("ada", current => current.tours.remove("1"))
+  rule = "only its author sets a tour's terms, and nobody erases it"
+  expect by("ada").change(it => { it.plan.costs.travel = 900 }) == allowed
+  expect by("oak").change(it => { it.plan.costs.travel = 900 }) == rule
+  expect by("oak").change(it => it.plan.days.push(april(7))) == rule
+  expect by("oak").change(it => { it.listing.title = "Mine" }) == rule
+  expect by(each("ada", "oak")).change(it => { it.author_id = "oak" }) == rule
+  expect by("ada").edit_state(it => it.tours.remove("1")) == rule
 }
 
 test "a price never rises, and a visit never moves" {
-  user = each("ada", "oak", "elm")
-  expect may_change_tour(user, it => { it.plan.visits[0].price = 600 })
-  expect not may_change_tour(user, it => {
+  rule = "a price never rises, and a visit never moves"
+  attempt = by(each("ada", "oak", "elm"))
+  expect attempt.change(it => { it.plan.visits[0].price = 600 }) == allowed
+  expect rule == attempt.change(it => {
     it.plan.visits[1].price = 600
     it.plan.visits[0].price = 675.01
   })
 
-  expect not may_change_tour(user, it => { it.plan.visits[0].ceiling = 2000 })
-  expect not may_change_tour(user, it => { it.plan.visits[0].slot = slot_on(6, :afternoon) })
+  expect attempt.change(it => { it.plan.visits[0].ceiling = 2000 }) == rule
+  expect attempt.change(it => { it.plan.visits[0].slot = slot_on(6, :afternoon) }) == rule
 }
 
 // Its price is 0, so that it can't break the rule about the total.
@@ -81,44 +103,47 @@ fn firs_visit(day: Int, ceiling: Usd) -> Visit {
 }
 
 test "a school commits for itself, in time, at the quote" {
-  expect may_change_tour("fir", it => it.plan.visits.push(firs_visit(6, 625)))
-  expect not may_change_tour("ada", it => it.plan.visits.push(firs_visit(6, 625)))
-  expect not may_change_tour("fir", it => it.plan.visits.push(firs_visit(6, each(624, 626))))
-  expect not may_change_tour("fir", it => it.plan.visits.push(firs_visit(1, 700)))
-  expect not is_allowed("ada", current => current.tours.put("2", adas_tour()))
-}
+  rule = "a school commits for itself, in time, at the quote"
+  expect by("fir", day: each(1, 5)).change(it => it.plan.visits.push(firs_visit(6, 625))) == allowed
+  expect by("fir", day: 6).change(it => it.plan.visits.push(firs_visit(6, 625))) == rule
+  expect by("ada").change(it => it.plan.visits.push(firs_visit(6, 625))) == rule
+  expect by("fir").change(it => it.plan.visits.push(firs_visit(6, each(624, 626)))) == rule
+  expect by("fir").change(it => it.plan.visits.push(firs_visit(1, 700))) == rule
+  expect by("ada").edit_state(it => it.tours.put("2", adas_tour())) == rule
 
-test "no school joins a canceled tour" {
-  var joined = plan_for_three()
-  joined.visits.push(firs_visit(6, 625))
-  is_canceled = each(false, true)
-  earlier = Tour { ..adas_tour(), is_canceled }
-  expect tour_rules.joins_fairly(earlier, joined, "fir", april(1)) != is_canceled
+  on_canceled = by("fir").given(it => { it.is_canceled = true })
+  expect on_canceled.change(it => it.plan.visits.push(firs_visit(6, 625))) == rule
 }
 
 test "only its school, its author or staff end a visit" {
-  expect may_change_tour(each("oak", "ada"), it => it.remove_school("oak"))
-  expect may_change_tour("clerk", Role.staff.rank(), it => it.remove_school("oak"))
-  expect not may_change_tour("elm", it => it.remove_school("oak"))
+  rule = "only its school, its author or staff end a visit"
+  expect by(each("oak", "ada")).change(it => it.remove_school("oak")) == allowed
+  expect by("clerk", :staff).change(it => it.remove_school("oak")) == allowed
+  expect by("elm").change(it => it.remove_school("oak")) == rule
 }
+
+// ## Invariants
 
 test "no half-day and no school is booked twice" {
-  expect not may_change_tour("fir", it => it.plan.visits.push(firs_visit(5, 600)))
-  expect not may_change_tour("fir", it => it.plan.visits.extend([
-    firs_visit(6, 625), firs_visit(7, 700),
-  ]))
-}
-
-test "the schools never pay more than the tour costs" {
-  expect not may_change_tour("ada", it => { it.plan.costs.travel = 599.99 })
+  rule = "no half-day and no school is booked twice"
+  expect by("fir").change(it => it.plan.visits.push(firs_visit(5, 600))) == rule
+  twice = [firs_visit(6, 625), firs_visit(7, 700)]
+  expect by("fir").change(it => it.plan.visits.extend(twice)) == rule
 }
 
 test "a tour's days are in order, each once" {
-  expect may_change_tour("ada", it => it.plan.days.push(april(7)))
-  expect not may_change_tour("ada", it => it.plan.days.push(april(each(4, 6))))
+  rule = "a tour's days are in order, each once"
+  expect by("ada").change(it => it.plan.days.push(april(7))) == allowed
+  expect by("ada").change(it => it.plan.days.push(april(each(4, 6)))) == rule
 }
 
 test "a booked day is on its tour" {
-  expect not may_change_tour("ada", it => { it.plan.days = [april(each(5, 6))] })
-  expect not may_change_tour("fir", it => it.plan.visits.push(firs_visit(7, 700)))
+  rule = "a booked day is on its tour"
+  expect by("ada").change(it => { it.plan.days = [april(each(5, 6))] }) == rule
+  expect by("fir").change(it => it.plan.visits.push(firs_visit(7, 700))) == rule
+}
+
+test "the schools never pay more than the tour costs" {
+  rule = "the schools never pay more than the tour costs"
+  expect by("ada").change(it => { it.plan.costs.travel = 599.99 }) == rule
 }
