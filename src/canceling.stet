@@ -11,7 +11,8 @@ export mutation cancel_visit(edit db: State, edit tx: Tx, tour_id: Text, visit_i
   visit = saved.plan.visits.first_where(it => it.id == visit_id)
     else fail calls.not_found("That visit has already been called off.")
 
-  if visit.slot.day < saved.today(tx.now) {
+  // The visits that a canceled tour keeps have happened, even if the clock has since been set back.
+  if saved.is_canceled or visit.slot.day < saved.today(tx.now) {
     fail calls.invalid("That visit's day has passed, so it can't be canceled.")
   }
 

@@ -1,10 +1,13 @@
 import test_tabs { css }
+import server/saved_state
 import server/scenarios { TestClient, wait }
 import ../share/slots { Slot }
 import ./main { play }
 import ./people { invited }
+import ./plan { april }
 import ./posting { edit_tour, march, post_tour_for_tomorrow }
 import ./profiles { author, librarian }
+import ./state { adas_tour }
 import ./visits { SharedMonday, book, shared_monday, visit_of }
 import ./schedule
 import ./tours
@@ -78,4 +81,16 @@ test "canceling partway through calls off today's visit, but yesterday's is stil
     ada.send(cancellation(ada, id))
     expect visit_of(oak, id).price == 850 and elm.send(Server.visits.mine_on(id)) is none
   })
+}
+
+test "a canceled tour's visits are still owed if the clock is set back" {
+  var saved = adas_tour(), db = State {}
+  saved.cancel_from(april(6))
+  db.tours.insert("1", saved)
+  earlier = april(2).start_of_day()
+  var ada = saved_state.fake_tx("ada", earlier), oak = saved_state.fake_tx("oak", earlier)
+  expect cancel_visit(edit db, edit ada, "1", "1") fails calls.CallError(e)
+    and e.message.contains("has passed")
+  expect visits.withdraw(edit db, edit oak, "1", "1") fails calls.CallError(e)
+    and e.message.contains("too late")
 }

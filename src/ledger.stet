@@ -38,7 +38,7 @@ export query of_tour(user: User, db: State, now: Now, tour_id: Text) -> Ledger? 
       ceiling: visit.ceiling,
       price: visit.price,
       gap: saved.plan.share(index).total - visit.price,
-      may_cancel: day >= today,
+      may_cancel: day >= today and not saved.is_canceled,
     })
   }
 

@@ -102,8 +102,7 @@ pub State is saved_state.Stored {
       tx.keeps_rule("only its author sets a tour's terms, and nobody erases it", only_own_terms)
     proved require kept_terms
 
-    no_price_rises = tours.all_changes(before.tours, (_, old_tour, new_tour) => {
-      (some(earlier), some(current)) = (old_tour, new_tour) else return true
+    no_price_rises = all_edited_tours(before, after, (earlier, current) => {
       tour_rules.keeps_promises(earlier.plan, current.plan)
     })
 
@@ -119,8 +118,7 @@ pub State is saved_state.Stored {
     kept_joins = tx.keeps_rule("a school commits for itself, in time, at the quote", fair_joins)
     proved require kept_joins
 
-    only_own_visits = tours.all_changes(before.tours, (_, old_tour, new_tour) => {
-      (some(earlier), some(current)) = (old_tour, new_tour) else return true
+    only_own_visits = all_edited_tours(before, after, (earlier, current) => {
       earlier.author_id == tx.user_id
         or tx.role >= Role.staff.rank()
         or tour_rules.keeps_other_schools(earlier.plan, current.plan, tx.user_id)
@@ -129,8 +127,46 @@ pub State is saved_state.Stored {
     kept_visits = tx.keeps_rule("only its school, its author or staff end a visit", only_own_visits)
     proved require kept_visits
 
-    // So `invariants` never has to refuse a change.
+    fair_cancels = all_edited_tours(before, after, (earlier, current) => {
+      may_cancel = earlier.author_id == tx.user_id or tx.role >= Role.staff.rank()
+      current.is_canceled == earlier.is_canceled or (current.is_canceled and may_cancel)
+    })
+
+    kept_cancels = tx.keeps_rule("only its author or staff cancel a tour, for good", fair_cancels)
+    proved require kept_cancels
+
+    none_left = all_edited_tours(before, after, (earlier, current) => {
+      tour_rules.calls_off_the_rest(earlier, current, earlier.today(tx.now))
+    })
+
+    kept_none = tx.keeps_rule("canceling a tour ends its visits from today on", none_left)
+    proved require kept_none
+
+    // Every deadline goes by the zone.
+    same_zone =
+      all_edited_tours(before, after, (earlier, current) => { current.zone == earlier.zone })
+
+    kept_zone = tx.keeps_rule("a tour's time zone never changes", same_zone)
+    proved require kept_zone
+
+    // The rest are only true of valid rows, so they're proved at the end.
+    in_time = all_edited_tours(before, after, (earlier, current) => {
+      tour_rules.ends_visits_in_time(earlier, current, tx.user_id, earlier.today(tx.now))
+    })
+
+    tx.guard_rule("a visit isn't ended after its deadline", in_time)
+
+    stays_final = all_edited_tours(before, after, (earlier, current) => {
+      tour_rules.stays_final(earlier, current, earlier.today(tx.now))
+    })
+
+    tx.guard_rule("prices are final once a tour has ended or been canceled", stays_final)
+
     if not tx.skips_proof {
+      proved require if before.is_valid() { in_time }
+      proved require if before.is_valid() { stays_final }
+
+      // So `invariants` never has to refuse a change.
       proved require if before.is_valid() { after.is_valid() }
     }
   }
@@ -162,6 +198,14 @@ pub State is saved_state.Stored {
     all_hold = no_clashes and in_order and days_stay
     proved require if before.is_valid() and checks.have_passed() and all_hold { after.is_valid() }
   }
+}
+
+// Tests each tour that a change has edited, as it was and as it is.
+inline fn all_edited_tours(before: State, after: State, rule: fn(Tour, Tour) -> Bool) -> Bool {
+  after.tours.all_changes(before.tours, (_, old_tour, new_tour) => {
+    (some(earlier), some(current)) = (old_tour, new_tour) else return true
+    rule(earlier, current)
+  })
 }
 
 pub spec fn State.is_valid(self) -> Bool {

@@ -2,11 +2,11 @@
 // would notice if a rule were weakened or removed. A bad change often breaks several rules, so each
 // test names the one that has to refuse it.
 import ../share/money { Usd }
-import ./plan { Visit, april, plan_for_three, slot_on }
+import ./plan { Costs, Visit, april, plan_for_three, slot_on }
 import ./tour { Listing }
 
 // Oak and Elm share April 5 at $675 each, and Ash has the morning of April 6 at $750.
-fn adas_tour() -> Tour {
+pub fn adas_tour() -> Tour {
   listing = Listing { title: "Moon Soup", region: "Hudson Valley" }
   Tour { author_id: "ada", listing, zone: :eastern, plan: plan_for_three() }
 }
@@ -120,6 +120,49 @@ test "only its school, its author or staff end a visit" {
   expect by(each("oak", "ada")).change(it => it.remove_school("oak")) == allowed
   expect by("clerk", :staff).change(it => it.remove_school("oak")) == allowed
   expect by("elm").change(it => it.remove_school("oak")) == rule
+}
+
+test "only its author or staff cancel a tour, for good" {
+  rule = "only its author or staff cancel a tour, for good"
+  expect by("ada").change(it => it.cancel_from(april(1))) == allowed
+  expect by("clerk", :staff).change(it => it.cancel_from(april(1))) == allowed
+  expect by(each("oak", "bea")).change(it => { it.is_canceled = true }) == rule
+
+  on_canceled = each(by("ada"), by("clerk", :admin)).given(it => it.cancel_from(april(1)))
+  expect on_canceled.change(it => { it.is_canceled = false }) == rule
+}
+
+test "canceling a tour ends its visits from today on" {
+  rule = "canceling a tour ends its visits from today on"
+  expect by("ada", day: 6).change(it => it.cancel_from(april(6))) == allowed
+  expect by("ada", day: each(5, 6)).change(it => it.cancel_from(april(7))) == rule
+}
+
+test "a visit isn't ended after its deadline" {
+  rule = "a visit isn't ended after its deadline"
+  expect by("oak", day: 4).change(it => it.remove_school("oak")) == allowed
+  expect by("oak", each(Role.all), day: each(5, 6)).change(it => it.remove_school("oak")) == rule
+  expect by("ada", day: 5).change(it => it.remove_school("oak")) == allowed
+  expect by("ada", day: 6).change(it => it.remove_school("oak")) == rule
+  expect by("clerk", :staff, day: 5).change(it => it.cancel_from(april(5))) == allowed
+  expect by("clerk", :staff, day: 6).change(it => it.cancel_from(april(5))) == rule
+}
+
+test "a tour's time zone never changes" {
+  expect by("ada").change(it => { it.zone = :hawaii }) == "a tour's time zone never changes"
+}
+
+fn halve_travel(edit saved: Tour) {
+  saved.plan.change_costs(Costs { ..saved.plan.costs, travel: 300 })
+}
+
+test "prices are final once a tour has ended or been canceled" {
+  rule = "prices are final once a tour has ended or been canceled"
+  expect by("ada", day: 6).change(halve_travel) == allowed
+  expect by("ada", day: 7).change(halve_travel) == rule
+  expect by("ada", day: 7).change(it => it.plan.days.push(april(9))) == rule
+  expect by("ada", day: 7).change(it => it.cancel_from(april(7))) == rule
+  expect by("ada", day: 6).given(it => it.cancel_from(april(6))).change(halve_travel) == rule
 }
 
 // ## Invariants

@@ -25,3 +25,23 @@ pub fn joins_fairly(earlier: Tour, current: Plan, user_id: Str, today: Date) -> 
 pub fn keeps_other_schools(earlier: Plan, current: Plan, user_id: Str) -> Bool {
   earlier.visits.all(visit => visit.school_id == user_id or current.has_school(visit.school_id))
 }
+
+// A school has until its day begins. The author, and whoever cancels the tour, until it ends.
+pub fn ends_visits_in_time(earlier: Tour, current: Tour, user_id: Str, today: Date) -> Bool {
+  may_end_todays = user_id == earlier.author_id or current.is_canceled
+  earlier.plan.visits.all(visit => {
+    current.plan.has_school(visit.school_id)
+      or visit.slot.day > today
+      or (visit.slot.day == today and may_end_todays)
+  })
+}
+
+pub fn calls_off_the_rest(earlier: Tour, current: Tour, today: Date) -> Bool {
+  earlier.is_canceled == current.is_canceled
+    or current.plan.visits.all(visit => visit.slot.day < today)
+}
+
+pub fn stays_final(earlier: Tour, current: Tour, today: Date) -> Bool {
+  is_over = earlier.is_canceled or earlier.plan.days.all(day => day < today)
+  not is_over or (current.plan == earlier.plan and current.is_canceled == earlier.is_canceled)
+}

@@ -31,7 +31,7 @@ pub fn own_visit(saved: Tour, user: User, now: Moment) -> OwnVisit? {
     price: visit.price,
     share: saved.plan.share(index),
     price_if_full: saved.plan.price_if_joined(index, saved.open_half_days(today)),
-    may_withdraw: visit.slot.day > today,
+    may_withdraw: visit.slot.day > today and not saved.is_canceled,
   }
 }
 
@@ -89,7 +89,7 @@ export mutation withdraw(edit db: State, edit tx: Tx, tour_id: Text, visit_id: T
     fail calls.invalid("Your school has booked again since then, so nothing was withdrawn.")
   }
 
-  if visit.slot.day <= saved.today(tx.now) {
+  if saved.is_canceled or visit.slot.day <= saved.today(tx.now) {
     fail calls.invalid("It's too late to withdraw. Please talk to the author.")
   }
 
