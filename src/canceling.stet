@@ -16,6 +16,11 @@ export mutation cancel_visit(edit db: State, edit tx: Tx, tour_id: Text, visit_i
     fail calls.invalid("That visit's day has passed, so it can't be canceled.")
   }
 
+  // So the tour hasn't ended.
+  prove if db.is_valid() {
+    any day in saved.plan.days { day >= saved.today(tx.now) }
+  }
+
   var changed = copy saved
   changed.remove_school(visit.school_id)
   save_tour(edit db, edit tx, tour_id, saved, changed)

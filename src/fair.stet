@@ -1,5 +1,7 @@
 // The brief's way of dividing costs, in cents. Claims and the store's rules judge plan.stet by
 // this, so it mustn't call any of the code that works out a price.
+part proofs/moving_shares
+
 import time { Date }
 import ../share/money { Cost }
 import ../share/slots { Slot }

@@ -99,6 +99,12 @@ pub fn Plan.commit(edit self, id: Str, school_id: Str, slot: Slot, accepted: Usd
   }
 
   claim every i in 0..(old @visits).size { @visits[i].honors((old @visits)[i]) }
+  claim if succeeds {
+    every i, was in old @visits {
+      @visits[i].price.units == min(was.price.units, fair.share(self, i))
+    }
+  }
+
   claim if is_sound(old self) { is_sound(self) }
 
   // The quote is the share that the school then has.
@@ -122,11 +128,16 @@ pub fn Plan.withdraw(edit self, school_id: Str) {
   claim if is_sound(old self) { is_sound(self) }
 
   @visits.retain(visit => visit.school_id != school_id)
+  proof fair.leaving_lowers_no_share(old self, self, visit => visit.school_id != school_id)
 }
 
 pub fn Plan.change_costs(edit self, costs: Costs) {
   claim @costs == costs and @days == old @days and @visits.size == (old @visits).size
   claim every i in 0..@visits.size { @visits[i].honors((old @visits)[i]) }
+  claim every i, was in old @visits {
+    @visits[i].price.units == min(was.price.units, fair.share(self, i))
+  }
+
   claim if is_sound(old self) { is_sound(self) }
 
   @costs = costs
@@ -139,6 +150,10 @@ fn Plan.lower_prices(edit self) {
   claim every i in 0..@visits.size { @visits[i].honors((old @visits)[i]) }
   claim every i in 0..@visits.size {
     @visits[i].price == min((old @visits)[i].price, (old self).share(i).total)
+  }
+
+  claim every i in 0..@visits.size { fair.share(self, i) == fair.share(old self, i) } by {
+    fair.shares_ignore_prices(self, old self, i)
   }
 
   @visits = List.filled_by(@visits.size, i => Visit {

@@ -1,10 +1,14 @@
 // What's true of every saved plan. `State.rules` proves that no mutation breaks it, and
 // `State.invariants` tests each part, which also covers the rows that a server starts with.
 import time { Date }
+import ./fair
 import ./plan { Plan, Visit }
 
 pub spec fn is_sound(plan: Plan) -> Bool {
-  are_in_order(plan.days) and has_booked_days(plan) and are_all_apart(plan.visits)
+  are_in_order(plan.days)
+    and has_booked_days(plan)
+    and are_all_apart(plan.visits)
+    and is_within_shares(plan)
 }
 
 // So no night is counted twice, and the last day in the list is the one on which the tour ends.
@@ -28,7 +32,20 @@ pub fn are_apart(one: Visit, other: Visit) -> Bool {
       or sessions is (:morning, :afternoon) | (:afternoon, :morning))
 }
 
+pub spec fn is_within_shares(plan: Plan) -> Bool {
+  every i in 0..plan.visits.size { plan.visits[i].price.units <= fair.share(plan, i) }
+}
+
 // ## The tests that run
+
+pub fn has_no_flaw(plan: Plan) -> Bool {
+  claim result == is_sound(plan)
+
+  has_days_in_order(plan)
+    and has_booked_days(plan)
+    and has_no_double_booking(plan)
+    and has_no_price_above_share(plan)
+}
 
 pub fn has_days_in_order(plan: Plan) -> Bool {
   claim result == are_in_order(plan.days)
@@ -49,6 +66,16 @@ pub fn has_no_double_booking(plan: Plan) -> Bool {
 
   for j, later in plan.visits {
     if not plan.visits[..j].all(visit => are_apart(visit, later)) { return false }
+  }
+
+  true
+}
+
+pub fn has_no_price_above_share(plan: Plan) -> Bool {
+  claim result == is_within_shares(plan)
+
+  for i, visit in plan.visits {
+    if visit.price.units > fair.share(plan, i) { return false }
   }
 
   true

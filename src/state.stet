@@ -7,6 +7,7 @@ import server/saved_state
 import server/store
 import ../share/money { Usd }
 import ./coverage { coverage_of }
+import ./plan { Plan }
 import ./roles { Role }
 import ./sound { is_sound }
 import ./tour { Paragraph, Place, Tour }
@@ -150,6 +151,12 @@ pub State is saved_state.Stored {
     proved require kept_zone
 
     // The rest are only true of valid rows, so they're proved at the end.
+    exact_prices = all_edited_tours(before, after, (earlier, current) => {
+      tour_rules.follows_shares(earlier.plan, current.plan)
+    })
+
+    tx.guard_rule("a price falls to its school's share, and no further", exact_prices)
+
     in_time = all_edited_tours(before, after, (earlier, current) => {
       tour_rules.ends_visits_in_time(earlier, current, tx.user_id, earlier.today(tx.now))
     })
@@ -163,6 +170,7 @@ pub State is saved_state.Stored {
     tx.guard_rule("prices are final once a tour has ended or been canceled", stays_final)
 
     if not tx.skips_proof {
+      proved require if before.is_valid() { exact_prices }
       proved require if before.is_valid() { in_time }
       proved require if before.is_valid() { stays_final }
 
@@ -172,31 +180,26 @@ pub State is saved_state.Stored {
   }
 
   fn invariants(before: State, after: State, edit checks: saved_state.Checks) {
-    no_clashes = after.tours.all_new_values(
-      before.tours,
-      it => it.plan,
-      plan => sound.has_no_double_booking(plan),
-    )
+    no_clashes = all_saved_plans(before, after, sound.has_no_double_booking)
     checks.guard_rule("no half-day and no school is booked twice", no_clashes)
 
-    in_order =
-      after.tours.all_new_values(before.tours, it => it.plan, plan => sound.has_days_in_order(plan))
+    in_order = all_saved_plans(before, after, sound.has_days_in_order)
     checks.guard_rule("a tour's days are in order, each once", in_order)
 
-    days_stay =
-      after.tours.all_new_values(before.tours, it => it.plan, plan => sound.has_booked_days(plan))
+    days_stay = all_saved_plans(before, after, sound.has_booked_days)
     checks.guard_rule("a booked day is on its tour", days_stay)
 
-    no_profit = after.tours.all_new_values(
-      before.tours,
-      it => it.plan,
-      plan => coverage_of(plan).uncovered >= 0,
-    )
+    no_profit = all_saved_plans(before, after, plan => coverage_of(plan).uncovered >= 0)
     checks.guard_rule("the schools never pay more than the tour costs", no_profit)
 
-    // So a server only starts on valid rows. `have_passed` alone doesn't tell the prover enough.
-    all_hold = no_clashes and in_order and days_stay
-    proved require if before.is_valid() and checks.have_passed() and all_hold { after.is_valid() }
+    within_shares = all_saved_plans(before, after, sound.has_no_price_above_share)
+    checks.guard_rule("no school pays more than its share", within_shares)
+
+    // So a server only starts on valid rows. The guards above see to that too, but the prover can't
+    // follow them through a start.
+    all_sound = before.tours.size() > 0 or after.has_sound_tours()
+    checks.guard_rule("every stored tour is sound", all_sound)
+    proved require if before.is_valid() and checks.have_passed() and all_sound { after.is_valid() }
   }
 }
 
@@ -208,10 +211,24 @@ inline fn all_edited_tours(before: State, after: State, rule: fn(Tour, Tour) -> 
   })
 }
 
+// Tests the plan of each tour that a change has added or edited.
+inline fn all_saved_plans(before: State, after: State, rule: fn(Plan) -> Bool) -> Bool {
+  after.tours.all_changes(before.tours, (_, _, new_tour) => {
+    current = new_tour else return true
+    rule(current.plan)
+  })
+}
+
 pub spec fn State.is_valid(self) -> Bool {
   every id: Text {
     if @tours.row(id) is some(saved) { is_sound(saved.plan) }
   }
+}
+
+fn State.has_sound_tours(self) -> Bool {
+  claim if result { @is_valid() }
+
+  @tours.all().values().all(saved => sound.has_no_flaw(saved.plan))
 }
 
 pub proof fn new_state_is_valid() { claim State {}.is_valid() }

@@ -87,7 +87,6 @@ test "only its author sets a tour's terms, and nobody erases it" {
 test "a price never rises, and a visit never moves" {
   rule = "a price never rises, and a visit never moves"
   attempt = by(each("ada", "oak", "elm"))
-  expect attempt.change(it => { it.plan.visits[0].price = 600 }) == allowed
   expect rule == attempt.change(it => {
     it.plan.visits[1].price = 600
     it.plan.visits[0].price = 675.01
@@ -97,22 +96,55 @@ test "a price never rises, and a visit never moves" {
   expect attempt.change(it => { it.plan.visits[0].slot = slot_on(6, :afternoon) }) == rule
 }
 
-// Its price is 0, so that it can't break the rule about the total.
 fn firs_visit(day: Int, ceiling: Usd) -> Visit {
-  Visit { id: "4", school_id: "fir", slot: slot_on(day, :afternoon), ceiling, price: 0 }
+  Visit { id: "4", school_id: "fir", slot: slot_on(day, :afternoon), ceiling, price: ceiling }
+}
+
+fn set_prices(edit saved: Tour, prices: [Usd]) {
+  for i, price in prices { saved.plan.visits[i].price = price }
+}
+
+// Gives Fir an afternoon, and the schools these prices, of which Fir's is the last.
+fn add_fir(edit saved: Tour, day: Int, prices: [Usd]) {
+  saved.plan.visits.push(firs_visit(day, prices[3]))
+  set_prices(edit saved, prices)
 }
 
 test "a school commits for itself, in time, at the quote" {
   rule = "a school commits for itself, in time, at the quote"
-  expect by("fir", day: each(1, 5)).change(it => it.plan.visits.push(firs_visit(6, 625))) == allowed
+  expect by("fir", day: each(1, 5)).change(it => add_fir(edit it, 6, [625; 4])) == allowed
   expect by("fir", day: 6).change(it => it.plan.visits.push(firs_visit(6, 625))) == rule
   expect by("ada").change(it => it.plan.visits.push(firs_visit(6, 625))) == rule
   expect by("fir").change(it => it.plan.visits.push(firs_visit(6, each(624, 626)))) == rule
   expect by("fir").change(it => it.plan.visits.push(firs_visit(1, 700))) == rule
   expect by("ada").edit_state(it => it.tours.put("2", adas_tour())) == rule
 
+  cut = Visit { ..firs_visit(6, 625), price: 624.99 }
+  expect by("fir").change(it => it.plan.visits.push(cut)) == rule
+
   on_canceled = by("fir").given(it => { it.is_canceled = true })
   expect on_canceled.change(it => it.plan.visits.push(firs_visit(6, 625))) == rule
+}
+
+test "a price falls to its school's share, and no further" {
+  rule = "a price falls to its school's share, and no further"
+  expect by(each("ada", "oak", "elm")).change(it => { it.plan.visits[0].price = 600 }) == rule
+
+  cent: Usd = each(-0.01, 0.01)
+  expect by("fir").change(it => add_fir(edit it, 6, [625, 625, 625 + cent, 625])) == rule
+  expect by("fir").change(it => add_fir(edit it, 6, [675, 675, 750, 625])) == rule
+
+  expect by("ada").change(halve_travel) == allowed
+  expect by("ada").change(it => { it.plan.costs.travel = 599.99 }) == rule
+  expect rule == by("ada").change(it => {
+    halve_travel(edit it)
+    it.plan.visits[0].price += cent
+  })
+
+  expect rule == by("elm").change(it => {
+    it.remove_school("elm")
+    it.plan.visits[0].price = 674.99
+  })
 }
 
 test "only its school, its author or staff end a visit" {
@@ -167,11 +199,19 @@ test "prices are final once a tour has ended or been canceled" {
 
 // ## Invariants
 
+// The rules would refuse these flaws first, so this begins with one, and makes a harmless change.
+fn if_saved(add_flaw: fn(edit Tour)) -> Text {
+  by("ada")
+    .given(add_flaw)
+    .given(it => it.plan.days.push(april(9)))
+    .change(it => it.plan.days.truncate(2))
+}
+
 test "no half-day and no school is booked twice" {
   rule = "no half-day and no school is booked twice"
-  expect by("fir").change(it => it.plan.visits.push(firs_visit(5, 600))) == rule
-  twice = [firs_visit(6, 625), firs_visit(7, 700)]
-  expect by("fir").change(it => it.plan.visits.extend(twice)) == rule
+  expect by("fir").change(it => add_fir(edit it, 5, [600, 600, 700, 600])) == rule
+  expect if_saved(it => { it.plan.visits[0].slot.session = :full_day }) == rule
+  expect if_saved(it => { it.plan.visits[2].school_id = "oak" }) == rule
 }
 
 test "a tour's days are in order, each once" {
@@ -183,10 +223,17 @@ test "a tour's days are in order, each once" {
 test "a booked day is on its tour" {
   rule = "a booked day is on its tour"
   expect by("ada").change(it => { it.plan.days = [april(each(5, 6))] }) == rule
-  expect by("fir").change(it => it.plan.visits.push(firs_visit(7, 700))) == rule
+  expect by("fir").change(it => add_fir(edit it, 7, [625, 625, 700, 700])) == rule
 }
 
 test "the schools never pay more than the tour costs" {
   rule = "the schools never pay more than the tour costs"
-  expect by("ada").change(it => { it.plan.costs.travel = 599.99 }) == rule
+  expect if_saved(_ => {}) == allowed
+  expect if_saved(it => { it.plan.costs.travel = 599.99 }) == rule
+}
+
+test "no school pays more than its share" {
+  rule = "no school pays more than its share"
+  expect if_saved(it => set_prices(edit it, [600, 675, 750])) == allowed
+  expect if_saved(it => set_prices(edit it, [600, 675.01, 750])) == rule
 }

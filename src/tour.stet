@@ -4,6 +4,7 @@ import tzdata
 import ../share/slots { Session, Slot }
 import ../share/zones { Zone }
 import ./coverage { Coverage, coverage_of }
+import ./fair
 import ./plan { Plan, schools_on }
 import ./sound { is_sound }
 
@@ -42,6 +43,7 @@ pub fn Tour.cancel_from(edit self, today: Date) {
   called_off = @plan.visits.filter(visit => visit.slot.day >= today)
   @leavers += called_off.map(visit => visit.school_id)
   @plan.visits.retain(visit => visit.slot.day < today)
+  proof fair.leaving_lowers_no_share(old @plan, @plan, visit => visit.slot.day < today)
   @is_canceled = true
 }
 

@@ -12,11 +12,41 @@ pub fn keeps_promises(earlier: Plan, current: Plan) -> Bool {
   })
 }
 
+// When a school joins or the costs change, each price becomes its school's share if that's lower.
+// Any other change, such as a withdrawal, leaves every price alone.
+pub fn follows_shares(earlier: Plan, current: Plan) -> Bool {
+  has_newcomer = current.visits.any(visit => not earlier.has_school(visit.school_id))
+  if has_newcomer or current.costs != earlier.costs { return falls_to_shares(earlier, current) }
+  current.visits.all(visit => {
+    earlier.visits.any(was => was.school_id == visit.school_id and was.price == visit.price)
+  })
+}
+
+fn falls_to_shares(earlier: Plan, current: Plan) -> Bool {
+  claim result == every i in 0..current.visits.size { falls_to_share(earlier, current, i) }
+
+  for i in 0..current.visits.size {
+    if not falls_to_share(earlier, current, i) { return false }
+  }
+
+  true
+}
+
+fn falls_to_share(earlier: Plan, current: Plan, index: Size) -> Bool {
+  require index < current.visits.size
+
+  (visit, share) = (current.visits[index], fair.share(current, index))
+  not earlier.has_school(visit.school_id) or earlier.visits.any(was => {
+    was.school_id == visit.school_id and visit.price.units == min(was.price.units, share)
+  })
+}
+
 pub fn joins_fairly(earlier: Tour, current: Plan, user_id: Str, today: Date) -> Bool {
   current.visits.all(visit => {
     earlier.plan.has_school(visit.school_id)
       or (visit.school_id == user_id
         and visit.ceiling.units == fair.quote(earlier.plan, visit.slot)
+        and visit.price == visit.ceiling
         and visit.slot.day > today
         and not earlier.is_canceled)
   })
