@@ -1,6 +1,8 @@
 // How much of a tour the schools pay for, and what's left to the author.
 import ../share/money { Usd }
+import ./fair
 import ./plan { Plan, schools_on }
+import ./sound { is_sound }
 
 pub data Coverage {
   cost: Usd,  // Travel, every night, and the fees of the visits that are booked.
@@ -13,14 +15,35 @@ pub data Coverage {
   held_prices: Usd,
 }
 
+// The three reasons account for all that's uncovered, and none is negative.
+pub spec fn Coverage.adds_up(self) -> Bool {
+  @uncovered.units == @unshared_travel.units + @empty_nights.units + @held_prices.units
+    and @unshared_travel >= 0
+    and @empty_nights >= 0
+    and @held_prices >= 0
+}
+
 pub fn coverage_of(plan: Plan) -> Coverage {
+  claim result.cost.units == fair.cost(plan) and result.owed.units == fair.owed(plan)
+  claim result.uncovered.units == fair.cost(plan) - fair.owed(plan)
+  claim result.unshared_travel.units == fair.unshared_travel(plan)
+  claim result.empty_nights.units == fair.empty_nights(plan)
+  claim result.held_prices.units == fair.held_prices(plan)
+  claim if is_sound(plan) { result.adds_up() } by { fair.gap_adds_up(plan) }
+
   Plan { costs, days, visits } = plan
   half_days = visits.sum(visit => visit.slot.session.half_days)
+  proof fair.fees_add_up(costs, visits)
   cost = costs.travel + costs.night * days.size + costs.fee * half_days
   owed = visits.sum(visit => visit.price)
 
   var held_prices: Usd = 0
-  for index, visit in visits { held_prices += plan.share(index).total - visit.price }
+  for index, visit in visits {
+    invariant held_prices.units
+      == fair.first_shares(plan, index) - visits[..index].sum(it => it.price.units)
+
+    held_prices += plan.share(index).total - visit.price
+  }
 
   Coverage {
     cost,

@@ -1,5 +1,6 @@
 // The brief's way of dividing costs, in cents. Claims and the store's rules judge plan.stet by
 // this, so it mustn't call any of the code that works out a price.
+part proofs/adding_shares
 part proofs/moving_shares
 
 import time { Date }
@@ -48,4 +49,31 @@ pub fn quote(plan: Plan, slot: Slot) -> Int {
   fee(plan.costs, slot)
     + part(plan.costs.travel, plan.visits.size, 0)
     + part(plan.costs.night, count_on(plan.visits, slot.day), 0)
+}
+
+// ## Totals
+
+pub spec fn cost(plan: Plan) -> Int {
+  plan.costs.travel.units
+    + plan.costs.night.units * plan.days.size
+    + plan.visits.sum(visit => fee(plan.costs, visit.slot))
+}
+
+pub spec fn owed(plan: Plan) -> Int { plan.visits.sum(visit => visit.price.units) }
+
+pub spec fn unshared_travel(plan: Plan) -> Int {
+  if plan.visits.size == 0 { plan.costs.travel.units } else { 0 }
+}
+
+pub spec fn empty_nights(plan: Plan) -> Int {
+  plan.costs.night.units * plan.days.count(day => count_on(plan.visits, day) == 0)
+}
+
+// What the guarantee costs the author.
+pub spec fn held_prices(plan: Plan) -> Int { first_shares(plan, plan.visits.size) - owed(plan) }
+
+pub spec fn first_shares(plan: Plan, count: Size) -> Int {
+  require count <= plan.visits.size
+
+  if count == 0 { 0 } else { first_shares(plan, count - 1) + share(plan, count - 1) }
 }

@@ -6,7 +6,6 @@ import server/private_rows { Private }
 import server/saved_state
 import server/store
 import ../share/money { Usd }
-import ./coverage { coverage_of }
 import ./plan { Plan }
 import ./roles { Role }
 import ./sound { is_sound }
@@ -189,7 +188,7 @@ pub State is saved_state.Stored {
     days_stay = all_saved_plans(before, after, sound.has_booked_days)
     checks.guard_rule("a booked day is on its tour", days_stay)
 
-    no_profit = all_saved_plans(before, after, plan => coverage_of(plan).uncovered >= 0)
+    no_profit = all_saved_plans(before, after, sound.has_no_profit)
     checks.guard_rule("the schools never pay more than the tour costs", no_profit)
 
     within_shares = all_saved_plans(before, after, sound.has_no_price_above_share)
