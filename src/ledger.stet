@@ -5,7 +5,9 @@ import server/backend { Now, User }
 import ../share/money { Usd }
 import ../share/slots { Session, Slot }
 import ./access
-import ./coverage { Coverage, coverage_of }
+import ./coverage { Coverage }
+import ./fair
+import ./plan { Plan }
 import ./state { State }
 
 pub data Entry {
@@ -21,14 +23,44 @@ pub data Entry {
 
 pub Entry is fields.Fields
 
+spec fn Entry.shows(self, plan: Plan, index: Size) -> Bool {
+  require index < plan.visits.size
+
+  visit = plan.visits[index]
+  @visit_id == visit.id
+    and @ceiling == visit.ceiling
+    and @price == visit.price
+    and @gap.units == fair.share(plan, index) - visit.price.units
+}
+
 pub data Ledger { coverage: Coverage, entries: List<Entry> }
 
 // This is none for anyone but the tour's author.
 export query of_tour(user: User, db: State, now: Now, tour_id: Text) -> Ledger? {
+  claim succeeds == (db.tours.row(tour_id) is not none)
+  claim if succeeds {
+    (result is not none) == (db.tours.row(tour_id)?.author_id == user.id)
+  }
+
+  claim if succeeds
+      and db.is_valid()
+      and result is some(shown)
+      and db.tours.row(tour_id) is some(row) {
+    row.is_summed_up_by(shown.coverage)
+  }
+
+  claim if succeeds and result is some(shown) and db.tours.row(tour_id) is some(row) {
+    shown.entries.size == row.plan.visits.size and every i in 0..row.plan.visits.size {
+      any entry in shown.entries { entry.shows(row.plan, i) }
+    }
+  }
+
   saved = try access.tour_for_ledger(db, user.id, tour_id)
   today = saved.today(now)
   var entries = List<Entry>()
   for index, visit in saved.plan.visits {
+    invariant entries.size == index and every i in 0..index { entries[i].shows(saved.plan, i) }
+
     Slot { day, session } = visit.slot
     entries.push(Entry {
       visit_id: visit.id,

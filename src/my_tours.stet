@@ -2,7 +2,9 @@
 import server/backend { Now, User }
 import ./access
 import ./coverage { Coverage }
+import ./sound { is_sound }
 import ./state { State }
+import ./tour { Tour }
 import ./tours { Summary, summary }
 import ./visits { OwnVisit, own_visit }
 
@@ -15,19 +17,19 @@ pub data MyTours { current: List<MyTour>, past: List<MyTour> }
 
 export query list(user: User, db: State, now: Now) -> MyTours {
   var all = access.tours_of(db, user.id).map(((id, saved)) => {
-    part: Part = if access.is_author_of(saved, user.id) {
-      :author(saved.coverage())
-    } else if own_visit(saved, user, now) is some(visit) {
-      :school(visit)
-    } else {
-      :left
-    }
-
-    MyTour { summary: summary(db, id, saved, now), part }
+    MyTour { summary: summary(db, id, saved, now), part: part_in(saved, user, now) }
   })
 
   all.sort_by(it => it.summary.first_day)
   MyTours { current: all.filter(it => not is_past(it)), past: all.filter(is_past).reversed() }
+}
+
+pub fn part_in(saved: Tour, user: User, now: Moment) -> Part {
+  claim (result is :author(_)) == (saved.author_id == user.id)
+  claim if result is :author(shown) and is_sound(saved.plan) { saved.is_summed_up_by(shown) }
+
+  if access.is_author_of(saved, user.id) { return :author(saved.coverage()) }
+  if own_visit(saved, user, now) is some(visit) { :school(visit) } else { :left }
 }
 
 fn is_past(mine: MyTour) -> Bool {

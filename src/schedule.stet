@@ -5,6 +5,7 @@ import ../share/slots { Session, Slot }
 import ../share/zones { Zone }
 import ./access
 import ./canceling { Stakes }
+import ./fair
 import ./plan { Costs, Share }
 import ./state { State }
 import ./tour { Tour }
@@ -29,6 +30,12 @@ pub data Schedule {
 }
 
 export query of_tour(user: User, db: State, now: Now, id: Text) -> Schedule {
+  claim if succeeds and db.tours.row(id) is some(row) {
+    every day in result.days {
+      every offer in day.offers { offer.share.total.units == fair.quote(row.plan, offer.slot) }
+    }
+  }
+
   saved = access.any_tour(db, id)
   today = saved.today(now)
   offers = saved.open_slots(today).map(slot => Offer { slot, share: saved.plan.quote(slot) })

@@ -47,10 +47,34 @@ pub fn Tour.cancel_from(edit self, today: Date) {
   @is_canceled = true
 }
 
+// These are the figures that the tour's author should be shown.
+pub spec fn Tour.is_summed_up_by(self, shown: Coverage) -> Bool {
+  (empty_nights, owed) = (fair.empty_nights(@plan), fair.owed(@plan))
+  not_stayed = if @is_canceled { empty_nights } else { 0 }
+  shown.cost.units == fair.cost(@plan) - not_stayed
+    and shown.owed.units == owed
+    and shown.uncovered.units == shown.cost.units - owed
+    and shown.unshared_travel.units == fair.unshared_travel(@plan)
+    and shown.empty_nights.units == empty_nights - not_stayed
+    and shown.adds_up()
+}
+
 pub fn Tour.coverage(self) -> Coverage {
+  claim if is_sound(@plan) { @is_summed_up_by(result) }
+
   // The author of a canceled tour doesn't stay for its empty nights.
   days = @plan.days.filter(day => not @is_canceled or schools_on(@plan.visits, day) > 0)
-  coverage_of(Plan { ..@plan, days })
+  stayed = Plan { ..@plan, days }
+  spec empty_days = @plan.days.count(day => fair.count_on(@plan.visits, day) == 0)
+  prove if not @is_canceled { identical(stayed.days, @plan.days) }
+  prove if @is_canceled { stayed.days.size == @plan.days.size - empty_days }
+  prove if @is_canceled { fair.empty_nights(stayed) == 0 }
+  prove if @is_canceled {
+    fair.cost(stayed) == fair.cost(@plan) - fair.empty_nights(@plan)
+  }
+
+  prove if is_sound(@plan) { is_sound(stayed) }
+  coverage_of(stayed)
 }
 
 pub fn Tour.has_terms_of(self, other: Tour) -> Bool {

@@ -36,6 +36,19 @@ pub fn own_visit(saved: Tour, user: User, now: Moment) -> OwnVisit? {
 }
 
 export query mine_on(user: User, db: State, now: Now, tour_id: Text) -> OwnVisit? {
+  claim if succeeds and db.tours.row(tour_id) is some(row) {
+    (result is not none) == row.plan.has_school(user.id)
+  }
+
+  claim if succeeds and result is some(shown) and db.tours.row(tour_id) is some(row) {
+    any visit in row.plan.visits {
+      visit.school_id == user.id
+        and shown.slot == visit.slot
+        and shown.ceiling == visit.ceiling
+        and shown.price == visit.price
+    }
+  }
+
   own_visit(access.any_tour(db, tour_id), user, now)
 }
 
