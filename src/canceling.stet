@@ -7,6 +7,15 @@ import ./state { State }
 import ./tour { Tour }
 
 export mutation cancel_visit(edit db: State, edit tx: Tx, tour_id: Text, visit_id: Text) {
+  // The store's rules would let the author end any visit, and not just the one that they chose.
+  claim if succeeds
+      and ((old db).tours.row(tour_id), db.tours.row(tour_id)) is (some(was), some(now)) {
+    any chosen in was.plan.visits {
+      chosen.id == visit_id
+        and now.plan.visits == was.plan.visits.filter(it => it.school_id != chosen.school_id)
+    }
+  }
+
   saved = access.own_tour(db, tx.user_id, tour_id)
   visit = saved.plan.visits.first_where(it => it.id == visit_id)
     else fail calls.not_found("That visit has already been called off.")

@@ -1,6 +1,7 @@
 // What's true of every saved plan. `State.rules` proves that no mutation breaks it, and
 // `State.invariants` tests each part, which also covers the rows that a server starts with.
 import time { Date }
+import ../share/slots { Slot }
 import ./fair
 import ./plan { Plan, Visit }
 
@@ -24,12 +25,14 @@ pub spec fn are_all_apart(visits: [Visit]) -> Bool {
   }
 }
 
-// This doesn't call `Slot.overlaps`, which is what a commitment goes by.
 pub fn are_apart(one: Visit, other: Visit) -> Bool {
-  sessions = (one.slot.session, other.slot.session)
-  one.school_id != other.school_id
-    and (one.slot.day != other.slot.day
-      or sessions is (:morning, :afternoon) | (:afternoon, :morning))
+  one.school_id != other.school_id and can_both_be_booked(one.slot, other.slot)
+}
+
+// This doesn't call `Slot.overlaps`, which is what a commitment goes by.
+pub fn can_both_be_booked(one: Slot, other: Slot) -> Bool {
+  one.day != other.day
+    or (one.session, other.session) is (:morning, :afternoon) | (:afternoon, :morning)
 }
 
 pub spec fn is_within_shares(plan: Plan) -> Bool {

@@ -79,17 +79,20 @@ pub State is saved_state.Stored {
     State { names, profiles, contacts, tours, notices } = after
 
     only_own_name = names.all_changes(before.names, (member_id, _, _) => member_id == tx.user_id)
-    tx.guard_rule(
+    kept_names = tx.keeps_rule(
       "only staff can set someone else's name",
       only_own_name or tx.role >= Role.staff.rank(),
     )
+    proved require kept_names
 
     only_own_profile = profiles.all_changes(before.profiles, (id, _, _) => id == tx.user_id)
       and contacts.all_changes(before.contacts, (id, _, _) => id == tx.user_id)
-    tx.guard_rule("nobody changes someone else's profile", only_own_profile)
+    kept_profiles = tx.keeps_rule("nobody changes someone else's profile", only_own_profile)
+    proved require kept_profiles
 
     history_is_fixed = notices.all_old_rows(before.notices, _ => false)
-    tx.guard_rule("a notice is never changed or removed", history_is_fixed)
+    kept_history = tx.keeps_rule("a notice is never changed or removed", history_is_fixed)
+    proved require kept_history
 
     only_own_terms = tours.all_changes(before.tours, (_, old_tour, new_tour) => {
       current = new_tour else return false

@@ -6,7 +6,9 @@ import ../share/money { Usd, dollars }
 import ../share/slots { Slot }
 import ./access
 import ./announcing { save_tour }
+import ./fair
 import ./plan { Refusal, Share }
+import ./sound
 import ./state { State }
 import ./tour { Tour }
 
@@ -52,6 +54,27 @@ export query mine_on(user: User, db: State, now: Now, tour_id: Text) -> OwnVisit
   own_visit(access.any_tour(db, tour_id), user, now)
 }
 
+// All that NOTES.md asks of a commitment. This calls none of the code that decides.
+spec fn may_commit(
+  db: State,
+  user_id: Str,
+  now: Moment,
+  tour_id: Text,
+  slot: Slot,
+  accepted: Usd,
+) -> Bool {
+  saved = db.tours.row(tour_id) else return false
+  db.profiles.row(user_id)?.kind == :school
+    and not saved.is_canceled
+    and saved.leavers.count(id => id == user_id) < 2
+    and saved.plan.days.has(slot.day)
+    and slot.day > saved.today(now)
+    and fair.quote(saved.plan, slot) <= accepted.units
+    and every visit in saved.plan.visits {
+      visit.school_id != user_id and sound.can_both_be_booked(visit.slot, slot)
+    }
+}
+
 // `accepted` is the price on the librarian's screen, which may be old. It's only compared, and the
 // school gets today's price, which this returns.
 export mutation commit(
@@ -61,6 +84,8 @@ export mutation commit(
   slot: Slot,
   accepted: Usd,
 ) -> Usd {
+  // Its only other failure is the store's, as when the disk can't be read.
+  claim (fails calls.CallError) != may_commit(old db, tx.user_id, tx.now, tour_id, slot, accepted)
   claim if succeeds {
     result <= accepted and db.tours.row(tour_id) is some(row) and any visit in row.plan.visits {
       visit.school_id == tx.user_id and visit.slot == slot and visit.ceiling == result
@@ -91,8 +116,23 @@ fn explain(refusal: Refusal) -> Text {
   }
 }
 
+spec fn may_withdraw(db: State, user_id: Str, now: Moment, tour_id: Text, visit_id: Str) -> Bool {
+  saved = db.tours.row(tour_id) else return false
+  not saved.is_canceled and any visit in saved.plan.visits {
+    visit.id == visit_id and visit.school_id == user_id and visit.slot.day > saved.today(now)
+  }
+}
+
 // This names the visit, so that an old screen can't withdraw one that has been booked since.
 export mutation withdraw(edit db: State, edit tx: Tx, tour_id: Text, visit_id: Text) {
+  claim if (old db).is_valid() {
+    (fails calls.CallError) != may_withdraw(old db, tx.user_id, tx.now, tour_id, visit_id)
+  }
+
+  claim if succeeds {
+    db.tours.row(tour_id) is some(row) and not row.plan.has_school(tx.user_id)
+  }
+
   saved = access.any_tour(db, tour_id)
   index = access.own_visit_index(saved, tx.user_id)
     else fail calls.not_found("Your school isn't on this tour.")
@@ -104,6 +144,11 @@ export mutation withdraw(edit db: State, edit tx: Tx, tour_id: Text, visit_id: T
 
   if saved.is_canceled or visit.slot.day <= saved.today(tx.now) {
     fail calls.invalid("It's too late to withdraw. Please talk to the author.")
+  }
+
+  // So the tour hasn't ended.
+  prove if db.is_valid() {
+    any day in saved.plan.days { day >= saved.today(tx.now) }
   }
 
   var changed = copy saved
