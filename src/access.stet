@@ -4,6 +4,7 @@ import calls
 import time
 import server/backend { Tx }
 import server/private_rows { Private }
+import ./plan { Plan, Visit }
 import ./roles { Role }
 import ./state { Contact, Notice, Profile, State }
 import ./tour { Tour }
@@ -33,15 +34,57 @@ pub fn any_tour(db: State, id: Str) -> Tour {
   find_tour(db, id) else fail calls.not_found("There's no tour at this address.")
 }
 
-pub fn unfinished_tours(db: State, now: Moment) -> List<(Text, Tour)> {
+// A query gets its tours from the next four functions, which wipe the prices that the user may not
+// see. A mutation needs those, so it uses `any_tour`.
+pub fn tour_to_show(db: State, user_id: Str, id: Str) -> Tour {
+  hide_prices(any_tour(db, id), user_id)
+}
+
+pub fn find_tour_to_show(db: State, user_id: Str, id: Str) -> Tour? {
+  hide_prices(try find_tour(db, id), user_id)
+}
+
+pub fn unfinished_tours(db: State, user_id: Str, now: Moment) -> List<(Text, Tour)> {
+  claim if succeeds { are_as_seen_by(db, user_id, result) }
+
   // No zone is more than a day behind UTC.
-  recent = db.tours.all_by(it => it.last_day).from(time.date(now - 24h)).to_list()
-  recent.filter(((_, saved)) => saved.last_day() >= saved.today(now))
+  var found = db.tours.all_by(it => it.last_day).from(time.date(now - 24h)).to_list()
+  found.retain(((_, saved)) => saved.last_day() >= saved.today(now))
+  found.map(((id, saved)) => (id, hide_prices(saved, user_id)))
 }
 
 // Those that the user has posted, or that their school is or was on.
 pub fn tours_of(db: State, user_id: Str) -> List<(Text, Tour)> {
-  db.tours.all_with_key(it => it.people, user_id).to_list()
+  claim if succeeds { are_as_seen_by(db, user_id, result) }
+
+  found = db.tours.all_with_key(it => it.people, user_id).to_list()
+  found.map(((id, saved)) => (id, hide_prices(saved, user_id)))
+}
+
+fn hide_prices(take saved: Tour, user_id: Str) -> Tour {
+  claim identical(result, seen_by(old saved, user_id))
+
+  if is_author_of(saved, user_id) { return saved }
+  for edit visit in saved.plan.visits {
+    if visit.school_id != user_id { (visit.price, visit.ceiling) = (0, 0) }
+  }
+
+  saved
+}
+
+pub spec fn seen_by(saved: Tour, user_id: Str) -> Tour {
+  visits = saved.plan.visits.map(visit => {
+    may_see = user_id == visit.school_id or user_id == saved.author_id
+    if may_see { visit } else { Visit { ..visit, ceiling: 0, price: 0 } }
+  })
+
+  Tour { ..saved, plan: Plan { ..saved.plan, visits } }
+}
+
+spec fn are_as_seen_by(db: State, user_id: Str, found: [(Text, Tour)]) -> Bool {
+  every pair in found {
+    db.tours.row(pair.0) is some(saved) and identical(pair.1, seen_by(saved, user_id))
+  }
 }
 
 pub fn is_author_of(saved: Tour, user_id: Str) -> Bool { saved.author_id == user_id }
@@ -98,7 +141,7 @@ pub fn own_visit_index(saved: Tour, user_id: Str) -> Size? {
 
 // A ledger has every school's price, so it's only for the tour's author.
 pub fn tour_for_ledger(db: State, user_id: Str, tour_id: Str) -> Tour? {
-  saved = any_tour(db, tour_id)
+  saved = tour_to_show(db, user_id, tour_id)
   if is_author_of(saved, user_id) { saved } else { none }
 }
 

@@ -3,6 +3,7 @@ import server/backend { User }
 import ./access
 import ./account
 import ./state { Contact, State }
+import ./tour { Tour }
 
 pub data Card {
   key id: Text,
@@ -16,7 +17,11 @@ pub data Card {
 
 // An author gets their schools' cards in the order of the visits, and a school gets the author's.
 export query on_tour(user: User, db: State, tour_id: Text) -> List<Card> {
-  saved = access.find_tour(db, tour_id) else return []
+  saved = access.find_tour_to_show(db, user.id, tour_id) else return []
+  cards_for(db, user, saved)
+}
+
+fn cards_for(db: State, user: User, saved: Tour) -> List<Card> {
   in_order = saved.plan.visits.sorted_by(visit => (visit.slot.day, Int(visit.slot.session)))
   var ids = in_order.map(visit => visit.school_id)
   ids.push(saved.author_id)

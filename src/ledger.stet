@@ -9,6 +9,7 @@ import ./coverage { Coverage }
 import ./fair
 import ./plan { Plan }
 import ./state { State }
+import ./tour { Tour }
 
 pub data Entry {
   key visit_id: Text,
@@ -56,7 +57,10 @@ export query of_tour(user: User, db: State, now: Now, tour_id: Text) -> Ledger? 
   }
 
   saved = try access.tour_for_ledger(db, user.id, tour_id)
-  today = saved.today(now)
+  Ledger { coverage: saved.coverage(), entries: entries_of(db, saved, saved.today(now)) }
+}
+
+fn entries_of(db: State, saved: Tour, today: Date) -> List<Entry> {
   var entries = List<Entry>()
   for index, visit in saved.plan.visits {
     invariant entries.size == index and every i in 0..index { entries[i].shows(saved.plan, i) }
@@ -75,5 +79,5 @@ export query of_tour(user: User, db: State, now: Now, tour_id: Text) -> Ledger? 
   }
 
   entries.sort_by(entry => (entry.day, Int(entry.session)))
-  Ledger { coverage: saved.coverage(), entries }
+  entries
 }

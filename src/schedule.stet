@@ -36,7 +36,13 @@ export query of_tour(user: User, db: State, now: Now, id: Text) -> Schedule {
     }
   }
 
-  saved = access.any_tour(db, id)
+  saved = access.tour_to_show(db, user.id, id)
+  prove if db.tours.row(id) is some(row) {
+    every day: Date {
+      fair.count_on(saved.plan.visits, day) == fair.count_on(row.plan.visits, day)
+    }
+  }
+
   today = saved.today(now)
   offers = saved.open_slots(today).map(slot => Offer { slot, share: saved.plan.quote(slot) })
   may_cancel = access.may_cancel(saved, user.id, user.role) and not saved.is_over(today)

@@ -40,8 +40,9 @@ pub data Found { tours: List<Summary>, total: Int }
 
 const most_listed = 60
 
-export query upcoming(_user: User, db: State, now: Now, search: Text) -> Found {
-  var found = access.unfinished_tours(db, now).filter(((_, saved)) => matches(db, saved, search))
+export query upcoming(user: User, db: State, now: Now, search: Text) -> Found {
+  var found =
+    access.unfinished_tours(db, user.id, now).filter(((_, saved)) => matches(db, saved, search))
   found.sort_by(((_, saved)) => saved.first_day())
   total = found.size
   found.truncate(most_listed)

@@ -51,7 +51,7 @@ export query mine_on(user: User, db: State, now: Now, tour_id: Text) -> OwnVisit
     }
   }
 
-  own_visit(access.any_tour(db, tour_id), user, now)
+  own_visit(access.tour_to_show(db, user.id, tour_id), user, now)
 }
 
 // All that NOTES.md asks of a commitment. This calls none of the code that decides.

@@ -1,0 +1,107 @@
+// Proves that the queries about a tour tell nobody a school's price or ceiling, apart from that
+// school and the tour's author. Each proof asks, changes the secret, and asks again. Nothing calls
+// this code, so add a proof for each new query that reads one tour.
+import server/backend { Now, User }
+import ../share/money { Usd }
+import ./access
+import ./contacts
+import ./ledger
+import ./plan { Visit }
+import ./posting
+import ./schedule
+import ./state { State }
+import ./visits
+
+// Any other ceiling and price for the visit at `index`.
+pub data Secret { tour_id: Text, index: Size, ceiling: Usd, price: Usd } where 0 <= price <= ceiling
+
+// This does nothing if the viewer may know the secret.
+fn swap_in(edit db: State, secret: Secret, viewer_id: Str) {
+  claim identical(db, State { ..old db, tours: db.tours })
+  claim every id: Text {
+    match ((old db).tours.row(id), db.tours.row(id)) {
+      (some(was), some(now)) =>
+        identical(access.seen_by(was, viewer_id), access.seen_by(now, viewer_id))
+      (none, none) => true
+      else => false
+    }
+  }
+
+  Secret { tour_id, index, ceiling, price } = secret
+  var saved = db.tours.get(tour_id) else return
+  visit = copy saved.plan.visits.get(index) else return
+  if viewer_id == saved.author_id or viewer_id == visit.school_id { return }
+  saved.plan.visits[index] = Visit { ..visit, ceiling, price }
+  db.tours.put(tour_id, saved)
+}
+
+type Outcome<T, E> = replied(T) | refused(E)
+
+fn outcome<T, E>(ask: fn() -> T fails E) -> Outcome<T, E> {
+  :replied(ask() catch refusal { return :refused(refusal) })
+}
+
+pub fn hidden_by_schedule(
+  edit db: State,
+  secret: Secret,
+  user: User,
+  now: Now,
+  id: Text,
+) -> ProofOnly<Bool> fails nothing {
+  claim result
+
+  before = outcome(() => schedule.of_tour(user, db, now, id))
+  swap_in(edit db, secret, user.id)
+  after = outcome(() => schedule.of_tour(user, db, now, id))
+  proof_only(identical(before, after))
+}
+
+pub fn hidden_by_visits(
+  edit db: State,
+  secret: Secret,
+  user: User,
+  now: Now,
+  id: Text,
+) -> ProofOnly<Bool> fails nothing {
+  claim result
+
+  before = outcome(() => visits.mine_on(user, db, now, id))
+  swap_in(edit db, secret, user.id)
+  after = outcome(() => visits.mine_on(user, db, now, id))
+  proof_only(identical(before, after))
+}
+
+pub fn hidden_by_ledger(
+  edit db: State,
+  secret: Secret,
+  user: User,
+  now: Now,
+  id: Text,
+) -> ProofOnly<Bool> fails nothing {
+  claim result
+
+  before = outcome(() => ledger.of_tour(user, db, now, id))
+  swap_in(edit db, secret, user.id)
+  after = outcome(() => ledger.of_tour(user, db, now, id))
+  proof_only(identical(before, after))
+}
+
+pub fn hidden_by_posting(edit db: State, secret: Secret, user: User, id: Text) -> ProofOnly<Bool>
+    fails nothing {
+  claim result
+
+  before = outcome(() => posting.terms_of(user, db, id))
+  swap_in(edit db, secret, user.id)
+  after = outcome(() => posting.terms_of(user, db, id))
+  proof_only(identical(before, after))
+}
+
+pub fn hidden_by_contacts(edit db: State, secret: Secret, user: User, id: Text) -> ProofOnly<Bool>
+    fails nothing {
+  claim result
+
+  before = outcome(() => contacts.on_tour(user, db, id))
+  swap_in(edit db, secret, user.id)
+  after = outcome(() => contacts.on_tour(user, db, id))
+  proof_only(identical(before, after))
+}
