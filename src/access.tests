@@ -2,9 +2,11 @@ import calls { Edit }
 import server/access_test { Customer }
 import server/scenarios { Reply, TestClient, anonymous }
 import server/two_worlds
+import ../share/money { Cost }
 import ./account { joined, signed_in }
 import ./main { play }
 import ./people { invited }
+import ./plan { slot_on }
 import ./posting { edit_tour, post_tour }
 import ./profiles { Details, author, librarian }
 import ./state { ShortText }
@@ -57,6 +59,34 @@ test "a school's phone number is hidden from all but its author" with scenarios 
 
 fn set_phone(person: TestClient, saved: Details, phone: ShortText) -> Reply {
   person.post_call(Server.profiles.save(Edit<Details?>.of(saved, Details { ..saved, phone })))
+}
+
+// Someone who watched the costs change could work these out, so the outsiders only look afterward.
+test "a school's price and ceiling are hidden from all but its author" with scenarios {
+  set_time_limit(5m)
+  two_worlds.run(play, worlds => {
+    (ada, oak, elm, ash) = (author(), librarian("Oak"), librarian("Elm"), librarian("Ash"))
+    id = post_tour(ada)
+    _ = worlds.secretly_either(
+      owner: oak,
+      outsiders: [elm, ash, author("Bea"), signed_in("admin")],
+      () => book_during_discount(ada, oak, id, 50),
+      () => book_during_discount(ada, oak, id, 100),
+    )
+
+    // Elm shares Oak's day, and Ash is refused both Oak's time and too low a price.
+    expect elm.send(book(id, 5, :afternoon)) == 775
+    expect ash.send(book(id, 5, :morning)) fails _
+    expect ash.send(Server.visits.commit(id, slot_on(6, :morning), 1)) fails _
+  })
+}
+
+// Afterward the tour has its usual costs, and only the school's own figures show the discount.
+fn book_during_discount(owner: TestClient, school: TestClient, id: Str, travel: Cost) -> Reply {
+  edit_tour(owner, id, terms => { terms.costs.travel = travel })
+  reply = school.post_call(book(id, 5, :morning))
+  edit_tour(owner, id, terms => { terms.costs.travel = 600 })
+  reply
 }
 
 // List what a lower role may use after `except`, so that a route that's added later is refused too.
