@@ -32,15 +32,15 @@ test "a withdrawal leaves the author that school's travel and night" {
 
 // ## Against a plain model
 
-type School = oak | elm | ash | fir | yew | bay
-type TourDay = Int where 5 <= it <= 7
-type Cents = Int where 0 <= it <= 500
+pub type School = oak | elm | ash | fir | yew | bay
+pub type TourDay = Int where 5 <= it <= 7
+pub type Cents = Int where 0 <= it <= 500
 type Step = commit(School, TourDay, Session) | withdraw(School) | set_costs(Cents, Cents, Cents)
 
-data Booked { school: School, day: Int, session: Session, cents: Int, ceiling: Int }
-data Model { travel: Int, night: Int, fee: Int, booked: List<Booked> = [] }
+pub data Booked { school: School, day: Int, session: Session, cents: Int, ceiling: Int }
+pub data Model { travel: Int, night: Int, fee: Int, booked: List<Booked> = [] }
 
-fn Model.has_room(self, school: School, day: Int, session: Session) -> Bool {
+pub fn Model.has_room(self, school: School, day: Int, session: Session) -> Bool {
   that_day = @booked.filter(it => it.day == day).map(it => it.session)
   fits = match that_day {
     [] => true
@@ -67,17 +67,17 @@ fn Model.hands(self) -> List<Int> {
 }
 
 // Each school keeps the best hand that it has had.
-fn Model.deal(edit self) {
+pub fn Model.deal(edit self) {
   for i, hand in @hands() { @booked[i].cents = min(@booked[i].cents, hand) }
 }
 
 // The hand that one more school would be dealt.
-fn Model.quote(self, day: Int, session: Session) -> Int {
+pub fn Model.quote(self, day: Int, session: Session) -> Int {
   newcomer = Booked { school: :oak, day, session, cents: 0, ceiling: 0 }
   Model { ..self, booked: @booked + [newcomer] }.hands()[@booked.size]
 }
 
-fn Model.costs(self) -> Costs {
+pub fn Model.costs(self) -> Costs {
   Costs { travel: Usd.units(@travel), night: Usd.units(@night), fee: Usd.units(@fee) }
 }
 
