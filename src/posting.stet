@@ -7,8 +7,10 @@ import ../share/zones { Zone }
 import ./access
 import ./announcing { save_tour }
 import ./plan { Costs, Plan, schools_on }
+import ./sound { is_sound }
 import ./state { State }
 import ./tour { Listing, Tour, max_days, today_in }
+import ./tour_rules
 
 // All that an author can edit.
 pub data Terms { listing: Listing, costs: Costs, days: List<Date> = [] }
@@ -31,6 +33,8 @@ export mutation post(edit db: State, edit tx: Tx, terms: Terms, zone: Zone) -> T
 }
 
 export mutation update(edit db: State, edit tx: Tx, id: Text, change: Edit<Terms>) -> Terms {
+  claim if succeeds { db.tours.row(id) is some(row) and Terms(row) == result }
+
   saved = access.own_tour(db, tx.user_id, id)
   today = saved.today(tx.now)
   check_not_over(saved, today)
@@ -38,7 +42,11 @@ export mutation update(edit db: State, edit tx: Tx, id: Text, change: Edit<Terms
 
   var edited = Tour { ..saved, listing: terms.listing }
   edited.plan.days = checked_days(saved.plan, terms.days, today)
+  prove if is_sound(saved.plan) { is_sound(edited.plan) }  // No share depends on the empty days.
   edited.plan.change_costs(terms.costs)
+
+  // The store's rule needs this, and its own search doesn't always find it.
+  prove if is_sound(saved.plan) { tour_rules.follows_shares(saved.plan, edited.plan) }
   save_tour(edit db, edit tx, id, saved, edited)
   Terms(edited)
 }
