@@ -148,3 +148,26 @@ test "the server accepts, refuses and charges as a plain model does" (
     }
   })
 }
+
+// A random history seldom has the right school act on the very day of its deadline.
+test "each action matches the model on each day, before and after a cancellation" with scenarios {
+  set_time_limit(5m)
+  (day, cancels_first) = (each(4..=8), each(false, true))
+  action: Action = each(
+    :commit(Request { school: :ash, day: 6, session: :afternoon, spare: 0 }),
+    :withdraw(:oak),
+    :cancel_visit(:oak),
+    :set_costs(100, 200, 250),
+    :cancel_tour,
+  )
+
+  play(() => {
+    var world = World()
+    world.commit(Request { school: :oak, day: 5, session: :full_day, spare: 0 })
+    world.commit(Request { school: :elm, day: 6, session: :morning, spare: 0 })
+    while world.today < day { world.act(:next_day) }
+    if cancels_first { world.act(:cancel_tour) }
+    world.act(action)
+    world.compare()
+  })
+}
