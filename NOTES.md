@@ -10,9 +10,11 @@
 - A school never owes more than the price it accepted.
 - A school's price never rises, whoever leaves and whatever the author changes.
 - Travel is divided among all of a tour's schools, and each night among that day's schools. The fee is for each half-day.
+- A school pays the lowest that its share has been since it committed. So after a withdrawal, newcomers first close the author's gap, and then lower prices again.
 - A withdrawal changes no other school's price, and isn't charged to those who join later. The gap falls to the author.
 - A commitment goes through only if the price is the same as the one on the librarian's screen, or lower.
 - Together, the schools never pay more than the tour costs.
+- Prices are final when the tour's last day ends, or it's canceled. Until then even a school that has had its visit gains from a newcomer.
 
 ### Bookings
 - No half-day is given to two schools, and no school is on a tour twice.
@@ -33,13 +35,11 @@
 - When a cost doesn't divide evenly, the schools that committed first pay the odd cents.
 - A school books a morning, an afternoon or a full day. A full day is two fees, one share of travel and the whole night.
 - If the price has fallen by the time a commitment arrives, the lower price becomes the ceiling.
-- A school pays the lowest that its share has been since it committed. So after a withdrawal, newcomers first close the author's gap, and then lower prices again.
 - A tour has 1 to 20 days, each with one night, and none more than two years ahead. The author can add days, and drop any that has no school.
 - Days begin at midnight in the schools' time zone, which the author picks when posting and can't change.
 - A school can commit or withdraw until its day begins, and withdrawing costs it nothing.
 - A school that has left a tour twice, by its own choice or the author's, can't join it again. Otherwise it could hop from day to day and halve everyone's night.
 - The author can edit a tour until its last day ends. Lower costs reach committed schools at once, and higher ones only reach those who join later.
-- Prices are final when the tour's last day ends, or it's canceled. Until then even a school that has had its visit gains from a newcomer.
 - The author can cancel a visit until its day ends, and that school then owes nothing.
 - Canceling a tour cancels the visits from that day on, and can't be undone. Earlier visits are still owed, and its empty nights no longer count as uncovered.
 - A school and its author both get an email when a visit is booked. When one of them calls it off, the other does. A fall in price is only shown in the app.

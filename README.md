@@ -12,27 +12,44 @@ It's a web page and its server, written in Stet. These need Node 22.15 or later,
 To try it, create an account with the code that's printed, say that you're an author, and post a tour. Then join as a librarian in a private window. Anyone can join. Admins give out roles, and can demote or disable each other.
 
 ## What's proved, and what's tested
-**Proved for every mutation,** in `State.rules`:
-- While a school is on a tour, its price never rises, and its ceiling and its time never change.
-- A school is only added by its own account, with that moment's quote as its ceiling, for a day after today, on a tour that isn't canceled. Working out the quote and today's date is only tested.
-- Only its school, its author or staff can end a visit.
-- Only its author changes a tour's listing, costs or days, and no tour is erased.
+A school's *share* is its fee, its part of the travel among all the schools, and its part of the night among that day's. src/fair.stet states that without any of the code that sets prices, and the proofs judge that code by it.
 
-**Proved of the functions that decide:**
+**Proved for every mutation,** and also checked on every change, in src/state.stet:
+- A school is only added by its own account, for a day after today, on a tour that isn't canceled. Its ceiling and its price are then exactly a newcomer's share.
+- While a school is on a tour, its price never rises, and its ceiling and its time never change.
+- When a school joins or the costs change, each price falls to its school's share if that's lower, and no further. Nothing else, such as a withdrawal, changes a price.
+- No price is above its share, so the schools never pay more than the tour costs.
+- No half-day or school is booked twice, a booked day stays on its tour, and a tour has each day once.
+- Only its school, its author or staff can end a visit. A school can't withdraw once its day has begun, and nobody can end a visit after its day.
+- Only its author or staff cancel a tour. That ends its visits from today on, and it stays canceled.
+- Once a tour has ended or been canceled, its prices, visits, costs and days are final.
+- Only its author changes a tour's listing, costs or days. Its time zone never changes, and no tour is erased.
+- Nobody changes another's profile, only staff set another's name, and no notice is rewritten.
+
+Some of these rest on the stored tours being sound, as src/sound.stet defines it. Rows that another release saved aren't proved to be, so the server checks them when it starts, and won't start on a bad one.
+
+**Proved of the functions that decide and reply:**
+- A commitment is refused exactly when it breaks a rule in NOTES.md: the account isn't a school's, the school is on the tour or has left it twice, the tour is missing or canceled, the time isn't offered, isn't free or has begun, or the price is above the accepted one. A school's withdrawal of its own visit, in time, is never refused. Neither proof rules out a panic or a failing disk. That a valid post, edit or cancellation is accepted is only tested.
 - A commitment is never saved with a ceiling above the price that was sent as accepted. That the page sends the price it shows is only tested.
-- `Plan.commit` accepts a school exactly when its time is offered and free, it isn't on the tour already, and the quote is no higher than it accepted. The checks of the account and the date that come first are separate.
-- `Plan.withdraw` leaves every other school's visit and price as they were.
-- When one cost is divided, the parts add up to it, and each is within a cent of even. Which schools divide which cost is only tested.
+- Each offer in a schedule is a newcomer's share, and a school that asks for its visit gets its saved price and ceiling. Which times are offered, a tour's lowest price and the price "if a school takes each free half-day" are only tested.
+- The shares add up to the tour's cost, to the cent, apart from travel or a night that has no school. Odd cents go by the order of the visits. Committing, withdrawing and changing the costs keep that order, but no store rule does.
+- What an author is sent as uncovered is the cost less what the schools owe, leaving out a canceled tour's empty nights. Its three reasons add up to it, and none is negative. The ledger has each school's price, ceiling and gap. The figure in a notice is only tested.
+- A school's price and ceiling make no difference to the reply or the refusal that anyone but it and the author gets for a tour's schedule, ledger, terms, contacts or their own visit (src/privacy.stet). The functions that find the two lists of tours wipe those figures. That the lists, the notices and the mutations give nothing else away is only tested. None of this stops someone who watched a tour from working a price out.
 - Only two functions can open the private rows that hold contact details and notices. One opens a row for its owner, and the other opens contact details for an author and a school on their tour. That each query tells them who is really asking is only tested.
 
-The proofs assume that Stet's store works as it says.
+The proofs assume that Stet's store works as it says, and that sign-in finds the right user. Every deadline goes by today's date in the tour's zone, and working that out is only tested.
 
-**Checked on every change,** which is refused otherwise: no price is above its ceiling, no half-day or school is booked twice, the schools never pay more than the tour costs, nobody changes another's profile, and no notice is rewritten.
+**Checked whenever a visit is made or read:** its price isn't above its ceiling.
 
-**Only tested:** everything else, including the page and the mail. Prices are compared with a plain model over random histories. Scenes run the real page and server through old screens, races, lost replies, crashes and deadlines.
+**Only tested:** everything else, including the page and the mail.
+- Quotes, ceilings and prices are compared with a plain model over random histories. So is the whole server, with what it accepts and leaves uncovered, through deadlines and restarts.
+- Each of the store's rules is broken on purpose, and has to be the one that refuses.
+- For a price and a ceiling, a phone number and an email address, a scene is played twice with different secrets, and outsiders have to be sent the same bytes.
+- Scenes run the real page and server through old screens, races, lost replies and crashes.
 
 ## Reading the code
 - src/plan.stet divides the costs and keeps the guarantee, and src/coverage.stet works out what's left to the author.
+- src/fair.stet, src/sound.stet and src/tour_rules.stet say what that code has to do, and src/proofs/ has the lemmas.
 - src/state.stet has what's saved and its rules, and src/access.stet says who may see and do what. src/routes.stet lists the files of queries and mutations.
 - site/src/app.stet lists the screens, and share/ has what both sides use.
 
