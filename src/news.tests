@@ -4,7 +4,7 @@ import ./account { signed_in }
 import ./canceling { cancellation }
 import ./main { play }
 import ./posting { edit_tour, post_tour }
-import ./visits { SharedMonday, book, leave, shared_monday }
+import ./visits { SharedMonday, book, leave, shared_monday, visit_of }
 
 with scenarios
 
@@ -46,5 +46,21 @@ test "an author hears who came and went, and each school hears how its visit end
       == "Your visit was canceled (Morning on Mon, Apr 5). You owe nothing."
     expect story(elm, id).last() == "You withdrew (Afternoon on Mon, Apr 5). You owe nothing."
     expect story(signed_in("admin"), id).is_empty()
+  })
+}
+
+test "a price that's cut a cent at a time keeps falling, but its notices stop at 100" {
+  set_time_limit(2m)
+  play(() => {
+    SharedMonday { id, ada, elm, .. } = shared_monday()
+    for _ in 0..110 {
+      edit_tour(ada, id, terms => { terms.costs.fee -= 0.01 })
+    }
+
+    expect visit_of(elm, id).price == 773.90 and story(elm, id).size == 100
+
+    // The news that it mustn't miss still comes.
+    ada.send(cancellation(ada, id))
+    expect story(elm, id)[100].starts_with("Your visit was canceled")
   })
 }

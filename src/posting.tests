@@ -1,6 +1,7 @@
 import test_tabs { css }
 import server/scenarios { TestClient, anonymous, wait }
 import ./account { joined }
+import ./canceling { cancellation }
 import ./main { play }
 import ./plan { april }
 import ./profiles { author, librarian }
@@ -95,6 +96,23 @@ test "a tour is listed, and can be edited, until its last day ends where the sch
     expect edit_tour(ada, id, terms => { terms.costs.travel = 400 }) fails e
       and e.message == "This tour has ended, so it can't be changed."
     expect ada.send(Server.tours.upcoming("")).total == 0
+  })
+}
+
+test "an author can have 200 tours ahead, and has room again when one's last day has passed" {
+  set_time_limit(2m)
+  play(() => {
+    ada = author()
+    _ = post_tour_for_tomorrow(ada)
+    for _ in 0..198 { _ = post_tour(ada) }
+    ada.send(cancellation(ada, post_tour(ada)))
+    wait(67h)
+    expect post_tour(ada) fails e and e.message.starts_with("You can have at most 200 tours")
+    _ = post_tour(author("Bea"))
+
+    wait(1h)
+    _ = post_tour(ada)
+    expect post_tour(ada) fails e and e.message.starts_with("You can have at most 200 tours")
   })
 }
 
