@@ -1,14 +1,15 @@
 // Plays random histories on the real server, and on the plain model from coverage.tests. The proofs
 // say nothing of a panic, the calendar or a restart, and this does.
 import calls { ExportCall, Seen }
-import server/scenarios { TestClient, kill, start, wait }
+import server/scenarios { TestClient, kill, start, stored_rows, wait }
 import ../share/money { Usd }
 import ../share/slots { Session, Slot }
 import ./canceling { Stakes }
 import ./coverage { Booked, Cents, Model, School, TourDay }
 import ./main { play }
-import ./posting { Terms, march, usual_terms }
+import ./posting { Terms, edit_tour, march, post_tour, usual_terms }
 import ./profiles { author, librarian }
+import ./visits { book }
 
 // `spare` is how many cents the accepted price is above the true one.
 data Request { school: School, day: TourDay, session: Session, spare: Int } where -1 <= spare <= 2
@@ -169,5 +170,55 @@ test "each action matches the model on each day, before and after a cancellation
     if cancels_first { world.act(:cancel_tour) }
     world.act(action)
     world.compare()
+  })
+}
+
+// ## Filling the store
+
+// Each is done to the newest tour, by its author or by one school.
+type Chore = post | commit | cut_costs | withdraw | cancel_visit | cancel_tour
+
+data Pair { ada: TestClient, oak: TestClient, newest: Text }
+
+fn Pair.repeat(edit self, chores: [Chore], rounds: Int) {
+  for _ in 0..rounds {
+    for chore in chores {
+      @attempt(chore) catch refusal { expect refusal.kind is :invalid | :forbidden | :not_found }
+    }
+  }
+}
+
+fn Pair.attempt(edit self, chore: Chore) {
+  match chore {
+    :post => @newest = post_tour(@ada)
+    :commit => _ = @oak.send(book(@newest, 5, :morning))
+    :cut_costs => edit_tour(@ada, @newest, terms => { terms.costs.fee -= 0.01 })
+    :withdraw => @oak.send(Server.visits.withdraw(@newest, @visit_id()))
+    :cancel_visit => @ada.send(Server.canceling.cancel_visit(@newest, @visit_id()))
+    :cancel_tour => {
+      stakes = @ada.send(Server.schedule.of_tour(@newest)).if_canceled else return
+      @ada.send(Server.canceling.cancel_tour(Seen.of(stakes)))
+    }
+  }
+}
+
+fn Pair.visit_id(self) -> Text { @oak.send(Server.visits.mine_on(@newest))?.id else "none" }
+
+// This covers tables that are added later. The library's own have its limits.
+fn row_count() -> Int {
+  stored_rows().count(row => not row.table.starts_with("kit_"))
+}
+
+test "whatever an author and a school keep doing all day, the store stops growing" with scenarios {
+  set_time_limit(5m)
+  start_with: List<Chore> = each([:commit], [:post, :commit])
+  chores = start_with + [each(Chore.cut_costs, :withdraw, :cancel_visit, :cancel_tour)]
+  play(() => {
+    ada = author()
+    var pair = Pair { ada, oak: librarian("Oak"), newest: post_tour(ada) }
+    pair.repeat(chores, 300)
+    before = row_count()
+    pair.repeat(chores, 20)
+    expect row_count() == before
   })
 }
