@@ -36,6 +36,7 @@
 - A school books a morning, an afternoon or a full day. A full day is two fees, one share of travel and the whole night.
 - If the price has fallen by the time a commitment arrives, the lower price becomes the ceiling.
 - A tour has 1 to 20 days, each with one night, and none more than two years ahead. The author can add days, and drop any that has no school.
+- An author can have 200 tours whose last day hasn't passed, counting canceled ones.
 - Days begin at midnight in the schools' time zone, which the author picks when posting and can't change.
 - A school can commit or withdraw until its day begins, and withdrawing costs it nothing.
 - A school that has left a tour twice, by its own choice or the author's, can't join it again. Otherwise it could hop from day to day and halve everyone's night.
@@ -43,4 +44,4 @@
 - The author can cancel a visit until its day ends, and that school then owes nothing.
 - Canceling a tour cancels the visits from that day on, and can't be undone. Earlier visits are still owed, and its empty nights no longer count as uncovered.
 - A school and its author both get an email when a visit is booked. When one of them calls it off, the other does. A fall in price is only shown in the app.
-- The first screen lists the 60 soonest tours that match the search. A tour shows each person their latest 200 notices.
+- The first screen lists the 60 soonest tours that match the search. A tour shows each person their latest 200 notices. Once a school has 100 there, its price still falls, but without a notice.

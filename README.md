@@ -45,6 +45,7 @@ The proofs assume that Stet's store works as it says, and that sign-in finds the
 - Quotes, ceilings and prices are compared with a plain model over random histories. So is the whole server, with what it accepts and leaves uncovered, through deadlines and restarts.
 - Each of the store's rules is broken on purpose, and has to be the one that refuses.
 - For a price and a ceiling, a phone number and an email address, a scene is played twice with different secrets, and outsiders have to be sent the same bytes.
+- However often an author and a school repeat their actions in a day, the store stops growing.
 - Scenes run the real page and server through old screens, races, lost replies and crashes.
 
 ## Reading the code

@@ -49,7 +49,7 @@ pub fn unfinished_tours(db: State, user_id: Str, now: Moment) -> List<(Text, Tou
 
   // No zone is more than a day behind UTC.
   var found = db.tours.all_by(it => it.last_day).from(time.date(now - 24h)).to_list()
-  found.retain(((_, saved)) => saved.last_day() >= saved.today(now))
+  found.retain(((_, saved)) => not saved.has_passed(now))
   found.map(((id, saved)) => (id, hide_prices(saved, user_id)))
 }
 

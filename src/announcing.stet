@@ -10,7 +10,8 @@ import ./tour { Tour }
 
 // Every change to a posted tour is saved through this, so that none goes unannounced.
 pub fn save_tour(edit db: State, edit tx: Tx, tour_id: Str, before: Tour, after: Tour) {
-  for Message { reader_id, text, price, is_mailed } in messages(db, tx.user_id, before, after) {
+  news = messages(db, tx.user_id, tour_id, before, after)
+  for Message { reader_id, text, price, is_mailed } in news {
     (id, notice) = (tx.new_id(), Notice { at: tx.now, text, price })
     db.notices.insert((reader_id, tour_id, id), Private(reader_id, notice))
     if is_mailed {
@@ -23,7 +24,7 @@ pub fn save_tour(edit db: State, edit tx: Tx, tour_id: Str, before: Tour, after:
 
 data Message { reader_id: Text, text: Text, price: Usd? = none, is_mailed: Bool = true }
 
-fn messages(db: State, actor_id: Str, before: Tour, after: Tour) -> List<Message> {
+fn messages(db: State, actor_id: Str, tour_id: Str, before: Tour, after: Tour) -> List<Message> {
   joined = after.plan.visits.filter(visit => not before.plan.has_school(visit.school_id))
   left = before.plan.visits.filter(visit => not after.plan.has_school(visit.school_id))
   cause = match joined {
@@ -33,8 +34,16 @@ fn messages(db: State, actor_id: Str, before: Tour, after: Tour) -> List<Message
 
   joined.flat_map(visit => on_joining(db, after, visit))
     + left.flat_map(visit => on_leaving(db, actor_id, after, visit))
-    + on_falling_prices(before, after, cause)
+    + on_falling_prices(before, after, cause).filter(it => has_room(db, it.reader_id, tour_id))
     + on_takedown(actor_id, before, after)
+}
+
+// A price can be cut a cent at a time, and no notice is ever erased. So a school that has this many
+// on a tour is told of no more falls, or one author could fill the store.
+const enough_notices = 100
+
+fn has_room(db: State, school_id: Str, tour_id: Str) -> Bool {
+  db.notices.all().under((school_id, tour_id)).count() < enough_notices
 }
 
 fn school_name(db: State, visit: Visit) -> Text { access.profile_of(db, visit.school_id).name }

@@ -25,11 +25,26 @@ export query terms_of(user: User, db: State, id: Text) -> Terms {
 
 export mutation post(edit db: State, edit tx: Tx, terms: Terms, zone: Zone) -> Text {
   access.check_is_author(db, tx.user_id)
+  check_has_room(db, tx.user_id, tx.now)
   var new_plan = Plan { costs: terms.costs, days: [] }
   new_plan.days = checked_days(new_plan, terms.days, today_in(zone, tx.now))
   id = tx.new_id()
   db.tours.insert(id, Tour { author_id: tx.user_id, listing: terms.listing, zone, plan: new_plan })
   id
+}
+
+// That's about two a week, for as far ahead as a tour can be.
+const max_tours_ahead = 200
+
+// Anyone can be an author, and no tour is ever erased. So without a limit that counts canceled
+// tours too, one account could fill the store.
+fn check_has_room(db: State, author_id: Str, now: Moment) {
+  ahead = access.tours_of(db, author_id).count(((_, saved)) => not saved.has_passed(now))
+  if ahead >= max_tours_ahead {
+    fail calls.invalid(
+      "You can have at most {max_tours_ahead} tours whose last day hasn't passed, counting canceled ones."
+    )
+  }
 }
 
 export mutation update(edit db: State, edit tx: Tx, id: Text, change: Edit<Terms>) -> Terms {

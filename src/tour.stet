@@ -95,6 +95,7 @@ pub fn Tour.today(self, now: Moment) -> Date { today_in(@zone, now) }
 
 pub fn Tour.first_day(self) -> Date { @plan.days.first() else panic("a tour has a day") }
 pub fn Tour.last_day(self) -> Date { @plan.days.last() else panic("a tour has a day") }
+pub fn Tour.has_passed(self, now: Moment) -> Bool { @last_day() < @today(now) }
 
 // What a school could still book, in order. A free day has three: each half, and the whole.
 pub fn Tour.open_slots(self, today: Date) -> List<Slot> {
