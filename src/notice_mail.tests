@@ -1,7 +1,8 @@
-import server/scenarios { Checkpoint, checkpoint, last_as_reply, wait }
+import server/scenarios { Checkpoint, checkpoint, last_as_reply, set_peer, wait }
 import ./canceling { cancellation }
 import ./main { play }
-import ./profiles { librarian }
+import ./posting { post_tour }
+import ./profiles { author, librarian }
 import ./visits { SharedMonday, book, leave, shared_monday }
 
 with scenarios
@@ -42,5 +43,22 @@ test "when one side calls off a visit, the other is mailed" {
     expect mail_to("Ada", since)[2].starts_with("Elm School withdrew")
     expect mail_to("Oak", since)[2].starts_with("Your visit was canceled")
     expect mail_to("Elm", since).is_empty()
+  })
+}
+
+test "a booking's mail that's held up doesn't arrive as the last word on a canceled visit" {
+  play(() => {
+    (ada, oak) = (author(), librarian("Oak"))
+    id = post_tour(ada)
+    set_peer("smtp", :down)
+    _ = oak.send(book(id, 5, :morning))
+    wait(20m)
+    since = checkpoint()
+    set_peer("smtp", :ok)
+    ada.send(cancellation(ada, id))
+    wait(1h)
+    expect since.outgoing_calls("MAIL Oak@example.com").size == 2
+    expect mail_to("Oak", since)
+      .has("Your visit was canceled (Morning on Mon, Apr 5). You owe nothing.")
   })
 }
