@@ -8,7 +8,7 @@ import ./visits { SharedMonday, book, leave, shared_monday, visit_of }
 
 with scenarios
 
-fn story(reader: TestClient, tour_id: Str) -> List<Text> {
+pub fn story(reader: TestClient, tour_id: Str) -> List<Text> {
   reader.send(Server.news.mine_on(tour_id)).map(item => item.text).reversed()
 }
 

@@ -1,9 +1,10 @@
 import server/scenarios { Checkpoint, checkpoint, last_as_reply, set_peer, wait }
 import ./canceling { cancellation }
 import ./main { play }
+import ./news { story }
 import ./posting { post_tour }
 import ./profiles { author, librarian }
-import ./visits { SharedMonday, book, leave, shared_monday }
+import ./visits { SharedMonday, book, leave, shared_monday, visit_of }
 
 with scenarios
 
@@ -60,5 +61,54 @@ test "a booking's mail that's held up doesn't arrive as the last word on a cance
     expect since.outgoing_calls("MAIL Oak@example.com").size == 2
     expect mail_to("Oak", since)
       .has("Your visit was canceled (Morning on Mon, Apr 5). You owe nothing.")
+  })
+}
+
+type Relay = ok | slow | down
+type Minutes = Int where 0 <= it <= 20
+
+// What the relay is doing at a step, and how long it is until the next.
+data Weather { relay: Relay, minutes: Minutes }
+data Stay { on_joining: Weather, on_leaving: Weather, is_withdrawal: Bool }
+
+fn Weather.during(self, step: fn()) {
+  match @relay {
+    :ok => set_peer("smtp", :ok, optional: true)
+    :slow => set_peer("smtp", :slow(20s), optional: true)
+    :down => set_peer("smtp", :down, optional: true)
+  }
+
+  step()
+  wait(1s + 1m * @minutes)
+}
+
+test "whatever the relay does, no mail ends on older news than the mail before it" (
+  first: Stay,
+  second: Stay,
+) {
+  set_time_limit(5m)
+  play(() => {
+    (ada, oak) = (author(), librarian("Oak"))
+    (id, since) = (post_tour(ada), checkpoint())
+    for i, stay in [first, second] {
+      stay.on_joining.during(() => { _ = oak.send(book(id, 5 + i, :morning)) })
+      ending = Server.canceling.cancel_visit(id, visit_of(oak, id).id)
+      stay.on_leaving.during(() => if stay.is_withdrawal {
+        leave(oak, id)
+      } else {
+        ada.send(ending)
+      })
+    }
+
+    set_peer("smtp", :ok, optional: true)
+    wait(1h)
+    for (name, reader) in [("Ada", ada), ("Oak", oak)] {
+      notices = story(reader, id)
+      newest = since.outgoing_calls("MAIL {name}@example.com").map(mail => {
+        notices.find_last_where(text => mail.body.contains(text)) else panic("it has a notice")
+      })
+
+      expect newest.size >= 2 and newest == newest.sorted()
+    }
   })
 }
