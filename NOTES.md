@@ -43,5 +43,5 @@
 - The author can edit a tour until its last day ends. Lower costs reach committed schools at once, and higher ones only reach those who join later.
 - The author can cancel a visit until its day ends, and that school then owes nothing.
 - Canceling a tour cancels the visits from that day on, and can't be undone. Earlier visits are still owed, and its empty nights no longer count as uncovered.
-- A school and its author both get an email when a visit is booked. When one of them calls it off, the other does. A fall in price is only shown in the app.
+- A school and its author both get an email when a visit is booked. When one of them calls it off, the other does. A fall in price gets no email of its own. Mail can arrive out of order, so one that was held up ends with its reader's newer notices.
 - The first screen lists the 60 soonest tours that match the search. A tour shows each person their latest 200 notices. Once a school has 100 there, its price still falls, but without a notice.

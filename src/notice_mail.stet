@@ -25,7 +25,10 @@ pub fn send_later(edit tx: Tx, key: NoticeKey) { Outbox {}.add(edit tx, key.tour
 // Sends mail until the server stops. `account_mail.send_links` logs what's wrong with the settings.
 pub fn send_queued() {
   (mailer, site_url) = (mail_settings.mailer(), mail_settings.site_url()) catch _ { return }
-  Outbox {}.run_calls(database, :one_peer, job => send(mailer, site_url, job.value))
+
+  // A tour's mails go one at a time, or one could be overtaken after it was written.
+  options = jobs.Options { max_concurrent_per_owner: 1 }
+  Outbox {}.run_calls(database, :one_peer, job => send(mailer, site_url, job.value), options)
 }
 
 // If this fails, it's called again later.
@@ -43,8 +46,15 @@ fn send(mailer: Mailer, site_url: Href, key: NoticeKey) {
     sender: smtp.Mailbox { name: "Share an Author", address: mailer.sender },
     to: [smtp.Mailbox { name: "", address }],
     subject: "News about an author visit",
-    text: "{title}\n\n{notice.text}\n\n{link}\n",
+    text: "{title}\n\n{notice.text}\n\n{news_since(key)}{link}\n",
   }
 
   with mail.Transport = mailer.relay { jobs.require_sent(mail.try_send("", message)) }
+}
+
+// A mail that was held up can arrive after a newer one, so it ends with what has happened since.
+fn news_since(key: NoticeKey) -> Text {
+  notices = access.own_notices(database.state(), key.reader_id, key.tour_id).reversed()
+  later = notices.filter(((id, _)) => id > key.id).map(((_, notice)) => notice.text)
+  if later.is_empty() { "" } else { "Since then:\n{later.join("\n")}\n\n" }
 }
