@@ -8,6 +8,7 @@ import ./main { play }
 import ./plan { april, slot_on }
 import ./posting { edit_tour, march, post_tour, post_tour_for_tomorrow }
 import ./profiles { author, librarian }
+import ./canceling
 
 with scenarios
 
@@ -206,6 +207,17 @@ test "a librarian is asked before withdrawing" with test_tabs {
     tab.click("Withdraw")
     expect tab.is_visible("Your school has withdrawn, and owes nothing.")
     expect tab.is_visible("Pick a time") and not tab.is_visible("Your price")
+  })
+}
+
+test "a librarian is warned before a withdrawal that bars their school" with test_tabs {
+  play(() => {
+    SharedMonday { id, ada, elm, .. } = shared_monday()
+    ada.send(Server.canceling.cancel_visit(id, visit_of(elm, id).id))
+    _ = elm.send(book(id, 6, :morning))
+    tab = elm.open_tab("/tours/{id}")
+    tab.click("Withdraw from this tour")
+    expect tab.has_text(css("dialog"), "it won't be able to join again")
   })
 }
 
