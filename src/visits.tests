@@ -221,6 +221,27 @@ test "a librarian is warned before a withdrawal that bars their school" with tes
   })
 }
 
+test "a school is told that it can rejoin exactly when it then can" with test_tabs {
+  earlier = each("never left", "withdrew", "was canceled")
+  play(() => {
+    SharedMonday { id, ada, oak, elm } = shared_monday()
+    leave(oak, id)  // Another school's leaving doesn't count.
+    if earlier == "withdrew" { leave(elm, id) }
+    if earlier == "was canceled" {
+      ada.send(Server.canceling.cancel_visit(id, visit_of(elm, id).id))
+    }
+
+    if earlier != "never left" { _ = elm.send(book(id, 6, :morning)) }
+    tab = elm.open_tab("/tours/{id}")
+    tab.click("Withdraw from this tour")
+    was_promised = tab.has_text(css("dialog"), "can rejoin")
+    tab.click("Withdraw")
+    expect tab.is_visible("Your school has withdrawn, and owes nothing.")
+    has_rejoined = elm.post_call(book(id, 6, :afternoon)).status() == 200
+    expect was_promised == has_rejoined
+  })
+}
+
 test "once a tour has ended, its price is final" with test_tabs {
   play(() => {
     (id, oak) = (post_tour_for_tomorrow(author()), librarian("Oak"))
