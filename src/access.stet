@@ -114,14 +114,23 @@ pub fn tour_to_cancel(db: State, tx: Tx, id: Str) -> Tour {
 
 // ## Visits
 
+// Each time that a school joins a day, it lowers its neighbor's price for good.
+const most_leavings = 2
+
+fn leavings(saved: Tour, user_id: Str) -> Size { saved.leavers.count(id => id == user_id) }
+
+// Whether leaving this tour now would bar the user's school from it.
+pub fn is_last_stay(saved: Tour, user_id: Str) -> Bool {
+  leavings(saved, user_id) + 1 >= most_leavings
+}
+
 // Says why the user may not join this tour, or gives none if they may. The page shows this too, so
 // it offers only what the server would allow.
 pub fn join_refusal(db: State, user_id: Str, saved: Tour) -> Text? {
   if db.profiles.get(user_id)?.kind != :school { return "Only a school can commit to a tour." }
   if saved.is_canceled { return "This tour has been canceled." }
 
-  // Each time that a school joins a day, it lowers its neighbor's price for good.
-  if saved.leavers.count(id => id == user_id) >= 2 {
+  if leavings(saved, user_id) >= most_leavings {
     return "Your school has left this tour twice, so it can't join again."
   }
 

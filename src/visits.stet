@@ -20,6 +20,7 @@ pub data OwnVisit {
   share: Share,
   price_if_full: Usd,
   may_withdraw: Bool,
+  may_rejoin: Bool,  // if it withdraws
 }
 
 pub fn own_visit(saved: Tour, user: User, now: Moment) -> OwnVisit? {
@@ -34,6 +35,7 @@ pub fn own_visit(saved: Tour, user: User, now: Moment) -> OwnVisit? {
     share: saved.plan.share(index),
     price_if_full: saved.plan.price_if_joined(index, saved.open_half_days(today)),
     may_withdraw: visit.slot.day > today and not saved.is_canceled,
+    may_rejoin: not access.is_last_stay(saved, user.id),
   }
 }
 

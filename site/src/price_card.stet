@@ -46,7 +46,13 @@ view WithdrawButton(tour: Summary, visit: OwnVisit) {
   <button
     class="ghost end"
     on.click={
-      detail = "You'll owe nothing, and {tour.author} will cover your share of the trip. A school can rejoin a tour once, at whatever the price is then."
+      afterward = if visit.may_rejoin {
+        "A school can rejoin a tour once, at whatever the price is then."
+      } else {
+        "Your school has been on this tour before, so it won't be able to join again."
+      }
+
+      detail = "You'll owe nothing, and {tour.author} will cover your share of the trip. {afterward}"
       if await dialog.confirm(
         "Withdraw from {tour.listing.title}?",
         detail: detail,
