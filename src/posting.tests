@@ -1,5 +1,6 @@
 import test_tabs { css }
 import server/scenarios { TestClient, anonymous, wait }
+import ../share/slots { Slot }
 import ./account { joined }
 import ./canceling { cancellation }
 import ./main { play }
@@ -7,6 +8,7 @@ import ./plan { april }
 import ./profiles { author, librarian }
 import ./tours
 import ./schedule
+import ./visits
 
 with scenarios
 
@@ -165,6 +167,25 @@ test "an author edits a tour, and is warned about changing its costs" with test_
     tab.click("Save changes")
     expect tab.texts(css(".date")) == ["Fri Apr 2", "Mon Apr 5"]
     expect tab.texts(css(".sharing strong")) == ["$400", "$1,200", "$150"]
+  })
+}
+
+test "an author who unticks a booked day that has begun can tick it again" with test_tabs {
+  play(() => {
+    ada = author()
+    id = post_tour_for_tomorrow(ada)
+    _ = librarian("Oak")
+      .send(Server.visits.commit(id, Slot { day: march(2), session: :morning }, 1150))
+    wait(28h)
+    tab = ada.open_tab("/tours/{id}/edit")
+    tab.type("Title", "Star Stew")
+    tab.click("Tue, Mar 2")
+    tab.click("Save changes")
+    expect tab.is_visible("A school has booked Tue, Mar 2, so that day has to stay.")
+    expect not tab.is_disabled("Tue, Mar 2")
+    tab.click("Tue, Mar 2")
+    tab.click("Save changes")
+    expect tab.texts(css("h1")) == ["Star Stew"]
   })
 }
 
