@@ -189,6 +189,28 @@ test "an author who unticks a booked day that has begun can tick it again" with 
   })
 }
 
+test "a second click undoes any click on the calendar, at any point in a tour" with test_tabs {
+  days_in = each(0..=3)
+  play(() => {
+    ada = author()
+    terms = Terms { ..usual_terms(), days: [march(2), march(4)] }
+    id = ada.send(Server.posting.post(terms, :eastern))
+    wait(24h * days_in)
+    tab = ada.open_tab("/tours/{id}/edit")
+    for day in march(1).through(march(5)) {
+      may_have = terms.days.has(day) or day > march(1 + days_in)
+      expect tab.is_enabled(day_text(day)) == may_have
+      if not may_have { continue }
+      for _ in 0..2 {
+        expect tab.is_enabled(day_text(day))
+        tab.click(day_text(day))
+      }
+
+      expect tab.is_visible("2 days: Mar 2, Mar 4")
+    }
+  })
+}
+
 test "a librarian isn't given the form to post a tour" with test_tabs {
   play(() => {
     tab = librarian("Oak").open_tab("/post")
