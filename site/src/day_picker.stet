@@ -5,7 +5,8 @@ import locale
 import time { Date, YearMonth }
 import ../../share/days { day_text, month_and_day, weekdays }
 
-pub view DayPicker(edit days: Draft<List<Date>>) {
+// A tour can keep its `saved` days even once they have begun, so those can always be ticked again.
+pub view DayPicker(edit days: Draft<List<Date>>, saved: [Date] = []) {
   var today = locale.local_date(Clock.now()) else time.date(Clock.now())
   live picked = (@days.value() else []).sorted()
   var month = (@picked.first() else @today).year_month()
@@ -32,7 +33,7 @@ pub view DayPicker(edit days: Draft<List<Date>>) {
             aria-label={day_text(day)}
             value="{day}"
             checked={edit @days}
-            disabled={day <= @today and not @picked.has(day)}
+            disabled={day <= @today and not @picked.has(day) and not saved.has(day)}
           />
           "{day.day}"
         </label>

@@ -70,7 +70,7 @@ view EditTourScreen(id: Text) at "/tours/{id}/edit" in Settings {
     }
   >
     <ListingFields listing={edit @draft.listing}/>
-    <div class="card"><DayPicker days={edit @draft.days}/></div>
+    <div class="card"><DayPicker days={edit @draft.days} saved={@terms.days}/></div>
     <CostFields costs={edit @draft.costs} day_count={@draft.days.size}/>
     if @draft.costs.value() != @terms.costs {
       <p class="alert warning">
