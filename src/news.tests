@@ -1,9 +1,13 @@
+import calls { Edit }
 import test_tabs { css }
 import server/scenarios { TestClient }
 import ./account { signed_in }
 import ./canceling { cancellation }
 import ./main { play }
+import ./people { invited }
 import ./posting { edit_tour, post_tour }
+import ./profiles { Details, author }
+import ./roles { Role }
 import ./visits { SharedMonday, book, leave, shared_monday, visit_of }
 
 with scenarios
@@ -62,5 +66,24 @@ test "a price that's cut a cent at a time keeps falling, but its notices stop at
     // The news that it mustn't miss still comes.
     ada.send(cancellation(ada, id))
     expect story(elm, id)[100].starts_with("Your visit was canceled")
+  })
+}
+
+// A librarian who also has this role on the site.
+fn librarian_with(role: Role) -> TestClient {
+  (person, _) = invited("fir", role)
+  details = Details { name: "Fir School", town: "Hudson, NY" }
+  _ = person.send(Server.profiles.save(Edit<Details?>.of(none, details)))
+  person
+}
+
+test "when staff take down a tour that their own school is on, it isn't called a withdrawal" {
+  play(() => {
+    (ada, fir) = (author(), librarian_with(:staff))
+    id = post_tour(ada)
+    _ = fir.send(book(id, 5, :morning))
+    fir.send(cancellation(fir, id))
+    expect story(ada, id)[1] == "The visit to Fir School was canceled (Morning on Mon, Apr 5)."
+    expect story(fir, id)[1] == "Your visit was canceled (Morning on Mon, Apr 5). You owe nothing."
   })
 }
