@@ -87,3 +87,25 @@ test "when staff take down a tour that their own school is on, it isn't called a
     expect story(fir, id)[1] == "Your visit was canceled (Morning on Mon, Apr 5). You owe nothing."
   })
 }
+
+type Ending = withdrawal | visit_canceled | tour_canceled | own_takedown | other_takedown
+
+test "both sides are told that a school withdrew exactly when it did" {
+  (role, ending) = (each(Role.all), each(Ending.all))
+  if role is :member and ending is :own_takedown { return }
+  play(() => {
+    (ada, fir) = (author(), librarian_with(role))
+    id = post_tour(ada)
+    _ = fir.send(book(id, 5, :morning))
+    match ending {
+      :withdrawal => leave(fir, id)
+      :visit_canceled => ada.send(Server.canceling.cancel_visit(id, visit_of(fir, id).id))
+      :tour_canceled => ada.send(cancellation(ada, id))
+      :own_takedown => fir.send(cancellation(ada, id))
+      :other_takedown => signed_in("admin").send(cancellation(ada, id))
+    }
+
+    word = if ending is :withdrawal { "withdrew" } else { "was canceled" }
+    for reader in [ada, fir] { expect story(reader, id)[1].contains(word) }
+  })
+}
