@@ -59,7 +59,9 @@ fn on_joining(db: State, after: Tour, visit: Visit) -> List<Message> {
 fn on_leaving(db: State, actor_id: Str, after: Tour, visit: Visit) -> List<Message> {
   (school, when) = (school_name(db, visit), visit.slot.label())
   gap = "That leaves {dollars(after.coverage().uncovered)} uncovered in all."
-  (to_school, to_author) = if actor_id == visit.school_id {
+
+  // A librarian who is also staff can end their own visit by canceling the tour.
+  (to_school, to_author) = if actor_id == visit.school_id and not after.is_canceled {
     ("You withdrew ({when}).", "{school} withdrew ({when}). {gap}")
   } else {
     ("Your visit was canceled ({when}).", "The visit to {school} was canceled ({when}).")
