@@ -6,6 +6,7 @@ import ./canceling { cancellation }
 import ./main { play }
 import ./plan { april }
 import ./profiles { author, librarian }
+import ./visits { book, visit_of }
 import ./tours
 import ./schedule
 import ./visits
@@ -167,6 +168,23 @@ test "an author edits a tour, and is warned about changing its costs" with test_
     tab.click("Save changes")
     expect tab.texts(css(".date")) == ["Fri Apr 2", "Mon Apr 5"]
     expect tab.texts(css(".sharing strong")) == ["$400", "$1,200", "$150"]
+  })
+}
+
+test "an author is told that higher costs also hold up committed prices" with test_tabs {
+  play(() => {
+    (ada, oak) = (author(), librarian("Oak"))
+    id = post_tour(ada)
+    _ = oak.send(book(id, 5, :morning))
+    tab = ada.open_tab("/tours/{id}/edit")
+    tab.type("Fee per half-day", "500")
+    warning = tab.texts(css(".alert")).join("")
+    tab.click("Save changes")
+
+    // At the old fee, this would have brought Oak down to $775.
+    _ = librarian("Elm").send(book(id, 5, :afternoon))
+    expect visit_of(oak, id).price == 875
+    expect warning.contains("fall less") and not warning.contains("only schools that join later")
   })
 }
 
