@@ -4,6 +4,7 @@
 1. **After a withdrawal, may a price that had fallen climb back toward its ceiling?** The brief calls the accepted price a ceiling, but it also says that a price never rises, and that *any* gap falls to the author. We keep the stronger promise, so a price that has fallen stays down. This means that a school which joins and then leaves lowers its neighbors' prices for good, at the author's expense.
 2. **Should someone vouch for schools and authors?** Today anyone with an email address can be either, so made-up schools could use the first point against an author. The author sees who came and went, and staff can disable an account.
 3. **Who pays for the night of a day that no school has booked?** We show it to the author as uncovered, until a school books that day or the author drops it.
+4. **Should higher costs count against a school that has already committed?** Today they do, up to its current price. A school that commits at $1,150 falls to $775 when a neighbor joins, but stays at $1,150 if the author first raises the fee by $375, and it isn't told of the rise. We could instead keep each school on the costs that it committed to.
 
 ## Rules that must always hold
 ### Money
@@ -40,7 +41,7 @@
 - Days begin at midnight in the schools' time zone, which the author picks when posting and can't change.
 - A school can commit or withdraw until its day begins, and withdrawing costs it nothing.
 - A school that has left a tour twice, by its own choice or the author's, can't join it again. Otherwise it could hop from day to day and halve everyone's night.
-- The author can edit a tour until its last day ends. Lower costs reach committed schools at once, and higher ones only reach those who join later.
+- The author can edit a tour until its last day ends. Every share then goes by the new costs. So lower ones cut a price at once if they bring its share below it, and higher ones raise no price but leave less room for it to fall.
 - The author can cancel a visit until its day ends, and that school then owes nothing.
 - Canceling a tour cancels the visits from that day on, and can't be undone. Earlier visits are still owed, and its empty nights no longer count as uncovered.
 - A school and its author both get an email when a visit is booked. When one of them calls it off, the other does. A fall in price gets no email of its own. Mail can arrive out of order, so one that was held up ends with its reader's newer notices.

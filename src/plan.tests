@@ -58,7 +58,7 @@ test "a withdrawal raises no price, and isn't charged to the next school" {
   expect prices(plan) == [675, 675, 675]
 }
 
-test "lower costs reach every school, and higher ones only newcomers" {
+test "lower costs reach every school, and higher ones raise no school's price" {
   var plan = plan_for_three()
   plan.change_costs(Costs { ..plan.costs, travel: 300 })
   expect prices(plan) == [575, 575, 650]

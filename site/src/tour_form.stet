@@ -74,7 +74,7 @@ view EditTourScreen(id: Text) at "/tours/{id}/edit" in Settings {
     <CostFields costs={edit @draft.costs} day_count={@draft.days.size}/>
     if @draft.costs.value() != @terms.costs {
       <p class="alert warning">
-        "Check these costs before you save. If they're lower, schools that have committed get a lower price for good. If they're higher, only schools that join later pay more."
+        "Check these costs before you save. If they're lower, schools that have committed may get a lower price for good. If they're higher, those schools' prices won't rise, but they'll fall less as others join."
       </p>
     }
     <footer>
