@@ -272,3 +272,16 @@ test "a librarian invites a neighbor, and opens a statement for the office" with
     expect tab.is_visible("You have no visit on this tour, so you owe nothing.")
   })
 }
+
+test "a statement has its own school's fee and night, and not the first school's" with test_tabs {
+  play(() => {
+    (id, ash) = (shared_monday().id, librarian("Ash"))
+    _ = ash.send(book(id, 6, :full_day))
+    expect ash.open_tab("/tours/{id}/statement").texts(css(".sum div")) == [
+      "Author's fee $800",
+      "Travel, split 3 ways $200",
+      "The night, not shared $150",
+      "Owed to the author $1,150",
+    ]
+  })
+}
