@@ -2,9 +2,11 @@
 
 ## Open questions
 1. **After a withdrawal, may a price that had fallen climb back toward its ceiling?** The brief calls the accepted price a ceiling, but it also says that a price never rises, and that *any* gap falls to the author. We keep the stronger promise, so a price that has fallen stays down. This means that a school which joins and then leaves lowers its neighbors' prices for good, at the author's expense.
-2. **Should someone vouch for schools and authors?** Today anyone with an email address can be either, so made-up schools could use the first point against an author. The author sees who came and went, and staff can disable an account.
+2. **Should someone vouch for schools and authors?** Today anyone with an email address can be either, so made-up schools could use the first point against an author. One that joins and leaves cuts a lone school's $1,150 to $775, and is shown the author's contact details meanwhile. Many made-up authors could also fill the store, at 200 tours each. The author sees who came and went, and staff can disable an account.
 3. **Who pays for the night of a day that no school has booked?** We show it to the author as uncovered, until a school books that day or the author drops it.
 4. **Should higher costs count against a school that has already committed?** Today they do, up to its current price. A school that commits at $1,150 falls to $775 when a neighbor joins, but stays at $1,150 if the author first raises the fee by $375, and it isn't told of the rise. We could instead keep each school on the costs that it committed to.
+5. **Should an author be able to cancel one school's visit freely?** That's a way around the guarantee: the school can only come back at today's price, which may be higher, and a second cancellation bars it. We could let it come back at its old price, and not count the author's cancellations against it.
+6. **Should disabling an account end its tours and visits?** Today it doesn't. A disabled author's tours still take commitments and show how to pay, though the author can't sign in and gets no mail, so staff have to cancel each one. A disabled school keeps its visits until their authors cancel them.
 
 ## Rules that must always hold
 ### Money
@@ -25,7 +27,7 @@
 ### Who may see and do what
 - **A visitor** can only join or sign in.
 - **Everyone who is signed in** sees each tour, its costs, which schools are on it, and what joining would cost.
-- **A librarian** commits and withdraws their own school. They aren't shown another school's price or ceiling, though someone who watched a tour could work those out.
+- **A librarian** commits and withdraws their own school. They aren't shown another school's price or ceiling. But anyone who is signed in can work a price out from the schedule, unless a withdrawal or higher costs have left it below its share.
 - **An author** posts tours, and changes or cancels only their own. On those they see each school's price and what's uncovered, and can cancel a visit.
 - **Contact details** pass only between an author and a school that has a visit on their tour.
 - **Staff** see accounts' email addresses, disable accounts, and can cancel any tour. They see no school's price, and nobody's contact details. **Admins** also give out roles.

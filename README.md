@@ -29,12 +29,12 @@ A school's *share* is its fee, its part of the travel among all the schools, and
 Some of these rest on the stored tours being sound, as src/sound.stet defines it. Rows that another release saved aren't proved to be, so the server checks them when it starts, and won't start on a bad one.
 
 **Proved of the functions that decide and reply:**
-- A commitment is refused exactly when it breaks a rule in NOTES.md: the account isn't a school's, the school is on the tour or has left it twice, the tour is missing or canceled, the time isn't offered, isn't free or has begun, or the price is above the accepted one. A school's withdrawal of its own visit, in time, is never refused. Neither proof rules out a panic or a failing disk. That a valid post, edit or cancellation is accepted is only tested.
+- A commitment is refused exactly when it breaks a rule in NOTES.md: the account isn't a school's, the school is on the tour or has left it twice, the tour is missing or canceled, the time isn't offered, isn't free or has begun, or the price is above the accepted one. A school's withdrawal of its own visit, in time, is never refused. Neither proof rules out a panic or a failing disk. Counting the times that a school has left is only tested, and so is accepting a valid post, edit or cancellation.
 - A commitment is never saved with a ceiling above the price that was sent as accepted. That the page sends the price it shows is only tested.
-- Each offer in a schedule is a newcomer's share, and a school that asks for its visit gets its saved price and ceiling. Which times are offered, a tour's lowest price and the price "if a school takes each free half-day" are only tested.
+- Each offer in a schedule is a newcomer's share, and a school that opens its tour or its statement gets its saved price and ceiling. Which times are offered, the lines that make up a price, a tour's lowest price and the price "if a school takes each free half-day" are only tested.
 - The shares add up to the tour's cost, to the cent, apart from travel or a night that has no school. Odd cents go by the order of the visits. Committing, withdrawing and changing the costs keep that order, but no store rule does.
-- What an author is sent as uncovered is the cost less what the schools owe, leaving out a canceled tour's empty nights. Its three reasons add up to it, and none is negative. The ledger has each school's price, ceiling and gap. The figure in a notice is only tested.
-- A school's price and ceiling make no difference to the reply or the refusal that anyone but it and the author gets for a tour's schedule, ledger, terms, contacts or their own visit (src/privacy.stet). The functions that find the two lists of tours wipe those figures. That the lists, the notices and the mutations give nothing else away is only tested. None of this stops someone who watched a tour from working a price out.
+- What an author is sent as uncovered on a tour's screen is the cost less what the schools owe, leaving out a canceled tour's empty nights. Its three reasons add up to it, and none is negative. The ledger has each visit's price, ceiling and gap, but the school and the day beside them are only tested. So are the amounts in notices, and in the list of one's own tours.
+- A school's price and ceiling make no difference to the reply or the refusal that anyone but it and the author gets for a tour's schedule, ledger, terms, contacts or their own visit (src/privacy.stet). The functions that find the two lists of tours wipe those figures. That the lists, the notices and the mutations give nothing else away is only tested. None of this keeps a price secret, since the costs and the schedule are usually enough to work it out.
 - Only two functions can open the private rows that hold contact details and notices. One opens a row for its owner, and the other opens contact details for an author and a school on their tour. That each query tells them who is really asking is only tested.
 
 The proofs assume that Stet's store works as it says, and that sign-in finds the right user. Every deadline goes by today's date in the tour's zone, and working that out is only tested.
@@ -45,7 +45,8 @@ The proofs assume that Stet's store works as it says, and that sign-in finds the
 - Quotes, ceilings and prices are compared with a plain model over random histories. So is the whole server, with what it accepts and leaves uncovered, through deadlines and restarts.
 - Each of the store's rules is broken on purpose, and has to be the one that refuses.
 - For a price and a ceiling, a phone number and an email address, a scene is played twice with different secrets, and outsiders have to be sent the same bytes.
-- However often an author and a school repeat their actions in a day, the store stops growing.
+- An author and a school repeat posts, commitments, price cuts and cancellations, and the store has to stop growing. Nothing limits how many accounts one person has.
+- With the mail relay slow or down, no mail may end on older news than the one before it.
 - Scenes run the real page and server through old screens, races, lost replies and crashes.
 
 ## Reading the code
