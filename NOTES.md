@@ -30,7 +30,7 @@
 - **A librarian** commits and withdraws their own school. They aren't shown another school's price or ceiling. But anyone who is signed in can work a price out from the schedule, unless a withdrawal or higher costs have left it below its share.
 - **An author** posts tours, and changes or cancels only their own. On those they see each school's price and what's uncovered, and can cancel a visit.
 - **Contact details** pass only between an author and a school that has a visit on their tour.
-- **Staff** see accounts' email addresses, disable accounts, and can cancel any tour. They see no school's price, and nobody's contact details. **Admins** also give out roles.
+- **Staff** see accounts' email addresses, disable accounts, and can cancel any tour. They're shown no school's price, and nobody's contact details. **Admins** also give out roles.
 
 ## Other rules
 - An account is one author or one school. It can switch until it first posts a tour or commits to one.
