@@ -32,7 +32,9 @@ export mutation cancel_visit(edit db: State, edit tx: Tx, tour_id: Text, visit_i
 
   var changed = copy saved
   changed.remove_school(visit.school_id)
+  prove changed.plan.visits == saved.plan.visits.filter(it => it.school_id != visit.school_id)
   save_tour(edit db, edit tx, tour_id, saved, changed)
+  prove db.tours.row(tour_id) is some(row) and identical(row, changed)
 }
 
 // What someone saw when they chose to cancel a tour. A school that has joined since might change
