@@ -9,7 +9,7 @@ import ./visits { SharedMonday, book, leave, shared_monday, visit_of }
 with scenarios
 
 // The lines of the newest mail to them, or no lines if they've had no mail.
-fn mail_to(name: Str, since: Checkpoint) -> List<Text> {
+pub fn mail_to(name: Str, since: Checkpoint) -> List<Text> {
   wait(20s)
   sent = since.outgoing_calls("MAIL {name}@example.com")
   if sent.is_empty() { return [] }
