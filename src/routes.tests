@@ -35,6 +35,8 @@ data World {
   model: Model,
   today: Int = 1,
   is_canceled: Bool = false,
+  leavers: List<School> = [],
+  held: List<Booked> = [],  // The visits that the author canceled.
 }
 
 fn World.new() -> World {
@@ -44,11 +46,22 @@ fn World.new() -> World {
   World { id, ada, schools: School.all.map(school => librarian(school.name)), model }
 }
 
+fn World.quote(self, school: School, day: Int, session: Session) -> Int {
+  var cents = @model.quote(day, session)
+  for was in @held {
+    is_longer = session is :full_day and was.session is not :full_day
+    if was.school == school and not is_longer { cents = min(cents, was.cents) }
+  }
+
+  cents
+}
+
 fn World.commit(edit self, request: Request) {
   Request { school, day, session, spare } = request
-  quote = @model.quote(day, session)
+  quote = @quote(school, day, session)
   call = Server.visits.commit(@id, Slot { day: march(day), session }, Usd.units(quote + spare))
-  is_open = not @is_canceled and day > @today and @model.has_room(school, day, session)
+  may_join = not @is_canceled and @leavers.count(it => it == school) < 2
+  is_open = may_join and day > @today and @model.has_room(school, day, session)
   expect is_accepted(@schools[Int(school)], call) == (is_open and spare >= 0)
   if is_open and spare >= 0 {
     @model.booked.push(Booked { school, day, session, cents: quote, ceiling: quote })
@@ -71,6 +84,11 @@ fn World.day_of(self, school: School) -> Int? {
   @model.booked.first_where(it => it.school == school)?.day
 }
 
+fn World.remove(edit self, school: School) {
+  @model.booked.retain(it => it.school != school)
+  @leavers.push(school)
+}
+
 fn World.act(edit self, action: Action) {
   is_running = not @is_canceled and @today <= 7
   match action {
@@ -79,12 +97,15 @@ fn World.act(edit self, action: Action) {
       may = is_running and @day_of(school) is some(day) and day > @today
       call = Server.visits.withdraw(@id, @visit_id(school))
       expect is_accepted(@schools[Int(school)], call) == may
-      if may { @model.booked.retain(it => it.school != school) }
+      if may { @remove(school) }
     }
     :cancel_visit(school) => {
       may = is_running and @day_of(school) is some(day) and day >= @today
       expect is_accepted(@ada, Server.canceling.cancel_visit(@id, @visit_id(school))) == may
-      if may { @model.booked.retain(it => it.school != school) }
+      if may {
+        @held += @model.booked.filter(it => it.school == school)
+        @remove(school)
+      }
     }
     :set_costs(travel, night, fee) => {
       changed = Model { ..@model, travel, night, fee }
@@ -170,6 +191,33 @@ test "each action matches the model on each day, before and after a cancellation
     if cancels_first { world.act(:cancel_tour) }
     world.act(action)
     world.compare()
+  })
+}
+
+// Nor does a random history often bring back the very school whose visit was canceled.
+test "whatever happens meanwhile, a school comes back from a cancellation at no higher a price" (
+  others: Requests,
+  meanwhile: Actions,
+  fee: Cents,
+) with scenarios {
+  set_time_limit(5m)
+  (first, second): (Session, Session) = (each(:morning, :full_day), each(:afternoon, :full_day))
+  play(() => {
+    var world = World()
+    world.commit(Request { school: :oak, day: 7, session: first, spare: 0 })
+    for request in others { world.commit(request) }
+    paid = copy world.model.booked[0].cents
+    world.act(:cancel_visit(:oak))
+    for action in meanwhile { world.act(action) }
+    world.act(:set_costs(500, 500, fee))
+    for day in 5..=7 {
+      world.commit(Request { school: :oak, day, session: second, spare: 0 })
+    }
+
+    world.compare()
+
+    back = world.schools[Int(School.oak)].send(Server.visits.mine_on(world.id)) else return
+    expect back.ceiling.units <= paid or back.slot.session.half_days > first.half_days
   })
 }
 
