@@ -31,7 +31,7 @@ pub fn coverage_of(plan: Plan) -> Coverage {
   claim result.held_prices.units == fair.held_prices(plan)
   claim if is_sound(plan) { result.adds_up() } by { fair.gap_adds_up(plan) }
 
-  Plan { costs, days, visits } = plan
+  Plan { costs, days, visits, canceled: _ } = plan
   half_days = visits.sum(visit => visit.slot.session.half_days)
   proof fair.fees_add_up(costs, visits)
   cost = costs.travel + costs.night * days.size + costs.fee * half_days

@@ -51,6 +51,20 @@ pub fn quote(plan: Plan, slot: Slot) -> Int {
     + part(plan.costs.night, count_on(plan.visits, slot.day), 0)
 }
 
+// Whether the price of a visit that the author `canceled` is held for this school and this time.
+pub fn is_held(canceled: Visit, school_id: Str, slot: Slot) -> Bool {
+  canceled.school_id == school_id
+    and (canceled.slot.session is :full_day or slot.session is not :full_day)
+}
+
+// A school joins at the lowest of a newcomer's share and any price that's held for it.
+pub fn is_joining_price(plan: Plan, school_id: Str, slot: Slot, cents: Int) -> Bool {
+  cents <= quote(plan, slot)
+    and plan.canceled.all(was => not is_held(was, school_id, slot) or cents <= was.price.units)
+    and (cents == quote(plan, slot)
+      or plan.canceled.any(was => is_held(was, school_id, slot) and cents == was.price.units))
+}
+
 // ## Totals
 
 pub spec fn cost(plan: Plan) -> Int {

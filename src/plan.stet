@@ -12,8 +12,14 @@ pub data Costs { travel: Cost, night: Cost, fee: Cost }
 pub data Visit { id: Text, school_id: Text, slot: Slot, ceiling: Usd, price: Usd }
   where 0 <= price <= ceiling
 
-// `visits` are in the order in which the schools committed.
-pub data Plan { costs: Costs, days: List<Date>, visits: List<Visit> = [] }
+pub data Plan {
+  costs: Costs,
+  days: List<Date>,
+  visits: List<Visit> = [],  // In the order in which the schools committed.
+
+  // Each visit that the author canceled, as it was then. Its price is held for its school.
+  canceled: List<Visit> = [],
+}
 
 // ## Dividing the costs
 

@@ -130,6 +130,16 @@ pub State is saved_state.Stored {
     kept_visits = tx.keeps_rule("only its school, its author or staff end a visit", only_own_visits)
     proved require kept_visits
 
+    fair_holds = tours.all_changes(before.tours, (_, old_tour, new_tour) => {
+      current = new_tour else return true
+      earlier = old_tour else return current.plan.canceled.is_empty()
+      tour_rules.holds_prices(earlier, current, tx.user_id)
+        and tour_rules.holds_nothing_else(earlier, current.plan, tx.user_id)
+    })
+
+    kept_holds = tx.keeps_rule("a price is held just when the author cancels a visit", fair_holds)
+    proved require kept_holds
+
     fair_cancels = all_edited_tours(before, after, (earlier, current) => {
       may_cancel = earlier.author_id == tx.user_id or tx.role >= Role.staff.rank()
       current.is_canceled == earlier.is_canceled or (current.is_canceled and may_cancel)

@@ -45,10 +45,32 @@ pub fn joins_fairly(earlier: Tour, current: Plan, user_id: Str, today: Date) -> 
   current.visits.all(visit => {
     earlier.plan.has_school(visit.school_id)
       or (visit.school_id == user_id
-        and visit.ceiling.units == fair.quote(earlier.plan, visit.slot)
+        and fair.is_joining_price(earlier.plan, user_id, visit.slot, visit.ceiling.units)
         and visit.price == visit.ceiling
         and visit.slot.day > today
         and not earlier.is_canceled)
+  })
+}
+
+// A visit that the author ends has its price held for good, unless the whole tour is off.
+pub fn holds_prices(earlier: Tour, current: Tour, user_id: Str) -> Bool {
+  is_by_author = user_id == earlier.author_id and not current.is_canceled
+  earlier.plan.canceled.all(was => current.plan.canceled.has(was))
+    and earlier.plan.visits.all(was => {
+      not is_by_author
+        or was.school_id == user_id
+        or current.plan.has_school(was.school_id)
+        or current.plan.canceled.has(was)
+    })
+}
+
+// So a school can't hold a price for itself, as by withdrawing.
+pub fn holds_nothing_else(earlier: Tour, current: Plan, user_id: Str) -> Bool {
+  current.canceled.all(was => {
+    earlier.plan.canceled.has(was)
+      or (user_id == earlier.author_id
+        and earlier.plan.visits.has(was)
+        and not current.has_school(was.school_id))
   })
 }
 
