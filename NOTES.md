@@ -5,8 +5,7 @@
 2. **Should someone vouch for schools and authors?** Today anyone with an email address can be either, so made-up schools could use the first point against an author. One that joins and leaves cuts a lone school's $1,150 to $775, and is shown the author's contact details meanwhile. Many made-up authors could also fill the store, at 200 tours each. The author sees who came and went, and staff can disable an account.
 3. **Who pays for the night of a day that no school has booked?** We show it to the author as uncovered, until a school books that day or the author drops it.
 4. **Should higher costs count against a school that has already committed?** Today they do, up to its current price. A school that commits at $1,150 falls to $775 when a neighbor joins, but stays at $1,150 if the author first raises the fee by $375, and it isn't told of the rise. We could instead keep each school on the costs that it committed to.
-5. **Should an author be able to cancel one school's visit freely?** That's a way around the guarantee: the school can only come back at today's price, which may be higher, and a second cancellation bars it. We could let it come back at its old price, and not count the author's cancellations against it.
-6. **Should disabling an account end its tours and visits?** Today it doesn't. A disabled author's tours still take commitments and show how to pay, though the author can't sign in and gets no mail, so staff have to cancel each one. A disabled school keeps its visits until their authors cancel them.
+5. **Should disabling an account end its tours and visits?** Today it doesn't. A disabled author's tours still take commitments and show how to pay, though the author can't sign in and gets no mail, so staff have to cancel each one. A disabled school keeps its visits until their authors cancel them.
 
 ## Rules that must always hold
 ### Money
@@ -14,6 +13,7 @@
 - A school's price never rises, whoever leaves and whatever the author changes.
 - Travel is divided among all of a tour's schools, and each night among that day's schools. The fee is for each half-day.
 - A school pays the lowest that its share has been since it committed. So after a withdrawal, newcomers first close the author's gap, and then lower prices again.
+- A school whose visit the author canceled never pays more than it did, if it comes back to that tour for a visit that's no longer.
 - A withdrawal changes no other school's price, and isn't charged to those who join later. The gap falls to the author.
 - A commitment goes through only if the price is the same as the one on the librarian's screen, or lower.
 - Together, the schools never pay more than the tour costs.
@@ -27,7 +27,7 @@
 ### Who may see and do what
 - **A visitor** can only join or sign in.
 - **Everyone who is signed in** sees each tour, its costs, which schools are on it, and what joining would cost.
-- **A librarian** commits and withdraws their own school. They aren't shown another school's price or ceiling. But anyone who is signed in can work a price out from the schedule, unless a withdrawal or higher costs have left it below its share.
+- **A librarian** commits and withdraws their own school. They aren't shown another school's price, ceiling or held price. But anyone who is signed in can work a price out from the schedule, unless a withdrawal or higher costs have left it below its share.
 - **An author** posts tours, and changes or cancels only their own. On those they see each school's price and what's uncovered, and can cancel a visit.
 - **Contact details** pass only between an author and a school that has a visit on their tour.
 - **Staff** see accounts' email addresses, disable accounts, and can cancel any tour. They're shown no school's price, and nobody's contact details. **Admins** also give out roles.
@@ -45,6 +45,8 @@
 - A school that has left a tour twice, by its own choice or the author's, can't join it again. Otherwise it could hop from day to day and halve everyone's night.
 - The author can edit a tour until its last day ends. Every share then goes by the new costs. So lower ones cut a price at once if they bring its share below it, and higher ones raise no price but leave less room for it to fall.
 - The author can cancel a visit until its day ends, and that school then owes nothing.
+- That school's price is then held for it on that tour, and the author is warned of that first. Any free time that's no longer than the canceled visit costs it the lower of that price and a newcomer's share, as both ceiling and price. The gap falls to the author, and other prices fall as for any newcomer. A withdrawal holds nothing, and nor does a cancellation from before prices were held.
+- A school sees its held price wherever it's shown what joining would cost, but its invitations quote a newcomer's share. The notice and mail about the cancellation give it too, even if no time is free just then. A school that's back on the tour, or has left it twice, is shown what the next school would pay.
 - Canceling a tour cancels the visits from that day on, and can't be undone. Earlier visits are still owed, and its empty nights no longer count as uncovered.
 - A school and its author both get an email when a visit is booked. When one of them calls it off, the other does. A fall in price gets no email of its own. Mail can arrive out of order, so one that was held up ends with its reader's newer notices.
 - The first screen lists the 60 soonest tours that match the search. A tour shows each person their latest 200 notices. Once a school has 100 there, its price still falls, but without a notice.

@@ -4,6 +4,8 @@ import calls
 import time
 import server/backend { Tx }
 import server/private_rows { Private }
+import ../share/money { Usd }
+import ../share/slots { Slot }
 import ./plan { Plan, Visit }
 import ./roles { Role }
 import ./state { Contact, Notice, Profile, State }
@@ -69,16 +71,22 @@ fn hide_prices(take saved: Tour, user_id: Str) -> Tour {
     if visit.school_id != user_id { (visit.price, visit.ceiling) = (0, 0) }
   }
 
+  for edit visit in saved.plan.canceled {
+    if visit.school_id != user_id { (visit.price, visit.ceiling) = (0, 0) }
+  }
+
   saved
 }
 
 pub spec fn seen_by(saved: Tour, user_id: Str) -> Tour {
-  visits = saved.plan.visits.map(visit => {
-    may_see = user_id == visit.school_id or user_id == saved.author_id
-    if may_see { visit } else { Visit { ..visit, ceiling: 0, price: 0 } }
-  })
+  visits = saved.plan.visits.map(visit => visit_seen_by(visit, saved.author_id, user_id))
+  canceled = saved.plan.canceled.map(visit => visit_seen_by(visit, saved.author_id, user_id))
+  Tour { ..saved, plan: Plan { ..saved.plan, visits, canceled } }
+}
 
-  Tour { ..saved, plan: Plan { ..saved.plan, visits } }
+spec fn visit_seen_by(visit: Visit, author_id: Str, user_id: Str) -> Visit {
+  may_see = user_id == visit.school_id or user_id == author_id
+  if may_see { visit } else { Visit { ..visit, ceiling: 0, price: 0 } }
 }
 
 spec fn are_as_seen_by(db: State, user_id: Str, found: [(Text, Tour)]) -> Bool {
@@ -124,13 +132,25 @@ pub fn is_last_stay(saved: Tour, user_id: Str) -> Bool {
   leavings(saved, user_id) + 1 >= most_leavings
 }
 
+pub fn is_barred(saved: Tour, user_id: Str) -> Bool { leavings(saved, user_id) >= most_leavings }
+
+// What the user is shown as the price of a free time. A school that can't take it is promised
+// nothing, and sees what the next school would pay.
+pub fn price_to_show(saved: Tour, user_id: Str, slot: Slot) -> Usd {
+  if saved.plan.has_school(user_id) or is_barred(saved, user_id) {
+    return saved.plan.quote(slot).total
+  }
+
+  saved.plan.price_for(user_id, slot)
+}
+
 // Says why the user may not join this tour, or gives none if they may. The page shows this too, so
 // it offers only what the server would allow.
 pub fn join_refusal(db: State, user_id: Str, saved: Tour) -> Text? {
   if db.profiles.get(user_id)?.kind != :school { return "Only a school can commit to a tour." }
   if saved.is_canceled { return "This tour has been canceled." }
 
-  if leavings(saved, user_id) >= most_leavings {
+  if is_barred(saved, user_id) {
     return "Your school has left this tour twice, so it can't join again."
   }
 

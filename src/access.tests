@@ -4,6 +4,7 @@ import server/scenarios { Reply, TestClient, anonymous }
 import server/two_worlds
 import ../share/money { Cost }
 import ./account { joined, signed_in }
+import ./canceling { cancel_school }
 import ./main { play }
 import ./people { invited }
 import ./plan { slot_on }
@@ -78,6 +79,23 @@ test "a school's price and ceiling are hidden from all but its author" with scen
     expect elm.send(book(id, 5, :afternoon)) == 775
     expect ash.send(book(id, 5, :morning)) fails _
     expect ash.send(Server.visits.commit(id, slot_on(6, :morning), 1)) fails _
+  })
+}
+
+test "a held price is hidden from all but its school and the author" with scenarios {
+  set_time_limit(5m)
+  two_worlds.run(play, worlds => {
+    (ada, oak, elm) = (author(), librarian("Oak"), librarian("Elm"))
+    id = post_tour(ada)
+    _ = worlds.secretly_either(
+      owner: oak,
+      outsiders: [elm, signed_in("admin")],
+      () => book_during_discount(ada, oak, id, 50),
+      () => book_during_discount(ada, oak, id, 100),
+    )
+
+    cancel_school(ada, oak, id)
+    expect elm.send(Server.visits.commit(id, slot_on(5, :morning), 1)) fails _
   })
 }
 

@@ -67,10 +67,17 @@ fn on_leaving(db: State, actor_id: Str, after: Tour, visit: Visit) -> List<Messa
     ("Your visit was canceled ({when}).", "The visit to {school} was canceled ({when}).")
   }
 
+  is_held = after.plan.canceled.has(visit) and not access.is_barred(after, visit.school_id)
+  promise = if is_held {
+    " Your price is held: if you rejoin this tour for a visit that isn't longer, you'll pay {dollars(visit.price)} at most."
+  } else {
+    ""
+  }
+
   [
     Message {
       reader_id: visit.school_id,
-      text: "{to_school} You owe nothing.",
+      text: "{to_school} You owe nothing.{promise}",
       is_mailed: actor_id != visit.school_id,
     },
     Message { reader_id: after.author_id, text: to_author, is_mailed: actor_id != after.author_id },

@@ -31,7 +31,7 @@ export mutation cancel_visit(edit db: State, edit tx: Tx, tour_id: Text, visit_i
   }
 
   var changed = copy saved
-  changed.remove_school(visit.school_id)
+  changed.cancel_school(visit.school_id)
   prove changed.plan.visits == saved.plan.visits.filter(it => it.school_id != visit.school_id)
   save_tour(edit db, edit tx, tour_id, saved, changed)
   prove db.tours.row(tour_id) is some(row) and identical(row, changed)

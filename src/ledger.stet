@@ -20,6 +20,7 @@ pub data Entry {
   price: Usd,
   gap: Usd,
   may_cancel: Bool,
+  may_rejoin: Bool,  // if it's canceled
 }
 
 pub Entry is fields.Fields
@@ -75,6 +76,7 @@ fn entries_of(db: State, saved: Tour, today: Date) -> List<Entry> {
       price: visit.price,
       gap: saved.plan.share(index).total - visit.price,
       may_cancel: day >= today and not saved.is_canceled,
+      may_rejoin: not access.is_last_stay(saved, visit.school_id),
     })
   }
 

@@ -17,7 +17,7 @@ pub data MyTours { current: List<MyTour>, past: List<MyTour> }
 
 export query list(user: User, db: State, now: Now) -> MyTours {
   var all = access.tours_of(db, user.id).map(((id, saved)) => {
-    MyTour { summary: summary(db, id, saved, now), part: part_in(saved, user, now) }
+    MyTour { summary: summary(db, user.id, id, saved, now), part: part_in(saved, user, now) }
   })
 
   all.sort_by(it => it.summary.first_day)

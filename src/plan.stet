@@ -64,6 +64,19 @@ pub fn Plan.quote(self, slot: Slot) -> Share {
   @costs.share(slot, last_after(@visits.size), last_after(schools_on(@visits, slot.day)))
 }
 
+// What a school would commit at, which is less than the quote if a lower price is held for it.
+pub fn Plan.price_for(self, school_id: Str, slot: Slot) -> Usd {
+  claim fair.is_joining_price(self, school_id, slot, result.units)
+
+  var price = @quote(slot).total
+  for was in @canceled {
+    is_no_longer = slot.session.half_days <= was.slot.session.half_days
+    if was.school_id == school_id and is_no_longer { price = min(price, was.price) }
+  }
+
+  price
+}
+
 fn last_after(others: Size) -> Turn { Turn { count: others + 1, place: others } }
 
 // What the school at `index` would pay if other schools took all of `slots`.
@@ -93,11 +106,11 @@ pub type Refusal = no_such_day | already_on_tour | taken | price_rose(Usd)
 // Adds a school at today's price, unless that's more than the one that it `accepted`.
 pub fn Plan.commit(edit self, id: Str, school_id: Str, slot: Slot, accepted: Usd) -> Usd {
   spec is_open = (old @days).has(slot.day) and old @is_free(slot) and not old @has_school(school_id)
-  claim succeeds == (is_open and (old @quote(slot)).total <= accepted)
+  claim succeeds == (is_open and old @price_for(school_id, slot) <= accepted)
   claim if fails { identical(self, old self) }
-  claim @costs == old @costs and @days == old @days
+  claim identical(self, Plan { ..old self, visits: @visits })
   claim if succeeds {
-    result == (old @quote(slot)).total and @visits.size == (old @visits).size + 1
+    result == old @price_for(school_id, slot) and @visits.size == (old @visits).size + 1
   }
 
   claim if succeeds {
@@ -114,12 +127,14 @@ pub fn Plan.commit(edit self, id: Str, school_id: Str, slot: Slot, accepted: Usd
   claim if is_sound(old self) { is_sound(self) }
 
   // The quote is the share that the school then has.
-  claim if succeeds { result.units == fair.share(self, @visits.size - 1) }
+  claim if succeeds {
+    fair.quote(old self, slot) == fair.share(self, @visits.size - 1)
+  }
 
   if @has_school(school_id) { fail Refusal.already_on_tour }
   if not @days.has(slot.day) { fail Refusal.no_such_day }
   if not @is_free(slot) { fail Refusal.taken }
-  price = @quote(slot).total
+  price = @price_for(school_id, slot)
   if price > accepted { fail Refusal.price_rose(price) }
 
   @visits.push(Visit { id, school_id, slot, ceiling: price, price })
@@ -138,7 +153,8 @@ pub fn Plan.withdraw(edit self, school_id: Str) {
 }
 
 pub fn Plan.change_costs(edit self, costs: Costs) {
-  claim @costs == costs and @days == old @days and @visits.size == (old @visits).size
+  claim identical(self, Plan { ..old self, costs, visits: @visits })
+  claim @visits.size == (old @visits).size
   claim every i in 0..@visits.size { @visits[i].honors((old @visits)[i]) }
   claim every i, was in old @visits {
     @visits[i].price.units == min(was.price.units, fair.share(self, i))
@@ -152,7 +168,8 @@ pub fn Plan.change_costs(edit self, costs: Costs) {
 
 // Brings each price down to its school's share, wherever that's lower.
 fn Plan.lower_prices(edit self) {
-  claim @costs == old @costs and @days == old @days and @visits.size == (old @visits).size
+  claim identical(self, Plan { ..old self, visits: @visits })
+  claim @visits.size == (old @visits).size
   claim every i in 0..@visits.size { @visits[i].honors((old @visits)[i]) }
   claim every i in 0..@visits.size {
     @visits[i].price == min((old @visits)[i].price, (old self).share(i).total)

@@ -12,8 +12,9 @@ import ./schedule
 import ./state { State }
 import ./visits
 
-// Any other ceiling and price for the visit at `index`.
-pub data Secret { tour_id: Text, index: Size, ceiling: Usd, price: Usd } where 0 <= price <= ceiling
+// Any other ceiling and price for the visit at `index`, among the booked or the canceled ones.
+pub data Secret { tour_id: Text, is_canceled: Bool, index: Size, ceiling: Usd, price: Usd }
+  where 0 <= price <= ceiling
 
 // This does nothing if the viewer may know the secret.
 fn swap_in(edit db: State, secret: Secret, viewer_id: Str) {
@@ -27,11 +28,13 @@ fn swap_in(edit db: State, secret: Secret, viewer_id: Str) {
     }
   }
 
-  Secret { tour_id, index, ceiling, price } = secret
+  Secret { tour_id, is_canceled, index, ceiling, price } = secret
   var saved = db.tours.get(tour_id) else return
-  visit = copy saved.plan.visits.get(index) else return
-  if viewer_id == saved.author_id or viewer_id == visit.school_id { return }
-  saved.plan.visits[index] = Visit { ..visit, ceiling, price }
+  if viewer_id == saved.author_id { return }
+  edit listed = if is_canceled { saved.plan.canceled } else { saved.plan.visits }
+  visit = copy listed.get(index) else return
+  if viewer_id == visit.school_id { return }
+  listed[index] = Visit { ..visit, ceiling, price }
   db.tours.put(tour_id, saved)
 }
 

@@ -1,6 +1,7 @@
 // One tour's days: who has booked them, and what the free times would cost.
 import time { Date }
 import server/backend { Now, User }
+import ../share/money { Usd }
 import ../share/slots { Session, Slot }
 import ../share/zones { Zone }
 import ./access
@@ -14,7 +15,8 @@ import ./tours { Summary, summary }
 // A visit as every school sees it, which is without its price.
 pub data Booking { session: Session, school: Text, town: Text, is_mine: Bool }
 
-pub data Offer { slot: Slot, share: Share }
+// `price` is less than the share's total when a lower one is held for the user's school.
+pub data Offer { slot: Slot, share: Share, price: Usd }
 
 pub data Day { key date: Date, bookings: List<Booking>, offers: List<Offer> }
 
@@ -36,6 +38,19 @@ export query of_tour(user: User, db: State, now: Now, id: Text) -> Schedule {
     }
   }
 
+  claim if succeeds and db.tours.row(id) is some(row) {
+    is_out = row.plan.has_school(user.id) or row.leavers.count(it => it == user.id) >= 2
+    every day in result.days {
+      every offer in day.offers {
+        if is_out {
+          offer.price == offer.share.total
+        } else {
+          fair.is_joining_price(row.plan, user.id, offer.slot, offer.price.units)
+        }
+      }
+    }
+  }
+
   saved = access.tour_to_show(db, user.id, id)
   prove if db.tours.row(id) is some(row) {
     every day: Date {
@@ -44,10 +59,15 @@ export query of_tour(user: User, db: State, now: Now, id: Text) -> Schedule {
   }
 
   today = saved.today(now)
-  offers = saved.open_slots(today).map(slot => Offer { slot, share: saved.plan.quote(slot) })
+  offers = saved.open_slots(today).map(slot => Offer {
+    slot,
+    share: saved.plan.quote(slot),
+    price: access.price_to_show(saved, user.id, slot),
+  })
+
   may_cancel = access.may_cancel(saved, user.id, user.role) and not saved.is_over(today)
   Schedule {
-    summary: summary(db, id, saved, now),
+    summary: summary(db, user.id, id, saved, now),
     author_town: access.profile_of(db, saved.author_id).town,
     costs: saved.plan.costs,
     zone: saved.zone,

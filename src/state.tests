@@ -2,6 +2,7 @@
 // would notice if a rule were weakened or removed. A bad change often breaks several rules, so each
 // test names the one that has to refuse it.
 import ../share/money { Usd }
+import ../share/slots { Slot }
 import ./plan { Costs, Visit, april, plan_for_three, slot_on }
 import ./tour { Listing }
 
@@ -126,6 +127,42 @@ test "a school commits for itself, in time, at the quote" {
   expect on_canceled.change(it => it.plan.visits.push(firs_visit(6, 625))) == rule
 }
 
+// Oak's morning is canceled at $675, and a newcomer would then pay $975 for it.
+fn cancel_oak_and_raise_fee(edit saved: Tour) {
+  saved.cancel_school("oak")
+  saved.plan.change_costs(Costs { ..saved.plan.costs, fee: 700 })
+}
+
+fn add_visit(edit saved: Tour, school_id: Str, slot: Slot, price: Usd) {
+  saved.plan.visits.push(Visit { id: "4", school_id, slot, ceiling: price, price })
+}
+
+test "a school commits at its own held price, and only for a visit that's no longer" {
+  rule = "a school commits for itself, in time, at the quote"
+  (oak, morning) = (by("oak").given(cancel_oak_and_raise_fee), slot_on(5, :morning))
+  expect oak.change(it => add_visit(edit it, "oak", morning, 675)) == allowed
+  expect oak.change(it => add_visit(edit it, "oak", morning, each(674.99, 675.01, 975))) == rule
+  expect oak.change(it => add_visit(edit it, "oak", slot_on(5, :full_day), 675)) == rule
+
+  fir = by("fir").given(cancel_oak_and_raise_fee)
+  expect fir.change(it => add_visit(edit it, "fir", morning, 675)) == rule
+}
+
+test "a price is held just when the author cancels a visit" {
+  rule = "a price is held just when the author cancels a visit"
+  expect by("ada").change(it => it.cancel_school("oak")) == allowed
+  expect by("ada").change(it => it.remove_school("oak")) == rule
+  expect by("oak").change(it => it.cancel_school("oak")) == rule
+  expect by("ada").change(it => it.plan.canceled.push(copy it.plan.visits[0])) == rule
+  expect rule == by("ada").change(it => {
+    it.cancel_school("oak")
+    it.plan.canceled[0].price = 675.01
+  })
+
+  afterward = by("ada").given(it => it.cancel_school("oak"))
+  expect afterward.change(it => it.plan.canceled.clear()) == rule
+}
+
 test "a price falls to its school's share, and no further" {
   rule = "a price falls to its school's share, and no further"
   expect by(each("ada", "oak", "elm")).change(it => { it.plan.visits[0].price = 600 }) == rule
@@ -149,7 +186,8 @@ test "a price falls to its school's share, and no further" {
 
 test "only its school, its author or staff end a visit" {
   rule = "only its school, its author or staff end a visit"
-  expect by(each("oak", "ada")).change(it => it.remove_school("oak")) == allowed
+  expect by("oak").change(it => it.remove_school("oak")) == allowed
+  expect by("ada").change(it => it.cancel_school("oak")) == allowed
   expect by("clerk", :staff).change(it => it.remove_school("oak")) == allowed
   expect by("elm").change(it => it.remove_school("oak")) == rule
 }
@@ -174,8 +212,8 @@ test "a visit isn't ended after its deadline" {
   rule = "a visit isn't ended after its deadline"
   expect by("oak", day: 4).change(it => it.remove_school("oak")) == allowed
   expect by("oak", each(Role.all), day: each(5, 6)).change(it => it.remove_school("oak")) == rule
-  expect by("ada", day: 5).change(it => it.remove_school("oak")) == allowed
-  expect by("ada", day: 6).change(it => it.remove_school("oak")) == rule
+  expect by("ada", day: 5).change(it => it.cancel_school("oak")) == allowed
+  expect by("ada", day: 6).change(it => it.cancel_school("oak")) == rule
   expect by("clerk", :staff, day: 5).change(it => it.cancel_from(april(5))) == allowed
   expect by("clerk", :staff, day: 6).change(it => it.cancel_from(april(5))) == rule
 }

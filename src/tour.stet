@@ -37,6 +37,12 @@ pub fn Tour.remove_school(edit self, school_id: Str) {
   @leavers.push(school_id)
 }
 
+// The author's way to remove a school, which holds its price.
+pub fn Tour.cancel_school(edit self, school_id: Str) {
+  @plan.canceled += @plan.visits.filter(visit => visit.school_id == school_id)
+  @remove_school(school_id)
+}
+
 pub fn Tour.cancel_from(edit self, today: Date) {
   claim if is_sound(old @plan) { is_sound(@plan) }
 

@@ -16,10 +16,11 @@ pub data Summary {
   status: Status,
   school_count: Int,
   open_half_days: Int,
-  lowest_price: Usd?,
+  lowest_price: Usd?,  // For the user, whose school may have a price held for it.
+  lowest_share: Usd?,  // For any other school.
 }
 
-pub fn summary(db: State, id: Str, saved: Tour, now: Moment) -> Summary {
+pub fn summary(db: State, user_id: Str, id: Str, saved: Tour, now: Moment) -> Summary {
   today = saved.today(now)
   open = saved.open_half_days(today)
   Summary {
@@ -31,7 +32,8 @@ pub fn summary(db: State, id: Str, saved: Tour, now: Moment) -> Summary {
     status: saved.status(today),
     school_count: saved.plan.visits.size,
     open_half_days: open.size,
-    lowest_price: open.map(slot => saved.plan.quote(slot).total).min(),
+    lowest_price: open.map(slot => access.price_to_show(saved, user_id, slot)).min(),
+    lowest_share: open.map(slot => saved.plan.quote(slot).total).min(),
   }
 }
 
@@ -46,7 +48,7 @@ export query upcoming(user: User, db: State, now: Now, search: Text) -> Found {
   found.sort_by(((_, saved)) => saved.first_day())
   total = found.size
   found.truncate(most_listed)
-  Found { tours: found.map(((id, saved)) => summary(db, id, saved, now)), total }
+  Found { tours: found.map(((id, saved)) => summary(db, user.id, id, saved, now)), total }
 }
 
 fn matches(db: State, saved: Tour, search: Str) -> Bool {

@@ -71,7 +71,9 @@ spec fn may_commit(
     and saved.leavers.count(id => id == user_id) < 2
     and saved.plan.days.has(slot.day)
     and slot.day > saved.today(now)
-    and fair.quote(saved.plan, slot) <= accepted.units
+    and (fair.quote(saved.plan, slot) <= accepted.units or any was in saved.plan.canceled {
+      fair.is_held(was, user_id, slot) and was.price <= accepted
+    })
     and every visit in saved.plan.visits {
       visit.school_id != user_id and sound.can_both_be_booked(visit.slot, slot)
     }
@@ -91,6 +93,15 @@ export mutation commit(
   claim if succeeds {
     result <= accepted and db.tours.row(tour_id) is some(row) and any visit in row.plan.visits {
       visit.school_id == tx.user_id and visit.slot == slot and visit.ceiling == result
+    }
+  }
+
+  // A school whose visit the author canceled pays no more than it did, unless it stays longer.
+  claim if succeeds and (old db).tours.row(tour_id) is some(row) {
+    every was in row.plan.canceled {
+      was.school_id != tx.user_id
+        or slot.session.half_days > was.slot.session.half_days
+        or result <= was.price
     }
   }
 

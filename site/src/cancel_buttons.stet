@@ -2,6 +2,7 @@
 import calls
 import icons { Icon }
 import widgets/dialog
+import ../../share/money { dollars }
 import ../../src/canceling { Stakes }
 import ../../src/ledger { Entry }
 
@@ -11,7 +12,13 @@ pub view CancelVisitButton(tour_id: Str, entry: Entry) {
     aria-label="Cancel the visit to {entry.school}"
     title="Cancel this visit"
     on.click={
-      detail = "The school will be told, and will owe nothing. No other school's price will rise."
+      afterward = if entry.may_rejoin {
+        "Its price, now {dollars(entry.price)}, will be held for it: if it rejoins this tour for a visit that isn't longer, it will pay no more, and you'll cover any gap."
+      } else {
+        "It has been on this tour before, so it won't be able to join again."
+      }
+
+      detail = "The school will be told, and will owe nothing. {afterward} No other school's price will rise."
       if await ask("Cancel your visit to {entry.school}?", detail, "Cancel the visit") {
         await Server.canceling.cancel_visit(tour_id, entry.visit_id)
       }

@@ -9,7 +9,7 @@ import ./breakdown { Breakdown }
 // `tour` follows other people's changes, but `offer` stays as it was chosen. So a price can't rise
 // under someone's finger: they have to ask for the new one, which `on.review` then gives.
 pub view CommitDialog(tour: Schedule, offer: Offer, on.review: Offer, on.close) {
-  live shown = offer.share.total
+  live shown = offer.price
   live current = tour.days.flat_map(day => day.offers).first_where(it => it.slot == offer.slot)
 
   // If a reply is lost, the schedule can show the commitment before this hears of it.
@@ -34,8 +34,8 @@ pub view CommitDialog(tour: Schedule, offer: Offer, on.review: Offer, on.close) 
       match @current {
         none if @has_joined => <p class="alert success">"Your school is on this tour."</p>
         none => <p class="alert warning" role="status">"This time is no longer free."</p>
-        some(now) if now.share.total > @shown => {
-          <p class="alert warning" role="status">"The price is now {dollars(now.share.total)}."</p>
+        some(now) if now.price > @shown => {
+          <p class="alert warning" role="status">"The price is now {dollars(now.price)}."</p>
         }
         else => {}
       }
@@ -43,7 +43,7 @@ pub view CommitDialog(tour: Schedule, offer: Offer, on.review: Offer, on.close) 
         <button type="button" on.click={on.close()}>"Not now"</button>
         match @current {
           none => {}
-          some(now) if now.share.total > @shown => {
+          some(now) if now.price > @shown => {
             <button type="button" on.click={on.review(now)}>"See the new price"</button>
           }
           else => <button class="primary">"Commit at {dollars(@shown)}"</button>

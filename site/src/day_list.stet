@@ -36,7 +36,7 @@ view BookedTile(booking: Booking) {
 
 view OfferTile(offer: Offer, ...button) {
   live session = offer.slot.session
-  live price = dollars(offer.share.total)
+  live price = dollars(offer.price)
 
   <button class="plain tile offer {@session.name}" aria-label="{offer.slot.label()}, {@price}" ...>
     <small>"{@session.label} "</small>

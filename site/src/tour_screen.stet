@@ -82,7 +82,7 @@ view TourHeading(tour: Schedule) {
     </div>
     if not @listing.about.is_blank() { <p class="about">{@listing.about}</p> }
     <div class="row actions">
-      if tour.summary.lowest_price is some(price) {
+      if tour.summary.lowest_share is some(price) {
         <InviteButton tour={tour.summary} price={price}/>
       }
       if tour.may_edit {
