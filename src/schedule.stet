@@ -58,6 +58,12 @@ export query of_tour(user: User, db: State, now: Now, id: Text) -> Schedule {
     }
   }
 
+  prove if db.tours.row(id) is some(row) {
+    every slot: Slot {
+      fair.is_joining_price(row.plan, user.id, slot, saved.plan.price_for(user.id, slot).units)
+    }
+  }
+
   today = saved.today(now)
   offers = saved.open_slots(today).map(slot => Offer {
     slot,
