@@ -6,7 +6,7 @@ import ../share/money { Cost }
 import ./account { joined, signed_in }
 import ./canceling { cancel_school }
 import ./main { play }
-import ./people { invited }
+import ./people { invited, set_ada_disabled }
 import ./plan { slot_on }
 import ./posting { edit_tour, post_tour }
 import ./profiles { Details, author, librarian }
@@ -55,6 +55,22 @@ test "a school's phone number is hidden from all but its author" with scenarios 
       () => set_phone(oak, saved, "555-0101"),
       () => set_phone(oak, saved, "555-0199"),
     )
+  })
+}
+
+test "a disabled author's phone number is hidden even from their schools" with scenarios {
+  set_time_limit(5m)
+  two_worlds.run(play, worlds => {
+    SharedMonday { ada, oak, .. } = shared_monday()
+    saved = ada.send(Server.profiles.mine()) else panic("Ada has a profile")
+    _ = worlds.secretly_either(
+      owner: ada,
+      outsiders: [oak, librarian("Ash")],
+      () => set_phone(ada, saved, "555-0101"),
+      () => set_phone(ada, saved, "555-0199"),
+    )
+
+    set_ada_disabled(signed_in("admin"), true)
   })
 }
 

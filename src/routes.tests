@@ -4,9 +4,11 @@ import calls { ExportCall, Seen }
 import server/scenarios { TestClient, kill, start, stored_rows, wait }
 import ../share/money { Usd }
 import ../share/slots { Session, Slot }
+import ./account { signed_in }
 import ./canceling { Stakes }
 import ./coverage { Booked, Cents, Model, School, TourDay }
 import ./main { play }
+import ./people { set_ada_disabled }
 import ./posting { Terms, edit_tour, march, post_tour, usual_terms }
 import ./profiles { author, librarian }
 import ./visits { book }
@@ -20,6 +22,7 @@ type Action =
   | cancel_visit(School)
   | set_costs(Cents, Cents, Cents)
   | cancel_tour
+  | disable_or_enable
   | next_day
   | restart
 
@@ -31,10 +34,12 @@ type FirstDay = Int where 3 <= it <= 8
 data World {
   id: Text,
   ada: TestClient,
+  admin: TestClient,
   schools: List<TestClient>,
   model: Model,
   today: Int = 1,
   is_canceled: Bool = false,
+  is_disabled: Bool = false,
   leavers: List<School> = [],
   held: List<Booked> = [],  // The visits that the author canceled.
 }
@@ -43,7 +48,8 @@ fn World.new() -> World {
   (ada, model) = (author(), Model { travel: 499, night: 151, fee: 300 })
   terms = Terms { ..usual_terms(), costs: model.costs(), days: march(5).through(march(7)) }
   id = ada.send(Server.posting.post(terms, :eastern))
-  World { id, ada, schools: School.all.map(school => librarian(school.name)), model }
+  schools = School.all.map(school => librarian(school.name))
+  World { id, ada, admin: signed_in("admin"), schools, model }
 }
 
 fn World.quote(self, school: School, day: Int, session: Session) -> Int {
@@ -60,7 +66,7 @@ fn World.commit(edit self, request: Request) {
   Request { school, day, session, spare } = request
   quote = @quote(school, day, session)
   call = Server.visits.commit(@id, Slot { day: march(day), session }, Usd.units(quote + spare))
-  may_join = not @is_canceled and @leavers.count(it => it == school) < 2
+  may_join = not @is_canceled and not @is_disabled and @leavers.count(it => it == school) < 2
   is_open = may_join and day > @today and @model.has_room(school, day, session)
   expect is_accepted(@schools[Int(school)], call) == (is_open and spare >= 0)
   if is_open and spare >= 0 {
@@ -100,13 +106,14 @@ fn World.act(edit self, action: Action) {
       if may { @remove(school) }
     }
     :cancel_visit(school) => {
-      may = is_running and @day_of(school) is some(day) and day >= @today
+      may = is_running and not @is_disabled and @day_of(school) is some(day) and day >= @today
       expect is_accepted(@ada, Server.canceling.cancel_visit(@id, @visit_id(school))) == may
       if may {
         @held += @model.booked.filter(it => it.school == school)
         @remove(school)
       }
     }
+    :set_costs(_, _, _) if @is_disabled => {}
     :set_costs(travel, night, fee) => {
       changed = Model { ..@model, travel, night, fee }
       saved = @ada.send(Server.posting.terms_of(@id))
@@ -119,12 +126,18 @@ fn World.act(edit self, action: Action) {
     }
     :cancel_tour => {
       stakes = Stakes { tour_id: @id, visit_ids: @model.booked.map(it => @visit_id(it.school)) }
-      expect is_accepted(@ada, Server.canceling.cancel_tour(Seen.of(stakes))) == is_running
+      person = if @is_disabled { @admin } else { @ada }
+      expect is_accepted(person, Server.canceling.cancel_tour(Seen.of(stakes))) == is_running
       if is_running {
         today = @today
         @model.booked.retain(it => it.day < today)
         @is_canceled = true
       }
+    }
+    :disable_or_enable => {
+      @is_disabled = not @is_disabled
+      set_ada_disabled(@admin, @is_disabled)
+      if not @is_disabled { @ada = signed_in("Ada") }
     }
     :next_day => {
       wait(24h)
@@ -143,8 +156,11 @@ fn World.compare(self) {
     shown = @schools[Int(school)].send(Server.visits.mine_on(@id))
     due = booked.first_where(it => it.school == school)
     expect (shown?.ceiling.units, shown?.price.units) == (due?.ceiling, due?.cents)
+    cards = @schools[Int(school)].send(Server.contacts.on_tour(@id))
+    expect cards.is_empty() == (due is none or @is_disabled)
   }
 
+  if @is_disabled { return }  // Ada can't sign in to see her ledger.
   nights = [5, 6, 7].count(day => not @is_canceled or booked.any(it => it.day == day))
   fees = booked.sum(it => if it.session is :full_day { 2 * fee } else { fee })
   expect @ada.send(Server.ledger.of_tour(@id))?.coverage.uncovered.units
@@ -172,9 +188,10 @@ test "the server accepts, refuses and charges as a plain model does" (
 }
 
 // A random history seldom has the right school act on the very day of its deadline.
-test "each action matches the model on each day, before and after a cancellation" with scenarios {
+test "each action matches the model on each day, also once canceled or suspended" with scenarios {
   set_time_limit(5m)
-  (day, cancels_first) = (each(4..=8), each(false, true))
+  day = each(4..=8)
+  first: Action? = each(none, some(:cancel_tour), some(:disable_or_enable))
   action: Action = each(
     :commit(Request { school: :ash, day: 6, session: :afternoon, spare: 0 }),
     :withdraw(:oak),
@@ -188,7 +205,7 @@ test "each action matches the model on each day, before and after a cancellation
     world.commit(Request { school: :oak, day: 5, session: :full_day, spare: 0 })
     world.commit(Request { school: :elm, day: 6, session: :morning, spare: 0 })
     while world.today < day { world.act(:next_day) }
-    if cancels_first { world.act(:cancel_tour) }
+    if first is some(earlier) { world.act(earlier) }
     world.act(action)
     world.compare()
   })
