@@ -17,6 +17,10 @@ pub data Card {
 
 // An author gets their schools' cards in the order of the visits, and a school gets the author's.
 export query on_tour(user: User, db: State, tour_id: Text) -> List<Card> {
+  claim if succeeds and db.tours.row(tour_id) is some(row) and db.disabled.has(row.author_id) {
+    user.id == row.author_id or result.is_empty()
+  }
+
   saved = access.find_tour_to_show(db, user.id, tour_id) else return []
   cards_for(db, user, saved)
 }

@@ -46,6 +46,9 @@ pub type State {
   pub profiles: store.Table<Text, Profile> = store.Table(),
   pub contacts: store.Table<Text, Private<Contact>> = store.Table(),
 
+  // The ids of the disabled accounts. This is a copy, since a query can't read both this and them.
+  pub disabled: store.Table<Text, ()> = store.Table(),
+
   pub tours: store.Table<Text, Tour, store.InMemory, TourIndexes> = store.Table(),  // by id
 
   // By the ids of its reader, its tour and itself.
@@ -76,7 +79,7 @@ pub State is saved_state.Stored {
   // nothing is saved. state.tests breaks each one on purpose.
   fn rules(before: State, after: State, edit tx: saved_state.Tx) {
     // A new table won't compile until it's listed here. Give it a rule, or write `name: _`.
-    State { names, profiles, contacts, tours, notices } = after
+    State { names, profiles, contacts, disabled, tours, notices } = after
 
     only_own_name = names.all_changes(before.names, (member_id, _, _) => member_id == tx.user_id)
     kept_names = tx.keeps_rule(
@@ -89,6 +92,12 @@ pub State is saved_state.Stored {
       and contacts.all_changes(before.contacts, (id, _, _) => id == tx.user_id)
     kept_profiles = tx.keeps_rule("nobody changes someone else's profile", only_own_profile)
     proved require kept_profiles
+
+    is_true_copy = disabled.all_changes(before.disabled, (id, _, row) => {
+      (row is not none) == (tx.members.get(id)?.disabled == true)
+    })
+
+    tx.guard_rule("an account is only listed as disabled if it is", is_true_copy)
 
     history_is_fixed = notices.all_old_rows(before.notices, _ => false)
     kept_history = tx.keeps_rule("a notice is never changed or removed", history_is_fixed)
@@ -120,6 +129,14 @@ pub State is saved_state.Stored {
 
     kept_joins = tx.keeps_rule("a school commits for itself, in time, at the quote", fair_joins)
     proved require kept_joins
+
+    none_join = all_edited_tours(before, after, (earlier, current) => {
+      not before.disabled.has(earlier.author_id)
+        or current.plan.visits.all(visit => earlier.plan.has_school(visit.school_id))
+    })
+
+    kept_out = tx.keeps_rule("no school commits to a disabled author's tour", none_join)
+    proved require kept_out
 
     only_own_visits = all_edited_tours(before, after, (earlier, current) => {
       earlier.author_id == tx.user_id
