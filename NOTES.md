@@ -5,7 +5,6 @@
 2. **Should someone vouch for schools and authors?** Today anyone with an email address can be either, so made-up schools could use the first point against an author. One that joins and leaves cuts a lone school's $1,150 to $775, and is shown the author's contact details meanwhile. Many made-up authors could also fill the store, at 200 tours each. The author sees who came and went, and staff can disable an account.
 3. **Who pays for the night of a day that no school has booked?** We show it to the author as uncovered, until a school books that day or the author drops it.
 4. **Should higher costs count against a school that has already committed?** Today they do, up to its current price. A school that commits at $1,150 falls to $775 when a neighbor joins, but stays at $1,150 if the author first raises the fee by $375, and it isn't told of the rise. We could instead keep each school on the costs that it committed to.
-5. **Should disabling an account end its tours and visits?** Today it doesn't. A disabled author's tours still take commitments and show how to pay, though the author can't sign in and gets no mail, so staff have to cancel each one. A disabled school keeps its visits until their authors cancel them.
 
 ## Rules that must always hold
 ### Money
@@ -23,6 +22,7 @@
 - No half-day is given to two schools, and no school is on a tour twice.
 - Nobody commits for a school but its own librarian, and nobody moves its visit.
 - Nobody commits to a canceled tour, or to a day that has begun.
+- No school commits to a disabled author's tour, or is sent that author's contact details.
 
 ### Who may see and do what
 - **A visitor** can only join or sign in.
@@ -48,5 +48,7 @@
 - That school's price is then held for it on that tour, and the author is warned of that first. Any free time that's no longer than the canceled visit costs it the lower of that price and a newcomer's share, as both ceiling and price. The gap falls to the author, and other prices fall as for any newcomer. A withdrawal holds nothing, and nor does a cancellation from before prices were held.
 - A school sees its held price wherever it's shown what joining would cost, but its invitations quote a newcomer's share. The notice and mail about the cancellation give it too, even if no time is free just then. A school that's back on the tour, or has left it twice, is shown what the next school would pay.
 - Canceling a tour cancels the visits from that day on, and can't be undone. Earlier visits are still owed, and its empty nights no longer count as uncovered.
+- While its author is disabled, a tour that hasn't ended or been canceled is marked "Suspended", offers no times and refuses commitments. On all of that author's tours, a school that has a visit sees a warning to check before paying, in place of the contact details, on its screen and its statement. Visits and prices stay, schools can withdraw, and staff can cancel the tour. Enabling the author undoes all of this.
+- A disabled school keeps its visits.
 - A school and its author both get an email when a visit is booked. When one of them calls it off, the other does. A fall in price gets no email of its own. Mail can arrive out of order, so one that was held up ends with its reader's newer notices.
 - The first screen lists the 60 soonest tours that match the search. A tour shows each person their latest 200 notices. Once a school has 100 there, its price still falls, but without a notice.

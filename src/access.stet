@@ -1,7 +1,7 @@
 // Who may see and do what. Queries and mutations get their rows from these functions, and don't
 // test the user themselves.
 import calls
-import time
+import time { Date }
 import server/backend { Tx }
 import server/private_rows { Private }
 import ../share/money { Usd }
@@ -9,7 +9,7 @@ import ../share/slots { Slot }
 import ./plan { Plan, Visit }
 import ./roles { Role }
 import ./state { Contact, Notice, Profile, State }
-import ./tour { Tour }
+import ./tour { Status, Tour }
 
 // ## Profiles
 
@@ -97,6 +97,18 @@ spec fn are_as_seen_by(db: State, user_id: Str, found: [(Text, Tour)]) -> Bool {
 
 pub fn is_author_of(saved: Tour, user_id: Str) -> Bool { saved.author_id == user_id }
 
+pub fn has_disabled_author(db: State, saved: Tour) -> Bool { db.disabled.has(saved.author_id) }
+
+// The tour's status as everyone is shown it.
+pub fn status_of(db: State, saved: Tour, today: Date) -> Status {
+  is_suspended = has_disabled_author(db, saved) and not saved.is_over(today)
+  if is_suspended { :suspended } else { saved.status(today) }
+}
+
+pub fn offered_slots(db: State, saved: Tour, today: Date) -> List<Slot> {
+  if has_disabled_author(db, saved) { [] } else { saved.open_slots(today) }
+}
+
 pub fn own_tour(db: State, user_id: Str, id: Str) -> Tour {
   saved = any_tour(db, id)
   if not is_author_of(saved, user_id) {
@@ -149,6 +161,9 @@ pub fn price_to_show(saved: Tour, user_id: Str, slot: Slot) -> Usd {
 pub fn join_refusal(db: State, user_id: Str, saved: Tour) -> Text? {
   if db.profiles.get(user_id)?.kind != :school { return "Only a school can commit to a tour." }
   if saved.is_canceled { return "This tour has been canceled." }
+  if has_disabled_author(db, saved) {
+    return "The author's account is disabled, so no school can commit to this tour."
+  }
 
   if is_barred(saved, user_id) {
     return "Your school has left this tour twice, so it can't join again."
@@ -201,15 +216,20 @@ pub fn own_contact(db: State, user_id: Str) -> Contact? {
   own(user_id, stored)
 }
 
-// Someone else's contact details, if the user has a visit with them on this tour.
-pub fn contact(saved: Tour, user_id: Str, stored: Private<Contact>) -> Contact? {
+// Someone else's contact details, if the user has a visit with them on this tour. A disabled
+// author's are withheld, since they say how to pay.
+pub fn contact(db: State, saved: Tour, user_id: Str, stored: Private<Contact>) -> Contact? {
   claim (result is not none) == any visit in saved.plan.visits {
     (user_id == saved.author_id and stored.owner == visit.school_id)
-      or (user_id == visit.school_id and stored.owner == saved.author_id)
+      or (user_id == visit.school_id
+        and stored.owner == saved.author_id
+        and not db.disabled.has(saved.author_id))
   }
 
   is_visiting = is_author_of(saved, user_id) and saved.plan.has_school(stored.owner)
-  is_hosting = is_author_of(saved, stored.owner) and saved.plan.has_school(user_id)
+  is_hosting = is_author_of(saved, stored.owner)
+    and saved.plan.has_school(user_id)
+    and not has_disabled_author(db, saved)
   if not (is_visiting or is_hosting) { return none }
   stored.read(private_rows.read_as(stored.owner))
 }

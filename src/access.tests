@@ -70,6 +70,7 @@ test "a disabled author's phone number is hidden even from their schools" with s
       () => set_phone(ada, saved, "555-0199"),
     )
 
+    _ = ada.send(Server.profiles.mine())  // Its owner has to read it while she still can.
     set_ada_disabled(signed_in("admin"), true)
   })
 }

@@ -31,7 +31,7 @@ fn cards_for(db: State, user: User, saved: Tour) -> List<Card> {
   ids.push(saved.author_id)
   ids.filter_map(id => {
     stored = try db.contacts.get(id)
-    Contact { email, phone, address, notes } = try access.contact(saved, user.id, stored)
+    Contact { email, phone, address, notes } = try access.contact(db, saved, user.id, stored)
     name = access.profile_of(db, id).name
     librarian = if id == saved.author_id { none } else { some(account.name_of(db, id)) }
     some(Card { id, name, librarian, email, phone, address, notes })

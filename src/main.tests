@@ -1,9 +1,18 @@
 // Scenes run the real main on a simulated network, disk and clock.
-import server/scenarios
+import server/rules
+import server/scenarios { kill, start }
 import ./account { joined }  // so that stet eval has it
+import ./posting { post_tour }
+import ./profiles { author, librarian }
+import ./visits { book }
+import ./schedule
+import ./contacts
 
-// Starts the server and runs a scene. Put any settings that the server needs here, as in "LIMIT=5".
-pub fn play(scene: fn()) {
+// Starts the server and runs a scene.
+pub fn play(scene: fn()) { play_with(main, scene) }
+
+// Put any settings that the server needs here, as in "LIMIT=5".
+fn play_with(program: concurrent fn() -> u8, scene: fn()) {
   settings: [Str] = [
     "ADMIN_EMAIL=admin@example.com",
     "ADMIN_PASSWORD=a-password",
@@ -12,5 +21,33 @@ pub fn play(scene: fn()) {
     "SITE_URL=https://app.example",
   ]
 
-  scenarios.run(main, settings: settings, scene)
+  scenarios.run(program, settings: settings, scene)
+}
+
+// If Ada has joined, this disables her as an earlier release did, in her account alone.
+fn disable_ada_the_old_way() {
+  with saved_state.Store = database.open(state.store_options) {
+    if database.members().by_name("Ada@example.com") is some(ada) {
+      database.change(rules.no_caller(), (_, tx) => {
+        members.disable(edit tx, ada.id, members.allowed_by_app(), database)
+      })
+    }
+  }
+}
+
+fn main_after_earlier_release() -> u8 {
+  disable_ada_the_old_way() catch _ { return 1 }
+  main()
+}
+
+test "a tour is suspended if an earlier release disabled its author" with scenarios {
+  play_with(main_after_earlier_release, () => {
+    (id, oak, elm) = (post_tour(author()), librarian("Oak"), librarian("Elm"))
+    _ = oak.send(book(id, 5, :morning))
+    kill()
+    start([])
+    expect oak.send(Server.schedule.of_tour(id)).summary.status is :suspended
+    expect oak.send(Server.contacts.on_tour(id)).is_empty()
+    expect elm.send(book(id, 5, :afternoon)) fails e and e.message.contains("account is disabled")
+  })
 }

@@ -1,14 +1,18 @@
 import calls { Edit }
+import tasks
 import test_tabs { css, open_tab }
 import server/scenarios { TestClient, anonymous, becomes_true, checkpoint, wait }
+import ../share/slots { Slot }
 import ./account { mailed_code, signed_in }
+import ./canceling { cancellation }
 import ./main { play }
 import ./people
-import ./posting { post_tour }
+import ./posting { march, post_tour, post_tour_for_tomorrow }
 import ./profiles { Details, author, librarian }
 import ./reset
 import ./roles { Role }
 import ./visits { book, visit_of }
+import ./contacts
 
 // Returns someone whom the admin has invited, and their account's id.
 pub fn invited(name: Str, role: Role = :member) -> (TestClient, Text) {
@@ -128,5 +132,51 @@ test "a disabled author's tour takes no commitments, and doesn't show how to pay
     }
 
     expect elms.texts(css(".heading .badge")) == ["2 half-days open"]
+  })
+}
+
+test "a disabled author's ended or canceled tour isn't suspended, but has the warning"
+    with scenarios, test_tabs {
+  is_canceled = each(false, true)
+  play(() => {
+    (ada, oak) = (ada_with_details(), librarian("Oak"))
+    id = post_tour_for_tomorrow(ada)
+    _ = oak.send(Server.visits.commit(id, Slot { day: march(2), session: :morning }, 1150))
+    wait(44h)
+    if is_canceled { ada.send(cancellation(ada, id)) } else { wait(24h) }
+    set_ada_disabled(signed_in("admin"), true)
+
+    tab = oak.open_tab("/tours/{id}")
+    expect tab.texts(css(".heading .badge")) == [if is_canceled { "Canceled" } else { "Ended" }]
+    expect tab.is_visible(warning)
+    tab.click("Statement")
+    expect tab.is_visible("This price is final.") and tab.is_visible(warning)
+    expect not adas_details.any(detail => tab.received_text().contains(detail))
+  })
+}
+
+test "a school that commits just as the author is disabled is on the tour or is told why not"
+    with scenarios {
+  set_time_limit(5m)
+  play(() => {
+    (id, admin) = (post_tour(author()), signed_in("admin"))
+    schools = [librarian("Oak"), librarian("Elm")]
+    disabling = Server.people.set_disabled(id_of(admin, "Ada"), true)
+    simulate(only: [], () => {
+      replies = tasks.map_index(3, i => {
+        if i == 2 {
+          admin.post_call(disabling)
+        } else {
+          schools[i].post_call(book(id, 5 + i, :morning))
+        }
+      })
+
+      for i, school in schools {
+        has_visit = school.send(Server.visits.mine_on(id)) is not none
+        expect has_visit == (replies[i].status() == 200)
+        expect has_visit or replies[i].contains("account is disabled")
+        expect school.send(Server.contacts.on_tour(id)).is_empty()
+      }
+    })
   })
 }

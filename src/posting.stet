@@ -70,7 +70,7 @@ fn check_not_over(saved: Tour, today: Date) {
   match saved.status(today) {
     :canceled => fail calls.invalid("This tour has been canceled, so it can't be changed.")
     :finished => fail calls.invalid("This tour has ended, so it can't be changed.")
-    :open | :closed => {}
+    :open | :closed | :suspended => {}
   }
 }
 

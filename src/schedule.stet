@@ -23,6 +23,7 @@ pub data Day { key date: Date, bookings: List<Booking>, offers: List<Offer> }
 pub data Schedule {
   summary: Summary,
   author_town: Text,
+  is_author_disabled: Bool,
   costs: Costs,
   zone: Zone,
   days: List<Day>,
@@ -65,7 +66,7 @@ export query of_tour(user: User, db: State, now: Now, id: Text) -> Schedule {
   }
 
   today = saved.today(now)
-  offers = saved.open_slots(today).map(slot => Offer {
+  offers = access.offered_slots(db, saved, today).map(slot => Offer {
     slot,
     share: saved.plan.quote(slot),
     price: access.price_to_show(saved, user.id, slot),
@@ -75,6 +76,7 @@ export query of_tour(user: User, db: State, now: Now, id: Text) -> Schedule {
   Schedule {
     summary: summary(db, user.id, id, saved, now),
     author_town: access.profile_of(db, saved.author_id).town,
+    is_author_disabled: access.has_disabled_author(db, saved),
     costs: saved.plan.costs,
     zone: saved.zone,
     days: saved.plan.days.map(date => Day {

@@ -17,7 +17,7 @@ fn oaks_notice(text: Str) -> Private<Notice> {
 }
 
 // Who makes a change, on which day of April, and to which tour.
-data Attempt { user_id: Text, role: Role, day: Int, saved: Tour }
+data Attempt { user_id: Text, role: Role, day: Int, saved: Tour, disabled_id: Text = "bea" }
 
 fn by(user_id: Str, role: Role = :member, day: Int = 1) -> Attempt {
   Attempt { user_id, role, day, saved: adas_tour() }
@@ -36,6 +36,7 @@ const allowed = "allowed"
 fn Attempt.edit_state(self, make_edit: fn(edit State)) -> Text {
   var before = State {}
   before.tours.insert("1", @saved)
+  before.disabled.insert(@disabled_id, ())
   before.notices.insert(("oak", "1", "1"), oaks_notice("You committed."))
   evening = april(@day + 1).start_of_day()  // It's already the next day in UTC.
   var after = copy before, tx = saved_state.fake_tx(@user_id, evening, @role.rank())
@@ -65,6 +66,12 @@ test "nobody changes someone else's profile" {
   contact = Private("oak", Contact { email: "oak@example.com", phone: "", address: "", notes: "" })
   expect by("oak").edit_state(it => it.contacts.put("oak", contact)) == allowed
   expect by("elm").edit_state(it => it.contacts.put("oak", contact)) == rule
+}
+
+test "an account is only listed as disabled if it is" {
+  rule = "an account is only listed as disabled if it is"
+  expect by("clerk", :staff).edit_state(it => it.disabled.remove("bea")) == allowed
+  expect by("clerk", :staff).edit_state(it => it.disabled.put("ada", ())) == rule
 }
 
 test "a notice is never changed or removed" {
@@ -125,6 +132,15 @@ test "a school commits for itself, in time, at the quote" {
 
   on_canceled = by("fir").given(it => { it.is_canceled = true })
   expect on_canceled.change(it => it.plan.visits.push(firs_visit(6, 625))) == rule
+}
+
+test "no school commits to a disabled author's tour" {
+  rule = "no school commits to a disabled author's tour"
+  expect by("fir").change(it => add_fir(edit it, 6, [625; 4])) == allowed
+  expect Attempt { ..by("fir"), disabled_id: "ada" }.change(it => add_fir(edit it, 6, [625; 4]))
+    == rule
+  expect Attempt { ..by("oak"), disabled_id: "ada" }.change(it => it.remove_school("oak"))
+    == allowed
 }
 
 // Oak's morning is canceled at $675, and a newcomer would then pay $975 for it.

@@ -90,8 +90,9 @@ pub fn Tour.has_terms_of(self, other: Tour) -> Bool {
     and @plan.days == other.plan.days
 }
 
-// A tour is `closed` when it has nothing left to book, but hasn't ended.
-pub type Status = open | closed | finished | canceled
+// A tour is `closed` when it has nothing left to book, but hasn't ended. Being `suspended` depends
+// on its author's account, so only `access.status_of` gives that.
+pub type Status = open | closed | suspended | finished | canceled
 
 pub fn today_in(zone: Zone, now: Moment) -> Date {
   tzdata.load(zone.iana_name)?.to_local(now).date else panic("every Zone is in the database")

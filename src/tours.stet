@@ -22,14 +22,14 @@ pub data Summary {
 
 pub fn summary(db: State, user_id: Str, id: Str, saved: Tour, now: Moment) -> Summary {
   today = saved.today(now)
-  open = saved.open_half_days(today)
+  open = access.offered_slots(db, saved, today).filter(slot => slot.session is not :full_day)
   Summary {
     id,
     listing: saved.listing,
     author: access.profile_of(db, saved.author_id).name,
     first_day: saved.first_day(),
     last_day: saved.last_day(),
-    status: saved.status(today),
+    status: access.status_of(db, saved, today),
     school_count: saved.plan.visits.size,
     open_half_days: open.size,
     lowest_price: open.map(slot => access.price_to_show(saved, user_id, slot)).min(),

@@ -68,6 +68,7 @@ spec fn may_commit(
   saved = db.tours.row(tour_id) else return false
   db.profiles.row(user_id)?.kind == :school
     and not saved.is_canceled
+    and not db.disabled.has(saved.author_id)
     and saved.leavers.count(id => id == user_id) < 2
     and saved.plan.days.has(slot.day)
     and slot.day > saved.today(now)

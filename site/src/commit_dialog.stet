@@ -33,6 +33,9 @@ pub view CommitDialog(tour: Schedule, offer: Offer, on.review: Offer, on.close) 
       </p>
       match @current {
         none if @has_joined => <p class="alert success">"Your school is on this tour."</p>
+        none if tour.summary.status is :suspended => {
+          <p class="alert warning" role="status">"This tour has been suspended."</p>
+        }
         none => <p class="alert warning" role="status">"This time is no longer free."</p>
         some(now) if now.price > @shown => {
           <p class="alert warning" role="status">"The price is now {dollars(now.price)}."</p>

@@ -19,3 +19,10 @@ pub view ContactCards(cards: [Card]) {
     </div>
   </section>
 }
+
+// A school sees this in place of its author's card.
+pub view DisabledAuthorWarning() {
+  <p class="alert warning" role="status">
+    "This author's account has been disabled. Check with this site's staff before you pay."
+  </p>
+}

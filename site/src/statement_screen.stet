@@ -8,7 +8,7 @@ import ../../src/schedule
 import ../../src/tours { Summary }
 import ../../src/visits { OwnVisit }
 import ./breakdown { Breakdown }
-import ./contact_cards { ContactCards }
+import ./contact_cards { ContactCards, DisabledAuthorWarning }
 import ./layout { Settings }
 
 view StatementScreen(id: Text) at "/tours/{id}/statement" in Settings {
@@ -28,7 +28,7 @@ view StatementScreen(id: Text) at "/tours/{id}/statement" in Settings {
   </div>
   if @visit is some(visit) and @school is some(school) {
     <Statement tour={@tour.summary} visit={visit} school={school.name}/>
-    <ContactCards cards={@cards}/>
+    if @tour.is_author_disabled { <DisabledAuthorWarning/> } else { <ContactCards cards={@cards}/> }
   } else {
     <p class="empty">"You have no visit on this tour, so you owe nothing."</p>
   }

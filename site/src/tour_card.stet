@@ -35,6 +35,7 @@ pub view StatusBadge(summary: Summary) {
       <span class="badge success">"{open} open"</span>
     }
     :closed => <span class="badge">"Nothing left to book"</span>
+    :suspended => <span class="badge warning">"Suspended"</span>
     :finished => <span class="badge">"Ended"</span>
     :canceled => <span class="badge danger">"Canceled"</span>
   }

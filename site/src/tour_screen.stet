@@ -10,7 +10,7 @@ import ../../src/schedule { Offer, Schedule }
 import ../../src/visits
 import ./cancel_buttons { CancelTourButton }
 import ./commit_dialog { CommitDialog }
-import ./contact_cards { ContactCards }
+import ./contact_cards { ContactCards, DisabledAuthorWarning }
 import ./day_list { DayList }
 import ./invite_button { InviteButton }
 import ./layout { Shell }
@@ -58,7 +58,11 @@ view TourScreen(id: Text) at "/tours/{id}" in Shell {
     </div>
     if @accounts is some(accounts) { <LedgerTable tour_id={id} entries={accounts.entries}/> }
     if not @story.is_empty() { <NewsList items={@story}/> }
-    if not @cards.is_empty() { <ContactCards cards={@cards}/> }
+    if @tour.is_author_disabled {
+      if @visit is not none { <DisabledAuthorWarning/> }
+    } else if not @cards.is_empty() {
+      <ContactCards cards={@cards}/>
+    }
     if @chosen is some(offer) {
       <CommitDialog
         tour={@tour}
