@@ -1,12 +1,13 @@
 import calls { Edit }
 import test_tabs { css }
-import server/scenarios { TestClient }
+import server/scenarios { TestClient, checkpoint, wait }
 import ./account { signed_in }
 import ./canceling { cancellation }
 import ./main { play }
+import ./notice_mail { mail_to }
 import ./people { invited }
 import ./posting { edit_tour, post_tour }
-import ./profiles { Details, author }
+import ./profiles { Details, author, librarian }
 import ./roles { Role }
 import ./visits { SharedMonday, book, leave, shared_monday, visit_of }
 
@@ -66,6 +67,26 @@ test "a price that's cut a cent at a time keeps falling, but its notices stop at
     // The news that it mustn't miss still comes.
     ada.send(cancellation(ada, id))
     expect story(elm, id)[100].starts_with("Your visit was canceled")
+  })
+}
+
+test "a school gets one notice when the fee goes up, and no mail" {
+  play(() => {
+    (ada, oak) = (author(), librarian("Oak"))
+    id = post_tour(ada)
+    _ = oak.send(book(id, 5, :morning))
+    wait(20s)
+    since = checkpoint()
+    edit_tour(ada, id, terms => { terms.listing.title = "Star Stew" })
+    expect story(oak, id).size == 1
+
+    edit_tour(ada, id, terms => { terms.costs.fee = 775 })
+    expect story(oak, id)[1..] == [
+      "The author raised the fee from $400 to $775. Your price won't rise, but it may fall less as others join.",
+    ]
+    expect mail_to("Oak", since).is_empty()
+    expect librarian("Elm").send(book(id, 5, :afternoon)) == 1150
+    expect visit_of(oak, id).price == 1150
   })
 }
 
