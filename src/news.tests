@@ -1,11 +1,13 @@
 import calls { Edit }
 import test_tabs { css }
 import server/scenarios { TestClient, checkpoint, wait }
+import ../share/money { Usd, dollars }
 import ./account { signed_in }
 import ./canceling { cancellation }
 import ./main { play }
 import ./notice_mail { mail_to }
 import ./people { invited }
+import ./plan { Costs }
 import ./posting { edit_tour, post_tour }
 import ./profiles { Details, author, librarian }
 import ./roles { Role }
@@ -87,6 +89,51 @@ test "a school gets one notice when the fee goes up, and no mail" {
     expect mail_to("Oak", since).is_empty()
     expect librarian("Elm").send(book(id, 5, :afternoon)) == 1150
     expect visit_of(oak, id).price == 1150
+  })
+}
+
+test "each school on a tour hears of just the costs that rose, in one notice" {
+  (travel, night, fee): (Usd, Usd, Usd) =
+    (each(1, 600, 600.01), each(2, 150, 160), each(3, 400, 410))
+  play(() => {
+    SharedMonday { id, ada, oak, elm } = shared_monday()
+    ash = librarian("Ash")
+    _ = ash.send(book(id, 6, :morning))
+    leave(ash, id)
+    edit_tour(ada, id, terms => { terms.costs = Costs { travel, night, fee } })
+
+    changes: List<(Text, Usd, Usd)> = [
+      ("travel", 600, travel),
+      ("lodging", 150, night),
+      ("the fee", 400, fee),
+    ]
+    rises = changes
+      .filter(((_, was, now)) => now > was)
+      .map(((name, was, now)) => "{name} from {dollars(was)} to {dollars(now)}")
+    for (reader, is_on_tour) in [(oak, true), (elm, true), (ash, false), (ada, false)] {
+      told = story(reader, id).filter(text => text.contains("won't rise"))
+      expect told.size == if is_on_tour and not rises.is_empty() { 1 } else { 0 }
+      for text in told {
+        expect rises.all(rise => text.contains(rise))
+        expect text.bytes.count(byte => byte == '$') == 2 * rises.size
+      }
+    }
+  })
+}
+
+test "notices of higher costs stop at 100 too, even when each edit also cuts the price" {
+  set_time_limit(2m)
+  play(() => {
+    SharedMonday { id, ada, oak, elm } = shared_monday()
+    for _ in 0..55 {
+      edit_tour(ada, id, terms => {
+        terms.costs.travel += 0.02
+        terms.costs.fee -= 1
+      })
+    }
+
+    // Oak began with two notices, and Elm with one.
+    expect story(oak, id).size == 100 and story(elm, id).size == 100
   })
 }
 

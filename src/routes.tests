@@ -241,7 +241,7 @@ test "whatever happens meanwhile, a school comes back from a cancellation at no 
 // ## Filling the store
 
 // Each is done to the newest tour, by its author or by one school.
-type Chore = post | commit | cut_costs | withdraw | cancel_visit | cancel_tour
+type Chore = post | commit | cut_costs | raise_costs | withdraw | cancel_visit | cancel_tour
 
 data Pair { ada: TestClient, oak: TestClient, newest: Text }
 
@@ -258,6 +258,7 @@ fn Pair.attempt(edit self, chore: Chore) {
     :post => @newest = post_tour(@ada)
     :commit => _ = @oak.send(book(@newest, 5, :morning))
     :cut_costs => edit_tour(@ada, @newest, terms => { terms.costs.fee -= 0.01 })
+    :raise_costs => edit_tour(@ada, @newest, terms => { terms.costs.fee += 0.01 })
     :withdraw => @oak.send(Server.visits.withdraw(@newest, @visit_id()))
     :cancel_visit => @ada.send(Server.canceling.cancel_visit(@newest, @visit_id()))
     :cancel_tour => {
@@ -277,7 +278,7 @@ fn row_count() -> Int {
 test "whatever an author and a school keep doing all day, the store stops growing" with scenarios {
   set_time_limit(5m)
   start_with: List<Chore> = each([:commit], [:post, :commit])
-  chores = start_with + [each(Chore.cut_costs, :withdraw, :cancel_visit, :cancel_tour)]
+  chores = start_with + [each(Chore.cut_costs, :raise_costs, :withdraw, :cancel_visit, :cancel_tour)]
   play(() => {
     ada = author()
     var pair = Pair { ada, oak: librarian("Oak"), newest: post_tour(ada) }
