@@ -4,7 +4,6 @@
 1. **After a withdrawal, may a price that had fallen climb back toward its ceiling?** The brief calls the accepted price a ceiling, but it also says that a price never rises, and that *any* gap falls to the author. We keep the stronger promise, so a price that has fallen stays down. This means that a school which joins and then leaves lowers its neighbors' prices for good, at the author's expense.
 2. **Should someone vouch for schools and authors?** Today anyone with an email address can be either, so made-up schools could use the first point against an author. One that joins and leaves cuts a lone school's $1,150 to $775, and is shown the author's contact details meanwhile. Many made-up authors could also fill the store, at 200 tours each. The author sees who came and went, and staff can disable an account.
 3. **Who pays for the night of a day that no school has booked?** We show it to the author as uncovered, until a school books that day or the author drops it.
-4. **Should higher costs count against a school that has already committed?** Today they do, up to its current price. A school that commits at $1,150 falls to $775 when a neighbor joins, but stays at $1,150 if the author first raises the fee by $375, and it isn't told of the rise. We could instead keep each school on the costs that it committed to.
 
 ## Rules that must always hold
 ### Money
@@ -43,12 +42,13 @@
 - Days begin at midnight in the schools' time zone, which the author picks when posting and can't change.
 - A school can commit or withdraw until its day begins, and withdrawing costs it nothing.
 - A school that has left a tour twice, by its own choice or the author's, can't join it again. Otherwise it could hop from day to day and halve everyone's night.
-- The author can edit a tour until its last day ends. Every share then goes by the new costs. So lower ones cut a price at once if they bring its share below it, and higher ones raise no price but leave less room for it to fall.
+- The author can edit a tour until its last day ends. Every share then goes by the new costs. So lower ones cut a price at once if they bring its share below it, and higher ones count against a committed school, up to its current price.
+- An edit that raises any cost gives each school on the tour one notice, with the old and new amount of each cost that rose. If the same edit lowers its price, it gets the usual notice of that too.
 - The author can cancel a visit until its day ends, and that school then owes nothing.
 - That school's price is then held for it on that tour, and the author is warned of that first. Any free time that's no longer than the canceled visit costs it the lower of that price and a newcomer's share, as both ceiling and price. The gap falls to the author, and other prices fall as for any newcomer. A withdrawal holds nothing, and nor does a cancellation from before prices were held.
 - A school sees its held price wherever it's shown what joining would cost, but its invitations quote a newcomer's share. The notice and mail about the cancellation give it too, even if no time is free just then. A school that's back on the tour, or has left it twice, is shown what the next school would pay.
 - Canceling a tour cancels the visits from that day on, and can't be undone. Earlier visits are still owed, and its empty nights no longer count as uncovered.
 - While its author is disabled, a tour that hasn't ended or been canceled is marked "Suspended", offers no times and refuses commitments. On all of that author's tours, a school that has a visit sees a warning to check before paying, in place of the contact details, on its screen and its statement. Visits and prices stay, schools can withdraw, and staff can cancel the tour. Enabling the author undoes all of this.
 - A disabled school keeps its visits.
-- A school and its author both get an email when a visit is booked. When one of them calls it off, the other does. A fall in price gets no email of its own. Mail can arrive out of order, so one that was held up ends with its reader's newer notices.
-- The first screen lists the 60 soonest tours that match the search. A tour shows each person their latest 200 notices. Once a school has 100 there, its price still falls, but without a notice.
+- A school and its author both get an email when a visit is booked. When one of them calls it off, the other does. A fall in price or a rise in costs gets no email of its own. Mail can arrive out of order, so one that was held up ends with its reader's newer notices.
+- The first screen lists the 60 soonest tours that match the search. A tour shows each person their latest 200 notices. Once a school has 100 there, it gets no more about falling prices or higher costs.

@@ -10,8 +10,9 @@ import ./tour { Tour }
 
 // Every change to a posted tour is saved through this, so that none goes unannounced.
 pub fn save_tour(edit db: State, edit tx: Tx, tour_id: Str, before: Tour, after: Tour) {
-  news = messages(db, tx.user_id, tour_id, before, after)
-  for Message { reader_id, text, price, is_mailed } in news {
+  news = messages(db, tx.user_id, before, after)
+  for Message { reader_id, text, price, is_mailed, is_minor } in news {
+    if is_minor and not has_room(db, reader_id, tour_id) { continue }
     (id, notice) = (tx.new_id(), Notice { at: tx.now, text, price })
     db.notices.insert((reader_id, tour_id, id), Private(reader_id, notice))
     if is_mailed {
@@ -22,9 +23,9 @@ pub fn save_tour(edit db: State, edit tx: Tx, tour_id: Str, before: Tour, after:
   db.tours.put(tour_id, after)
 }
 
-data Message { reader_id: Text, text: Text, price: Usd? = none, is_mailed: Bool = true }
+data Message { reader_id: Text, text: Text, price: Usd? = none, is_mailed: Bool = true, is_minor: Bool = false }
 
-fn messages(db: State, actor_id: Str, tour_id: Str, before: Tour, after: Tour) -> List<Message> {
+fn messages(db: State, actor_id: Str, before: Tour, after: Tour) -> List<Message> {
   joined = after.plan.visits.filter(visit => not before.plan.has_school(visit.school_id))
   left = before.plan.visits.filter(visit => not after.plan.has_school(visit.school_id))
   cause = match joined {
@@ -34,12 +35,13 @@ fn messages(db: State, actor_id: Str, tour_id: Str, before: Tour, after: Tour) -
 
   joined.flat_map(visit => on_joining(db, after, visit))
     + left.flat_map(visit => on_leaving(db, actor_id, after, visit))
-    + on_falling_prices(before, after, cause).filter(it => has_room(db, it.reader_id, tour_id))
+    + on_falling_prices(before, after, cause)
+    + on_higher_costs(before, after)
     + on_takedown(actor_id, before, after)
 }
 
-// A price can be cut a cent at a time, and no notice is ever erased. So a school that has this many
-// on a tour is told of no more falls, or one author could fill the store.
+// Costs can be changed a cent at a time, and no notice is ever erased. So a school that has this many
+// on a tour gets no more minor ones, or one author could fill the store.
 const enough_notices = 100
 
 fn has_room(db: State, school_id: Str, tour_id: Str) -> Bool {
@@ -89,8 +91,25 @@ fn on_falling_prices(before: Tour, after: Tour, cause: Str) -> List<Message> {
     earlier = try before.plan.visits.first_where(it => it.id == visit.id)
     if visit.price == earlier.price { return none }
     text = "{cause}, so your price fell by {dollars(earlier.price - visit.price)}."
-    some(Message { reader_id: visit.school_id, text, price: visit.price, is_mailed: false })
+    some(Message { reader_id: visit.school_id, text, price: visit.price, is_mailed: false, is_minor: true })
   })
+}
+
+fn on_higher_costs(before: Tour, after: Tour) -> List<Message> {
+  (was, now) = (before.plan.costs, after.plan.costs)
+  rises = [
+    rise_text("the fee", was.fee, now.fee),
+    rise_text("travel", was.travel, now.travel),
+    rise_text("each night's lodging", was.night, now.night),
+  ].filter_map(it => it)
+
+  if rises.is_empty() { return [] }
+  text = "The author raised {rises.join(", and ")}. Your price won't rise, but it may fall less as others join."
+  after.plan.visits.map(visit => Message { reader_id: visit.school_id, text, is_mailed: false, is_minor: true })
+}
+
+fn rise_text(cost: Str, was: Usd, now: Usd) -> Text? {
+  if now > was { "{cost} from {dollars(was)} to {dollars(now)}" } else { none }
 }
 
 fn on_takedown(actor_id: Str, before: Tour, after: Tour) -> List<Message> {
