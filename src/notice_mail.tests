@@ -1,8 +1,10 @@
+import test_tabs { css }
+import time { Date }
 import server/scenarios { Checkpoint, checkpoint, last_as_reply, set_peer, wait }
 import ./canceling { cancellation }
 import ./main { play }
 import ./news { story }
-import ./posting { post_tour }
+import ./posting { edit_tour, post_tour }
 import ./profiles { author, librarian }
 import ./visits { SharedMonday, book, leave, shared_monday, visit_of }
 
@@ -61,6 +63,30 @@ test "a booking's mail that's held up doesn't arrive as the last word on a cance
     expect since.outgoing_calls("MAIL Oak@example.com").size == 2
     expect mail_to("Oak", since)
       .has("Your visit was canceled (Morning on Mon, Apr 5). You owe nothing.")
+  })
+}
+
+const next_spring = Date { year: 2028, month: 4, day: 6 }
+
+test "a booking for next spring is given with its year" with test_tabs {
+  play(() => {
+    (ada, oak) = (author(), librarian("Oak"))
+    id = post_tour(ada)
+    edit_tour(ada, id, terms => terms.days.push(next_spring))
+    (tab, since) = (oak.open_tab("/tours/{id}"), checkpoint())
+    tab.click("Morning on Thu, Apr 6, $1,150")
+    expect tab.texts(css("dialog h2")) == ["Morning on Thu, Apr 6, 2028"]
+    tab.click("Commit at $1,150")
+    for (name, reader) in [("Oak", oak), ("Ada", ada)] {
+      notice = copy story(reader, id)[0]
+      expect notice.ends_with("(Morning on Thu, Apr 6, 2028).") and mail_to(name, since).has(notice)
+    }
+
+    tab.click("Withdraw from this tour")
+    expect tab.has_text(css("dialog"), "Morning on Thu, Apr 6, 2028")
+    tab.click("Stay")
+    tab.click("Statement")
+    expect tab.is_visible("Morning on Thu, Apr 6, 2028")
   })
 }
 
