@@ -1,10 +1,12 @@
 import test_tabs { css }
 import time { Date }
 import server/scenarios { Checkpoint, checkpoint, last_as_reply, set_peer, wait }
-import ./canceling { cancellation }
+import ../share/slots { Slot }
+import ./canceling { cancel_school, cancellation }
+import ./account { signed_in }
 import ./main { play }
 import ./news { story }
-import ./posting { edit_tour, post_tour }
+import ./posting { Terms, edit_tour, march, post_tour, usual_terms }
 import ./profiles { author, librarian }
 import ./visits { SharedMonday, book, leave, shared_monday, visit_of }
 
@@ -87,6 +89,34 @@ test "a booking for next spring is given with its year" with test_tabs {
     tab.click("Stay")
     tab.click("Statement")
     expect tab.is_visible("Morning on Thu, Apr 6, 2028")
+  })
+}
+
+test "however a visit goes, no notice, mail or refusal names its day without the year" {
+  (day, named) = each((march(9), "Mar 9"), (next_spring, "Apr 6"))
+  ending = each("withdrawal", "visit canceled", "tour canceled", "takedown")
+  play(() => {
+    (ada, oak, elm) = (author(), librarian("Oak"), librarian("Elm"))
+    id = ada.send(Server.posting.post(Terms { ..usual_terms(), days: [day] }, :eastern))
+    since = checkpoint()
+    _ = oak.send(Server.visits.commit(id, Slot { day, session: :morning }, 1150))
+
+    // The dialog for a commitment shows its refusal.
+    too_late = Slot { day: Date { ..day, year: 2026 }, session: :morning }
+    expect elm.send(Server.visits.commit(id, too_late, 1150)) fails e
+      and e.message.contains("{named}, 2026")
+
+    match ending {
+      "withdrawal" => leave(oak, id)
+      "visit canceled" => cancel_school(ada, oak, id)
+      "tour canceled" => ada.send(cancellation(ada, id))
+      else => signed_in("admin").send(cancellation(ada, id))
+    }
+
+    wait(1m)
+    texts = story(ada, id) + story(oak, id) + since.outgoing_calls("MAIL").map(mail => mail.body)
+    endings = texts.flat_map(text => text.split_text(named).list()[1..].map(rest => Text(rest)))
+    expect endings.size >= 7 and endings.all(rest => rest.starts_with(", {day.year}"))
   })
 }
 
