@@ -51,4 +51,5 @@
 - While its author is disabled, a tour that hasn't ended or been canceled is marked "Suspended", offers no times and refuses commitments. On all of that author's tours, a school that has a visit sees a warning to check before paying, in place of the contact details, on its screen and its statement. Visits and prices stay, schools can withdraw, and staff can cancel the tour. Enabling the author undoes all of this.
 - A disabled school keeps its visits.
 - A school and its author both get an email when a visit is booked. When one of them calls it off, the other does. A fall in price or a rise in costs gets no email of its own. Mail can arrive out of order, so one that was held up ends with its reader's newer notices.
+- A dialog, a notice or a mail that names a visit's day gives its year. Notices that were saved without one stay as they are.
 - The first screen lists the 60 soonest tours that match the search. A tour shows each person their latest 200 notices. Once a school has 100 there, it gets no more about falling prices or higher costs.

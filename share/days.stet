@@ -11,6 +11,8 @@ pub fn month_and_day(day: Date) -> Text {
 
 pub fn day_text(day: Date) -> Text { "{weekday(day)}, {month_and_day(day)}" }
 
+pub fn day_and_year(day: Date) -> Text { "{day_text(day)}, {day.year}" }
+
 pub fn span_text(first: Date, last: Date) -> Text {
   start = month_and_day(first)
   if first == last { return "{start}, {last.year}" }

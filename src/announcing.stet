@@ -23,7 +23,13 @@ pub fn save_tour(edit db: State, edit tx: Tx, tour_id: Str, before: Tour, after:
   db.tours.put(tour_id, after)
 }
 
-data Message { reader_id: Text, text: Text, price: Usd? = none, is_mailed: Bool = true, is_minor: Bool = false }
+data Message {
+  reader_id: Text,
+  text: Text,
+  price: Usd? = none,
+  is_mailed: Bool = true,
+  is_minor: Bool = false,
+}
 
 fn messages(db: State, actor_id: Str, before: Tour, after: Tour) -> List<Message> {
   joined = after.plan.visits.filter(visit => not before.plan.has_school(visit.school_id))
@@ -40,8 +46,8 @@ fn messages(db: State, actor_id: Str, before: Tour, after: Tour) -> List<Message
     + on_takedown(actor_id, before, after)
 }
 
-// Costs can be changed a cent at a time, and no notice is ever erased. So a school that has this many
-// on a tour gets no more minor ones, or one author could fill the store.
+// Costs can be changed a cent at a time, and no notice is ever erased. So a school that has this
+// many on a tour gets no more minor ones, or one author could fill the store.
 const enough_notices = 100
 
 fn has_room(db: State, school_id: Str, tour_id: Str) -> Bool {
@@ -51,7 +57,7 @@ fn has_room(db: State, school_id: Str, tour_id: Str) -> Bool {
 fn school_name(db: State, visit: Visit) -> Text { access.profile_of(db, visit.school_id).name }
 
 fn on_joining(db: State, after: Tour, visit: Visit) -> List<Message> {
-  booking = "committed at {dollars(visit.ceiling)} ({visit.slot.label()})."
+  booking = "committed at {dollars(visit.ceiling)} ({visit.slot.label_with_year()})."
   [
     Message { reader_id: visit.school_id, text: "You {booking}", price: visit.price },
     Message { reader_id: after.author_id, text: "{school_name(db, visit)} {booking}" },
@@ -59,7 +65,7 @@ fn on_joining(db: State, after: Tour, visit: Visit) -> List<Message> {
 }
 
 fn on_leaving(db: State, actor_id: Str, after: Tour, visit: Visit) -> List<Message> {
-  (school, when) = (school_name(db, visit), visit.slot.label())
+  (school, when) = (school_name(db, visit), visit.slot.label_with_year())
   gap = "That leaves {dollars(after.coverage().uncovered)} uncovered in all."
 
   // A librarian who is also staff can end their own visit by canceling the tour.
@@ -91,7 +97,13 @@ fn on_falling_prices(before: Tour, after: Tour, cause: Str) -> List<Message> {
     earlier = try before.plan.visits.first_where(it => it.id == visit.id)
     if visit.price == earlier.price { return none }
     text = "{cause}, so your price fell by {dollars(earlier.price - visit.price)}."
-    some(Message { reader_id: visit.school_id, text, price: visit.price, is_mailed: false, is_minor: true })
+    some(Message {
+      reader_id: visit.school_id,
+      text,
+      price: visit.price,
+      is_mailed: false,
+      is_minor: true,
+    })
   })
 }
 
@@ -105,7 +117,12 @@ fn on_higher_costs(before: Tour, after: Tour) -> List<Message> {
 
   if rises.is_empty() { return [] }
   text = "The author raised {rises.join(", and ")}. Your price won't rise, but it may fall less as others join."
-  after.plan.visits.map(visit => Message { reader_id: visit.school_id, text, is_mailed: false, is_minor: true })
+  after.plan.visits.map(visit => Message {
+    reader_id: visit.school_id,
+    text,
+    is_mailed: false,
+    is_minor: true,
+  })
 }
 
 fn rise_text(cost: Str, was: Usd, now: Usd) -> Text? {

@@ -30,7 +30,7 @@ test "a librarian sees each step by which their price fell, and why" with test_t
     expect tab.texts(css(".news p")) == [
       "The author changed the costs, so your price fell by $50.",
       "Elm School joined, so your price fell by $375.",
-      "You committed at $1,150 (Morning on Mon, Apr 5).",
+      "You committed at $1,150 (Morning on Mon, Apr 5, 2027).",
     ]
     expect tab.texts(css(".news strong")) == ["$725", "$775", "$1,150"]
     expect (tab.attribute(css(".news li:first-child .gauge div"), "style") else "").contains("63%")
@@ -43,15 +43,15 @@ test "an author hears who came and went, and each school hears how its visit end
     leave(elm, id)
     signed_in("admin").send(cancellation(ada, id))
     expect story(ada, id) == [
-      "Oak School committed at $1,150 (Morning on Mon, Apr 5).",
-      "Elm School committed at $775 (Afternoon on Mon, Apr 5).",
-      "Elm School withdrew (Afternoon on Mon, Apr 5). That leaves $525 uncovered in all.",
-      "The visit to Oak School was canceled (Morning on Mon, Apr 5).",
+      "Oak School committed at $1,150 (Morning on Mon, Apr 5, 2027).",
+      "Elm School committed at $775 (Afternoon on Mon, Apr 5, 2027).",
+      "Elm School withdrew (Afternoon on Mon, Apr 5, 2027). That leaves $525 uncovered in all.",
+      "The visit to Oak School was canceled (Morning on Mon, Apr 5, 2027).",
       "This site's staff canceled your tour.",
     ]
     expect story(oak, id).last()
-      == "Your visit was canceled (Morning on Mon, Apr 5). You owe nothing."
-    expect story(elm, id).last() == "You withdrew (Afternoon on Mon, Apr 5). You owe nothing."
+      == "Your visit was canceled (Morning on Mon, Apr 5, 2027). You owe nothing."
+    expect story(elm, id).last() == "You withdrew (Afternoon on Mon, Apr 5, 2027). You owe nothing."
     expect story(signed_in("admin"), id).is_empty()
   })
 }
@@ -151,8 +151,10 @@ test "when staff take down a tour that their own school is on, it isn't called a
     id = post_tour(ada)
     _ = fir.send(book(id, 5, :morning))
     fir.send(cancellation(fir, id))
-    expect story(ada, id)[1] == "The visit to Fir School was canceled (Morning on Mon, Apr 5)."
-    expect story(fir, id)[1] == "Your visit was canceled (Morning on Mon, Apr 5). You owe nothing."
+    expect story(ada, id)[1]
+      == "The visit to Fir School was canceled (Morning on Mon, Apr 5, 2027)."
+    expect story(fir, id)[1]
+      == "Your visit was canceled (Morning on Mon, Apr 5, 2027). You owe nothing."
   })
 }
 

@@ -29,11 +29,11 @@ test "a booking is mailed to its school and its author, but a fall in price isn'
     expect mail_to("Ash", since) == [
       "Moon Soup",
       "",
-      "You committed at $750 (Morning on Tue, Apr 6).",
+      "You committed at $750 (Morning on Tue, Apr 6, 2027).",
       "",
       "https://app.example/tours/{id}",
     ]
-    expect mail_to("Ada", since).has("Ash School committed at $750 (Morning on Tue, Apr 6).")
+    expect mail_to("Ada", since).has("Ash School committed at $750 (Morning on Tue, Apr 6, 2027).")
     expect mail_to("Oak", since).is_empty()
   })
 }
@@ -64,7 +64,7 @@ test "a booking's mail that's held up doesn't arrive as the last word on a cance
     wait(1h)
     expect since.outgoing_calls("MAIL Oak@example.com").size == 2
     expect mail_to("Oak", since)
-      .has("Your visit was canceled (Morning on Mon, Apr 5). You owe nothing.")
+      .has("Your visit was canceled (Morning on Mon, Apr 5, 2027). You owe nothing.")
   })
 }
 

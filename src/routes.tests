@@ -278,7 +278,8 @@ fn row_count() -> Int {
 test "whatever an author and a school keep doing all day, the store stops growing" with scenarios {
   set_time_limit(5m)
   start_with: List<Chore> = each([:commit], [:post, :commit])
-  chores = start_with + [each(Chore.cut_costs, :raise_costs, :withdraw, :cancel_visit, :cancel_tour)]
+  chores =
+    start_with + [each(Chore.cut_costs, :raise_costs, :withdraw, :cancel_visit, :cancel_tour)]
   play(() => {
     ada = author()
     var pair = Pair { ada, oak: librarian("Oak"), newest: post_tour(ada) }

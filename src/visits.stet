@@ -1,7 +1,7 @@
 // How a school commits to a tour, and how it withdraws.
 import calls
 import server/backend { Now, Tx, User }
-import ../share/days { day_text }
+import ../share/days { day_and_year }
 import ../share/money { Usd, dollars }
 import ../share/slots { Slot }
 import ./access
@@ -108,7 +108,7 @@ export mutation commit(
 
   saved = access.tour_to_join(db, tx.user_id, tour_id)
   if slot.day <= saved.today(tx.now) {
-    fail calls.invalid("It's too late to book {day_text(slot.day)}.")
+    fail calls.invalid("It's too late to book {day_and_year(slot.day)}.")
   }
 
   var changed = copy saved

@@ -159,7 +159,7 @@ test "committing and withdrawing stop at midnight where the schools are" {
 
     wait(1h)
     too_late = Server.visits.commit(id, Slot { day: march(2), session: :afternoon }, 1150)
-    expect elm.send(too_late) fails e and e.message == "It's too late to book Tue, Mar 2."
+    expect elm.send(too_late) fails e and e.message == "It's too late to book Tue, Mar 2, 2027."
     expect not visit_of(oak, id).may_withdraw
     expect leave(oak, id) fails e and e.message.starts_with("It's too late to withdraw.")
 

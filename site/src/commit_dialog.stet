@@ -24,7 +24,7 @@ pub view CommitDialog(tour: Schedule, offer: Offer, on.review: Offer, on.close) 
       }
     >
       <hgroup>
-        <h2>{offer.slot.label()}</h2>
+        <h2>{offer.slot.label_with_year()}</h2>
         <p>"with {tour.summary.author}"</p>
       </hgroup>
       <Breakdown share={offer.share} price={@shown} total_label="The most you'll pay"/>

@@ -52,8 +52,7 @@ view WithdrawButton(tour: Summary, visit: OwnVisit) {
         "Your school has been on this tour before, so it won't be able to join again."
       }
 
-      detail =
-        "You'll owe nothing, and {tour.author} will cover your share of the trip. {afterward}"
+      detail = "This calls off your visit ({visit.slot.label_with_year()}). You'll owe nothing, and {tour.author} will cover your share of the trip. {afterward}"
       if await dialog.confirm(
         "Withdraw from {tour.listing.title}?",
         detail: detail,

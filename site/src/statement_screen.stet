@@ -44,7 +44,7 @@ view Statement(tour: Summary, visit: OwnVisit, school: Str) {
     </hgroup>
     <div>
       <h2>"{tour.listing.title}, with {tour.author}"</h2>
-      <p>"{visit.slot.label()}, {visit.slot.day.year}"</p>
+      <p>{visit.slot.label_with_year()}</p>
     </div>
     <Breakdown share={visit.share} price={visit.price} total_label="Owed to the author"/>
     <p class="alert primary">
