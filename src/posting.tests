@@ -229,6 +229,28 @@ test "a second click undoes any click on the calendar, at any point in a tour" w
   })
 }
 
+test "the calendar goes by the tour's zone, though the browser is on UTC" with test_tabs {
+  play(() => {
+    ada = author()
+    id = post_tour(ada)
+    wait(17h)  // until 9 p.m. Eastern on March 1
+    tab = ada.open_tab("/tours/{id}/edit")
+    tab.click("Previous month")
+    expect tab.is_enabled("Tue, Mar 2")
+    tab.click("Tue, Mar 2")
+    tab.click("Save changes")
+    expect ada.send(Server.posting.terms_of(id)).days == [march(2), april(5), april(6)]
+
+    wait(4h)
+    tab.visit("/post")
+    expect tab.is_disabled("Tue, Mar 2")
+    tab.type("The schools' time zone", "Pacific")
+    expect tab.is_enabled("Tue, Mar 2")
+    tab.type("The schools' time zone", "Eastern")
+    expect tab.is_disabled("Tue, Mar 2")
+  })
+}
+
 test "a librarian isn't given the form to post a tour" with test_tabs {
   play(() => {
     tab = librarian("Oak").open_tab("/post")
