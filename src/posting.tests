@@ -1,7 +1,7 @@
-import test_tabs { css }
+import test_tabs { css, open_blank_tab }
 import server/scenarios { TestClient, anonymous, wait }
 import ../share/slots { Slot }
-import ./account { joined }
+import ./account { joined, sign_in_by_form }
 import ./canceling { cancellation }
 import ./main { play }
 import ./plan { april }
@@ -248,6 +248,35 @@ test "the calendar goes by the tour's zone, though the browser is on UTC" with t
     expect tab.is_enabled("Tue, Mar 2")
     tab.type("The schools' time zone", "Eastern")
     expect tab.is_disabled("Tue, Mar 2")
+  })
+}
+
+// The hours are just after midnight in UTC, New York, Los Angeles and Honolulu.
+test "in any browser, the calendar offers just the days that the server takes" with test_tabs {
+  set_time_limit(2m)
+  (browser_zone, hours) = (each("UTC", "Asia/Tokyo", "Pacific/Honolulu"), each(15, 20, 23, 25))
+  play(() => {
+    ada = author()
+    wait(1h * hours)
+    tab = open_blank_tab()
+    tab.set_time_zone(browser_zone)
+    tab.visit("/")
+    sign_in_by_form(tab, "Ada", "a-password")
+    days = march(1).through(march(3))
+    for zone in Zone.all {
+      taken = days.map(day => {
+        ada.post_call(Server.posting.post(Terms { ..usual_terms(), days: [day] }, zone)).status()
+          == 200
+      })
+
+      tab.visit("/post")
+      tab.type("The schools' time zone", zone.label)
+      expect days.map(day => tab.is_enabled(day_text(day))) == taken
+
+      id = ada.send(Server.posting.post(Terms { ..usual_terms(), days: [march(9)] }, zone))
+      tab.visit("/tours/{id}/edit")
+      expect days.map(day => tab.is_enabled(day_text(day))) == taken
+    }
   })
 }
 
