@@ -39,7 +39,7 @@
 - If the price has fallen by the time a commitment arrives, the lower price becomes the ceiling.
 - A tour has 1 to 20 days, each with one night, and none more than two years ahead. The author can add days, and drop any that has no school.
 - An author can have 200 tours whose last day hasn't passed, counting canceled ones.
-- Days begin at midnight in the schools' time zone, which the author picks when posting and can't change.
+- Days begin at midnight in the schools' time zone, which the author picks when posting and can't change. The calendar goes by that zone too, which for a new tour is the one now picked in the form.
 - A school can commit or withdraw until its day begins, and withdrawing costs it nothing.
 - A school that has left a tour twice, by its own choice or the author's, can't join it again. Otherwise it could hop from day to day and halve everyone's night.
 - The author can edit a tour until its last day ends. Every share then goes by the new costs. So lower ones cut a price at once if they bring its share below it, and higher ones count against a committed school, up to its current price.

@@ -246,6 +246,10 @@ test "the calendar goes by the tour's zone, though the browser is on UTC" with t
     expect tab.is_disabled("Tue, Mar 2")
     tab.type("The schools' time zone", "Pacific")
     expect tab.is_enabled("Tue, Mar 2")
+    tab.type("Title", "Star Stew")
+    tab.reload()
+    expect tab.value("The schools' time zone") == "pacific" and tab.is_enabled("Tue, Mar 2")
+    tab.click("The schools' time zone")  // Until a click or a key, a reloaded page keeps restoring.
     tab.type("The schools' time zone", "Eastern")
     expect tab.is_disabled("Tue, Mar 2")
   })

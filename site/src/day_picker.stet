@@ -4,10 +4,12 @@ import icons { Icon }
 import locale
 import time { Date, YearMonth }
 import ../../share/days { day_text, month_and_day, weekdays }
+import ../../share/zones { Zone }
 
 // A tour can keep its `saved` days even once they have begun, so those can always be ticked again.
-pub view DayPicker(edit days: Draft<List<Date>>, saved: [Date] = []) {
-  var today = locale.local_date(Clock.now()) else time.date(Clock.now())
+pub view DayPicker(edit days: Draft<List<Date>>, zone: Zone, saved: [Date] = []) {
+  var opened_at = Clock.now()
+  live today = locale.local_date(@opened_at, zone.iana_name) else time.date(@opened_at)
   live picked = (@days.value() else []).sorted()
   var month = (@picked.first() else @today).year_month()
 

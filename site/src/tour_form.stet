@@ -7,6 +7,7 @@ import ../../share/zones { Zone }
 import ../../src/plan { Costs }
 import ../../src/posting { Terms }
 import ../../src/profiles
+import ../../src/schedule
 import ../../src/tour { Cover, Listing }
 import ./breakdown { Line }
 import ./day_picker { DayPicker }
@@ -27,7 +28,7 @@ view NewTourScreen() at "/post" in Settings {
 
 view NewTourForm() {
   var draft = Draft<Terms>.blank()
-  var own_zone = Zone.all.first_where(zone => locale.zone_name() == zone.iana_name) else :eastern
+  var zone = Zone.all.first_where(it => locale.zone_name() == it.iana_name) else :eastern
 
   <form
     edits={edit @draft}
@@ -39,11 +40,11 @@ view NewTourForm() {
   >
     <ListingFields listing={edit @draft.listing}/>
     <div class="card stack">
-      <DayPicker days={edit @draft.days}/>
+      <DayPicker days={edit @draft.days} zone={@zone}/>
       <label>
         "The schools' time zone"
-        <select name="zone" value={@own_zone.name}>
-          for zone in Zone.all { <option value={zone.name}>{zone.label}</option> }
+        <select name="zone" value={edit @zone}>
+          for choice in Zone.all { <option value={choice.name}>{choice.label}</option> }
         </select>
       </label>
     </div>
@@ -57,6 +58,7 @@ view NewTourForm() {
 
 view EditTourScreen(id: Text) at "/tours/{id}/edit" in Settings {
   live terms = await Server.posting.terms_of(id)
+  live tour = await Server.schedule.of_tour(id)
   var draft = Draft.of(@terms)
 
   <title>"Edit {@terms.listing.title}"</title>
@@ -70,7 +72,7 @@ view EditTourScreen(id: Text) at "/tours/{id}/edit" in Settings {
     }
   >
     <ListingFields listing={edit @draft.listing}/>
-    <div class="card"><DayPicker days={edit @draft.days} saved={@terms.days}/></div>
+    <div class="card"><DayPicker days={edit @draft.days} zone={@tour.zone} saved={@terms.days}/></div>
     <CostFields costs={edit @draft.costs} day_count={@draft.days.size}/>
     if @draft.costs.value() != @terms.costs {
       <p class="alert warning">
