@@ -8,6 +8,7 @@ import ./main { play }
 import ./plan { april, slot_on }
 import ./posting { edit_tour, march, post_tour, post_tour_for_tomorrow }
 import ./profiles { author, librarian }
+import ./tour { Title }
 import ./canceling
 
 with scenarios
@@ -283,5 +284,17 @@ test "a statement has its own school's fee and night, and not the first school's
       "The night, not shared $150",
       "Owed to the author $1,150",
     ]
+  })
+}
+
+test "a title of 80 letters with no space stays inside the statement on a phone" with test_tabs {
+  play(() => {
+    SharedMonday { id, ada, oak, .. } = shared_monday()
+    title = Title.of("W".repeat(80)) else panic("that's the longest title")
+    edit_tour(ada, id, terms => { terms.listing.title = title })
+    tab = oak.open_tab("/tours/{id}/statement")
+    tab.resize(390, 800)
+    expect tab.is_visible("{title}, with Ada Quill")
+    expect not tab.overflows_horizontally(css("html, .card, .card h2"))
   })
 }
