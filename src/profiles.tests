@@ -1,8 +1,10 @@
-import test_tabs
+import test_tabs { css }
 import server/scenarios { TestClient }
 import ./account { joined }
 import ./main { play }
-import ./visits { SharedMonday, leave, shared_monday }
+import ./posting { Terms, usual_terms }
+import ./tour { Listing }
+import ./visits { SharedMonday, book, leave, shared_monday }
 
 // Joins as name@example.com, for a school such as "Oak School".
 pub fn librarian(name: Str) -> TestClient {
@@ -53,6 +55,56 @@ test "an account can switch kinds only until it has been part of a tour" with sc
     leave(elm, id)
     for person in [ada, oak, elm] {
       expect switch_kind(person) fails e and e.message.starts_with("You've been part of a tour")
+    }
+  })
+}
+
+// Each text is as long as it may be, in the widest letter, with nowhere to break.
+fn widest(kind: Kind) -> Details {
+  (name, town) = ("W".repeat(100), "W".repeat(80))
+  (phone, address, notes) = ("W".repeat(200), "W".repeat(200), "W".repeat(1_000))
+  Details { kind, name, town, phone, address, notes }
+}
+
+// The screens and dialogs that show those texts.
+type Sight =
+  | first_screen
+  | own_tours
+  | tour
+  | statement
+  | committing
+  | withdrawing
+  | authors_tour
+  | canceling
+
+test "no text that people write runs off a phone's screen" with scenarios, test_tabs {
+  sight = each(Sight.all)
+  play(() => {
+    (ada, oak) = (with_profile("Ada", widest(:author)), with_profile("Oak", widest(:school)))
+    listing = Listing { title: "W".repeat(80), region: "W".repeat(80), about: "W".repeat(1_000) }
+    id = ada.send(Server.posting.post(Terms { ..usual_terms(), listing }, :eastern))
+    _ = oak.send(book(id, 5, :morning))
+    _ = with_profile("Elm", widest(:school)).send(book(id, 5, :afternoon))
+
+    tab = match sight {
+      :first_screen => oak.open_tab("/")
+      :own_tours => oak.open_tab("/mine")
+      :statement => oak.open_tab("/tours/{id}/statement")
+      :tour | :withdrawing => oak.open_tab("/tours/{id}")
+      :committing => librarian("Ash").open_tab("/tours/{id}")
+      :authors_tour | :canceling => ada.open_tab("/tours/{id}")
+    }
+
+    tab.resize(390, 800)
+    match sight {
+      :committing => tab.click("Morning on Tue, Apr 6, $750")
+      :withdrawing => tab.click("Withdraw from this tour")
+      :canceling => tab.click(css("tbody tr:first-child button"))
+      else => {}
+    }
+
+    for part in ["html", ".card", "dialog", "h1, h2, h3, p"] {
+      if tab.count(css(part)) > 0 { expect not tab.overflows_horizontally(css(part)) }
     }
   })
 }
