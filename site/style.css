@@ -11,6 +11,10 @@
 
 h1 { font-size: 2rem }
 h2 { font-family: var(--font-heading); font-size: 1.35rem }
+
+/* A title or a name may have no space to break at. */
+h1, h2, h3, p { overflow-wrap: anywhere }
+
 main form { max-width: none }
 .brand { font-family: var(--font-heading); font-size: 1.15rem }
 

@@ -84,7 +84,7 @@ test "no text that people write runs off a phone's screen" with scenarios, test_
     listing = Listing { title: "W".repeat(80), region: "W".repeat(80), about: "W".repeat(1_000) }
     id = ada.send(Server.posting.post(Terms { ..usual_terms(), listing }, :eastern))
     _ = oak.send(book(id, 5, :morning))
-    _ = with_profile("Elm", widest(:school)).send(book(id, 5, :afternoon))
+    _ = librarian("Elm").send(book(id, 5, :afternoon))
 
     tab = match sight {
       :first_screen => oak.open_tab("/")
@@ -99,7 +99,7 @@ test "no text that people write runs off a phone's screen" with scenarios, test_
     match sight {
       :committing => tab.click("Morning on Tue, Apr 6, $750")
       :withdrawing => tab.click("Withdraw from this tour")
-      :canceling => tab.click(css("tbody tr:first-child button"))
+      :canceling => tab.click("Cancel the visit to {widest(:school).name}")
       else => {}
     }
 
