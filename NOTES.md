@@ -1,16 +1,14 @@
 # Notes
 
 ## Open questions
-1. **After a withdrawal, may a price that had fallen climb back toward its ceiling?** The brief calls the accepted price a ceiling, but it also says that a price never rises, and that *any* gap falls to the author. We keep the stronger promise, so a price that has fallen stays down. This means that a school which joins and then leaves lowers its neighbors' prices for good, at the author's expense.
-2. **Should someone vouch for schools and authors?** Today anyone with an email address can be either, so made-up schools could use the first point against an author. One that joins and leaves cuts a lone school's $1,150 to $775, and is shown the author's contact details meanwhile. Many made-up authors could also fill the store, at 200 tours each. The author sees who came and went, and staff can disable an account.
-3. **Who pays for the night of a day that no school has booked?** We show it to the author as uncovered, until a school books that day or the author drops it.
+None.
 
 ## Rules that must always hold
 ### Money
 - A school never owes more than the price it accepted.
-- A school's price never rises, whoever leaves and whatever the author changes.
-- Travel is divided among all of a tour's schools, and each night among that day's schools. The fee is for each half-day.
-- A school pays the lowest that its share has been since it committed. So after a withdrawal, newcomers first close the author's gap, and then lower prices again.
+- A school's price never rises, whoever leaves and whatever the author changes. One that has fallen stays down.
+- Travel is divided among all of a tour's schools, and each night among that day's schools. The fee is for each half-day. An unbooked day's night is the author's.
+- A school pays the lowest of its ceiling and each share that it has had since it committed. So after a withdrawal, newcomers first close the author's gap, and then lower prices again.
 - A school whose visit the author canceled never pays more than it did, if it comes back to that tour for a visit that's no longer.
 - A withdrawal changes no other school's price, and isn't charged to those who join later. The gap falls to the author.
 - A commitment goes through only if the price is the same as the one on the librarian's screen, or lower.
@@ -26,12 +24,13 @@
 ### Who may see and do what
 - **A visitor** can only join or sign in.
 - **Everyone who is signed in** sees each tour, its costs, which schools are on it, and what joining would cost.
-- **A librarian** commits and withdraws their own school. They aren't shown another school's price, ceiling or held price. But anyone who is signed in can work a price out from the schedule, unless a withdrawal or higher costs have left it below its share.
+- **A librarian** commits and withdraws their own school. They aren't shown another school's price, ceiling or held price. But anyone who is signed in can work a price out from the schedule, unless a withdrawal, a cancellation or higher costs have left it below its share.
 - **An author** posts tours, and changes or cancels only their own. On those they see each school's price and what's uncovered, and can cancel a visit.
 - **Contact details** pass only between an author and a school that has a visit on their tour.
 - **Staff** see accounts' email addresses, disable accounts, and can cancel any tour. They're shown no school's price, and nobody's contact details. **Admins** also give out roles.
 
 ## Other rules
+- Nobody vouches for schools or authors. Anyone with an email address can be either.
 - An account is one author or one school. It can switch until it first posts a tour or commits to one.
 - Amounts are in US dollars, and each cost is at most $100,000. The app takes no payments.
 - When a cost doesn't divide evenly, the schools that committed first pay the odd cents.
@@ -41,7 +40,7 @@
 - An author can have 200 tours whose last day hasn't passed, counting canceled ones.
 - Days begin at midnight in the schools' time zone, which the author picks when posting and can't change. The calendar goes by that zone too, which for a new tour is the one now picked in the form.
 - A school can commit or withdraw until its day begins, and withdrawing costs it nothing.
-- A school that has left a tour twice, by its own choice or the author's, can't join it again. Otherwise it could hop from day to day and halve everyone's night.
+- A school that has left a tour twice, by its own choice or the author's, can't join it again. Otherwise it could hop from day to day and halve everyone's night. The author's cancellations count, since that's how an author turns a school away.
 - The author can edit a tour until its last day ends. Every share then goes by the new costs. So lower ones cut a price at once if they bring its share below it, and higher ones count against a committed school, up to its current price.
 - An edit that raises any cost gives each school on the tour one notice, with the old and new amount of each cost that rose. If the same edit lowers its price, it gets the usual notice of that too.
 - The author can cancel a visit until its day ends, and that school then owes nothing.
