@@ -60,6 +60,11 @@ export query of_tour(user: User, db: State, now: Now, id: Text) -> Schedule {
   }
 
   prove if db.tours.row(id) is some(row) {
+    saved.plan.has_school(user.id) == row.plan.has_school(user.id)
+      and identical(saved.leavers, row.leavers)
+  }
+
+  prove if db.tours.row(id) is some(row) {
     every slot: Slot {
       fair.is_joining_price(row.plan, user.id, slot, saved.plan.price_for(user.id, slot).units)
     }
