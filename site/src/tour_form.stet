@@ -72,7 +72,9 @@ view EditTourScreen(id: Text) at "/tours/{id}/edit" in Settings {
     }
   >
     <ListingFields listing={edit @draft.listing}/>
-    <div class="card"><DayPicker days={edit @draft.days} zone={@tour.zone} saved={@terms.days}/></div>
+    <div class="card">
+      <DayPicker days={edit @draft.days} zone={@tour.zone} saved={@terms.days}/>
+    </div>
     <CostFields costs={edit @draft.costs} day_count={@draft.days.size}/>
     if @draft.costs.value() != @terms.costs {
       <p class="alert warning">
