@@ -1,7 +1,7 @@
 # Notes
 
 ## Open questions
-None.
+- Does a pledge fix an account as a school for good, or only while it waits? For now it's for good, as a commitment does even once it's withdrawn.
 
 ## Rules that must always hold
 ### Money
@@ -11,27 +11,32 @@ None.
 - A school pays the lowest of its ceiling and each share that it has had since it committed. So after a withdrawal, newcomers first close the author's gap, and then lower prices again.
 - A school whose visit the author canceled never pays more than it did, if it comes back to that tour for a visit that's no longer.
 - A withdrawal changes no other school's price, and isn't charged to those who join later. The gap falls to the author.
-- A commitment goes through only if the price is the same as the one on the librarian's screen, or lower.
+- A commitment goes through only if the price is the same as the one on the librarian's screen, or lower. For a pledge, that price is its limit.
 - Together, the schools never pay more than the tour costs.
 - Prices are final when the tour's last day ends, or it's canceled. Until then even a school that has had its visit gains from a newcomer.
 
 ### Bookings
 - No half-day is given to two schools, and no school is on a tour twice.
-- Nobody commits for a school but its own librarian, and nobody moves its visit.
+- Nobody commits for a school but its own librarian, who may do so ahead by a pledge, and nobody moves its visit.
 - Nobody commits to a canceled tour, or to a day that has begun.
 - No school commits to a disabled author's tour, or is sent that author's contact details.
 
+### Pledges
+- A pledge commits a school only to the time that it chose, at no more than its limit, and never once it has lapsed or been taken back.
+- Unless the tour is suspended, no group that could be committed is left waiting.
+- Nobody but its school is shown a pledge's limit.
+
 ### Who may see and do what
 - **A visitor** can only join or sign in.
-- **Everyone who is signed in** sees each tour, its costs, which schools are on it, and what joining would cost.
-- **A librarian** commits and withdraws their own school. They aren't shown another school's price, ceiling or held price. But anyone who is signed in can work a price out from the schedule, unless a withdrawal, a cancellation or higher costs have left it below its share.
+- **Everyone who is signed in** sees each tour, its costs, which schools are on it, which have pledged to which time, and what joining would cost.
+- **A librarian** commits, pledges and withdraws their own school. They aren't shown another school's price, ceiling or held price. But anyone who is signed in can work a price out from the schedule, unless a withdrawal, a cancellation or higher costs have left it below its share.
 - **An author** posts tours, and changes or cancels only their own. On those they see each school's price and what's uncovered, and can cancel a visit.
 - **Contact details** pass only between an author and a school that has a visit on their tour.
 - **Staff** see accounts' email addresses, disable accounts, and can cancel any tour. They're shown no school's price, and nobody's contact details. **Admins** also give out roles.
 
 ## Other rules
 - Nobody vouches for schools or authors. Anyone with an email address can be either.
-- An account is one author or one school. It can switch until it first posts a tour or commits to one.
+- An account is one author or one school. It can switch until it first posts a tour, or commits or pledges to one.
 - Amounts are in US dollars, and each cost is at most $100,000. The app takes no payments.
 - When a cost doesn't divide evenly, the schools that committed first pay the odd cents.
 - A school books a morning, an afternoon or a full day. A full day is two fees, one share of travel and the whole night.
@@ -47,8 +52,21 @@ None.
 - That school's price is then held for it on that tour, and the author is warned of that first. Any free time that's no longer than the canceled visit costs it the lower of that price and a newcomer's share, as both ceiling and price. The gap falls to the author, and other prices fall as for any newcomer. A withdrawal holds nothing, and nor does a cancellation from before prices were held.
 - A school sees its held price wherever it's shown what joining would cost, but its invitations quote a newcomer's share. The notice and mail about the cancellation give it too, even if no time is free just then. A school that's back on the tour, or has left it twice, is shown what the next school would pay.
 - Canceling a tour cancels the visits from that day on, and can't be undone. Earlier visits are still owed, and its empty nights no longer count as uncovered.
-- While its author is disabled, a tour that hasn't ended or been canceled is marked "Suspended", offers no times and refuses commitments. On all of that author's tours, a school that has a visit sees a warning to check before paying, in place of the contact details, on its screen and its statement. Visits and prices stay, schools can withdraw, and staff can cancel the tour. Enabling the author undoes all of this.
-- A disabled school keeps its visits.
+- While its author is disabled, a tour that hasn't ended or been canceled is marked "Suspended", offers no times and refuses commitments. It keeps its pledges, which can be taken back, but none is made, changed or committed. On all of that author's tours, a school that has a visit sees a warning to check before paying, in place of the contact details, on its screen and its statement. Visits and prices stay, schools can withdraw, and staff can cancel the tour. Enabling the author undoes all of this.
+- A disabled school keeps its visits, but its pledges lapse.
 - A school and its author both get an email when a visit is booked. When one of them calls it off, the other does. A fall in price or a rise in costs gets no email of its own. Mail can arrive out of order, so one that was held up ends with its reader's newer notices.
 - A dialog, a notice or a mail that names a visit's day gives its year. Notices that were saved without one stay as they are.
-- The first screen lists the 60 soonest tours that match the search. A tour shows each person their latest 200 notices. Once a school has 100 there, it gets no more about falling prices or higher costs.
+- The first screen lists the 60 soonest tours that match the search. A tour shows each person their latest 200 notices. Once a school has 100 there, it gets no more about falling prices, higher costs or lapsed pledges.
+
+### Pledging
+- A school that could commit to a time may pledge to it instead. It gives a limit, and a last day from today to the day before the visit, in the tour's zone. The dialog says that this can book the school without asking again.
+- A school has one pledge on a tour at most, and it can't overlap another school's.
+- The dialog shows today's price, the price if all the other pledges were committed first, and the least, if each other free half-day were taken first. Each counts a held price. A limit below the least is refused, in a change too, but a waiting pledge stays if the least rises past it.
+- A waiting pledge owes nothing, changes no price, shares no contact details, counts in none of the author's totals, and stops nobody from committing to its time.
+- A school can change its pledge's limit, last day or time, which puts it last in the order. It can also take it back, which doesn't count as leaving. Both are refused if the pledge on its screen has since been committed, changed or taken back, or has lapsed. Pledging, changing and taking back send nothing.
+- Whenever some pledges could be committed together, each within its limit, the largest such group is committed at once, even a group of one. The rest are then tried again. An ordinary commitment or an edit goes through first, and may then bring a group in.
+- A group joins in the order of its pledges. Each school's ceiling and price are its share with the whole group on the tour, or its held price if that applies and is lower. From then on they're ordinary visits.
+- Each of those bookings gets the usual notices and mail. A school that was already on the tour gets one notice of its whole fall, and so does one that has only just joined, if a group follows it in. A school that an edit brings in isn't told which costs that edit raised.
+- A pledge lapses for good when another school books any of its time, its day is dropped or the tour is canceled, and its school gets a notice and a mail saying why. It lapses with neither when its last day ends or its school is disabled. A school's own commitment replaces its pledge.
+- Only its school is shown a pledge's limit and last day. It sees a waiting pledge on the tour and in "Our visits". The tour tells it that its latest pledge has lapsed, until it pledges again or commits. A tour that it has only pledged to leaves "Our visits" when the pledge ends.
+- A tour's card gives the number of its waiting pledges.
