@@ -53,7 +53,7 @@ pub fn Model.has_room(self, school: School, day: Int, session: Session) -> Bool 
 }
 
 // Deals each cost out a cent at a time, like cards.
-fn Model.hands(self) -> List<Int> {
+pub fn Model.hands(self) -> List<Int> {
   if @booked.is_empty() { return [] }
   var hands = @booked.map(it => if it.session is :full_day { 2 * @fee } else { @fee })
   for cent in 0..@travel { hands[cent % hands.size] += 1 }

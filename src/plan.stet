@@ -4,6 +4,7 @@ import time { Date }
 import ../share/money { Cost, Usd, part_of }
 import ../share/slots { Slot }
 import ./fair
+import ./pledge { Pledge }
 import ./sound { is_sound }
 
 pub data Costs { travel: Cost, night: Cost, fee: Cost }
@@ -68,7 +69,27 @@ pub fn Plan.quote(self, slot: Slot) -> Share {
 pub fn Plan.price_for(self, school_id: Str, slot: Slot) -> Usd {
   claim fair.is_joining_price(self, school_id, slot, result.units)
 
-  var price = @quote(slot).total
+  @held_down(school_id, slot, @quote(slot).total)
+}
+
+// What the school at `index` would commit at, if the whole `group` joined in its order.
+pub fn Plan.price_in(self, group: [Pledge], index: Size) -> Usd {
+  require index < group.size
+
+  Pledge { school_id, slot, .. } = group[index]
+  booked = schools_on(@visits, slot.day)
+  on_tour = Turn { count: @visits.size + group.size, place: @visits.size + index }
+  on_day = Turn {
+    count: booked + group.count(it => it.slot.day == slot.day),
+    place: booked + group[..index].count(it => it.slot.day == slot.day),
+  }
+
+  @held_down(school_id, slot, @costs.share(slot, on_tour, on_day).total)
+}
+
+// The lower of a school's `share` and any price that's held for it.
+fn Plan.held_down(self, school_id: Str, slot: Slot, share: Usd) -> Usd {
+  var price = share
   for was in @canceled {
     is_no_longer = slot.session.half_days <= was.slot.session.half_days
     if was.school_id == school_id and is_no_longer { price = min(price, was.price) }
@@ -140,6 +161,18 @@ pub fn Plan.commit(edit self, id: Str, school_id: Str, slot: Slot, accepted: Usd
   @visits.push(Visit { id, school_id, slot, ceiling: price, price })
   @lower_prices()
   price
+}
+
+// Adds the schools together, so that each one's ceiling already counts the others.
+pub fn Plan.commit_group(edit self, group: [Pledge]) {
+  newcomers = List.filled_by(group.size, i => {
+    Pledge { id, school_id, slot, .. } = group[i]
+    price = @price_in(group, i)
+    Visit { id, school_id, slot, ceiling: price, price }
+  })
+
+  @visits += newcomers
+  @lower_prices()
 }
 
 // The other schools keep their prices, so the gap falls to the author.

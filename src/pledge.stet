@@ -1,0 +1,8 @@
+// A commitment that a school gives ahead, which waits until its price is low enough.
+import time { Date }
+import ../share/money { Usd }
+import ../share/slots { Slot }
+
+// If it's committed, its visit takes over its id.
+pub data Pledge { id: Text, school_id: Text, slot: Slot, limit: Usd, last_day: Date }
+  where last_day < slot.day
