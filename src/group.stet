@@ -2,6 +2,17 @@
 import ./plan { Plan }
 import ./pledge { Pledge }
 
+// Commits groups until none is left. A school that was left out of one then comes later in line,
+// which can save it an odd cent.
+pub fn commit_all(edit plan: Plan, edit pledges: List<Pledge>) {
+  loop {
+    group = largest_group(plan, pledges)
+    if group.is_empty() { return }
+    plan.commit_group(group)
+    pledges.retain(it => not group.has(it))
+  }
+}
+
 // The most of these `pledges` that can join together, each within its limit, in their order.
 //
 // No price falls when a school drops out. So one that's over its limit now is over it in any

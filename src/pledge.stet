@@ -6,3 +6,8 @@ import ../share/slots { Slot }
 // If it's committed, its visit takes over its id.
 pub data Pledge { id: Text, school_id: Text, slot: Slot, limit: Usd, last_day: Date }
   where last_day < slot.day
+
+pub type Cause = time_booked | day_dropped | tour_canceled | ran_out | school_disabled
+
+// What's kept of a pledge that has lapsed, to tell its school.
+pub data Lapse { slot: Slot, cause: Cause }

@@ -5,7 +5,9 @@ import ../share/slots { Session, Slot }
 import ../share/zones { Zone }
 import ./coverage { Coverage, coverage_of }
 import ./fair
+import ./group
 import ./plan { Plan, schools_on }
+import ./pledge { Cause, Lapse, Pledge }
 import ./sound { is_sound }
 
 pub const max_days = 20
@@ -30,6 +32,12 @@ pub data Tour {
   plan: Plan,
   leavers: List<Text> = [],  // A school's id, for each time that it has left.
   is_canceled: Bool = false,
+
+  // In the order in which they were made or last changed. One whose last day has ended stays here
+  // until the next change that looks at them, so only show those from `waiting`.
+  pledges: List<Pledge> = [],
+  pledgers: List<Text> = [],         // The id of each school that has ever pledged.
+  lapses: Map<Text, Lapse> = Map(),  // By school, if its latest pledge has lapsed.
 }
 
 pub fn Tour.remove_school(edit self, school_id: Str) {
@@ -124,3 +132,47 @@ pub fn Tour.status(self, today: Date) -> Status {
 }
 
 pub fn Tour.is_over(self, today: Date) -> Bool { @status(today) is :finished | :canceled }
+
+// ## Pledges
+
+pub fn Tour.waiting(self, today: Date) -> List<Pledge> {
+  @pledges.filter(it => it.last_day >= today)
+}
+
+// It takes the place of any that its school had, and goes last.
+pub fn Tour.add_pledge(edit self, added: Pledge) {
+  @forget_pledge(added.school_id)
+  @pledges.push(added)
+  if not @pledgers.has(added.school_id) { @pledgers.push(added.school_id) }
+}
+
+pub fn Tour.forget_pledge(edit self, school_id: Str) {
+  @pledges.retain(it => it.school_id != school_id)
+  _ = @lapses.swap_remove(school_id)
+}
+
+// This has to follow any change that could end a pledge or lower its price.
+pub fn Tour.settle_pledges(edit self, today: Date) {
+  @lapse_pledges(today)
+  group.commit_all(edit @plan, edit @pledges)
+}
+
+pub fn Tour.lapse_pledges(edit self, today: Date) {
+  var lapses = @lapses
+  for it in @pledges {
+    if @cause_to_lapse(it, today) is some(cause) {
+      lapses[it.school_id] = Lapse { slot: it.slot, cause }
+    }
+  }
+
+  @pledges = @pledges.filter(it => @cause_to_lapse(it, today) is none)
+  @lapses = lapses
+}
+
+// Running out comes first, since that happened at midnight, before whatever has happened now.
+fn Tour.cause_to_lapse(self, made: Pledge, today: Date) -> Cause? {
+  if made.last_day < today { return :ran_out }
+  if @is_canceled { return :tour_canceled }
+  if not @plan.days.has(made.slot.day) { return :day_dropped }
+  if @plan.is_free(made.slot) { none } else { :time_booked }
+}

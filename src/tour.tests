@@ -1,4 +1,6 @@
 // The mutations and the store's rules both go by `today_in`, so no proof would notice a slip in it.
+import ./group { pledge_by }
+import ./plan { april, empty_plan, slot_on }
 import ./state { adas_tour }
 
 // How many hours each zone is behind UTC, in January and in July.
@@ -21,4 +23,37 @@ test "a tour's day begins at midnight in its own zone, in winter and in summer" 
     expect saved.today(midnight) == day
     expect day.plus_days(-1) == saved.today(midnight - 1ms)
   }
+}
+
+// ## Pledges
+
+test "once a group is committed, the rest are tried again" {
+  var saved = Tour { ..adas_tour(), plan: empty_plan() }
+  saved.plan.costs.travel = 600.01
+  saved.add_pledge(pledge_by("oak", 5, :morning, 775))
+  saved.add_pledge(pledge_by("elm", 5, :afternoon, 1150.01))
+  saved.add_pledge(pledge_by("ash", 6, :morning, 700))
+  saved.settle_pledges(april(1))
+  expect saved.plan.visits.map(it => "{it.school_id} {it.ceiling} {it.price}")
+    == ["elm 1150.01 775.01", "oak 775.00 775.00"]
+  expect saved.pledges.map(it => it.school_id) == ["ash"] and saved.lapses.is_empty()
+}
+
+test "a pledge lapses for its first cause, and isn't committed" {
+  cause = each(Cause.time_booked, :day_dropped, :tour_canceled)
+  is_late = each(false, true)
+  var saved = Tour { ..adas_tour(), plan: empty_plan() }
+  saved.add_pledge(pledge_by("oak", 5, :full_day, 9999))
+  match cause {
+    :time_booked => _ = saved.plan.commit("1", "elm", slot_on(5, :afternoon), 1150)
+    :day_dropped => saved.plan.days = [april(6)]
+    else => saved.cancel_from(april(1))
+  }
+
+  saved.settle_pledges(april(if is_late { 2 } else { 1 }))
+  expect saved.pledges.is_empty() and not saved.plan.has_school("oak")
+  expect saved.lapses.get("oak")?.cause == if is_late { Cause.ran_out } else { cause }
+
+  saved.add_pledge(pledge_by("oak", 6, :morning, 700))
+  expect saved.lapses.is_empty() and saved.pledgers == ["oak"]
 }
