@@ -7,6 +7,7 @@ import time { Date }
 import ../share/money { Cost }
 import ../share/slots { Slot }
 import ./plan { Costs, Plan, Visit }
+import ./pledge { Pledge }
 
 // What a school gets if `cost` is dealt out a cent at a time, along a line that has `ahead` schools
 // before it and `behind` after it.
@@ -59,10 +60,59 @@ pub fn is_held(canceled: Visit, school_id: Str, slot: Slot) -> Bool {
 
 // A school joins at the lowest of a newcomer's share and any price that's held for it.
 pub fn is_joining_price(plan: Plan, school_id: Str, slot: Slot, cents: Int) -> Bool {
-  cents <= quote(plan, slot)
-    and plan.canceled.all(was => not is_held(was, school_id, slot) or cents <= was.price.units)
-    and (cents == quote(plan, slot)
-      or plan.canceled.any(was => is_held(was, school_id, slot) and cents == was.price.units))
+  is_lowest(plan.canceled, school_id, slot, quote(plan, slot), cents)
+}
+
+// Whether `cents` is the lowest of a school's `full_share` and any price that's held for it.
+pub fn is_lowest(
+  canceled: [Visit],
+  school_id: Str,
+  slot: Slot,
+  full_share: Int,
+  cents: Int,
+) -> Bool {
+  cents <= full_share
+    and canceled.all(was => not is_held(was, school_id, slot) or cents <= was.price.units)
+    and (cents == full_share
+      or canceled.any(was => is_held(was, school_id, slot) and cents == was.price.units))
+}
+
+// ## Groups
+
+// The share that the school at `index` had when only the first `count` schools had joined.
+pub fn share_among(plan: Plan, index: Size, count: Size) -> Int {
+  require index < count <= plan.visits.size
+
+  slot = plan.visits[index].slot
+  (ahead, behind) = (plan.visits[..index], plan.visits[index + 1..count])
+  fee(plan.costs, slot)
+    + part(plan.costs.travel, index, count - index - 1)
+    + part(plan.costs.night, count_on(ahead, slot.day), count_on(behind, slot.day))
+}
+
+pub fn pledged_on(pledges: [Pledge], day: Date) -> Size { pledges.count(it => it.slot.day == day) }
+
+// The share of the school at `index`, if its whole group went on the end of both lines.
+pub spec fn share_in(plan: Plan, group: [Pledge], index: Size) -> Int {
+  require index < group.size
+
+  slot = group[index].slot
+  ahead = count_on(plan.visits, slot.day) + pledged_on(group[..index], slot.day)
+  fee(plan.costs, slot)
+    + part(plan.costs.travel, plan.visits.size + index, group.size - index - 1)
+    + part(plan.costs.night, ahead, pledged_on(group[index + 1..], slot.day))
+}
+
+pub spec fn is_within_limit(plan: Plan, group: [Pledge], index: Size) -> Bool {
+  require index < group.size
+
+  Pledge { school_id, slot, limit, .. } = group[index]
+  share_in(plan, group, index) <= limit.units
+    or any was in plan.canceled { is_held(was, school_id, slot) and was.price <= limit }
+}
+
+pub spec fn can_join(plan: Plan, group: [Pledge]) -> Bool {
+  every i in 0..group.size { is_within_limit(plan, group, i) }
 }
 
 // ## Totals

@@ -1,9 +1,11 @@
-// What's true of every saved plan. `State.rules` proves that no mutation breaks it, and
+// What's true of every saved tour. `State.rules` proves that no mutation breaks it, and
 // `State.invariants` tests each part, which also covers the rows that a server starts with.
 import time { Date }
 import ../share/slots { Slot }
 import ./fair
+import ./group
 import ./plan { Plan, Visit }
+import ./pledge { Pledge }
 
 pub spec fn is_sound(plan: Plan) -> Bool {
   are_in_order(plan.days)
@@ -37,6 +39,40 @@ pub fn can_both_be_booked(one: Slot, other: Slot) -> Bool {
 
 pub spec fn is_within_shares(plan: Plan) -> Bool {
   every i in 0..plan.visits.size { plan.visits[i].price.units <= fair.share(plan, i) }
+}
+
+// ## Pledges
+
+// Any or all of these could be booked, if their limits allowed.
+pub spec fn are_open(plan: Plan, pledges: [Pledge]) -> Bool {
+  (every it in pledges { is_open(plan, it) }) and are_all_compatible(pledges)
+}
+
+pub fn is_open(plan: Plan, made: Pledge) -> Bool {
+  plan.days.has(made.slot.day) and plan.visits.all(visit => {
+    visit.school_id != made.school_id and can_both_be_booked(visit.slot, made.slot)
+  })
+}
+
+pub spec fn are_all_compatible(pledges: [Pledge]) -> Bool {
+  every j in 0..pledges.size {
+    every i in 0..j { are_compatible(pledges[i], pledges[j]) }
+  }
+}
+
+pub fn are_compatible(one: Pledge, other: Pledge) -> Bool {
+  one.school_id != other.school_id and can_both_be_booked(one.slot, other.slot)
+}
+
+// However some of these are chosen, they can't join together, each within its limit.
+pub spec fn are_settled(plan: Plan, pledges: [Pledge]) -> Bool {
+  every chosen: List<Pledge> {
+    among(pledges, chosen).size == 0 or not fair.can_join(plan, among(pledges, chosen))
+  }
+}
+
+pub spec fn among(pledges: [Pledge], chosen: [Pledge]) -> [Pledge] {
+  pledges.filter(it => chosen.has(it))
 }
 
 // ## The tests that run
@@ -82,6 +118,23 @@ pub fn has_no_price_above_share(plan: Plan) -> Bool {
   }
 
   true
+}
+
+pub fn has_open_pledges(plan: Plan, pledges: [Pledge]) -> Bool {
+  claim result == are_open(plan, pledges)
+
+  for j, later in pledges {
+    if not is_open(plan, later) { return false }
+    if not pledges[..j].all(it => are_compatible(it, later)) { return false }
+  }
+
+  true
+}
+
+pub fn has_no_ready_group(plan: Plan, pledges: [Pledge]) -> Bool {
+  claim result == are_settled(plan, pledges)
+
+  group.largest_group(plan, pledges).is_empty()
 }
 
 // This doesn't call `coverage_of`, which is what the author is shown.

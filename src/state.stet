@@ -8,7 +8,7 @@ import server/store
 import ../share/money { Usd }
 import ./plan { Plan }
 import ./roles { Role }
-import ./sound { is_sound }
+import ./sound
 import ./tour { Paragraph, Place, Tour }
 import ./tour_rules
 
@@ -25,7 +25,7 @@ pub type ShortText = Text where it.char_count() <= 200, "Keep this to 200 charac
 
 pub data Contact { email: Text, phone: ShortText, address: ShortText, notes: Paragraph }
 
-// `people` has a tour's author, and each school that is or was on it.
+// `people` has a tour's author, and each school that is or was on it, or has pledged to it.
 pub data TourIndexes { last_day: store.Index<time.Date>, people: store.Index<Text> }
 
 pub TourIndexes is store.Indexes<Text, Tour> {
@@ -34,6 +34,7 @@ pub TourIndexes is store.Indexes<Text, Tour> {
     @people.add(saved.author_id)
     for visit in saved.plan.visits { @people.add(visit.school_id) }
     for school_id in saved.leavers { @people.add(school_id) }
+    for school_id in saved.pledgers { @people.add(school_id) }
   }
 }
 
@@ -127,8 +128,40 @@ pub State is saved_state.Stored {
       tour_rules.joins_fairly(earlier, current.plan, tx.user_id, earlier.today(tx.now))
     })
 
-    kept_joins = tx.keeps_rule("a school commits for itself, in time, at the quote", fair_joins)
+    kept_joins = tx.keeps_rule(
+      "a school commits for itself or by its pledge, in time, at its share",
+      fair_joins,
+    )
     proved require kept_joins
+
+    only_own_pledges = tours.all_changes(before.tours, (_, old_tour, new_tour) => {
+      current = new_tour else return true
+      earlier = old_tour else return current.pledges.is_empty()
+      if before.disabled.has(tx.user_id) or before.disabled.has(earlier.author_id) {
+        return current.pledges.all(it => earlier.pledges.has(it))
+      }
+
+      tour_rules.adds_only_own_pledge(earlier, current, tx.user_id)
+    })
+
+    kept_pledges = tx.keeps_rule(
+      "only its school makes a pledge, while both sides are enabled",
+      only_own_pledges,
+    )
+    proved require kept_pledges
+
+    pledges_wait = all_edited_tours(before, after, (earlier, current) => {
+      earlier.pledges.all(it => {
+        current.pledges.has(it)
+          or it.school_id == tx.user_id
+          or disabled.has(it.school_id)
+          or tour_rules.may_end(it, current, earlier.today(tx.now))
+      })
+    })
+
+    kept_waiting =
+      tx.keeps_rule("a pledge waits until it's committed, lapses or is taken back", pledges_wait)
+    proved require kept_waiting
 
     none_join = all_edited_tours(before, after, (earlier, current) => {
       not before.disabled.has(earlier.author_id)
@@ -224,6 +257,12 @@ pub State is saved_state.Stored {
     within_shares = all_saved_plans(before, after, sound.has_no_price_above_share)
     checks.guard_rule("no school pays more than its share", within_shares)
 
+    only_open_pledges = all_saved_tours(before, after, has_only_open_pledges)
+    checks.guard_rule("a pledge only waits for a time that it could book", only_open_pledges)
+
+    none_ready = all_saved_tours(before, after, it => sound.has_no_ready_group(it.plan, it.pledges))
+    checks.guard_rule("no group that could be committed is left waiting", none_ready)
+
     // So a server only starts on valid rows. The guards above see to that too, but the prover can't
     // follow them through a start.
     all_sound = before.tours.size() > 0 or after.has_sound_tours()
@@ -240,24 +279,37 @@ inline fn all_edited_tours(before: State, after: State, rule: fn(Tour, Tour) -> 
   })
 }
 
-// Tests the plan of each tour that a change has added or edited.
-inline fn all_saved_plans(before: State, after: State, rule: fn(Plan) -> Bool) -> Bool {
+// Tests each tour that a change has added or edited.
+inline fn all_saved_tours(before: State, after: State, rule: fn(Tour) -> Bool) -> Bool {
   after.tours.all_changes(before.tours, (_, _, new_tour) => {
     current = new_tour else return true
-    rule(current.plan)
+    rule(current)
   })
+}
+
+inline fn all_saved_plans(before: State, after: State, rule: fn(Plan) -> Bool) -> Bool {
+  all_saved_tours(before, after, saved => rule(saved.plan))
+}
+
+fn has_only_open_pledges(saved: Tour) -> Bool {
+  if saved.is_canceled { return saved.pledges.is_empty() }
+  sound.has_open_pledges(saved.plan, saved.pledges)
 }
 
 pub spec fn State.is_valid(self) -> Bool {
   every id: Text {
-    if @tours.row(id) is some(saved) { is_sound(saved.plan) }
+    if @tours.row(id) is some(saved) { saved.is_valid() }
   }
 }
 
 fn State.has_sound_tours(self) -> Bool {
   claim if result { @is_valid() }
 
-  @tours.all().values().all(saved => sound.has_no_flaw(saved.plan))
+  @tours.all().values().all(saved => {
+    sound.has_no_flaw(saved.plan)
+      and has_only_open_pledges(saved)
+      and sound.has_no_ready_group(saved.plan, saved.pledges)
+  })
 }
 
 pub proof fn new_state_is_valid() { claim State {}.is_valid() }

@@ -3,7 +3,9 @@
 // test names the one that has to refuse it.
 import ../share/money { Usd }
 import ../share/slots { Slot }
-import ./plan { Costs, Visit, april, plan_for_three, slot_on }
+import ./group { pledge_by }
+import ./plan { Costs, Visit, april, empty_plan, plan_for_three, slot_on }
+import ./pledge { Pledge }
 import ./tour { Listing }
 
 // Oak and Elm share April 5 at $675 each, and Ash has the morning of April 6 at $750.
@@ -119,7 +121,7 @@ fn add_fir(edit saved: Tour, day: Int, prices: [Usd]) {
 }
 
 test "a school commits for itself, in time, at the quote" {
-  rule = "a school commits for itself, in time, at the quote"
+  rule = "a school commits for itself or by its pledge, in time, at its share"
   expect by("fir", day: each(1, 5)).change(it => add_fir(edit it, 6, [625; 4])) == allowed
   expect by("fir", day: 6).change(it => it.plan.visits.push(firs_visit(6, 625))) == rule
   expect by("ada").change(it => it.plan.visits.push(firs_visit(6, 625))) == rule
@@ -154,7 +156,7 @@ fn add_visit(edit saved: Tour, school_id: Str, slot: Slot, price: Usd) {
 }
 
 test "a school commits at its own held price, and only for a visit that's no longer" {
-  rule = "a school commits for itself, in time, at the quote"
+  rule = "a school commits for itself or by its pledge, in time, at its share"
   (oak, morning) = (by("oak").given(cancel_oak_and_raise_fee), slot_on(5, :morning))
   expect oak.change(it => add_visit(edit it, "oak", morning, 675)) == allowed
   expect oak.change(it => add_visit(edit it, "oak", morning, each(674.99, 675.01, 975))) == rule
@@ -251,6 +253,69 @@ test "prices are final once a tour has ended or been canceled" {
   expect by("ada", day: 6).given(it => it.cancel_from(april(6))).change(halve_travel) == rule
 }
 
+// ## Pledges
+
+// On an empty tour, Oak has pledged $775 for Monday morning, until April 1.
+fn only_oaks_pledge(edit saved: Tour) {
+  saved.plan = empty_plan()
+  saved.add_pledge(pledge_by("oak", 5, :morning, 775))
+}
+
+// Commits Oak, whatever it has pledged, and then Elm for the other half of that day.
+fn commit_pair(edit saved: Tour, day: Int) {
+  saved.pledges.clear()
+  saved.plan.commit_group([
+    pledge_by("oak", day, :morning, 0),
+    pledge_by("elm", day, :afternoon, 0),
+  ])
+}
+
+test "a pledge commits its school only to its time, within its limit, until its last day" {
+  rule = "a school commits for itself or by its pledge, in time, at its share"
+  elm = by("elm").given(only_oaks_pledge)
+  expect elm.change(it => commit_pair(edit it, 5)) == allowed
+  expect elm.change(it => commit_pair(edit it, 6)) == rule
+  expect Attempt { ..elm, day: 2 }.change(it => commit_pair(edit it, 5)) == rule
+  expect elm.given(it => { it.pledges[0].limit = 774.99 }).change(it => commit_pair(edit it, 5))
+    == rule
+  expect elm.given(it => it.forget_pledge("oak")).change(it => commit_pair(edit it, 5)) == rule
+  expect elm.given(it => { it.pledges[0].school_id = "ash" }).change(it => commit_pair(edit it, 5))
+    == rule
+
+  // Its limit would allow this ceiling, but that was never its share.
+  expect rule == elm.given(it => { it.pledges[0].limit = 800 }).change(it => {
+    commit_pair(edit it, 5)
+    it.plan.visits[0].ceiling = 800
+  })
+}
+
+test "only its school makes a pledge, while both sides are enabled" {
+  rule = "only its school makes a pledge, while both sides are enabled"
+  expect by("fir").change(add_firs_pledge) == allowed
+  expect by(each("ada", "oak"), each(Role.all)).change(add_firs_pledge) == rule
+  expect Attempt { ..by("fir"), disabled_id: each("ada", "fir") }.change(add_firs_pledge) == rule
+  expect by("ada").given(add_firs_pledge).change(it => { it.pledges[0].limit = 601 }) == rule
+
+  pledged = by("ada").given(only_oaks_pledge).saved
+  expect by("ada").edit_state(it => it.tours.put("2", pledged)) == rule
+}
+
+fn add_firs_pledge(edit saved: Tour) { saved.add_pledge(pledge_by("fir", 6, :afternoon, 600)) }
+
+test "a pledge waits until it's committed, lapses or is taken back" {
+  rule = "a pledge waits until it's committed, lapses or is taken back"
+  for (attempt, verdict) in [
+    (by("fir"), allowed),
+    (by("ada"), rule),
+    (by("oak"), rule),
+    (by("ada", day: 2), allowed),
+    (by("clerk", :staff), rule),
+    (Attempt { ..by("clerk", :staff), disabled_id: "fir" }, allowed),
+  ] {
+    expect attempt.given(add_firs_pledge).change(it => it.pledges.clear()) == verdict
+  }
+}
+
 // ## Invariants
 
 // The rules would refuse these flaws first, so this begins with one, and makes a harmless change.
@@ -290,4 +355,31 @@ test "no school pays more than its share" {
   rule = "no school pays more than its share"
   expect if_saved(it => set_prices(edit it, [600, 675, 750])) == allowed
   expect if_saved(it => set_prices(edit it, [600, 675.01, 750])) == rule
+}
+
+test "a pledge only waits for a time that it could book" {
+  rule = "a pledge only waits for a time that it could book"
+  expect if_saved(add_firs_pledge) == allowed
+  flawed: List<Pledge> = each(
+    [pledge_by("fir", 6, :full_day, 0)],
+    [pledge_by("fir", 7, :morning, 0)],
+    [pledge_by("oak", 6, :afternoon, 0)],
+    [pledge_by("fir", 6, :afternoon, 0), pledge_by("yew", 6, :afternoon, 0)],
+  )
+
+  expect if_saved(it => { it.pledges = flawed }) == rule
+
+  expect by("oak")
+      .given(only_oaks_pledge)
+      .change(it => it.pledges.push(pledge_by("oak", 6, :morning, 0)))
+    == rule
+  expect by("ada").given(add_firs_pledge).change(it => it.cancel_from(april(1))) == rule
+}
+
+test "no group that could be committed is left waiting" {
+  rule = "no group that could be committed is left waiting"
+  elm = by("elm").given(only_oaks_pledge)
+  expect elm.change(it => it.add_pledge(pledge_by("elm", 5, :afternoon, 774.99))) == allowed
+  expect elm.change(it => it.add_pledge(pledge_by("elm", 5, :afternoon, 775))) == rule
+  expect by("ada").given(only_oaks_pledge).change(it => { it.plan.costs.fee = 25 }) == rule
 }

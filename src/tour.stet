@@ -8,7 +8,7 @@ import ./fair
 import ./group
 import ./plan { Plan, schools_on }
 import ./pledge { Cause, Lapse, Pledge }
-import ./sound { is_sound }
+import ./sound { are_open, are_settled, is_sound }
 
 pub const max_days = 20
 
@@ -38,6 +38,14 @@ pub data Tour {
   pledges: List<Pledge> = [],
   pledgers: List<Text> = [],         // The id of each school that has ever pledged.
   lapses: Map<Text, Lapse> = Map(),  // By school, if its latest pledge has lapsed.
+}
+
+// What's true of every saved tour.
+pub spec fn Tour.is_valid(self) -> Bool {
+  is_sound(@plan)
+    and are_open(@plan, @pledges)
+    and are_settled(@plan, @pledges)
+    and (not @is_canceled or @pledges.size == 0)
 }
 
 pub fn Tour.remove_school(edit self, school_id: Str) {

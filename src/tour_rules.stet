@@ -2,7 +2,9 @@
 // repeated in its rule.
 import time { Date }
 import ./fair
-import ./plan { Plan }
+import ./plan { Plan, Visit }
+import ./pledge { Pledge }
+import ./sound
 import ./tour { Tour }
 
 // A school that stays on a tour keeps its time and its ceiling, at a price that's no higher.
@@ -44,12 +46,51 @@ fn falls_to_share(earlier: Plan, current: Plan, index: Size) -> Bool {
 pub fn joins_fairly(earlier: Tour, current: Plan, user_id: Str, today: Date) -> Bool {
   current.visits.all(visit => {
     earlier.plan.has_school(visit.school_id)
-      or (visit.school_id == user_id
-        and fair.is_joining_price(earlier.plan, user_id, visit.slot, visit.ceiling.units)
-        and visit.price == visit.ceiling
+      or ((visit.school_id == user_id or earlier.pledges.any(it => allows(it, visit, today)))
         and visit.slot.day > today
         and not earlier.is_canceled)
-  })
+  }) and prices_newcomers(earlier.plan, current)
+}
+
+pub fn allows(made: Pledge, visit: Visit, today: Date) -> Bool {
+  visit.school_id == made.school_id
+    and visit.slot == made.slot
+    and visit.ceiling <= made.limit
+    and today <= made.last_day
+}
+
+pub fn prices_newcomers(earlier: Plan, current: Plan) -> Bool {
+  for i, visit in current.visits {
+    if earlier.has_school(visit.school_id) { continue }
+    if i < earlier.visits.size or not is_priced_fairly(current, i) { return false }
+  }
+
+  true
+}
+
+// A newcomer's ceiling is its share with its own group on the tour, or a lower held price. A later
+// group in the same change may then have lowered its price.
+pub fn is_priced_fairly(current: Plan, index: Size) -> Bool {
+  require index < current.visits.size
+
+  Visit { school_id, slot, ceiling, price, .. } = current.visits[index]
+  if price.units != min(ceiling.units, fair.share(current, index)) { return false }
+  for count in index + 1..current.visits.size + 1 {
+    share = fair.share_among(current, index, count)
+    if fair.is_lowest(current.canceled, school_id, slot, share, ceiling.units) { return true }
+  }
+
+  false
+}
+
+// So nobody else can bring back a pledge that has lapsed or been taken back.
+pub fn adds_only_own_pledge(earlier: Tour, current: Tour, user_id: Str) -> Bool {
+  current.pledges.all(it => earlier.pledges.has(it) or it.school_id == user_id)
+}
+
+// Whether someone other than its school may end this pledge, by a change that gives `current`.
+pub fn may_end(made: Pledge, current: Tour, today: Date) -> Bool {
+  made.last_day < today or current.is_canceled or not sound.is_open(current.plan, made)
 }
 
 // A visit that the author ends has its price held for good, unless the whole tour is off.
