@@ -7,6 +7,7 @@ import server/private_rows { Private }
 import ../share/money { Usd }
 import ../share/slots { Slot }
 import ./plan { Plan, Visit }
+import ./pledge { Pledge }
 import ./roles { Role }
 import ./state { Contact, Notice, Profile, State }
 import ./tour { Status, Tour }
@@ -118,6 +119,14 @@ pub fn own_tour(db: State, user_id: Str, id: Str) -> Tour {
   saved
 }
 
+pub fn tour_to_edit(db: State, user_id: Str, id: Str) -> Tour {
+  saved = own_tour(db, user_id, id)
+
+  // An edit can be on its way as its author is disabled, and it could commit pledges.
+  if has_disabled_author(db, saved) { fail calls.forbidden("Your account is disabled.") }
+  saved
+}
+
 // Staff can too, so that they can take down a tour that isn't real.
 pub fn may_cancel(saved: Tour, user_id: Str, role: Int) -> Bool {
   is_author_of(saved, user_id) or role >= Role.staff.rank()
@@ -187,6 +196,18 @@ pub fn own_visit_index(saved: Tour, user_id: Str) -> Size? {
 pub fn tour_for_ledger(db: State, user_id: Str, tour_id: Str) -> Tour? {
   saved = tour_to_show(db, user_id, tour_id)
   if is_author_of(saved, user_id) { saved } else { none }
+}
+
+// ## Pledges
+
+pub fn tour_to_pledge_to(db: State, user_id: Str, id: Str) -> Tour {
+  // A call can be on its way as its school is disabled, and its pledge would then never lapse.
+  if db.disabled.has(user_id) { fail calls.forbidden("Your account is disabled.") }
+  tour_to_join(db, user_id, id)
+}
+
+pub fn own_pledge(saved: Tour, user_id: Str, today: Date) -> Pledge? {
+  saved.waiting(today).first_where(it => it.school_id == user_id)
 }
 
 // ## Private rows

@@ -34,14 +34,9 @@ data Message {
 fn messages(db: State, actor_id: Str, before: Tour, after: Tour) -> List<Message> {
   joined = after.plan.visits.filter(visit => not before.plan.has_school(visit.school_id))
   left = before.plan.visits.filter(visit => not after.plan.has_school(visit.school_id))
-  cause = match joined {
-    [visit, ..] => "{school_name(db, visit)} joined"
-    [] => "The author changed the costs"
-  }
-
   joined.flat_map(visit => on_joining(db, after, visit))
     + left.flat_map(visit => on_leaving(db, actor_id, after, visit))
-    + on_falling_prices(before, after, cause)
+    + on_falling_prices(db, before, after)
     + on_higher_costs(before, after)
     + on_takedown(actor_id, before, after)
 }
@@ -59,7 +54,7 @@ fn school_name(db: State, visit: Visit) -> Text { access.profile_of(db, visit.sc
 fn on_joining(db: State, after: Tour, visit: Visit) -> List<Message> {
   booking = "committed at {dollars(visit.ceiling)} ({visit.slot.label_with_year()})."
   [
-    Message { reader_id: visit.school_id, text: "You {booking}", price: visit.price },
+    Message { reader_id: visit.school_id, text: "You {booking}", price: visit.ceiling },
     Message { reader_id: after.author_id, text: "{school_name(db, visit)} {booking}" },
   ]
 }
@@ -92,19 +87,40 @@ fn on_leaving(db: State, actor_id: Str, after: Tour, visit: Visit) -> List<Messa
   ]
 }
 
-fn on_falling_prices(before: Tour, after: Tour, cause: Str) -> List<Message> {
-  after.plan.visits.filter_map(visit => {
-    earlier = try before.plan.visits.first_where(it => it.id == visit.id)
-    if visit.price == earlier.price { return none }
-    text = "{cause}, so your price fell by {dollars(earlier.price - visit.price)}."
-    some(Message {
+// A school that has only just joined can fall from its ceiling too, if a group follows it in.
+fn on_falling_prices(db: State, before: Tour, after: Tour) -> List<Message> {
+  var news = List<Message>()
+  for index, visit in after.plan.visits {
+    earlier = before.plan.visits.first_where(it => it.id == visit.id)
+    fall = (earlier?.price else visit.ceiling) - visit.price
+    if fall == 0 { continue }
+    joined = after.plan.visits[index + 1..].filter(it => not before.plan.has_school(it.school_id))
+    cause = cause_of_fall(db, joined, earlier is not none and after.plan.costs != before.plan.costs)
+    news.push(Message {
       reader_id: visit.school_id,
-      text,
+      text: "{cause}, so your price fell by {dollars(fall)}.",
       price: visit.price,
       is_mailed: false,
       is_minor: true,
     })
-  })
+  }
+
+  news
+}
+
+fn cause_of_fall(db: State, joined: [Visit], has_new_costs: Bool) -> Text {
+  schools = match joined {
+    [] => return "The author changed the costs"
+    [only] => school_name(db, only)
+    [first, second] => "{school_name(db, first)} and {school_name(db, second)}"
+    else => "{joined.size} schools"
+  }
+
+  if has_new_costs {
+    "The author changed the costs and {schools} joined"
+  } else {
+    "{schools} joined"
+  }
 }
 
 fn on_higher_costs(before: Tour, after: Tour) -> List<Message> {
@@ -117,7 +133,7 @@ fn on_higher_costs(before: Tour, after: Tour) -> List<Message> {
 
   if rises.is_empty() { return [] }
   text = "The author raised {rises.join(", and ")}. Your price won't rise, but it may fall less as others join."
-  after.plan.visits.map(visit => Message {
+  before.plan.visits.map(visit => Message {
     reader_id: visit.school_id,
     text,
     is_mailed: false,

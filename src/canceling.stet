@@ -60,5 +60,6 @@ export mutation cancel_tour(edit db: State, edit tx: Tx, seen: Seen<Stakes>) {
 
   var changed = copy saved
   changed.cancel_from(today)
+  changed.lapse_pledges(today)
   save_tour(edit db, edit tx, tour_id, saved, changed)
 }

@@ -104,9 +104,13 @@ fn last_after(others: Size) -> Turn { Turn { count: others + 1, place: others } 
 pub fn Plan.price_if_joined(self, index: Size, slots: [Slot]) -> Usd {
   require index < @visits.size
 
+  min(@visits[index].price, @if_taken(slots).share(index).total)
+}
+
+// This plan with a made-up school at each of `slots`. It's only good for working out shares.
+pub fn Plan.if_taken(self, slots: [Slot]) -> Plan {
   newcomers = slots.map(slot => Visit { id: "", school_id: "", slot, ceiling: 0, price: 0 })
-  fuller = Plan { ..self, visits: @visits + newcomers }
-  min(@visits[index].price, fuller.share(index).total)
+  Plan { ..self, visits: @visits + newcomers }
 }
 
 pub fn Plan.is_free(self, slot: Slot) -> Bool {
@@ -123,6 +127,12 @@ pub fn Plan.has_school(self, school_id: Str) -> Bool {
 // ## Changing a plan
 
 pub type Refusal = no_such_day | already_on_tour | taken | price_rose(Usd)
+
+pub fn Plan.check_open(self, school_id: Str, slot: Slot) {
+  if @has_school(school_id) { fail Refusal.already_on_tour }
+  if not @days.has(slot.day) { fail Refusal.no_such_day }
+  if not @is_free(slot) { fail Refusal.taken }
+}
 
 // Adds a school at today's price, unless that's more than the one that it `accepted`.
 pub fn Plan.commit(edit self, id: Str, school_id: Str, slot: Slot, accepted: Usd) -> Usd {
@@ -152,9 +162,7 @@ pub fn Plan.commit(edit self, id: Str, school_id: Str, slot: Slot, accepted: Usd
     fair.quote(old self, slot) == fair.share(self, @visits.size - 1)
   }
 
-  if @has_school(school_id) { fail Refusal.already_on_tour }
-  if not @days.has(slot.day) { fail Refusal.no_such_day }
-  if not @is_free(slot) { fail Refusal.taken }
+  @check_open(school_id, slot)
   price = @price_for(school_id, slot)
   if price > accepted { fail Refusal.price_rose(price) }
 

@@ -50,7 +50,7 @@ fn check_has_room(db: State, author_id: Str, now: Moment) {
 export mutation update(edit db: State, edit tx: Tx, id: Text, change: Edit<Terms>) -> Terms {
   claim if succeeds { db.tours.row(id) is some(row) and Terms(row) == result }
 
-  saved = access.own_tour(db, tx.user_id, id)
+  saved = access.tour_to_edit(db, tx.user_id, id)
   today = saved.today(tx.now)
   check_not_over(saved, today)
   terms = change.over(Terms(saved))
@@ -62,6 +62,7 @@ export mutation update(edit db: State, edit tx: Tx, id: Text, change: Edit<Terms
 
   // The store's rule needs this, and its own search doesn't always find it.
   prove if is_sound(saved.plan) { tour_rules.follows_shares(saved.plan, edited.plan) }
+  edited.settle_pledges(today)
   save_tour(edit db, edit tx, id, saved, edited)
   Terms(edited)
 }

@@ -10,6 +10,7 @@ import ./my_tours
 import ./news
 import ./notice_mail
 import ./people
+import ./pledging
 import ./posting
 import ./profiles
 import ./reset
@@ -34,6 +35,7 @@ pub fn add(edit router: backend.Router) {
   my_tours.add_routes(edit router)
   news.add_routes(edit router)
   people.add_routes(edit router)
+  pledging.add_routes(edit router)
   posting.add_routes(edit router)
   profiles.add_routes(edit router)
   reset.add_routes(edit router)

@@ -1,6 +1,7 @@
 // A tour as it's saved, and what the calendar means for it.
 import time { Date }
 import tzdata
+import ../share/money { Usd }
 import ../share/slots { Session, Slot }
 import ../share/zones { Zone }
 import ./coverage { Coverage, coverage_of }
@@ -145,6 +146,16 @@ pub fn Tour.is_over(self, today: Date) -> Bool { @status(today) is :finished | :
 
 pub fn Tour.waiting(self, today: Date) -> List<Pledge> {
   @pledges.filter(it => it.last_day >= today)
+}
+
+pub fn Tour.rival_pledges(self, school_id: Str, today: Date) -> List<Pledge> {
+  @waiting(today).filter(it => it.school_id != school_id)
+}
+
+// What a school would commit at, if each other free half-day were taken first.
+pub fn Tour.least_price(self, school_id: Str, slot: Slot, today: Date) -> Usd {
+  others = @open_half_days(today).filter(it => not it.overlaps(slot))
+  @plan.if_taken(others).price_for(school_id, slot)
 }
 
 // It takes the place of any that its school had, and goes last.

@@ -116,11 +116,13 @@ export mutation commit(
     fail calls.invalid(explain(refusal))
   }
 
+  changed.forget_pledge(tx.user_id)
+  changed.settle_pledges(saved.today(tx.now))
   save_tour(edit db, edit tx, tour_id, saved, changed)
   price
 }
 
-fn explain(refusal: Refusal) -> Text {
+pub fn explain(refusal: Refusal) -> Text {
   match refusal {
     :no_such_day => "The author isn't offering that day any more."
     :already_on_tour => "Your school is already on this tour."
