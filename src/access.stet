@@ -7,7 +7,7 @@ import server/private_rows { Private }
 import ../share/money { Usd }
 import ../share/slots { Slot }
 import ./plan { Plan, Visit }
-import ./pledge { Pledge }
+import ./pledge { Lapse, Pledge }
 import ./roles { Role }
 import ./state { Contact, Notice, Profile, State }
 import ./tour { Status, Tour }
@@ -37,8 +37,8 @@ pub fn any_tour(db: State, id: Str) -> Tour {
   find_tour(db, id) else fail calls.not_found("There's no tour at this address.")
 }
 
-// A query gets its tours from the next four functions, which wipe the prices that the user may not
-// see. A mutation needs those, so it uses `any_tour`.
+// A query gets its tours from the next four functions, which wipe the prices and limits that the
+// user may not see. A mutation needs those, so it uses `any_tour`.
 pub fn tour_to_show(db: State, user_id: Str, id: Str) -> Tour {
   hide_prices(any_tour(db, id), user_id)
 }
@@ -67,6 +67,11 @@ pub fn tours_of(db: State, user_id: Str) -> List<(Text, Tour)> {
 fn hide_prices(take saved: Tour, user_id: Str) -> Tour {
   claim identical(result, seen_by(old saved, user_id))
 
+  // The author could otherwise raise the fee to match.
+  for edit it in saved.pledges {
+    if it.school_id != user_id { it.limit = 0 }
+  }
+
   if is_author_of(saved, user_id) { return saved }
   for edit visit in saved.plan.visits {
     if visit.school_id != user_id { (visit.price, visit.ceiling) = (0, 0) }
@@ -82,7 +87,12 @@ fn hide_prices(take saved: Tour, user_id: Str) -> Tour {
 pub spec fn seen_by(saved: Tour, user_id: Str) -> Tour {
   visits = saved.plan.visits.map(visit => visit_seen_by(visit, saved.author_id, user_id))
   canceled = saved.plan.canceled.map(visit => visit_seen_by(visit, saved.author_id, user_id))
-  Tour { ..saved, plan: Plan { ..saved.plan, visits, canceled } }
+  pledges = saved.pledges.map(it => pledge_seen_by(it, user_id))
+  Tour { ..saved, plan: Plan { ..saved.plan, visits, canceled }, pledges }
+}
+
+spec fn pledge_seen_by(made: Pledge, user_id: Str) -> Pledge {
+  if user_id == made.school_id { made } else { Pledge { ..made, limit: 0 } }
 }
 
 spec fn visit_seen_by(visit: Visit, author_id: Str, user_id: Str) -> Visit {
@@ -208,6 +218,12 @@ pub fn tour_to_pledge_to(db: State, user_id: Str, id: Str) -> Tour {
 
 pub fn own_pledge(saved: Tour, user_id: Str, today: Date) -> Pledge? {
   saved.waiting(today).first_where(it => it.school_id == user_id)
+}
+
+pub fn own_lapse(saved: Tour, user_id: Str, today: Date) -> Lapse? {
+  latest =
+    saved.pledges.first_where(it => it.school_id == user_id) else return saved.lapses.get(user_id)
+  if latest.last_day < today { Lapse { slot: latest.slot, cause: :ran_out } } else { none }
 }
 
 // ## Private rows

@@ -1,16 +1,52 @@
-// How a school pledges to a tour.
+// How a school pledges to a tour, changes its pledge and takes it back.
 import calls
 import time { Date }
-import server/backend { Tx }
+import server/backend { Now, Tx, User }
 import ../share/days { day_and_year }
 import ../share/money { Usd, dollars }
 import ../share/slots { Slot }
 import ./access
 import ./announcing { save_tour }
-import ./pledge { Pledge }
+import ./pledge { Lapse, Pledge }
 import ./state { State }
 import ./tour { Tour }
 import ./visits
+
+pub data OwnPledge { id: Text, slot: Slot, limit: Usd, last_day: Date }
+
+pub fn own_pledge(saved: Tour, user_id: Str, today: Date) -> OwnPledge? {
+  Pledge { id, slot, limit, last_day, .. } = try access.own_pledge(saved, user_id, today)
+  OwnPledge { id, slot, limit, last_day }
+}
+
+// A time that the school could pledge to, and what it would commit at: today, after all the other
+// pledges, and after a school has taken each other free half-day.
+pub data Choice { slot: Slot, price: Usd, after_pledges: Usd, least: Usd }
+
+pub data Standing { today: Date, waiting: OwnPledge?, lapse: Lapse?, choices: List<Choice> }
+
+export query mine_on(user: User, db: State, now: Now, tour_id: Text) -> Standing {
+  saved = access.tour_to_show(db, user.id, tour_id)
+  today = saved.today(now)
+  may_join = access.join_refusal(db, user.id, saved) is none and not saved.plan.has_school(user.id)
+  Standing {
+    today,
+    waiting: own_pledge(saved, user.id, today),
+    lapse: access.own_lapse(saved, user.id, today),
+    choices: if may_join { choices_for(saved, user.id, today) } else { [] },
+  }
+}
+
+fn choices_for(saved: Tour, school_id: Str, today: Date) -> List<Choice> {
+  pledged = saved.rival_pledges(school_id, today).map(it => it.slot)
+  fuller = saved.plan.if_taken(pledged)
+  saved.open_slots(today).filter(slot => fuller.is_free(slot)).map(slot => Choice {
+    slot,
+    price: saved.plan.price_for(school_id, slot),
+    after_pledges: fuller.price_for(school_id, slot),
+    least: saved.least_price(school_id, slot, today),
+  })
+}
 
 // Returns the school's ceiling if it's committed at once, or none if its pledge waits.
 export mutation make(
@@ -22,11 +58,59 @@ export mutation make(
   last_day: Date,
 ) -> Usd? {
   saved = access.tour_to_pledge_to(db, tx.user_id, tour_id)
-  today = saved.today(tx.now)
-  if access.own_pledge(saved, tx.user_id, today) is not none {
+  if access.own_pledge(saved, tx.user_id, saved.today(tx.now)) is not none {
     fail calls.invalid("Your school already has a pledge on this tour.")
   }
 
+  save_pledge(edit db, edit tx, tour_id, saved, slot, limit, last_day)
+}
+
+// The changed pledge has a new id, so an old screen can't undo a change that it hasn't shown.
+export mutation change(
+  edit db: State,
+  edit tx: Tx,
+  tour_id: Text,
+  pledge_id: Text,
+  slot: Slot,
+  limit: Usd,
+  last_day: Date,
+) -> Usd? {
+  saved = access.tour_to_pledge_to(db, tx.user_id, tour_id)
+  check_is_waiting(saved, tx.user_id, pledge_id, saved.today(tx.now))
+  save_pledge(edit db, edit tx, tour_id, saved, slot, limit, last_day)
+}
+
+export mutation take_back(edit db: State, edit tx: Tx, tour_id: Text, pledge_id: Text) {
+  saved = access.any_tour(db, tour_id)
+  check_is_waiting(saved, tx.user_id, pledge_id, saved.today(tx.now))
+  var changed = copy saved
+  changed.forget_pledge(tx.user_id)
+  save_tour(edit db, edit tx, tour_id, saved, changed)
+}
+
+fn check_is_waiting(saved: Tour, school_id: Str, pledge_id: Str, today: Date) {
+  if saved.plan.has_school(school_id) {
+    fail calls.invalid("Your school has been committed to this tour, and its visit stays.")
+  }
+
+  current = access.own_pledge(saved, school_id, today)
+    else fail calls.not_found("Your school has no pledge waiting on this tour.")
+
+  if current.id != pledge_id {
+    fail calls.invalid("Your school's pledge has changed since then. Please look again.")
+  }
+}
+
+fn save_pledge(
+  edit db: State,
+  edit tx: Tx,
+  tour_id: Str,
+  saved: Tour,
+  slot: Slot,
+  limit: Usd,
+  last_day: Date,
+) -> Usd? {
+  today = saved.today(tx.now)
   check_time(saved, tx.user_id, slot, today)
   if not (today <= last_day < slot.day) {
     fail calls.invalid("Pick a day from today to the day before the visit.", field: "last_day")

@@ -2,14 +2,16 @@ import calls { ExportCall }
 import tasks
 import server/scenarios { Checkpoint, TestClient, anonymous, checkpoint, kill, start, wait }
 import ../share/slots { Session }
-import ./account { joined }
+import ./account { joined, signed_in }
 import ./canceling { cancel_school }
 import ./main { play }
 import ./news { story }
+import ./people { set_ada_disabled }
 import ./plan { april, slot_on }
 import ./posting { edit_tour, march, post_tour }
 import ./profiles { author, librarian }
 import ./visits { SharedMonday, book, leave, shared_monday, visit_of }
+import ./contacts
 import ./ledger
 
 with scenarios
@@ -46,6 +48,30 @@ pub fn figures(school: TestClient, id: Str) -> (Usd, Usd)? {
   school.send(Server.visits.mine_on(id)).map(visit => (visit.ceiling, visit.price))
 }
 
+pub fn standing(school: TestClient, id: Str) -> Standing {
+  school.send(Server.pledging.mine_on(id))
+}
+
+pub fn pledge_of(school: TestClient, id: Str) -> OwnPledge {
+  standing(school, id).waiting else panic("that school has no pledge")
+}
+
+pub fn taking_back(school: TestClient, id: Str) -> ExportCall<()> {
+  Server.pledging.take_back(id, pledge_of(school, id).id)
+}
+
+// Changes only the last day of the pledge that the school has now.
+pub fn new_last_day(school: TestClient, id: Str, day: Date) -> ExportCall<Usd?> {
+  was = pledge_of(school, id)
+  Server.pledging.change(id, was.id, was.slot, was.limit, day)
+}
+
+// The three prices in the school's dialog, if it could pledge to that time.
+fn prices(school: TestClient, id: Str, day: Int, session: Session) -> (Usd, Usd, Usd)? {
+  choice = try standing(school, id).choices.first_where(it => it.slot == slot_on(day, session))
+  (choice.price, choice.after_pledges, choice.least)
+}
+
 fn uncovered(ada: TestClient, id: Str) -> Usd? {
   ada.send(Server.ledger.of_tour(id))?.coverage.uncovered
 }
@@ -64,6 +90,7 @@ test "four schools with $700 each start a tour together, and a withdrawal undoes
     expect ash.send(pledge(id, 6, :morning, 700)) is none
     expect [oak, elm, ash].all(it => figures(it, id) is none) and uncovered(ada, id) == 900
     expect [ada, oak, elm, ash].all(it => story(it, id).is_empty())
+    expect prices(fir, id, 6, :afternoon) == (1150, 625, 625)
     expect fir.send(pledge(id, 6, :afternoon, 624.99)) fails e
       and e.message == "That time can't cost less than $625."
 
@@ -143,6 +170,8 @@ test "a pledge counts a held price, and a school that has left twice can't pledg
     edit_tour(ada, id, terms => { terms.costs.fee = 700 })
     cancel_school(ada, oak, id)
     expect ash.send(pledge(id, 6, :morning, 1050)) is none
+    expect prices(oak, id, 5, :morning) == (775, 775, 775)
+    expect prices(oak, id, 5, :full_day) is none
     expect oak.send(pledge(id, 5, :morning, 774.99)) fails e and e.message.contains("$775")
     expect oak.send(pledge(id, 5, :morning, 775)) == 775
     expect figures(oak, id) == (775, 775) and figures(ash, id) == (1050, 1050)
@@ -151,6 +180,7 @@ test "a pledge counts a held price, and a school that has left twice can't pledg
     cancel_school(ada, oak, id)
     expect oak.send(pledge(id, 5, :morning, 775)) fails e
       and e.message.contains("left this tour twice")
+    expect [oak, elm, ada].all(it => standing(it, id).choices.is_empty())
   })
 }
 
@@ -210,5 +240,101 @@ test "a group is committed once and whole, even if the server crashes or its dis
     expect figures(oak, id) == figures(elm, id)
     expect pressing.send(pledge(id, 5, :afternoon, 775)) == 775
     expect figures(oak, id) == (775, 775) and story(ada, id).size == 2
+  })
+}
+
+test "the three prices leave out the school's own pledge, and count a full day as one school" {
+  play(() => {
+    EmptyTour { id, oak, elm, .. } = empty_tour()
+    _ = elm.send(pledge(id, 6, :full_day, 1150))
+    _ = oak.send(pledge(id, 5, :morning, 700))
+    expect prices(oak, id, 5, :afternoon) == (1150, 850, 625)
+    expect prices(oak, id, 5, :full_day) == (1550, 1250, 1150)
+    expect standing(oak, id).choices.map(it => it.slot) == Session.all.map(it => slot_on(5, it))
+  })
+}
+
+// ## Changing a pledge, and taking it back
+
+test "a changed pledge goes last, which can move the odd cent" {
+  play(() => {
+    EmptyTour { id, ada, oak, elm, .. } = empty_tour()
+    edit_tour(ada, id, terms => { terms.costs.travel = 600.01 })
+    expect oak.send(pledge(id, 5, :morning, 775)) is none
+    expect elm.send(pledge(id, 5, :afternoon, 775.01)) is none
+    expect oak.send(new_last_day(oak, id, march(30))) == 775
+    expect figures(elm, id) == (775.01, 775.01) and figures(oak, id) == (775, 775)
+  })
+}
+
+test "a school moves its pledge, and neither an old screen nor another school can touch it" {
+  play(() => {
+    EmptyTour { id, ada, oak, elm, .. } = empty_tour()
+    _ = (oak.send(pledge(id, 5, :morning, 700)), elm.send(pledge(id, 6, :morning, 700)))
+    (old_change, old_taking) = (new_last_day(oak, id, march(9)), taking_back(oak, id))
+    first = pledge_of(oak, id)
+    expect oak.send(Server.pledging.change(id, first.id, first.slot, 624.99, march(9))) fails _
+    expect pledge_of(oak, id) == first
+    _ = oak.send(Server.pledging.change(id, first.id, slot_on(5, :full_day), 1150, march(20)))
+    moved = pledge_of(oak, id)
+    expect (moved.slot, moved.limit, moved.last_day) == (slot_on(5, :full_day), 1150, march(20))
+
+    expect oak.send(old_change) fails e and e.message.contains("has changed since then")
+    expect oak.send(old_taking) fails e and e.message.contains("has changed since then")
+    for other in [elm, ada] {
+      expect other.send(taking_back(oak, id)) fails _
+      expect other.send(new_last_day(oak, id, march(9))) fails _
+    }
+
+    late_change = new_last_day(oak, id, march(9))
+    oak.send(taking_back(oak, id))
+    expect oak.send(late_change) fails e and e.message.contains("no pledge waiting")
+    expect standing(oak, id).waiting is none and standing(oak, id).lapse is none
+    expect story(oak, id).is_empty() and story(ada, id).is_empty()
+  })
+}
+
+test "a suspended tour keeps its pledges, and once one is committed it can't be taken back" {
+  play(() => {
+    (EmptyTour { id, ada, oak, elm, ash, .. }, admin) = (empty_tour(), signed_in("admin"))
+    _ = (oak.send(pledge(id, 5, :morning, 812.34)), ash.send(pledge(id, 6, :morning, 625)))
+    (old_change, old_taking) = (new_last_day(oak, id, march(9)), taking_back(oak, id))
+    expect [ada, oak].all(it => it.send(Server.contacts.on_tour(id)).is_empty())
+
+    set_ada_disabled(admin, true)
+    expect elm.send(pledge(id, 5, :afternoon, 775)) fails e and e.message.contains("is disabled")
+    expect oak.send(old_change) fails e and e.message.contains("is disabled")
+    expect standing(elm, id).choices.is_empty() and pledge_of(oak, id).limit == 812.34
+    ash.send(taking_back(ash, id))
+
+    set_ada_disabled(admin, false)
+    expect elm.send(pledge(id, 5, :afternoon, 775)) == 775
+    stays = "Your school has been committed to this tour, and its visit stays."
+    expect oak.send(old_taking) fails e and e.message == stays
+    expect oak.send(old_change) fails e and e.message == stays
+    expect figures(oak, id) == (775, 775) and oak.send(Server.contacts.on_tour(id)).size == 1
+
+    // Nor does an old screen bring the pledge back once the visit is off.
+    leave(oak, id)
+    expect oak.send(old_change) fails e and e.message.contains("no pledge waiting")
+  })
+}
+
+test "a pledge that's taken back just as its group fills is either taken back or committed" {
+  set_time_limit(5m)
+  play(() => {
+    EmptyTour { id, oak, elm, .. } = empty_tour()
+    _ = oak.send(pledge(id, 5, :morning, 775))
+    taking = taking_back(oak, id)
+    simulate(only: [], () => {
+      replies = tasks.map_index(2, i => {
+        if i == 0 { oak.post_call(taking) } else { elm.post_call(pledge(id, 5, :afternoon, 775)) }
+      })
+
+      was_taken_back = replies[0].status() < 300
+      expect was_taken_back or replies[0].contains("its visit stays")
+      expect [oak, elm].all(it => (figures(it, id) is none) == was_taken_back)
+      expect (standing(elm, id).waiting is not none) == was_taken_back
+    })
   })
 }
