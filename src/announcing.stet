@@ -38,11 +38,13 @@ fn messages(db: State, actor_id: Str, before: Tour, after: Tour) -> List<Message
     + left.flat_map(visit => on_leaving(db, actor_id, after, visit))
     + on_falling_prices(db, before, after)
     + on_higher_costs(before, after)
+    + on_lapsing(before, after)
     + on_takedown(actor_id, before, after)
 }
 
-// Costs can be changed a cent at a time, and no notice is ever erased. So a school that has this
-// many on a tour gets no more minor ones, or one author could fill the store.
+// Costs can be changed a cent at a time, a pledge can lapse again and again, and no notice is ever
+// erased. So a school that has this many on a tour gets no more minor ones, or one author could
+// fill the store.
 const enough_notices = 100
 
 fn has_room(db: State, school_id: Str, tour_id: Str) -> Bool {
@@ -143,6 +145,14 @@ fn on_higher_costs(before: Tour, after: Tour) -> List<Message> {
 
 fn rise_text(cost: Str, was: Usd, now: Usd) -> Text? {
   if now > was { "{cost} from {dollars(was)} to {dollars(now)}" } else { none }
+}
+
+fn on_lapsing(before: Tour, after: Tour) -> List<Message> {
+  before.pledges.filter_map(it => {
+    lapse = try after.lapses.get(it.school_id)
+    if lapse.cause is :ran_out | :school_disabled { return none }
+    some(Message { reader_id: it.school_id, text: lapse.explain(), is_minor: true })
+  })
 }
 
 fn on_takedown(actor_id: Str, before: Tour, after: Tour) -> List<Message> {

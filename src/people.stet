@@ -11,6 +11,7 @@ import server/rules
 import ./account
 import ./account { UserName }
 import ./account_mail
+import ./pledging
 import ./roles
 import ./roles { Role }
 import ./state { database, State }
@@ -90,7 +91,8 @@ export mutation set_role(staff: Staff, edit _db: State, edit tx: Tx, id: Text, r
   members.set_role(edit tx, id, role.rank(), members.as_staff(staff), database)
 }
 
-// They're signed out and can't sign in. Their rows stay, but an author's tours are suspended.
+// They're signed out and can't sign in. Their rows stay, but an author's tours are suspended, and
+// a school's pledges lapse.
 export mutation set_disabled(
   staff: Staff,
   edit db: State,
@@ -103,6 +105,7 @@ export mutation set_disabled(
   if is_disabled {
     members.disable(edit tx, id, members.as_staff(staff), database)
     db.disabled.put(id, ())
+    pledging.lapse_all_of(edit db, edit tx, id)
   } else {
     members.enable(edit tx, id, members.as_staff(staff), database)
     db.disabled.remove(id)

@@ -1,4 +1,4 @@
-import calls { Edit }
+import calls { Edit, ExportCall }
 import tasks
 import test_tabs { css, open_tab }
 import server/scenarios { TestClient, anonymous, becomes_true, checkpoint, wait }
@@ -71,7 +71,11 @@ test "an admin can disable another, even the first, but not themselves" with sce
 
 // Disabling Ada signs her out, so she has to sign in again once she's enabled.
 pub fn set_ada_disabled(staff: TestClient, is_disabled: Bool) {
-  staff.send(Server.people.set_disabled(id_of(staff, "Ada"), is_disabled))
+  staff.send(disabling(staff, "Ada", is_disabled))
+}
+
+pub fn disabling(staff: TestClient, name: Str, is_disabled: Bool) -> ExportCall<()> {
+  Server.people.set_disabled(id_of(staff, name), is_disabled)
 }
 
 const adas_details: List<Text> = ["Ada@example.com", "555-0142", "9 Inkwell Road", "Pay by check."]
@@ -161,14 +165,10 @@ test "a school that commits just as the author is disabled is on the tour or is 
   play(() => {
     (id, admin) = (post_tour(author()), signed_in("admin"))
     schools = [librarian("Oak"), librarian("Elm")]
-    disabling = Server.people.set_disabled(id_of(admin, "Ada"), true)
+    call = disabling(admin, "Ada", true)
     simulate(only: [], () => {
       replies = tasks.map_index(3, i => {
-        if i == 2 {
-          admin.post_call(disabling)
-        } else {
-          schools[i].post_call(book(id, 5 + i, :morning))
-        }
+        if i == 2 { admin.post_call(call) } else { schools[i].post_call(book(id, 5 + i, :morning)) }
       })
 
       for i, school in schools {

@@ -11,3 +11,15 @@ pub type Cause = time_booked | day_dropped | tour_canceled | ran_out | school_di
 
 // What's kept of a pledge that has lapsed, to tell its school.
 pub data Lapse { slot: Slot, cause: Cause }
+
+pub fn Lapse.explain(self) -> Text {
+  "Your pledge ({@slot.label_with_year()}) has lapsed, because {reason(@cause)}."
+}
+
+table reason(cause: Cause) -> Str {
+  :time_booked     => "another school booked a visit during that time"
+  :day_dropped     => "the author dropped that day"
+  :tour_canceled   => "the tour was canceled"
+  :ran_out         => "its last day ended"
+  :school_disabled => "your account was disabled"
+}

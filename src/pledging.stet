@@ -7,7 +7,7 @@ import ../share/money { Usd, dollars }
 import ../share/slots { Slot }
 import ./access
 import ./announcing { save_tour }
-import ./pledge { Lapse, Pledge }
+import ./pledge { Pledge }
 import ./state { State }
 import ./tour { Tour }
 import ./visits
@@ -23,7 +23,8 @@ pub fn own_pledge(saved: Tour, user_id: Str, today: Date) -> OwnPledge? {
 // pledges, and after a school has taken each other free half-day.
 pub data Choice { slot: Slot, price: Usd, after_pledges: Usd, least: Usd }
 
-pub data Standing { today: Date, waiting: OwnPledge?, lapse: Lapse?, choices: List<Choice> }
+// `lapse` says why the school's latest pledge has lapsed, if it has.
+pub data Standing { today: Date, waiting: OwnPledge?, lapse: Text?, choices: List<Choice> }
 
 export query mine_on(user: User, db: State, now: Now, tour_id: Text) -> Standing {
   saved = access.tour_to_show(db, user.id, tour_id)
@@ -32,7 +33,7 @@ export query mine_on(user: User, db: State, now: Now, tour_id: Text) -> Standing
   Standing {
     today,
     waiting: own_pledge(saved, user.id, today),
-    lapse: access.own_lapse(saved, user.id, today),
+    lapse: access.own_lapse(saved, user.id, today).map(it => it.explain()),
     choices: if may_join { choices_for(saved, user.id, today) } else { [] },
   }
 }
@@ -139,5 +140,15 @@ fn check_time(saved: Tour, school_id: Str, slot: Slot, today: Date) {
 
   if saved.rival_pledges(school_id, today).any(it => it.slot.overlaps(slot)) {
     fail calls.invalid("Another school has pledged to that time.")
+  }
+}
+
+// For a school that has been disabled. Its pledges don't come back if it's enabled again.
+pub fn lapse_all_of(edit db: State, edit tx: Tx, school_id: Str) {
+  for tour_id in db.tours.all_with_key(it => it.pledged, school_id).keys() {
+    saved = access.find_tour(db, tour_id) else panic("an index only lists rows that are there")
+    var changed = copy saved
+    changed.lapse_disabled(school_id, saved.today(tx.now))
+    save_tour(edit db, edit tx, tour_id, saved, changed)
   }
 }

@@ -76,7 +76,7 @@ fn uncovered(ada: TestClient, id: Str) -> Usd? {
   ada.send(Server.ledger.of_tour(id))?.coverage.uncovered
 }
 
-fn mail_count(name: Str, since: Checkpoint) -> Int {
+pub fn mail_count(name: Str, since: Checkpoint) -> Int {
   wait(20s)
   since.outgoing_calls("MAIL {name}@example.com").size
 }

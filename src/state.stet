@@ -25,8 +25,13 @@ pub type ShortText = Text where it.char_count() <= 200, "Keep this to 200 charac
 
 pub data Contact { email: Text, phone: ShortText, address: ShortText, notes: Paragraph }
 
-// `people` has a tour's author, and each school that is or was on it, or has pledged to it.
-pub data TourIndexes { last_day: store.Index<time.Date>, people: store.Index<Text> }
+// `people` has a tour's author, and each school that is or was on it, or has ever pledged to it.
+// `pledged` has the schools whose pledges it still holds.
+pub data TourIndexes {
+  last_day: store.Index<time.Date>,
+  people: store.Index<Text>,
+  pledged: store.Index<Text>,
+}
 
 pub TourIndexes is store.Indexes<Text, Tour> {
   fn add_keys(edit self, _id: Text, saved: Tour) {
@@ -35,6 +40,7 @@ pub TourIndexes is store.Indexes<Text, Tour> {
     for visit in saved.plan.visits { @people.add(visit.school_id) }
     for school_id in saved.leavers { @people.add(school_id) }
     for school_id in saved.pledgers { @people.add(school_id) }
+    for it in saved.pledges { @pledged.add(it.school_id) }
   }
 }
 

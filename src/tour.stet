@@ -188,6 +188,13 @@ pub fn Tour.lapse_pledges(edit self, today: Date) {
   @lapses = lapses
 }
 
+pub fn Tour.lapse_disabled(edit self, school_id: Str, today: Date) {
+  made = copy @pledges.first_where(it => it.school_id == school_id) else return
+  cause = @cause_to_lapse(made, today) else :school_disabled
+  @forget_pledge(school_id)
+  @lapses[school_id] = Lapse { slot: made.slot, cause }
+}
+
 // Running out comes first, since that happened at midnight, before whatever has happened now.
 fn Tour.cause_to_lapse(self, made: Pledge, today: Date) -> Cause? {
   if made.last_day < today { return :ran_out }
