@@ -17,7 +17,8 @@ import ./tour { Status, Tour }
 // This is none until the user has said whether they're an author or a librarian.
 pub fn own_profile(db: State, user_id: Str) -> Profile? { db.profiles.get(user_id) }
 
-// The profile of a tour's author, or of a school that has been on one. Everyone may see those.
+// The profile of a tour's author, or of a school that has been on one or pledged to one.
+// Everyone may see those.
 pub fn profile_of(db: State, id: Str) -> Profile {
   db.profiles.get(id) else panic("nobody is part of a tour without a profile")
 }
@@ -56,7 +57,7 @@ pub fn unfinished_tours(db: State, user_id: Str, now: Moment) -> List<(Text, Tou
   found.map(((id, saved)) => (id, hide_prices(saved, user_id)))
 }
 
-// Those that the user has posted, or that their school is or was on.
+// Those that the user has posted, or that their school is or was on, or has ever pledged to.
 pub fn tours_of(db: State, user_id: Str) -> List<(Text, Tour)> {
   claim if succeeds { are_as_seen_by(db, user_id, result) }
 
@@ -162,6 +163,8 @@ fn leavings(saved: Tour, user_id: Str) -> Size { saved.leavers.count(id => id ==
 pub fn is_last_stay(saved: Tour, user_id: Str) -> Bool {
   leavings(saved, user_id) + 1 >= most_leavings
 }
+
+pub fn has_left(saved: Tour, user_id: Str) -> Bool { leavings(saved, user_id) > 0 }
 
 pub fn is_barred(saved: Tour, user_id: Str) -> Bool { leavings(saved, user_id) >= most_leavings }
 

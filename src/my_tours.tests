@@ -3,8 +3,9 @@ import server/scenarios { wait }
 import ./canceling { cancellation }
 import ./main { play }
 import ./plan { april }
-import ./posting { Terms, post_tour_for_tomorrow, usual_terms }
-import ./profiles { author }
+import ./pledging { pledge, taking_back }
+import ./posting { Terms, march, post_tour_for_tomorrow, usual_terms }
+import ./profiles { author, librarian }
 import ./visits { SharedMonday, book, leave, shared_monday }
 
 with scenarios, test_tabs
@@ -50,5 +51,32 @@ test "a tour moves to the past when it ends" {
     wait(68h)
     tab = ada.open_tab("/mine")
     expect tab.texts(css(".past .badge")) == ["Ended"] and tab.count(css(".tour-card")) == 1
+  })
+}
+
+test "a pledge is among a school's visits while it waits, and not in the author's totals" {
+  is_taken_back = each(false, true)
+  play(() => {
+    (SharedMonday { id, ada, elm, .. }, ash) = (shared_monday(), librarian("Ash"))
+    leave(elm, id)
+    _ = elm.send(pledge(id, 5, :afternoon, 625, until: march(2)))
+    _ = ash.send(pledge(id, 6, :morning, 700, until: march(2)))
+    amounts = css(".tour-card footer p")
+    expect ash.open_tab("/mine").texts(amounts) == [
+      "Pledged at $700 or less",
+      "Morning on Tue, Apr 6",
+      "Not booked yet. Waits through Tue, Mar 2.",
+    ]
+    expect elm.open_tab("/mine").texts(amounts)[0] == "Pledged at $625 or less"
+    expect ada.open_tab("/mine").texts(amounts) == ["You're owed $775", "$525 uncovered"]
+
+    if is_taken_back {
+      for school in [elm, ash] { school.send(taking_back(school, id)) }
+    } else {
+      wait(44h)
+    }
+
+    expect ash.open_tab("/mine").count(css(".tour-card")) == 0
+    expect elm.open_tab("/mine").texts(amounts) == ["Called off. You owe nothing."]
   })
 }

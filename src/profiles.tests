@@ -2,7 +2,8 @@ import test_tabs { css }
 import server/scenarios { TestClient }
 import ./account { joined }
 import ./main { play }
-import ./posting { Terms, usual_terms }
+import ./pledging { pledge, taking_back }
+import ./posting { Terms, post_tour, usual_terms }
 import ./tour { Listing }
 import ./visits { SharedMonday, book, leave, shared_monday }
 
@@ -56,6 +57,16 @@ test "an account can switch kinds only until it has been part of a tour" with sc
     for person in [ada, oak, elm] {
       expect switch_kind(person) fails e and e.message.starts_with("You've been part of a tour")
     }
+  })
+}
+
+test "a pledge fixes an account as a school" with scenarios {
+  play(() => {
+    (id, oak) = (post_tour(author()), librarian("Oak"))
+    _ = oak.send(pledge(id, 5, :morning, 700))
+    expect switch_kind(oak) fails e and e.message.starts_with("You've been part of a tour")
+    oak.send(taking_back(oak, id))
+    expect switch_kind(oak) fails e and e.message.starts_with("You've been part of a tour")
   })
 }
 

@@ -1,4 +1,4 @@
-// One tour's days: who has booked them, and what the free times would cost.
+// One tour's days: who has booked or pledged to them, and what the free times would cost.
 import time { Date }
 import server/backend { Now, User }
 import ../share/money { Usd }
@@ -8,17 +8,23 @@ import ./access
 import ./canceling { Stakes }
 import ./fair
 import ./plan { Costs, Share }
+import ./pledge { Pledge }
 import ./state { State }
 import ./tour { Tour }
 import ./tours { Summary, summary }
 
-// A visit as every school sees it, which is without its price.
+// A visit or a pledge as every school sees it, which is without its price, limit or last day.
 pub data Booking { session: Session, school: Text, town: Text, is_mine: Bool }
 
 // `price` is less than the share's total when a lower one is held for the user's school.
 pub data Offer { slot: Slot, share: Share, price: Usd }
 
-pub data Day { key date: Date, bookings: List<Booking>, offers: List<Offer> }
+pub data Day {
+  key date: Date,
+  bookings: List<Booking>,
+  pledges: List<Booking>,
+  offers: List<Offer>,
+}
 
 pub data Schedule {
   summary: Summary,
@@ -87,6 +93,7 @@ export query of_tour(user: User, db: State, now: Now, id: Text) -> Schedule {
     days: saved.plan.days.map(date => Day {
       date,
       bookings: bookings_on(db, user, saved, date),
+      pledges: pledges_on(db, user, saved.waiting(today), date),
       offers: offers.filter(offer => offer.slot.day == date),
     }),
     may_edit: access.is_author_of(saved, user.id) and not saved.is_over(today),
@@ -96,9 +103,17 @@ export query of_tour(user: User, db: State, now: Now, id: Text) -> Schedule {
 }
 
 fn bookings_on(db: State, user: User, saved: Tour, day: Date) -> List<Booking> {
-  saved.plan.visits.filter(visit => visit.slot.day == day).map(visit => {
-    school = access.profile_of(db, visit.school_id)
-    is_mine = visit.school_id == user.id
-    Booking { session: visit.slot.session, school: school.name, town: school.town, is_mine }
-  })
+  saved.plan.visits
+    .filter(visit => visit.slot.day == day)
+    .map(visit => booking(db, user, visit.school_id, visit.slot))
+}
+
+fn pledges_on(db: State, user: User, pledges: [Pledge], day: Date) -> List<Booking> {
+  pledges.filter(it => it.slot.day == day).map(it => booking(db, user, it.school_id, it.slot))
+}
+
+fn booking(db: State, user: User, school_id: Str, slot: Slot) -> Booking {
+  school = access.profile_of(db, school_id)
+  is_mine = school_id == user.id
+  Booking { session: slot.session, school: school.name, town: school.town, is_mine }
 }

@@ -1,8 +1,10 @@
 import test_tabs { css, open_tab }
 import server/scenarios { anonymous, becomes_true, wait }
-import ./account { join_by_form }
+import ./account { join_by_form, signed_in }
 import ./main { play }
-import ./posting { post_tour, post_tour_for_tomorrow }
+import ./people { set_ada_disabled }
+import ./pledging { EmptyTour, empty_tour, pledge }
+import ./posting { march, post_tour, post_tour_for_tomorrow }
 import ./profiles { author, librarian }
 import ./visits { SharedMonday, book, leave, shared_monday, visit_of }
 
@@ -125,5 +127,60 @@ test "someone who follows an invitation joins, names their school, and is back a
     tab.click("Morning on Mon, Apr 5, $1,150")
     tab.click("Commit at $1,150")
     expect tab.is_visible("Your price")
+  })
+}
+
+// ## Pledges
+
+test "everyone sees who has pledged to which time, and only its school sees its terms" {
+  play(() => {
+    (EmptyTour { id, ada, oak, elm, ash, fir }, admin) = (empty_tour(), signed_in("admin"))
+    _ = elm.send(pledge(id, 5, :afternoon, 650))
+    _ = oak.send(pledge(id, 5, :morning, 812.34, until: march(17)))
+    _ = ash.send(pledge(id, 6, :full_day, 1150, until: march(1)))
+    for person in [fir, ada, admin] {
+      tab = person.open_tab("/")
+      expect tab.texts(css(".facts li"))[2..] == ["0 schools", "3 pledges waiting"]
+      tab.click("Moon Soup")
+      expect tab.texts(css(".pledged")) == [
+        "Morning pledged, not booked: Oak School",
+        "Afternoon pledged, not booked: Elm School",
+        "Full day pledged, not booked: Ash School",
+      ]
+
+      expect tab.count(css(".booked, .pledge-card")) == 0 and tab.count(css(".offer")) == 6
+      expect not ["812.34", "81234", "2027-03-17"].any(it => tab.received_text().contains(it))
+    }
+
+    tab = oak.open_tab("/tours/{id}")
+    expect tab.texts(css(".pledged strong")) == ["Your school", "Elm School", "Ash School"]
+    expect tab.texts(css(".pledge-card p")) == [
+      "Morning on Mon, Apr 5",
+      "$812.34 or less",
+      "You aren't booked yet, and owe nothing. Its last day is Wed, Mar 17, 2027. Only your school is shown that and your limit.",
+    ]
+
+    expect ["812.34", "2027-03-17"].all(it => tab.received_text().contains(it))
+
+    wait(20h)
+    later = ash.open_tab("/tours/{id}")
+    expect later.count(css(".pledged")) == 2 and later.is_visible("2 pledges waiting")
+    expect later.count(css(".pledge-card")) == 0
+      and later.texts(css(".lapse"))
+        == ["Your pledge (Full day on Tue, Apr 6, 2027) has lapsed, because its last day ended."]
+  })
+}
+
+test "a suspended tour still shows its pledges, and a librarian can take one back" {
+  play(() => {
+    EmptyTour { id, oak, .. } = empty_tour()
+    _ = oak.send(pledge(id, 5, :morning, 700))
+    set_ada_disabled(signed_in("admin"), true)
+    tab = oak.open_tab("/tours/{id}")
+    expect tab.is_visible("1 pledge waiting") and tab.count(css(".pledged")) == 1
+    expect tab.texts(css(".pledge-card button")) == ["Take it back"]
+    tab.click("Take it back")
+    expect tab.is_visible("Your pledge is taken back.")
+    expect tab.count(css(".pledged, .pledge-card, .lapse")) == 0
   })
 }

@@ -15,6 +15,7 @@ pub data Summary {
   last_day: Date,
   status: Status,
   school_count: Int,
+  pledge_count: Int,
   open_half_days: Int,
   lowest_price: Usd?,  // For the user, whose school may have a price held for it.
   lowest_share: Usd?,  // For any other school.
@@ -31,6 +32,7 @@ pub fn summary(db: State, user_id: Str, id: Str, saved: Tour, now: Moment) -> Su
     last_day: saved.last_day(),
     status: access.status_of(db, saved, today),
     school_count: saved.plan.visits.size,
+    pledge_count: saved.waiting(today).size,
     open_half_days: open.size,
     lowest_price: open.map(slot => access.price_to_show(saved, user_id, slot)).min(),
     lowest_share: open.map(slot => saved.plan.quote(slot).total).min(),

@@ -22,14 +22,18 @@
   text-align: start;
   overflow-wrap: anywhere;
 }
-.tile.morning { grid-column: 2 }
-.tile.afternoon { grid-column: 3 }
-.tile.full_day { grid-column: 2 / -1 }
+:is(.tile, .pledged).morning { grid-column: 2 }
+:is(.tile, .pledged).afternoon { grid-column: 3 }
+:is(.tile, .pledged).full_day { grid-column: 2 / -1 }
 
 .closed { color: var(--muted-foreground); border-color: var(--border) }
 .booked { background: light-dark(#f5ecd7, var(--secondary)) }
 .booked.mine { background: var(--primary); color: var(--primary-foreground) }
 .booked.mine small { color: inherit }
+
+.pledged { display: flex; gap: 0.4rem; margin: 0; padding: 0.3rem 0.8rem; border: 1px dotted var(--input); border-radius: 0.6rem }
+.pledged :global(svg) { flex: none; margin-top: 0.1rem; color: var(--muted-foreground) }
+.pledged strong { color: var(--foreground) }
 
 .offer { border: 1px solid var(--primary-text); background: var(--card) }
 .offer strong { font-size: 1.2rem; color: var(--primary-text) }

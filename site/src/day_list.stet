@@ -1,4 +1,5 @@
-// A tour's days, each with its schools and the prices of its free times.
+// A tour's days, each with its schools, the prices of its free times, and their pledges.
+import icons { Icon }
 import ../../share/days { day_text, month_and_day, weekday }
 import ../../share/money { dollars }
 import ../../share/slots { Session }
@@ -19,6 +20,9 @@ pub view DayList(days: [Day], may_join: Bool, on.choose: Offer) {
             <div class="tile closed {session.name}"><small>{session.label}</small>" Closed"</div>
           }
         }
+        for pledge in day.pledges.sorted_by(it => Int(it.session)) key pledge.session.name {
+          <PledgeTag pledge={pledge}/>
+        }
       </li>
     }
   </ol>
@@ -32,6 +36,16 @@ view BookedTile(booking: Booking) {
       if booking.is_mine { "Your school" } else { {booking.town} }
     </small>
   </div>
+}
+
+// It goes under the day's tiles, since its time is still free.
+view PledgeTag(pledge: Booking) {
+  live school = if pledge.is_mine { "Your school" } else { pledge.school }
+
+  <p class="pledged {pledge.session.name}">
+    <Icon name={icons.hourglass}/>
+    <small>"{pledge.session.label} pledged, not booked: " <strong>{@school}</strong></small>
+  </p>
 }
 
 view OfferTile(offer: Offer, ...button) {

@@ -1,4 +1,5 @@
-// An author's own tours, or a school's visits, with the amount that matters on each.
+// An author's own tours, or a school's visits and pledges, with the amount that matters on each.
+import ../../share/days { day_text }
 import ../../share/money { dollars }
 import ../../src/my_tours { MyTour }
 import ../../src/profiles
@@ -53,6 +54,11 @@ view Shelf(tours: [MyTour]) {
               }
             </p>
             <p class="muted">{visit.slot.label()}</p>
+          }
+          :pledged(pledge) => {
+            <p>"Pledged at " <strong>{dollars(pledge.limit)}</strong> " or less"</p>
+            <p class="muted">{pledge.slot.label()}</p>
+            <p class="muted">"Not booked yet. Waits through {day_text(pledge.last_day)}."</p>
           }
           :left => <p class="muted">"Called off. You owe nothing."</p>
         }

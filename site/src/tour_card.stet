@@ -25,6 +25,12 @@ pub view TourFacts(summary: Summary) {
     <li><Icon name={icons.map_pin}/>{summary.listing.region}</li>
     <li><Icon name={icons.calendar}/>{span_text(summary.first_day, summary.last_day)}</li>
     <li><Icon name={icons.school}/>{summary.school_count.with_noun("school", "schools")}</li>
+    if summary.pledge_count > 0 {
+      <li>
+        <Icon name={icons.hourglass}/>
+        "{summary.pledge_count.with_noun("pledge", "pledges")} waiting"
+      </li>
+    }
   </ul>
 }
 

@@ -5,6 +5,7 @@ import ../../src/contacts
 import ../../src/ledger
 import ../../src/news
 import ../../src/plan { Costs }
+import ../../src/pledging
 import ../../src/profiles
 import ../../src/schedule { Offer, Schedule }
 import ../../src/visits
@@ -16,6 +17,7 @@ import ./invite_button { InviteButton }
 import ./layout { Shell }
 import ./ledger_views { CoverageCard, LedgerTable }
 import ./news_list { NewsList }
+import ./pledge_card { PledgeCard }
 import ./price_card { PriceCard }
 import ./profile_screen { ProfileNeeded }
 import ./tour_card { BookCover, StatusBadge, TourFacts }
@@ -24,6 +26,7 @@ view TourScreen(id: Text) at "/tours/{id}" in Shell {
   live tour = await Server.schedule.of_tour(id)
   live profile = await Server.profiles.mine()
   live visit = await Server.visits.mine_on(id)
+  live standing = await Server.pledging.mine_on(id)
   live accounts = await Server.ledger.of_tour(id)
   live cards = await Server.contacts.on_tour(id)
   live story = await Server.news.mine_on(id)
@@ -37,6 +40,8 @@ view TourScreen(id: Text) at "/tours/{id}" in Shell {
     <div class="with-panel">
       <aside class="stack">
         if @visit is some(visit) { <PriceCard tour={@tour.summary} visit={visit}/> }
+        if @standing.waiting is some(pledge) { <PledgeCard tour={@tour.summary} pledge={pledge}/> }
+        if @standing.lapse is some(reason) { <p class="alert warning lapse">{reason}</p> }
         if @accounts is some(accounts) { <CoverageCard coverage={accounts.coverage}/> }
         <HowItsShared costs={@tour.costs}/>
       </aside>
