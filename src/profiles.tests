@@ -84,6 +84,7 @@ type Sight =
   | tour
   | statement
   | committing
+  | pledging
   | withdrawing
   | authors_tour
   | canceling
@@ -96,19 +97,24 @@ test "no text that people write runs off a phone's screen" with scenarios, test_
     id = ada.send(Server.posting.post(Terms { ..usual_terms(), listing }, :eastern))
     _ = oak.send(book(id, 5, :morning))
     _ = librarian("Elm").send(book(id, 5, :afternoon))
+    _ = with_profile("Fir", widest(:school)).send(pledge(id, 6, :afternoon, 700))
 
     tab = match sight {
       :first_screen => oak.open_tab("/")
       :own_tours => oak.open_tab("/mine")
       :statement => oak.open_tab("/tours/{id}/statement")
       :tour | :withdrawing => oak.open_tab("/tours/{id}")
-      :committing => librarian("Ash").open_tab("/tours/{id}")
+      :committing | :pledging => librarian("Ash").open_tab("/tours/{id}")
       :authors_tour | :canceling => ada.open_tab("/tours/{id}")
     }
 
     tab.resize(390, 800)
     match sight {
       :committing => tab.click("Morning on Tue, Apr 6, $750")
+      :pledging => {
+        tab.click("Morning on Tue, Apr 6, $750")
+        tab.click("Pledge instead")
+      }
       :withdrawing => tab.click("Withdraw from this tour")
       :canceling => tab.click("Cancel the visit to {widest(:school).name}")
       else => {}

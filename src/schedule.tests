@@ -3,7 +3,8 @@ import server/scenarios { anonymous, becomes_true, wait }
 import ./account { join_by_form, signed_in }
 import ./main { play }
 import ./people { set_ada_disabled }
-import ./pledging { EmptyTour, empty_tour, pledge }
+import ./plan { april, slot_on }
+import ./pledging { EmptyTour, empty_tour, figures, pledge, pledge_of, standing }
 import ./posting { march, post_tour, post_tour_for_tomorrow }
 import ./profiles { author, librarian }
 import ./visits { SharedMonday, book, leave, shared_monday, visit_of }
@@ -133,6 +134,7 @@ test "someone who follows an invitation joins, names their school, and is back a
 // ## Pledges
 
 test "everyone sees who has pledged to which time, and only its school sees its terms" {
+  set_time_limit(2m)
   play(() => {
     (EmptyTour { id, ada, oak, elm, ash, fir }, admin) = (empty_tour(), signed_in("admin"))
     _ = elm.send(pledge(id, 5, :afternoon, 650))
@@ -182,5 +184,104 @@ test "a suspended tour still shows its pledges, and a librarian can take one bac
     tab.click("Take it back")
     expect tab.is_visible("Your pledge is taken back.")
     expect tab.count(css(".pledged, .pledge-card, .lapse")) == 0
+  })
+}
+
+const limit_field = "The most you'll pay"
+const last_day_field = "Last day to wait, Eastern time"
+
+test "a librarian sees three prices, is refused too low a limit, and completes a group" {
+  play(() => {
+    EmptyTour { id, oak, elm, ash, fir, .. } = empty_tour()
+    _ = oak.send(pledge(id, 5, :morning, 700))
+    _ = elm.send(pledge(id, 5, :afternoon, 700))
+    (tab, oaks) = (fir.open_tab("/tours/{id}"), oak.open_tab("/tours/{id}"))
+    tab.click("Afternoon on Tue, Apr 6, $1,150")
+    tab.click("Pledge instead")
+    expect tab.texts(css("dialog .sum div")) == [
+      "Today's price $1,150",
+      "If all the other pledges are committed first $750",
+      "The least, if each other free half-day is taken $625",
+    ]
+
+    _ = ash.send(pledge(id, 6, :morning, 700))
+    expect becomes_true(15s, () => tab.texts(css("dialog dd")) == ["$1,150", "$625", "$625"])
+    expect tab.has_text(css("dialog"), "Afternoon on Tue, Apr 6, 2027")
+    expect tab.has_text(css("dialog"), "can book your school without asking you again")
+    tab.type(limit_field, "624.99")
+    tab.click("Pledge")
+    expect tab.is_visible("That time can't cost less than $625.")
+    tab.type(limit_field, "700")
+    tab.click("Pledge")
+    expect tab.is_visible("You're on the tour, at $625 or less.") and not tab.is_visible("Not now")
+    expect tab.count(css(".booked")) == 4 and tab.count(css(".pledged")) == 0
+    expect becomes_true(15s, () => oaks.texts(css(".figure")) == ["$625"])
+  })
+}
+
+test "a librarian pledges once, whatever the network does, and then changes and moves it" {
+  play(() => {
+    EmptyTour { id, oak, .. } = empty_tour()
+    tab = oak.open_tab("/tours/{id}")
+    tab.click("Morning on Tue, Apr 6, $1,150")
+    tab.click("Pledge instead")
+    tab.type(limit_field, "1,012.34")
+    expect tab.value(last_day_field) == "2027-04-05"
+    tab.set_network(each(:ok, :lost_request(1), :lost_reply(1), :repeat(5s)))
+    tab.click("Pledge")
+    expect becomes_true(45s, () => not tab.is_visible("Not now"))
+    tab.set_network(:ok)
+    wait(45s)
+    expect tab.texts(css(".figure")) == ["$1,012.34"] and pledge_of(oak, id).last_day == april(5)
+
+    tab.click("Full day on Mon, Apr 5, $1,550")
+    expect tab.is_visible("Committing replaces your pledge.")
+    tab.click("Pledge to this time")
+    expect (tab.value(limit_field), tab.value(last_day_field)) == ("1012.34", "2027-04-04")
+    tab.type(limit_field, "1200")
+    tab.click("Save pledge")
+    expect tab.texts(css(".pledged")) == ["Full day pledged, not booked: Your school"]
+
+    tab.click("Change pledge")
+    tab.type(last_day_field, "2027-03-30")
+    tab.click("Save pledge")
+    saved = pledge_of(oak, id)
+    expect (saved.slot, saved.limit, saved.last_day) == (slot_on(5, :full_day), 1200, march(30))
+  })
+}
+
+test "a time that another school has pledged to can be booked, but not pledged to" {
+  play(() => {
+    EmptyTour { id, oak, elm, .. } = empty_tour()
+    tab = elm.open_tab("/tours/{id}")
+    tab.click("Full day on Mon, Apr 5, $1,550")
+    tab.click("Pledge instead")
+    _ = oak.send(pledge(id, 5, :morning, 700))
+    expect becomes_true(15s, () => tab.is_visible("This time is no longer free to pledge to."))
+    expect tab.texts(css("dialog button")) == ["Not now"]
+    tab.click("Not now")
+
+    tab.click("Full day on Mon, Apr 5, $1,550")
+    expect tab.has_text(css("dialog"), "Another school has pledged to this time")
+    expect tab.texts(css("dialog button")) == ["Not now", "Commit at $1,550"]
+    tab.click("Commit at $1,550")
+    expect tab.count(css(".pledged")) == 0 and standing(oak, id).lapse is not none
+  })
+}
+
+test "a slow change or taking back is refused if the pledge is committed on the way" {
+  is_change = each(false, true)
+  play(() => {
+    EmptyTour { id, oak, elm, .. } = empty_tour()
+    _ = oak.send(pledge(id, 5, :morning, 812.34))
+    tab = oak.open_tab("/tours/{id}")
+    if is_change { tab.click("Change pledge") }
+    tab.set_network(:late_request(2s))
+    tab.click(if is_change { "Save pledge" } else { "Take it back" })
+    _ = elm.send(pledge(id, 5, :afternoon, 775))
+    wait(15s)
+    expect tab.screen()
+      .contains("Your school has been committed to this tour, and its visit stays.")
+    expect figures(oak, id) == (775, 775)
   })
 }

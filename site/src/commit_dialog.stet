@@ -2,15 +2,28 @@
 import widgets/dialog
 import widgets/toasts
 import ../../share/money { dollars }
+import ../../share/slots { Slot }
+import ../../src/pledging { Standing }
 import ../../src/schedule { Offer, Schedule }
 import ../../src/visits
 import ./breakdown { Breakdown }
 
 // `tour` follows other people's changes, but `offer` stays as it was chosen. So a price can't rise
 // under someone's finger: they have to ask for the new one, which `on.review` then gives.
-pub view CommitDialog(tour: Schedule, offer: Offer, on.review: Offer, on.close) {
+pub view CommitDialog(
+  tour: Schedule,
+  standing: Standing,
+  offer: Offer,
+  on.review: Offer,
+  on.pledge,
+  on.close,
+) {
   live shown = offer.price
   live current = tour.days.flat_map(day => day.offers).first_where(it => it.slot == offer.slot)
+
+  live is_pledged = tour.days.any(day => day.pledges.any(it => {
+    not it.is_mine and offer.slot.overlaps(Slot { day: day.date, session: it.session })
+  }))
 
   // If a reply is lost, the schedule can show the commitment before this hears of it.
   live has_joined = tour.days.any(day => day.bookings.any(booking => booking.is_mine))
@@ -31,6 +44,12 @@ pub view CommitDialog(tour: Schedule, offer: Offer, on.review: Offer, on.close) 
       <p class="muted">
         "Your price falls as more schools join, and never rises. You can withdraw at no charge until that day begins, {tour.zone.label} time."
       </p>
+      if standing.waiting is not none { <p class="muted">"Committing replaces your pledge."</p> }
+      if @is_pledged {
+        <p class="muted">
+          "Another school has pledged to this time, so you can commit to it, but not pledge."
+        </p>
+      }
       match @current {
         none if @has_joined => <p class="alert success">"Your school is on this tour."</p>
         none if tour.summary.status is :suspended => {
@@ -44,6 +63,11 @@ pub view CommitDialog(tour: Schedule, offer: Offer, on.review: Offer, on.close) 
       }
       <footer>
         <button type="button" on.click={on.close()}>"Not now"</button>
+        if standing.choices.any(it => it.slot == offer.slot) {
+          <button type="button" on.click={on.pledge()}>
+            if standing.waiting is none { "Pledge instead" } else { "Pledge to this time" }
+          </button>
+        }
         match @current {
           none => {}
           some(now) if now.price > @shown => {

@@ -5,7 +5,7 @@ import ../../share/money { dollars }
 import ../../src/pledging { OwnPledge }
 import ../../src/tours { Summary }
 
-pub view PledgeCard(tour: Summary, pledge: OwnPledge) {
+pub view PledgeCard(tour: Summary, pledge: OwnPledge, on.edit) {
   <section class="card stack pledge-card">
     <hgroup>
       <h2>"Your pledge"</h2>
@@ -19,6 +19,7 @@ pub view PledgeCard(tour: Summary, pledge: OwnPledge) {
       <p class="alert warning">"It can't be changed or committed while the tour is suspended."</p>
     }
     <div class="row">
+      if tour.status is not :suspended { <button on.click={on.edit()}>"Change pledge"</button> }
       <button
         class="ghost end"
         on.click={

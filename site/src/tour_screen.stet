@@ -18,6 +18,7 @@ import ./layout { Shell }
 import ./ledger_views { CoverageCard, LedgerTable }
 import ./news_list { NewsList }
 import ./pledge_card { PledgeCard }
+import ./pledge_dialog { PledgeDialog, Pledging }
 import ./price_card { PriceCard }
 import ./profile_screen { ProfileNeeded }
 import ./tour_card { BookCover, StatusBadge, TourFacts }
@@ -32,6 +33,7 @@ view TourScreen(id: Text) at "/tours/{id}" in Shell {
   live story = await Server.news.mine_on(id)
   live may_join = @tour.join_refusal is none and @visit is none and @tour.summary.status is :open
   var chosen: Offer? = none
+  var pledge_form: Pledging? = none
 
   <title>{@tour.summary.listing.title}</title>
   <main class="flow">
@@ -40,7 +42,13 @@ view TourScreen(id: Text) at "/tours/{id}" in Shell {
     <div class="with-panel">
       <aside class="stack">
         if @visit is some(visit) { <PriceCard tour={@tour.summary} visit={visit}/> }
-        if @standing.waiting is some(pledge) { <PledgeCard tour={@tour.summary} pledge={pledge}/> }
+        if @standing.waiting is some(pledge) {
+          <PledgeCard
+            tour={@tour.summary}
+            pledge={pledge}
+            on.edit={@pledge_form = Pledging { slot: pledge.slot, earlier: pledge }}
+          />
+        }
         if @standing.lapse is some(reason) { <p class="alert warning lapse">{reason}</p> }
         if @accounts is some(accounts) { <CoverageCard coverage={accounts.coverage}/> }
         <HowItsShared costs={@tour.costs}/>
@@ -54,6 +62,7 @@ view TourScreen(id: Text) at "/tours/{id}" in Shell {
             <p>{reason}</p>
           } else if @may_join {
             <p>"Each price is the most that your school would ever pay."</p>
+            <p>"Too much for now? Pick a time, and pledge what you can pay."</p>
           } else if @tour.summary.status is :open {
             <p>"The free times show what the next school would pay."</p>
           }
@@ -71,9 +80,22 @@ view TourScreen(id: Text) at "/tours/{id}" in Shell {
     if @chosen is some(offer) {
       <CommitDialog
         tour={@tour}
+        standing={@standing}
         offer={offer}
         on.review={@chosen = value}
+        on.pledge={
+          @pledge_form = Pledging { slot: offer.slot, earlier: @standing.waiting }
+          @chosen = none
+        }
         on.close={@chosen = none}
+      />
+    }
+    if @pledge_form is some(opened) {
+      <PledgeDialog
+        tour={@tour}
+        standing={@standing}
+        chosen={opened}
+        on.close={@pledge_form = none}
       />
     }
   </main>
