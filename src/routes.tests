@@ -7,8 +7,11 @@ import ../share/slots { Session, Slot }
 import ./account { signed_in }
 import ./canceling { Stakes }
 import ./coverage { Booked, Cents, Model, School, TourDay }
+import ./group { subsets }
 import ./main { play }
-import ./people { set_ada_disabled }
+import ./people { disabling, set_ada_disabled }
+import ./plan { april }
+import ./pledging { Standing, pledge, standing }
 import ./posting { Terms, edit_tour, march, post_tour, usual_terms }
 import ./profiles { author, librarian }
 import ./visits { book }
@@ -16,8 +19,18 @@ import ./visits { book }
 // `spare` is how many cents the accepted price is above the true one.
 data Request { school: School, day: TourDay, session: Session, spare: Int } where -1 <= spare <= 2
 
+// The limit is `quarters` of the way from the least price to today's, and then the request's spare.
+data Wish { request: Request, quarters: Int, days_left: Int }
+  where 0 <= quarters <= 4 and -1 <= days_left <= 4
+
+data Pledged { school: School, day: Int, session: Session, limit: Int, last_day: Int }
+
 type Action =
   | commit(Request)
+  | pledge(Wish)  // or change the one that the school has
+  | take_back(School)
+  | drop_and_restore(TourDay)
+  | disable_and_enable(School)
   | withdraw(School)
   | cancel_visit(School)
   | set_costs(Cents, Cents, Cents)
@@ -28,6 +41,8 @@ type Action =
 
 type Requests = List<Request> where it.size <= 8
 type Actions = List<Action> where it.size <= 16
+type Wishes = List<Wish> where it.size <= 3
+type Quarters = Int where -1 <= it <= 2  // -1 is no pledge.
 type FirstDay = Int where 3 <= it <= 8
 
 // The tour is on March 5 to 7, and `today` is a day in March.
@@ -42,6 +57,8 @@ data World {
   is_disabled: Bool = false,
   leavers: List<School> = [],
   held: List<Booked> = [],  // The visits that the author canceled.
+  pledges: List<Pledged> = [],
+  lapsed: Set<School> = Set(),
 }
 
 fn World.new() -> World {
@@ -53,7 +70,11 @@ fn World.new() -> World {
 }
 
 fn World.quote(self, school: School, day: Int, session: Session) -> Int {
-  var cents = @model.quote(day, session)
+  @held_down(school, session, @model.quote(day, session))
+}
+
+fn World.held_down(self, school: School, session: Session, hand: Int) -> Int {
+  var cents = hand
   for was in @held {
     is_longer = session is :full_day and was.session is not :full_day
     if was.school == school and not is_longer { cents = min(cents, was.cents) }
@@ -62,17 +83,118 @@ fn World.quote(self, school: School, day: Int, session: Session) -> Int {
   cents
 }
 
+fn World.could_book(self, school: School, day: Int, session: Session) -> Bool {
+  may_join = not @is_canceled and not @is_disabled and @leavers.count(it => it == school) < 2
+  may_join and day > @today and @model.has_room(school, day, session)
+}
+
 fn World.commit(edit self, request: Request) {
   Request { school, day, session, spare } = request
   quote = @quote(school, day, session)
   call = Server.visits.commit(@id, Slot { day: march(day), session }, Usd.units(quote + spare))
-  may_join = not @is_canceled and not @is_disabled and @leavers.count(it => it == school) < 2
-  is_open = may_join and day > @today and @model.has_room(school, day, session)
+  is_open = @could_book(school, day, session)
   expect is_accepted(@schools[Int(school)], call) == (is_open and spare >= 0)
   if is_open and spare >= 0 {
     @model.booked.push(Booked { school, day, session, cents: quote, ceiling: quote })
     @model.deal()
+    @forget_pledge(school)
+    model = copy @model
+    @lapse(it => not model.has_room(it.school, it.day, it.session))
+    @commit_groups()
   }
+}
+
+fn World.pledge(edit self, wish: Wish) {
+  Request { school, day, session, spare } = wish.request
+  (client, slot) = (copy @schools[Int(school)], Slot { day: march(day), session })
+  others = @with_pledges(@pledges.filter(it => it.school != school))
+  is_open = @could_book(school, day, session) and others.has_room(school, day, session)
+  quote = @quote(school, day, session)
+  after_pledges = @held_down(school, session, others.quote(day, session))
+  least = @held_down(school, session, @fullest(day, session).quote(day, session))
+  shown = standing(client, @id)
+  choice = shown.choices.first_where(it => it.slot == slot)
+  expect choice.map(it => (it.price.units, it.after_pledges.units, it.least.units))
+    == if is_open { some((quote, after_pledges, least)) } else { none }
+
+  (limit, last_day) = (least + (quote - least) * wish.quarters / 4 + spare, @today + wish.days_left)
+  until = march(1).plus_days(last_day - 1) else panic("that's in 2027")
+  call = match shown.waiting {
+    none => Server.pledging.make(@id, slot, Usd.units(limit), until)
+    some(earlier) => Server.pledging.change(@id, earlier.id, slot, Usd.units(limit), until)
+  }
+
+  may = is_open and limit >= least and @today <= last_day < day
+  expect is_accepted(client, call) == may
+  if may {
+    @forget_pledge(school)
+    @pledges.push(Pledged { school, day, session, limit, last_day })
+    @commit_groups()
+  }
+}
+
+fn World.with_pledges(self, group: [Pledged]) -> Model {
+  joining = group.map(it => Booked {
+    school: it.school,
+    day: it.day,
+    session: it.session,
+    cents: 0,
+    ceiling: 0,
+  })
+
+  Model { ..@model, booked: @model.booked + joining }
+}
+
+// The model with a school at each free half-day, apart from this time.
+fn World.fullest(self, day: Int, session: Session) -> Model {
+  var full = copy @model
+  for other_day in max(5, @today + 1)..8 {
+    for half in [Session.morning, :afternoon] {
+      is_own = other_day == day and session is :full_day or (other_day, half) == (day, session)
+      is_booked = @model.booked.any(
+        it => it.day == other_day and (it.session is :full_day or it.session == half)
+      )
+      if is_own or is_booked { continue }
+      full.booked.push(Booked { school: :oak, day: other_day, session: half, cents: 0, ceiling: 0 })
+    }
+  }
+
+  full
+}
+
+// The model once this whole group has joined, if each of them would be within its limit.
+fn World.if_joined(self, group: [Pledged]) -> Model? {
+  var joined = @with_pledges(group)
+  hands = joined.hands()
+  for i, it in group {
+    at = @model.booked.size + i
+    cents = @held_down(it.school, it.session, hands[at])
+    if cents > it.limit { return none }
+    (joined.booked[at].cents, joined.booked[at].ceiling) = (cents, cents)
+  }
+
+  joined
+}
+
+// Tries every group, and takes the largest that fits.
+fn World.commit_groups(edit self) {
+  loop {
+    fitting = subsets(@pledges).filter(it => not it.is_empty() and @if_joined(it) is not none)
+    largest = fitting.max_by(it => it.size) else return
+    @model = @if_joined(largest) else panic("it fits")
+    @model.deal()
+    @pledges.retain(it => not largest.has(it))
+  }
+}
+
+fn World.forget_pledge(edit self, school: School) {
+  @pledges.retain(it => it.school != school)
+  _ = @lapsed.swap_remove(school)
+}
+
+fn World.lapse(edit self, is_over: fn(Pledged) -> Bool) {
+  for it in @pledges.filter(is_over) { @lapsed.add(it.school) }
+  @pledges.retain(it => not is_over(it))
 }
 
 // A panic or a broken store rule gives 500, which doesn't count as a refusal.
@@ -99,6 +221,25 @@ fn World.act(edit self, action: Action) {
   is_running = not @is_canceled and @today <= 7
   match action {
     :commit(request) => @commit(request)
+    :pledge(wish) => @pledge(wish)
+    :take_back(school) => {
+      may = @pledges.any(it => it.school == school)
+      pledge_id = standing(@schools[Int(school)], @id).waiting?.id else "none"
+      expect is_accepted(@schools[Int(school)], Server.pledging.take_back(@id, pledge_id)) == may
+      if may { @forget_pledge(school) }
+    }
+    :drop_and_restore(day) => {
+      is_booked = @model.booked.any(it => it.day == day)
+      if not is_running or @is_disabled or is_booked or day <= @today { return }
+      edit_tour(@ada, @id, terms => terms.days.retain(it => it != march(day)))
+      edit_tour(@ada, @id, terms => terms.days.push(march(day)))
+      @lapse(it => it.day == day)
+    }
+    :disable_and_enable(school) => {
+      for is_disabled in [true, false] { @admin.send(disabling(@admin, school.name, is_disabled)) }
+      @schools[Int(school)] = signed_in(school.name)
+      @lapse(it => it.school == school)
+    }
     :withdraw(school) => {
       may = is_running and @day_of(school) is some(day) and day > @today
       call = Server.visits.withdraw(@id, @visit_id(school))
@@ -122,6 +263,7 @@ fn World.act(edit self, action: Action) {
       if is_running {
         @model = changed
         @model.deal()
+        @commit_groups()
       }
     }
     :cancel_tour => {
@@ -132,6 +274,7 @@ fn World.act(edit self, action: Action) {
         today = @today
         @model.booked.retain(it => it.day < today)
         @is_canceled = true
+        @lapse(_ => true)
       }
     }
     :disable_or_enable => {
@@ -142,12 +285,17 @@ fn World.act(edit self, action: Action) {
     :next_day => {
       wait(24h)
       @today += 1
+      today = @today
+      @lapse(it => it.last_day < today)
     }
     :restart => {
       kill()
       start([])
     }
   }
+
+  // The server only looks for a group after some actions, and this would find any that it missed.
+  if not @is_disabled { @commit_groups() }
 }
 
 fn World.compare(self) {
@@ -158,8 +306,14 @@ fn World.compare(self) {
     expect (shown?.ceiling.units, shown?.price.units) == (due?.ceiling, due?.cents)
     cards = @schools[Int(school)].send(Server.contacts.on_tour(@id))
     expect cards.is_empty() == (due is none or @is_disabled)
+
+    Standing { waiting, lapse, .. } = standing(@schools[Int(school)], @id)
+    made = @pledges.first_where(it => it.school == school)
+    expect (waiting?.slot.session, waiting?.limit.units) == (made?.session, made?.limit)
+    expect (lapse is not none) == @lapsed.has(school)
   }
 
+  expect @admin.send(Server.schedule.of_tour(@id)).summary.pledge_count == @pledges.size
   if @is_disabled { return }  // Ada can't sign in to see her ledger.
   nights = [5, 6, 7].count(day => not @is_canceled or booked.any(it => it.day == day))
   fees = booked.sum(it => if it.session is :full_day { 2 * fee } else { fee })
@@ -238,10 +392,50 @@ test "whatever happens meanwhile, a school comes back from a cancellation at no 
   })
 }
 
+// Nor does it often have several pledges waiting. Here each school tries a half-day of its own
+// first.
+test "whatever follows a round of pledges, the server commits the groups that the model does" (
+  quarters: [Quarters; 6],
+  wishes: Wishes,
+  actions: Actions,
+) with scenarios {
+  set_time_limit(5m)
+  play(() => {
+    var world = World()
+    for i in 0..6 {
+      request = Request {
+        school: School.all[i],
+        day: 5 + i % 3,
+        session: Session.all[i / 3],
+        spare: 0,
+      }
+
+      if quarters[i] >= 0 {
+        world.pledge(Wish { request, quarters: quarters[i], days_left: 1 + i % 3 })
+      }
+    }
+
+    for action in wishes.map(it => Action.pledge(it)) + actions {
+      world.act(action)
+      world.compare()
+    }
+  })
+}
+
 // ## Filling the store
 
 // Each is done to the newest tour, by its author or by one school.
-type Chore = post | commit | cut_costs | raise_costs | withdraw | cancel_visit | cancel_tour
+type Chore =
+  | post
+  | commit
+  | cut_costs
+  | raise_costs
+  | withdraw
+  | cancel_visit
+  | cancel_tour
+  | pledge
+  | take_back
+  | drop_day
 
 data Pair { ada: TestClient, oak: TestClient, newest: Text }
 
@@ -257,6 +451,15 @@ fn Pair.attempt(edit self, chore: Chore) {
   match chore {
     :post => @newest = post_tour(@ada)
     :commit => _ = @oak.send(book(@newest, 5, :morning))
+    :pledge => _ = @oak.send(pledge(@newest, 6, :morning, 700))
+    :take_back => {
+      waiting = standing(@oak, @newest).waiting else return
+      @oak.send(Server.pledging.take_back(@newest, waiting.id))
+    }
+    :drop_day => {
+      edit_tour(@ada, @newest, terms => { terms.days = [april(5)] })
+      edit_tour(@ada, @newest, terms => terms.days.push(april(6)))
+    }
     :cut_costs => edit_tour(@ada, @newest, terms => { terms.costs.fee -= 0.01 })
     :raise_costs => edit_tour(@ada, @newest, terms => { terms.costs.fee += 0.01 })
     :withdraw => @oak.send(Server.visits.withdraw(@newest, @visit_id()))
@@ -280,12 +483,20 @@ test "whatever an author and a school keep doing all day, the store stops growin
   start_with: List<Chore> = each([:commit], [:post, :commit])
   chores =
     start_with + [each(Chore.cut_costs, :raise_costs, :withdraw, :cancel_visit, :cancel_tour)]
-  play(() => {
-    ada = author()
-    var pair = Pair { ada, oak: librarian("Oak"), newest: post_tour(ada) }
-    pair.repeat(chores, 300)
-    before = row_count()
-    pair.repeat(chores, 20)
-    expect row_count() == before
-  })
+  play(() => expect_no_growth(chores))
+}
+
+test "however a school's pledges keep ending, the store stops growing" with scenarios {
+  set_time_limit(5m)
+  ending = each(Chore.take_back, :drop_day)
+  play(() => expect_no_growth([:pledge, ending]))
+}
+
+fn expect_no_growth(chores: [Chore]) {
+  ada = author()
+  var pair = Pair { ada, oak: librarian("Oak"), newest: post_tour(ada) }
+  pair.repeat(chores, 300)
+  before = row_count()
+  pair.repeat(chores, 20)
+  expect row_count() == before
 }
