@@ -8,7 +8,8 @@ import ./canceling { cancel_school }
 import ./main { play }
 import ./people { invited, set_ada_disabled }
 import ./plan { slot_on }
-import ./posting { edit_tour, post_tour }
+import ./pledging { new_last_day, pledge, taking_back }
+import ./posting { edit_tour, march, post_tour }
 import ./profiles { Details, author, librarian }
 import ./state { ShortText }
 import ./visits { SharedMonday, book, shared_monday }
@@ -26,6 +27,10 @@ test "each route keeps users apart" with scenarios {
     // Any school may join any tour, and ask whether it's on one.
     :shared_input("POST /_calls/visits/commit", "tour_id"),
     :shared_input("POST /_calls/visits/mine_on", "tour_id"),
+
+    // It may also pledge to any, and ask what that would cost.
+    :shared_input("POST /_calls/pledging/make", "tour_id"),
+    :shared_input("POST /_calls/pledging/mine_on", "tour_id"),
   ])
 }
 
@@ -47,14 +52,16 @@ test "only staff can tell what a member's email address is" with scenarios {
 test "a school's phone number is hidden from all but its author" with scenarios {
   set_time_limit(5m)
   two_worlds.run(play, worlds => {
-    SharedMonday { oak, elm, .. } = shared_monday()
+    (SharedMonday { id, oak, elm, .. }, ash) = (shared_monday(), librarian("Ash"))
     saved = oak.send(Server.profiles.mine()) else panic("Oak has a profile")
     _ = worlds.secretly_either(
       owner: oak,
-      outsiders: [elm, author("Bea"), anonymous()],
+      outsiders: [elm, ash, author("Bea"), anonymous()],
       () => set_phone(oak, saved, "555-0101"),
       () => set_phone(oak, saved, "555-0199"),
     )
+
+    expect ash.send(pledge(id, 6, :morning, 700)) is none
   })
 }
 
@@ -96,6 +103,7 @@ test "a school's price and ceiling are hidden from all but its author" with scen
     expect elm.send(book(id, 5, :afternoon)) == 775
     expect ash.send(book(id, 5, :morning)) fails _
     expect ash.send(Server.visits.commit(id, slot_on(6, :morning), 1)) fails _
+    expect ash.send(pledge(id, 6, :morning, 700)) is none
   })
 }
 
@@ -113,6 +121,30 @@ test "a held price is hidden from all but its school and the author" with scenar
 
     cancel_school(ada, oak, id)
     expect elm.send(Server.visits.commit(id, slot_on(5, :morning), 1)) fails _
+    expect elm.send(pledge(id, 5, :morning, 700)) is none
+    expect elm.send(new_last_day(elm, id, march(9))) is none
+    elm.send(taking_back(elm, id))
+    expect elm.send(Server.visits.withdraw(id, "none")) fails _
+  })
+}
+
+test "a pledge's limit and last day are hidden from all but its school" with scenarios {
+  set_time_limit(5m)
+  two_worlds.run(play, worlds => {
+    (ada, oak, elm) = (author(), librarian("Oak"), librarian("Elm"))
+    id = post_tour(ada)
+    _ = worlds.secretly_either(
+      owner: oak,
+      outsiders: [ada, elm, signed_in("admin")],
+      () => oak.post_call(pledge(id, 5, :morning, 812.34, until: march(17))),
+      () => oak.post_call(pledge(id, 5, :morning, 798.76, until: march(23))),
+    )
+
+    // Elm is refused Oak's time, and then waits beside it.
+    expect elm.send(pledge(id, 5, :full_day, 1550)) fails _
+    expect elm.send(pledge(id, 5, :afternoon, 700)) is none
+    expect elm.send(new_last_day(elm, id, march(9))) is none
+    elm.send(taking_back(elm, id))
   })
 }
 
@@ -137,6 +169,12 @@ fn set_up_users(name: Str) -> Customer {
   tour_id = post_tour(writer)
   edit_tour(writer, tour_id, terms => { terms.costs.travel = 500 })
   _ = school.send(book(tour_id, 5, :morning))
+  pledged_id = post_tour(writer)
+  _ = school.send(pledge(pledged_id, 5, :full_day, 1200))
+  _ = school.send(new_last_day(school, pledged_id, march(9)))
+  school.send(taking_back(school, pledged_id))
+  _ = school.send(pledge(pledged_id, 5, :morning, 700))
+  _ = school.send(new_last_day(school, pledged_id, march(9)))
 
   // This shows the test a call that works. It ends the school's session, so they sign in again.
   school.send(Server.account.change_password("a-password", "a-password"))
