@@ -1,6 +1,8 @@
 // The brief's way of dividing costs, in cents. Claims and the store's rules judge plan.stet by
 // this, so it mustn't call any of the code that works out a price.
 part proofs/adding_shares
+part proofs/choosing_groups
+part proofs/joining_groups
 part proofs/moving_shares
 
 import time { Date }
@@ -113,6 +115,41 @@ pub spec fn is_within_limit(plan: Plan, group: [Pledge], index: Size) -> Bool {
 
 pub spec fn can_join(plan: Plan, group: [Pledge]) -> Bool {
   every i in 0..group.size { is_within_limit(plan, group, i) }
+}
+
+// Whether a school's ceiling is its share among the first `count` schools, or a lower held price.
+pub fn has_ceiling_among(plan: Plan, index: Size, count: Size) -> Bool {
+  require index < count <= plan.visits.size
+
+  Visit { school_id, slot, ceiling, .. } = plan.visits[index]
+  is_lowest(plan.canceled, school_id, slot, share_among(plan, index, count), ceiling.units)
+}
+
+// A newcomer's ceiling counts its own group. A later one in the same change may lower its price.
+pub spec fn has_fair_prices(plan: Plan, index: Size) -> Bool {
+  opaque
+
+  require index < plan.visits.size
+
+  plan.visits[index].price.units == min(plan.visits[index].ceiling.units, share(plan, index))
+    and any count in index + 1..plan.visits.size + 1 { has_ceiling_among(plan, index, count) }
+}
+
+// Whether `after` keeps each visit, and adds only new schools, at fair prices.
+pub spec fn has_grown(before: Plan, after: Plan) -> Bool {
+  identical(before.canceled, after.canceled)
+    and before.visits.size <= after.visits.size
+    and (every i, was in before.visits { after.visits[i].honors(was) })
+    and every i in before.visits.size..after.visits.size {
+      has_fair_prices(after, i) and not before.has_school(after.visits[i].school_id)
+    }
+}
+
+// Whether each earlier price has fallen to its share, and no further.
+pub spec fn has_fallen(before: Plan, after: Plan) -> Bool {
+  before.visits.size <= after.visits.size and every i, was in before.visits {
+    after.visits[i].price.units == min(was.price.units, share(after, i))
+  }
 }
 
 // ## Totals

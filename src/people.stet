@@ -101,6 +101,9 @@ export mutation set_disabled(
   is_disabled: Bool,
 ) {
   claim if succeeds { db.disabled.has(id) == is_disabled }
+  claim if succeeds and is_disabled {
+    every tour_id: Text { pledging.has_no_pledge(db, tour_id, id) }
+  }
 
   if is_disabled {
     members.disable(edit tx, id, members.as_staff(staff), database)

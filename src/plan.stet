@@ -75,20 +75,42 @@ pub fn Plan.price_for(self, school_id: Str, slot: Slot) -> Usd {
 // What the school at `index` would commit at, if the whole `group` joined in its order.
 pub fn Plan.price_in(self, group: [Pledge], index: Size) -> Usd {
   require index < group.size
+  claim fair.is_lowest(
+    @canceled,
+    group[index].school_id,
+    group[index].slot,
+    fair.share_in(self, group, index),
+    result.units,
+  )
 
   Pledge { school_id, slot, .. } = group[index]
+  prove fair.pledged_on(group, slot.day)
+    == fair.pledged_on(group[..index], slot.day) + 1 + fair.pledged_on(group[index + 1..], slot.day)
   booked = schools_on(@visits, slot.day)
   on_tour = Turn { count: @visits.size + group.size, place: @visits.size + index }
   on_day = Turn {
-    count: booked + group.count(it => it.slot.day == slot.day),
-    place: booked + group[..index].count(it => it.slot.day == slot.day),
+    count: booked + pledges_on(group, slot.day),
+    place: booked + pledges_on(group[..index], slot.day),
   }
 
-  @held_down(school_id, slot, @costs.share(slot, on_tour, on_day).total)
+  share = @costs.share(slot, on_tour, on_day)
+  prove share.travel.units == fair.part(@costs.travel, on_tour.place, group.size - index - 1)
+  prove share.night.units
+    == fair.part(@costs.night, on_day.place, fair.pledged_on(group[index + 1..], slot.day))
+  prove share.total.units == fair.share_in(self, group, index)
+  @held_down(school_id, slot, share.total)
+}
+
+fn pledges_on(group: [Pledge], day: Date) -> Size {
+  claim result == fair.pledged_on(group, day)
+
+  group.count(it => it.slot.day == day)
 }
 
 // The lower of a school's `share` and any price that's held for it.
 fn Plan.held_down(self, school_id: Str, slot: Slot, share: Usd) -> Usd {
+  claim fair.is_lowest(@canceled, school_id, slot, share.units, result.units)
+
   var price = share
   for was in @canceled {
     is_no_longer = slot.session.half_days <= was.slot.session.half_days
@@ -156,6 +178,9 @@ pub fn Plan.commit(edit self, id: Str, school_id: Str, slot: Slot, accepted: Usd
   }
 
   claim if is_sound(old self) { is_sound(self) }
+  claim if succeeds {
+    sound.is_within_shares(self) and fair.has_grown(old self, self)
+  }
 
   // The quote is the share that the school then has.
   claim if succeeds {
@@ -168,11 +193,34 @@ pub fn Plan.commit(edit self, id: Str, school_id: Str, slot: Slot, accepted: Usd
 
   @visits.push(Visit { id, school_id, slot, ceiling: price, price })
   @lower_prices()
+  spec last = @visits.size - 1
+  proof fair.share_is_among_all(self, last)
+  prove fair.quote(old self, slot) == fair.share(self, last)
+  prove fair.has_ceiling_among(self, last, @visits.size)
+  prove fair.has_fair_prices(self, last)
   price
 }
 
 // Adds the schools together, so that each one's ceiling already counts the others.
 pub fn Plan.commit_group(edit self, group: [Pledge]) {
+  spec start = (old @visits).size
+  claim identical(self, Plan { ..old self, visits: @visits }) and @visits.size == start + group.size
+  claim every i, was in old @visits { @visits[i].honors(was) }
+  claim fair.has_fallen(old self, self) and sound.is_within_shares(self)
+  claim every i in start..@visits.size {
+    @visits[i].school_id == group[i - start].school_id
+      and @visits[i].slot == group[i - start].slot
+      and @visits[i].price == @visits[i].ceiling
+      and fair.has_ceiling_among(self, i, @visits.size)
+      and fair.has_fair_prices(self, i)
+  }
+
+  claim if fair.can_join(old self, group) {
+    every i in start..@visits.size { group[i - start].allows(@visits[i]) }
+  }
+
+  claim if is_sound(old self) and sound.are_open(old self, group) { is_sound(self) }
+
   newcomers = List.filled_by(group.size, i => {
     Pledge { id, school_id, slot, .. } = group[i]
     price = @price_in(group, i)
@@ -180,7 +228,21 @@ pub fn Plan.commit_group(edit self, group: [Pledge]) {
   })
 
   @visits += newcomers
+  spec joined = self
   @lower_prices()
+  prove every i in 0..@visits.size { fair.share(self, i) == fair.share(joined, i) }
+  prove fair.starts_like(old self, self)
+  prove every i, it in group { @visits[start + i].slot == it.slot }
+  prove every i in start..@visits.size {
+    fair.share(self, i) == fair.share_in(old self, group, i - start)
+  } by {
+    fair.group_share_is_share(old self, self, group, i - start)
+  }
+
+  prove every i in start..@visits.size { @visits[i].ceiling == old @price_in(group, i - start) }
+  prove every i in start..@visits.size { fair.has_ceiling_among(self, i, @visits.size) } by {
+    fair.share_is_among_all(self, i)
+  }
 }
 
 // The other schools keep their prices, so the gap falls to the author.

@@ -2,10 +2,15 @@
 import time { Date }
 import ../share/money { Usd }
 import ../share/slots { Slot }
+import ./plan { Visit }
 
 // If it's committed, its visit takes over its id.
 pub data Pledge { id: Text, school_id: Text, slot: Slot, limit: Usd, last_day: Date }
   where last_day < slot.day
+
+pub spec fn Pledge.allows(self, visit: Visit) -> Bool {
+  visit.school_id == @school_id and visit.slot == @slot and visit.ceiling <= @limit
+}
 
 pub type Cause = time_booked | day_dropped | tour_canceled | ran_out | school_disabled
 

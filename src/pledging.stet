@@ -10,6 +10,7 @@ import ./announcing { save_tour }
 import ./pledge { Pledge }
 import ./state { State }
 import ./tour { Tour }
+import ./tour_rules
 import ./visits
 
 pub data OwnPledge { id: Text, slot: Slot, limit: Usd, last_day: Date }
@@ -49,6 +50,25 @@ fn choices_for(saved: Tour, school_id: Str, today: Date) -> List<Choice> {
   })
 }
 
+// Whether the school is booked or has a pledge, and either way on no other terms than these.
+spec fn has_as_given(saved: Tour, school_id: Str, slot: Slot, limit: Usd, last_day: Date) -> Bool {
+  (saved.plan.has_school(school_id) or any it in saved.pledges { it.school_id == school_id })
+    and (every visit in saved.plan.visits {
+      visit.school_id != school_id or (visit.slot == slot and visit.ceiling <= limit)
+    })
+    and every it in saved.pledges {
+      it.school_id != school_id
+        or (it.slot == slot and it.limit == limit and it.last_day == last_day)
+    }
+}
+
+spec fn is_waiting(db: State, user_id: Str, now: Moment, tour_id: Text, pledge_id: Str) -> Bool {
+  saved = db.tours.row(tour_id) else return false
+  any it in saved.pledges {
+    it.id == pledge_id and it.school_id == user_id and it.last_day >= saved.today(now)
+  }
+}
+
 // Returns the school's ceiling if it's committed at once, or none if its pledge waits.
 export mutation make(
   edit db: State,
@@ -58,6 +78,10 @@ export mutation make(
   limit: Usd,
   last_day: Date,
 ) -> Usd? {
+  claim if succeeds {
+    db.tours.row(tour_id) is some(row) and has_as_given(row, tx.user_id, slot, limit, last_day)
+  }
+
   saved = access.tour_to_pledge_to(db, tx.user_id, tour_id)
   if access.own_pledge(saved, tx.user_id, saved.today(tx.now)) is not none {
     fail calls.invalid("Your school already has a pledge on this tour.")
@@ -76,12 +100,28 @@ export mutation change(
   limit: Usd,
   last_day: Date,
 ) -> Usd? {
+  claim if succeeds { is_waiting(old db, tx.user_id, tx.now, tour_id, pledge_id) }
+  claim if succeeds {
+    db.tours.row(tour_id) is some(row) and has_as_given(row, tx.user_id, slot, limit, last_day)
+  }
+
   saved = access.tour_to_pledge_to(db, tx.user_id, tour_id)
   check_is_waiting(saved, tx.user_id, pledge_id, saved.today(tx.now))
   save_pledge(edit db, edit tx, tour_id, saved, slot, limit, last_day)
 }
 
 export mutation take_back(edit db: State, edit tx: Tx, tour_id: Text, pledge_id: Text) {
+  claim if (old db).is_valid() {
+    (fails calls.CallError) != is_waiting(old db, tx.user_id, tx.now, tour_id, pledge_id)
+  }
+
+  claim if succeeds
+      and ((old db).tours.row(tour_id), db.tours.row(tour_id)) is (some(was), some(now)) {
+    now.plan == was.plan
+      and now.leavers == was.leavers
+      and every it in now.pledges { it.school_id != tx.user_id }
+  }
+
   saved = access.any_tour(db, tour_id)
   check_is_waiting(saved, tx.user_id, pledge_id, saved.today(tx.now))
   var changed = copy saved
@@ -111,6 +151,19 @@ fn save_pledge(
   limit: Usd,
   last_day: Date,
 ) -> Usd? {
+  proved require not saved.is_canceled
+  claim if succeeds {
+    db.tours.row(tour_id) is some(row) and has_as_given(row, tx.user_id, slot, limit, last_day)
+  }
+
+  // The store's rules need these.
+  claim if succeeds and db.tours.row(tour_id) is some(row) {
+    tour_rules.joins_fairly(saved, row.plan, tx.user_id, saved.today(tx.now))
+      and (not saved.is_valid() or row.is_valid())
+  }
+
+  claim db.tours.differs_only_at(old db.tours, tour_id)
+
   today = saved.today(tx.now)
   check_time(saved, tx.user_id, slot, today)
   if not (today <= last_day < slot.day) {
@@ -124,7 +177,15 @@ fn save_pledge(
 
   var changed = copy saved
   changed.add_pledge(Pledge { id: tx.new_id(), school_id: tx.user_id, slot, limit, last_day })
+  prove if saved.is_valid() { changed.has_no_rivals(today) }
+  spec made = changed.pledges[changed.pledges.size - 1]
+  prove changed.pledges.has(made)
   changed.settle_pledges(today)
+  prove changed.pledges.has(made) or changed.plan.has_school(tx.user_id)
+  prove if saved.is_valid() { changed.is_valid() }
+  proof tour_rules.growing_keeps_rules(saved.plan, changed.plan)
+  prove tour_rules.joins_fairly(saved, changed.plan, tx.user_id, today)
+  prove has_as_given(changed, tx.user_id, slot, limit, last_day)
   save_tour(edit db, edit tx, tour_id, saved, changed)
   changed.plan.visits.first_where(it => it.school_id == tx.user_id)?.ceiling
 }
@@ -143,9 +204,31 @@ fn check_time(saved: Tour, school_id: Str, slot: Slot, today: Date) {
   }
 }
 
+pub spec fn has_no_pledge(db: State, tour_id: Text, school_id: Str) -> Bool {
+  saved = db.tours.row(tour_id) else return true
+  every it in saved.pledges { it.school_id != school_id }
+}
+
+spec fn has_lost_only(before: State, after: State, tour_id: Text, school_id: Str) -> Bool {
+  was = before.tours.row(tour_id) else return after.tours.row(tour_id) is none
+  now = after.tours.row(tour_id) else return false
+  identical(now, Tour { ..was, pledges: now.pledges, lapses: now.lapses })
+    and (every it in now.pledges { was.pledges.has(it) })
+    and every it in was.pledges { now.pledges.has(it) or it.school_id == school_id }
+}
+
 // For a school that has been disabled. Its pledges don't come back if it's enabled again.
 pub fn lapse_all_of(edit db: State, edit tx: Tx, school_id: Str) {
-  for tour_id in db.tours.all_with_key(it => it.pledged, school_id).keys() {
+  claim if succeeds {
+    every id: Text { has_no_pledge(db, id, school_id) }
+  }
+
+  tour_ids = db.tours.all_with_key(it => it.pledged, school_id).keys()
+  for done, tour_id in tour_ids {
+    invariant every id: Text { has_no_pledge(db, id, school_id) or tour_ids[done..].has(id) }
+    invariant if (old db).is_valid() { db.is_valid() }
+    invariant every id: Text { has_lost_only(old db, db, id, school_id) }
+
     saved = access.find_tour(db, tour_id) else panic("an index only lists rows that are there")
     var changed = copy saved
     changed.lapse_disabled(school_id, saved.today(tx.now))

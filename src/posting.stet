@@ -6,6 +6,7 @@ import ../share/days { day_text }
 import ../share/zones { Zone }
 import ./access
 import ./announcing { save_tour }
+import ./fair
 import ./plan { Costs, Plan, schools_on }
 import ./sound { is_sound }
 import ./state { State }
@@ -59,10 +60,12 @@ export mutation update(edit db: State, edit tx: Tx, id: Text, change: Edit<Terms
   edited.plan.days = checked_days(saved.plan, terms.days, today)
   prove if is_sound(saved.plan) { is_sound(edited.plan) }  // No share depends on the empty days.
   edited.plan.change_costs(terms.costs)
-
-  // The store's rule needs this, and its own search doesn't always find it.
-  prove if is_sound(saved.plan) { tour_rules.follows_shares(saved.plan, edited.plan) }
+  spec recosted = edited.plan
   edited.settle_pledges(today)
+  proof fair.grows_again(saved.plan, recosted, edited.plan)
+  proof tour_rules.growing_keeps_rules(saved.plan, edited.plan)
+  prove tour_rules.joins_fairly(saved, edited.plan, tx.user_id, today)
+  prove if saved.is_valid() { edited.is_valid() }
   save_tour(edit db, edit tx, id, saved, edited)
   Terms(edited)
 }

@@ -1,19 +1,24 @@
 // Proves that the queries about a tour tell nobody a school's price or ceiling, apart from that
-// school and the tour's author. Each proof asks, changes the secret, and asks again. Nothing calls
-// this code, so add a proof for each new query that reads one tour.
+// school and the tour's author, and tell nobody but its school a pledge's limit. Each proof asks,
+// changes the secret, and asks again. Nothing calls this code, so add a proof for each new query
+// that reads one tour.
 import server/backend { Now, User }
 import ../share/money { Usd }
 import ./access
 import ./contacts
 import ./ledger
 import ./plan { Visit }
+import ./pledging
 import ./posting
 import ./schedule
 import ./state { State }
 import ./visits
 
-// Any other ceiling and price for the visit at `index`, among the booked or the canceled ones.
-pub data Secret { tour_id: Text, is_canceled: Bool, index: Size, ceiling: Usd, price: Usd }
+pub type Source = visits | canceled | pledges
+
+// Any other ceiling and price for the visit at `index`, among the booked or the canceled ones. For
+// a pledge, `ceiling` is any other limit.
+pub data Secret { tour_id: Text, source: Source, index: Size, ceiling: Usd, price: Usd }
   where 0 <= price <= ceiling
 
 // This does nothing if the viewer may know the secret.
@@ -28,10 +33,17 @@ fn swap_in(edit db: State, secret: Secret, viewer_id: Str) {
     }
   }
 
-  Secret { tour_id, is_canceled, index, ceiling, price } = secret
+  Secret { tour_id, source, index, ceiling, price } = secret
   var saved = db.tours.get(tour_id) else return
+  if source is :pledges {
+    if index >= saved.pledges.size or viewer_id == saved.pledges[index].school_id { return }
+    saved.pledges[index].limit = ceiling
+    db.tours.put(tour_id, saved)
+    return
+  }
+
   if viewer_id == saved.author_id { return }
-  edit listed = if is_canceled { saved.plan.canceled } else { saved.plan.visits }
+  edit listed = if source is :canceled { saved.plan.canceled } else { saved.plan.visits }
   visit = copy listed.get(index) else return
   if viewer_id == visit.school_id { return }
   listed[index] = Visit { ..visit, ceiling, price }
@@ -71,6 +83,21 @@ pub fn hidden_by_visits(
   before = outcome(() => visits.mine_on(user, db, now, id))
   swap_in(edit db, secret, user.id)
   after = outcome(() => visits.mine_on(user, db, now, id))
+  proof_only(identical(before, after))
+}
+
+pub fn hidden_by_pledging(
+  edit db: State,
+  secret: Secret,
+  user: User,
+  now: Now,
+  id: Text,
+) -> ProofOnly<Bool> fails nothing {
+  claim result
+
+  before = outcome(() => pledging.mine_on(user, db, now, id))
+  swap_in(edit db, secret, user.id)
+  after = outcome(() => pledging.mine_on(user, db, now, id))
   proof_only(identical(before, after))
 }
 

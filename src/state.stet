@@ -35,6 +35,8 @@ pub data TourIndexes {
 
 pub TourIndexes is store.Indexes<Text, Tour> {
   fn add_keys(edit self, _id: Text, saved: Tour) {
+    claim every it in saved.pledges { @pledged.has(it.school_id) }
+
     if not saved.is_canceled and saved.plan.days.last() is some(day) { @last_day.add(day) }
     @people.add(saved.author_id)
     for visit in saved.plan.visits { @people.add(visit.school_id) }

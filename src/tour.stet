@@ -9,7 +9,8 @@ import ./fair
 import ./group
 import ./plan { Plan, schools_on }
 import ./pledge { Cause, Lapse, Pledge }
-import ./sound { are_open, are_settled, is_sound }
+import ./tour_rules
+import ./sound { are_all_compatible, are_open, are_settled, is_sound }
 
 pub const max_days = 20
 
@@ -50,12 +51,20 @@ pub spec fn Tour.is_valid(self) -> Bool {
 }
 
 pub fn Tour.remove_school(edit self, school_id: Str) {
+  claim if old @is_valid() { @is_valid() } by {
+    fair.leaving_readies_no_group(old @plan, @plan, visit => visit.school_id != school_id, @pledges)
+  }
+
   @plan.withdraw(school_id)
   @leavers.push(school_id)
 }
 
 // The author's way to remove a school, which holds its price.
 pub fn Tour.cancel_school(edit self, school_id: Str) {
+  claim if old @is_valid() { @is_valid() } by {
+    fair.leaving_readies_no_group(old @plan, @plan, visit => visit.school_id != school_id, @pledges)
+  }
+
   @plan.canceled += @plan.visits.filter(visit => visit.school_id == school_id)
   @remove_school(school_id)
 }
@@ -160,23 +169,73 @@ pub fn Tour.least_price(self, school_id: Str, slot: Slot, today: Date) -> Usd {
 
 // It takes the place of any that its school had, and goes last.
 pub fn Tour.add_pledge(edit self, added: Pledge) {
+  claim identical(self, Tour {
+    ..old self,
+    pledges: @pledges,
+    pledgers: @pledgers,
+    lapses: @lapses,
+  })
+
+  claim identical(@pledges, (old @pledges).filter(it => it.school_id != added.school_id) + [added])
+
   @forget_pledge(added.school_id)
   @pledges.push(added)
   if not @pledgers.has(added.school_id) { @pledgers.push(added.school_id) }
 }
 
 pub fn Tour.forget_pledge(edit self, school_id: Str) {
+  claim identical(self, Tour { ..old self, pledges: @pledges, lapses: @lapses })
+  claim identical(@pledges, (old @pledges).filter(it => it.school_id != school_id))
+  claim if old @is_valid() { @is_valid() }
+  claim if are_all_compatible(old @pledges) { are_all_compatible(@pledges) }
+
+  proof fair.fewer_pledges_stay_settled(@plan, @pledges, it => it.school_id != school_id)
   @pledges.retain(it => it.school_id != school_id)
   _ = @lapses.swap_remove(school_id)
 }
 
 // This has to follow any change that could end a pledge or lower its price.
 pub fn Tour.settle_pledges(edit self, today: Date) {
+  claim identical(self, Tour { ..old self, plan: @plan, pledges: @pledges, lapses: @lapses })
+  claim identical(@plan, Plan { ..old @plan, visits: @plan.visits })
+  claim fair.has_grown(old @plan, @plan)
+  claim if sound.is_within_shares(old @plan) { fair.has_fallen(old @plan, @plan) }
+  claim every i in (old @plan).visits.size..@plan.visits.size {
+    any it in old @pledges { it.allows(@plan.visits[i]) and today <= it.last_day }
+  }
+
+  claim every it in @pledges { (old @pledges).has(it) }
+  claim every it in old @pledges {
+    @pledges.has(it) or @plan.has_school(it.school_id) or old @cause_to_lapse(it, today) is not none
+  }
+
+  claim every it in old @pledges { @pledges.has(it) or tour_rules.may_end(it, self, today) }
+  claim if is_sound(old @plan) and old @has_no_rivals(today) { @is_valid() }
+
   @lapse_pledges(today)
   group.commit_all(edit @plan, edit @pledges)
 }
 
+// No two waiting pledges have the same school or overlap.
+pub spec fn Tour.has_no_rivals(self, today: Date) -> Bool {
+  every j in 0..@pledges.size {
+    every i in 0..j {
+      @pledges[i].last_day < today
+        or @pledges[j].last_day < today
+        or sound.are_compatible(@pledges[i], @pledges[j])
+    }
+  }
+}
+
 pub fn Tour.lapse_pledges(edit self, today: Date) {
+  claim identical(self, Tour { ..old self, pledges: @pledges, lapses: @lapses })
+  claim every it in @pledges {
+    (old @pledges).has(it) and @cause_to_lapse(it, today) is none
+  }
+
+  claim every it in old @pledges { @pledges.has(it) or @cause_to_lapse(it, today) is not none }
+  claim if old @has_no_rivals(today) { are_all_compatible(@pledges) }
+
   var lapses = @lapses
   for it in @pledges {
     if @cause_to_lapse(it, today) is some(cause) {
@@ -189,6 +248,10 @@ pub fn Tour.lapse_pledges(edit self, today: Date) {
 }
 
 pub fn Tour.lapse_disabled(edit self, school_id: Str, today: Date) {
+  claim identical(self, Tour { ..old self, pledges: @pledges, lapses: @lapses })
+  claim identical(@pledges, (old @pledges).filter(it => it.school_id != school_id))
+  claim if old @is_valid() { @is_valid() }
+
   made = copy @pledges.first_where(it => it.school_id == school_id) else return
   cause = @cause_to_lapse(made, today) else :school_disabled
   @forget_pledge(school_id)

@@ -60,6 +60,11 @@ pub fn allows(made: Pledge, visit: Visit, today: Date) -> Bool {
 }
 
 pub fn prices_newcomers(earlier: Plan, current: Plan) -> Bool {
+  claim result == every i, visit in current.visits {
+    earlier.has_school(visit.school_id)
+      or (i >= earlier.visits.size and fair.has_fair_prices(current, i))
+  }
+
   for i, visit in current.visits {
     if earlier.has_school(visit.school_id) { continue }
     if i < earlier.visits.size or not is_priced_fairly(current, i) { return false }
@@ -68,16 +73,14 @@ pub fn prices_newcomers(earlier: Plan, current: Plan) -> Bool {
   true
 }
 
-// A newcomer's ceiling is its share with its own group on the tour, or a lower held price. A later
-// group in the same change may then have lowered its price.
-pub fn is_priced_fairly(current: Plan, index: Size) -> Bool {
+fn is_priced_fairly(current: Plan, index: Size) -> Bool {
   require index < current.visits.size
+  claim result == fair.has_fair_prices(current, index)
 
-  Visit { school_id, slot, ceiling, price, .. } = current.visits[index]
+  Visit { ceiling, price, .. } = current.visits[index]
   if price.units != min(ceiling.units, fair.share(current, index)) { return false }
   for count in index + 1..current.visits.size + 1 {
-    share = fair.share_among(current, index, count)
-    if fair.is_lowest(current.canceled, school_id, slot, share, ceiling.units) { return true }
+    if fair.has_ceiling_among(current, index, count) { return true }
   }
 
   false
@@ -137,4 +140,22 @@ pub fn calls_off_the_rest(earlier: Tour, current: Tour, today: Date) -> Bool {
 pub fn stays_final(earlier: Tour, current: Tour, today: Date) -> Bool {
   is_over = earlier.is_canceled or earlier.plan.days.all(day => day < today)
   not is_over or (current.plan == earlier.plan and current.is_canceled == earlier.is_canceled)
+}
+
+// Any change that only adds schools, at fair prices, passes the rules about prices.
+pub proof fn growing_keeps_rules(earlier: Plan, current: Plan) {
+  require fair.has_grown(earlier, current)
+  claim keeps_promises(earlier, current) and prices_newcomers(earlier, current)
+  claim every visit in earlier.visits { current.has_school(visit.school_id) }
+  claim if sound.is_within_shares(earlier) and fair.has_fallen(earlier, current) {
+    follows_shares(earlier, current)
+  }
+
+  if current.costs == earlier.costs and current.visits.size == earlier.visits.size {
+    prove every i in 0..current.visits.size {
+      fair.share(current, i) == fair.share(earlier, i)
+    } by {
+      fair.shares_ignore_prices(current, earlier, i)
+    }
+  }
 }

@@ -11,6 +11,7 @@ import ./plan { Refusal, Share }
 import ./sound
 import ./state { State }
 import ./tour { Tour }
+import ./tour_rules
 
 pub data OwnVisit {
   id: Text,
@@ -97,6 +98,11 @@ export mutation commit(
     }
   }
 
+  // Any group that it brings in comes afterward.
+  claim if succeeds and (old db).tours.row(tour_id) is some(row) {
+    fair.is_joining_price(row.plan, tx.user_id, slot, result.units)
+  }
+
   // A school whose visit the author canceled pays no more than it did, unless it stays longer.
   claim if succeeds and (old db).tours.row(tour_id) is some(row) {
     every was in row.plan.canceled {
@@ -117,7 +123,12 @@ export mutation commit(
   }
 
   changed.forget_pledge(tx.user_id)
+  spec alone = changed.plan
   changed.settle_pledges(saved.today(tx.now))
+  proof fair.grows_again(saved.plan, alone, changed.plan)
+  proof tour_rules.growing_keeps_rules(saved.plan, changed.plan)
+  prove tour_rules.joins_fairly(saved, changed.plan, tx.user_id, saved.today(tx.now))
+  prove if saved.is_valid() { changed.is_valid() }
   save_tour(edit db, edit tx, tour_id, saved, changed)
   price
 }

@@ -1,0 +1,170 @@
+// Lemmas about which pledges can join together. They all come down to this: when there are fewer
+// schools, no share is lower.
+part of fair
+
+import ../group { has_every_group }
+import ../sound { among, are_settled }
+
+proof fn filter_twice(
+  pledges: [Pledge],
+  first: fn(Pledge) -> Bool,
+  second: fn(Pledge) -> Bool,
+  both: fn(Pledge) -> Bool,
+) {
+  require every it in pledges { both(it) == (first(it) and second(it)) }
+  claim identical(pledges.filter(first).filter(second), pledges.filter(both))
+
+  if pledges.size > 0 {
+    filter_twice(pledges[..pledges.size - 1], first, second, both)
+  }
+}
+
+proof fn fewer_pledged_on(pledges: [Pledge], chosen: [Pledge], day: Date) {
+  claim pledged_on(among(pledges, chosen), day) <= pledged_on(pledges, day)
+}
+
+proof fn larger_group_pays_less(plan: Plan, group: [Pledge], index: Size, chosen: [Pledge]) {
+  require index < group.size and chosen.has(group[index]) and can_join(plan, among(group, chosen))
+  claim is_within_limit(plan, group, index)
+
+  (ahead, member, behind) = (group[..index], group[index], group[index + 1..])
+  fewer = among(group, chosen)
+  at = among(ahead, chosen).size
+  prove identical(group, ahead + [member] + behind)
+  filter_join(ahead + [member], behind, it => chosen.has(it))
+  filter_join(ahead, [member], it => chosen.has(it))
+  prove identical(fewer, among(ahead, chosen) + [member] + among(behind, chosen))
+  prove identical(fewer[..at], among(ahead, chosen))
+  prove identical(fewer[at], member)
+  prove identical(fewer[at + 1..], among(behind, chosen))
+
+  day = member.slot.day
+  booked = count_on(plan.visits, day)
+  fewer_pledged_on(ahead, chosen, day)
+  fewer_pledged_on(behind, chosen, day)
+  shorter_line_pays_more(
+    plan.costs.travel,
+    plan.visits.size + index,
+    group.size - index - 1,
+    plan.visits.size + at,
+    fewer.size - at - 1,
+  )
+  shorter_line_pays_more(
+    plan.costs.night,
+    booked + pledged_on(ahead, day),
+    pledged_on(behind, day),
+    booked + pledged_on(fewer[..at], day),
+    pledged_on(fewer[at + 1..], day),
+  )
+  prove share_in(plan, group, index) <= share_in(plan, fewer, at)
+  prove is_within_limit(plan, fewer, at)
+}
+
+pub proof fn dropping_keeps_order(
+  pledges: [Pledge],
+  before: [Pledge],
+  after: [Pledge],
+  dropped: Pledge,
+) {
+  require identical(before, among(pledges, before))
+  require identical(after, before.filter(it => it != dropped))
+  claim identical(after, among(pledges, after))
+
+  filter_twice(pledges, it => before.has(it), it => it != dropped, it => after.has(it))
+}
+
+pub proof fn dropping_loses_no_group(
+  plan: Plan,
+  pledges: [Pledge],
+  before: [Pledge],
+  index: Size,
+  after: [Pledge],
+) {
+  require index < before.size and not is_within_limit(plan, before, index)
+  require identical(after, before.filter(it => it != before[index]))
+  require has_every_group(plan, pledges, before)
+  claim has_every_group(plan, pledges, after)
+
+  prove every chosen: List<Pledge> {
+    if can_join(plan, among(pledges, chosen)) {
+      identical(among(after, chosen), among(pledges, chosen))
+    }
+  } by {
+    prove identical(among(before, chosen), among(pledges, chosen))
+    if chosen.has(before[index]) { larger_group_pays_less(plan, before, index, chosen) }
+    dropped = before[index]
+    filter_twice(before, it => it != dropped, it => chosen.has(it), it => chosen.has(it))
+  }
+}
+
+// So no group has to be looked for when a pledge is taken back, or lapses.
+pub proof fn fewer_pledges_stay_settled(plan: Plan, pledges: [Pledge], stays: fn(Pledge) -> Bool) {
+  claim if are_settled(plan, pledges) { are_settled(plan, pledges.filter(stays)) }
+
+  prove every chosen: List<Pledge> {
+    if are_settled(plan, pledges) {
+      among(pledges.filter(stays), chosen).size == 0
+        or not can_join(plan, among(pledges.filter(stays), chosen))
+    }
+  } by {
+    fewer = chosen.filter(stays)
+    filter_twice(pledges, stays, it => chosen.has(it), it => fewer.has(it))
+    prove identical(among(pledges.filter(stays), chosen), among(pledges, fewer))
+  }
+}
+
+// Nor when a school leaves, even if its price is then held.
+pub proof fn leaving_readies_no_group(
+  before: Plan,
+  after: Plan,
+  stays: fn(Visit) -> Bool,
+  pledges: [Pledge],
+) {
+  require after.costs == before.costs and identical(after.visits, before.visits.filter(stays))
+  require every was in after.canceled {
+    before.canceled.has(was) or every it in pledges { it.school_id != was.school_id }
+  }
+
+  require are_settled(before, pledges)
+  claim are_settled(after, pledges)
+
+  prove every chosen: List<Pledge> {
+    if can_join(after, among(pledges, chosen)) { can_join(before, among(pledges, chosen)) }
+  } by {
+    group = among(pledges, chosen)
+    prove every i in 0..group.size { is_within_limit(before, group, i) } by {
+      leaving_lowers_no_group_share(before, after, stays, group, i)
+      prove is_within_limit(after, group, i) and pledges.has(group[i])
+    }
+  }
+}
+
+proof fn leaving_lowers_no_group_share(
+  before: Plan,
+  after: Plan,
+  stays: fn(Visit) -> Bool,
+  group: [Pledge],
+  index: Size,
+) {
+  require after.costs == before.costs and identical(after.visits, before.visits.filter(stays))
+  require index < group.size
+  claim share_in(before, group, index) <= share_in(after, group, index)
+
+  day = group[index].slot.day
+  (ahead, behind) = (pledged_on(group[..index], day), pledged_on(group[index + 1..], day))
+  fewer_on(before.visits, stays, day)
+  shorter_line_pays_more(
+    before.costs.travel,
+    before.visits.size + index,
+    group.size - index - 1,
+    after.visits.size + index,
+    group.size - index - 1,
+  )
+  shorter_line_pays_more(
+    before.costs.night,
+    count_on(before.visits, day) + ahead,
+    behind,
+    count_on(after.visits, day) + ahead,
+    behind,
+  )
+}
