@@ -54,8 +54,8 @@ pub fn largest_group(plan: Plan, pledges: [Pledge]) -> List<Pledge> {
   claim has_every_group(plan, pledges, result)
 
   var group: List<Pledge> = pledges
-  proof filter_all(pledges, it => pledges.has(it))
   while first_over_limit(plan, group) is some(index) {
+    // What's left is in order, and no school that could be part of a group has been left out.
     invariant identical(group, among(pledges, group)) and has_every_group(plan, pledges, group)
 
     over = copy group[index]

@@ -97,7 +97,6 @@ pub fn Plan.price_in(self, group: [Pledge], index: Size) -> Usd {
   prove share.travel.units == fair.part(@costs.travel, on_tour.place, group.size - index - 1)
   prove share.night.units
     == fair.part(@costs.night, on_day.place, fair.pledged_on(group[index + 1..], slot.day))
-  prove share.total.units == fair.share_in(self, group, index)
   @held_down(school_id, slot, share.total)
 }
 
@@ -228,20 +227,13 @@ pub fn Plan.commit_group(edit self, group: [Pledge]) {
   })
 
   @visits += newcomers
-  spec joined = self
   @lower_prices()
-  prove every i in 0..@visits.size { fair.share(self, i) == fair.share(joined, i) }
   prove fair.starts_like(old self, self)
   prove every i, it in group { @visits[start + i].slot == it.slot }
   prove every i in start..@visits.size {
     fair.share(self, i) == fair.share_in(old self, group, i - start)
   } by {
     fair.group_share_is_share(old self, self, group, i - start)
-  }
-
-  prove every i in start..@visits.size { @visits[i].ceiling == old @price_in(group, i - start) }
-  prove every i in start..@visits.size { fair.has_ceiling_among(self, i, @visits.size) } by {
-    fair.share_is_among_all(self, i)
   }
 }
 

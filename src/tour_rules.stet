@@ -152,10 +152,6 @@ pub proof fn growing_keeps_rules(earlier: Plan, current: Plan) {
   }
 
   if current.costs == earlier.costs and current.visits.size == earlier.visits.size {
-    prove every i in 0..current.visits.size {
-      fair.share(current, i) == fair.share(earlier, i)
-    } by {
-      fair.shares_ignore_prices(current, earlier, i)
-    }
+    prove every i in 0..current.visits.size { fair.share(current, i) == fair.share(earlier, i) }
   }
 }

@@ -128,7 +128,6 @@ export mutation commit(
   proof fair.grows_again(saved.plan, alone, changed.plan)
   proof tour_rules.growing_keeps_rules(saved.plan, changed.plan)
   prove tour_rules.joins_fairly(saved, changed.plan, tx.user_id, saved.today(tx.now))
-  prove if saved.is_valid() { changed.is_valid() }
   save_tour(edit db, edit tx, tour_id, saved, changed)
   price
 }

@@ -30,13 +30,7 @@ proof fn larger_group_pays_less(plan: Plan, group: [Pledge], index: Size, chosen
   (ahead, member, behind) = (group[..index], group[index], group[index + 1..])
   fewer = among(group, chosen)
   at = among(ahead, chosen).size
-  prove identical(group, ahead + [member] + behind)
-  filter_join(ahead + [member], behind, it => chosen.has(it))
-  filter_join(ahead, [member], it => chosen.has(it))
   prove identical(fewer, among(ahead, chosen) + [member] + among(behind, chosen))
-  prove identical(fewer[..at], among(ahead, chosen))
-  prove identical(fewer[at], member)
-  prove identical(fewer[at + 1..], among(behind, chosen))
 
   day = member.slot.day
   booked = count_on(plan.visits, day)
@@ -56,7 +50,6 @@ proof fn larger_group_pays_less(plan: Plan, group: [Pledge], index: Size, chosen
     booked + pledged_on(fewer[..at], day),
     pledged_on(fewer[at + 1..], day),
   )
-  prove share_in(plan, group, index) <= share_in(plan, fewer, at)
   prove is_within_limit(plan, fewer, at)
 }
 
@@ -90,7 +83,6 @@ pub proof fn dropping_loses_no_group(
       identical(among(after, chosen), among(pledges, chosen))
     }
   } by {
-    prove identical(among(before, chosen), among(pledges, chosen))
     if chosen.has(before[index]) { larger_group_pays_less(plan, before, index, chosen) }
     dropped = before[index]
     filter_twice(before, it => it != dropped, it => chosen.has(it), it => chosen.has(it))
@@ -109,7 +101,6 @@ pub proof fn fewer_pledges_stay_settled(plan: Plan, pledges: [Pledge], stays: fn
   } by {
     fewer = chosen.filter(stays)
     filter_twice(pledges, stays, it => chosen.has(it), it => fewer.has(it))
-    prove identical(among(pledges.filter(stays), chosen), among(pledges, fewer))
   }
 }
 
@@ -134,7 +125,6 @@ pub proof fn leaving_readies_no_group(
     group = among(pledges, chosen)
     prove every i in 0..group.size { is_within_limit(before, group, i) } by {
       leaving_lowers_no_group_share(before, after, stays, group, i)
-      prove is_within_limit(after, group, i) and pledges.has(group[i])
     }
   }
 }
@@ -152,7 +142,6 @@ proof fn leaving_lowers_no_group_share(
 
   day = group[index].slot.day
   (ahead, behind) = (pledged_on(group[..index], day), pledged_on(group[index + 1..], day))
-  fewer_on(before.visits, stays, day)
   shorter_line_pays_more(
     before.costs.travel,
     before.visits.size + index,

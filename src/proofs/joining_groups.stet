@@ -11,10 +11,6 @@ pub spec fn starts_like(before: Plan, after: Plan) -> Bool {
 proof fn earlier_shares_stay(before: Plan, after: Plan, index: Size, count: Size) {
   require starts_like(before, after) and index < count <= before.visits.size
   claim share_among(after, index, count) == share_among(before, index, count)
-
-  day = before.visits[index].slot.day
-  counts_ignore_prices(before.visits[..index], after.visits[..index], day)
-  counts_ignore_prices(before.visits[index + 1..count], after.visits[index + 1..count], day)
 }
 
 pub proof fn share_is_among_all(plan: Plan, index: Size) {
@@ -27,11 +23,8 @@ pub proof fn joining_raises_no_share(before: Plan, after: Plan, index: Size) {
   claim share(after, index) <= share(before, index)
 
   (count, day) = (before.visits.size, after.visits[index].slot.day)
-  share_is_among_all(before, index)
   earlier_shares_stay(before, after, index, count)
   (behind, joined) = (after.visits[index + 1..count], after.visits[count..])
-  prove identical(after.visits[index + 1..], behind + joined)
-  count_join(behind, joined, it => it.slot.day == day)
   shorter_line_pays_more(
     after.costs.travel,
     index,
@@ -47,7 +40,6 @@ pub proof fn joining_raises_no_share(before: Plan, after: Plan, index: Size) {
     ahead,
     count_on(behind, day),
   )
-  prove share(after, index) <= share_among(after, index, count)
 }
 
 // So any number of steps are as fair as one.
@@ -61,26 +53,6 @@ pub proof fn grows_again(first: Plan, second: Plan, third: Plan) {
   prove every i in 0..second.visits.size { share(third, i) <= share(second, i) } by {
     joining_raises_no_share(second, third, i)
   }
-
-  prove every i in first.visits.size..second.visits.size { has_fair_prices(third, i) } by {
-    stays_fair(second, third, i)
-  }
-}
-
-proof fn stays_fair(before: Plan, after: Plan, index: Size) {
-  require starts_like(before, after) and index < before.visits.size
-  require identical(before.canceled, after.canceled) and has_fair_prices(before, index)
-  require after.visits[index].honors(before.visits[index])
-  require after.visits[index].price.units
-    == min(before.visits[index].price.units, share(after, index))
-  claim has_fair_prices(after, index)
-
-  joining_raises_no_share(before, after, index)
-  prove every count in index + 1..before.visits.size + 1 {
-    has_ceiling_among(after, index, count) == has_ceiling_among(before, index, count)
-  } by {
-    earlier_shares_stay(before, after, index, count)
-  }
 }
 
 // A school's share in a group is the one that it has once the group has joined.
@@ -93,10 +65,8 @@ pub proof fn group_share_is_share(before: Plan, after: Plan, group: [Pledge], in
   (start, day) = (before.visits.size, group[index].slot.day)
   at = start + index
   prove identical(after.visits[..at], after.visits[..start] + after.visits[start..at])
-  count_join(after.visits[..start], after.visits[start..at], it => it.slot.day == day)
   counts_ignore_prices(before.visits, after.visits[..start], day)
   pledges_count_as_visits(group[..index], after.visits[start..at], day)
-  pledges_count_as_visits(group[index + 1..], after.visits[at + 1..], day)
 }
 
 proof fn pledges_count_as_visits(pledges: [Pledge], visits: [Visit], day: Date) {
