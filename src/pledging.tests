@@ -1,4 +1,4 @@
-import calls { ExportCall }
+import calls { Edit, ExportCall }
 import tasks
 import server/scenarios { Checkpoint, TestClient, anonymous, checkpoint, kill, start, wait }
 import ../share/slots { Session }
@@ -6,13 +6,14 @@ import ./account { joined, signed_in }
 import ./canceling { cancel_school }
 import ./main { play }
 import ./news { story }
-import ./people { set_ada_disabled }
+import ./people { disabling, set_ada_disabled }
 import ./plan { april, slot_on }
-import ./posting { edit_tour, march, post_tour }
+import ./posting { edit_tour, march, post_tour, usual_terms }
 import ./profiles { author, librarian }
 import ./visits { SharedMonday, book, leave, shared_monday, visit_of }
 import ./contacts
 import ./ledger
+import ./schedule
 
 with scenarios
 
@@ -335,6 +336,25 @@ test "a pledge that's taken back just as its group fills is either taken back or
       expect was_taken_back or replies[0].contains("its visit stays")
       expect [oak, elm].all(it => (figures(it, id) is none) == was_taken_back)
       expect (standing(elm, id).waiting is not none) == was_taken_back
+    })
+  })
+}
+
+test "a cut that's made just as its author is disabled commits its group, or isn't saved" {
+  set_time_limit(5m)
+  play(() => {
+    (EmptyTour { id, ada, oak, .. }, admin) = (empty_tour(), signed_in("admin"))
+    _ = oak.send(pledge(id, 5, :morning, 700))
+    var cheaper = usual_terms()
+    cheaper.costs.travel = 0
+    (cut, call) =
+      (Server.posting.update(id, Edit.of(usual_terms(), cheaper)), disabling(admin, "Ada", true))
+    simulate(only: [], () => {
+      replies =
+        tasks.map_index(2, i => if i == 0 { ada.post_call(cut) } else { admin.post_call(call) })
+      expect replies.all(it => it.status() < 500)
+      is_cut = oak.send(Server.schedule.of_tour(id)).costs.travel == 0
+      expect (figures(oak, id) is not none) == is_cut
     })
   })
 }

@@ -9,8 +9,8 @@ import ./fair
 import ./group
 import ./plan { Plan, schools_on }
 import ./pledge { Cause, Lapse, Pledge }
-import ./tour_rules
 import ./sound { are_all_compatible, are_open, are_settled, is_sound }
+import ./tour_rules
 
 pub const max_days = 20
 
