@@ -62,4 +62,9 @@ export mutation cancel_tour(edit db: State, edit tx: Tx, seen: Seen<Stakes>) {
   changed.cancel_from(today)
   changed.lapse_pledges(today)
   save_tour(edit db, edit tx, tour_id, saved, changed)
+
+  // The store's rules about deadlines need these, and their own search doesn't always find them.
+  prove saved.today(tx.now) == today
+  prove db.tours.row(tour_id) is some(row) and identical(row, changed)
+  prove changed.is_canceled and changed.plan.visits.all(it => it.slot.day < today)
 }

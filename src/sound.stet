@@ -66,6 +66,8 @@ pub fn are_compatible(one: Pledge, other: Pledge) -> Bool {
 
 // However some of these are chosen, they can't join together, each within its limit.
 pub spec fn are_settled(plan: Plan, pledges: [Pledge]) -> Bool {
+  opaque
+
   every chosen: List<Pledge> {
     among(pledges, chosen).size == 0 or not fair.can_join(plan, among(pledges, chosen))
   }

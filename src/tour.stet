@@ -235,6 +235,7 @@ pub fn Tour.lapse_pledges(edit self, today: Date) {
 
   claim every it in old @pledges { @pledges.has(it) or @cause_to_lapse(it, today) is not none }
   claim if old @has_no_rivals(today) { are_all_compatible(@pledges) }
+  claim if @is_canceled { @pledges.size == 0 and are_settled(@plan, @pledges) }
 
   var lapses = @lapses
   for it in @pledges {

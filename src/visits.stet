@@ -179,5 +179,6 @@ export mutation withdraw(edit db: State, edit tx: Tx, tour_id: Text, visit_id: T
 
   var changed = copy saved
   changed.remove_school(tx.user_id)
+  prove not changed.plan.has_school(tx.user_id)  // Otherwise the second claim takes a long search.
   save_tour(edit db, edit tx, tour_id, saved, changed)
 }
