@@ -1,7 +1,7 @@
 # Notes
 
 ## Open questions
-- Does a pledge fix an account as a school for good, or only while it waits? For now it's for good, as a commitment does even once it's withdrawn.
+- May an edit's figures show which waiting pledges it would commit? The ticket asks for each school that would be on the tour, to the cent. But looking is free, so by trying fees an author could find any pledge's limit to the cent, and nobody but its school may be shown that. For now the limit wins: the figures leave out the pledges that a cut would commit, and say so. They're exact for every edit that commits no pledge.
 
 ## Rules that must always hold
 ### Money
@@ -24,7 +24,12 @@
 ### Pledges
 - A pledge commits a school only to the time that it chose, at no more than its limit, and never once it has lapsed or been taken back.
 - Unless the tour is suspended, no group that could be committed is left waiting.
-- Nobody but its school is shown a pledge's limit.
+- Nobody but its school is shown a pledge's limit. So an edit's figures never depend on one.
+
+### Editing
+- Looking at an edit changes nothing and sends nothing.
+- No change of costs or days is saved until its author has confirmed it.
+- Only the tour's author is shown an edit's figures.
 
 ### Who may see and do what
 - **A visitor** can only join or sign in.
@@ -36,7 +41,7 @@
 
 ## Other rules
 - Nobody vouches for schools or authors. Anyone with an email address can be either.
-- An account is one author or one school. It can switch until it first posts a tour, or commits or pledges to one.
+- An account is one author or one school. It can switch until it first posts a tour, or commits or pledges to one. That fixes it for good, even if the pledge is taken back or lapses.
 - Amounts are in US dollars, and each cost is at most $100,000. The app takes no payments.
 - When a cost doesn't divide evenly, the schools that committed first pay the odd cents.
 - A school books a morning, an afternoon or a full day. A full day is two fees, one share of travel and the whole night.
@@ -57,6 +62,13 @@
 - A school and its author both get an email when a visit is booked. When one of them calls it off, the other does. A fall in price or a rise in costs gets no email of its own. Mail can arrive out of order, so one that was held up ends with its reader's newer notices.
 - A dialog, a notice or a mail that names a visit's day gives its year. Notices that were saved without one stay as they are.
 - The first screen lists the 60 soonest tours that match the search. A tour shows each person their latest 200 notices. Once a school has 100 there, it gets no more about falling prices, higher costs or lapsed pledges.
+
+### Confirming an edit
+- When an edit changes a cost or the days, "Save changes" first shows what saving would do: each cost that changes, each day added or dropped, each school's time and price, what's owed and uncovered, both now and afterward, and each waiting pledge that would lapse. Any other edit saves at once, and one that would be refused is refused at once.
+- If any price would fall, it gives the falls' total, and warns that putting the costs back won't undo them.
+- If the edit lowers any cost, it names each pledge that would still have its day as one that may be committed, whatever its limit. It also gives the falls' total if all of those joined, which is the most that saving can bring. Confirming commits those that fit, as any edit does.
+- Going back keeps what was typed. Nothing of the edit is saved before it's confirmed, not even its title.
+- The figures stay as they are while the author looks. If any is out of date when the author confirms, nothing is saved, and the new ones are shown to confirm again. If the tour itself was edited in another tab, the form first shows that change, and saving again gives the new figures.
 
 ### Pledging
 - A school that could commit to a time may pledge to it instead. It gives a limit, and a last day from today to the day before the visit, in the tour's zone. The dialog says that this can book the school without asking again.
