@@ -138,6 +138,11 @@ pub fn tour_to_edit(db: State, user_id: Str, id: Str) -> Tour {
   saved
 }
 
+// Looking is free, so figures that went by a pledge's limit would let an author search for it.
+pub fn tour_to_preview(db: State, user_id: Str, id: Str) -> Tour {
+  hide_prices(tour_to_edit(db, user_id, id), user_id)
+}
+
 // Staff can too, so that they can take down a tour that isn't real.
 pub fn may_cancel(saved: Tour, user_id: Str, role: Int) -> Bool {
   is_author_of(saved, user_id) or role >= Role.staff.rank()

@@ -1,13 +1,14 @@
 // How an author posts a tour and changes it.
 import calls { Edit }
 import time { Date }
-import server/backend { Tx, User }
+import server/backend { Now, Tx, User }
 import ../share/days { day_text }
 import ../share/zones { Zone }
 import ./access
 import ./announcing { save_tour }
 import ./fair
 import ./plan { Costs, Plan, schools_on }
+import ./preview { Preview }
 import ./sound { is_sound }
 import ./state { State }
 import ./tour { Listing, Tour, max_days, today_in }
@@ -48,18 +49,25 @@ fn check_has_room(db: State, author_id: Str, now: Moment) {
   }
 }
 
+// What saving this edit would do, or none if it changes neither the costs nor the days.
+export query preview_edit(
+  user: User,
+  db: State,
+  now: Now,
+  id: Text,
+  change: Edit<Terms>,
+) -> Preview? {
+  saved = access.tour_to_preview(db, user.id, id)
+  today = saved.today(now)
+  preview.of_edit(db, saved, with_edit(saved, change, today), today)
+}
+
 export mutation update(edit db: State, edit tx: Tx, id: Text, change: Edit<Terms>) -> Terms {
   claim if succeeds { db.tours.row(id) is some(row) and Terms(row) == result }
 
   saved = access.tour_to_edit(db, tx.user_id, id)
   today = saved.today(tx.now)
-  check_not_over(saved, today)
-  terms = change.over(Terms(saved))
-
-  var edited = Tour { ..saved, listing: terms.listing }
-  edited.plan.days = checked_days(saved.plan, terms.days, today)
-  prove if is_sound(saved.plan) { is_sound(edited.plan) }  // No share depends on the empty days.
-  edited.plan.change_costs(terms.costs)
+  var edited = with_edit(saved, change, today)
   spec recosted = edited.plan
   edited.settle_pledges(today)
   proof fair.grows_again(saved.plan, recosted, edited.plan)
@@ -68,6 +76,18 @@ export mutation update(edit db: State, edit tx: Tx, id: Text, change: Edit<Terms
   prove if saved.is_valid() { edited.is_valid() }
   save_tour(edit db, edit tx, id, saved, edited)
   Terms(edited)
+}
+
+// The tour with its new terms and prices. Its pledges still have to be settled.
+fn with_edit(saved: Tour, change: Edit<Terms>, today: Date) -> Tour {
+  check_not_over(saved, today)
+  terms = change.over(Terms(saved))
+
+  var edited = Tour { ..saved, listing: terms.listing }
+  edited.plan.days = checked_days(saved.plan, terms.days, today)
+  prove if is_sound(saved.plan) { is_sound(edited.plan) }  // No share depends on the empty days.
+  edited.plan.change_costs(terms.costs)
+  edited
 }
 
 fn check_not_over(saved: Tour, today: Date) {

@@ -26,11 +26,16 @@ pub fn post_tour(owner: TestClient) -> Text {
   owner.send(Server.posting.post(usual_terms(), :eastern))
 }
 
-pub fn edit_tour(owner: TestClient, id: Str, change: fn(edit Terms)) {
+// What the tour's form would send.
+pub fn edit_of(owner: TestClient, id: Str, change: fn(edit Terms)) -> Edit<Terms> {
   saved = owner.send(Server.posting.terms_of(id))
   var edited = copy saved
   change(edit edited)
-  _ = owner.send(Server.posting.update(id, Edit.of(saved, edited)))
+  Edit.of(saved, edited)
+}
+
+pub fn edit_tour(owner: TestClient, id: Str, change: fn(edit Terms)) {
+  _ = owner.send(Server.posting.update(id, edit_of(owner, id, change)))
 }
 
 // A scene starts on March 1, at four in the morning in New York.
