@@ -43,6 +43,7 @@ test "an author watches their costs get covered, and sees the gap that a withdra
     tab.click("Edit tour")
     tab.click("Tue, Apr 6")
     tab.click("Save changes")
+    tab.click("Confirm and save")
     expect tab.texts(css(".figure")) == ["$200"]
   })
 }

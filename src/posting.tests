@@ -171,6 +171,7 @@ test "an author edits a tour, and is warned about changing its costs" with test_
     tab.type("Travel, round trip", "1,200")
     expect tab.has_text(css(".alert"), "a lower price for good")
     tab.click("Save changes")
+    tab.click("Confirm and save")
     expect tab.texts(css(".date")) == ["Fri Apr 2", "Mon Apr 5"]
     expect tab.texts(css(".sharing strong")) == ["$400", "$1,200", "$150"]
   })
@@ -185,6 +186,7 @@ test "an author is told that higher costs also hold up committed prices" with te
     tab.type("Fee per half-day", "500")
     warning = tab.texts(css(".alert")).join("")
     tab.click("Save changes")
+    tab.click("Confirm and save")
 
     // At the old fee, this would have brought Oak down to $775.
     _ = librarian("Elm").send(book(id, 5, :afternoon))
@@ -244,6 +246,7 @@ test "the calendar goes by the tour's zone, though the browser is on UTC" with t
     expect tab.is_enabled("Tue, Mar 2")
     tab.click("Tue, Mar 2")
     tab.click("Save changes")
+    tab.click("Confirm and save")
     expect ada.send(Server.posting.terms_of(id)).days == [march(2), april(5), april(6)]
 
     wait(4h)

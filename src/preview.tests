@@ -1,13 +1,15 @@
 import calls { Edit }
+import test_tabs { BrowserTab, css }
 import server/scenarios { StoredRow, TestClient, anonymous, checkpoint, stored_rows, wait }
 import ./account { signed_in }
 import ./canceling { cancellation }
 import ./main { play }
+import ./news { story }
 import ./plan { april, slot_on }
-import ./pledging { EmptyTour, empty_tour, pledge }
+import ./pledging { EmptyTour, empty_tour, mail_count, pledge, standing }
 import ./posting { Terms, edit_of, edit_tour, march, usual_terms }
 import ./profiles { author }
-import ./visits { book, leave }
+import ./visits { book, leave, visit_of }
 
 with scenarios
 
@@ -133,5 +135,162 @@ test "nobody but its author is shown the figures for an edit of a tour" {
     }
 
     expect anonymous().send(asking) fails e and e.kind is :signed_out
+  })
+}
+
+// ## Through the page
+
+// Opens the tour's form, types a fee, and presses Save.
+fn try_fee(owner: TestClient, id: Str, fee: Str) -> BrowserTab {
+  tab = owner.open_tab("/tours/{id}/edit")
+  tab.type("Fee per half-day", fee)
+  tab.click("Save changes")
+  tab
+}
+
+fn column(tab: BrowserTab, number: Int) -> List<Text> {
+  tab.texts(css("tbody tr > :nth-child({number})")).filter(text => not text.is_empty())
+}
+
+fn totals(tab: BrowserTab) -> List<Text> { tab.texts(css(".totals div")) }
+
+fn falls_of(amount: Str) -> List<Text> {
+  ["Prices would fall by {amount} in all. Putting the costs back won't undo that."]
+}
+
+fn saved_terms(owner: TestClient, id: Str) -> Terms { owner.send(Server.posting.terms_of(id)) }
+
+test "an author sees a slip in the fee, goes back, and confirms the right one" with test_tabs {
+  play(() => {
+    EmptyTour { id, ada, oak, elm, ash, .. } = three_schools()
+    wait(20s)
+    (told, since) = ([oak, elm, ash].map(it => story(it, id)), checkpoint())
+    tab = try_fee(ada, id, "40")
+    expect tab.texts(css(".terms div")) == ["Fee per half-day $400 → $40"]
+    expect column(tab, 1) == [
+      "Oak School Morning on Mon, Apr 5, 2027",
+      "Elm School Afternoon on Mon, Apr 5, 2027",
+      "Ash School Morning on Tue, Apr 6, 2027",
+    ]
+    expect column(tab, 2) == ["$675", "$675", "$750"] and column(tab, 3) == ["$315", "$315", "$390"]
+    expect totals(tab) == ["Schools owe you $2,100 → $1,020", "Left uncovered $0 → $0"]
+    expect tab.texts(css(".falls")) == falls_of("$1,080")
+
+    tab.click("Go back")
+    expect tab.count(css(".preview")) == 0 and tab.value("Fee per half-day") == "40"
+    expect [oak, elm, ash].map(it => visit_of(it, id).price) == [675, 675, 750]
+    wait(20s)
+    expect [oak, elm, ash].map(it => story(it, id)) == told and since.outgoing_calls("").is_empty()
+
+    tab.type("Fee per half-day", "375")
+    tab.click("Save changes")
+    expect column(tab, 3) == ["$650", "$650", "$725"]
+      and tab.texts(css(".falls")) == falls_of("$75")
+    expect totals(tab).has("Schools owe you $2,100 → $2,025")
+    tab.click("Confirm and save")
+    expect tab.address() == "/tours/{id}" and column(tab, 4) == ["$650", "$650", "$725"]
+    expect totals(tab).has("Schools owe you $2,025") and tab.texts(css(".figure")) == ["$0"]
+    expect [oak, elm, ash].map(it => story(it, id))
+      == told.map(it => it + ["The author changed the costs, so your price fell by $25."])
+  })
+}
+
+test "a higher fee has no warning of falls, and is only announced once confirmed" with test_tabs {
+  play(() => {
+    EmptyTour { id, ada, oak, elm, ash, .. } = three_schools()
+    tab = try_fee(ada, id, "450")
+    expect column(tab, 3) == ["$675", "$675", "$750"] and tab.count(css(".falls")) == 0
+    expect totals(tab) == ["Schools owe you $2,100 → $2,100", "Left uncovered $0 → $150"]
+    expect [oak, elm, ash].all(it => not story(it, id).join("").contains("raised"))
+    tab.click("Confirm and save")
+    expect [oak, elm, ash].all(it => story(it, id).join("").contains("the fee from $400 to $450"))
+  })
+}
+
+test "each cost that changes is shown, down to a cent" with test_tabs {
+  play(() => {
+    EmptyTour { id, ada, .. } = three_schools()
+    tab = ada.open_tab("/tours/{id}/edit")
+    tab.type("Travel, round trip", "300")
+    tab.type("Lodging per night", "300")
+    tab.click("Save changes")
+    expect tab.texts(css(".terms div"))
+      == ["Travel, round trip $600 → $300", "Lodging per night $150 → $300"]
+    expect totals(tab).has("Left uncovered $0 → $50")
+      and tab.texts(css(".falls")) == falls_of("$50")
+
+    tab.press("escape")
+    tab.type("Travel, round trip", "599.99")
+    tab.type("Lodging per night", "150")
+    tab.click("Save changes")
+    expect tab.texts(css(".terms div")) == ["Travel, round trip $600 → $599.99"]
+    expect column(tab, 3) == ["$675", "$675", "$749.99"]
+    expect tab.texts(css(".falls")) == falls_of("$0.01")
+  })
+}
+
+test "a day is added, and a pledge to it only lapses once dropping it is confirmed" with test_tabs {
+  play(() => {
+    EmptyTour { id, ada, fir, .. } = three_schools()
+    tab = ada.open_tab("/tours/{id}/edit")
+    tab.click("Wed, Apr 7")
+    tab.click("Save changes")
+    expect tab.texts(css(".terms div")) == ["Day added Wed, Apr 7, 2027"]
+    expect column(tab, 3) == ["$675", "$675", "$750"]
+      and totals(tab).has("Left uncovered $0 → $150")
+    expect tab.count(css(".falls, .lapsing")) == 0
+    tab.click("Confirm and save")
+
+    expect fir.send(pledge(id, 7, :morning, 600)) is none
+    since = checkpoint()
+    tab.click("Edit tour")
+    tab.click("Wed, Apr 7")
+    tab.click("Save changes")
+    expect tab.texts(css(".terms div")) == ["Day dropped Wed, Apr 7, 2027"]
+    expect tab.texts(css(".lapsing li")) == ["Fir School Morning on Wed, Apr 7, 2027"]
+    expect totals(tab).has("Left uncovered $150 → $0")
+    tab.click("Go back")
+    expect standing(fir, id).waiting is not none and mail_count("Fir", since) == 0
+
+    tab.click("Save changes")
+    tab.click("Confirm and save")
+    expect mail_count("Fir", since) == 1
+      and story(fir, id) == [
+        "Your pledge (Morning on Wed, Apr 7, 2027) has lapsed, because the author dropped that day.",
+      ]
+  })
+}
+
+test "a title alone is saved at once, and a refusal comes at once" with test_tabs {
+  play(() => {
+    EmptyTour { id, ada, .. } = three_schools()
+    tab = ada.open_tab("/tours/{id}/edit")
+    tab.click("Mon, Apr 5")
+    tab.click("Save changes")
+    expect tab.texts(css(".field-error"))
+      == ["A school has booked Mon, Apr 5, so that day has to stay."]
+    expect tab.count(css(".preview")) == 0
+    tab.click("Mon, Apr 5")
+    tab.type("Title", "Star Stew")
+    tab.click("Save changes")
+    expect tab.texts(css("h1")) == ["Star Stew"]
+  })
+}
+
+test "a title waits with its fee, and neither is saved if the tour is canceled" with test_tabs {
+  is_canceled = each(false, true)
+  play(() => {
+    (EmptyTour { id, ada, .. }, admin) = (three_schools(), signed_in("admin"))
+    tab = ada.open_tab("/tours/{id}/edit")
+    tab.type("Title", "Star Stew")
+    tab.type("Fee per half-day", "375")
+    tab.click("Save changes")
+    expect saved_terms(ada, id) == usual_terms()
+    if is_canceled { admin.send(cancellation(admin, id)) }
+    tab.click("Confirm and save")
+    Terms { listing, costs, .. } = saved_terms(ada, id)
+    expect (listing.title, costs.fee)
+      == if is_canceled { ("Moon Soup", 400) } else { ("Star Stew", 375) }
+    expect tab.is_visible("This tour has been canceled, so it can't be changed.") == is_canceled
   })
 }

@@ -1,4 +1,5 @@
 // The screens on which an author posts a tour and edits it.
+import calls { Edit }
 import editing { Draft }
 import locale
 import router
@@ -6,12 +7,14 @@ import ../../share/money { Cost, part_of }
 import ../../share/zones { Zone }
 import ../../src/plan { Costs }
 import ../../src/posting { Terms }
+import ../../src/preview { Preview }
 import ../../src/profiles
 import ../../src/schedule
 import ../../src/tour { Cover, Listing }
 import ./breakdown { Line }
 import ./day_picker { DayPicker }
 import ./layout { Field, Settings }
+import ./preview_dialog { PreviewDialog }
 import ./tour_card { BookCover }
 
 view NewTourScreen() at "/post" in Settings {
@@ -60,6 +63,17 @@ view EditTourScreen(id: Text) at "/tours/{id}/edit" in Settings {
   live terms = await Server.posting.terms_of(id)
   live tour = await Server.schedule.of_tour(id)
   var draft = Draft.of(@terms)
+  var shown: Preview? = none
+
+  fn save(confirmed: Preview?, change: Edit<Terms>) {
+    if confirmed is none {
+      @shown = await Server.posting.preview_edit(id, change)
+      if @shown is not none { return }
+    }
+
+    _ = await Server.posting.update(id, change)
+    router.push("/tours/{id}")
+  }
 
   <title>"Edit {@terms.listing.title}"</title>
   <h1>"Edit your tour"</h1>
@@ -67,8 +81,9 @@ view EditTourScreen(id: Text) at "/tours/{id}/edit" in Settings {
     edits={edit @draft}
     key={id}
     on.submit={
-      await Server.posting.update(id, form)
-      router.push("/tours/{id}")
+      // The dialog closes first, since it would hide a refusal or someone else's change.
+      confirmed = @shown.take()
+      await save(confirmed, form)
     }
   >
     <ListingFields listing={edit @draft.listing}/>
@@ -85,6 +100,9 @@ view EditTourScreen(id: Text) at "/tours/{id}/edit" in Settings {
       <button type="button" on.click={router.push("/tours/{id}")}>"Cancel"</button>
       <button class="primary">"Save changes"</button>
     </footer>
+    if @shown is some(preview) {
+      <PreviewDialog preview={preview} on.close={@shown = none}/>
+    }
   </form>
 }
 
