@@ -1,4 +1,4 @@
-import calls { Edit, ExportCall }
+import calls { ExportCall }
 import tasks
 import server/scenarios { Checkpoint, TestClient, anonymous, checkpoint, kill, start, wait }
 import ../share/slots { Session }
@@ -8,7 +8,7 @@ import ./main { play }
 import ./news { story }
 import ./people { disabling, set_ada_disabled }
 import ./plan { april, slot_on }
-import ./posting { edit_tour, march, post_tour, usual_terms }
+import ./posting { confirming, edit_tour, march, post_tour }
 import ./profiles { author, librarian }
 import ./visits { SharedMonday, book, leave, shared_monday, visit_of }
 import ./contacts
@@ -345,10 +345,8 @@ test "a cut that's made just as its author is disabled commits its group, or isn
   play(() => {
     (EmptyTour { id, ada, oak, .. }, admin) = (empty_tour(), signed_in("admin"))
     _ = oak.send(pledge(id, 5, :morning, 700))
-    var cheaper = usual_terms()
-    cheaper.costs.travel = 0
-    (cut, call) =
-      (Server.posting.update(id, Edit.of(usual_terms(), cheaper)), disabling(admin, "Ada", true))
+    cut = confirming(ada, id, terms => { terms.costs.travel = 0 })
+    call = disabling(admin, "Ada", true)
     simulate(only: [], () => {
       replies =
         tasks.map_index(2, i => if i == 0 { ada.post_call(cut) } else { admin.post_call(call) })

@@ -62,12 +62,21 @@ export query preview_edit(
   preview.of_edit(db, saved, with_edit(saved, change, today), today)
 }
 
-export mutation update(edit db: State, edit tx: Tx, id: Text, change: Edit<Terms>) -> Terms {
+// For new costs or days, `confirmed` has to be what `preview_edit` would give now.
+export mutation update(
+  edit db: State,
+  edit tx: Tx,
+  id: Text,
+  change: Edit<Terms>,
+  confirmed: Preview? = none,
+) -> Terms {
   claim if succeeds { db.tours.row(id) is some(row) and Terms(row) == result }
 
   saved = access.tour_to_edit(db, tx.user_id, id)
   today = saved.today(tx.now)
   var edited = with_edit(saved, change, today)
+  figures = preview.of_edit(db, saved, edited, today)
+  if figures is not none and figures != confirmed { fail unconfirmed() }
   spec recosted = edited.plan
   edited.settle_pledges(today)
   proof fair.grows_again(saved.plan, recosted, edited.plan)
@@ -88,6 +97,12 @@ fn with_edit(saved: Tour, change: Edit<Terms>, today: Date) -> Tour {
   prove if is_sound(saved.plan) { is_sound(edited.plan) }  // No share depends on the empty days.
   edited.plan.change_costs(terms.costs)
   edited
+}
+
+// The page goes by the code, so only a tab from an earlier release shows these words.
+fn unconfirmed() -> calls.CallError {
+  calls.invalid("New costs or days have to be confirmed. Reload the page, and save them again.")
+    .with_code("unconfirmed")
 }
 
 fn check_not_over(saved: Tour, today: Date) {

@@ -1,3 +1,4 @@
+import calls { ExportCall }
 import test_tabs { css, open_blank_tab }
 import server/scenarios { TestClient, anonymous, wait }
 import ../share/slots { Slot }
@@ -34,8 +35,14 @@ pub fn edit_of(owner: TestClient, id: Str, change: fn(edit Terms)) -> Edit<Terms
   Edit.of(saved, edited)
 }
 
+// Looks at an edit's figures, and gives the call that confirms them.
+pub fn confirming(owner: TestClient, id: Str, change: fn(edit Terms)) -> ExportCall<Terms> {
+  typed = edit_of(owner, id, change)
+  Server.posting.update(id, typed, owner.send(Server.posting.preview_edit(id, typed)))
+}
+
 pub fn edit_tour(owner: TestClient, id: Str, change: fn(edit Terms)) {
-  _ = owner.send(Server.posting.update(id, edit_of(owner, id, change)))
+  _ = owner.send(confirming(owner, id, change))
 }
 
 // A scene starts on March 1, at four in the morning in New York.

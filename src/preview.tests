@@ -1,13 +1,16 @@
 import calls { Edit }
+import tasks
 import test_tabs { BrowserTab, css }
-import server/scenarios { StoredRow, TestClient, anonymous, checkpoint, stored_rows, wait }
+import server/scenarios {
+  StoredRow, TestClient, anonymous, checkpoint, kill, start, stored_rows, wait,
+}
 import ./account { signed_in }
 import ./canceling { cancellation }
 import ./main { play }
 import ./news { story }
 import ./plan { april, slot_on }
-import ./pledging { EmptyTour, empty_tour, mail_count, pledge, standing }
-import ./posting { Terms, edit_of, edit_tour, march, usual_terms }
+import ./pledging { EmptyTour, empty_tour, mail_count, new_last_day, pledge, standing, taking_back }
+import ./posting { Terms, confirming, edit_of, edit_tour, march, usual_terms }
 import ./profiles { author }
 import ./visits { book, leave, visit_of }
 
@@ -86,26 +89,6 @@ test "dropping a day shows the pledges that it would lapse, but not one that has
   })
 }
 
-test "looking at an edit changes nothing and sends nothing" {
-  play(() => {
-    EmptyTour { id, ada, fir, .. } = three_schools()
-    edit_tour(ada, id, terms => terms.days.push(april(7)))
-    _ = fir.send(pledge(id, 7, :morning, 600))
-    wait(1m)
-    (rows, since) = (rows_but_sessions(), checkpoint())
-    _ = look(ada, id, terms => { terms.costs.fee = 40 })
-    _ = look(ada, id, terms => { terms.costs.fee = 450 })
-    _ = look(ada, id, terms => { terms.days = [april(5), april(6)] })
-    wait(1m)
-    expect rows_but_sessions() == rows and since.outgoing_calls("").is_empty()
-  })
-}
-
-// Any request can update when its session was last used.
-fn rows_but_sessions() -> List<StoredRow> {
-  stored_rows().filter(row => not row.table.starts_with("kit_member_sessions"))
-}
-
 test "there are no figures for an edit that keeps the costs and days, or would be refused" {
   play(() => {
     EmptyTour { id, ada, .. } = three_schools()
@@ -138,6 +121,89 @@ test "nobody but its author is shown the figures for an edit of a tour" {
   })
 }
 
+// ## Confirming
+
+fn saved_terms(owner: TestClient, id: Str) -> Terms { owner.send(Server.posting.terms_of(id)) }
+
+test "new costs or days aren't saved with no figures, or with those of another edit" {
+  play(() => {
+    EmptyTour { id, ada, .. } = empty_tour()
+    changes = [
+      edit_of(ada, id, terms => { terms.costs.fee = 40 }),
+      edit_of(ada, id, terms => { terms.costs.travel = 600.01 }),
+      edit_of(ada, id, terms => { terms.costs.night = 0 }),
+      edit_of(ada, id, terms => { terms.days = [april(5), april(7)] }),
+      edit_of(ada, id, terms => { terms.days = [april(5), april(8)] }),
+    ]
+
+    for i, change in changes {
+      others = ada.send(Server.posting.preview_edit(id, changes[(i + 1) % changes.size]))
+      for confirmed in [none, others] {
+        expect ada.send(Server.posting.update(id, change, confirmed)) fails e
+          and e.code == "unconfirmed"
+      }
+    }
+
+    expect saved_terms(ada, id) == usual_terms()
+  })
+}
+
+test "a confirmation is refused just when something that was shown has changed" {
+  (event, is_saved): (Str, Bool) = each(
+    ("withdrawal", false),
+    ("another school at the same time and price", false),
+    ("new pledge", false),
+    ("pledge taken back", false),
+    ("pledge run out", false),
+    ("new last day", true),
+    ("restart", true),
+  )
+
+  play(() => {
+    EmptyTour { id, ada, oak, elm, ash, fir } = empty_tour()
+    _ = oak.send(book(id, 5, :morning))
+    _ = elm.send(pledge(id, 6, :morning, 625, until: march(1)))
+    dropping = confirming(ada, id, terms => { terms.days = [april(5)] })
+    match event {
+      "withdrawal" => leave(oak, id)
+      "another school at the same time and price" => {
+        leave(oak, id)
+        _ = ash.send(book(id, 5, :morning))
+      }
+      "new pledge" => _ = fir.send(pledge(id, 6, :afternoon, 625))
+      "pledge taken back" => elm.send(taking_back(elm, id))
+      "pledge run out" => wait(24h)
+      "new last day" => _ = elm.send(new_last_day(elm, id, march(9)))
+      else => {
+        kill()
+        start([])
+      }
+    }
+
+    reply = ada.post_call(dropping)
+    expect if is_saved { reply.status() == 200 } else { reply.contains("unconfirmed") }
+    expect (saved_terms(ada, id).days == [april(5)]) == is_saved
+  })
+}
+
+test "when a school commits just as a cut is confirmed, the cut comes first or isn't saved" {
+  set_time_limit(5m)
+  play(() => {
+    EmptyTour { id, ada, fir, .. } = three_schools()
+    cut = confirming(ada, id, terms => { terms.costs.fee = 375 })
+    simulate(only: [], () => {
+      replies = tasks.map_index(2, i => {
+        if i == 0 { ada.post_call(cut) } else { fir.post_call(book(id, 6, :afternoon)) }
+      })
+
+      is_saved = replies[0].status() == 200
+      expect is_saved or replies[0].contains("unconfirmed")
+      expect (saved_terms(ada, id).costs.fee, visit_of(fir, id).ceiling)
+        == if is_saved { (375, 600) } else { (400, 625) }
+    })
+  })
+}
+
 // ## Through the page
 
 // Opens the tour's form, types a fee, and presses Save.
@@ -157,8 +223,6 @@ fn totals(tab: BrowserTab) -> List<Text> { tab.texts(css(".totals div")) }
 fn falls_of(amount: Str) -> List<Text> {
   ["Prices would fall by {amount} in all. Putting the costs back won't undo that."]
 }
-
-fn saved_terms(owner: TestClient, id: Str) -> Terms { owner.send(Server.posting.terms_of(id)) }
 
 test "an author sees a slip in the fee, goes back, and confirms the right one" with test_tabs {
   play(() => {
@@ -193,6 +257,29 @@ test "an author sees a slip in the fee, goes back, and confirms the right one" w
     expect [oak, elm, ash].map(it => story(it, id))
       == told.map(it => it + ["The author changed the costs, so your price fell by $25."])
   })
+}
+
+test "looking at an edit changes nothing and sends nothing" with test_tabs {
+  play(() => {
+    EmptyTour { id, ada, fir, .. } = three_schools()
+    edit_tour(ada, id, terms => terms.days.push(april(7)))
+    _ = fir.send(pledge(id, 7, :morning, 600))
+    wait(1m)
+    (rows, since) = (rows_but_sessions(), checkpoint())
+    tab = try_fee(ada, id, "40")
+    tab.click("Go back")
+    tab.type("Fee per half-day", "450")
+    tab.click("Wed, Apr 7")
+    tab.click("Save changes")
+    wait(1m)
+    expect tab.count(css(".lapsing li")) == 1
+    expect rows_but_sessions() == rows and since.outgoing_calls("").is_empty()
+  })
+}
+
+// Any request can update when its session was last used.
+fn rows_but_sessions() -> List<StoredRow> {
+  stored_rows().filter(row => not row.table.starts_with("kit_member_sessions"))
 }
 
 test "a higher fee has no warning of falls, and is only announced once confirmed" with test_tabs {
@@ -292,5 +379,73 @@ test "a title waits with its fee, and neither is saved if the tour is canceled" 
     expect (listing.title, costs.fee)
       == if is_canceled { ("Moon Soup", 400) } else { ("Star Stew", 375) }
     expect tab.is_visible("This tour has been canceled, so it can't be changed.") == is_canceled
+  })
+}
+
+test "if a school commits meanwhile, nothing is saved, and the new figures are shown"
+    with test_tabs {
+  pause = each(0s, 15s)  // The longer one lets the page hear of the school first.
+  play(() => {
+    EmptyTour { id, ada, fir, .. } = three_schools()
+    tab = try_fee(ada, id, "375")
+    expect fir.send(book(id, 6, :afternoon)) == 625
+    wait(pause)
+    expect column(tab, 3) == ["$650", "$650", "$725"] and tab.count(css(".renewed")) == 0
+    tab.double_click("Confirm and save")
+    expect saved_terms(ada, id).costs.fee == 400
+      and tab.has_text(css(".renewed"), "nothing was saved")
+    expect column(tab, 2) == List.filled(4, "$625") and column(tab, 3) == List.filled(4, "$600")
+    expect totals(tab).has("Schools owe you $2,500 → $2,400")
+    expect tab.texts(css(".falls")) == falls_of("$100")
+
+    wait(1s)
+    tab.click("Confirm and save")
+    expect tab.address() == "/tours/{id}" and saved_terms(ada, id).costs.fee == 375
+  })
+}
+
+test "pressing Enter twice, or Save twice, confirms nothing" with test_tabs {
+  play(() => {
+    EmptyTour { id, ada, .. } = three_schools()
+    tab = ada.open_tab("/tours/{id}/edit")
+    tab.type("Fee per half-day", "40")
+    tab.press_in("Fee per half-day", "enter")
+    wait(1s)
+    tab.press("enter")
+    tab.click("Go back")
+    wait(1s)
+    tab.double_click("Save changes")
+    expect tab.is_visible("Confirm and save") and saved_terms(ada, id) == usual_terms()
+  })
+}
+
+test "a confirmation whose reply is lost is saved once, and isn't asked for again" with test_tabs {
+  play(() => {
+    EmptyTour { id, ada, ash, .. } = three_schools()
+    tab = try_fee(ada, id, "375")
+    tab.set_network(:lost_reply(1))
+    tab.click("Confirm and save")
+    wait(1m)
+    expect tab.address() == "/tours/{id}"
+    expect story(ash, id)[1..] == ["The author changed the costs, so your price fell by $25."]
+  })
+}
+
+// With no pause, the page only learns of the other edit by being refused.
+test "after an edit in another tab, saving again gives the figures with both" with test_tabs {
+  (is_looking, pause) = (each(true, false), each(0s, 15s))
+  play(() => {
+    EmptyTour { id, ada, .. } = three_schools()
+    tab = try_fee(ada, id, "375")
+    if not is_looking { tab.click("Go back") }
+    edit_tour(ada, id, terms => { terms.costs.travel = 300 })
+    wait(pause)
+    tab.click(if is_looking { "Confirm and save" } else { "Save changes" })
+    expect tab.value("Travel, round trip") == "300.00"
+    expect saved_terms(ada, id).costs.fee == 400 and tab.count(css(".preview")) == 0
+    expect tab.has_text(css(".form-error"), "this has changed")
+    tab.click("Save changes")
+    expect tab.texts(css(".terms div")) == ["Fee per half-day $400 → $375"]
+    expect column(tab, 2) == ["$575", "$575", "$650"] and column(tab, 3) == ["$550", "$550", "$625"]
   })
 }

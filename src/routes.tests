@@ -259,7 +259,10 @@ fn World.act(edit self, action: Action) {
       changed = Model { ..@model, travel, night, fee }
       saved = @ada.send(Server.posting.terms_of(@id))
       change = calls.Edit.of(saved, Terms { ..saved, costs: changed.costs() })
-      expect is_accepted(@ada, Server.posting.update(@id, change)) == is_running
+      asking = Server.posting.preview_edit(@id, change)
+      expect is_accepted(@ada, asking) == is_running
+      shown = if is_running { @ada.send(asking) } else { none }
+      expect is_accepted(@ada, Server.posting.update(@id, change, shown)) == is_running
       if is_running {
         @model = changed
         @model.deal()

@@ -7,7 +7,7 @@ import ../../share/slots { Slot }
 import ../../src/preview { Pledger, Preview, PriceChange }
 
 // Draw this inside the edit's form, which its Confirm button submits.
-pub view PreviewDialog(preview: Preview, on.close) {
+pub view PreviewDialog(preview: Preview, is_renewed: Bool, on.close) {
   live before = preview.before
   live after = preview.after
 
@@ -18,6 +18,11 @@ pub view PreviewDialog(preview: Preview, on.close) {
         <h2 tabindex="-1" autofocus>"Check your changes"</h2>
         <p>"This is what saving would do. Nothing changes until you confirm."</p>
       </hgroup>
+      if is_renewed {
+        <p class="alert renewed" role="alert">
+          "The tour changed while you were looking, so nothing was saved. These are the new figures."
+        </p>
+      }
       if preview.falls > 0 {
         <p class="alert warning falls">
           "Prices would fall by {dollars(preview.falls)} in all. Putting the costs back won't undo that."

@@ -1,6 +1,7 @@
 // The screens on which an author posts a tour and edits it.
 import calls { Edit }
 import editing { Draft }
+import form_state
 import locale
 import router
 import ../../share/money { Cost, part_of }
@@ -63,15 +64,29 @@ view EditTourScreen(id: Text) at "/tours/{id}/edit" in Settings {
   live terms = await Server.posting.terms_of(id)
   live tour = await Server.schedule.of_tour(id)
   var draft = Draft.of(@terms)
+
+  // This doesn't follow other people's changes, so a figure can't change under the author's finger.
   var shown: Preview? = none
+  var is_renewed = false
 
   fn save(confirmed: Preview?, change: Edit<Terms>) {
-    if confirmed is none {
-      @shown = await Server.posting.preview_edit(id, change)
+    @is_renewed = confirmed is not none
+    typed = form_state.typed(change)
+    if confirmed is none and (typed.costs != @terms.costs or typed.days.sorted() != @terms.days) {
+      @shown = await Server.posting.preview_edit(id, change) catch refusal {
+        if refusal.code != "changed_elsewhere" { fail refusal }
+        none  // The save is refused too, and only that brings the other tab's edit into the form.
+      }
+
       if @shown is not none { return }
     }
 
-    _ = await Server.posting.update(id, change)
+    _ = await Server.posting.update(id, change, confirmed) catch refusal {
+      if refusal.code != "unconfirmed" { fail refusal }
+      @shown = await Server.posting.preview_edit(id, change)
+      return
+    }
+
     router.push("/tours/{id}")
   }
 
@@ -101,7 +116,7 @@ view EditTourScreen(id: Text) at "/tours/{id}/edit" in Settings {
       <button class="primary">"Save changes"</button>
     </footer>
     if @shown is some(preview) {
-      <PreviewDialog preview={preview} on.close={@shown = none}/>
+      <PreviewDialog preview={preview} is_renewed={@is_renewed} on.close={@shown = none}/>
     }
   </form>
 }
