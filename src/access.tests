@@ -9,7 +9,7 @@ import ./main { play }
 import ./people { invited, set_ada_disabled }
 import ./plan { slot_on }
 import ./pledging { new_last_day, pledge, taking_back }
-import ./posting { edit_tour, march, post_tour }
+import ./posting { edit_of, edit_tour, march, post_tour }
 import ./profiles { Details, author, librarian }
 import ./state { ShortText }
 import ./visits { SharedMonday, book, shared_monday }
@@ -145,6 +145,28 @@ test "a pledge's limit and last day are hidden from all but its school" with sce
     expect elm.send(pledge(id, 5, :afternoon, 700)) is none
     expect elm.send(new_last_day(elm, id, march(9))) is none
     elm.send(taking_back(elm, id))
+  })
+}
+
+// Saving a fee of $50 would commit Oak, at $800, in just one of these worlds.
+test "an author can't find a pledge's limit by looking at edits" with scenarios {
+  set_time_limit(5m)
+  two_worlds.run(play, worlds => {
+    (ada, oak) = (author(), librarian("Oak"))
+    id = post_tour(ada)
+    _ = worlds.secretly_either(
+      owner: oak,
+      outsiders: [ada],
+      () => oak.post_call(pledge(id, 5, :morning, 812.34)),
+      () => oak.post_call(pledge(id, 5, :morning, 798.76)),
+    )
+
+    fees: List<Cost> = [0, 48.76, 50, 62.34, 62.35, 450]
+    for fee in fees {
+      change = edit_of(ada, id, terms => { terms.costs.fee = fee })
+      expect ada.send(Server.posting.preview_edit(id, change)) is not none
+      expect ada.send(Server.posting.update(id, change)) fails e and e.code == "unconfirmed"
+    }
   })
 }
 

@@ -1,4 +1,5 @@
-// What an edit would do to a tour, which its author is shown before it's saved.
+// What an edit would do to a tour, which its author is shown before it's saved. Nothing here may
+// depend on a pledge's limit, so the figures leave out any pledge that saving would commit.
 import fields
 import time { Date }
 import ../share/money { Usd }
@@ -33,6 +34,10 @@ pub data Preview {
   prices: List<PriceChange>,
   falls: Usd,
   lapsing: List<Pledger>,
+
+  // The pledges that lower costs could commit, and what `falls` would be if all of them joined.
+  may_join: List<Pledger>,
+  most_falls: Usd,
 }
 
 // `after` is the edited tour, before its pledges are settled. This is none if the edit changes
@@ -43,6 +48,8 @@ pub fn of_edit(db: State, before: Tour, after: Tour, today: Date) -> Preview? {
   (was, now) = (before.plan, after.plan)
   if now.costs == was.costs and now.days == was.days { return none }
   (totals_before, totals_after) = (totals_of(before), totals_of(after))
+  waiting = before.waiting(today)
+  may_join = waiting.filter(it => has_cut(was.costs, now.costs) and now.days.has(it.slot.day))
   Preview {
     before: totals_before,
     after: totals_after,
@@ -50,8 +57,19 @@ pub fn of_edit(db: State, before: Tour, after: Tour, today: Date) -> Preview? {
     dropped_days: was.days.filter(day => not now.days.has(day)),
     prices: price_changes(db, was, now),
     falls: totals_before.coverage.owed - totals_after.coverage.owed,
-    lapsing: pledgers(db, before.waiting(today).filter(it => not now.days.has(it.slot.day))),
+    lapsing: pledgers(db, waiting.filter(it => not now.days.has(it.slot.day))),
+    may_join: pledgers(db, may_join),
+    most_falls: totals_before.coverage.owed - owed_if_joined(now, may_join.map(it => it.slot)),
   }
+}
+
+fn has_cut(before: Costs, after: Costs) -> Bool {
+  after.travel < before.travel or after.night < before.night or after.fee < before.fee
+}
+
+// What this plan's schools would owe, if others took all of `slots`.
+fn owed_if_joined(plan: Plan, slots: [Slot]) -> Usd {
+  List.filled_by(plan.visits.size, index => plan.price_if_joined(index, slots)).sum()
 }
 
 fn totals_of(saved: Tour) -> Totals {

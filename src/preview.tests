@@ -11,7 +11,8 @@ import ./news { story }
 import ./plan { april, slot_on }
 import ./pledging { EmptyTour, empty_tour, mail_count, new_last_day, pledge, standing, taking_back }
 import ./posting { Terms, confirming, edit_of, edit_tour, march, usual_terms }
-import ./profiles { author }
+import ./profiles { Details, author, librarian }
+import ./state { UserName }
 import ./visits { book, leave, visit_of }
 
 with scenarios
@@ -86,6 +87,25 @@ test "dropping a day shows the pledges that it would lapse, but not one that has
     _ = ash.send(pledge(id, 6, :morning, 625))
     expect look(ada, id, terms => { terms.days = [april(5)] }).lapsing.map(it => it.school)
       == ["Ash School", "Elm School"]
+  })
+}
+
+test "any cut names the pledges that keep their day, and no other edit does" {
+  play(() => {
+    EmptyTour { id, ada, oak, elm, .. } = empty_tour()
+    _ = (elm.send(pledge(id, 6, :morning, 625)), oak.send(pledge(id, 5, :morning, 625)))
+    cuts = [
+      look(ada, id, terms => { terms.costs.fee = 399.99 }),
+      look(ada, id, terms => { terms.costs.travel = 599.99 }),
+      look(ada, id, terms => { (terms.costs.night, terms.costs.fee) = (0, 410) }),
+    ]
+
+    expect cuts.all(cut => cut.may_join.map(it => it.school) == ["Oak School", "Elm School"])
+    expect look(ada, id, terms => { terms.costs.fee = 450 }).may_join.is_empty()
+    expect look(ada, id, terms => { terms.days = [april(5)] }).may_join.is_empty()
+    both = look(ada, id, terms => { (terms.costs.fee, terms.days) = (40, [april(5)]) })
+    expect both.may_join == [Pledger { school: "Oak School", slot: slot_on(5, :morning) }]
+    expect both.lapsing == [Pledger { school: "Elm School", slot: slot_on(6, :morning) }]
   })
 }
 
@@ -286,7 +306,7 @@ test "a higher fee has no warning of falls, and is only announced once confirmed
   play(() => {
     EmptyTour { id, ada, oak, elm, ash, .. } = three_schools()
     tab = try_fee(ada, id, "450")
-    expect column(tab, 3) == ["$675", "$675", "$750"] and tab.count(css(".falls")) == 0
+    expect column(tab, 3) == ["$675", "$675", "$750"] and tab.count(css(".falls, .unknown")) == 0
     expect totals(tab) == ["Schools owe you $2,100 → $2,100", "Left uncovered $0 → $150"]
     expect [oak, elm, ash].all(it => not story(it, id).join("").contains("raised"))
     tab.click("Confirm and save")
@@ -345,6 +365,22 @@ test "a day is added, and a pledge to it only lapses once dropping it is confirm
       and story(fir, id) == [
         "Your pledge (Morning on Wed, Apr 7, 2027) has lapsed, because the author dropped that day.",
       ]
+  })
+}
+
+// With a fee of $350, Fir would pay $700.
+test "a cut reads the same whether or not it would commit a pledge" with test_tabs {
+  limit: Usd = each(699.99, 700)
+  play(() => {
+    EmptyTour { id, ada, oak, elm, fir, .. } = empty_tour()
+    _ = (oak.send(book(id, 5, :morning)), elm.send(book(id, 5, :afternoon)))
+    expect fir.send(pledge(id, 6, :morning, limit)) is none
+    tab = try_fee(ada, id, "350")
+    expect column(tab, 3) == ["$725", "$725"] and tab.texts(css(".falls")) == falls_of("$100")
+    expect tab.texts(css(".may-join li")) == ["Fir School Morning on Tue, Apr 6, 2027"]
+    expect tab.has_text(css(".unknown"), "prices could fall by up to $300 in all, for good.")
+    tab.click("Confirm and save")
+    expect column(tab, 4) == if limit == 700 { ["$625", "$625", "$700"] } else { ["$725", "$725"] }
   })
 }
 
@@ -447,5 +483,35 @@ test "after an edit in another tab, saving again gives the figures with both" wi
     tab.click("Save changes")
     expect tab.texts(css(".terms div")) == ["Fee per half-day $400 → $375"]
     expect column(tab, 2) == ["$575", "$575", "$650"] and column(tab, 3) == ["$550", "$550", "$625"]
+  })
+}
+
+test "the longest tour, the highest costs and the longest name fit a phone" with test_tabs {
+  set_time_limit(5m)
+  play(() => {
+    (ada, costs) = (author(), Costs { travel: 100_000, night: 100_000, fee: 100_000 })
+    terms = Terms { ..usual_terms(), costs, days: april(1).through(april(20)) }
+    id = ada.send(Server.posting.post(terms, :eastern))
+    name = UserName.of("W".repeat(100)) else panic("that's the longest name")
+    for i in 0..39 {
+      (school, day, session) = (librarian("s{i}"), 1 + i / 2, Session.all[i % 2])
+      saved = school.send(Server.profiles.mine()) else panic("it has a profile")
+      _ = school.send(Server.profiles.save(Edit<Details?>.of(saved, Details { ..saved, name })))
+      if day < 19 {
+        _ = school.send(Server.visits.commit(id, slot_on(day, session), 300_000))
+      } else {
+        expect school.send(pledge(id, day, session, 152_500)) is none
+      }
+    }
+
+    tab = ada.open_tab("/tours/{id}/edit")
+    tab.resize(360, 740)
+    tab.type("Fee per half-day", "99,999.99")
+    tab.click("Tue, Apr 20")
+    tab.click("Save changes")
+    expect column(tab, 3).size == 36 and tab.count(css(".lapsing li, .may-join li")) == 3
+    expect not tab.overflows_horizontally(css("html, .preview, .preview :is(dl, li, td, .school)"))
+    tab.click("Confirm and save")
+    expect tab.address() == "/tours/{id}"
   })
 }

@@ -28,6 +28,7 @@ pub view PreviewDialog(preview: Preview, is_renewed: Bool, on.close) {
           "Prices would fall by {dollars(preview.falls)} in all. Putting the costs back won't undo that."
         </p>
       }
+      if not preview.may_join.is_empty() { <PledgeWarning preview={preview}/> }
       <TermChanges preview={preview}/>
       <PriceTable prices={preview.prices}/>
       <dl class="sum totals">
@@ -42,18 +43,23 @@ pub view PreviewDialog(preview: Preview, is_renewed: Bool, on.close) {
           after={@after.coverage.uncovered}
         />
       </dl>
-      if not preview.lapsing.is_empty() {
-        <div class="lapsing">
-          <h3>"Pledges that would lapse"</h3>
-          <Pledgers pledgers={preview.lapsing}/>
-        </div>
-      }
+      <Pledgers class="lapsing" title="Pledges that would lapse" pledgers={preview.lapsing}/>
+      <Pledgers class="may-join" title="Pledges that may be committed" pledgers={preview.may_join}/>
       <footer class="row">
         <button type="button" on.click={on.close()}>"Go back"</button>
         <button class="primary">"Confirm and save"</button>
       </footer>
     </div>
   </dialog.Dialog>
+}
+
+view PledgeWarning(preview: Preview) {
+  <p class="alert warning unknown">
+    "Lower costs may also commit the pledges listed below. These figures leave that out, since a pledge's limit is private."
+    if preview.most_falls > preview.falls {
+      " With those schools on the tour, prices could fall by up to {dollars(preview.most_falls)} in all, for good."
+    }
+  </p>
 }
 
 view TermChanges(preview: Preview) {
@@ -109,12 +115,15 @@ view PriceTable(prices: List<PriceChange>) {
   </data_table.Table>
 }
 
-view Pledgers(pledgers: [Pledger]) {
-  <ul class="list">
-    for i, it in pledgers key i {
-      <li><School name={it.school} slot={it.slot}/></li>
-    }
-  </ul>
+view Pledgers(title: Str, pledgers: [Pledger], ...div) {
+  if not pledgers.is_empty() {
+    <div ...>
+      <h3>{title}</h3>
+      <ul class="list">
+        for i, it in pledgers key i { <li><School name={it.school} slot={it.slot}/></li> }
+      </ul>
+    </div>
+  }
 }
 
 view School(name: Str, slot: Slot) {
