@@ -12,7 +12,8 @@ import ./main { play }
 import ./people { disabling, set_ada_disabled }
 import ./plan { april }
 import ./pledging { Standing, pledge, standing }
-import ./posting { Terms, edit_tour, march, post_tour, usual_terms }
+import ./posting { Terms, edit_of, edit_tour, march, post_tour, usual_terms }
+import ./preview { Preview }
 import ./profiles { author, librarian }
 import ./visits { book }
 
@@ -231,7 +232,10 @@ fn World.act(edit self, action: Action) {
     :drop_and_restore(day) => {
       is_booked = @model.booked.any(it => it.day == day)
       if not is_running or @is_disabled or is_booked or day <= @today { return }
-      edit_tour(@ada, @id, terms => terms.days.retain(it => it != march(day)))
+      dropping = edit_of(@ada, @id, terms => terms.days.retain(it => it != march(day)))
+      shown = @ada.send(Server.posting.preview_edit(@id, dropping))
+      @compare_preview(shown, @model, dropped: day)
+      _ = @ada.send(Server.posting.update(@id, dropping, shown))
       edit_tour(@ada, @id, terms => terms.days.push(march(day)))
       @lapse(it => it.day == day)
     }
@@ -264,6 +268,7 @@ fn World.act(edit self, action: Action) {
       shown = if is_running { @ada.send(asking) } else { none }
       expect is_accepted(@ada, Server.posting.update(@id, change, shown)) == is_running
       if is_running {
+        @compare_preview(shown, changed)
         @model = changed
         @model.deal()
         @commit_groups()
@@ -301,8 +306,50 @@ fn World.act(edit self, action: Action) {
   if not @is_disabled { @commit_groups() }
 }
 
+// `edited` has the new costs. `compare` then checks that the server saves what the model does.
+fn World.compare_preview(self, figures: Preview?, edited: Model, dropped: Int? = none) {
+  expect (figures is none) == (edited == @model and dropped is none)
+  shown = figures else return
+  var after = copy edited
+  after.deal()
+  prices = List.filled_by(@model.booked.size, i => {
+    Booked { school, day, session, cents, .. } = @model.booked[i]
+    (march(day), session, "{school.name} School", cents, after.booked[i].cents)
+  })
+
+  expect shown.prices.map(it => (it.day, it.session, it.school, it.before.units, it.after.units))
+    == prices.sorted_by(it => (it.0, Int(it.1)))
+  nights = if dropped is none { 3 } else { 2 }
+  expect [shown.before, shown.after].map(
+    it => (it.coverage.owed.units, it.coverage.uncovered.units)
+  ) == [totals(@model, 3), totals(after, nights)]
+  expect shown.falls.units == prices.sum(it => it.3 - it.4)
+  expect shown.lapsing.map(it => it.school).sorted()
+    == names(@pledges.filter(it => it.day == dropped))
+
+  // Whatever saving commits was named, and makes prices fall no further than was said.
+  var saved = World { ..self, model: after, pledges: @pledges.filter(it => it.day != dropped) }
+  waiting = copy saved.pledges
+  saved.commit_groups()
+  joined = waiting.filter(it => not saved.pledges.has(it))
+  expect names(joined).all(name => shown.may_join.any(it => it.school == name))
+  falls = totals(@model, 3).0 - saved.model.booked[..prices.size].sum(it => it.cents)
+  expect shown.falls.units <= falls <= shown.most_falls.units
+  if joined.size == shown.may_join.size { expect falls == shown.most_falls.units }
+}
+
+fn names(pledges: [Pledged]) -> List<Text> { pledges.map(it => "{it.school.name} School").sorted() }
+
+// What's owed, and what's uncovered.
+fn totals(model: Model, nights: Int) -> (Int, Int) {
+  Model { travel, night, fee, booked } = model
+  fees = booked.sum(it => if it.session is :full_day { 2 * fee } else { fee })
+  owed = booked.sum(it => it.cents)
+  (owed, travel + nights * night + fees - owed)
+}
+
 fn World.compare(self) {
-  Model { travel, night, fee, booked } = @model
+  booked = @model.booked
   for school in School.all {
     shown = @schools[Int(school)].send(Server.visits.mine_on(@id))
     due = booked.first_where(it => it.school == school)
@@ -319,9 +366,7 @@ fn World.compare(self) {
   expect @admin.send(Server.schedule.of_tour(@id)).summary.pledge_count == @pledges.size
   if @is_disabled { return }  // Ada can't sign in to see her ledger.
   nights = [5, 6, 7].count(day => not @is_canceled or booked.any(it => it.day == day))
-  fees = booked.sum(it => if it.session is :full_day { 2 * fee } else { fee })
-  expect @ada.send(Server.ledger.of_tour(@id))?.coverage.uncovered.units
-    == travel + nights * night + fees - booked.sum(it => it.cents)
+  expect @ada.send(Server.ledger.of_tour(@id))?.coverage.uncovered.units == totals(@model, nights).1
 }
 
 // Some schools book first, and the days then pass until `first_day`, or few histories would get as
@@ -422,6 +467,38 @@ test "whatever follows a round of pledges, the server commits the groups that th
       world.act(action)
       world.compare()
     }
+  })
+}
+
+// Nor does it often edit a tour that has both schools and pledges.
+test "an edit's figures match the model, whichever pledges it commits or lapses" with scenarios {
+  set_time_limit(5m)
+  action: Action = each(
+    :set_costs(499, 151, 299),
+    :set_costs(499, 151, 270),
+    :set_costs(499, 151, 100),
+    :set_costs(100, 400, 300),
+    :set_costs(500, 151, 400),
+    :drop_and_restore(6),
+  )
+
+  has_gap = each(false, true)
+  play(() => {
+    var world = World()
+    world.commit(Request { school: :oak, day: 5, session: :morning, spare: 0 })
+    if has_gap {
+      world.commit(Request { school: :fir, day: 5, session: :afternoon, spare: 0 })
+      world.act(:cancel_visit(:fir))
+    }
+
+    for (school, day, quarters) in [(School.elm, 6, 0), (:ash, 7, 3), (:fir, 5, 0)] {
+      request = Request { school, day, session: :afternoon, spare: 0 }
+      world.pledge(Wish { request, quarters, days_left: 1 })
+    }
+
+    expect world.pledges.size == 3
+    world.act(action)
+    world.compare()
   })
 }
 
