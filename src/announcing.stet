@@ -5,11 +5,22 @@ import ../share/money { Usd, dollars }
 import ./access
 import ./notice_mail { NoticeKey }
 import ./plan { Visit }
+import ./preview { Preview }
 import ./state { Notice, State }
 import ./tour { Tour }
 
-// Every change to a posted tour is saved through this, so that none goes unannounced.
-pub fn save_tour(edit db: State, edit tx: Tx, tour_id: Str, before: Tour, after: Tour) {
+// Every change to a posted tour is saved through this, so that none goes unannounced, and no new
+// costs or days go unconfirmed.
+pub fn save_tour(
+  edit db: State,
+  edit tx: Tx,
+  tour_id: Str,
+  before: Tour,
+  after: Tour,
+  confirmed: Preview? = none,
+) {
+  proved require preview.is_confirmed(before.plan, after.plan, confirmed)
+
   news = messages(db, tx.user_id, before, after)
   for Message { reader_id, text, price, is_mailed, is_minor } in news {
     if is_minor and not has_room(db, reader_id, tour_id) { continue }

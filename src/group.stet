@@ -9,12 +9,19 @@ import ./sound { among, are_all_compatible, are_open, are_settled, is_sound, is_
 pub fn commit_all(edit plan: Plan, edit pledges: List<Pledge>) {
   claim are_settled(plan, pledges)
   claim has_taken_in(old plan, old pledges, plan, pledges)
+  claim if plan.visits.size == (old plan).visits.size { identical(plan, old plan) }
+  claim if are_settled(old plan, old pledges) { identical(plan, old plan) }
   claim if are_bookable(old plan, old pledges) { is_sound(plan) and are_open(plan, pledges) }
 
   loop {
     invariant has_taken_in(old plan, old pledges, plan, pledges)
     invariant if are_bookable(old plan, old pledges) { are_bookable(plan, pledges) }
+    invariant if plan.visits.size == (old plan).visits.size { identical(plan, old plan) }
+    invariant if are_settled(old plan, old pledges) {
+      identical(plan, old plan) and are_settled(plan, pledges)
+    }
 
+    proof fair.fewer_pledges_stay_settled(plan, pledges, it => not plan.has_school(it.school_id))
     pledges.retain(it => not plan.has_school(it.school_id))
     prove has_taken_in(old plan, old pledges, plan, pledges)
     prove if are_bookable(old plan, old pledges) { is_sound(plan) and are_open(plan, pledges) }

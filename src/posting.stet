@@ -57,6 +57,8 @@ export query preview_edit(
   id: Text,
   change: Edit<Terms>,
 ) -> Preview? {
+  claim if succeeds { db.tours.row(id)?.author_id == user.id }
+
   saved = access.tour_to_preview(db, user.id, id)
   today = saved.today(now)
   preview.of_edit(db, saved, with_edit(saved, change, today), today)
@@ -71,6 +73,26 @@ export mutation update(
   confirmed: Preview? = none,
 ) -> Terms {
   claim if succeeds { db.tours.row(id) is some(row) and Terms(row) == result }
+  claim if succeeds and ((old db).tours.row(id), db.tours.row(id)) is (some(was), some(now)) {
+    preview.is_confirmed(was.plan, now.plan, confirmed)
+  }
+
+  // Unless it commits a pledge, it saves the very amounts that were confirmed.
+  claim if succeeds
+      and (old db).is_valid()
+      and ((old db).tours.row(id), db.tours.row(id)) is (some(was), some(now))
+      and (now.plan.costs != was.plan.costs or now.plan.days != was.plan.days)
+      and now.plan.visits.size == was.plan.visits.size {
+    confirmed is some(shown) and shown.has_amounts_of(was, now)
+  }
+
+  // And it only commits one after a warning that it might.
+  claim if succeeds
+      and (old db).is_valid()
+      and ((old db).tours.row(id), db.tours.row(id)) is (some(was), some(now))
+      and now.plan.visits.size != was.plan.visits.size {
+    confirmed is some(shown) and shown.may_join.size > 0
+  }
 
   saved = access.tour_to_edit(db, tx.user_id, id)
   today = saved.today(tx.now)
@@ -78,17 +100,33 @@ export mutation update(
   figures = preview.of_edit(db, saved, edited, today)
   if figures is not none and figures != confirmed { fail unconfirmed() }
   spec recosted = edited.plan
+  proof fair.no_cut_readies_no_group(saved.plan, recosted, saved.pledges)
   edited.settle_pledges(today)
   proof fair.grows_again(saved.plan, recosted, edited.plan)
   proof tour_rules.growing_keeps_rules(saved.plan, edited.plan)
   prove tour_rules.joins_fairly(saved, edited.plan, tx.user_id, today)
   prove if saved.is_valid() { edited.is_valid() }
-  save_tour(edit db, edit tx, id, saved, edited)
+
+  // A newcomer means that there was a cut, and a waiting pledge that kept its day.
+  prove if saved.is_valid() and edited.plan.visits.size > recosted.visits.size {
+    newcomer = edited.plan.visits[recosted.visits.size]
+    preview.has_cut(saved.plan.costs, recosted.costs)
+      and recosted.days.has(newcomer.slot.day)
+      and any it in saved.pledges { it.slot == newcomer.slot and today <= it.last_day }
+  }
+
+  prove if saved.is_valid() and edited.plan.visits.size > recosted.visits.size {
+    figures is some(shown) and shown.may_join.size > 0
+  }
+
+  save_tour(edit db, edit tx, id, saved, edited, confirmed)
   Terms(edited)
 }
 
 // The tour with its new terms and prices. Its pledges still have to be settled.
 fn with_edit(saved: Tour, change: Edit<Terms>, today: Date) -> Tour {
+  claim if succeeds and is_sound(saved.plan) { is_sound(result.plan) }
+
   check_not_over(saved, today)
   terms = change.over(Terms(saved))
 

@@ -6,8 +6,10 @@ import ../share/money { Usd }
 import ../share/slots { Session, Slot }
 import ./access
 import ./coverage { Coverage }
-import ./plan { Costs, Plan }
+import ./fair
+import ./plan { Costs, Plan, Visit }
 import ./pledge { Pledge }
+import ./sound { is_sound }
 import ./state { State }
 import ./tour { Tour }
 
@@ -40,10 +42,55 @@ pub data Preview {
   most_falls: Usd,
 }
 
+// Whether the costs and days stay as they are, or `confirmed` shows just how they change.
+pub spec fn is_confirmed(before: Plan, after: Plan, confirmed: Preview?) -> Bool {
+  if after.costs == before.costs and after.days == before.days { return true }
+  shown = confirmed else return false
+  shown.before.costs == before.costs and shown.after.costs == after.costs and every day: Date {
+    shown.added_days.has(day) == (after.days.has(day) and not before.days.has(day))
+      and shown.dropped_days.has(day) == (before.days.has(day) and not after.days.has(day))
+  }
+}
+
+// Whether these are the amounts on the author's screen, before an edit and after it.
+pub spec fn Preview.has_amounts_of(self, before: Tour, after: Tour) -> Bool {
+  before.is_summed_up_by(@before.coverage)
+    and after.is_summed_up_by(@after.coverage)
+    and @falls.units == fair.owed(before.plan) - fair.owed(after.plan)
+    and lists_prices(@prices, before.plan, after.plan)
+}
+
+spec fn lists_prices(prices: [PriceChange], before: Plan, after: Plan) -> Bool {
+  prices.size == before.visits.size
+    and prices.size == after.visits.size
+    and every i in 0..prices.size {
+      any it in prices { it.shows(before.visits[i], after.visits[i]) }
+    }
+}
+
+spec fn PriceChange.shows(self, before: Visit, after: Visit) -> Bool {
+  @visit_id == before.id
+    and Slot { day: @day, session: @session } == before.slot
+    and @before == before.price
+    and @after == after.price
+}
+
 // `after` is the edited tour, before its pledges are settled. This is none if the edit changes
 // neither the costs nor the days.
 pub fn of_edit(db: State, before: Tour, after: Tour, today: Date) -> Preview? {
   require before.plan.visits.size == after.plan.visits.size
+  claim (result is none)
+    == (after.plan.costs == before.plan.costs and after.plan.days == before.plan.days)
+  claim is_confirmed(before.plan, after.plan, result)
+  claim if result is some(shown) and is_sound(before.plan) and is_sound(after.plan) {
+    shown.has_amounts_of(before, after)
+  }
+
+  claim if result is some(shown)
+      and shown.may_join.size == 0
+      and has_cut(before.plan.costs, after.plan.costs) {
+    every it in before.pledges { it.last_day < today or not after.plan.days.has(it.slot.day) }
+  }
 
   (was, now) = (before.plan, after.plan)
   if now.costs == was.costs and now.days == was.days { return none }
@@ -63,7 +110,7 @@ pub fn of_edit(db: State, before: Tour, after: Tour, today: Date) -> Preview? {
   }
 }
 
-fn has_cut(before: Costs, after: Costs) -> Bool {
+pub fn has_cut(before: Costs, after: Costs) -> Bool {
   after.travel < before.travel or after.night < before.night or after.fee < before.fee
 }
 
@@ -78,9 +125,13 @@ fn totals_of(saved: Tour) -> Totals {
 
 fn price_changes(db: State, before: Plan, after: Plan) -> List<PriceChange> {
   require before.visits.size == after.visits.size
+  claim lists_prices(result, before, after)
 
   var changes = List<PriceChange>()
   for index, visit in before.visits {
+    invariant changes.size == index
+      and every i in 0..index { changes[i].shows(before.visits[i], after.visits[i]) }
+
     changes.push(PriceChange {
       visit_id: visit.id,
       school: access.profile_of(db, visit.school_id).name,

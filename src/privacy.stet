@@ -2,6 +2,7 @@
 // school and the tour's author, and tell nobody but its school a pledge's limit. Each proof asks,
 // changes the secret, and asks again. Nothing calls this code, so add a proof for each new query
 // that reads one tour.
+import calls { Edit }
 import server/backend { Now, User }
 import ../share/money { Usd }
 import ./access
@@ -9,7 +10,7 @@ import ./contacts
 import ./ledger
 import ./plan { Visit }
 import ./pledging
-import ./posting
+import ./posting { Terms }
 import ./schedule
 import ./state { State }
 import ./visits
@@ -123,6 +124,22 @@ pub fn hidden_by_posting(edit db: State, secret: Secret, user: User, id: Text) -
   before = outcome(() => posting.terms_of(user, db, id))
   swap_in(edit db, secret, user.id)
   after = outcome(() => posting.terms_of(user, db, id))
+  proof_only(identical(before, after))
+}
+
+pub fn hidden_by_preview(
+  edit db: State,
+  secret: Secret,
+  user: User,
+  now: Now,
+  id: Text,
+  change: Edit<Terms>,
+) -> ProofOnly<Bool> fails nothing {
+  claim result
+
+  before = outcome(() => posting.preview_edit(user, db, now, id, change))
+  swap_in(edit db, secret, user.id)
+  after = outcome(() => posting.preview_edit(user, db, now, id, change))
   proof_only(identical(before, after))
 }
 

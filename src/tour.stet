@@ -199,6 +199,8 @@ pub fn Tour.settle_pledges(edit self, today: Date) {
   claim identical(self, Tour { ..old self, plan: @plan, pledges: @pledges, lapses: @lapses })
   claim identical(@plan, Plan { ..old @plan, visits: @plan.visits })
   claim fair.has_grown(old @plan, @plan)
+  claim if @plan.visits.size == (old @plan).visits.size { identical(@plan, old @plan) }
+  claim if are_settled(old @plan, old @pledges) { identical(@plan, old @plan) }
   claim if sound.is_within_shares(old @plan) { fair.has_fallen(old @plan, @plan) }
   claim every i in (old @plan).visits.size..@plan.visits.size {
     any it in old @pledges { it.allows(@plan.visits[i]) and today <= it.last_day }
@@ -236,6 +238,7 @@ pub fn Tour.lapse_pledges(edit self, today: Date) {
   claim every it in old @pledges { @pledges.has(it) or @cause_to_lapse(it, today) is not none }
   claim if old @has_no_rivals(today) { are_all_compatible(@pledges) }
   claim if @is_canceled { @pledges.size == 0 and are_settled(@plan, @pledges) }
+  claim if are_settled(@plan, old @pledges) { are_settled(@plan, @pledges) }
 
   var lapses = @lapses
   for it in @pledges {
@@ -244,6 +247,7 @@ pub fn Tour.lapse_pledges(edit self, today: Date) {
     }
   }
 
+  proof fair.fewer_pledges_stay_settled(@plan, @pledges, it => @cause_to_lapse(it, today) is none)
   @pledges = @pledges.filter(it => @cause_to_lapse(it, today) is none)
   @lapses = lapses
 }

@@ -109,7 +109,10 @@ view PriceTable(prices: List<PriceChange>) {
       match field {
         "before" => "{dollars(change.before)}"
         "after" => <strong>{dollars(change.after)}</strong>
-        else => <School name={change.school} slot={Slot { day: change.day, session: change.session }}/>
+        else => <School
+          name={change.school}
+          slot={Slot { day: change.day, session: change.session }}
+        />
       }
     }
   </data_table.Table>

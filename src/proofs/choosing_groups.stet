@@ -3,6 +3,7 @@
 part of fair
 
 import ../group { has_every_group }
+import ../preview { has_cut }
 import ../sound { among, are_settled }
 
 proof fn filter_twice(
@@ -102,6 +103,36 @@ pub proof fn fewer_pledges_stay_settled(plan: Plan, pledges: [Pledge], stays: fn
     fewer = chosen.filter(stays)
     filter_twice(pledges, stays, it => chosen.has(it), it => fewer.has(it))
   }
+}
+
+// Nor after an edit that lowers no cost.
+pub proof fn no_cut_readies_no_group(before: Plan, after: Plan, pledges: [Pledge]) {
+  require identical(after.canceled, before.canceled) and after.visits.size == before.visits.size
+  require every i, was in before.visits { after.visits[i].slot == was.slot }
+  claim if are_settled(before, pledges) and not has_cut(before.costs, after.costs) {
+    are_settled(after, pledges)
+  }
+
+  if not has_cut(before.costs, after.costs) {
+    prove every chosen: List<Pledge> {
+      if can_join(after, among(pledges, chosen)) { can_join(before, among(pledges, chosen)) }
+    } by {
+      group = among(pledges, chosen)
+      prove every i in 0..group.size { is_within_limit(before, group, i) } by {
+        no_cut_lowers_no_group_share(before, after, group, i)
+      }
+    }
+  }
+}
+
+proof fn no_cut_lowers_no_group_share(before: Plan, after: Plan, group: [Pledge], index: Size) {
+  require not has_cut(before.costs, after.costs) and after.visits.size == before.visits.size
+  require every i, was in before.visits { after.visits[i].slot == was.slot }
+  require index < group.size
+  claim share_in(before, group, index) <= share_in(after, group, index)
+
+  day = group[index].slot.day
+  prove count_on(after.visits, day) == count_on(before.visits, day)
 }
 
 // Nor when a school leaves, even if its price is then held.
