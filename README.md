@@ -1,6 +1,6 @@
 # Share an Author
 
-Neighboring schools share a visiting author's travel and lodging. An author posts a tour, and a librarian sees what each morning, afternoon or full day would cost, and commits at that price. It falls as other schools join, and never rises, even if the author cancels the visit and the school comes back for one that's no longer. If today's price is too high, a school can pledge the most that it can pay, and pledges are committed together as soon as they all fit. The author sees what each school owes and what's left uncovered. Each side gets the other's contact details, and a librarian can print a statement for the business office. [NOTES.md](NOTES.md) has the rules, and the questions that the brief leaves open.
+Neighboring schools share a visiting author's travel and lodging. An author posts a tour, and a librarian sees what each morning, afternoon or full day would cost, and commits at that price. It falls as other schools join, and never rises, even if the author cancels the visit and the school comes back for one that's no longer. If today's price is too high, a school can pledge the most that it can pay, and pledges are committed together as soon as they all fit. The author sees what each school owes and what's left uncovered, and confirms what new costs or days would do to those before they're saved. Each side gets the other's contact details, and a librarian can print a statement for the business office. [NOTES.md](NOTES.md) has the rules, and the questions that the brief leaves open.
 
 It's a web page and its server, written in Stet. These need Node 22.15 or later, and some of the tests need Chromium.
 
@@ -37,11 +37,13 @@ Some of these rest on the stored tours being sound, as `Tour.is_valid` and src/s
 - A commitment is refused exactly when it breaks a rule in NOTES.md: the account isn't a school's, the school is on the tour or has left it twice, the tour is missing or canceled, its author is listed as disabled, the time isn't offered, isn't free or has begun, or the price is above the accepted one. A school's withdrawal of its own visit, in time, is never refused. Neither proof rules out a panic or a failing disk. Counting the times that a school has left is only tested, and so is accepting a valid post, edit or cancellation.
 - A commitment is never saved with a ceiling above the price that was sent as accepted, and its ceiling is its price before any group that it brings in. That the page sends the price it shows is only tested.
 - A pledge that's accepted either waits with the time, limit and last day that were sent, or is committed to that time within that limit. Only a waiting pledge can be changed. Taking one back is refused exactly when it isn't waiting, removes it, and changes no visit or count of leavings. Disabling a school removes all of its pledges. Which pledges are accepted, their order, the dialog's three prices and what's said about a lapse are only tested.
+- An edit of the costs or days is only saved with a confirmation that has the old and new costs, and just the days that it adds and drops. Unless it commits a pledge, the confirmation also has each visit's time and its old and new price, what's owed and uncovered before and after, and the falls' total, all to the cent. It only commits a pledge if the confirmation warned that it might. Every other mutation saves a tour through `save_tour` too, which can't be given new costs or days without a confirmation, but no store rule says so. The schools' names, which pledges are listed, the most that prices could fall, and accepting a confirmation that's up to date are only tested. So is the page's sending one only when the author confirms.
+- Only a tour's author gets an edit's figures, and no pledge's limit makes a difference to them. That's why they leave out the pledges that a cut would commit. They come from a query, which can't change the store. That looking sends nothing is only tested.
 - The search for a group finds one that fits, and that has every other group that fits in it. Committing a group gives each school its share with the whole group on the tour, or its lower held price. That the group which is committed is the one that was found is only tested.
 - Each offer in a schedule is what the school would commit at, counting its held price, or a newcomer's share if it's on the tour or has left twice. A school that opens its tour or its statement gets its saved price and ceiling. Which times are offered, the lines that make up a price, a tour's lowest price and the price "if a school takes each free half-day" are only tested.
 - The shares add up to the tour's cost, to the cent, apart from travel or a night that has no school. Odd cents go by the order of the visits. Committing, withdrawing and changing the costs keep that order, but no store rule does.
 - What an author is sent as uncovered on a tour's screen is the cost less what the schools owe, leaving out a canceled tour's empty nights. Its three reasons add up to it, and none is negative. The ledger has each visit's price, ceiling and gap, but the school and the day beside them are only tested. So are the amounts in notices, and in the list of one's own tours.
-- A school's price, ceiling and held price make no difference to the reply or the refusal that anyone but it and the author gets for a tour's schedule, ledger, terms, contacts, or their own visit or pledge (src/privacy.stet). Nor does a pledge's limit, for anyone but its school. The functions that find the two lists of tours wipe those figures. That the lists, the notices and the mutations give nothing else away is only tested, and so is hiding a pledge's last day. None of this keeps a price secret, since the costs and the schedule are usually enough to work it out. And whether a pledge waits says something of its limit, so an author who cuts the fee in small steps can find one by committing it.
+- A school's price, ceiling and held price make no difference to the reply or the refusal that anyone but it and the author gets for a tour's schedule, ledger, terms, an edit's figures, contacts, or their own visit or pledge (src/privacy.stet). Nor does a pledge's limit, for anyone but its school. The functions that find the two lists of tours wipe those figures. That the lists, the notices and the mutations give nothing else away is only tested, and so is hiding a pledge's last day. None of this keeps a price secret, since the costs and the schedule are usually enough to work it out. And whether a pledge waits says something of its limit, so an author who cuts the fee in small steps can find one by committing it.
 - A tour's contacts go to no school while its author is listed as disabled. Only one function can disable or enable an account, and it updates that list. Listing the accounts that an earlier release disabled is only tested, and so is marking a tour "Suspended" and offering no times.
 - Only two functions can open the private rows that hold contact details and notices. One opens a row for its owner, and the other opens contact details for an author and a school on their tour. That each query tells them who is really asking is only tested.
 
@@ -52,7 +54,7 @@ The proofs assume that Stet's store works as it says, and that sign-in finds the
 **Checked whenever the list of disabled accounts changes:** the changed rows agree with the accounts.
 
 **Only tested:** everything else, including the page and the mail.
-- Quotes, ceilings and prices are compared with a plain model over random histories. So is the whole server, with what it accepts and leaves uncovered, through pledges, held prices, disabled accounts, deadlines and restarts. The model finds a group by trying every one.
+- Quotes, ceilings and prices are compared with a plain model over random histories. So is the whole server, with what it accepts, leaves uncovered and shows for an edit, through pledges, held prices, disabled accounts, deadlines and restarts. The model finds a group by trying every one.
 - Each of the store's rules is broken on purpose, and has to be the one that refuses.
 - For a price and a ceiling, a held price, a pledge's limit and last day, a school's and a disabled author's phone number, and an email address, a scene is played twice with different secrets, and outsiders have to be sent the same bytes.
 - An author and a school repeat posts, commitments, pledges, changes of costs and cancellations, and the store has to stop growing. Nothing limits how many accounts one person has.
@@ -63,11 +65,12 @@ The proofs assume that Stet's store works as it says, and that sign-in finds the
 ## Reading the code
 - src/plan.stet divides the costs and keeps the guarantee, and src/coverage.stet works out what's left to the author.
 - src/group.stet finds the pledges that can be committed together, src/tour.stet lapses them, and src/pledging.stet makes them.
+- src/posting.stet posts and edits a tour, and src/preview.stet works out what an edit would do.
 - src/fair.stet, src/sound.stet and src/tour_rules.stet say what that code has to do, and src/proofs/ has the lemmas.
 - src/state.stet has what's saved and its rules, and src/access.stet says who may see and do what. src/routes.stet lists the files of queries and mutations.
 - site/src/app.stet lists the screens, and share/ has what both sides use.
 
-The page uses Stet's look, icons, dialogs, toasts and data table. The schedule is a list of tiles and not a data table, since a full day spans both halves and there's nothing to sort. We left out tabs, so that a tour's schedule and prices can be watched together. Stet has no calendar here, so the one for picking days is our own, and a pledge's last day is the browser's date field.
+The page uses Stet's look, icons, dialogs, toasts and data table. The schedule is a list of tiles and not a data table, since a full day spans both halves and there's nothing to sort. The pledges in an edit's dialog are a plain list, since each is just a school and its time. We left out tabs, so that a tour's schedule and prices can be watched together. Stet has no calendar here, so the one for picking days is our own, and a pledge's last day is the browser's date field.
 
 ## Putting it online
 Stet's pages are experimental, and `stet doc KNOWN.pages` lists their known bugs.
