@@ -37,7 +37,7 @@ Some of these rest on the stored tours being sound, as `Tour.is_valid` and src/s
 - A commitment is refused exactly when it breaks a rule in NOTES.md: the account isn't a school's, the school is on the tour or has left it twice, the tour is missing or canceled, its author is listed as disabled, the time isn't offered, isn't free or has begun, or the price is above the accepted one. A school's withdrawal of its own visit, in time, is never refused. Neither proof rules out a panic or a failing disk. Counting the times that a school has left is only tested, and so is accepting a valid post, edit or cancellation.
 - A commitment is never saved with a ceiling above the price that was sent as accepted, and its ceiling is its price before any group that it brings in. That the page sends the price it shows is only tested.
 - A pledge that's accepted either waits with the time, limit and last day that were sent, or is committed to that time within that limit. Only a waiting pledge can be changed. Taking one back is refused exactly when it isn't waiting, removes it, and changes no visit or count of leavings. Disabling a school removes all of its pledges. Which pledges are accepted, their order, the dialog's three prices and what's said about a lapse are only tested.
-- An edit of the costs or days is only saved with a confirmation that has the old and new costs, and just the days that it adds and drops. Unless it commits a pledge, the confirmation also has each visit's time and its old and new price, what's owed and uncovered before and after, and the falls' total, all to the cent. It only commits a pledge if the confirmation warned that it might. Every other mutation saves a tour through `save_tour` too, which can't be given new costs or days without a confirmation, but no store rule says so. The schools' names, which pledges are listed, the most that prices could fall, and accepting a confirmation that's up to date are only tested. So is the page's sending one only when the author confirms.
+- An edit of the costs or days is only saved with a confirmation that has the old and new costs, and just the days that it adds and drops. That's proved of every call of `save_tour`, though no store rule makes a later mutation use it. Unless the edit commits a pledge, the confirmation also has each visit's time and its old and new price, what's owed and uncovered before and after, and the falls' total, all to the cent. It only commits a pledge if the confirmation warned that it might. The schools' names, which pledges are listed, the most that prices could fall, and accepting a confirmation that's up to date are only tested. So is the page's sending one only when the author confirms.
 - Only a tour's author gets an edit's figures, and no pledge's limit makes a difference to them. That's why they leave out the pledges that a cut would commit. They come from a query, which can't change the store. That looking sends nothing is only tested.
 - The search for a group finds one that fits, and that has every other group that fits in it. Committing a group gives each school its share with the whole group on the tour, or its lower held price. That the group which is committed is the one that was found is only tested.
 - Each offer in a schedule is what the school would commit at, counting its held price, or a newcomer's share if it's on the tour or has left twice. A school that opens its tour or its statement gets its saved price and ceiling. Which times are offered, the lines that make up a price, a tour's lowest price and the price "if a school takes each free half-day" are only tested.
