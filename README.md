@@ -1,6 +1,6 @@
 # Share an Author
 
-Neighboring schools share a visiting author's travel and lodging. An author posts a tour, and a librarian sees what each morning, afternoon or full day would cost, and commits at that price. It falls as other schools join, and never rises, even if the author cancels the visit and the school comes back for one that's no longer. If today's price is too high, a school can pledge the most that it can pay, and pledges are committed together as soon as they all fit. The author sees what each school owes and what's left uncovered, and confirms what new costs or days would do to those before they're saved. Each side gets the other's contact details, and a librarian can print a statement for the business office. [NOTES.md](NOTES.md) has the rules, and the questions that the brief leaves open.
+Neighboring schools share a visiting author's travel and lodging. An author posts a tour, and a librarian sees what each morning, afternoon or full day would cost, and commits at that price. It falls as other schools join, and never rises, even if the author cancels the visit and the school comes back for one that's no longer. If today's price is too high, a school can pledge the most that it can pay, and pledges are committed together as soon as they all fit. The author sees what each school owes and what's left uncovered, and confirms what new costs or days would do to those before they're saved. Those figures leave out any pledge that a cut would commit. Each side gets the other's contact details, and a librarian can print a statement for the business office. [NOTES.md](NOTES.md) has the rules, and the questions that the brief leaves open.
 
 It's a web page and its server, written in Stet. These need Node 22.15 or later, and some of the tests need Chromium.
 
@@ -12,18 +12,27 @@ It's a web page and its server, written in Stet. These need Node 22.15 or later,
 To try it, create an account with the code that's printed, say that you're an author, and post a tour. Then join as a librarian in a private window. Anyone can join. Admins give out roles, and can demote or disable each other.
 
 ## What's proved, and what's tested
-A school's *share* is its fee, its part of the travel among all the schools, and its part of the night among that day's. src/fair.stet states that without any of the code that sets prices, and the proofs judge that code by it.
+A school's *share* is its fee, its part of the travel among all the schools, and its part of the night among that day's. Its *ceiling* is the price that it committed at. When an author cancels a visit, its price is *held*, in case the school comes back. src/fair.stet states shares without any of the code that sets prices, and the proofs judge that code by it.
 
-**Proved for every mutation,** and also checked on every change, in src/state.stet:
-- A school is only added by its own account or its own pledge, for a day after today, on a tour that isn't canceled and whose author isn't listed as disabled. Its ceiling is its share at some point in that change, or the price of a visit that the author canceled, if that's lower and the new visit is no longer. Its price is the lower of that and its share once the change is over.
-- When someone else's change commits a school, that's to the time that it pledged, at no more than its limit, and by its last day.
-- Only its school makes or changes a pledge, and not while it or the author is listed as disabled. So nobody else can bring one back. Nobody else ends one either, unless it's committed or has a reason to lapse.
-- No pledge is kept for a time that's booked, a day that's dropped, a tour that's canceled or a school that's on the tour. No two overlap, and no school has two on a tour.
-- No group of pledges that could be committed is left waiting.
-- When an author ends a visit without canceling the tour, its price is held for good. Nobody else can have a price held, and only an ended visit's can be.
+These limits apply to all the proofs:
+- They're about the server. What the page shows and sends is only tested, such as that it sends the price on the screen, and only confirms an edit when the author does.
+- Every deadline goes by today's date in the tour's zone, and working that out is only tested.
+- "Disabled" means that the account is on the app's own list of disabled accounts. Only one function can disable or enable an account, and it's proved to update that list. Listing those that an earlier release disabled is only tested.
+- They assume that Stet's store works as it says, and that sign-in finds the right user. They don't rule out a panic or a failing disk.
+- Some assume that the saved tours are sound, as `Tour.is_valid` defines it. The server checks that when it starts, and won't start on a bad one.
+
+### Proved of every change
+These are also checked on every change, in src/state.stet.
+
+**Prices**
 - While a school is on a tour, its price never rises, and its ceiling and its time never change.
 - When a school joins or the costs change, each price falls to its school's share if that's lower, and no further. Nothing else, such as a withdrawal, changes a price.
 - No price is above its share, so the schools never pay more than the tour costs.
+- A new school's ceiling is a share that it had as it joined, or its held price if that's lower and the new visit isn't longer. If more schools join in the same change, its price falls as anyone's does.
+- When an author cancels a visit, and not the whole tour, its price is held for good. No other price is held.
+
+**Visits and tours**
+- A school only joins by its own account or its own pledge, for a day after today. It can't join a canceled tour, or a disabled author's.
 - No half-day or school is booked twice, a booked day stays on its tour, and a tour has each day once.
 - Only its school, its author or staff can end a visit. A school can't withdraw once its day has begun, and nobody can end a visit after its day.
 - Only its author or staff cancel a tour. That ends its visits from today on, and it stays canceled.
@@ -31,24 +40,49 @@ A school's *share* is its fee, its part of the travel among all the schools, and
 - Only its author changes a tour's listing, costs or days. Its time zone never changes, and no tour is erased.
 - Nobody changes another's profile, only staff set another's name, and no notice is rewritten.
 
-Some of these rest on the stored tours being sound, as `Tour.is_valid` and src/sound.stet define it. Rows that another release saved aren't proved to be, so the server checks them when it starts, and won't start on a bad one.
+**Pledges**
+- When someone else's change commits a school, that's to the time that it pledged, at no more than its limit, and by its last day.
+- Only its school makes or changes a pledge, and not while it or the author is disabled. Nobody else can end one, unless it's committed or has a reason to lapse.
+- No pledge is kept for a time that's booked, a day that's dropped, a tour that's canceled or a school that's on the tour. No two overlap, and no school has two on a tour.
+- No group of pledges that could be committed is left waiting.
 
-**Proved of the functions that decide and reply:**
-- A commitment is refused exactly when it breaks a rule in NOTES.md: the account isn't a school's, the school is on the tour or has left it twice, the tour is missing or canceled, its author is listed as disabled, the time isn't offered, isn't free or has begun, or the price is above the accepted one. A school's withdrawal of its own visit, in time, is never refused. Neither proof rules out a panic or a failing disk. Counting the times that a school has left is only tested, and so is accepting a valid post, edit or cancellation.
-- A commitment is never saved with a ceiling above the price that was sent as accepted, and its ceiling is its price before any group that it brings in. That the page sends the price it shows is only tested.
-- A pledge that's accepted either waits with the time, limit and last day that were sent, or is committed to that time within that limit. Only a waiting pledge can be changed. Taking one back is refused exactly when it isn't waiting, removes it, and changes no visit or count of leavings. Disabling a school removes all of its pledges. Which pledges are accepted, their order, the dialog's three prices and what's said about a lapse are only tested.
-- An edit of the costs or days is only saved with a confirmation that has the old and new costs, and just the days that it adds and drops. That's proved of every call of `save_tour`, though no store rule makes a later mutation use it. Unless the edit commits a pledge, the confirmation also has each visit's time and its old and new price, what's owed and uncovered before and after, and the falls' total, all to the cent. It only commits a pledge if the confirmation warned that it might. The schools' names, which pledges are listed, the most that prices could fall, and accepting a confirmation that's up to date are only tested. So is the page's sending one only when the author confirms.
-- Only a tour's author gets an edit's figures, and no pledge's limit makes a difference to them. That's why they leave out the pledges that a cut would commit. They come from a query, which can't change the store. That looking sends nothing is only tested.
-- The search for a group finds one that fits, and that has every other group that fits in it. Committing a group gives each school its share with the whole group on the tour, or its lower held price. That the group which is committed is the one that was found is only tested.
-- Each offer in a schedule is what the school would commit at, counting its held price, or a newcomer's share if it's on the tour or has left twice. A school that opens its tour or its statement gets its saved price and ceiling. Which times are offered, the lines that make up a price, a tour's lowest price and the price "if a school takes each free half-day" are only tested.
-- The shares add up to the tour's cost, to the cent, apart from travel or a night that has no school. Odd cents go by the order of the visits. Committing, withdrawing and changing the costs keep that order, but no store rule does.
-- What an author is sent as uncovered on a tour's screen is the cost less what the schools owe, leaving out a canceled tour's empty nights. Its three reasons add up to it, and none is negative. The ledger has each visit's price, ceiling and gap, but the school and the day beside them are only tested. So are the amounts in notices, and in the list of one's own tours.
-- A school's price, ceiling and held price make no difference to the reply or the refusal that anyone but it and the author gets for a tour's schedule, ledger, terms, an edit's figures, contacts, or their own visit or pledge (src/privacy.stet). Nor does a pledge's limit, for anyone but its school. The functions that find the two lists of tours wipe those figures. That the lists, the notices and the mutations give nothing else away is only tested, and so is hiding a pledge's last day. None of this keeps a price secret, since the costs and the schedule are usually enough to work it out. And whether a pledge waits says something of its limit, so an author who cuts the fee in small steps can find one by committing it.
-- A tour's contacts go to no school while its author is listed as disabled. Only one function can disable or enable an account, and it updates that list. Listing the accounts that an earlier release disabled is only tested, and so is marking a tour "Suspended" and offering no times.
-- Only two functions can open the private rows that hold contact details and notices. One opens a row for its owner, and the other opens contact details for an author and a school on their tour. That each query tells them who is really asking is only tested.
+### Proved of particular calls
+A call that's added later would need proofs of its own.
 
-The proofs assume that Stet's store works as it says, and that sign-in finds the right user. Every deadline goes by today's date in the tour's zone, and working that out is only tested.
+**Committing and withdrawing**
+- A commitment is refused exactly when the account isn't a school's, the school is on the tour or has left it twice, the tour is missing or canceled, its author is disabled, the time isn't offered, isn't free or has begun, or the price is above the accepted one.
+- Its ceiling is never above the accepted price. It's the price of joining alone, before any pledges that follow it in.
+- A school that withdraws its own visit in time is never refused.
+- *Only tested:* counting the times that a school has left, and accepting a valid post, edit or cancellation.
 
+**Pledging**
+- An accepted pledge either waits on the terms that were sent, or is committed to that time within that limit.
+- Only a waiting pledge can be changed or taken back. Its school can always take it back, which changes no visit and doesn't count as leaving.
+- Disabling a school removes all of its pledges.
+- The search for pledges that fit together finds the largest group. Committing a group gives each school its share with the whole group on the tour, or its lower held price.
+- *Only tested:* that the group which is committed is the one that was found, which pledges are accepted, their order, the three prices in their dialog, and what's said about a lapse.
+
+**Confirming an edit**
+- New costs or days are only saved with a confirmation that has the old and new costs, and just the days that are added and dropped.
+- If the edit commits no pledge, it saves the amounts that were confirmed, to the cent: each visit's old and new price, what's owed, what's uncovered and the falls' total.
+- **If it commits a pledge, the saved amounts aren't the ones that were confirmed,** since the figures leave that school out. Of that, it's only proved that the confirmation named at least one pledge as possibly joining.
+- Only a tour's author gets an edit's figures, and looking at them saves nothing.
+- *Only tested:* that the right schools and pledges are named, the most that prices could fall, that an up-to-date confirmation is accepted, and that looking sends no mail.
+
+**The amounts that people are sent**
+- Each offer in a schedule is what the school would commit at, counting its held price. A school that's on the tour, or has left twice, gets a newcomer's share.
+- A school that opens its tour or its statement gets its saved price and ceiling. The author gets each visit's price, ceiling and gap.
+- The shares add up to the tour's cost, to the cent, apart from travel or a night that has no school. The schools that committed first pay the odd cents.
+- What's uncovered on the author's screen for a tour is its cost less what the schools owe, leaving out a canceled tour's empty nights. The three reasons given add up to that, and none is negative.
+- *Only tested:* which times are offered, marking a tour "Suspended", the lines that make up a price, a tour's lowest price, the price "if a school takes each free half-day", the school and day beside each of the author's amounts, and the amounts in notices and in the list of one's own tours.
+
+**Privacy**
+- What you're sent about one tour doesn't depend on a school's price, ceiling or held price, unless you're that school or the author. Nor does it depend on a pledge's limit, unless it's your own. That covers the schedule, the author's totals, the terms, an edit's figures, the contacts, and your own visit or pledge (src/privacy.stet). The two lists of tours start from tours with those amounts wiped.
+- **That doesn't keep them secret.** The costs and the schedule are usually enough to work out a price. And an author can find a pledge's limit by cutting the fee in small steps until it's committed.
+- Only two functions can open contact details or notices. One gives people their own. The other passes contact details between an author and a school on their tour, and gives no school those of a disabled author.
+- *Only tested:* that each query tells those two functions who is really asking and about which tour, hiding a pledge's last day, and that the lists, the notices and the replies to changes give nothing else away.
+
+### Not proved
 **Checked whenever a visit is made or read:** its price isn't above its ceiling.
 
 **Checked whenever the list of disabled accounts changes:** the changed rows agree with the accounts.
