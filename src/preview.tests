@@ -10,7 +10,7 @@ import ./main { play }
 import ./news { story }
 import ./plan { april, slot_on }
 import ./pledging { EmptyTour, empty_tour, mail_count, new_last_day, pledge, standing, taking_back }
-import ./posting { Terms, confirming, edit_of, edit_tour, march, usual_terms }
+import ./posting { Terms, confirming, edit_of, edit_tour, march, post_tour, usual_terms }
 import ./profiles { Details, author, librarian }
 import ./state { UserName }
 import ./visits { book, leave, visit_of }
@@ -381,6 +381,57 @@ test "a cut reads the same whether or not it would commit a pledge" with test_ta
     expect tab.has_text(css(".unknown"), "prices could fall by up to $300 in all, for good.")
     tab.click("Confirm and save")
     expect column(tab, 4) == if limit == 700 { ["$625", "$625", "$700"] } else { ["$725", "$725"] }
+  })
+}
+
+pub fn shares_of(before: Str, after: Str) -> List<Text> {
+  [
+    "If they all joined, their shares would total {before} at the old costs, and {after} at the new.",
+  ]
+}
+
+test "a slip in the fee shows what's at stake, though the schools have only pledged"
+    with test_tabs {
+  play(() => {
+    EmptyTour { id, ada, oak, elm, ash, .. } = empty_tour()
+    _ = (oak.send(pledge(id, 5, :morning, 625)), elm.send(pledge(id, 5, :afternoon, 625)))
+    _ = ash.send(pledge(id, 6, :morning, 700))
+    tab = try_fee(ada, id, "40")
+    expect tab.texts(css(".may-join li")) == [
+      "Oak School Morning on Mon, Apr 5, 2027",
+      "Elm School Afternoon on Mon, Apr 5, 2027",
+      "Ash School Morning on Tue, Apr 6, 2027",
+    ]
+    expect tab.texts(css(".shares")) == shares_of("$2,100", "$1,020")
+    expect tab.has_text(
+      css(".unknown"),
+      "for good. Putting the costs back won't raise the price of a school that this books.",
+    )
+    expect totals(tab) == ["Schools owe you $0 → $0", "Left uncovered $900 → $900"]
+    tab.click("Confirm and save")
+    expect [oak, elm, ash].map(it => visit_of(it, id).price) == [315, 315, 390]
+  })
+}
+
+test "a pledge's share reads the same whether or not the cut would commit it" with test_tabs {
+  play(() => {
+    EmptyTour { ada, oak, elm, .. } = empty_tour()
+    var dialogs = List<List<Text>>()
+    cases: List<(Usd, Usd?)> = [(625, none), (760, 750)]
+    for (limit, booked_at) in cases {
+      id = post_tour(ada)
+      expect oak.send(book(id, 5, :morning)) == 1150
+      expect elm.send(pledge(id, 5, :afternoon, limit)) is none
+      tab = try_fee(ada, id, "375")
+      expect column(tab, 3) == ["$1,125"] and tab.has_text(css(".unknown"), "by up to $400 in all")
+      expect tab.texts(css(".shares")) == shares_of("$775", "$750")
+      dialogs.push(tab.texts(css(".preview")))
+      tab.click("Confirm and save")
+      expect elm.send(Server.visits.mine_on(id))?.price == booked_at
+      expect (standing(elm, id).waiting is none) == (booked_at is not none)
+    }
+
+    expect dialogs[0] == dialogs[1]
   })
 }
 
