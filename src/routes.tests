@@ -1,8 +1,9 @@
 // Plays random histories on the real server, and on the plain model from coverage.tests. The proofs
 // say nothing of a panic, the calendar or a restart, and this does.
 import calls { ExportCall, Seen }
+import test_tabs { css }
 import server/scenarios { TestClient, kill, start, stored_rows, wait }
-import ../share/money { Usd }
+import ../share/money { Usd, dollars }
 import ../share/slots { Session, Slot }
 import ./account { signed_in }
 import ./canceling { Stakes }
@@ -13,7 +14,7 @@ import ./people { disabling, set_ada_disabled }
 import ./plan { april }
 import ./pledging { Standing, pledge, standing }
 import ./posting { Terms, edit_of, edit_tour, march, post_tour, usual_terms }
-import ./preview { Preview }
+import ./preview { Preview, shares_of }
 import ./profiles { author, librarian }
 import ./visits { book }
 
@@ -134,6 +135,22 @@ fn World.pledge(edit self, wish: Wish) {
   }
 }
 
+// Each school tries a half-day of its own.
+fn World.pledge_round(edit self, quarters: [Quarters; 6]) {
+  for i in 0..6 {
+    request = Request {
+      school: School.all[i],
+      day: 5 + i % 3,
+      session: Session.all[i / 3],
+      spare: 0,
+    }
+
+    if quarters[i] >= 0 {
+      @pledge(Wish { request, quarters: quarters[i], days_left: 1 + i % 3 })
+    }
+  }
+}
+
 fn World.with_pledges(self, group: [Pledged]) -> Model {
   joining = group.map(it => Booked {
     school: it.school,
@@ -144,6 +161,11 @@ fn World.with_pledges(self, group: [Pledged]) -> Model {
   })
 
   Model { ..@model, booked: @model.booked + joining }
+}
+
+// What the group's shares would total at the costs of `priced`, with no price held.
+fn World.shares_at(self, priced: Model, group: [Pledged]) -> Int {
+  Model { ..priced, booked: @with_pledges(group).booked }.hands()[@model.booked.size..].sum()
 }
 
 // The model with a school at each free half-day, apart from this time.
@@ -440,8 +462,7 @@ test "whatever happens meanwhile, a school comes back from a cancellation at no 
   })
 }
 
-// Nor does it often have several pledges waiting. Here each school tries a half-day of its own
-// first.
+// Nor does it often have several pledges waiting.
 test "whatever follows a round of pledges, the server commits the groups that the model does" (
   quarters: [Quarters; 6],
   wishes: Wishes,
@@ -450,19 +471,7 @@ test "whatever follows a round of pledges, the server commits the groups that th
   set_time_limit(5m)
   play(() => {
     var world = World()
-    for i in 0..6 {
-      request = Request {
-        school: School.all[i],
-        day: 5 + i % 3,
-        session: Session.all[i / 3],
-        spare: 0,
-      }
-
-      if quarters[i] >= 0 {
-        world.pledge(Wish { request, quarters: quarters[i], days_left: 1 + i % 3 })
-      }
-    }
-
+    world.pledge_round(quarters)
     for action in wishes.map(it => Action.pledge(it)) + actions {
       world.act(action)
       world.compare()
@@ -499,6 +508,42 @@ test "an edit's figures match the model, whichever pledges it commits or lapses"
     expect world.pledges.size == 3
     world.act(action)
     world.compare()
+  })
+}
+
+test "whichever pledges an edit could book, its dialog first says what their shares would total" (
+  early: Request?,
+  is_held: Bool,
+  quarters: [Quarters; 6],
+  costs: (Cents, Cents, Cents),
+  drops_a_day: Bool,
+) with scenarios, test_tabs {
+  set_time_limit(5m)
+  play(() => {
+    var world = World()
+    if early is some(request) {
+      world.commit(request)
+      if is_held { world.act(:cancel_visit(request.school)) }
+    }
+
+    world.pledge_round(quarters)
+    (was, (travel, night, fee)) = (copy world.model, costs)
+    tab = world.ada.open_tab("/tours/{world.id}/edit")
+    tab.type("Travel, round trip", "{Usd.units(travel)}")
+    tab.type("Lodging per night", "{Usd.units(night)}")
+    tab.type("Fee per half-day", "{Usd.units(fee)}")
+    is_dropping = drops_a_day and was.booked.all(it => it.day != 6)
+    if is_dropping { tab.click("Sat, Mar 6") }
+    tab.click("Save changes")
+
+    is_cut = travel < was.travel or night < was.night or fee < was.fee
+    at_stake = world.pledges.filter(it => is_cut and not (is_dropping and it.day == 6))
+    sums = [was, Model { travel, night, fee }].map(
+      it => dollars(Usd.units(world.shares_at(it, at_stake)))
+    )
+    expect tab.count(css(".may-join li")) == at_stake.size
+    expect tab.texts(css(".shares"))
+      == if at_stake.is_empty() { [] } else { shares_of(sums[0], sums[1]) }
   })
 }
 
