@@ -1,7 +1,7 @@
 # Notes
 
 ## Open questions
-- May an edit's figures show which waiting pledges it would commit? The ticket asks for each school that would be on the tour, to the cent. But looking is free, so by trying fees an author could find any pledge's limit to the cent, and nobody but its school may be shown that. For now the limit wins: the figures leave out the pledges that a cut would commit, and say so. They're exact for every edit that commits no pledge.
+None.
 
 ## Rules that must always hold
 ### Money
@@ -66,7 +66,7 @@
 ### Confirming an edit
 - When an edit changes a cost or the days, "Save changes" first shows what saving would do: each cost that changes, each day added or dropped, each school's time and price, what's owed and uncovered, both now and afterward, and each waiting pledge that would lapse. Any other edit saves at once, and one that would be refused is refused at once.
 - If any price would fall, it gives the falls' total, and warns that putting the costs back won't undo them.
-- If the edit lowers any cost, it names each pledge that would still have its day as one that may be committed, whatever its limit. It also gives the falls' total if all of those joined, which is the most that saving can bring. Confirming commits those that fit, as any edit does.
+- If the edit lowers any cost, it names each pledge that would still have its day as one that may be committed, whatever its limit. It gives the total of those schools' shares if all of them joined, at the old costs and at the new, ignoring held prices, and warns that putting the costs back won't raise the price of a school that this books. It also gives the falls' total if all of them joined, which is the most that saving can bring. The other figures leave pledges out, and say so. Confirming commits those that fit, as any edit does.
 - Going back keeps what was typed. Nothing of the edit is saved before it's confirmed, not even its title.
 - The figures stay as they are while the author looks. If any is out of date when the author confirms, nothing is saved, and the new ones are shown to confirm again. If the tour itself was edited in another tab, the form first shows that change, and saving again gives the new figures.
 

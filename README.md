@@ -1,6 +1,6 @@
 # Share an Author
 
-Neighboring schools share a visiting author's travel and lodging. An author posts a tour, and a librarian sees what each morning, afternoon or full day would cost, and commits at that price. It falls as other schools join, and never rises, even if the author cancels the visit and the school comes back for one that's no longer. If today's price is too high, a school can pledge the most that it can pay, and pledges are committed together as soon as they all fit. The author sees what each school owes and what's left uncovered, and confirms what new costs or days would do to those before they're saved. Those figures leave out any pledge that a cut would commit. Each side gets the other's contact details, and a librarian can print a statement for the business office. [NOTES.md](NOTES.md) has the rules, and the questions that the brief leaves open.
+Neighboring schools share a visiting author's travel and lodging. An author posts a tour, and a librarian sees what each morning, afternoon or full day would cost, and commits at that price. It falls as other schools join, and never rises, even if the author cancels the visit and the school comes back for one that's no longer. If today's price is too high, a school can pledge the most that it can pay, and pledges are committed together as soon as they all fit. The author sees what each school owes and what's left uncovered, and confirms what new costs or days would do to those before they're saved. A cut that could commit pledges also shows what those schools' shares would total, but never which of them it would commit. Each side gets the other's contact details, and a librarian can print a statement for the business office. [NOTES.md](NOTES.md) has the rules, and the questions that the brief leaves open.
 
 It's a web page and its server, written in Stet. These need Node 22.15 or later, and some of the tests need Chromium.
 
@@ -67,7 +67,7 @@ A call that's added later would need proofs of its own.
 - If the edit commits no pledge, it saves the amounts that were confirmed, to the cent: each visit's old and new price, what's owed, what's uncovered and the falls' total.
 - **If it commits a pledge, the saved amounts aren't the ones that were confirmed,** since the figures leave that school out. Of that, it's only proved that the confirmation named at least one pledge as possibly joining.
 - Only a tour's author gets an edit's figures, and looking at them saves nothing.
-- *Only tested:* that the right schools and pledges are named, the most that prices could fall, that an up-to-date confirmation is accepted, and that looking sends no mail.
+- *Only tested:* that the right schools and pledges are named, the total of those pledges' shares, the most that prices could fall, that an up-to-date confirmation is accepted, and that looking sends no mail.
 
 **The amounts that people are sent**
 - Each offer in a schedule is what the school would commit at, counting its held price. A school that's on the tour, or has left twice, gets a newcomer's share.

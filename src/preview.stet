@@ -1,5 +1,5 @@
 // What an edit would do to a tour, which its author is shown before it's saved. Nothing here may
-// depend on a pledge's limit, so the figures leave out any pledge that saving would commit.
+// depend on a pledge's limit, so the figures never say which pledges saving would commit.
 import fields
 import time { Date }
 import ../share/money { Usd }
@@ -37,9 +37,12 @@ pub data Preview {
   falls: Usd,
   lapsing: List<Pledger>,
 
-  // The pledges that lower costs could commit, and what `falls` would be if all of them joined.
+  // The pledges that lower costs could commit. If all of them joined, `falls` would be
+  // `most_falls`, and their own shares would have these totals, at the old costs and at the new.
   may_join: List<Pledger>,
   most_falls: Usd,
+  shares_before: Usd,
+  shares_after: Usd,
 }
 
 // Whether the costs and days stay as they are, or `confirmed` shows just how they change.
@@ -97,6 +100,7 @@ pub fn of_edit(db: State, before: Tour, after: Tour, today: Date) -> Preview? {
   (totals_before, totals_after) = (totals_of(before), totals_of(after))
   waiting = before.waiting(today)
   may_join = waiting.filter(it => has_cut(was.costs, now.costs) and now.days.has(it.slot.day))
+  slots = may_join.map(it => it.slot)
   Preview {
     before: totals_before,
     after: totals_after,
@@ -106,7 +110,9 @@ pub fn of_edit(db: State, before: Tour, after: Tour, today: Date) -> Preview? {
     falls: totals_before.coverage.owed - totals_after.coverage.owed,
     lapsing: pledgers(db, waiting.filter(it => not now.days.has(it.slot.day))),
     may_join: pledgers(db, may_join),
-    most_falls: totals_before.coverage.owed - owed_if_joined(now, may_join.map(it => it.slot)),
+    most_falls: totals_before.coverage.owed - owed_if_joined(now, slots),
+    shares_before: newcomers_shares(was, slots),
+    shares_after: newcomers_shares(now, slots),
   }
 }
 
@@ -117,6 +123,12 @@ pub fn has_cut(before: Costs, after: Costs) -> Bool {
 // What this plan's schools would owe, if others took all of `slots`.
 fn owed_if_joined(plan: Plan, slots: [Slot]) -> Usd {
   List.filled_by(plan.visits.size, index => plan.price_if_joined(index, slots)).sum()
+}
+
+// The total of those others' shares, which is the same in any order of joining.
+fn newcomers_shares(plan: Plan, slots: [Slot]) -> Usd {
+  fuller = plan.if_taken(slots)
+  List.filled_by(slots.size, index => fuller.share(plan.visits.size + index).total).sum()
 }
 
 fn totals_of(saved: Tour) -> Totals {

@@ -358,6 +358,11 @@ fn World.compare_preview(self, figures: Preview?, edited: Model, dropped: Int? =
   falls = totals(@model, 3).0 - saved.model.booked[..prices.size].sum(it => it.cents)
   expect shown.falls.units <= falls <= shown.most_falls.units
   if joined.size == shown.may_join.size { expect falls == shown.most_falls.units }
+
+  named =
+    waiting.filter(it => shown.may_join.any(other => other.school == "{it.school.name} School"))
+  expect (shown.shares_before.units, shown.shares_after.units)
+    == (@shares_at(@model, named), @shares_at(edited, named))
 }
 
 fn names(pledges: [Pledged]) -> List<Text> { pledges.map(it => "{it.school.name} School").sorted() }

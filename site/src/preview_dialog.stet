@@ -30,7 +30,12 @@ pub view PreviewDialog(preview: Preview, is_renewed: Bool, on.close) {
       }
       if not preview.may_join.is_empty() { <PledgeWarning preview={preview}/> }
       <TermChanges preview={preview}/>
-      <PriceTable prices={preview.prices}/>
+      if preview.prices.is_empty() {
+        // An empty table would push the pledges off a phone's screen.
+        <p class="muted">"No school is on this tour."</p>
+      } else {
+        <PriceTable prices={preview.prices}/>
+      }
       <dl class="sum totals">
         <Change
           label="Schools owe you"
@@ -54,12 +59,24 @@ pub view PreviewDialog(preview: Preview, is_renewed: Bool, on.close) {
 }
 
 view PledgeWarning(preview: Preview) {
-  <p class="alert warning unknown">
-    "Lower costs may also commit the pledges listed below. These figures leave that out, since a pledge's limit is private."
-    if preview.most_falls > preview.falls {
-      " With those schools on the tour, prices could fall by up to {dollars(preview.most_falls)} in all, for good."
-    }
-  </p>
+  <div class="alert warning stack unknown">
+    <p>
+      "Lower costs may commit the pledges listed below, for good. Putting the costs back won't raise the price of a school that this books."
+    </p>
+    <p class="shares">
+      "If they all joined, their shares would total "
+      <strong>{dollars(preview.shares_before)}</strong>
+      " at the old costs, and "
+      <strong>{dollars(preview.shares_after)}</strong>
+      " at the new."
+    </p>
+    <p>
+      if preview.most_falls > preview.falls {
+        "With those schools on the tour, prices could fall by up to {dollars(preview.most_falls)} in all, for good. "
+      }
+      "The other figures leave pledges out, since a pledge's limit is private."
+    </p>
+  </div>
 }
 
 view TermChanges(preview: Preview) {
@@ -101,10 +118,10 @@ view PriceTable(prices: List<PriceChange>) {
   ]
 
   // One page has them all. With no pages, only the rows in view would be drawn.
-  live query = Query { page_size: max(prices.size, 1) }
+  live query = Query { page_size: prices.size }
   live table = data_table.table(prices, it => it.visit_id, @columns, @query)
 
-  <data_table.Table table={@table} label="Schools" empty="No school is on this tour.">
+  <data_table.Table table={@table} label="Schools">
     view cell(change, field) {
       match field {
         "before" => "{dollars(change.before)}"
