@@ -22,6 +22,13 @@ fn with_profile(name: Str, details: Details) -> TestClient {
   person
 }
 
+pub fn edit_profile(person: TestClient, change: fn(edit Details)) {
+  saved = person.send(Server.profiles.mine()) else panic("they have a profile")
+  var edited = copy saved
+  change(edit edited)
+  _ = person.send(Server.profiles.save(Edit<Details?>.of(saved, edited)))
+}
+
 test "a newcomer says who they are, and can correct it" with scenarios, test_tabs {
   play(() => {
     ada = joined("ada")
@@ -44,9 +51,7 @@ test "a newcomer says who they are, and can correct it" with scenarios, test_tab
 }
 
 fn switch_kind(person: TestClient) {
-  saved = person.send(Server.profiles.mine()) else panic("they have a profile")
-  kind: Kind = if saved.kind is :school { :author } else { :school }
-  _ = person.send(Server.profiles.save(Edit<Details?>.of(saved, Details { ..saved, kind })))
+  edit_profile(person, it => { it.kind = if it.kind is :school { :author } else { :school } })
 }
 
 test "an account can switch kinds only until it has been part of a tour" with scenarios {
