@@ -1,14 +1,20 @@
 // What schools are told when an author changes what they're buying, or whom they pay.
 import time { Date }
-import server/scenarios { checkpoint, wait }
+import server/scenarios { TestClient, checkpoint, wait }
+import ../share/slots { Session }
 import ./account { signed_in }
 import ./main { play }
 import ./news { story }
 import ./notice_mail { mail_to }
-import ./pledging { EmptyTour, empty_tour, mail_count, pledge, standing }
-import ./posting { edit_tour }
-import ./profiles { edit_profile }
+import ./plan { april }
+import ./pledging { EmptyTour, empty_tour, figures, mail_count, pledge, standing }
+import ./posting { edit_tour, march, post_tour }
+import ./profiles { author, edit_profile }
+import ./tour { Title }
+import ./tours { Summary }
 import ./visits { book, leave }
+import ./schedule
+import ./contacts
 
 with scenarios
 
@@ -79,5 +85,109 @@ test "new payment details are told until 90 days after the last day, where the s
     edit_profile(signed_in("Ada"), it => { it.notes = "Pay by check." })
     told = if is_late { 0 } else { 1 }
     expect story(signed_in("Oak"), id).size == 1 + told and mail_count("Oak", since) == told
+  })
+}
+
+// ## Any change, as the schools see it
+
+type Stake = nothing | visit | pledge | run_out | withdrawn
+
+// Each says which fields get a new value. A cut commits any pledge, and dropping Tuesday ends one.
+data ListingEdit { title: Bool, area: Bool, about: Bool, cover: Bool, cuts: Bool, drops: Bool }
+data ProfileEdit { name: Bool, town: Bool, phone: Bool, address: Bool, notes: Bool }
+type Change = listing(ListingEdit) | profile(ProfileEdit) | schools_profile | rivals_profile
+type Changes = List<Change> where it.size <= 4
+
+// What the school's screens say that it's buying and whom it pays, by the words for each part.
+fn deal_of(school: TestClient, id: Str) -> Map<Text, Text> {
+  Summary { listing, author: name, .. } = school.send(Server.schedule.of_tour(id)).summary
+  var deal = Map<Text, Text>()
+  deal["the title"] = listing.title
+  deal["the area"] = listing.region
+  deal["what a visit is like"] = listing.about
+  for card in school.send(Server.contacts.on_tour(id)) {
+    deal["their name"] = name
+    deal["their mailing address"] = card.address
+    deal["how to pay them"] = card.notes
+  }
+
+  deal
+}
+
+fn Change.make(self, scene: EmptyTour, rival: TestClient, mark: Title) {
+  match self {
+    :listing(fields) => {
+      is_tuesday_free = scene.ada.send(Server.schedule.of_tour(scene.id)).days
+        .all(it => it.date != april(6) or it.bookings.is_empty())
+      edit_tour(scene.ada, scene.id, terms => {
+        if fields.title { terms.listing.title = mark }
+        if fields.area { terms.listing.region = mark }
+        if fields.about { terms.listing.about = mark }
+        if fields.cover { terms.listing.cover = :cat }
+        if fields.cuts { terms.costs.travel = 0 }
+        if fields.drops and is_tuesday_free { terms.days = [april(5)] }
+      })
+    }
+    :profile(fields) => edit_profile(scene.ada, it => {
+      if fields.name { it.name = mark }
+      if fields.town { it.town = mark }
+      if fields.phone { it.phone = mark }
+      if fields.address { it.address = mark }
+      if fields.notes { it.notes = mark }
+    })
+    :schools_profile => edit_profile(scene.oak, it => { (it.name, it.notes) = (mark, mark) })
+    :rivals_profile => edit_profile(rival, it => { (it.name, it.notes) = (mark, mark) })
+  }
+}
+
+test "a school is told once, by notice and mail, of just what changed in a deal that it has" (
+  stakes: [Stake; 4],
+  changes: Changes,
+) {
+  set_time_limit(5m)
+  play(() => {
+    (scene, rival) = (empty_tour(), author("Bea"))
+    (id, other_id) = (scene.id, post_tour(scene.ada))
+    schools = [("Oak", scene.oak), ("Elm", scene.elm), ("Ash", scene.ash), ("Fir", scene.fir)]
+    for i, (_, school) in schools {
+      (day, session) = (5 + i / 2, Session.all[i % 2])
+      match stakes[i] {
+        :nothing => {}
+        :visit | :withdrawn => _ = school.send(book(id, day, session))
+        :pledge => _ = school.send(pledge(id, day, session, 625))
+        :run_out => _ = school.send(pledge(id, day, session, 625, until: march(1)))
+      }
+
+      if stakes[i] is :withdrawn { leave(school, id) }
+    }
+
+    _ = scene.oak.send(book(other_id, 5, :morning))
+    wait(24h)
+    seats = schools.map(((name, school)) => (name, school, id)) + [("Oak", scene.oak, other_id)]
+    for step, change in changes {
+      before = seats.map(((_, school, tour_id)) => {
+        has_deal =
+          figures(school, tour_id) is not none or standing(school, tour_id).waiting is not none
+        (if has_deal { deal_of(school, tour_id) } else { Map() }, story(school, tour_id).size)
+      })
+
+      since = checkpoint()
+      change.make(scene, rival, "Secret {step}")
+      wait(1m)
+      for i, (name, school, tour_id) in seats {
+        ((was, had), now) = (before[i], deal_of(school, tour_id))
+        changed = was.keys().filter(part => was.get(part) != now.get(part))
+        told =
+          story(school, tour_id)[had..].filter(text => now.any((part, _) => text.contains(part)))
+        expect told.size == min(changed.size, 1)
+        mails =
+          since.outgoing_calls("MAIL {name}@example.com").filter(it => it.body.contains(tour_id))
+        for text in told {
+          expect now.keys().filter(part => text.contains(part)) == changed
+          expect not text.contains("Secret")
+          expect mails.count(mail => mail.body.lines()[2] == text) == 1
+        }
+      }
+    }
   })
 }
