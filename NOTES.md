@@ -53,6 +53,8 @@ None.
 - A school that has left a tour twice, by its own choice or the author's, can't join it again. Otherwise it could hop from day to day and halve everyone's night. The author's cancellations count, since that's how an author turns a school away.
 - The author can edit a tour until its last day ends. Every share then goes by the new costs. So lower ones cut a price at once if they bring its share below it, and higher ones count against a committed school, up to its current price.
 - An edit that raises any cost gives each school on the tour one notice, with the old and new amount of each cost that rose. If the same edit lowers its price, it gets the usual notice of that too.
+- An edit that changes the title, the area or what a visit is like gives one notice and mail to each school that had a visit or a waiting pledge just before it, even if the edit commits or lapses that pledge. It says which of those changed. Visits and pledges stay.
+- A change to an author's name, mailing address or "How to pay you" gives one notice and mail for each visit on their tours, unless the tour's last day was more than 90 days ago in its zone. That includes a visit that's still owed on a canceled tour. It says which changed, and to check with the author before paying. It quotes no contact details.
 - The author can cancel a visit until its day ends, and that school then owes nothing.
 - That school's price is then held for it on that tour, and the author is warned of that first. Any free time that's no longer than the canceled visit costs it the lower of that price and a newcomer's share, as both ceiling and price. The gap falls to the author, and other prices fall as for any newcomer. A withdrawal holds nothing, and nor does a cancellation from before prices were held.
 - A school sees its held price wherever it's shown what joining would cost, but its invitations quote a newcomer's share. The notice and mail about the cancellation give it too, even if no time is free just then. A school that's back on the tour, or has left it twice, is shown what the next school would pay.
@@ -61,7 +63,7 @@ None.
 - A disabled school keeps its visits, but its pledges lapse.
 - A school and its author both get an email when a visit is booked. When one of them calls it off, the other does. A fall in price or a rise in costs gets no email of its own. Mail can arrive out of order, so one that was held up ends with its reader's newer notices.
 - A dialog, a notice or a mail that names a visit's day gives its year. Notices that were saved without one stay as they are.
-- The first screen lists the 60 soonest tours that match the search. A tour shows each person their latest 200 notices. Once a school has 100 there, it gets no more about falling prices, higher costs or lapsed pledges.
+- The first screen lists the 60 soonest tours that match the search. A tour shows each person their latest 200 notices. Once a school has 100 there, of any kind, it gets no more about falling prices, higher costs or lapsed pledges.
 
 ### Confirming an edit
 - When an edit changes a cost or the days, "Save changes" first shows what saving would do: each cost that changes, each day added or dropped, each school's time and price, what's owed and uncovered, both now and afterward, and each waiting pledge that would lapse. Any other edit saves at once, and one that would be refused is refused at once.

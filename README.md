@@ -1,6 +1,6 @@
 # Share an Author
 
-Neighboring schools share a visiting author's travel and lodging. An author posts a tour, and a librarian sees what each morning, afternoon or full day would cost, and commits at that price. It falls as other schools join, and never rises, even if the author cancels the visit and the school comes back for one that's no longer. If today's price is too high, a school can pledge the most that it can pay, and pledges are committed together as soon as they all fit. The author sees what each school owes and what's left uncovered, and confirms what new costs or days would do to those before they're saved. A cut that could commit pledges also shows what those schools' shares would total, but never which of them it would commit. Each side gets the other's contact details, and a librarian can print a statement for the business office. [NOTES.md](NOTES.md) has the rules, and the questions that the brief leaves open.
+Neighboring schools share a visiting author's travel and lodging. An author posts a tour, and a librarian sees what each morning, afternoon or full day would cost, and commits at that price. It falls as other schools join, and never rises, even if the author cancels the visit and the school comes back for one that's no longer. If today's price is too high, a school can pledge the most that it can pay, and pledges are committed together as soon as they all fit. The author sees what each school owes and what's left uncovered, and confirms what new costs or days would do to those before they're saved. A cut that could commit pledges also shows what those schools' shares would total, but never which of them it would commit. Each side gets the other's contact details, and a librarian can print a statement for the business office. A school gets a notice and a mail when the author changes what it's buying or whom it pays, but at most 50 of those together on a tour, however many other notices it has there. [NOTES.md](NOTES.md) has the rules, and the questions that the brief leaves open.
 
 It's a web page and its server, written in Stet. These need Node 22.15 or later, and some of the tests need Chromium.
 
@@ -91,7 +91,8 @@ A call that's added later would need proofs of its own.
 - Quotes, ceilings and prices are compared with a plain model over random histories. So is the whole server, with what it accepts, leaves uncovered and shows for an edit, through pledges, held prices, disabled accounts, deadlines and restarts. The model finds a group by trying every one.
 - Each of the store's rules is broken on purpose, and has to be the one that refuses.
 - For a price and a ceiling, a held price, a pledge's limit and last day, a school's and a disabled author's phone number, and an email address, a scene is played twice with different secrets, and outsiders have to be sent the same bytes.
-- An author and a school repeat posts, commitments, pledges, changes of costs and cancellations, and the store has to stop growing. Nothing limits how many accounts one person has.
+- An author and a school repeat posts, commitments, pledges, edits of tours and profiles, and cancellations, and the store has to stop growing. Nothing limits how many accounts one person has.
+- After random changes to a listing or a profile, each school has to be told of just what differs on its screens.
 - With the mail relay slow or down, no mail may end on older news than the one before it.
 - The calendar has to offer the days that the server takes, in every zone, and the longest texts have to fit a phone.
 - Scenes run the real page and server through old screens, races, lost replies and crashes.

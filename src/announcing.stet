@@ -1,4 +1,5 @@
-// Works out who needs to hear what when a tour changes.
+// Works out who needs to hear what when a tour changes, or its author's profile does.
+import time { Date }
 import server/backend { Tx }
 import server/private_rows { Private }
 import ../share/money { Usd, dollars }
@@ -6,8 +7,9 @@ import ./access
 import ./notice_mail { NoticeKey }
 import ./plan { Visit }
 import ./preview { Preview }
+import ./profiles { Details }
 import ./state { Notice, State }
-import ./tour { Tour }
+import ./tour { Listing, Tour }
 
 // Every change to a posted tour is saved through this, so that none goes unannounced, and no new
 // costs or days go unconfirmed.
@@ -21,31 +23,77 @@ pub fn save_tour(
 ) {
   proved require preview.is_confirmed(before.plan, after.plan, confirmed)
 
-  news = messages(db, tx.user_id, before, after)
-  for Message { reader_id, text, price, is_mailed, is_minor } in news {
-    if is_minor and not has_room(db, reader_id, tour_id) { continue }
-    (id, notice) = (tx.new_id(), Notice { at: tx.now, text, price })
-    db.notices.insert((reader_id, tour_id, id), Private(reader_id, notice))
-    if is_mailed {
-      notice_mail.send_later(edit tx, NoticeKey { reader_id, tour_id, id })
-    }
-  }
-
+  tell(edit db, edit tx, tour_id, messages(db, tx.user_id, before, after, before.today(tx.now)))
   db.tours.put(tour_id, after)
 }
+
+// A school may pay this long after a tour's last day.
+const days_to_pay = 90
+
+// Tells the schools that may still have to pay the user, if their profile now says to pay
+// otherwise.
+pub fn announce_profile(edit db: State, edit tx: Tx, before: Details, after: Details) {
+  // A new field won't compile until it's listed here.
+  Details { name, address, notes, kind: _, town: _, phone: _ } = after
+  changed = list_changes([
+    ("their name", name != before.name),
+    ("their mailing address", address != before.address),
+    ("how to pay them", notes != before.notes),
+  ]) else return
+
+  text = "The author changed {changed}. Check with the author before you pay."
+  for (tour_id, saved) in access.tours_of(db, tx.user_id) {
+    is_recent = saved.today(tx.now).day_number() - saved.last_day().day_number() <= days_to_pay
+    if not (access.is_author_of(saved, tx.user_id) and is_recent) { continue }
+    news =
+      saved.plan.visits.map(it => Message { reader_id: it.school_id, text, kind: :changed_deal })
+    tell(edit db, edit tx, tour_id, news)
+  }
+}
+
+// A `changed_deal` is about what a school is buying, or whom it pays.
+type Kind = essential | minor | changed_deal
 
 data Message {
   reader_id: Text,
   text: Text,
   price: Usd? = none,
   is_mailed: Bool = true,
-  is_minor: Bool = false,
+  kind: Kind = :essential,
 }
 
-fn messages(db: State, actor_id: Str, before: Tour, after: Tour) -> List<Message> {
+// Costs and titles can be changed again and again, and so can a pledge lapse, and no notice is ever
+// erased. Without these limits for each school on a tour, one author could fill the store.
+const enough_notices = 100
+const most_changed_deals = 50
+
+fn tell(edit db: State, edit tx: Tx, tour_id: Str, news: [Message]) {
+  for Message { reader_id, text, price, is_mailed, kind } in news {
+    match kind {
+      :essential => {}
+      :minor => if db.notices.all().under((reader_id, tour_id)).count() >= enough_notices {
+        continue
+      }
+      :changed_deal => {
+        told = db.changed_deals.get((reader_id, tour_id)) else 0
+        if told >= most_changed_deals { continue }
+        db.changed_deals.put((reader_id, tour_id), told + 1)
+      }
+    }
+
+    (id, notice) = (tx.new_id(), Notice { at: tx.now, text, price })
+    db.notices.insert((reader_id, tour_id, id), Private(reader_id, notice))
+    if is_mailed {
+      notice_mail.send_later(edit tx, NoticeKey { reader_id, tour_id, id })
+    }
+  }
+}
+
+fn messages(db: State, actor_id: Str, before: Tour, after: Tour, today: Date) -> List<Message> {
   joined = after.plan.visits.filter(visit => not before.plan.has_school(visit.school_id))
   left = before.plan.visits.filter(visit => not after.plan.has_school(visit.school_id))
-  joined.flat_map(visit => on_joining(db, after, visit))
+  on_new_listing(before, after.listing, today)
+    + joined.flat_map(visit => on_joining(db, after, visit))
     + left.flat_map(visit => on_leaving(db, actor_id, after, visit))
     + on_falling_prices(db, before, after)
     + on_higher_costs(before, after)
@@ -53,13 +101,26 @@ fn messages(db: State, actor_id: Str, before: Tour, after: Tour) -> List<Message
     + on_takedown(actor_id, before, after)
 }
 
-// Costs can be changed a cent at a time, a pledge can lapse again and again, and no notice is ever
-// erased. So a school that has this many on a tour gets no more minor ones, or one author could
-// fill the store.
-const enough_notices = 100
+fn on_new_listing(before: Tour, listing: Listing, today: Date) -> List<Message> {
+  // A new field won't compile until it's listed here.
+  Listing { title, region, about, cover: _ } = listing
+  changed = list_changes([
+    ("the title", title != before.listing.title),
+    ("the area", region != before.listing.region),
+    ("what a visit is like", about != before.listing.about),
+  ]) else return []
 
-fn has_room(db: State, school_id: Str, tour_id: Str) -> Bool {
-  db.notices.all().under((school_id, tour_id)).count() < enough_notices
+  text = "The author changed {changed}. Please check that the tour still suits your school."
+  readers =
+    before.plan.visits.map(it => it.school_id) + before.waiting(today).map(it => it.school_id)
+  readers.map(reader_id => Message { reader_id, text, kind: :changed_deal })
+}
+
+// Names the parts that have changed, as in "a, b and c", if any has.
+fn list_changes(parts: [(Str, Bool)]) -> Text? {
+  var names = parts.filter(it => it.1).map(it => it.0)
+  last = try names.pop()
+  if names.is_empty() { Text(last) } else { "{names.join(", ")} and {last}" }
 }
 
 fn school_name(db: State, visit: Visit) -> Text { access.profile_of(db, visit.school_id).name }
@@ -114,7 +175,7 @@ fn on_falling_prices(db: State, before: Tour, after: Tour) -> List<Message> {
       text: "{cause}, so your price fell by {dollars(fall)}.",
       price: visit.price,
       is_mailed: false,
-      is_minor: true,
+      kind: :minor,
     })
   }
 
@@ -150,7 +211,7 @@ fn on_higher_costs(before: Tour, after: Tour) -> List<Message> {
     reader_id: visit.school_id,
     text,
     is_mailed: false,
-    is_minor: true,
+    kind: :minor,
   })
 }
 
@@ -162,7 +223,7 @@ fn on_lapsing(before: Tour, after: Tour) -> List<Message> {
   before.pledges.filter_map(it => {
     lapse = try after.lapses.get(it.school_id)
     if lapse.cause is :ran_out | :school_disabled { return none }
-    some(Message { reader_id: it.school_id, text: lapse.explain(), is_minor: true })
+    some(Message { reader_id: it.school_id, text: lapse.explain(), kind: :minor })
   })
 }
 

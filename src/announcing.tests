@@ -1,8 +1,9 @@
 // What schools are told when an author changes what they're buying, or whom they pay.
-import time { Date }
-import server/scenarios { TestClient, checkpoint, wait }
-import ../share/slots { Session }
+import tasks
+import server/scenarios { TestClient, checkpoint, kill, start, wait }
+import ../share/slots { Session, Slot }
 import ./account { signed_in }
+import ./canceling { cancel_school, cancellation }
 import ./main { play }
 import ./news { story }
 import ./notice_mail { mail_to }
@@ -85,6 +86,81 @@ test "new payment details are told until 90 days after the last day, where the s
     edit_profile(signed_in("Ada"), it => { it.notes = "Pay by check." })
     told = if is_late { 0 } else { 1 }
     expect story(signed_in("Oak"), id).size == 1 + told and mail_count("Oak", since) == told
+  })
+}
+
+test "the two kinds share their limit, through a restart, and each school and tour has its own" {
+  set_time_limit(2m)
+  play(() => {
+    EmptyTour { id, ada, oak, elm, .. } = empty_tour()
+    other_id = post_tour(ada)
+    _ = (oak.send(book(id, 5, :morning)), oak.send(book(other_id, 5, :morning)))
+    for count in 0..25 {
+      edit_tour(ada, id, terms => { terms.listing.title = "Soup {count}" })
+      edit_profile(ada, it => { it.address = "{count} Inkwell Road" })
+    }
+
+    kill()
+    start([])
+    _ = elm.send(pledge(id, 6, :morning, 625))
+    edit_tour(ada, id, terms => { terms.listing.region = "Catskills" })
+    edit_profile(ada, it => { it.notes = "Pay by check." })
+    expect [story(oak, id), story(oak, other_id), story(elm, id)].map(it => it.size) == [51, 27, 1]
+
+    // The news that it mustn't miss still comes.
+    since = checkpoint()
+    cancel_school(ada, oak, id)
+    wait(10m)
+    expect mail_to("Oak", since).has(story(oak, id)[51])
+  })
+}
+
+test "a school whose pledge an edit commits or lapses is told of its new listing too" {
+  play(() => {
+    EmptyTour { id, ada, oak, elm, .. } = empty_tour()
+    _ = (oak.send(pledge(id, 5, :morning, 625)), elm.send(pledge(id, 6, :morning, 625)))
+    edit_tour(ada, id, terms => {
+      (terms.days, terms.costs.travel) = ([april(5)], 0)
+      terms.listing = Listing { title: "Star Stew", region: "Catskills", about: "By video" }
+    })
+
+    told = "The author changed the title, the area and what a visit is like. Please check that the tour still suits your school."
+    expect story(oak, id) == [told, "You committed at $550 (Morning on Mon, Apr 5, 2027)."]
+    expect story(elm, id).size == 2 and story(elm, id)[0] == told
+  })
+}
+
+test "on a canceled tour, just the schools that still owe are told of a new payee" {
+  play(() => {
+    EmptyTour { id, ada, oak, elm, .. } = empty_tour()
+    edit_tour(ada, id, terms => terms.days.push(march(2)))
+    _ = oak.send(Server.visits.commit(id, Slot { day: march(2), session: :morning }, 1150))
+    _ = elm.send(book(id, 5, :morning))
+    wait(48h)
+    ada.send(cancellation(ada, id))
+    edit_profile(ada, it => { (it.name, it.notes) = ("Bea Nib", "Pay by check.") })
+    expect [oak, elm].map(it => story(it, id).has(new_payee)) == [true, false]
+  })
+}
+
+test "a school that commits just as the payee changes is told, unless it came afterward" {
+  set_time_limit(5m)
+  play(() => {
+    EmptyTour { id, ada, oak, elm, .. } = empty_tour()
+    _ = oak.send(book(id, 5, :morning))
+    simulate(only: [], () => {
+      _ = tasks.map_index(2, i => {
+        if i == 0 {
+          edit_profile(ada, it => { (it.name, it.notes) = ("Bea Nib", "Pay by check.") })
+        } else {
+          _ = elm.send(book(id, 5, :afternoon))
+        }
+      })
+
+      // Oak's price fell as Elm joined, so Oak's story has the order.
+      expect story(oak, id).count(it => it == new_payee) == 1
+      expect story(elm, id).has(new_payee) == (story(oak, id).last() == new_payee)
+    })
   })
 }
 

@@ -79,7 +79,7 @@ test "a school gets one notice when the fee goes up, and no mail" {
     _ = oak.send(book(id, 5, :morning))
     wait(20s)
     since = checkpoint()
-    edit_tour(ada, id, terms => { terms.listing.title = "Star Stew" })
+    edit_tour(ada, id, terms => { terms.listing.cover = :cat })
     expect story(oak, id).size == 1
 
     edit_tour(ada, id, terms => { terms.costs.fee = 775 })

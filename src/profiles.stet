@@ -3,6 +3,7 @@ import calls { Edit }
 import server/backend { Tx, User }
 import server/private_rows { Private }
 import ./access
+import ./announcing { announce_profile }
 import ./state { Contact, Profile, ShortText, State, UserName }
 import ./tour { Paragraph, Place }
 
@@ -37,5 +38,6 @@ export mutation save(edit db: State, edit tx: Tx, change: Edit<Details?>) -> Det
   email = tx.members.get(id)?.name else panic("whoever is signed in has an account")
   db.profiles.put(id, Profile { kind, name, town })
   db.contacts.put(id, Private(id, Contact { email, phone, address, notes }))
+  if saved is some(earlier) { announce_profile(edit db, edit tx, earlier, details) }
   details
 }

@@ -51,7 +51,9 @@ test "a newcomer says who they are, and can correct it" with scenarios, test_tab
 }
 
 fn switch_kind(person: TestClient) {
-  edit_profile(person, it => { it.kind = if it.kind is :school { :author } else { :school } })
+  edit_profile(person, it => {
+    it.kind = if it.kind is :school { :author } else { :school }
+  })
 }
 
 test "an account can switch kinds only until it has been part of a tour" with scenarios {

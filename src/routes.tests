@@ -15,7 +15,8 @@ import ./plan { april }
 import ./pledging { Standing, pledge, standing }
 import ./posting { Terms, edit_of, edit_tour, march, post_tour, usual_terms }
 import ./preview { Preview, shares_of }
-import ./profiles { author, librarian }
+import ./profiles { author, edit_profile, librarian }
+import ./tour { Title }
 import ./visits { book }
 
 // `spare` is how many cents the accepted price is above the true one.
@@ -566,6 +567,8 @@ type Chore =
   | pledge
   | take_back
   | drop_day
+  | retitle
+  | rename
 
 data Pair { ada: TestClient, oak: TestClient, newest: Text }
 
@@ -590,6 +593,8 @@ fn Pair.attempt(edit self, chore: Chore) {
       edit_tour(@ada, @newest, terms => { terms.days = [april(5)] })
       edit_tour(@ada, @newest, terms => terms.days.push(april(6)))
     }
+    :retitle => edit_tour(@ada, @newest, terms => { terms.listing.title = other_name(terms.listing.title) })
+    :rename => edit_profile(@ada, it => { it.name = other_name(it.name) })
     :cut_costs => edit_tour(@ada, @newest, terms => { terms.costs.fee -= 0.01 })
     :raise_costs => edit_tour(@ada, @newest, terms => { terms.costs.fee += 0.01 })
     :withdraw => @oak.send(Server.visits.withdraw(@newest, @visit_id()))
@@ -600,6 +605,8 @@ fn Pair.attempt(edit self, chore: Chore) {
     }
   }
 }
+
+fn other_name(name: Str) -> Title { if name == "Soup" { "Stew" } else { "Soup" } }
 
 fn Pair.visit_id(self) -> Text { @oak.send(Server.visits.mine_on(@newest))?.id else "none" }
 
@@ -620,6 +627,12 @@ test "however a school's pledges keep ending, the store stops growing" with scen
   set_time_limit(5m)
   ending = each(Chore.take_back, :drop_day)
   play(() => expect_no_growth([:pledge, ending]))
+}
+
+test "however often a listing or a profile changes, the store stops growing" with scenarios {
+  set_time_limit(5m)
+  chores: List<Chore> = each([:commit, :retitle], [:pledge, :retitle], [:commit, :rename])
+  play(() => expect_no_growth(chores))
 }
 
 fn expect_no_growth(chores: [Chore]) {

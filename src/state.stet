@@ -62,6 +62,9 @@ pub type State {
 
   // By the ids of its reader, its tour and itself.
   pub notices: store.Table<(Text, Text, Text), Private<Notice>> = store.Table(),
+
+  // How many of those told of a change in what's bought or who is paid, by their reader and tour.
+  pub changed_deals: store.Table<(Text, Text), Int> = store.Table(),
 }
 
 pub State is store.Tables
@@ -88,7 +91,7 @@ pub State is saved_state.Stored {
   // nothing is saved. state.tests breaks each one on purpose.
   fn rules(before: State, after: State, edit tx: saved_state.Tx) {
     // A new table won't compile until it's listed here. Give it a rule, or write `name: _`.
-    State { names, profiles, contacts, disabled, tours, notices } = after
+    State { names, profiles, contacts, disabled, tours, notices, changed_deals: _ } = after
 
     only_own_name = names.all_changes(before.names, (member_id, _, _) => member_id == tx.user_id)
     kept_names = tx.keeps_rule(
