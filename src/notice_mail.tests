@@ -6,6 +6,8 @@ import ./canceling { cancel_school, cancellation }
 import ./account { signed_in }
 import ./main { play }
 import ./news { story }
+import ./people { disabling }
+import ./pledging { EmptyTour, empty_tour, mail_count }
 import ./posting { Terms, edit_tour, march, post_tour, usual_terms }
 import ./profiles { author, librarian }
 import ./visits { SharedMonday, book, leave, shared_monday, visit_of }
@@ -48,6 +50,28 @@ test "when one side calls off a visit, the other is mailed" {
     expect mail_to("Ada", since)[2].starts_with("Elm School withdrew")
     expect mail_to("Oak", since)[2].starts_with("Your visit was canceled")
     expect mail_to("Elm", since).is_empty()
+  })
+}
+
+test "a disabled school or author is mailed once when the other side calls off a visit" {
+  play(() => {
+    (EmptyTour { id, ada, oak, elm, .. }, admin) = (empty_tour(), signed_in("admin"))
+    _ = (oak.send(book(id, 5, :morning)), elm.send(book(id, 6, :morning)))
+    ending = Server.canceling.cancel_visit(id, visit_of(oak, id).id)
+    wait(20s)
+    since = checkpoint()
+    admin.send(disabling(admin, "Oak", true))
+    ada.send(ending)
+    expect mail_count("Oak", since) == 1
+    expect mail_to("Oak", since)[2].starts_with("Your visit was canceled")
+    admin.send(disabling(admin, "Oak", false))
+    wait(1h)
+    expect mail_count("Oak", since) == 1
+
+    admin.send(disabling(admin, "Ada", true))
+    leave(elm, id)
+    expect mail_count("Ada", since) == 1
+    expect mail_to("Ada", since)[2].starts_with("Elm School withdrew")
   })
 }
 
