@@ -33,6 +33,9 @@ pub fn send_queued() {
 
 // If this fails, it's called again later.
 fn send(mailer: Mailer, site_url: Href, key: NoticeKey) {
+  // No mail is dropped without a word, whoever it's for.
+  claim if succeeds { mail.try_send returned :done(_) }
+
   NoticeKey { reader_id, tour_id, id } = key
   reader = database.members().get(reader_id) else return
   if reader.disabled { return }

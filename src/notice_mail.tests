@@ -9,7 +9,7 @@ import ./news { story }
 import ./people { disabling }
 import ./pledging { EmptyTour, empty_tour, mail_count }
 import ./posting { Terms, edit_tour, march, post_tour, usual_terms }
-import ./profiles { author, librarian }
+import ./profiles { author, edit_profile, librarian }
 import ./visits { SharedMonday, book, leave, shared_monday, visit_of }
 
 with scenarios
@@ -72,6 +72,52 @@ test "a disabled school or author is mailed once when the other side calls off a
     leave(elm, id)
     expect mail_count("Ada", since) == 1
     expect mail_to("Ada", since)[2].starts_with("Elm School withdrew")
+  })
+}
+
+type Disabled = nobody | school | author | both
+
+test "whoever is disabled, and whenever, each mail about a tour goes out just once" {
+  (who, is_held_up) = (each(Disabled.all), each(false, true))
+  ending = each("withdrawal", "visit canceled", "tour canceled", "takedown")
+  play(() => {
+    (ada, oak, admin) = (author(), librarian("Oak"), signed_in("admin"))
+    (id, since) = (post_tour(ada), checkpoint())
+    names: List<Text> = match who {
+      :nobody => []
+      :school => ["Oak"]
+      :author => ["Ada"]
+      :both => ["Oak", "Ada"]
+    }
+
+    if is_held_up { set_peer("smtp", :down) }
+    _ = oak.send(book(id, 5, :morning))
+    edit_tour(ada, id, terms => { terms.listing.about = "By video" })
+    edit_profile(ada, it => { it.notes = "Pay by check." })
+    (actor, person, call) = match ending {
+      "withdrawal" => ("Oak", oak, Server.visits.withdraw(id, visit_of(oak, id).id))
+      "visit canceled" => ("Ada", ada, Server.canceling.cancel_visit(id, visit_of(oak, id).id))
+      "tour canceled" => ("Ada", ada, cancellation(ada, id))
+      else => ("admin", admin, cancellation(ada, id))
+    }
+
+    for name in names.filter(it => it != actor) { admin.send(disabling(admin, name, true)) }
+    person.send(call)
+    if names.has(actor) { admin.send(disabling(admin, actor, true)) }
+    set_peer("smtp", :ok, optional: true)
+
+    // Oak has its booking and two changes, and Ada has the booking. Staff's takedown is one more.
+    due = match actor {
+      "Oak" => [3, 2]
+      "Ada" => [4, 1]
+      else => [4, 3]
+    }
+
+    for _ in ["disabled", "enabled again"] {
+      wait(1h)
+      expect ["Oak", "Ada"].map(it => mail_count(it, since)) == due
+      for name in names { admin.send(disabling(admin, name, false)) }
+    }
   })
 }
 
