@@ -19,6 +19,7 @@ None.
 - No half-day is given to two schools, and no school is on a tour twice.
 - Nobody commits for a school but its own librarian, who may do so ahead by a pledge, and nobody moves its visit.
 - Nobody commits to a canceled tour, or to a day that has begun.
+- A school is mailed whenever someone else calls off its visit.
 - No school commits to a disabled author's tour, or is sent that author's contact details.
 
 ### Pledges
@@ -60,7 +61,7 @@ None.
 - A school sees its held price wherever it's shown what joining would cost, but its invitations quote a newcomer's share. The notice and mail about the cancellation give it too, even if no time is free just then. A school that's back on the tour, or has left it twice, is shown what the next school would pay.
 - Canceling a tour cancels the visits from that day on, and can't be undone. Earlier visits are still owed, and its empty nights no longer count as uncovered.
 - While its author is disabled, a tour that hasn't ended or been canceled is marked "Suspended", offers no times and refuses commitments. It keeps its pledges, which can be taken back, but none is made, changed or committed. On all of that author's tours, a school that has a visit sees a warning to check before paying, in place of the contact details, on its screen and its statement. Visits and prices stay, schools can withdraw, and staff can cancel the tour. Enabling the author undoes all of this.
-- A disabled school keeps its visits, but its pledges lapse.
+- A disabled school keeps its visits, but its pledges lapse. Being disabled stops no mail about a tour, to a school or an author.
 - A school and its author both get an email when a visit is booked. When one of them calls it off, the other does. A fall in price or a rise in costs gets no email of its own. Mail can arrive out of order, so one that was held up ends with its reader's newer notices.
 - A dialog, a notice or a mail that names a visit's day gives its year. Notices that were saved without one stay as they are.
 - The first screen lists the 60 soonest tours that match the search. A tour shows each person their latest 200 notices. Once a school has 100 there, of any kind, it gets no more about falling prices, higher costs or lapsed pledges.

@@ -31,19 +31,20 @@ pub fn send_queued() {
   Outbox {}.run_calls(database, :one_peer, job => send(mailer, site_url, job.value), options)
 }
 
-// If this fails, it's called again later.
+// If the relay fails, this is called again later. A disabled account gets its mail too, since it
+// can't sign in to read its notices.
 fn send(mailer: Mailer, site_url: Href, key: NoticeKey) {
   // No mail is dropped without a word, whoever it's for.
   claim if succeeds { mail.try_send returned :done(_) }
 
   NoticeKey { reader_id, tour_id, id } = key
-  reader = database.members().get(reader_id) else return
-  if reader.disabled { return }
-  address =
-    smtp.Address.parse_international(reader.name) else fail jobs.give_up(error.other("bad address"))
+  reader = database.members().get(reader_id) else fail unsendable("no such account")
+  address = smtp.Address.parse_international(reader.name) else fail unsendable("bad address")
 
-  notice = access.own_notice(database.state(), reader_id, tour_id, id) else return
-  title = access.find_tour(database.state(), tour_id)?.listing.title else return
+  notice = access.own_notice(database.state(), reader_id, tour_id, id)
+    else fail unsendable("no such notice")
+  title =
+    access.find_tour(database.state(), tour_id)?.listing.title else fail unsendable("no such tour")
   link: Href = "{site_url}/tours/{tour_id}"
   message = smtp.Mail {
     sender: smtp.Mailbox { name: "Share an Author", address: mailer.sender },
@@ -54,6 +55,9 @@ fn send(mailer: Mailer, site_url: Href, key: NoticeKey) {
 
   with mail.Transport = mailer.relay { jobs.require_sent(mail.try_send("", message)) }
 }
+
+// The job is logged and kept, and isn't tried again.
+fn unsendable(reason: LogLine) -> error.Error { jobs.give_up(error.other(reason)) }
 
 // A mail that was held up can arrive after a newer one, so it ends with what has happened since.
 fn news_since(key: NoticeKey) -> Text {
