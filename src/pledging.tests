@@ -255,6 +255,46 @@ test "the three prices leave out the school's own pledge, and count a full day a
   })
 }
 
+// Six half-days share $500 of travel, which leaves two odd cents.
+fn three_days_and_six_schools() -> (Text, List<TestClient>) {
+  EmptyTour { id, ada, oak, elm, ash, fir } = empty_tour()
+  edit_tour(ada, id, terms => {
+    terms.costs.travel = 500
+    terms.days.push(april(7))
+  })
+
+  (id, [oak, elm, ash, fir, librarian("Yew"), librarian("Bay")])
+}
+
+test "six schools that each pledge the least are all committed, whoever pays the odd cents" {
+  play(() => {
+    (id, schools) = three_days_and_six_schools()
+    for i, school in schools {
+      (day, session) = (5 + i / 2, Session.all[i % 2])
+      expect prices(school, id, day, session)?.2 == 558.34
+      if i == 5 {
+        expect prices(school, id, day, session) == (1050, 558.34, 558.34)
+      }
+
+      expect school.send(pledge(id, day, session, 558.33)) fails e
+        and e.message == "The least that you can pledge for that time is $558.34."
+      expect (school.send(pledge(id, day, session, 558.34)) is none) == (i < 5)
+    }
+
+    expect schools.map(it => visit_of(it, id).price)
+      == [558.34, 558.34, 558.33, 558.33, 558.33, 558.33]
+  })
+}
+
+test "no price in a pledge's dialog is rounded up past today's" {
+  play(() => {
+    (id, schools) = three_days_and_six_schools()
+    for i in 0..5 { _ = schools[i].send(book(id, 5 + i / 2, Session.all[i % 2])) }
+    expect prices(schools[5], id, 7, :afternoon) == (558.33, 558.33, 558.33)
+    expect schools[5].send(pledge(id, 7, :afternoon, 558.33)) == 558.33
+  })
+}
+
 // ## Changing a pledge, and taking it back
 
 test "a changed pledge goes last, which can move the odd cent" {
