@@ -485,6 +485,34 @@ test "whatever follows a round of pledges, the server commits the groups that th
   })
 }
 
+// This goes by what the dialogs show, and not by the model, which could share their mistake.
+test "schools that pledge every free half-day, each at the least that it's shown, are all committed" (
+  early: Wishes,
+  canceled: School,
+  costs: (Cents, Cents, Cents),
+  picks: [u8; 6],
+) with scenarios {
+  set_time_limit(5m)
+  play(() => {
+    var world = World()
+    for wish in early { world.commit(wish.request) }
+    world.act(:cancel_visit(canceled))
+    world.act(:set_costs(costs.0, costs.1, costs.2))
+    var pledgers = List<TestClient>()
+    for i, school in world.schools {
+      free = standing(school, world.id).choices.filter(it => it.slot.session is not :full_day)
+      if free.is_empty() { continue }
+      choice = free[Int(picks[i]) % free.size]
+      expect choice.least <= choice.after_pledges <= choice.price
+      _ = school.send(Server.pledging.make(world.id, choice.slot, choice.least, march(1)))
+      pledgers.push(school)
+    }
+
+    expect pledgers.all(it => it.send(Server.visits.mine_on(world.id)) is not none)
+    expect world.admin.send(Server.schedule.of_tour(world.id)).summary.open_half_days == 0
+  })
+}
+
 // Nor does it often edit a tour that has both schools and pledges.
 test "an edit's figures match the model, whichever pledges it commits or lapses" with scenarios {
   set_time_limit(5m)
@@ -593,7 +621,8 @@ fn Pair.attempt(edit self, chore: Chore) {
       edit_tour(@ada, @newest, terms => { terms.days = [april(5)] })
       edit_tour(@ada, @newest, terms => terms.days.push(april(6)))
     }
-    :retitle => edit_tour(@ada, @newest, terms => { terms.listing.title = other_name(terms.listing.title) })
+    :retitle =>
+      edit_tour(@ada, @newest, terms => { terms.listing.title = other_name(terms.listing.title) })
     :rename => edit_profile(@ada, it => { it.name = other_name(it.name) })
     :cut_costs => edit_tour(@ada, @newest, terms => { terms.costs.fee -= 0.01 })
     :raise_costs => edit_tour(@ada, @newest, terms => { terms.costs.fee += 0.01 })
@@ -606,7 +635,9 @@ fn Pair.attempt(edit self, chore: Chore) {
   }
 }
 
-fn other_name(name: Str) -> Title { if name == "Soup" { "Stew" } else { "Soup" } }
+fn other_name(name: Str) -> Title {
+  if name == "Soup" { "Stew" } else { "Soup" }
+}
 
 fn Pair.visit_id(self) -> Text { @oak.send(Server.visits.mine_on(@newest))?.id else "none" }
 
