@@ -1,7 +1,7 @@
 # Notes
 
 ## Open questions
-None.
+- Should the least that a dialog shows allow for full-day pledges? It supposes a different school at each other free half-day. If one school pledges a full day instead, fewer schools share the travel, so pledges at the least can cover every half-day and still all wait. For now the rule that they're all committed is taken to be about half-day pledges. The dialog's second price does count a full day as one school.
 
 ## Rules that must always hold
 ### Money
@@ -25,6 +25,7 @@ None.
 ### Pledges
 - A pledge commits a school only to the time that it chose, at no more than its limit, and never once it has lapsed or been taken back.
 - Unless the tour is suspended, no group that could be committed is left waiting.
+- If schools pledge every free half-day, one each, at the least that its dialog shows, and nothing else changes, all of them are committed.
 - Nobody but its school is shown a pledge's limit. So an edit's figures never depend on one.
 
 ### Editing
@@ -76,7 +77,7 @@ None.
 ### Pledging
 - A school that could commit to a time may pledge to it instead. It gives a limit, and a last day from today to the day before the visit, in the tour's zone. The dialog says that this can book the school without asking again.
 - A school has one pledge on a tour at most, and it can't overlap another school's.
-- The dialog shows today's price, the price if all the other pledges were committed first, and the least, if each other free half-day were taken first. Each counts a held price. A limit below the least is refused, in a change too, but a waiting pledge stays if the least rises past it.
+- The dialog shows today's price, the price if all the other pledges were committed first, and the least, if each other free half-day were taken first. In the last two, the parts of the travel and of the night are each rounded up to a cent, so that they're enough in any order of pledges, and the school may then pay a cent or two less. Each counts a held price, and none is above today's. A limit below the least is refused, in a change too, but a waiting pledge stays if the least rises past it.
 - A waiting pledge owes nothing, changes no price, shares no contact details, counts in none of the author's totals, and stops nobody from committing to its time.
 - A school can change its pledge's limit, last day or time, which puts it last in the order. It can also take it back, which doesn't count as leaving. Both are refused if the pledge on its screen has since been committed, changed or taken back, or has lapsed. Pledging, changing and taking back send nothing.
 - Whenever some pledges could be committed together, each within its limit, the largest such group is committed at once, even a group of one. The rest are then tried again. An ordinary commitment or an edit goes through first, and may then bring a group in.

@@ -60,7 +60,8 @@ A call that's added later would need proofs of its own.
 - Only a waiting pledge can be changed or taken back. Its school can always take it back, which changes no visit and doesn't count as leaving.
 - Disabling a school removes all of its pledges.
 - The search for pledges that fit together finds the largest group. Committing a group gives each school its share with the whole group on the tour, or its lower held price.
-- *Only tested:* that the group which is committed is the one that was found, which pledges are accepted, their order, the three prices in their dialog, and what's said about a lapse.
+- The function that gives a dialog's second and third prices never goes above today's price. As a limit, its answer is enough wherever the school comes in a group, if that has at least as many other schools as it was asked about, in all and on that day.
+- *Only tested:* that the group which is committed is the one that was found, which pledges are accepted, their order, and what's said about a lapse. So are the schools that each of a dialog's prices counts, that those prices are no higher than they should be, and that pledging the least for every half-day commits them all.
 
 **Confirming an edit**
 - New costs or days are only saved with a confirmation that has the old and new costs, and just the days that are added and dropped.

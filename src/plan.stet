@@ -72,6 +72,38 @@ pub fn Plan.price_for(self, school_id: Str, slot: Slot) -> Usd {
   @held_down(school_id, slot, @quote(slot).total)
 }
 
+// A limit that's enough if schools at all of `others` join too, wherever this one comes in line.
+pub fn Plan.enough_beside(self, school_id: Str, slot: Slot, others: [Slot]) -> Usd {
+  claim result <= @price_for(school_id, slot)
+  claim every group: List<Pledge> {
+    every i, it in group {
+      if it.school_id == school_id
+          and it.slot == slot
+          and it.limit >= result
+          and group.size > others.size
+          and fair.pledged_on(group, slot.day) > others.count(other => other.day == slot.day) {
+        fair.is_within_limit(self, group, i)
+      }
+    }
+  } by {
+    fair.group_share_is_at_most(
+      self,
+      group,
+      i,
+      others.size,
+      others.count(other => other.day == slot.day),
+    )
+  }
+
+  // The first in line pays any odd cent, so its parts are rounded up.
+  on_tour = first_before(@visits.size + others.size)
+  on_day = first_before(schools_on(@visits, slot.day) + others.count(it => it.day == slot.day))
+  share = @costs.share(slot, on_tour, on_day)
+  prove share.travel.units == fair.part(@costs.travel, 0, on_tour.count - 1)
+  prove share.night.units == fair.part(@costs.night, 0, on_day.count - 1)
+  min(share.total, @price_for(school_id, slot))
+}
+
 // What the school at `index` would commit at, if the whole `group` joined in its order.
 pub fn Plan.price_in(self, group: [Pledge], index: Size) -> Usd {
   require index < group.size
@@ -119,6 +151,7 @@ fn Plan.held_down(self, school_id: Str, slot: Slot, share: Usd) -> Usd {
   price
 }
 
+fn first_before(others: Size) -> Turn { Turn { count: others + 1, place: 0 } }
 fn last_after(others: Size) -> Turn { Turn { count: others + 1, place: others } }
 
 // What the school at `index` would pay if other schools took all of `slots`.

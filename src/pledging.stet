@@ -20,8 +20,8 @@ pub fn own_pledge(saved: Tour, user_id: Str, today: Date) -> OwnPledge? {
   OwnPledge { id, slot, limit, last_day }
 }
 
-// A time that the school could pledge to, and what it would commit at: today, after all the other
-// pledges, and after a school has taken each other free half-day.
+// A time that the school could pledge to, and the limit that's enough for it: today, with all the
+// other pledges, and with a school at each other free half-day.
 pub data Choice { slot: Slot, price: Usd, after_pledges: Usd, least: Usd }
 
 // `lapse` says why the school's latest pledge has lapsed, if it has.
@@ -45,7 +45,7 @@ fn choices_for(saved: Tour, school_id: Str, today: Date) -> List<Choice> {
   saved.open_slots(today).filter(slot => fuller.is_free(slot)).map(slot => Choice {
     slot,
     price: saved.plan.price_for(school_id, slot),
-    after_pledges: fuller.price_for(school_id, slot),
+    after_pledges: saved.plan.enough_beside(school_id, slot, pledged),
     least: saved.least_price(school_id, slot, today),
   })
 }
@@ -172,7 +172,10 @@ fn save_pledge(
 
   least = saved.least_price(tx.user_id, slot, today)
   if limit < least {
-    fail calls.invalid("That time can't cost less than {dollars(least)}.", field: "limit")
+    fail calls.invalid(
+      "The least that you can pledge for that time is {dollars(least)}.",
+      field: "limit",
+    )
   }
 
   var changed = copy saved

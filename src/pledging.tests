@@ -93,7 +93,7 @@ test "four schools with $700 each start a tour together, and a withdrawal undoes
     expect [ada, oak, elm, ash].all(it => story(it, id).is_empty())
     expect prices(fir, id, 6, :afternoon) == (1150, 625, 625)
     expect fir.send(pledge(id, 6, :afternoon, 624.99)) fails e
-      and e.message == "That time can't cost less than $625."
+      and e.message == "The least that you can pledge for that time is $625."
 
     kill()
     start([])
@@ -205,7 +205,7 @@ test "a pledge is refused, with the reason, unless its school could book that ti
       (ash, pledge(id, 7, :morning, 700), "The author isn't offering that day any more."),
       (ash, pledge(id, 5, :afternoon, 700, until: april(5)), bad_day),
       (ash, pledge(id, 5, :afternoon, 700, until: Date { year: 2027, month: 2, day: 28 }), bad_day),
-      (ash, pledge(id, 5, :afternoon, -1), "That time can't cost less than $625."),
+      (ash, pledge(id, 5, :afternoon, -1), "The least that you can pledge for that time is $625."),
     ] {
       expect person.send(call) fails e and e.message == reason
     }

@@ -113,8 +113,8 @@ fn World.pledge(edit self, wish: Wish) {
   others = @with_pledges(@pledges.filter(it => it.school != school))
   is_open = @could_book(school, day, session) and others.has_room(school, day, session)
   quote = @quote(school, day, session)
-  after_pledges = @held_down(school, session, others.quote(day, session))
-  least = @held_down(school, session, @fullest(day, session).quote(day, session))
+  after_pledges = min(quote, rounded_up(others, day, session))
+  least = min(quote, rounded_up(@fullest(day, session), day, session))
   shown = standing(client, @id)
   choice = shown.choices.first_where(it => it.slot == slot)
   expect choice.map(it => (it.price.units, it.after_pledges.units, it.least.units))
@@ -134,6 +134,13 @@ fn World.pledge(edit self, wish: Wish) {
     @pledges.push(Pledged { school, day, session, limit, last_day })
     @commit_groups()
   }
+}
+
+// One more school's share, with its parts of the travel and of the night each rounded up.
+fn rounded_up(model: Model, day: Int, session: Session) -> Int {
+  model.fee * session.half_days
+    + model.travel.ceil_div(model.booked.size + 1)
+    + model.night.ceil_div(model.booked.count(it => it.day == day) + 1)
 }
 
 // Each school tries a half-day of its own.

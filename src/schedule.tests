@@ -210,7 +210,7 @@ test "a librarian sees three prices, is refused too low a limit, and completes a
     expect tab.has_text(css("dialog"), "can book your school without asking you again")
     tab.type(limit_field, "624.99")
     tab.click("Pledge")
-    expect tab.is_visible("That time can't cost less than $625.")
+    expect tab.is_visible("The least that you can pledge for that time is $625.")
     tab.type(limit_field, "700")
     tab.click("Pledge")
     expect tab.is_visible("You're on the tour, at $625 or less.") and not tab.is_visible("Not now")

@@ -161,10 +161,10 @@ pub fn Tour.rival_pledges(self, school_id: Str, today: Date) -> List<Pledge> {
   @waiting(today).filter(it => it.school_id != school_id)
 }
 
-// What a school would commit at, if each other free half-day were taken first.
+// The least that a school may pledge, which is enough if each other free half-day is taken too.
 pub fn Tour.least_price(self, school_id: Str, slot: Slot, today: Date) -> Usd {
   others = @open_half_days(today).filter(it => not it.overlaps(slot))
-  @plan.if_taken(others).price_for(school_id, slot)
+  @plan.enough_beside(school_id, slot, others)
 }
 
 // It takes the place of any that its school had, and goes last.

@@ -24,6 +24,39 @@ proof fn fewer_pledged_on(pledges: [Pledge], chosen: [Pledge], day: Date) {
   claim pledged_on(among(pledges, chosen), day) <= pledged_on(pledges, day)
 }
 
+// Nobody pays more than the first in a line that's no longer.
+proof fn first_pays_most(cost: Cost, ahead: Size, behind: Size, others: Size) {
+  require others <= ahead + behind
+  claim part(cost, ahead, behind) <= part(cost, 0, others)
+}
+
+// In a group, a school pays no more than it would alone, or at the head of a group that's no
+// larger.
+pub proof fn group_share_is_at_most(
+  plan: Plan,
+  group: [Pledge],
+  index: Size,
+  others: Size,
+  others_on_day: Size,
+) {
+  require index < group.size and others < group.size
+  require others_on_day < pledged_on(group, group[index].slot.day)
+  claim share_in(plan, group, index) <= quote(plan, group[index].slot)
+  claim share_in(plan, group, index)
+    <= fee(plan.costs, group[index].slot)
+      + part(plan.costs.travel, 0, plan.visits.size + others)
+      + part(plan.costs.night, 0, count_on(plan.visits, group[index].slot.day) + others_on_day)
+
+  (day, start) = (group[index].slot.day, plan.visits.size)
+  booked = count_on(plan.visits, day)
+  (ahead, behind) = (pledged_on(group[..index], day), pledged_on(group[index + 1..], day))
+  prove pledged_on(group, day) == ahead + 1 + behind
+  shorter_line_pays_more(plan.costs.travel, start + index, group.size - index - 1, start, 0)
+  shorter_line_pays_more(plan.costs.night, booked + ahead, behind, booked, 0)
+  first_pays_most(plan.costs.travel, start + index, group.size - index - 1, start + others)
+  first_pays_most(plan.costs.night, booked + ahead, behind, booked + others_on_day)
+}
+
 proof fn larger_group_pays_less(plan: Plan, group: [Pledge], index: Size, chosen: [Pledge]) {
   require index < group.size and chosen.has(group[index]) and can_join(plan, among(group, chosen))
   claim is_within_limit(plan, group, index)
