@@ -1,5 +1,5 @@
 import calls { ExportCall }
-import test_tabs { css, open_blank_tab }
+import test_tabs { BrowserTab, css, open_blank_tab }
 import server/scenarios { TestClient, anonymous, wait }
 import ../share/slots { Slot }
 import ./account { joined, sign_in_by_form }
@@ -7,6 +7,7 @@ import ./canceling { cancellation }
 import ./main { play }
 import ./plan { april }
 import ./profiles { author, librarian }
+import ./tour { Cover }
 import ./visits { book, visit_of }
 import ./tours
 import ./schedule
@@ -303,5 +304,95 @@ test "a librarian isn't given the form to post a tour" with test_tabs {
   play(() => {
     tab = librarian("Oak").open_tab("/post")
     expect tab.is_visible("Only an author can post a tour.") and not tab.is_visible("Post tour")
+  })
+}
+
+// ## Keeping what was typed
+
+// All that the tour form holds. The last is its line of days.
+fn held_by(tab: BrowserTab) -> List<Text> {
+  fields = [
+    "Title",
+    "Area",
+    "What a visit is like",
+    "Fee per half-day",
+    "Travel, round trip",
+    "Lodging per night",
+  ]
+  fields.map(it => tab.value(it))
+    + Cover.all.filter(it => tab.is_checked(it.name)).map(it => Text(it.name))
+    + tab.texts(css(".picked"))
+}
+
+const zone_field = "The schools' time zone"
+
+test "a new tour's form comes back whole after a reload, and is blank once it's posted"
+    with test_tabs {
+  play(() => {
+    ada = author()
+    tab = ada.open_tab("/post")
+    blank = held_by(tab)
+    tab.type("Title", "Moon Soup")
+    tab.type("Area", "Hudson Valley")
+    tab.type("Fee per half-day", "400")
+    tab.type("Travel, round trip", "600")
+    tab.type("Lodging per night", "150")
+    tab.click("turtle")
+    tab.type(zone_field, "Pacific")
+    for day in ["Mon, Apr 5", "Mon, May 3"] {
+      tab.click("Next month")
+      tab.click(day)
+    }
+
+    tab.reload()
+    expect held_by(tab)
+      == ["Moon Soup", "Hudson Valley", "", "400", "600", "150", "turtle", "2 days: Apr 5, May 3"]
+    expect tab.value(zone_field) == "pacific" and ada.send(Server.tours.upcoming("")).total == 0
+
+    tab.click("Post tour")
+    [posted] = ada.send(Server.tours.upcoming("")).tours else panic("there's one tour")
+    expect ada.send(Server.schedule.of_tour(posted.id)).zone is :pacific
+    tab.visit("/post")
+    expect held_by(tab) == blank and tab.value(zone_field) == "eastern"
+  })
+}
+
+test "an edit comes back after leaving its figures, until it's saved or canceled" with test_tabs {
+  (is_reload, is_saved) = (each(true, false), each(false, true))
+  play(() => {
+    ada = author()
+    id = post_tour(ada)
+    _ = librarian("Oak").send(book(id, 5, :morning))
+    tab = ada.open_tab("/tours/{id}")
+    tab.click("Edit tour")
+    fresh = held_by(tab)
+    tab.type("Fee per half-day", "375")
+    tab.click("Wed, Apr 7")
+    tab.click("Save changes")
+    if is_reload {
+      tab.reload()
+    } else {
+      tab.back()
+      tab.forward()
+    }
+
+    expect tab.value("Fee per half-day") == "375" and tab.is_visible("3 days: Apr 5, Apr 6, Apr 7")
+    tab.click("Save changes")
+    expect tab.texts(css(".terms div"))
+      == ["Fee per half-day $400 → $375", "Day added Wed, Apr 7, 2027"]
+    expect ada.send(Server.posting.terms_of(id)) == usual_terms()
+    if is_saved {
+      tab.click("Confirm and save")
+      edit_tour(ada, id, terms => { terms = usual_terms() })
+      wait(15s)
+    } else {
+      tab.click("Go back")
+      tab.click("Cancel")
+    }
+
+    tab.click("Edit tour")
+    expect held_by(tab) == fresh
+    tab.reload()
+    expect held_by(tab) == fresh and ada.send(Server.posting.terms_of(id)) == usual_terms()
   })
 }
