@@ -309,17 +309,18 @@ test "a librarian isn't given the form to post a tour" with test_tabs {
 
 // ## Keeping what was typed
 
-// All that the tour form holds. The last is its line of days.
+const text_fields: List<Text> = [
+  "Title",
+  "Area",
+  "What a visit is like",
+  "Fee per half-day",
+  "Travel, round trip",
+  "Lodging per night",
+]
+
+// All that the tour form holds, but for its zone. The last is its line of days.
 fn held_by(tab: BrowserTab) -> List<Text> {
-  fields = [
-    "Title",
-    "Area",
-    "What a visit is like",
-    "Fee per half-day",
-    "Travel, round trip",
-    "Lodging per night",
-  ]
-  fields.map(it => tab.value(it))
+  text_fields.map(it => tab.value(it))
     + Cover.all.filter(it => tab.is_checked(it.name)).map(it => Text(it.name))
     + tab.texts(css(".picked"))
 }
@@ -394,5 +395,71 @@ test "an edit comes back after leaving its figures, until it's saved or canceled
     expect held_by(tab) == fresh
     tab.reload()
     expect held_by(tab) == fresh and ada.send(Server.posting.terms_of(id)) == usual_terms()
+  })
+}
+
+type FieldIndex = Int where 0 <= it < 6
+type DayOfMonth = Int where 2 <= it <= 28
+type Entry = amount | words | nothing
+
+type Gesture =
+  | enter(FieldIndex, Entry)
+  | cover(Cover)
+  | zone(Zone)
+  | next_month
+  | tick(DayOfMonth)
+  | look
+
+type Gestures = List<Gesture> where it.size <= 6
+type Interruption = reload | back_and_forward | link_and_back
+
+fn Gesture.make(self, tab: BrowserTab, is_new: Bool) {
+  if tab.is_visible("Go back") { tab.click("Go back") }
+  match self {
+    :enter(index, :amount) => tab.type(text_fields[index], "1,2{index}0.5")
+    :enter(index, :words) => tab.type(text_fields[index], " 3 hours ")
+    :enter(index, :nothing) => tab.type(text_fields[index], "")
+    :cover(cover) => tab.click(cover.name)
+    :zone(zone) => if is_new { tab.type(zone_field, zone.label) }
+    :next_month => tab.click("Next month")
+    :tick(day) => tab.click(css(".month label:nth-of-type({day}) input"))
+    :look => if not is_new {
+      tab.type("Travel, round trip", "599")  // With the old costs and days, this would be saved.
+      tab.click("Save changes")
+    }
+  }
+}
+
+test "whatever is done in a tour's form, leaving and coming back loses none of it, and saves none" (
+  is_new: Bool,
+  rounds: [(Gestures, Interruption); 2],
+) with test_tabs {
+  set_time_limit(5m)
+  play(() => {
+    ada = author()
+    id = post_tour(ada)
+    tab = ada.open_tab(if is_new { "/" } else { "/tours/{id}" })
+    tab.click(if is_new { "Post a tour" } else { "Edit tour" })
+    for (gestures, interruption) in rounds {
+      for gesture in gestures { gesture.make(tab, is_new) }
+      (held, zone) = (held_by(tab), if is_new { tab.value(zone_field) } else { "" })
+      match interruption {
+        :reload => tab.reload()
+        :back_and_forward => {
+          tab.back()
+          tab.forward()
+        }
+        :link_and_back => {
+          if tab.is_visible("Go back") { tab.click("Go back") }
+          tab.click("Profile")
+          tab.back()
+        }
+      }
+
+      expect held_by(tab) == held and (not is_new or tab.value(zone_field) == zone)
+    }
+
+    expect ada.send(Server.tours.upcoming("")).total == 1
+    expect ada.send(Server.posting.terms_of(id)) == usual_terms()
   })
 }
