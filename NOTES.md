@@ -50,6 +50,7 @@
 - If the price has fallen by the time a commitment arrives, the lower price becomes the ceiling.
 - A tour has 1 to 20 days, each with one night, and none more than two years ahead. The author can add days, and drop any that has no school.
 - An author can have 200 tours whose last day hasn't passed, counting canceled ones.
+- What's typed and picked in a tour's form comes back after a reload or after leaving it, with a button to discard it. It stays on that device for that account, even through a sign-out, until it's posted, saved, canceled or discarded, or has gone unopened for six months. An edit's figures don't come back, so saving shows them again.
 - Days begin at midnight in the schools' time zone, which the author picks when posting and can't change. The calendar goes by that zone too, which for a new tour is the one now picked in the form.
 - A school can commit or withdraw until its day begins, and withdrawing costs it nothing.
 - A school that has left a tour twice, by its own choice or the author's, can't join it again. Otherwise it could hop from day to day and halve everyone's night. The author's cancellations count, since that's how an author turns a school away.

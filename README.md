@@ -96,6 +96,7 @@ A call that's added later would need proofs of its own.
 - After random changes to a listing or a profile, each school has to be told of just what differs on its screens.
 - With the mail relay slow or down, no mail may end on older news than the one before it.
 - The calendar has to offer the days that the server takes, in every zone, and the longest texts have to fit a phone.
+- After random typing and picking, a tour's form has to come back whole from a reload, or Back and Forward.
 - Scenes run the real page and server through old screens, races, lost replies and crashes.
 
 ## Reading the code
@@ -106,7 +107,7 @@ A call that's added later would need proofs of its own.
 - src/state.stet has what's saved and its rules, and src/access.stet says who may see and do what. src/routes.stet lists the files of queries and mutations.
 - site/src/app.stet lists the screens, and share/ has what both sides use.
 
-The page uses Stet's look, icons, dialogs, toasts and data table. The schedule is a list of tiles and not a data table, since a full day spans both halves and there's nothing to sort. The pledges in an edit's dialog are a plain list, since each is just a school and its time. We left out tabs, so that a tour's schedule and prices can be watched together. Stet has no calendar here, so the one for picking days is our own, and a pledge's last day is the browser's date field.
+The page uses Stet's look, icons, dialogs, toasts, drafts and data table. The schedule is a list of tiles and not a data table, since a full day spans both halves and there's nothing to sort. The pledges in an edit's dialog are a plain list, since each is just a school and its time. We left out tabs, so that a tour's schedule and prices can be watched together. Stet has no calendar here, so the one for picking days is our own, and a pledge's last day is the browser's date field.
 
 ## Putting it online
 Stet's pages are experimental, and `stet doc KNOWN.pages` lists their known bugs.

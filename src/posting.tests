@@ -349,6 +349,7 @@ test "a new tour's form comes back whole after a reload, and is blank once it's 
     expect held_by(tab)
       == ["Moon Soup", "Hudson Valley", "", "400", "600", "150", "turtle", "2 days: Apr 5, May 3"]
     expect tab.value(zone_field) == "pacific" and ada.send(Server.tours.upcoming("")).total == 0
+    expect tab.is_checked("Mon, Apr 5")
 
     tab.click("Post tour")
     [posted] = ada.send(Server.tours.upcoming("")).tours else panic("there's one tour")
@@ -398,6 +399,54 @@ test "an edit comes back after leaving its figures, until it's saved or canceled
   })
 }
 
+test "a post whose reply is lost doesn't come back after a reload as one to post again"
+    with test_tabs {
+  play(() => {
+    ada = author()
+    tab = ada.open_tab("/post")
+    for field in text_fields { tab.type(field, "400") }
+    tab.click("Tue, Mar 9")
+    tab.set_network(:lost_reply(9))
+    tab.click("Post tour")
+    tab.set_network(:ok)
+    tab.reload()
+    wait(1m)
+    expect tab.screen().contains("This may already have been saved.") and tab.value("Title") == ""
+    expect ada.send(Server.tours.upcoming("")).total == 1
+  })
+}
+
+test "an edit comes back beside another tab's, even after its confirmation was refused"
+    with test_tabs {
+  play(() => {
+    ada = author()
+    id = post_tour(ada)
+    tab = ada.open_tab("/tours/{id}/edit")
+    tab.type("Fee per half-day", "375")
+    tab.click("Save changes")
+    _ = librarian("Oak").send(book(id, 5, :morning))
+    tab.click("Confirm and save")
+    expect tab.count(css(".renewed")) == 1
+    tab.visit("/")
+    edit_tour(ada, id, terms => { terms.costs.travel = 300 })
+    tab.visit("/tours/{id}/edit")
+    expect (tab.value("Fee per half-day"), tab.value("Travel, round trip")) == ("375", "300.00")
+    expect ada.send(Server.posting.terms_of(id)).costs.fee == 400
+  })
+}
+
+test "unticking a month's only day leaves the calendar on that month" with test_tabs {
+  play(() => {
+    ada = author()
+    id = ada.send(
+      Server.posting.post(Terms { ..usual_terms(), days: [march(9), april(5)] }, :eastern)
+    )
+    tab = ada.open_tab("/tours/{id}/edit")
+    tab.click("Tue, Mar 9")
+    expect tab.is_visible("March 2027") and tab.is_visible("1 day: Apr 5")
+  })
+}
+
 type FieldIndex = Int where 0 <= it < 6
 type DayOfMonth = Int where 2 <= it <= 28
 type Entry = amount | words | nothing
@@ -437,7 +486,8 @@ test "whatever is done in a tour's form, leaving and coming back loses none of i
   set_time_limit(5m)
   play(() => {
     ada = author()
-    id = post_tour(ada)
+    terms = Terms { ..usual_terms(), days: [march(9), april(5)] }  // So some days can't be picked.
+    id = ada.send(Server.posting.post(terms, :eastern))
     tab = ada.open_tab(if is_new { "/" } else { "/tours/{id}" })
     tab.click(if is_new { "Post a tour" } else { "Edit tour" })
     for (gestures, interruption) in rounds {
@@ -460,6 +510,6 @@ test "whatever is done in a tour's form, leaving and coming back loses none of i
     }
 
     expect ada.send(Server.tours.upcoming("")).total == 1
-    expect ada.send(Server.posting.terms_of(id)) == usual_terms()
+    expect ada.send(Server.posting.terms_of(id)) == terms
   })
 }

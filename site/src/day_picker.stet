@@ -11,9 +11,12 @@ pub view DayPicker(edit days: Draft<List<Date>>, zone: Zone, saved: [Date] = [])
   var opened_at = Clock.now()
   live today = locale.local_date(@opened_at, zone.iana_name) else time.date(@opened_at)
   live picked = (@days.value() else []).sorted()
-  var month = (@picked.first() else @today).year_month()
 
-  fn turn(months: Int) { @month = @month.plus_months(months) else @month }
+  // Until it's used, the calendar follows the days, since a kept draft's come after it has opened.
+  var turned_to: YearMonth? = none
+  live month = @turned_to else (@picked.first() else @today).year_month()
+
+  fn turn(months: Int) { @turned_to = @month.plus_months(months) else @month }
 
   <fieldset name="days" class="picker" form-part={edit @days} tabindex="-1">
     <legend>"Days you can visit"</legend>
@@ -30,13 +33,18 @@ pub view DayPicker(edit days: Draft<List<Date>>, zone: Zone, saved: [Date] = [])
       for name in weekdays { <small aria-hidden="true">{name}</small> }
       for day in @month.first_day().through(@month.last_day()) key day.day_number() {
         <label style.grid-column={day.weekday()}>
-          <input
-            type="checkbox"
-            aria-label={day_text(day)}
-            value="{day}"
-            checked={edit @days}
-            disabled={day <= @today and not @picked.has(day) and not saved.has(day)}
-          />
+          if day > @today or @picked.has(day) or saved.has(day) {
+            <input
+              type="checkbox"
+              aria-label={day_text(day)}
+              value="{day}"
+              checked={edit @days}
+              on.change={@turned_to = day.year_month()}
+            />
+          } else {
+            // Tying a disabled box to the days would lock them, and stop a draft from coming back.
+            <input type="checkbox" aria-label={day_text(day)} disabled/>
+          }
           "{day.day}"
         </label>
       }

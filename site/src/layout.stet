@@ -1,4 +1,5 @@
 // What the screens share.
+import drafts
 import icons { Icon }
 import router
 import widgets/dialog
@@ -65,7 +66,12 @@ pub view Shell(children: view()) in Layout {
 fn is_under(segment: Str) -> Bool { (router.segments().first() else "") == segment }
 
 // A narrow column for a form, with the bar above it.
-pub view Settings(children: view()) in Shell { <main class="flow narrow">children()</main> }
+pub view Settings(children: view()) in Shell {
+  <main class="flow narrow">
+    <drafts.UnsavedDrafts/>
+    children()
+  </main>
+}
 
 // The same for someone who isn't signed in.
 pub view Plain(children: view()) in Layout { <main class="flow narrow">children()</main> }

@@ -1,5 +1,6 @@
 // The screens on which an author posts a tour and edits it.
 import calls { Edit }
+import drafts
 import editing { Draft }
 import form_state
 import locale
@@ -30,29 +31,36 @@ view NewTourScreen() at "/post" in Settings {
   }
 }
 
+// Only what's in the draft comes back after a reload, so the zone is in it too.
+data NewTour { terms: Terms, zone: Zone }
+
 view NewTourForm() {
-  var draft = Draft<Terms>.blank()
-  var zone = Zone.all.first_where(it => locale.zone_name() == it.iana_name) else :eastern
+  var own_zone = Zone.all.first_where(it => locale.zone_name() == it.iana_name) else :eastern
+  var draft = Draft<NewTour>.blank().preset((edit new) => new.zone.set(@own_zone))
+
+  fn post(new: NewTour) -> Text { await Server.posting.post(new.terms, new.zone) }
 
   <form
     edits={edit @draft}
     key={1}
     on.submit={
-      id = await Server.posting.post(form)
+      id = await post(form)
+      form.reset()
       router.push("/tours/{id}")
     }
   >
-    <ListingFields listing={edit @draft.listing}/>
+    <drafts.Autosave name="new tour"/>
+    <ListingFields listing={edit @draft.terms.listing}/>
     <div class="card stack">
-      <DayPicker days={edit @draft.days} zone={@zone}/>
+      <DayPicker days={edit @draft.terms.days} zone={@draft.zone.value() else @own_zone}/>
       <label>
         "The schools' time zone"
-        <select name="zone" value={edit @zone}>
+        <select value={edit @draft.zone}>
           for choice in Zone.all { <option value={choice.name}>{choice.label}</option> }
         </select>
       </label>
     </div>
-    <CostFields costs={edit @draft.costs} day_count={@draft.days.size}/>
+    <CostFields costs={edit @draft.terms.costs} day_count={@draft.terms.days.size}/>
     <p class="muted">
       "By posting, you promise that no school's price will rise. You cover the gap if one withdraws, and any night that has no school."
     </p>
@@ -101,6 +109,7 @@ view EditTourScreen(id: Text) at "/tours/{id}/edit" in Settings {
       await save(confirmed, form)
     }
   >
+    <drafts.Autosave name="edit"/>
     <ListingFields listing={edit @draft.listing}/>
     <div class="card">
       <DayPicker days={edit @draft.days} zone={@tour.zone} saved={@terms.days}/>
@@ -112,7 +121,15 @@ view EditTourScreen(id: Text) at "/tours/{id}/edit" in Settings {
       </p>
     }
     <footer>
-      <button type="button" on.click={router.push("/tours/{id}")}>"Cancel"</button>
+      <button
+        type="button"
+        on.click={
+          form.reset()
+          router.push("/tours/{id}")
+        }
+      >
+        "Cancel"
+      </button>
       <button class="primary">"Save changes"</button>
     </footer>
     if @shown is some(preview) {
