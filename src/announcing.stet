@@ -23,6 +23,17 @@ pub fn save_tour(
 ) {
   proved require preview.is_confirmed(before.plan, after.plan, confirmed)
 
+  // A school is mailed whenever someone else calls off its visit.
+  claim if succeeds {
+    every visit in before.plan.visits {
+      after.plan.has_school(visit.school_id)
+        or visit.school_id == old tx.user_id
+        or any notice_mail.send_later(_, key) returned _ {
+          key.reader_id == visit.school_id and key.tour_id == tour_id
+        }
+    }
+  }
+
   tell(edit db, edit tx, tour_id, messages(db, tx.user_id, before, after, before.today(tx.now)))
   db.tours.put(tour_id, after)
 }
@@ -62,12 +73,27 @@ data Message {
   kind: Kind = :essential,
 }
 
+// No limit can stop such a mail.
+spec fn Message.is_sure_mail(self) -> Bool { @is_mailed and @kind is :essential }
+
+spec fn has_sure_mail(news: [Message], reader_id: Str) -> Bool {
+  any it in news { it.reader_id == reader_id and it.is_sure_mail() }
+}
+
 // Costs and titles can be changed again and again, and so can a pledge lapse, and no notice is ever
 // erased. Without these limits for each school on a tour, one author could fill the store.
 const enough_notices = 100
 const most_changed_deals = 50
 
 fn tell(edit db: State, edit tx: Tx, tour_id: Str, news: [Message]) {
+  claim if succeeds {
+    every it in news {
+      not it.is_sure_mail() or any notice_mail.send_later(_, key) returned _ {
+        key.reader_id == it.reader_id and key.tour_id == tour_id
+      }
+    }
+  }
+
   for Message { reader_id, text, price, is_mailed, kind } in news {
     match kind {
       :essential => {}
@@ -90,15 +116,29 @@ fn tell(edit db: State, edit tx: Tx, tour_id: Str, news: [Message]) {
 }
 
 fn messages(db: State, actor_id: Str, before: Tour, after: Tour, today: Date) -> List<Message> {
+  claim every visit in before.plan.visits {
+    after.plan.has_school(visit.school_id)
+      or visit.school_id == actor_id
+      or has_sure_mail(result, visit.school_id)
+  }
+
   joined = after.plan.visits.filter(visit => not before.plan.has_school(visit.school_id))
   left = before.plan.visits.filter(visit => not after.plan.has_school(visit.school_id))
-  on_new_listing(before, after.listing, today)
+  endings = left.flat_map(visit => on_leaving(db, actor_id, after, visit))
+  prove every visit in left {
+    visit.school_id == actor_id or has_sure_mail(endings, visit.school_id)
+  }
+
+  spec due = endings
+  news = on_new_listing(before, after.listing, today)
     + joined.flat_map(visit => on_joining(db, after, visit))
-    + left.flat_map(visit => on_leaving(db, actor_id, after, visit))
+    + endings
     + on_falling_prices(db, before, after)
     + on_higher_costs(before, after)
     + on_lapsing(before, after)
     + on_takedown(actor_id, before, after)
+  prove every it in due { news.has(it) }
+  news
 }
 
 fn on_new_listing(before: Tour, listing: Listing, today: Date) -> List<Message> {
@@ -134,6 +174,8 @@ fn on_joining(db: State, after: Tour, visit: Visit) -> List<Message> {
 }
 
 fn on_leaving(db: State, actor_id: Str, after: Tour, visit: Visit) -> List<Message> {
+  claim visit.school_id == actor_id or has_sure_mail(result, visit.school_id)
+
   (school, when) = (school_name(db, visit), visit.slot.label_with_year())
   gap = "That leaves {dollars(after.coverage().uncovered)} uncovered in all."
 
