@@ -25,7 +25,7 @@
 ### Pledges
 - A pledge commits a school only to the time that it chose, at no more than its limit, and never once it has lapsed or been taken back.
 - Unless the tour is suspended, no group that could be committed is left waiting.
-- If schools pledge every free half-day, one each, at the least that its dialog shows, and nothing else changes, all of them are committed.
+- If each free half-day is pledged by a different school, at the least that its dialog shows, and nothing else changes, all of them are committed.
 - Nobody but its school is shown a pledge's limit. So an edit's figures never depend on one.
 
 ### Editing

@@ -66,7 +66,7 @@ A call that's added later would need proofs of its own.
 **Confirming an edit**
 - New costs or days are only saved with a confirmation that has the old and new costs, and just the days that are added and dropped.
 - If the edit commits no pledge, it saves the amounts that were confirmed, to the cent: each visit's old and new price, what's owed, what's uncovered and the falls' total.
-- **If it commits a pledge, the saved amounts aren't the ones that were confirmed,** since the figures leave that school out. Of that, it's only proved that the confirmation named at least one pledge as possibly joining.
+- **If it commits a pledge, the saved amounts aren't the ones that were confirmed,** since what's owed and uncovered leave that school out. Of that, it's only proved that the confirmation named at least one pledge as possibly joining.
 - Only a tour's author gets an edit's figures, and looking at them saves nothing.
 - *Only tested:* that the right schools and pledges are named, the total of those pledges' shares, the most that prices could fall, that an up-to-date confirmation is accepted, and that looking sends no mail.
 
