@@ -1,6 +1,6 @@
 # Share an Author
 
-Neighboring schools share a visiting author's travel and lodging. An author posts a tour, and a librarian sees what each morning, afternoon or full day would cost, and commits at that price. It falls as other schools join, and never rises, even if the author cancels the visit and the school comes back for one that's no longer. If today's price is too high, a school can pledge the most that it can pay, and pledges are committed together as soon as they all fit. The author sees what each school owes and what's left uncovered, and confirms what new costs or days would do to those before they're saved. A cut that could commit pledges also shows what those schools' shares would total, but never which of them it would commit. Each side gets the other's contact details, and a librarian can print a statement for the business office. A school gets a notice and a mail when the author changes what it's buying or whom it pays, but at most 50 of those together on a tour, however many other notices it has there. [NOTES.md](NOTES.md) has the rules, and the questions that the brief leaves open.
+Neighboring schools share a visiting author's travel and lodging. An author posts a tour, and a librarian sees what each morning, afternoon or full day would cost, and commits at that price. It falls as other schools join, and never rises, even if the author cancels the visit and the school comes back for one that's no longer. If today's price is too high, a school can pledge the most that it can pay, and pledges are committed together as soon as they all fit. The author sees what each school owes and what's left uncovered, and confirms what new costs or days would do to those before they're saved. A cut that could commit pledges also shows what those schools' shares would total, but never which of them it would commit. Each side gets the other's contact details, and a librarian can print a statement for the business office. [NOTES.md](NOTES.md) has the rules.
 
 It's a web page and its server, written in Stet. These need Node 22.15 or later, and some of the tests need Chromium.
 
@@ -10,6 +10,13 @@ It's a web page and its server, written in Stet. These need Node 22.15 or later,
     stet accept             # records the stored types, after they change
 
 To try it, create an account with the code that's printed, say that you're an author, and post a tour. Then join as a librarian in a private window. Anyone can join. Admins give out roles, and can demote or disable each other.
+
+## Limits
+- **Nobody vouches for a school,** or for an author. Anyone with an email address can be either. Extra accounts that join a tour and withdraw lower a price for good, at the author's cost.
+- **A pledge can leave almost no time to withdraw.** If its last day is the eve of its visit, it can book a school minutes before withdrawals close at midnight.
+- **A tour is in one of seven US time zones.** A new tour starts as Eastern if the browser's zone isn't one of the seven, and a posted tour's zone can't be changed.
+- **Pledging the least only fills a tour if each half-day has its own school.** The least is the lowest limit that a pledge may have. A full-day pledge leaves fewer schools to share the travel, so pledges at the least can cover every half-day and still all wait.
+- **A school is told of at most 50 changes to what it's buying or whom it pays** on one tour, however many other notices it has there.
 
 ## What's proved, and what's tested
 A school's *share* is its fee, its part of the travel among all the schools, and its part of the night among that day's. Its *ceiling* is the price that it committed at. When an author cancels a visit, its price is *held*, in case the school comes back. src/fair.stet states shares without any of the code that sets prices, and the proofs judge that code by it.
