@@ -3,16 +3,17 @@ import server/access_test { Customer }
 import server/scenarios { Reply, TestClient, anonymous }
 import server/two_worlds
 import ../share/money { Cost }
-import ./account { joined, signed_in }
 import ./canceling { cancel_school }
 import ./main { play }
-import ./people { invited, set_ada_disabled }
-import ./plan { slot_on }
 import ./pledging { new_last_day, pledge, taking_back }
-import ./posting { edit_of, edit_tour, march, post_tour }
-import ./profiles { Details, author, librarian }
+import ./posting { edit_of, edit_tour, post_tour }
+import ./profiles { Details }
 import ./state { ShortText }
+import ./testing/samples { march, slot_on }
+import ./testing/users { author, invited, joined, librarian, set_ada_disabled, signed_in }
 import ./visits { SharedMonday, book, shared_monday }
+import ./people
+import ./account
 
 // This fails if a user can see or change what's another's, or use what's only for staff. It finds
 // each export by itself. The list is of those that are meant for everyone.

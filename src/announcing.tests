@@ -2,15 +2,14 @@
 import tasks
 import server/scenarios { TestClient, checkpoint, kill, start, wait }
 import ../share/slots { Session, Slot }
-import ./account { signed_in }
 import ./canceling { cancel_school, cancellation }
 import ./main { play }
 import ./news { story }
 import ./notice_mail { mail_to }
-import ./plan { april }
 import ./pledging { EmptyTour, empty_tour, figures, mail_count, pledge, standing }
-import ./posting { edit_tour, march, post_tour }
-import ./profiles { author, edit_profile }
+import ./posting { edit_tour, post_tour }
+import ./testing/samples { april, march }
+import ./testing/users { author, edit_profile, signed_in }
 import ./tour { Title }
 import ./tours { Summary }
 import ./visits { book, leave }

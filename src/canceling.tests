@@ -5,11 +5,9 @@ import ../share/slots { Slot }
 import ./main { play }
 import ./news { story }
 import ./notice_mail { mail_to }
-import ./people { invited }
-import ./plan { april, slot_on }
-import ./posting { edit_tour, march, post_tour_for_tomorrow }
-import ./profiles { author, librarian }
-import ./state { adas_tour }
+import ./posting { edit_tour, post_tour_for_tomorrow }
+import ./testing/samples { adas_tour, april, march, slot_on }
+import ./testing/users { author, invited, librarian }
 import ./visits { SharedMonday, book, leave, shared_monday, visit_of }
 import ./schedule
 import ./tours

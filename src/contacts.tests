@@ -1,8 +1,7 @@
 import test_tabs { css }
 import server/scenarios { TestClient }
-import ./account { signed_in }
 import ./main { play }
-import ./profiles { author, librarian }
+import ./testing/users { author, librarian, signed_in }
 import ./visits { SharedMonday, leave, shared_monday }
 
 with scenarios

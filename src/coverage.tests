@@ -1,5 +1,6 @@
 import ../share/slots { Session }
-import ./plan { Costs, april, empty_plan, plan_for_three, slot_on }
+import ./plan { Costs }
+import ./testing/samples { april, empty_plan, plan_for_three, slot_on }
 
 test "before any school commits, travel and every night are uncovered" {
   expect coverage_of(empty_plan()) == Coverage {

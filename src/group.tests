@@ -1,11 +1,8 @@
 import ../share/money { Usd }
 import ../share/slots { Session }
 import ./coverage { Booked, Cents, Model, School, TourDay }
-import ./plan { Costs, april, empty_plan, slot_on }
-
-pub fn pledge_by(school_id: Str, day: Int, session: Session, limit: Usd) -> Pledge {
-  Pledge { id: school_id, school_id, slot: slot_on(day, session), limit, last_day: april(1) }
-}
+import ./plan { Costs }
+import ./testing/samples { april, empty_plan, pledge_by, slot_on }
 
 fn schools_in(plan: Plan, pledges: [Pledge]) -> List<Text> {
   largest_group(plan, pledges).map(it => it.school_id)

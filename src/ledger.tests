@@ -1,11 +1,11 @@
 import test_tabs { css }
 import server/scenarios { wait }
 import ../share/money { Cost }
-import ./account { signed_in }
 import ./main { play }
-import ./plan { Costs, april, slot_on }
-import ./posting { Terms, post_tour, usual_terms }
-import ./profiles { author, librarian }
+import ./plan { Costs }
+import ./posting { Terms, post_tour }
+import ./testing/samples { april, slot_on, usual_terms }
+import ./testing/users { author, librarian, signed_in }
 import ./visits { SharedMonday, book, leave, shared_monday }
 
 with scenarios, test_tabs

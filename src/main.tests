@@ -1,9 +1,8 @@
 // Scenes run the real main on a simulated network, disk and clock.
 import server/rules
 import server/scenarios { kill, start }
-import ./account { joined }  // so that stet eval has it
 import ./posting { post_tour }
-import ./profiles { author, librarian }
+import ./testing/users { author, librarian }
 import ./visits { book }
 import ./schedule
 import ./contacts

@@ -2,10 +2,10 @@ import test_tabs { css }
 import server/scenarios { wait }
 import ./canceling { cancellation }
 import ./main { play }
-import ./plan { april }
 import ./pledging { pledge, taking_back }
-import ./posting { Terms, march, post_tour_for_tomorrow, usual_terms }
-import ./profiles { author, librarian }
+import ./posting { Terms, post_tour_for_tomorrow }
+import ./testing/samples { april, march, usual_terms }
+import ./testing/users { author, librarian }
 import ./visits { SharedMonday, book, leave, shared_monday }
 
 with scenarios, test_tabs

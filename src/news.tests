@@ -2,15 +2,14 @@ import calls { Edit }
 import test_tabs { css }
 import server/scenarios { TestClient, checkpoint, wait }
 import ../share/money { Usd, dollars }
-import ./account { signed_in }
 import ./canceling { cancellation }
 import ./main { play }
 import ./notice_mail { mail_to }
-import ./people { invited }
 import ./plan { Costs }
 import ./posting { edit_tour, post_tour }
-import ./profiles { Details, author, librarian }
+import ./profiles { Details }
 import ./roles { Role }
+import ./testing/users { author, invited, librarian, signed_in }
 import ./visits { SharedMonday, book, leave, shared_monday, visit_of }
 
 with scenarios

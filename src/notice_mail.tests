@@ -3,13 +3,12 @@ import time { Date }
 import server/scenarios { Checkpoint, checkpoint, last_as_reply, set_peer, wait }
 import ../share/slots { Slot }
 import ./canceling { cancel_school, cancellation }
-import ./account { signed_in }
 import ./main { play }
 import ./news { story }
-import ./people { disabling }
 import ./pledging { EmptyTour, empty_tour, mail_count }
-import ./posting { Terms, edit_tour, march, post_tour, usual_terms }
-import ./profiles { author, edit_profile, librarian }
+import ./posting { Terms, edit_tour, post_tour }
+import ./testing/samples { march, usual_terms }
+import ./testing/users { author, disabling, edit_profile, librarian, signed_in }
 import ./visits { SharedMonday, book, leave, shared_monday, visit_of }
 
 with scenarios

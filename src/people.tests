@@ -3,29 +3,18 @@ import tasks
 import test_tabs { css, open_tab }
 import server/scenarios { TestClient, anonymous, becomes_true, checkpoint, wait }
 import ../share/slots { Slot }
-import ./account { mailed_code, signed_in }
 import ./canceling { cancellation }
 import ./main { play }
 import ./people
-import ./posting { march, post_tour, post_tour_for_tomorrow }
-import ./profiles { Details, author, librarian }
+import ./posting { post_tour, post_tour_for_tomorrow }
+import ./profiles { Details }
 import ./reset
-import ./roles { Role }
+import ./testing/samples { march }
+import ./testing/users {
+  author, disabling, id_of, invited, librarian, mailed_code, set_ada_disabled, signed_in,
+}
 import ./visits { book, visit_of }
 import ./contacts
-
-// Returns someone whom the admin has invited, and their account's id.
-pub fn invited(name: Str, role: Role = :member) -> (TestClient, Text) {
-  (admin, since) = (signed_in("admin"), checkpoint())
-  admin.send(Server.people.invite(name, "{name}@example.com", role))
-  anonymous().send(Server.reset.set_password(mailed_code(name, since), "a-password"))
-  (signed_in(name), id_of(admin, name))
-}
-
-fn id_of(staff: TestClient, name: Str) -> Text {
-  everyone = staff.send(Server.people.list())
-  copy (everyone.first_where(it => it.email == "{name}@example.com") else panic("not listed")).id
-}
 
 test "an admin invites someone as staff, demotes them, and disables them"
     with scenarios, test_tabs {
@@ -68,15 +57,6 @@ test "an admin can disable another, even the first, but not themselves" with sce
 }
 
 // ## A disabled author
-
-// Disabling Ada signs her out, so she has to sign in again once she's enabled.
-pub fn set_ada_disabled(staff: TestClient, is_disabled: Bool) {
-  staff.send(disabling(staff, "Ada", is_disabled))
-}
-
-pub fn disabling(staff: TestClient, name: Str, is_disabled: Bool) -> ExportCall<()> {
-  Server.people.set_disabled(id_of(staff, name), is_disabled)
-}
 
 const adas_details: List<Text> = ["Ada@example.com", "555-0142", "9 Inkwell Road", "Pay by check."]
 

@@ -1,22 +1,5 @@
 import ../share/slots { Session }
-
-pub fn april(day: Int) -> Date { Date.of(2027, 4, day) else panic("that's a day in April") }
-
-pub fn slot_on(day: Int, session: Session) -> Slot { Slot { day: april(day), session } }
-
-// Travel is $600, a night is $150 and a half-day is $400. The tour is on April 5 and 6.
-pub fn empty_plan() -> Plan {
-  Plan { costs: Costs { travel: 600, night: 150, fee: 400 }, days: [april(5), april(6)] }
-}
-
-// Oak and Elm share April 5, and Ash has the morning of April 6.
-pub fn plan_for_three() -> Plan {
-  var plan = empty_plan()
-  _ = plan.commit("1", "oak", slot_on(5, :morning), 1150)
-  _ = plan.commit("2", "elm", slot_on(5, :afternoon), 775)
-  _ = plan.commit("3", "ash", slot_on(6, :morning), 750)
-  plan
-}
+import ./testing/samples { empty_plan, plan_for_three, slot_on }
 
 fn prices(plan: Plan) -> List<Usd> { plan.visits.map(visit => visit.price) }
 

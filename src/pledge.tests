@@ -1,15 +1,14 @@
 // How pledges lapse.
 import tasks
 import server/scenarios { TestClient, checkpoint, kill, start, wait }
-import ./account { signed_in }
 import ./canceling { cancellation }
 import ./main { play }
 import ./news { story }
 import ./notice_mail { mail_to }
-import ./people { disabling, set_ada_disabled }
-import ./plan { april, slot_on }
 import ./pledging { EmptyTour, empty_tour, figures, mail_count, pledge, standing, taking_back }
-import ./posting { edit_tour, march, post_tour }
+import ./posting { edit_tour, post_tour }
+import ./testing/samples { april, march, slot_on }
+import ./testing/users { disabling, set_ada_disabled, signed_in }
 import ./visits { book, leave }
 
 with scenarios

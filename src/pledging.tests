@@ -2,14 +2,12 @@ import calls { ExportCall }
 import tasks
 import server/scenarios { Checkpoint, TestClient, anonymous, checkpoint, kill, start, wait }
 import ../share/slots { Session }
-import ./account { joined, signed_in }
 import ./canceling { cancel_school }
 import ./main { play }
 import ./news { story }
-import ./people { disabling, set_ada_disabled }
-import ./plan { april, slot_on }
-import ./posting { confirming, edit_tour, march, post_tour }
-import ./profiles { author, librarian }
+import ./posting { confirming, edit_tour, post_tour }
+import ./testing/samples { april, march, slot_on }
+import ./testing/users { author, disabling, joined, librarian, set_ada_disabled, signed_in }
 import ./visits { SharedMonday, book, leave, shared_monday, visit_of }
 import ./contacts
 import ./ledger

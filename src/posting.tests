@@ -2,11 +2,10 @@ import calls { ExportCall }
 import test_tabs { BrowserTab, css, open_blank_tab }
 import server/scenarios { TestClient, anonymous, wait }
 import ../share/slots { Slot }
-import ./account { joined, sign_in_by_form }
 import ./canceling { cancellation }
 import ./main { play }
-import ./plan { april }
-import ./profiles { author, librarian }
+import ./testing/samples { april, march, usual_terms }
+import ./testing/users { author, joined, librarian, sign_in_by_form }
 import ./tour { Cover }
 import ./visits { book, visit_of }
 import ./tours
@@ -14,15 +13,6 @@ import ./schedule
 import ./visits
 
 with scenarios
-
-// Travel is $600, a night is $150 and a half-day is $400. The days are Monday and Tuesday.
-pub fn usual_terms() -> Terms {
-  Terms {
-    listing: Listing { title: "Moon Soup", region: "Hudson Valley" },
-    costs: Costs { travel: 600, night: 150, fee: 400 },
-    days: [april(5), april(6)],
-  }
-}
 
 pub fn post_tour(owner: TestClient) -> Text {
   owner.send(Server.posting.post(usual_terms(), :eastern))
@@ -45,9 +35,6 @@ pub fn confirming(owner: TestClient, id: Str, change: fn(edit Terms)) -> ExportC
 pub fn edit_tour(owner: TestClient, id: Str, change: fn(edit Terms)) {
   _ = owner.send(confirming(owner, id, change))
 }
-
-// A scene starts on March 1, at four in the morning in New York.
-pub fn march(day: Int) -> Date { Date.of(2027, 3, day) else panic("that's a day in March") }
 
 // Its first day begins 20 hours into the scene, and its second and last day ends after 68.
 pub fn post_tour_for_tomorrow(owner: TestClient) -> Text {

@@ -4,15 +4,15 @@ import test_tabs { BrowserTab, css }
 import server/scenarios {
   StoredRow, TestClient, anonymous, checkpoint, kill, start, stored_rows, wait,
 }
-import ./account { signed_in }
 import ./canceling { cancellation }
 import ./main { play }
 import ./news { story }
-import ./plan { april, slot_on }
 import ./pledging { EmptyTour, empty_tour, mail_count, new_last_day, pledge, standing, taking_back }
-import ./posting { Terms, confirming, edit_of, edit_tour, march, post_tour, usual_terms }
-import ./profiles { Details, author, librarian }
+import ./posting { Terms, confirming, edit_of, edit_tour, post_tour }
+import ./profiles { Details }
 import ./state { UserName }
+import ./testing/samples { april, march, slot_on, usual_terms }
+import ./testing/users { author, librarian, signed_in }
 import ./visits { book, leave, visit_of }
 
 with scenarios

@@ -1,33 +1,12 @@
 import test_tabs { css }
 import server/scenarios { TestClient }
-import ./account { joined }
 import ./main { play }
 import ./pledging { pledge, taking_back }
-import ./posting { Terms, post_tour, usual_terms }
+import ./posting { Terms, post_tour }
+import ./testing/samples { usual_terms }
+import ./testing/users { author, edit_profile, joined, librarian, with_profile }
 import ./tour { Listing }
 import ./visits { SharedMonday, book, leave, shared_monday }
-
-// Joins as name@example.com, for a school such as "Oak School".
-pub fn librarian(name: Str) -> TestClient {
-  with_profile(name, Details { kind: :school, name: "{name} School", town: "Hudson, NY" })
-}
-
-pub fn author(name: Str = "Ada") -> TestClient {
-  with_profile(name, Details { kind: :author, name: "{name} Quill", town: "Portland, ME" })
-}
-
-fn with_profile(name: Str, details: Details) -> TestClient {
-  person = joined(name)
-  _ = person.send(Server.profiles.save(Edit<Details?>.of(none, details)))
-  person
-}
-
-pub fn edit_profile(person: TestClient, change: fn(edit Details)) {
-  saved = person.send(Server.profiles.mine()) else panic("they have a profile")
-  var edited = copy saved
-  change(edit edited)
-  _ = person.send(Server.profiles.save(Edit<Details?>.of(saved, edited)))
-}
 
 test "a newcomer says who they are, and can correct it" with scenarios, test_tabs {
   play(() => {

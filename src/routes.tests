@@ -5,17 +5,15 @@ import test_tabs { css }
 import server/scenarios { TestClient, kill, start, stored_rows, wait }
 import ../share/money { Usd, dollars }
 import ../share/slots { Session, Slot }
-import ./account { signed_in }
 import ./canceling { Stakes }
 import ./coverage { Booked, Cents, Model, School, TourDay }
 import ./group { subsets }
 import ./main { play }
-import ./people { disabling, set_ada_disabled }
-import ./plan { april }
 import ./pledging { Standing, pledge, standing }
-import ./posting { Terms, edit_of, edit_tour, march, post_tour, usual_terms }
+import ./posting { Terms, edit_of, edit_tour, post_tour }
 import ./preview { Preview, shares_of }
-import ./profiles { author, edit_profile, librarian }
+import ./testing/samples { april, march, usual_terms }
+import ./testing/users { author, disabling, edit_profile, librarian, set_ada_disabled, signed_in }
 import ./tour { Title }
 import ./visits { book }
 

@@ -1,12 +1,10 @@
 import test_tabs { css, open_tab }
 import server/scenarios { anonymous, becomes_true, wait }
-import ./account { join_by_form, signed_in }
 import ./main { play }
-import ./people { set_ada_disabled }
-import ./plan { april, slot_on }
 import ./pledging { EmptyTour, empty_tour, figures, pledge, pledge_of, standing }
-import ./posting { march, post_tour, post_tour_for_tomorrow }
-import ./profiles { author, librarian }
+import ./posting { post_tour, post_tour_for_tomorrow }
+import ./testing/samples { april, march, slot_on }
+import ./testing/users { author, join_by_form, librarian, set_ada_disabled, signed_in }
 import ./visits { SharedMonday, book, leave, shared_monday, visit_of }
 
 with scenarios, test_tabs

@@ -3,16 +3,10 @@
 // test names the one that has to refuse it.
 import ../share/money { Usd }
 import ../share/slots { Slot }
-import ./group { pledge_by }
-import ./plan { Costs, Visit, april, empty_plan, plan_for_three, slot_on }
+import ./plan { Costs, Visit }
 import ./pledge { Pledge }
+import ./testing/samples { adas_tour, april, empty_plan, pledge_by, slot_on }
 import ./tour { Listing }
-
-// Oak and Elm share April 5 at $675 each, and Ash has the morning of April 6 at $750.
-pub fn adas_tour() -> Tour {
-  listing = Listing { title: "Moon Soup", region: "Hudson Valley" }
-  Tour { author_id: "ada", listing, zone: :eastern, plan: plan_for_three() }
-}
 
 fn oaks_notice(text: Str) -> Private<Notice> {
   Private("oak", Notice { at: Moment.epoch(), text, price: none })

@@ -1,7 +1,5 @@
 // The mutations and the store's rules both go by `today_in`, so no proof would notice a slip in it.
-import ./group { pledge_by }
-import ./plan { april, empty_plan, slot_on }
-import ./state { adas_tour }
+import ./testing/samples { adas_tour, april, empty_plan, pledge_by, slot_on }
 
 // How many hours each zone is behind UTC, in January and in July.
 table hours_behind(zone: Zone) -> (Int, Int) {

@@ -1,10 +1,9 @@
 import test_tabs { css, open_tab }
 import server/scenarios
-import ./account { sign_in_by_form }
 import ./main { play }
-import ./plan { april }
-import ./posting { Terms, post_tour, usual_terms }
-import ./profiles { author, librarian }
+import ./posting { Terms, post_tour }
+import ./testing/samples { april, usual_terms }
+import ./testing/users { author, librarian, sign_in_by_form }
 import ./visits { SharedMonday, shared_monday }
 
 with scenarios, test_tabs

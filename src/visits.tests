@@ -3,11 +3,10 @@ import tasks
 import test_tabs { css }
 import server/scenarios { TestClient, anonymous, becomes_true, kill, start, wait }
 import ../share/slots { Session }
-import ./account { joined }
 import ./main { play }
-import ./plan { april, slot_on }
-import ./posting { edit_tour, march, post_tour, post_tour_for_tomorrow }
-import ./profiles { author, librarian }
+import ./posting { edit_tour, post_tour, post_tour_for_tomorrow }
+import ./testing/samples { april, march, slot_on }
+import ./testing/users { author, joined, librarian }
 import ./tour { Title }
 import ./canceling
 
