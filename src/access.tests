@@ -3,17 +3,19 @@ import server/access_test { Customer }
 import server/scenarios { Reply, TestClient, anonymous }
 import server/two_worlds
 import ../share/money { Cost }
-import ./canceling { cancel_school }
+import ./account
 import ./main { play }
-import ./pledging { new_last_day, pledge, taking_back }
-import ./posting { edit_of, edit_tour, post_tour }
+import ./people
+import ./posting
 import ./profiles { Details }
 import ./state { ShortText }
 import ./testing/samples { march, slot_on }
+import ./testing/scenes {
+  SharedMonday, book, cancel_school, edit_of, edit_tour, new_last_day, pledge, post_tour,
+  shared_monday, taking_back,
+}
 import ./testing/users { author, invited, joined, librarian, set_ada_disabled, signed_in }
-import ./visits { SharedMonday, book, shared_monday }
-import ./people
-import ./account
+import ./visits
 
 // This fails if a user can see or change what's another's, or use what's only for staff. It finds
 // each export by itself. The list is of those that are meant for everyone.

@@ -2,19 +2,19 @@
 import tasks
 import server/scenarios { TestClient, checkpoint, kill, start, wait }
 import ../share/slots { Session, Slot }
-import ./canceling { cancel_school, cancellation }
+import ./contacts
 import ./main { play }
-import ./news { story }
-import ./notice_mail { mail_to }
-import ./pledging { EmptyTour, empty_tour, figures, mail_count, pledge, standing }
-import ./posting { edit_tour, post_tour }
+import ./posting
+import ./schedule
 import ./testing/samples { april, march }
+import ./testing/scenes {
+  UsualTour, book, cancel_school, cancellation, edit_tour, empty_tour, figures, leave, mail_count,
+  mail_to, pledge, post_tour, standing, story,
+}
 import ./testing/users { author, edit_profile, signed_in }
 import ./tour { Title }
 import ./tours { Summary }
-import ./visits { book, leave }
-import ./schedule
-import ./contacts
+import ./visits
 
 with scenarios
 
@@ -25,7 +25,7 @@ const new_payee =
 
 test "schools are told of a new listing, and those with a visit of a new payee" {
   play(() => {
-    EmptyTour { id, ada, oak, elm, ash, .. } = empty_tour()
+    UsualTour { id, ada, oak, elm, ash, .. } = empty_tour()
     _ = (oak.send(book(id, 5, :morning)), elm.send(pledge(id, 5, :afternoon, 625)))
     _ = ash.send(book(id, 6, :morning))
     leave(ash, id)
@@ -55,7 +55,7 @@ test "schools are told of a new listing, and those with a visit of a new payee" 
 test "a school is told of 50 such changes on a tour, however many other notices it has" {
   set_time_limit(2m)
   play(() => {
-    EmptyTour { id, ada, oak, .. } = empty_tour()
+    UsualTour { id, ada, oak, .. } = empty_tour()
     _ = oak.send(book(id, 5, :morning))
     for _ in 0..100 {
       edit_tour(ada, id, terms => { terms.costs.fee += 0.01 })
@@ -77,7 +77,7 @@ test "new payment details are told until 90 days after the last day, where the s
   set_time_limit(2m)
   is_late = each(false, true)
   play(() => {
-    EmptyTour { id, oak, .. } = empty_tour()
+    UsualTour { id, oak, .. } = empty_tour()
     _ = oak.send(book(id, 5, :morning))
     july_6 = Date { year: 2027, month: 7, day: 6 }.start_of_day() + 4h
     wait(july_6 + (if is_late { 1m } else { -1m }) - Clock.now())
@@ -91,7 +91,7 @@ test "new payment details are told until 90 days after the last day, where the s
 test "the two kinds share their limit, through a restart, and each school and tour has its own" {
   set_time_limit(2m)
   play(() => {
-    EmptyTour { id, ada, oak, elm, .. } = empty_tour()
+    UsualTour { id, ada, oak, elm, .. } = empty_tour()
     other_id = post_tour(ada)
     _ = (oak.send(book(id, 5, :morning)), oak.send(book(other_id, 5, :morning)))
     for count in 0..25 {
@@ -116,7 +116,7 @@ test "the two kinds share their limit, through a restart, and each school and to
 
 test "a school whose pledge an edit commits or lapses is told of its new listing too" {
   play(() => {
-    EmptyTour { id, ada, oak, elm, .. } = empty_tour()
+    UsualTour { id, ada, oak, elm, .. } = empty_tour()
     _ = (oak.send(pledge(id, 5, :morning, 625)), elm.send(pledge(id, 6, :morning, 625)))
     edit_tour(ada, id, terms => {
       (terms.days, terms.costs.travel) = ([april(5)], 0)
@@ -131,7 +131,7 @@ test "a school whose pledge an edit commits or lapses is told of its new listing
 
 test "on a canceled tour, just the schools that still owe are told of a new payee" {
   play(() => {
-    EmptyTour { id, ada, oak, elm, .. } = empty_tour()
+    UsualTour { id, ada, oak, elm, .. } = empty_tour()
     edit_tour(ada, id, terms => terms.days.push(march(2)))
     _ = oak.send(Server.visits.commit(id, Slot { day: march(2), session: :morning }, 1150))
     _ = elm.send(book(id, 5, :morning))
@@ -145,7 +145,7 @@ test "on a canceled tour, just the schools that still owe are told of a new paye
 test "a school that commits just as the payee changes is told, unless it came afterward" {
   set_time_limit(5m)
   play(() => {
-    EmptyTour { id, ada, oak, elm, .. } = empty_tour()
+    UsualTour { id, ada, oak, elm, .. } = empty_tour()
     _ = oak.send(book(id, 5, :morning))
     simulate(only: [], () => {
       _ = tasks.map_index(2, i => {
@@ -189,7 +189,7 @@ fn deal_of(school: TestClient, id: Str) -> Map<Text, Text> {
   deal
 }
 
-fn Change.make(self, scene: EmptyTour, rival: TestClient, mark: Title) {
+fn Change.make(self, scene: UsualTour, rival: TestClient, mark: Title) {
   match self {
     :listing(fields) => {
       is_tuesday_free = scene.ada.send(Server.schedule.of_tour(scene.id)).days

@@ -2,23 +2,19 @@ import test_tabs { css }
 import server/saved_state
 import server/scenarios { TestClient, checkpoint, kill, start, wait }
 import ../share/slots { Slot }
-import ./main { play }
-import ./news { story }
-import ./notice_mail { mail_to }
-import ./posting { edit_tour, post_tour_for_tomorrow }
-import ./testing/samples { adas_tour, april, march, slot_on }
-import ./testing/users { author, invited, librarian }
-import ./visits { SharedMonday, book, leave, shared_monday, visit_of }
-import ./schedule
-import ./tours
 import ./ledger
+import ./main { play }
+import ./schedule
+import ./testing/samples { adas_tour, april, march, slot_on }
+import ./testing/scenes {
+  SharedMonday, book, cancel_school, cancellation, edit_tour, leave, mail_to,
+  post_tour_for_tomorrow, shared_monday, story, visit_of,
+}
+import ./testing/users { author, invited, librarian }
+import ./tours
+import ./visits
 
 with scenarios
-
-pub fn cancellation(owner: TestClient, id: Str) -> calls.ExportCall<()> {
-  stakes = owner.send(Server.schedule.of_tour(id)).if_canceled else panic("they can't cancel it")
-  Server.canceling.cancel_tour(Seen.of(stakes))
-}
 
 test "an author cancels a visit, and then the tour" with test_tabs {
   play(() => {
@@ -96,10 +92,6 @@ test "a canceled tour's visits are still owed if the clock is set back" {
 }
 
 // ## Held prices
-
-pub fn cancel_school(owner: TestClient, school: TestClient, id: Str) {
-  owner.send(Server.canceling.cancel_visit(id, visit_of(school, id).id))
-}
 
 // The price on each free time, in order.
 fn offers_to(school: TestClient, id: Str) -> List<Text> {

@@ -1,8 +1,8 @@
 import test_tabs { css }
 import server/scenarios { TestClient }
 import ./main { play }
+import ./testing/scenes { SharedMonday, leave, shared_monday }
 import ./testing/users { author, librarian, signed_in }
-import ./visits { SharedMonday, leave, shared_monday }
 
 with scenarios
 

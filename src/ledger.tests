@@ -3,10 +3,11 @@ import server/scenarios { wait }
 import ../share/money { Cost }
 import ./main { play }
 import ./plan { Costs }
-import ./posting { Terms, post_tour }
+import ./posting { Terms }
 import ./testing/samples { april, slot_on, usual_terms }
+import ./testing/scenes { SharedMonday, book, column, leave, post_tour, shared_monday }
 import ./testing/users { author, librarian, signed_in }
-import ./visits { SharedMonday, book, leave, shared_monday }
+import ./visits
 
 with scenarios, test_tabs
 
@@ -46,10 +47,6 @@ test "an author watches their costs get covered, and sees the gap that a withdra
     tab.click("Confirm and save")
     expect tab.texts(css(".figure")) == ["$200"]
   })
-}
-
-fn column(tab: test_tabs.BrowserTab, number: Int) -> List<Text> {
-  tab.texts(css("tbody tr > :nth-child({number})")).filter(text => not text.is_empty())
 }
 
 test "nobody but its author gets a tour's ledger" {

@@ -1,11 +1,10 @@
 // Scenes run the real main on a simulated network, disk and clock.
 import server/rules
 import server/scenarios { kill, start }
-import ./posting { post_tour }
-import ./testing/users { author, librarian }
-import ./visits { book }
-import ./schedule
 import ./contacts
+import ./schedule
+import ./testing/scenes { book, post_tour }
+import ./testing/users { author, librarian }
 
 // Starts the server and runs a scene.
 pub fn play(scene: fn()) { play_with(main, scene) }

@@ -1,12 +1,13 @@
 import test_tabs { css }
 import server/scenarios { wait }
-import ./canceling { cancellation }
 import ./main { play }
-import ./pledging { pledge, taking_back }
-import ./posting { Terms, post_tour_for_tomorrow }
+import ./posting { Terms }
 import ./testing/samples { april, march, usual_terms }
+import ./testing/scenes {
+  SharedMonday, book, cancellation, leave, pledge, post_tour_for_tomorrow, shared_monday,
+  taking_back,
+}
 import ./testing/users { author, librarian }
-import ./visits { SharedMonday, book, leave, shared_monday }
 
 with scenarios, test_tabs
 

@@ -2,21 +2,18 @@ import calls { Edit }
 import test_tabs { css }
 import server/scenarios { TestClient, checkpoint, wait }
 import ../share/money { Usd, dollars }
-import ./canceling { cancellation }
+import ./canceling
 import ./main { play }
-import ./notice_mail { mail_to }
 import ./plan { Costs }
-import ./posting { edit_tour, post_tour }
 import ./profiles { Details }
 import ./roles { Role }
+import ./testing/scenes {
+  SharedMonday, book, cancellation, edit_tour, leave, mail_to, post_tour, shared_monday, story,
+  visit_of,
+}
 import ./testing/users { author, invited, librarian, signed_in }
-import ./visits { SharedMonday, book, leave, shared_monday, visit_of }
 
 with scenarios
-
-pub fn story(reader: TestClient, tour_id: Str) -> List<Text> {
-  reader.send(Server.news.mine_on(tour_id)).map(item => item.text).reversed()
-}
 
 test "a librarian sees each step by which their price fell, and why" with test_tabs {
   play(() => {

@@ -1,25 +1,19 @@
 import test_tabs { css }
 import time { Date }
-import server/scenarios { Checkpoint, checkpoint, last_as_reply, set_peer, wait }
+import server/scenarios { checkpoint, set_peer, wait }
 import ../share/slots { Slot }
-import ./canceling { cancel_school, cancellation }
+import ./canceling
 import ./main { play }
-import ./news { story }
-import ./pledging { EmptyTour, empty_tour, mail_count }
-import ./posting { Terms, edit_tour, post_tour }
+import ./posting { Terms }
 import ./testing/samples { march, usual_terms }
+import ./testing/scenes {
+  SharedMonday, UsualTour, book, cancel_school, cancellation, edit_tour, empty_tour, leave,
+  mail_count, mail_to, post_tour, shared_monday, story, visit_of,
+}
 import ./testing/users { author, disabling, edit_profile, librarian, signed_in }
-import ./visits { SharedMonday, book, leave, shared_monday, visit_of }
+import ./visits
 
 with scenarios
-
-// The lines of the newest mail to them, or no lines if they've had no mail.
-pub fn mail_to(name: Str, since: Checkpoint) -> List<Text> {
-  wait(20s)
-  sent = since.outgoing_calls("MAIL {name}@example.com")
-  if sent.is_empty() { return [] }
-  last_as_reply(sent).body.lines().map(line => Text(line))
-}
 
 test "a booking is mailed to its school and its author, but a fall in price isn't mailed" {
   play(() => {
@@ -54,7 +48,7 @@ test "when one side calls off a visit, the other is mailed" {
 
 test "a disabled school or author is mailed once when the other side calls off a visit" {
   play(() => {
-    (EmptyTour { id, ada, oak, elm, .. }, admin) = (empty_tour(), signed_in("admin"))
+    (UsualTour { id, ada, oak, elm, .. }, admin) = (empty_tour(), signed_in("admin"))
     _ = (oak.send(book(id, 5, :morning)), elm.send(book(id, 6, :morning)))
     ending = Server.canceling.cancel_visit(id, visit_of(oak, id).id)
     wait(20s)

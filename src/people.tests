@@ -1,20 +1,19 @@
-import calls { Edit, ExportCall }
+import calls { Edit }
 import tasks
-import test_tabs { css, open_tab }
+import test_tabs { css }
 import server/scenarios { TestClient, anonymous, becomes_true, checkpoint, wait }
 import ../share/slots { Slot }
-import ./canceling { cancellation }
+import ./contacts
 import ./main { play }
 import ./people
-import ./posting { post_tour, post_tour_for_tomorrow }
 import ./profiles { Details }
 import ./reset
 import ./testing/samples { march }
+import ./testing/scenes { book, cancellation, post_tour, post_tour_for_tomorrow, visit_of }
 import ./testing/users {
   author, disabling, id_of, invited, librarian, mailed_code, set_ada_disabled, signed_in,
 }
-import ./visits { book, visit_of }
-import ./contacts
+import ./visits
 
 test "an admin invites someone as staff, demotes them, and disables them"
     with scenarios, test_tabs {

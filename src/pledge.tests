@@ -1,15 +1,14 @@
 // How pledges lapse.
 import tasks
 import server/scenarios { TestClient, checkpoint, kill, start, wait }
-import ./canceling { cancellation }
 import ./main { play }
-import ./news { story }
-import ./notice_mail { mail_to }
-import ./pledging { EmptyTour, empty_tour, figures, mail_count, pledge, standing, taking_back }
-import ./posting { edit_tour, post_tour }
 import ./testing/samples { april, march, slot_on }
+import ./testing/scenes {
+  UsualTour, book, cancellation, edit_tour, empty_tour, figures, leave, mail_count, mail_to, pledge,
+  post_tour, standing, story, taking_back,
+}
 import ./testing/users { disabling, set_ada_disabled, signed_in }
-import ./visits { book, leave }
+import ./visits
 
 with scenarios
 
@@ -20,7 +19,7 @@ fn has_lapsed(school: TestClient, id: Str, because: Str) -> Bool {
 
 test "a pledge lapses for good when its time is booked or its day is dropped, and says why" {
   play(() => {
-    EmptyTour { id, ada, oak, elm, .. } = empty_tour()
+    UsualTour { id, ada, oak, elm, .. } = empty_tour()
     since = checkpoint()
     for _ in 0..3 {
       _ = oak.send(pledge(id, 5, :morning, 700))
@@ -52,7 +51,7 @@ test "a pledge lapses for good when its time is booked or its day is dropped, an
 test "canceling a tour lapses its pledges, even if it's suspended" {
   is_suspended = each(false, true)
   play(() => {
-    (EmptyTour { id, ada, oak, .. }, admin) = (empty_tour(), signed_in("admin"))
+    (UsualTour { id, ada, oak, .. }, admin) = (empty_tour(), signed_in("admin"))
     _ = oak.send(pledge(id, 5, :morning, 700))
     since = checkpoint()
     if is_suspended { set_ada_disabled(admin, true) }
@@ -67,7 +66,7 @@ test "canceling a tour lapses its pledges, even if it's suspended" {
 test "a school's own commitment replaces its pledge, whether that's waiting or has lapsed" {
   (day, has_run_out) = (each(5, 6), each(false, true))
   play(() => {
-    EmptyTour { id, oak, elm, .. } = empty_tour()
+    UsualTour { id, oak, elm, .. } = empty_tour()
     _ = oak.send(pledge(id, 5, :morning, 700, until: march(1)))
     if has_run_out { wait(24h) }
     _ = oak.send(book(id, day, :full_day))
@@ -81,7 +80,7 @@ test "a school's own commitment replaces its pledge, whether that's waiting or h
 test "a pledge lasts until midnight on its last day, where the schools are" {
   is_late = each(false, true)
   play(() => {
-    EmptyTour { id, oak, elm, ash, .. } = empty_tour()
+    UsualTour { id, oak, elm, ash, .. } = empty_tour()
     expect oak.send(pledge(id, 5, :morning, 775, until: april(5))) fails _
     _ = oak.send(pledge(id, 5, :morning, 775, until: march(10)))
     (since, taking) = (checkpoint(), taking_back(oak, id))
@@ -103,7 +102,7 @@ test "a pledge lasts until midnight on its last day, where the schools are" {
 test "a pledge that has run out isn't committed, and its school hears nothing of what follows" {
   next = each("time booked", "neighbor booked", "costs cut", "day dropped", "tour canceled")
   play(() => {
-    EmptyTour { id, ada, oak, elm, .. } = empty_tour()
+    UsualTour { id, ada, oak, elm, .. } = empty_tour()
     _ = oak.send(pledge(id, 5, :morning, 775, until: march(1)))
     wait(20h)
     match next {
@@ -120,7 +119,7 @@ test "a pledge that has run out isn't committed, and its school hears nothing of
 
 test "all of a disabled school's pledges lapse for good, without a word" {
   play(() => {
-    (EmptyTour { id, ada, oak, elm, ash, fir }, admin) = (empty_tour(), signed_in("admin"))
+    (UsualTour { id, ada, oak, elm, ash, fir }, admin) = (empty_tour(), signed_in("admin"))
     other = post_tour(ada)
     for tour_id in [id, other] {
       _ = oak.send(pledge(tour_id, 5, :morning, 775, until: march(10)))
@@ -149,7 +148,7 @@ test "all of a disabled school's pledges lapse for good, without a word" {
 test "a school that pledges just as it's disabled is left with no pledge" {
   set_time_limit(5m)
   play(() => {
-    (EmptyTour { id, oak, elm, .. }, admin) = (empty_tour(), signed_in("admin"))
+    (UsualTour { id, oak, elm, .. }, admin) = (empty_tour(), signed_in("admin"))
     call = disabling(admin, "Oak", true)
     simulate(only: [], () => {
       replies = tasks.map_index(2, i => {
@@ -165,7 +164,7 @@ test "a school that pledges just as it's disabled is left with no pledge" {
 test "a school that has 100 notices on a tour gets no notice or mail of a lapse" {
   set_time_limit(2m)
   play(() => {
-    EmptyTour { id, ada, oak, .. } = empty_tour()
+    UsualTour { id, ada, oak, .. } = empty_tour()
     since = checkpoint()
     for _ in 0..102 {
       _ = oak.send(pledge(id, 6, :morning, 700))

@@ -1,69 +1,20 @@
-import calls { ExportCall }
 import tasks
-import server/scenarios { Checkpoint, TestClient, anonymous, checkpoint, kill, start, wait }
+import server/scenarios { TestClient, anonymous, checkpoint, kill, start }
 import ../share/slots { Session }
-import ./canceling { cancel_school }
-import ./main { play }
-import ./news { story }
-import ./posting { confirming, edit_tour, post_tour }
-import ./testing/samples { april, march, slot_on }
-import ./testing/users { author, disabling, joined, librarian, set_ada_disabled, signed_in }
-import ./visits { SharedMonday, book, leave, shared_monday, visit_of }
 import ./contacts
 import ./ledger
+import ./main { play }
+import ./news
 import ./schedule
+import ./testing/samples { april, march, slot_on }
+import ./testing/scenes {
+  SharedMonday, UsualTour, book, cancel_school, confirming, edit_tour, empty_tour, figures, leave,
+  mail_count, new_last_day, pledge, pledge_of, shared_monday, standing, story, taking_back,
+  visit_of,
+}
+import ./testing/users { disabling, joined, librarian, set_ada_disabled, signed_in }
 
 with scenarios
-
-// Pledges to a day in April.
-pub fn pledge(
-  tour_id: Str,
-  day: Int,
-  session: Session,
-  limit: Usd,
-  until: Date = march(31),
-) -> ExportCall<Usd?> {
-  Server.pledging.make(tour_id, slot_on(day, session), limit, until)
-}
-
-// Ada's usual tour, with no school on it yet.
-pub data EmptyTour {
-  id: Text,
-  ada: TestClient,
-  oak: TestClient,
-  elm: TestClient,
-  ash: TestClient,
-  fir: TestClient,
-}
-
-pub fn empty_tour() -> EmptyTour {
-  ada = author()
-  (oak, elm, ash, fir) = (librarian("Oak"), librarian("Elm"), librarian("Ash"), librarian("Fir"))
-  EmptyTour { id: post_tour(ada), ada, oak, elm, ash, fir }
-}
-
-// The school's ceiling and price, if it's on the tour.
-pub fn figures(school: TestClient, id: Str) -> (Usd, Usd)? {
-  school.send(Server.visits.mine_on(id)).map(visit => (visit.ceiling, visit.price))
-}
-
-pub fn standing(school: TestClient, id: Str) -> Standing {
-  school.send(Server.pledging.mine_on(id))
-}
-
-pub fn pledge_of(school: TestClient, id: Str) -> OwnPledge {
-  standing(school, id).waiting else panic("that school has no pledge")
-}
-
-pub fn taking_back(school: TestClient, id: Str) -> ExportCall<()> {
-  Server.pledging.take_back(id, pledge_of(school, id).id)
-}
-
-// Changes only the last day of the pledge that the school has now.
-pub fn new_last_day(school: TestClient, id: Str, day: Date) -> ExportCall<Usd?> {
-  was = pledge_of(school, id)
-  Server.pledging.change(id, was.id, was.slot, was.limit, day)
-}
 
 // The three prices in the school's dialog, if it could pledge to that time.
 fn prices(school: TestClient, id: Str, day: Int, session: Session) -> (Usd, Usd, Usd)? {
@@ -75,14 +26,9 @@ fn uncovered(ada: TestClient, id: Str) -> Usd? {
   ada.send(Server.ledger.of_tour(id))?.coverage.uncovered
 }
 
-pub fn mail_count(name: Str, since: Checkpoint) -> Int {
-  wait(20s)
-  since.outgoing_calls("MAIL {name}@example.com").size
-}
-
 test "four schools with $700 each start a tour together, and a withdrawal undoes nothing" {
   play(() => {
-    EmptyTour { id, ada, oak, elm, ash, fir } = empty_tour()
+    UsualTour { id, ada, oak, elm, ash, fir } = empty_tour()
     since = checkpoint()
     expect oak.send(pledge(id, 5, :morning, 700)) is none
     expect elm.send(pledge(id, 5, :afternoon, 700)) is none
@@ -107,7 +53,7 @@ test "four schools with $700 each start a tour together, and a withdrawal undoes
 
 test "part of the pledges go in, and an ordinary commitment then brings in the rest" {
   play(() => {
-    EmptyTour { id, oak, elm, ash, fir, .. } = empty_tour()
+    UsualTour { id, oak, elm, ash, fir, .. } = empty_tour()
     _ = oak.send(pledge(id, 5, :morning, 775))
     _ = ash.send(pledge(id, 6, :morning, 650))
     _ = elm.send(pledge(id, 5, :afternoon, 800))
@@ -127,7 +73,7 @@ test "part of the pledges go in, and an ordinary commitment then brings in the r
 
 test "a cut in the costs brings a group in, at the very cent" {
   play(() => {
-    EmptyTour { id, ada, oak, elm, .. } = empty_tour()
+    UsualTour { id, ada, oak, elm, .. } = empty_tour()
     _ = oak.send(pledge(id, 5, :morning, 700))
     _ = elm.send(pledge(id, 5, :afternoon, 700))
     edit_tour(ada, id, terms => { terms.costs.fee = 325.01 })
@@ -153,7 +99,7 @@ test "an edit that brings a group in is one fall, and only earlier schools hear 
 
 test "a school that's left out over an odd cent follows the group in at once" {
   play(() => {
-    EmptyTour { id, ada, oak, elm, .. } = empty_tour()
+    UsualTour { id, ada, oak, elm, .. } = empty_tour()
     edit_tour(ada, id, terms => { terms.costs.travel = 600.01 })
     _ = oak.send(pledge(id, 5, :morning, 775))
     expect elm.send(pledge(id, 5, :afternoon, 1150.01)) == 1150.01
@@ -185,7 +131,7 @@ test "a pledge counts a held price, and a school that has left twice can't pledg
 
 test "a pledge is refused, with the reason, unless its school could book that time" {
   play(() => {
-    EmptyTour { id, ada, oak, elm, ash, .. } = empty_tour()
+    UsualTour { id, ada, oak, elm, ash, .. } = empty_tour()
     _ = oak.send(book(id, 5, :morning))
     _ = elm.send(pledge(id, 6, :morning, 700))
     free = pledge(id, 5, :afternoon, 700)
@@ -215,7 +161,7 @@ test "a pledge is refused, with the reason, unless its school could book that ti
 test "four schools that pledge at once are all committed, at the same price" {
   set_time_limit(5m)
   play(() => {
-    EmptyTour { id, oak, elm, ash, fir, .. } = empty_tour()
+    UsualTour { id, oak, elm, ash, fir, .. } = empty_tour()
     schools = [oak, elm, ash, fir]
     simulate(only: [], () => {
       replies = tasks.map_index(4, i => {
@@ -232,7 +178,7 @@ test "four schools that pledge at once are all committed, at the same price" {
 test "a group is committed once and whole, even if the server crashes or its disk fails" {
   set_time_limit(5m)
   play(() => {
-    EmptyTour { id, ada, oak, elm, .. } = empty_tour()
+    UsualTour { id, ada, oak, elm, .. } = empty_tour()
     _ = oak.send(pledge(id, 5, :morning, 775))
     pressing = elm.with_header("idempotency-key", "one-press")
     _ = simulate(() => pressing.post_call(pledge(id, 5, :afternoon, 775)))
@@ -244,7 +190,7 @@ test "a group is committed once and whole, even if the server crashes or its dis
 
 test "the three prices leave out the school's own pledge, and count a full day as one school" {
   play(() => {
-    EmptyTour { id, oak, elm, .. } = empty_tour()
+    UsualTour { id, oak, elm, .. } = empty_tour()
     _ = elm.send(pledge(id, 6, :full_day, 1150))
     _ = oak.send(pledge(id, 5, :morning, 700))
     expect prices(oak, id, 5, :afternoon) == (1150, 850, 625)
@@ -255,7 +201,7 @@ test "the three prices leave out the school's own pledge, and count a full day a
 
 // Six half-days share $500 of travel, which leaves two odd cents.
 fn three_days_and_six_schools() -> (Text, List<TestClient>) {
-  EmptyTour { id, ada, oak, elm, ash, fir } = empty_tour()
+  UsualTour { id, ada, oak, elm, ash, fir } = empty_tour()
   edit_tour(ada, id, terms => {
     terms.costs.travel = 500
     terms.days.push(april(7))
@@ -297,7 +243,7 @@ test "no price in a pledge's dialog is rounded up past today's" {
 
 test "a changed pledge goes last, which can move the odd cent" {
   play(() => {
-    EmptyTour { id, ada, oak, elm, .. } = empty_tour()
+    UsualTour { id, ada, oak, elm, .. } = empty_tour()
     edit_tour(ada, id, terms => { terms.costs.travel = 600.01 })
     expect oak.send(pledge(id, 5, :morning, 775)) is none
     expect elm.send(pledge(id, 5, :afternoon, 775.01)) is none
@@ -308,7 +254,7 @@ test "a changed pledge goes last, which can move the odd cent" {
 
 test "a school moves its pledge, and neither an old screen nor another school can touch it" {
   play(() => {
-    EmptyTour { id, ada, oak, elm, .. } = empty_tour()
+    UsualTour { id, ada, oak, elm, .. } = empty_tour()
     _ = (oak.send(pledge(id, 5, :morning, 700)), elm.send(pledge(id, 6, :morning, 700)))
     (old_change, old_taking) = (new_last_day(oak, id, march(9)), taking_back(oak, id))
     first = pledge_of(oak, id)
@@ -335,7 +281,7 @@ test "a school moves its pledge, and neither an old screen nor another school ca
 
 test "a suspended tour keeps its pledges, and once one is committed it can't be taken back" {
   play(() => {
-    (EmptyTour { id, ada, oak, elm, ash, .. }, admin) = (empty_tour(), signed_in("admin"))
+    (UsualTour { id, ada, oak, elm, ash, .. }, admin) = (empty_tour(), signed_in("admin"))
     _ = (oak.send(pledge(id, 5, :morning, 812.34)), ash.send(pledge(id, 6, :morning, 625)))
     (old_change, old_taking) = (new_last_day(oak, id, march(9)), taking_back(oak, id))
     expect [ada, oak].all(it => it.send(Server.contacts.on_tour(id)).is_empty())
@@ -362,7 +308,7 @@ test "a suspended tour keeps its pledges, and once one is committed it can't be 
 test "a pledge that's taken back just as its group fills is either taken back or committed" {
   set_time_limit(5m)
   play(() => {
-    EmptyTour { id, oak, elm, .. } = empty_tour()
+    UsualTour { id, oak, elm, .. } = empty_tour()
     _ = oak.send(pledge(id, 5, :morning, 775))
     taking = taking_back(oak, id)
     simulate(only: [], () => {
@@ -381,7 +327,7 @@ test "a pledge that's taken back just as its group fills is either taken back or
 test "a cut that's made just as its author is disabled commits its group, or isn't saved" {
   set_time_limit(5m)
   play(() => {
-    (EmptyTour { id, ada, oak, .. }, admin) = (empty_tour(), signed_in("admin"))
+    (UsualTour { id, ada, oak, .. }, admin) = (empty_tour(), signed_in("admin"))
     _ = oak.send(pledge(id, 5, :morning, 700))
     cut = confirming(ada, id, terms => { terms.costs.travel = 0 })
     call = disabling(admin, "Ada", true)

@@ -1,45 +1,18 @@
-import calls { ExportCall }
 import test_tabs { BrowserTab, css, open_blank_tab }
-import server/scenarios { TestClient, anonymous, wait }
+import server/scenarios { anonymous, wait }
 import ../share/slots { Slot }
-import ./canceling { cancellation }
 import ./main { play }
+import ./schedule
 import ./testing/samples { april, march, usual_terms }
+import ./testing/scenes {
+  book, cancellation, edit_tour, post_tour, post_tour_for_tomorrow, visit_of,
+}
 import ./testing/users { author, joined, librarian, sign_in_by_form }
 import ./tour { Cover }
-import ./visits { book, visit_of }
 import ./tours
-import ./schedule
 import ./visits
 
 with scenarios
-
-pub fn post_tour(owner: TestClient) -> Text {
-  owner.send(Server.posting.post(usual_terms(), :eastern))
-}
-
-// What the tour's form would send.
-pub fn edit_of(owner: TestClient, id: Str, change: fn(edit Terms)) -> Edit<Terms> {
-  saved = owner.send(Server.posting.terms_of(id))
-  var edited = copy saved
-  change(edit edited)
-  Edit.of(saved, edited)
-}
-
-// Looks at an edit's figures, and gives the call that confirms them.
-pub fn confirming(owner: TestClient, id: Str, change: fn(edit Terms)) -> ExportCall<Terms> {
-  typed = edit_of(owner, id, change)
-  Server.posting.update(id, typed, owner.send(Server.posting.preview_edit(id, typed)))
-}
-
-pub fn edit_tour(owner: TestClient, id: Str, change: fn(edit Terms)) {
-  _ = owner.send(confirming(owner, id, change))
-}
-
-// Its first day begins 20 hours into the scene, and its second and last day ends after 68.
-pub fn post_tour_for_tomorrow(owner: TestClient) -> Text {
-  owner.send(Server.posting.post(Terms { ..usual_terms(), days: [march(2), march(3)] }, :eastern))
-}
 
 test "only an author posts a tour, and only they can edit it" {
   play(() => {

@@ -4,27 +4,20 @@ import test_tabs { BrowserTab, css }
 import server/scenarios {
   StoredRow, TestClient, anonymous, checkpoint, kill, start, stored_rows, wait,
 }
-import ./canceling { cancellation }
 import ./main { play }
-import ./news { story }
-import ./pledging { EmptyTour, empty_tour, mail_count, new_last_day, pledge, standing, taking_back }
-import ./posting { Terms, confirming, edit_of, edit_tour, post_tour }
+import ./posting { Terms }
 import ./profiles { Details }
 import ./state { UserName }
 import ./testing/samples { april, march, slot_on, usual_terms }
+import ./testing/scenes {
+  UsualTour, book, cancellation, column, confirming, edit_of, edit_tour, empty_tour, leave,
+  mail_count, new_last_day, pledge, post_tour, shares_of, standing, story, taking_back,
+  three_schools, visit_of,
+}
 import ./testing/users { author, librarian, signed_in }
-import ./visits { book, leave, visit_of }
+import ./visits
 
 with scenarios
-
-// Ada's usual tour, on which Oak and Elm share Monday at $675, and Ash has Tuesday morning at $750.
-fn three_schools() -> EmptyTour {
-  scene = empty_tour()
-  _ = scene.oak.send(book(scene.id, 5, :morning))
-  _ = scene.elm.send(book(scene.id, 5, :afternoon))
-  _ = scene.ash.send(book(scene.id, 6, :morning))
-  scene
-}
 
 fn look(owner: TestClient, id: Str, change: fn(edit Terms)) -> Preview {
   owner.send(Server.posting.preview_edit(id, edit_of(owner, id, change)))
@@ -38,7 +31,7 @@ fn Preview.amounts(self) -> (List<Usd>, Usd, Usd, Usd) {
 
 test "an author is shown what new costs would do, to the cent" {
   play(() => {
-    EmptyTour { id, ada, .. } = three_schools()
+    UsualTour { id, ada, .. } = three_schools()
     slip = look(ada, id, terms => { terms.costs.fee = 40 })
     expect slip.amounts() == ([315, 315, 390], 1020, 0, 1080)
     expect (slip.before.coverage.owed, slip.before.coverage.uncovered) == (2100, 0)
@@ -66,7 +59,7 @@ test "an author is shown what new costs would do, to the cent" {
 
 test "after a withdrawal, a cut that only closes the author's gap shows no falls" {
   play(() => {
-    EmptyTour { id, ada, elm, .. } = three_schools()
+    UsualTour { id, ada, elm, .. } = three_schools()
     leave(elm, id)
     shown = look(ada, id, terms => { terms.costs.fee = 300 })
     expect shown.before.coverage.uncovered == 275 and shown.amounts() == ([675, 750], 1425, 75, 0)
@@ -75,7 +68,7 @@ test "after a withdrawal, a cut that only closes the author's gap shows no falls
 
 test "dropping a day shows the pledges that it would lapse, but not one that has run out" {
   play(() => {
-    EmptyTour { id, ada, oak, elm, ash, fir } = empty_tour()
+    UsualTour { id, ada, oak, elm, ash, fir } = empty_tour()
     _ = elm.send(pledge(id, 6, :afternoon, 625))
     _ = fir.send(pledge(id, 6, :morning, 625, until: march(1)))
     _ = oak.send(pledge(id, 5, :morning, 625))
@@ -92,7 +85,7 @@ test "dropping a day shows the pledges that it would lapse, but not one that has
 
 test "any cut names the pledges that keep their day, and no other edit does" {
   play(() => {
-    EmptyTour { id, ada, oak, elm, .. } = empty_tour()
+    UsualTour { id, ada, oak, elm, .. } = empty_tour()
     _ = (elm.send(pledge(id, 6, :morning, 625)), oak.send(pledge(id, 5, :morning, 625)))
     cuts = [
       look(ada, id, terms => { terms.costs.fee = 399.99 }),
@@ -111,7 +104,7 @@ test "any cut names the pledges that keep their day, and no other edit does" {
 
 test "there are no figures for an edit that keeps the costs and days, or would be refused" {
   play(() => {
-    EmptyTour { id, ada, .. } = three_schools()
+    UsualTour { id, ada, .. } = three_schools()
     retitled = edit_of(ada, id, terms => {
       (terms.listing.title, terms.days) = ("Star Stew", [april(6), april(5)])
     })
@@ -131,7 +124,7 @@ test "there are no figures for an edit that keeps the costs and days, or would b
 
 test "nobody but its author is shown the figures for an edit of a tour" {
   play(() => {
-    EmptyTour { id, ada, oak, .. } = three_schools()
+    UsualTour { id, ada, oak, .. } = three_schools()
     asking = Server.posting.preview_edit(id, edit_of(ada, id, terms => { terms.costs.fee = 375 }))
     for other in [oak, author("Bea"), signed_in("admin")] {
       expect other.send(asking) fails e and e.message == "Only this tour's author can do that."
@@ -147,7 +140,7 @@ fn saved_terms(owner: TestClient, id: Str) -> Terms { owner.send(Server.posting.
 
 test "new costs or days aren't saved with no figures, or with those of another edit" {
   play(() => {
-    EmptyTour { id, ada, .. } = empty_tour()
+    UsualTour { id, ada, .. } = empty_tour()
     changes = [
       edit_of(ada, id, terms => { terms.costs.fee = 40 }),
       edit_of(ada, id, terms => { terms.costs.travel = 600.01 }),
@@ -180,7 +173,7 @@ test "a confirmation is refused just when something that was shown has changed" 
   )
 
   play(() => {
-    EmptyTour { id, ada, oak, elm, ash, fir } = empty_tour()
+    UsualTour { id, ada, oak, elm, ash, fir } = empty_tour()
     _ = oak.send(book(id, 5, :morning))
     _ = elm.send(pledge(id, 6, :morning, 625, until: march(1)))
     dropping = confirming(ada, id, terms => { terms.days = [april(5)] })
@@ -209,7 +202,7 @@ test "a confirmation is refused just when something that was shown has changed" 
 test "when a school commits just as a cut is confirmed, the cut comes first or isn't saved" {
   set_time_limit(5m)
   play(() => {
-    EmptyTour { id, ada, fir, .. } = three_schools()
+    UsualTour { id, ada, fir, .. } = three_schools()
     cut = confirming(ada, id, terms => { terms.costs.fee = 375 })
     simulate(only: [], () => {
       replies = tasks.map_index(2, i => {
@@ -234,10 +227,6 @@ fn try_fee(owner: TestClient, id: Str, fee: Str) -> BrowserTab {
   tab
 }
 
-fn column(tab: BrowserTab, number: Int) -> List<Text> {
-  tab.texts(css("tbody tr > :nth-child({number})")).filter(text => not text.is_empty())
-}
-
 fn totals(tab: BrowserTab) -> List<Text> { tab.texts(css(".totals div")) }
 
 fn falls_of(amount: Str) -> List<Text> {
@@ -246,7 +235,7 @@ fn falls_of(amount: Str) -> List<Text> {
 
 test "an author sees a slip in the fee, goes back, and confirms the right one" with test_tabs {
   play(() => {
-    EmptyTour { id, ada, oak, elm, ash, .. } = three_schools()
+    UsualTour { id, ada, oak, elm, ash, .. } = three_schools()
     wait(20s)
     (told, since) = ([oak, elm, ash].map(it => story(it, id)), checkpoint())
     tab = try_fee(ada, id, "40")
@@ -281,7 +270,7 @@ test "an author sees a slip in the fee, goes back, and confirms the right one" w
 
 test "looking at an edit changes nothing and sends nothing" with test_tabs {
   play(() => {
-    EmptyTour { id, ada, fir, .. } = three_schools()
+    UsualTour { id, ada, fir, .. } = three_schools()
     edit_tour(ada, id, terms => terms.days.push(april(7)))
     _ = fir.send(pledge(id, 7, :morning, 600))
     wait(1m)
@@ -304,7 +293,7 @@ fn rows_but_sessions() -> List<StoredRow> {
 
 test "a higher fee has no warning of falls, and is only announced once confirmed" with test_tabs {
   play(() => {
-    EmptyTour { id, ada, oak, elm, ash, .. } = three_schools()
+    UsualTour { id, ada, oak, elm, ash, .. } = three_schools()
     tab = try_fee(ada, id, "450")
     expect column(tab, 3) == ["$675", "$675", "$750"] and tab.count(css(".falls, .unknown")) == 0
     expect totals(tab) == ["Schools owe you $2,100 → $2,100", "Left uncovered $0 → $150"]
@@ -316,7 +305,7 @@ test "a higher fee has no warning of falls, and is only announced once confirmed
 
 test "each cost that changes is shown, down to a cent" with test_tabs {
   play(() => {
-    EmptyTour { id, ada, .. } = three_schools()
+    UsualTour { id, ada, .. } = three_schools()
     tab = ada.open_tab("/tours/{id}/edit")
     tab.type("Travel, round trip", "300")
     tab.type("Lodging per night", "300")
@@ -338,7 +327,7 @@ test "each cost that changes is shown, down to a cent" with test_tabs {
 
 test "a day is added, and a pledge to it only lapses once dropping it is confirmed" with test_tabs {
   play(() => {
-    EmptyTour { id, ada, fir, .. } = three_schools()
+    UsualTour { id, ada, fir, .. } = three_schools()
     tab = ada.open_tab("/tours/{id}/edit")
     tab.click("Wed, Apr 7")
     tab.click("Save changes")
@@ -372,7 +361,7 @@ test "a day is added, and a pledge to it only lapses once dropping it is confirm
 test "a cut reads the same whether or not it would commit a pledge" with test_tabs {
   limit: Usd = each(699.99, 700)
   play(() => {
-    EmptyTour { id, ada, oak, elm, fir, .. } = empty_tour()
+    UsualTour { id, ada, oak, elm, fir, .. } = empty_tour()
     _ = (oak.send(book(id, 5, :morning)), elm.send(book(id, 5, :afternoon)))
     expect fir.send(pledge(id, 6, :morning, limit)) is none
     tab = try_fee(ada, id, "350")
@@ -384,16 +373,10 @@ test "a cut reads the same whether or not it would commit a pledge" with test_ta
   })
 }
 
-pub fn shares_of(before: Str, after: Str) -> List<Text> {
-  [
-    "If they all joined, their shares would total {before} at the old costs, and {after} at the new.",
-  ]
-}
-
 test "a slip in the fee shows what's at stake, though the schools have only pledged"
     with test_tabs {
   play(() => {
-    EmptyTour { id, ada, oak, elm, ash, .. } = empty_tour()
+    UsualTour { id, ada, oak, elm, ash, .. } = empty_tour()
     _ = (oak.send(pledge(id, 5, :morning, 625)), elm.send(pledge(id, 5, :afternoon, 625)))
     _ = ash.send(pledge(id, 6, :morning, 700))
     tab = try_fee(ada, id, "40")
@@ -415,7 +398,7 @@ test "a slip in the fee shows what's at stake, though the schools have only pled
 
 test "a pledge's share reads the same whether or not the cut would commit it" with test_tabs {
   play(() => {
-    EmptyTour { ada, oak, elm, .. } = empty_tour()
+    UsualTour { ada, oak, elm, .. } = empty_tour()
     var dialogs = List<List<Text>>()
     cases: List<(Usd, Usd?)> = [(625, none), (760, 750)]
     for (limit, booked_at) in cases {
@@ -437,7 +420,7 @@ test "a pledge's share reads the same whether or not the cut would commit it" wi
 
 test "a title alone is saved at once, and a refusal comes at once" with test_tabs {
   play(() => {
-    EmptyTour { id, ada, .. } = three_schools()
+    UsualTour { id, ada, .. } = three_schools()
     tab = ada.open_tab("/tours/{id}/edit")
     tab.click("Mon, Apr 5")
     tab.click("Save changes")
@@ -454,7 +437,7 @@ test "a title alone is saved at once, and a refusal comes at once" with test_tab
 test "a title waits with its fee, and neither is saved if the tour is canceled" with test_tabs {
   is_canceled = each(false, true)
   play(() => {
-    (EmptyTour { id, ada, .. }, admin) = (three_schools(), signed_in("admin"))
+    (UsualTour { id, ada, .. }, admin) = (three_schools(), signed_in("admin"))
     tab = ada.open_tab("/tours/{id}/edit")
     tab.type("Title", "Star Stew")
     tab.type("Fee per half-day", "375")
@@ -473,7 +456,7 @@ test "if a school commits meanwhile, nothing is saved, and the new figures are s
     with test_tabs {
   pause = each(0s, 15s)  // The longer one lets the page hear of the school first.
   play(() => {
-    EmptyTour { id, ada, fir, .. } = three_schools()
+    UsualTour { id, ada, fir, .. } = three_schools()
     tab = try_fee(ada, id, "375")
     expect fir.send(book(id, 6, :afternoon)) == 625
     wait(pause)
@@ -493,7 +476,7 @@ test "if a school commits meanwhile, nothing is saved, and the new figures are s
 
 test "pressing Enter twice, or Save twice, confirms nothing" with test_tabs {
   play(() => {
-    EmptyTour { id, ada, .. } = three_schools()
+    UsualTour { id, ada, .. } = three_schools()
     tab = ada.open_tab("/tours/{id}/edit")
     tab.type("Fee per half-day", "40")
     tab.press_in("Fee per half-day", "enter")
@@ -508,7 +491,7 @@ test "pressing Enter twice, or Save twice, confirms nothing" with test_tabs {
 
 test "a confirmation whose reply is lost is saved once, and isn't asked for again" with test_tabs {
   play(() => {
-    EmptyTour { id, ada, ash, .. } = three_schools()
+    UsualTour { id, ada, ash, .. } = three_schools()
     tab = try_fee(ada, id, "375")
     tab.set_network(:lost_reply(1))
     tab.click("Confirm and save")
@@ -522,7 +505,7 @@ test "a confirmation whose reply is lost is saved once, and isn't asked for agai
 test "after an edit in another tab, saving again gives the figures with both" with test_tabs {
   (is_looking, pause) = (each(true, false), each(0s, 15s))
   play(() => {
-    EmptyTour { id, ada, .. } = three_schools()
+    UsualTour { id, ada, .. } = three_schools()
     tab = try_fee(ada, id, "375")
     if not is_looking { tab.click("Go back") }
     edit_tour(ada, id, terms => { terms.costs.travel = 300 })

@@ -1,12 +1,11 @@
 import test_tabs { css }
 import server/scenarios { TestClient }
 import ./main { play }
-import ./pledging { pledge, taking_back }
-import ./posting { Terms, post_tour }
+import ./posting { Terms }
 import ./testing/samples { usual_terms }
+import ./testing/scenes { SharedMonday, book, leave, pledge, post_tour, shared_monday, taking_back }
 import ./testing/users { author, edit_profile, joined, librarian, with_profile }
 import ./tour { Listing }
-import ./visits { SharedMonday, book, leave, shared_monday }
 
 test "a newcomer says who they are, and can correct it" with scenarios, test_tabs {
   play(() => {

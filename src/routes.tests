@@ -9,13 +9,13 @@ import ./canceling { Stakes }
 import ./coverage { Booked, Cents, Model, School, TourDay }
 import ./group { subsets }
 import ./main { play }
-import ./pledging { Standing, pledge, standing }
-import ./posting { Terms, edit_of, edit_tour, post_tour }
-import ./preview { Preview, shares_of }
+import ./pledging { Standing }
+import ./posting { Terms }
+import ./preview { Preview }
 import ./testing/samples { april, march, usual_terms }
+import ./testing/scenes { book, edit_of, edit_tour, pledge, post_tour, shares_of, standing }
 import ./testing/users { author, disabling, edit_profile, librarian, set_ada_disabled, signed_in }
 import ./tour { Title }
-import ./visits { book }
 
 // `spare` is how many cents the accepted price is above the true one.
 data Request { school: School, day: TourDay, session: Session, spare: Int } where -1 <= spare <= 2

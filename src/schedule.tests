@@ -1,11 +1,12 @@
 import test_tabs { css, open_tab }
 import server/scenarios { anonymous, becomes_true, wait }
 import ./main { play }
-import ./pledging { EmptyTour, empty_tour, figures, pledge, pledge_of, standing }
-import ./posting { post_tour, post_tour_for_tomorrow }
 import ./testing/samples { april, march, slot_on }
+import ./testing/scenes {
+  SharedMonday, UsualTour, book, empty_tour, figures, leave, pledge, pledge_of, post_tour,
+  post_tour_for_tomorrow, shared_monday, standing, visit_of,
+}
 import ./testing/users { author, join_by_form, librarian, set_ada_disabled, signed_in }
-import ./visits { SharedMonday, book, leave, shared_monday, visit_of }
 
 with scenarios, test_tabs
 
@@ -134,7 +135,7 @@ test "someone who follows an invitation joins, names their school, and is back a
 test "everyone sees who has pledged to which time, and only its school sees its terms" {
   set_time_limit(2m)
   play(() => {
-    (EmptyTour { id, ada, oak, elm, ash, fir }, admin) = (empty_tour(), signed_in("admin"))
+    (UsualTour { id, ada, oak, elm, ash, fir }, admin) = (empty_tour(), signed_in("admin"))
     _ = elm.send(pledge(id, 5, :afternoon, 650))
     _ = oak.send(pledge(id, 5, :morning, 812.34, until: march(17)))
     _ = ash.send(pledge(id, 6, :full_day, 1150, until: march(1)))
@@ -173,7 +174,7 @@ test "everyone sees who has pledged to which time, and only its school sees its 
 
 test "a suspended tour still shows its pledges, and a librarian can take one back" {
   play(() => {
-    EmptyTour { id, oak, .. } = empty_tour()
+    UsualTour { id, oak, .. } = empty_tour()
     _ = oak.send(pledge(id, 5, :morning, 700))
     set_ada_disabled(signed_in("admin"), true)
     tab = oak.open_tab("/tours/{id}")
@@ -190,7 +191,7 @@ const last_day_field = "Last day to wait, Eastern time"
 
 test "a librarian sees three prices, is refused too low a limit, and completes a group" {
   play(() => {
-    EmptyTour { id, oak, elm, ash, fir, .. } = empty_tour()
+    UsualTour { id, oak, elm, ash, fir, .. } = empty_tour()
     _ = oak.send(pledge(id, 5, :morning, 700))
     _ = elm.send(pledge(id, 5, :afternoon, 700))
     (tab, oaks) = (fir.open_tab("/tours/{id}"), oak.open_tab("/tours/{id}"))
@@ -219,7 +220,7 @@ test "a librarian sees three prices, is refused too low a limit, and completes a
 
 test "a librarian pledges once, whatever the network does, and then changes and moves it" {
   play(() => {
-    EmptyTour { id, oak, .. } = empty_tour()
+    UsualTour { id, oak, .. } = empty_tour()
     tab = oak.open_tab("/tours/{id}")
     tab.click("Morning on Tue, Apr 6, $1,150")
     tab.click("Pledge instead")
@@ -250,7 +251,7 @@ test "a librarian pledges once, whatever the network does, and then changes and 
 
 test "a time that another school has pledged to can be booked, but not pledged to" {
   play(() => {
-    EmptyTour { id, oak, elm, .. } = empty_tour()
+    UsualTour { id, oak, elm, .. } = empty_tour()
     tab = elm.open_tab("/tours/{id}")
     tab.click("Full day on Mon, Apr 5, $1,550")
     tab.click("Pledge instead")
@@ -270,7 +271,7 @@ test "a time that another school has pledged to can be booked, but not pledged t
 test "a slow change or taking back is refused if the pledge is committed on the way" {
   is_change = each(false, true)
   play(() => {
-    EmptyTour { id, oak, elm, .. } = empty_tour()
+    UsualTour { id, oak, elm, .. } = empty_tour()
     _ = oak.send(pledge(id, 5, :morning, 812.34))
     tab = oak.open_tab("/tours/{id}")
     if is_change { tab.click("Change pledge") }

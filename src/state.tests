@@ -6,7 +6,6 @@ import ../share/slots { Slot }
 import ./plan { Costs, Visit }
 import ./pledge { Pledge }
 import ./testing/samples { adas_tour, april, empty_plan, pledge_by, slot_on }
-import ./tour { Listing }
 
 fn oaks_notice(text: Str) -> Private<Notice> {
   Private("oak", Notice { at: Moment.epoch(), text, price: none })

@@ -1,10 +1,10 @@
 import test_tabs { css, open_tab }
 import server/scenarios
 import ./main { play }
-import ./posting { Terms, post_tour }
+import ./posting { Terms }
 import ./testing/samples { april, usual_terms }
+import ./testing/scenes { SharedMonday, post_tour, shared_monday }
 import ./testing/users { author, librarian, sign_in_by_form }
-import ./visits { SharedMonday, shared_monday }
 
 with scenarios, test_tabs
 

@@ -1,41 +1,17 @@
-import calls { ExportCall }
 import tasks
 import test_tabs { css }
-import server/scenarios { TestClient, anonymous, becomes_true, kill, start, wait }
+import server/scenarios { anonymous, becomes_true, kill, start, wait }
 import ../share/slots { Session }
+import ./canceling
 import ./main { play }
-import ./posting { edit_tour, post_tour, post_tour_for_tomorrow }
 import ./testing/samples { april, march, slot_on }
+import ./testing/scenes {
+  SharedMonday, book, edit_tour, leave, post_tour, post_tour_for_tomorrow, shared_monday, visit_of,
+}
 import ./testing/users { author, joined, librarian }
 import ./tour { Title }
-import ./canceling
 
 with scenarios
-
-// Commits to a day in April, whatever it costs.
-pub fn book(tour_id: Str, day: Int, session: Session) -> ExportCall<Usd> {
-  Server.visits.commit(tour_id, slot_on(day, session), 9999)
-}
-
-pub fn visit_of(school: TestClient, tour_id: Str) -> OwnVisit {
-  school.send(Server.visits.mine_on(tour_id)) else panic("that school isn't on the tour")
-}
-
-pub fn leave(school: TestClient, tour_id: Str) {
-  school.send(Server.visits.withdraw(tour_id, visit_of(school, tour_id).id))
-}
-
-// Ada's usual tour, on which Oak has Monday morning at $1,150, and then Elm takes the afternoon.
-// That brings both to $775.
-pub data SharedMonday { id: Text, ada: TestClient, oak: TestClient, elm: TestClient }
-
-pub fn shared_monday() -> SharedMonday {
-  (ada, oak, elm) = (author(), librarian("Oak"), librarian("Elm"))
-  id = post_tour(ada)
-  expect oak.send(book(id, 5, :morning)) == 1150
-  expect elm.send(book(id, 5, :afternoon)) == 775
-  SharedMonday { id, ada, oak, elm }
-}
 
 test "a price stays down through a withdrawal, higher costs and a restart" {
   play(() => {
