@@ -9,7 +9,7 @@ import ./people
 import ./posting
 import ./profiles { Details }
 import ./state { ShortText }
-import ./testing/samples { march, slot_on }
+import ./testing/samples { april, march, slot_on }
 import ./testing/scenes {
   SharedMonday, book, cancel_school, edit_of, edit_tour, new_last_day, pledge, post_tour,
   shared_monday, taking_back,
@@ -64,7 +64,7 @@ test "a school's phone number is hidden from all but its author" with scenarios 
       () => set_phone(oak, saved, "555-0199"),
     )
 
-    expect ash.send(pledge(id, 6, :morning, 700)) is none
+    expect ash.send(pledge(id, april(6), :morning, 700)) is none
   })
 }
 
@@ -103,10 +103,10 @@ test "a school's price and ceiling are hidden from all but its author" with scen
     )
 
     // Elm shares Oak's day, and Ash is refused both Oak's time and too low a price.
-    expect elm.send(book(id, 5, :afternoon)) == 775
-    expect ash.send(book(id, 5, :morning)) fails _
+    expect elm.send(book(id, april(5), :afternoon)) == 775
+    expect ash.send(book(id, april(5), :morning)) fails _
     expect ash.send(Server.visits.commit(id, slot_on(6, :morning), 1)) fails _
-    expect ash.send(pledge(id, 6, :morning, 700)) is none
+    expect ash.send(pledge(id, april(6), :morning, 700)) is none
   })
 }
 
@@ -124,7 +124,7 @@ test "a held price is hidden from all but its school and the author" with scenar
 
     cancel_school(ada, oak, id)
     expect elm.send(Server.visits.commit(id, slot_on(5, :morning), 1)) fails _
-    expect elm.send(pledge(id, 5, :morning, 700)) is none
+    expect elm.send(pledge(id, april(5), :morning, 700)) is none
     expect elm.send(new_last_day(elm, id, march(9))) is none
     elm.send(taking_back(elm, id))
     expect elm.send(Server.visits.withdraw(id, "none")) fails _
@@ -139,13 +139,13 @@ test "a pledge's limit and last day are hidden from all but its school" with sce
     _ = worlds.secretly_either(
       owner: oak,
       outsiders: [ada, elm, signed_in("admin")],
-      () => oak.post_call(pledge(id, 5, :morning, 812.34, until: march(17))),
-      () => oak.post_call(pledge(id, 5, :morning, 798.76, until: march(23))),
+      () => oak.post_call(pledge(id, april(5), :morning, 812.34, until: march(17))),
+      () => oak.post_call(pledge(id, april(5), :morning, 798.76, until: march(23))),
     )
 
     // Elm is refused Oak's time, and then waits beside it.
-    expect elm.send(pledge(id, 5, :full_day, 1550)) fails _
-    expect elm.send(pledge(id, 5, :afternoon, 700)) is none
+    expect elm.send(pledge(id, april(5), :full_day, 1550)) fails _
+    expect elm.send(pledge(id, april(5), :afternoon, 700)) is none
     expect elm.send(new_last_day(elm, id, march(9))) is none
     elm.send(taking_back(elm, id))
   })
@@ -160,8 +160,8 @@ test "an author can't find a pledge's limit by looking at edits" with scenarios 
     _ = worlds.secretly_either(
       owner: oak,
       outsiders: [ada],
-      () => oak.post_call(pledge(id, 5, :morning, 812.34)),
-      () => oak.post_call(pledge(id, 5, :morning, 798.76)),
+      () => oak.post_call(pledge(id, april(5), :morning, 812.34)),
+      () => oak.post_call(pledge(id, april(5), :morning, 798.76)),
     )
 
     fees: List<Cost> = [0, 48.76, 50, 62.34, 62.35, 450]
@@ -176,7 +176,7 @@ test "an author can't find a pledge's limit by looking at edits" with scenarios 
 // Afterward the tour has its usual costs, and only the school's own figures show the discount.
 fn book_during_discount(owner: TestClient, school: TestClient, id: Str, travel: Cost) -> Reply {
   edit_tour(owner, id, terms => { terms.costs.travel = travel })
-  reply = school.post_call(book(id, 5, :morning))
+  reply = school.post_call(book(id, april(5), :morning))
   edit_tour(owner, id, terms => { terms.costs.travel = 600 })
   reply
 }
@@ -193,12 +193,12 @@ fn set_up_users(name: Str) -> Customer {
   (writer, school) = (author(name), librarian("school-{name}"))
   tour_id = post_tour(writer)
   edit_tour(writer, tour_id, terms => { terms.costs.travel = 500 })
-  _ = school.send(book(tour_id, 5, :morning))
+  _ = school.send(book(tour_id, april(5), :morning))
   pledged_id = post_tour(writer)
-  _ = school.send(pledge(pledged_id, 5, :full_day, 1200))
+  _ = school.send(pledge(pledged_id, april(5), :full_day, 1200))
   _ = school.send(new_last_day(school, pledged_id, march(9)))
   school.send(taking_back(school, pledged_id))
-  _ = school.send(pledge(pledged_id, 5, :morning, 700))
+  _ = school.send(pledge(pledged_id, april(5), :morning, 700))
   _ = school.send(new_last_day(school, pledged_id, march(9)))
 
   // This shows the test a call that works. It ends the school's session, so they sign in again.

@@ -1,7 +1,7 @@
 // What schools are told when an author changes what they're buying, or whom they pay.
 import tasks
 import server/scenarios { TestClient, checkpoint, kill, start, wait }
-import ../share/slots { Session, Slot }
+import ../share/slots { Session }
 import ./contacts
 import ./main { play }
 import ./posting
@@ -14,7 +14,6 @@ import ./testing/scenes {
 import ./testing/users { author, edit_profile, signed_in }
 import ./tour { Title }
 import ./tours { Summary }
-import ./visits
 
 with scenarios
 
@@ -26,8 +25,8 @@ const new_payee =
 test "schools are told of a new listing, and those with a visit of a new payee" {
   play(() => {
     UsualTour { id, ada, oak, elm, ash, .. } = empty_tour()
-    _ = (oak.send(book(id, 5, :morning)), elm.send(pledge(id, 5, :afternoon, 625)))
-    _ = ash.send(book(id, 6, :morning))
+    _ = (oak.send(book(id, april(5), :morning)), elm.send(pledge(id, april(5), :afternoon, 625)))
+    _ = ash.send(book(id, april(6), :morning))
     leave(ash, id)
     wait(20s)
     (had, since) = ([oak, elm, ash].map(it => story(it, id)), checkpoint())
@@ -56,7 +55,7 @@ test "a school is told of 50 such changes on a tour, however many other notices 
   set_time_limit(2m)
   play(() => {
     UsualTour { id, ada, oak, .. } = empty_tour()
-    _ = oak.send(book(id, 5, :morning))
+    _ = oak.send(book(id, april(5), :morning))
     for _ in 0..100 {
       edit_tour(ada, id, terms => { terms.costs.fee += 0.01 })
     }
@@ -78,7 +77,7 @@ test "new payment details are told until 90 days after the last day, where the s
   is_late = each(false, true)
   play(() => {
     UsualTour { id, oak, .. } = empty_tour()
-    _ = oak.send(book(id, 5, :morning))
+    _ = oak.send(book(id, april(5), :morning))
     july_6 = Date { year: 2027, month: 7, day: 6 }.start_of_day() + 4h
     wait(july_6 + (if is_late { 1m } else { -1m }) - Clock.now())
     since = checkpoint()
@@ -93,7 +92,7 @@ test "the two kinds share their limit, through a restart, and each school and to
   play(() => {
     UsualTour { id, ada, oak, elm, .. } = empty_tour()
     other_id = post_tour(ada)
-    _ = (oak.send(book(id, 5, :morning)), oak.send(book(other_id, 5, :morning)))
+    _ = (oak.send(book(id, april(5), :morning)), oak.send(book(other_id, april(5), :morning)))
     for count in 0..25 {
       edit_tour(ada, id, terms => { terms.listing.title = "Soup {count}" })
       edit_profile(ada, it => { it.address = "{count} Inkwell Road" })
@@ -101,7 +100,7 @@ test "the two kinds share their limit, through a restart, and each school and to
 
     kill()
     start([])
-    _ = elm.send(pledge(id, 6, :morning, 625))
+    _ = elm.send(pledge(id, april(6), :morning, 625))
     edit_tour(ada, id, terms => { terms.listing.region = "Catskills" })
     edit_profile(ada, it => { it.notes = "Pay by check." })
     expect [story(oak, id), story(oak, other_id), story(elm, id)].map(it => it.size) == [51, 27, 1]
@@ -117,7 +116,10 @@ test "the two kinds share their limit, through a restart, and each school and to
 test "a school whose pledge an edit commits or lapses is told of its new listing too" {
   play(() => {
     UsualTour { id, ada, oak, elm, .. } = empty_tour()
-    _ = (oak.send(pledge(id, 5, :morning, 625)), elm.send(pledge(id, 6, :morning, 625)))
+    _ = (
+      oak.send(pledge(id, april(5), :morning, 625)),
+      elm.send(pledge(id, april(6), :morning, 625)),
+    )
     edit_tour(ada, id, terms => {
       (terms.days, terms.costs.travel) = ([april(5)], 0)
       terms.listing = Listing { title: "Star Stew", region: "Catskills", about: "By video" }
@@ -133,8 +135,8 @@ test "on a canceled tour, just the schools that still owe are told of a new paye
   play(() => {
     UsualTour { id, ada, oak, elm, .. } = empty_tour()
     edit_tour(ada, id, terms => terms.days.push(march(2)))
-    _ = oak.send(Server.visits.commit(id, Slot { day: march(2), session: :morning }, 1150))
-    _ = elm.send(book(id, 5, :morning))
+    expect oak.send(book(id, march(2), :morning)) == 1150
+    _ = elm.send(book(id, april(5), :morning))
     wait(48h)
     ada.send(cancellation(ada, id))
     edit_profile(ada, it => { (it.name, it.notes) = ("Bea Nib", "Pay by check.") })
@@ -146,13 +148,13 @@ test "a school that commits just as the payee changes is told, unless it came af
   set_time_limit(5m)
   play(() => {
     UsualTour { id, ada, oak, elm, .. } = empty_tour()
-    _ = oak.send(book(id, 5, :morning))
+    _ = oak.send(book(id, april(5), :morning))
     simulate(only: [], () => {
       _ = tasks.map_index(2, i => {
         if i == 0 {
           edit_profile(ada, it => { (it.name, it.notes) = ("Bea Nib", "Pay by check.") })
         } else {
-          _ = elm.send(book(id, 5, :afternoon))
+          _ = elm.send(book(id, april(5), :afternoon))
         }
       })
 
@@ -228,15 +230,15 @@ test "a school is told once, by notice and mail, of just what changed in a deal 
       (day, session) = (5 + i / 2, Session.all[i % 2])
       match stakes[i] {
         :nothing => {}
-        :visit | :withdrawn => _ = school.send(book(id, day, session))
-        :pledge => _ = school.send(pledge(id, day, session, 625))
-        :run_out => _ = school.send(pledge(id, day, session, 625, until: march(1)))
+        :visit | :withdrawn => _ = school.send(book(id, april(day), session))
+        :pledge => _ = school.send(pledge(id, april(day), session, 625))
+        :run_out => _ = school.send(pledge(id, april(day), session, 625, until: march(1)))
       }
 
       if stakes[i] is :withdrawn { leave(school, id) }
     }
 
-    _ = scene.oak.send(book(other_id, 5, :morning))
+    _ = scene.oak.send(book(other_id, april(5), :morning))
     wait(24h)
     seats = schools.map(((name, school)) => (name, school, id)) + [("Oak", scene.oak, other_id)]
     for step, change in changes {

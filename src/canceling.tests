@@ -1,7 +1,6 @@
 import test_tabs { css }
 import server/saved_state
 import server/scenarios { TestClient, checkpoint, kill, start, wait }
-import ../share/slots { Slot }
 import ./ledger
 import ./main { play }
 import ./schedule
@@ -30,7 +29,8 @@ test "an author cancels a visit, and then the tour" with test_tabs {
     expect tab.is_visible("Canceled") and not tab.is_visible("Edit tour")
     expect tab.texts(css(".figure")) == ["$600"] and tab.count(css(".offer")) == 0
     expect oak.send(Server.visits.mine_on(id)) is none
-    expect oak.send(book(id, 6, :morning)) fails e and e.message == "This tour has been canceled."
+    expect oak.send(book(id, april(6), :morning)) fails e
+      and e.message == "This tour has been canceled."
     expect edit_tour(ada, id, _ => {}) fails e and e.message.contains("has been canceled")
   })
 }
@@ -57,7 +57,7 @@ test "a tour isn't canceled from a screen that hasn't shown its newest school" {
   play(() => {
     SharedMonday { id, ada, .. } = shared_monday()
     from_old_screen = cancellation(ada, id)
-    _ = librarian("Ash").send(book(id, 6, :morning))
+    _ = librarian("Ash").send(book(id, april(6), :morning))
     expect ada.send(from_old_screen) fails e and e.message.starts_with("A school has just joined")
   })
 }
@@ -66,8 +66,8 @@ test "canceling partway through calls off today's visit, but yesterday's is stil
   play(() => {
     (ada, oak, elm) = (author(), librarian("Oak"), librarian("Elm"))
     id = post_tour_for_tomorrow(ada)
-    _ = oak.send(Server.visits.commit(id, Slot { day: march(2), session: :morning }, 1150))
-    _ = elm.send(Server.visits.commit(id, Slot { day: march(3), session: :morning }, 850))
+    expect oak.send(book(id, march(2), :morning)) == 1150
+    expect elm.send(book(id, march(3), :morning)) == 850
     wait(44h)
     entries = ada.send(Server.ledger.of_tour(id))?.entries else []
     expect entries.map(entry => entry.may_cancel) == [false, true]
@@ -131,7 +131,8 @@ test "a school whose visit was canceled comes back at its price, though the fee 
     expect offers_to(oak, id) == ["$1,050", "$1,050", "$1,750"]
 
     cancel_school(ada, oak, id)
-    expect oak.send(book(id, 5, :morning)) fails e and e.message.contains("left this tour twice")
+    expect oak.send(book(id, april(5), :morning)) fails e
+      and e.message.contains("left this tour twice")
     expect (story(oak, id).last() else "").ends_with("You owe nothing.")
     expect offers_to(oak, id) == newcomers
   })
@@ -182,7 +183,7 @@ test "an author is warned that a price will be held, or that the school can't re
     expect tab.has_text(css("dialog"), "Its price, now $775, will be held for it")
     tab.click("Cancel the visit")
 
-    _ = oak.send(book(id, 6, :morning))
+    _ = oak.send(book(id, april(6), :morning))
     tab.reload()
     tab.click("Cancel the visit to Oak School")
     expect tab.has_text(css("dialog"), "it won't be able to join again")

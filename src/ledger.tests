@@ -20,9 +20,9 @@ test "an author watches their costs get covered, and sees the gap that a withdra
     expect tab.texts(css(".reasons div"))
       == ["Travel with no school $600", "Nights with no school $300"]
 
-    _ = ash.send(book(id, 6, :morning))
-    _ = librarian("Elm").send(book(id, 5, :afternoon))
-    _ = librarian("Oak").send(book(id, 5, :morning))
+    _ = ash.send(book(id, april(6), :morning))
+    _ = librarian("Elm").send(book(id, april(5), :afternoon))
+    _ = librarian("Oak").send(book(id, april(5), :morning))
     wait(15s)
     expect tab.texts(css(".figure")) == ["$0"] and tab.is_visible("Fully covered")
 

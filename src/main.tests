@@ -3,6 +3,7 @@ import server/rules
 import server/scenarios { kill, start }
 import ./contacts
 import ./schedule
+import ./testing/samples { april }
 import ./testing/scenes { book, post_tour }
 import ./testing/users { author, librarian }
 
@@ -41,11 +42,12 @@ fn main_after_earlier_release() -> u8 {
 test "a tour is suspended if an earlier release disabled its author" with scenarios {
   play_with(main_after_earlier_release, () => {
     (id, oak, elm) = (post_tour(author()), librarian("Oak"), librarian("Elm"))
-    _ = oak.send(book(id, 5, :morning))
+    _ = oak.send(book(id, april(5), :morning))
     kill()
     start([])
     expect oak.send(Server.schedule.of_tour(id)).summary.status is :suspended
     expect oak.send(Server.contacts.on_tour(id)).is_empty()
-    expect elm.send(book(id, 5, :afternoon)) fails e and e.message.contains("account is disabled")
+    expect elm.send(book(id, april(5), :afternoon)) fails e
+      and e.message.contains("account is disabled")
   })
 }

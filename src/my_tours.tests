@@ -15,7 +15,7 @@ test "each person's own screen has their tours, soonest first, and their amounts
   play(() => {
     SharedMonday { id, ada, oak, elm } = shared_monday()
     sooner = ada.send(Server.posting.post(Terms { ..usual_terms(), days: [april(1)] }, :eastern))
-    _ = oak.send(book(sooner, 1, :full_day))
+    _ = oak.send(book(sooner, april(1), :full_day))
     leave(elm, id)
 
     amounts = css(".tour-card footer p")
@@ -34,7 +34,7 @@ test "a tour is listed once for a school that rejoined it, even after it's cance
   play(() => {
     SharedMonday { id, ada, oak, elm } = shared_monday()
     leave(elm, id)
-    _ = elm.send(book(id, 6, :morning))
+    _ = elm.send(book(id, april(6), :morning))
     expect elm.send(Server.my_tours.list()).current.size == 1
 
     ada.send(cancellation(ada, id))
@@ -60,8 +60,8 @@ test "a pledge is among a school's visits while it waits, and not in the author'
   play(() => {
     (SharedMonday { id, ada, elm, .. }, ash) = (shared_monday(), librarian("Ash"))
     leave(elm, id)
-    _ = elm.send(pledge(id, 5, :afternoon, 625, until: march(2)))
-    _ = ash.send(pledge(id, 6, :morning, 700, until: march(2)))
+    _ = elm.send(pledge(id, april(5), :afternoon, 625, until: march(2)))
+    _ = ash.send(pledge(id, april(6), :morning, 700, until: march(2)))
     amounts = css(".tour-card footer p")
     expect ash.open_tab("/mine").texts(amounts) == [
       "Pledged at $700 or less",

@@ -7,6 +7,7 @@ import ./main { play }
 import ./plan { Costs }
 import ./profiles { Details }
 import ./roles { Role }
+import ./testing/samples { april }
 import ./testing/scenes {
   SharedMonday, book, cancellation, edit_tour, leave, mail_to, post_tour, shared_monday, story,
   visit_of,
@@ -20,7 +21,7 @@ test "a librarian sees each step by which their price fell, and why" with test_t
     SharedMonday { id, ada, oak, elm } = shared_monday()
     edit_tour(ada, id, terms => { terms.costs.travel = 500 })
     leave(elm, id)
-    _ = oak.send(book(post_tour(ada), 6, :morning))
+    _ = oak.send(book(post_tour(ada), april(6), :morning))
 
     tab = oak.open_tab("/tours/{id}")
     expect tab.texts(css(".news p")) == [
@@ -72,7 +73,7 @@ test "a school gets one notice when the fee goes up, and no mail" {
   play(() => {
     (ada, oak) = (author(), librarian("Oak"))
     id = post_tour(ada)
-    _ = oak.send(book(id, 5, :morning))
+    _ = oak.send(book(id, april(5), :morning))
     wait(20s)
     since = checkpoint()
     edit_tour(ada, id, terms => { terms.listing.cover = :cat })
@@ -83,7 +84,7 @@ test "a school gets one notice when the fee goes up, and no mail" {
       "The author raised the fee from $400 to $775. Your price won't rise, but it may fall less as others join.",
     ]
     expect mail_to("Oak", since).is_empty()
-    expect librarian("Elm").send(book(id, 5, :afternoon)) == 1150
+    expect librarian("Elm").send(book(id, april(5), :afternoon)) == 1150
     expect visit_of(oak, id).price == 1150
   })
 }
@@ -94,7 +95,7 @@ test "each school on a tour hears of just the costs that rose, in one notice" {
   play(() => {
     SharedMonday { id, ada, oak, elm } = shared_monday()
     ash = librarian("Ash")
-    _ = ash.send(book(id, 6, :morning))
+    _ = ash.send(book(id, april(6), :morning))
     leave(ash, id)
     edit_tour(ada, id, terms => { terms.costs = Costs { travel, night, fee } })
 
@@ -145,7 +146,7 @@ test "when staff take down a tour that their own school is on, it isn't called a
   play(() => {
     (ada, fir) = (author(), librarian_with(:staff))
     id = post_tour(ada)
-    _ = fir.send(book(id, 5, :morning))
+    _ = fir.send(book(id, april(5), :morning))
     fir.send(cancellation(fir, id))
     expect story(ada, id)[1]
       == "The visit to Fir School was canceled (Morning on Mon, Apr 5, 2027)."
@@ -162,7 +163,7 @@ test "both sides are told that a school withdrew exactly when it did" {
   play(() => {
     (ada, fir) = (author(), librarian_with(role))
     id = post_tour(ada)
-    _ = fir.send(book(id, 5, :morning))
+    _ = fir.send(book(id, april(5), :morning))
     match ending {
       :withdrawal => leave(fir, id)
       :visit_canceled => ada.send(Server.canceling.cancel_visit(id, visit_of(fir, id).id))

@@ -1,11 +1,10 @@
 import test_tabs { css }
 import time { Date }
 import server/scenarios { checkpoint, set_peer, wait }
-import ../share/slots { Slot }
 import ./canceling
 import ./main { play }
 import ./posting { Terms }
-import ./testing/samples { march, usual_terms }
+import ./testing/samples { april, march, usual_terms }
 import ./testing/scenes {
   SharedMonday, UsualTour, book, cancel_school, cancellation, edit_tour, empty_tour, leave,
   mail_count, mail_to, post_tour, shared_monday, story, visit_of,
@@ -20,7 +19,7 @@ test "a booking is mailed to its school and its author, but a fall in price isn'
     (id, ash) = (shared_monday().id, librarian("Ash"))
     wait(20s)
     since = checkpoint()
-    _ = ash.send(book(id, 6, :morning))
+    _ = ash.send(book(id, april(6), :morning))
     expect mail_to("Ash", since) == [
       "Moon Soup",
       "",
@@ -49,7 +48,7 @@ test "when one side calls off a visit, the other is mailed" {
 test "a disabled school or author is mailed once when the other side calls off a visit" {
   play(() => {
     (UsualTour { id, ada, oak, elm, .. }, admin) = (empty_tour(), signed_in("admin"))
-    _ = (oak.send(book(id, 5, :morning)), elm.send(book(id, 6, :morning)))
+    _ = (oak.send(book(id, april(5), :morning)), elm.send(book(id, april(6), :morning)))
     ending = Server.canceling.cancel_visit(id, visit_of(oak, id).id)
     wait(20s)
     since = checkpoint()
@@ -84,7 +83,7 @@ test "whoever is disabled, and whenever, each mail about a tour goes out just on
     }
 
     if is_held_up { set_peer("smtp", :down) }
-    _ = oak.send(book(id, 5, :morning))
+    _ = oak.send(book(id, april(5), :morning))
     edit_tour(ada, id, terms => { terms.listing.about = "By video" })
     edit_profile(ada, it => { it.notes = "Pay by check." })
     (actor, person, call) = match ending {
@@ -119,7 +118,7 @@ test "a booking's mail that's held up doesn't arrive as the last word on a cance
     (ada, oak) = (author(), librarian("Oak"))
     id = post_tour(ada)
     set_peer("smtp", :down)
-    _ = oak.send(book(id, 5, :morning))
+    _ = oak.send(book(id, april(5), :morning))
     wait(20m)
     since = checkpoint()
     set_peer("smtp", :ok)
@@ -162,12 +161,11 @@ test "however a visit goes, no notice, mail or refusal names its day without the
     (ada, oak, elm) = (author(), librarian("Oak"), librarian("Elm"))
     id = ada.send(Server.posting.post(Terms { ..usual_terms(), days: [day] }, :eastern))
     since = checkpoint()
-    _ = oak.send(Server.visits.commit(id, Slot { day, session: :morning }, 1150))
+    expect oak.send(book(id, day, :morning)) == 1150
 
     // The dialog for a commitment shows its refusal.
-    too_late = Slot { day: Date { ..day, year: 2026 }, session: :morning }
-    expect elm.send(Server.visits.commit(id, too_late, 1150)) fails e
-      and e.message.contains("{named}, 2026")
+    too_late = book(id, Date { ..day, year: 2026 }, :morning)
+    expect elm.send(too_late) fails e and e.message.contains("{named}, 2026")
 
     match ending {
       "withdrawal" => leave(oak, id)
@@ -210,7 +208,7 @@ test "whatever the relay does, no mail ends on older news than the mail before i
     (ada, oak) = (author(), librarian("Oak"))
     (id, since) = (post_tour(ada), checkpoint())
     for i, stay in [first, second] {
-      stay.on_joining.during(() => { _ = oak.send(book(id, 5 + i, :morning)) })
+      stay.on_joining.during(() => { _ = oak.send(book(id, april(5 + i), :morning)) })
       ending = Server.canceling.cancel_visit(id, visit_of(oak, id).id)
       stay.on_leaving.during(() => if stay.is_withdrawal {
         leave(oak, id)

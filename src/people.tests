@@ -2,13 +2,12 @@ import calls { Edit }
 import tasks
 import test_tabs { css }
 import server/scenarios { TestClient, anonymous, becomes_true, checkpoint, wait }
-import ../share/slots { Slot }
 import ./contacts
 import ./main { play }
 import ./people
 import ./profiles { Details }
 import ./reset
-import ./testing/samples { march }
+import ./testing/samples { april, march }
 import ./testing/scenes { book, cancellation, post_tour, post_tour_for_tomorrow, visit_of }
 import ./testing/users {
   author, disabling, id_of, invited, librarian, mailed_code, set_ada_disabled, signed_in,
@@ -81,7 +80,7 @@ test "a disabled author's tour takes no commitments, and doesn't show how to pay
   play(() => {
     (id, oak, elm) = (post_tour(ada_with_details()), librarian("Oak"), librarian("Elm"))
     (clerk, _) = invited("clerk", :staff)
-    _ = oak.send(book(id, 5, :morning))
+    _ = oak.send(book(id, april(5), :morning))
     elms = elm.open_tab("/tours/{id}")
     elms.click("Afternoon on Mon, Apr 5, $775")
     elms.set_network(:late_request(2s))
@@ -108,7 +107,7 @@ test "a disabled author's tour takes no commitments, and doesn't show how to pay
     expect not adas_details.any(detail => oaks.received_text().contains(detail))
 
     set_ada_disabled(clerk, false)
-    expect elm.send(book(id, 5, :afternoon)) == 775 and visit_of(oak, id).price == 775
+    expect elm.send(book(id, april(5), :afternoon)) == 775 and visit_of(oak, id).price == 775
     wait(15s)
     for tab in [oaks, elms] {
       expect tab.texts(css("address p")) == adas_details and not tab.is_visible(warning)
@@ -124,7 +123,7 @@ test "a disabled author's ended or canceled tour isn't suspended, but has the wa
   play(() => {
     (ada, oak) = (ada_with_details(), librarian("Oak"))
     id = post_tour_for_tomorrow(ada)
-    _ = oak.send(Server.visits.commit(id, Slot { day: march(2), session: :morning }, 1150))
+    expect oak.send(book(id, march(2), :morning)) == 1150
     wait(44h)
     if is_canceled { ada.send(cancellation(ada, id)) } else { wait(24h) }
     set_ada_disabled(signed_in("admin"), true)
@@ -147,7 +146,11 @@ test "a school that commits just as the author is disabled is on the tour or is 
     call = disabling(admin, "Ada", true)
     simulate(only: [], () => {
       replies = tasks.map_index(3, i => {
-        if i == 2 { admin.post_call(call) } else { schools[i].post_call(book(id, 5 + i, :morning)) }
+        if i == 2 {
+          admin.post_call(call)
+        } else {
+          schools[i].post_call(book(id, april(5 + i), :morning))
+        }
       })
 
       for i, school in schools {

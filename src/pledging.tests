@@ -30,18 +30,18 @@ test "four schools with $700 each start a tour together, and a withdrawal undoes
   play(() => {
     UsualTour { id, ada, oak, elm, ash, fir } = empty_tour()
     since = checkpoint()
-    expect oak.send(pledge(id, 5, :morning, 700)) is none
-    expect elm.send(pledge(id, 5, :afternoon, 700)) is none
-    expect ash.send(pledge(id, 6, :morning, 700)) is none
+    expect oak.send(pledge(id, april(5), :morning, 700)) is none
+    expect elm.send(pledge(id, april(5), :afternoon, 700)) is none
+    expect ash.send(pledge(id, april(6), :morning, 700)) is none
     expect [oak, elm, ash].all(it => figures(it, id) is none) and uncovered(ada, id) == 900
     expect [ada, oak, elm, ash].all(it => story(it, id).is_empty())
     expect prices(fir, id, 6, :afternoon) == (1150, 625, 625)
-    expect fir.send(pledge(id, 6, :afternoon, 624.99)) fails e
+    expect fir.send(pledge(id, april(6), :afternoon, 624.99)) fails e
       and e.message == "The least that you can pledge for that time is $625."
 
     kill()
     start([])
-    expect fir.send(pledge(id, 6, :afternoon, 700)) == 625
+    expect fir.send(pledge(id, april(6), :afternoon, 700)) == 625
     expect [oak, elm, ash, fir].all(it => figures(it, id) == (625, 625)) and uncovered(ada, id) == 0
     expect story(oak, id) == ["You committed at $625 (Morning on Mon, Apr 5, 2027)."]
     expect ["Oak", "Elm", "Ash", "Fir", "Ada"].map(it => mail_count(it, since)) == [1, 1, 1, 1, 4]
@@ -54,9 +54,9 @@ test "four schools with $700 each start a tour together, and a withdrawal undoes
 test "part of the pledges go in, and an ordinary commitment then brings in the rest" {
   play(() => {
     UsualTour { id, oak, elm, ash, fir, .. } = empty_tour()
-    _ = oak.send(pledge(id, 5, :morning, 775))
-    _ = ash.send(pledge(id, 6, :morning, 650))
-    _ = elm.send(pledge(id, 5, :afternoon, 800))
+    _ = oak.send(pledge(id, april(5), :morning, 775))
+    _ = ash.send(pledge(id, april(6), :morning, 650))
+    _ = elm.send(pledge(id, april(5), :afternoon, 800))
     expect [oak, elm].all(it => figures(it, id) == (775, 775)) and figures(ash, id) is none
 
     expect fir.send(Server.visits.commit(id, slot_on(6, :afternoon), 749.99)) fails _
@@ -74,8 +74,8 @@ test "part of the pledges go in, and an ordinary commitment then brings in the r
 test "a cut in the costs brings a group in, at the very cent" {
   play(() => {
     UsualTour { id, ada, oak, elm, .. } = empty_tour()
-    _ = oak.send(pledge(id, 5, :morning, 700))
-    _ = elm.send(pledge(id, 5, :afternoon, 700))
+    _ = oak.send(pledge(id, april(5), :morning, 700))
+    _ = elm.send(pledge(id, april(5), :afternoon, 700))
     edit_tour(ada, id, terms => { terms.costs.fee = 325.01 })
     expect [oak, elm].all(it => figures(it, id) is none)
     edit_tour(ada, id, terms => { terms.costs.fee = 325 })
@@ -87,7 +87,7 @@ test "an edit that brings a group in is one fall, and only earlier schools hear 
   play(() => {
     SharedMonday { id, ada, oak, .. } = shared_monday()
     ash = librarian("Ash")
-    _ = ash.send(pledge(id, 6, :morning, 670))
+    _ = ash.send(pledge(id, april(6), :morning, 670))
     edit_tour(ada, id, terms => { (terms.costs.fee, terms.costs.night) = (300, 170) })
     expect story(ash, id) == ["You committed at $670 (Morning on Tue, Apr 6, 2027)."]
     expect story(oak, id).size == 4
@@ -101,8 +101,8 @@ test "a school that's left out over an odd cent follows the group in at once" {
   play(() => {
     UsualTour { id, ada, oak, elm, .. } = empty_tour()
     edit_tour(ada, id, terms => { terms.costs.travel = 600.01 })
-    _ = oak.send(pledge(id, 5, :morning, 775))
-    expect elm.send(pledge(id, 5, :afternoon, 1150.01)) == 1150.01
+    _ = oak.send(pledge(id, april(5), :morning, 775))
+    expect elm.send(pledge(id, april(5), :afternoon, 1150.01)) == 1150.01
     expect figures(elm, id) == (1150.01, 775.01) and figures(oak, id) == (775, 775)
     expect story(elm, id)[1..] == ["Oak School joined, so your price fell by $375."]
   })
@@ -114,16 +114,16 @@ test "a pledge counts a held price, and a school that has left twice can't pledg
     ash = librarian("Ash")
     edit_tour(ada, id, terms => { terms.costs.fee = 700 })
     cancel_school(ada, oak, id)
-    expect ash.send(pledge(id, 6, :morning, 1050)) is none
+    expect ash.send(pledge(id, april(6), :morning, 1050)) is none
     expect prices(oak, id, 5, :morning) == (775, 775, 775)
     expect prices(oak, id, 5, :full_day) is none
-    expect oak.send(pledge(id, 5, :morning, 774.99)) fails e and e.message.contains("$775")
-    expect oak.send(pledge(id, 5, :morning, 775)) == 775
+    expect oak.send(pledge(id, april(5), :morning, 774.99)) fails e and e.message.contains("$775")
+    expect oak.send(pledge(id, april(5), :morning, 775)) == 775
     expect figures(oak, id) == (775, 775) and figures(ash, id) == (1050, 1050)
     expect figures(elm, id) == (775, 775)
 
     cancel_school(ada, oak, id)
-    expect oak.send(pledge(id, 5, :morning, 775)) fails e
+    expect oak.send(pledge(id, april(5), :morning, 775)) fails e
       and e.message.contains("left this tour twice")
     expect [oak, elm, ada].all(it => standing(it, id).choices.is_empty())
   })
@@ -132,9 +132,9 @@ test "a pledge counts a held price, and a school that has left twice can't pledg
 test "a pledge is refused, with the reason, unless its school could book that time" {
   play(() => {
     UsualTour { id, ada, oak, elm, ash, .. } = empty_tour()
-    _ = oak.send(book(id, 5, :morning))
-    _ = elm.send(pledge(id, 6, :morning, 700))
-    free = pledge(id, 5, :afternoon, 700)
+    _ = oak.send(book(id, april(5), :morning))
+    _ = elm.send(pledge(id, april(6), :morning, 700))
+    free = pledge(id, april(5), :afternoon, 700)
     bad_day = "Pick a day from today to the day before the visit."
     expect anonymous().send(free) fails e and e.kind is :signed_out
     for (person, call, reason) in [
@@ -142,19 +142,27 @@ test "a pledge is refused, with the reason, unless its school could book that ti
       (joined("new"), free, "Only a school can commit to a tour."),
       (oak, free, "Your school is already on this tour."),
       (elm, free, "Your school already has a pledge on this tour."),
-      (ash, pledge("nowhere", 5, :afternoon, 700), "There's no tour at this address."),
-      (ash, pledge(id, 5, :full_day, 2000), "Another school has just booked that time."),
-      (ash, pledge(id, 6, :full_day, 2000), "Another school has pledged to that time."),
-      (ash, pledge(id, 6, :morning, 2000), "Another school has pledged to that time."),
-      (ash, pledge(id, 7, :morning, 700), "The author isn't offering that day any more."),
-      (ash, pledge(id, 5, :afternoon, 700, until: april(5)), bad_day),
-      (ash, pledge(id, 5, :afternoon, 700, until: Date { year: 2027, month: 2, day: 28 }), bad_day),
-      (ash, pledge(id, 5, :afternoon, -1), "The least that you can pledge for that time is $625."),
+      (ash, pledge("nowhere", april(5), :afternoon, 700), "There's no tour at this address."),
+      (ash, pledge(id, april(5), :full_day, 2000), "Another school has just booked that time."),
+      (ash, pledge(id, april(6), :full_day, 2000), "Another school has pledged to that time."),
+      (ash, pledge(id, april(6), :morning, 2000), "Another school has pledged to that time."),
+      (ash, pledge(id, april(7), :morning, 700), "The author isn't offering that day any more."),
+      (ash, pledge(id, april(5), :afternoon, 700, until: april(5)), bad_day),
+      (
+        ash,
+        pledge(id, april(5), :afternoon, 700, until: Date { year: 2027, month: 2, day: 28 }),
+        bad_day,
+      ),
+      (
+        ash,
+        pledge(id, april(5), :afternoon, -1),
+        "The least that you can pledge for that time is $625.",
+      ),
     ] {
       expect person.send(call) fails e and e.message == reason
     }
 
-    expect ash.send(pledge(id, 5, :afternoon, 625, until: each(march(1), april(4)))) is none
+    expect ash.send(pledge(id, april(5), :afternoon, 625, until: each(march(1), april(4)))) is none
   })
 }
 
@@ -165,7 +173,7 @@ test "four schools that pledge at once are all committed, at the same price" {
     schools = [oak, elm, ash, fir]
     simulate(only: [], () => {
       replies = tasks.map_index(4, i => {
-        schools[i].send(pledge(id, 5 + i / 2, Session.all[i % 2], 700))
+        schools[i].send(pledge(id, april(5 + i / 2), Session.all[i % 2], 700))
       })
 
       expect replies.filter_map(it => it) == [625]
@@ -179,11 +187,11 @@ test "a group is committed once and whole, even if the server crashes or its dis
   set_time_limit(5m)
   play(() => {
     UsualTour { id, ada, oak, elm, .. } = empty_tour()
-    _ = oak.send(pledge(id, 5, :morning, 775))
+    _ = oak.send(pledge(id, april(5), :morning, 775))
     pressing = elm.with_header("idempotency-key", "one-press")
-    _ = simulate(() => pressing.post_call(pledge(id, 5, :afternoon, 775)))
+    _ = simulate(() => pressing.post_call(pledge(id, april(5), :afternoon, 775)))
     expect figures(oak, id) == figures(elm, id)
-    expect pressing.send(pledge(id, 5, :afternoon, 775)) == 775
+    expect pressing.send(pledge(id, april(5), :afternoon, 775)) == 775
     expect figures(oak, id) == (775, 775) and story(ada, id).size == 2
   })
 }
@@ -191,8 +199,8 @@ test "a group is committed once and whole, even if the server crashes or its dis
 test "the three prices leave out the school's own pledge, and count a full day as one school" {
   play(() => {
     UsualTour { id, oak, elm, .. } = empty_tour()
-    _ = elm.send(pledge(id, 6, :full_day, 1150))
-    _ = oak.send(pledge(id, 5, :morning, 700))
+    _ = elm.send(pledge(id, april(6), :full_day, 1150))
+    _ = oak.send(pledge(id, april(5), :morning, 700))
     expect prices(oak, id, 5, :afternoon) == (1150, 850, 625)
     expect prices(oak, id, 5, :full_day) == (1550, 1250, 1150)
     expect standing(oak, id).choices.map(it => it.slot) == Session.all.map(it => slot_on(5, it))
@@ -220,9 +228,9 @@ test "six schools that each pledge the least are all committed, whoever pays the
         expect prices(school, id, day, session) == (1050, 558.34, 558.34)
       }
 
-      expect school.send(pledge(id, day, session, 558.33)) fails e
+      expect school.send(pledge(id, april(day), session, 558.33)) fails e
         and e.message == "The least that you can pledge for that time is $558.34."
-      expect (school.send(pledge(id, day, session, 558.34)) is none) == (i < 5)
+      expect (school.send(pledge(id, april(day), session, 558.34)) is none) == (i < 5)
     }
 
     expect schools.map(it => visit_of(it, id).price)
@@ -233,9 +241,12 @@ test "six schools that each pledge the least are all committed, whoever pays the
 test "no price in a pledge's dialog is rounded up past today's" {
   play(() => {
     (id, schools) = three_days_and_six_schools()
-    for i in 0..5 { _ = schools[i].send(book(id, 5 + i / 2, Session.all[i % 2])) }
+    for i in 0..5 {
+      _ = schools[i].send(book(id, april(5 + i / 2), Session.all[i % 2]))
+    }
+
     expect prices(schools[5], id, 7, :afternoon) == (558.33, 558.33, 558.33)
-    expect schools[5].send(pledge(id, 7, :afternoon, 558.33)) == 558.33
+    expect schools[5].send(pledge(id, april(7), :afternoon, 558.33)) == 558.33
   })
 }
 
@@ -245,8 +256,8 @@ test "a changed pledge goes last, which can move the odd cent" {
   play(() => {
     UsualTour { id, ada, oak, elm, .. } = empty_tour()
     edit_tour(ada, id, terms => { terms.costs.travel = 600.01 })
-    expect oak.send(pledge(id, 5, :morning, 775)) is none
-    expect elm.send(pledge(id, 5, :afternoon, 775.01)) is none
+    expect oak.send(pledge(id, april(5), :morning, 775)) is none
+    expect elm.send(pledge(id, april(5), :afternoon, 775.01)) is none
     expect oak.send(new_last_day(oak, id, march(30))) == 775
     expect figures(elm, id) == (775.01, 775.01) and figures(oak, id) == (775, 775)
   })
@@ -255,7 +266,10 @@ test "a changed pledge goes last, which can move the odd cent" {
 test "a school moves its pledge, and neither an old screen nor another school can touch it" {
   play(() => {
     UsualTour { id, ada, oak, elm, .. } = empty_tour()
-    _ = (oak.send(pledge(id, 5, :morning, 700)), elm.send(pledge(id, 6, :morning, 700)))
+    _ = (
+      oak.send(pledge(id, april(5), :morning, 700)),
+      elm.send(pledge(id, april(6), :morning, 700)),
+    )
     (old_change, old_taking) = (new_last_day(oak, id, march(9)), taking_back(oak, id))
     first = pledge_of(oak, id)
     expect oak.send(Server.pledging.change(id, first.id, first.slot, 624.99, march(9))) fails _
@@ -282,18 +296,22 @@ test "a school moves its pledge, and neither an old screen nor another school ca
 test "a suspended tour keeps its pledges, and once one is committed it can't be taken back" {
   play(() => {
     (UsualTour { id, ada, oak, elm, ash, .. }, admin) = (empty_tour(), signed_in("admin"))
-    _ = (oak.send(pledge(id, 5, :morning, 812.34)), ash.send(pledge(id, 6, :morning, 625)))
+    _ = (
+      oak.send(pledge(id, april(5), :morning, 812.34)),
+      ash.send(pledge(id, april(6), :morning, 625)),
+    )
     (old_change, old_taking) = (new_last_day(oak, id, march(9)), taking_back(oak, id))
     expect [ada, oak].all(it => it.send(Server.contacts.on_tour(id)).is_empty())
 
     set_ada_disabled(admin, true)
-    expect elm.send(pledge(id, 5, :afternoon, 775)) fails e and e.message.contains("is disabled")
+    expect elm.send(pledge(id, april(5), :afternoon, 775)) fails e
+      and e.message.contains("is disabled")
     expect oak.send(old_change) fails e and e.message.contains("is disabled")
     expect standing(elm, id).choices.is_empty() and pledge_of(oak, id).limit == 812.34
     ash.send(taking_back(ash, id))
 
     set_ada_disabled(admin, false)
-    expect elm.send(pledge(id, 5, :afternoon, 775)) == 775
+    expect elm.send(pledge(id, april(5), :afternoon, 775)) == 775
     stays = "Your school has been committed to this tour, and its visit stays."
     expect oak.send(old_taking) fails e and e.message == stays
     expect oak.send(old_change) fails e and e.message == stays
@@ -309,11 +327,15 @@ test "a pledge that's taken back just as its group fills is either taken back or
   set_time_limit(5m)
   play(() => {
     UsualTour { id, oak, elm, .. } = empty_tour()
-    _ = oak.send(pledge(id, 5, :morning, 775))
+    _ = oak.send(pledge(id, april(5), :morning, 775))
     taking = taking_back(oak, id)
     simulate(only: [], () => {
       replies = tasks.map_index(2, i => {
-        if i == 0 { oak.post_call(taking) } else { elm.post_call(pledge(id, 5, :afternoon, 775)) }
+        if i == 0 {
+          oak.post_call(taking)
+        } else {
+          elm.post_call(pledge(id, april(5), :afternoon, 775))
+        }
       })
 
       was_taken_back = replies[0].status() < 300
@@ -328,7 +350,7 @@ test "a cut that's made just as its author is disabled commits its group, or isn
   set_time_limit(5m)
   play(() => {
     (UsualTour { id, ada, oak, .. }, admin) = (empty_tour(), signed_in("admin"))
-    _ = oak.send(pledge(id, 5, :morning, 700))
+    _ = oak.send(pledge(id, april(5), :morning, 700))
     cut = confirming(ada, id, terms => { terms.costs.travel = 0 })
     call = disabling(admin, "Ada", true)
     simulate(only: [], () => {

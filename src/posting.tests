@@ -1,6 +1,5 @@
 import test_tabs { BrowserTab, css, open_blank_tab }
 import server/scenarios { anonymous, wait }
-import ../share/slots { Slot }
 import ./main { play }
 import ./schedule
 import ./testing/samples { april, march, usual_terms }
@@ -10,7 +9,6 @@ import ./testing/scenes {
 import ./testing/users { author, joined, librarian, sign_in_by_form }
 import ./tour { Cover }
 import ./tours
-import ./visits
 
 with scenarios
 
@@ -149,7 +147,7 @@ test "an author is told that higher costs also hold up committed prices" with te
   play(() => {
     (ada, oak) = (author(), librarian("Oak"))
     id = post_tour(ada)
-    _ = oak.send(book(id, 5, :morning))
+    _ = oak.send(book(id, april(5), :morning))
     tab = ada.open_tab("/tours/{id}/edit")
     tab.type("Fee per half-day", "500")
     warning = tab.texts(css(".alert")).join("")
@@ -157,7 +155,7 @@ test "an author is told that higher costs also hold up committed prices" with te
     tab.click("Confirm and save")
 
     // At the old fee, this would have brought Oak down to $775.
-    _ = librarian("Elm").send(book(id, 5, :afternoon))
+    _ = librarian("Elm").send(book(id, april(5), :afternoon))
     expect visit_of(oak, id).price == 875
     expect warning.contains("fall less") and not warning.contains("only schools that join later")
   })
@@ -167,8 +165,7 @@ test "an author who unticks a booked day that has begun can tick it again" with 
   play(() => {
     ada = author()
     id = post_tour_for_tomorrow(ada)
-    _ = librarian("Oak")
-      .send(Server.visits.commit(id, Slot { day: march(2), session: :morning }, 1150))
+    expect librarian("Oak").send(book(id, march(2), :morning)) == 1150
     wait(28h)
     tab = ada.open_tab("/tours/{id}/edit")
     tab.type("Title", "Star Stew")
@@ -324,7 +321,7 @@ test "an edit comes back after leaving its figures, until it's saved or canceled
   play(() => {
     ada = author()
     id = post_tour(ada)
-    _ = librarian("Oak").send(book(id, 5, :morning))
+    _ = librarian("Oak").send(book(id, april(5), :morning))
     tab = ada.open_tab("/tours/{id}")
     tab.click("Edit tour")
     fresh = held_by(tab)
@@ -384,7 +381,7 @@ test "an edit comes back beside another tab's, even after its confirmation was r
     tab = ada.open_tab("/tours/{id}/edit")
     tab.type("Fee per half-day", "375")
     tab.click("Save changes")
-    _ = librarian("Oak").send(book(id, 5, :morning))
+    _ = librarian("Oak").send(book(id, april(5), :morning))
     tab.click("Confirm and save")
     expect tab.count(css(".renewed")) == 1
     tab.visit("/")

@@ -69,15 +69,15 @@ test "after a withdrawal, a cut that only closes the author's gap shows no falls
 test "dropping a day shows the pledges that it would lapse, but not one that has run out" {
   play(() => {
     UsualTour { id, ada, oak, elm, ash, fir } = empty_tour()
-    _ = elm.send(pledge(id, 6, :afternoon, 625))
-    _ = fir.send(pledge(id, 6, :morning, 625, until: march(1)))
-    _ = oak.send(pledge(id, 5, :morning, 625))
+    _ = elm.send(pledge(id, april(6), :afternoon, 625))
+    _ = fir.send(pledge(id, april(6), :morning, 625, until: march(1)))
+    _ = oak.send(pledge(id, april(5), :morning, 625))
     wait(24h)
     shown = look(ada, id, terms => { terms.days = [april(9), april(5), april(2)] })
     expect (shown.added_days, shown.dropped_days) == ([april(2), april(9)], [april(6)])
     expect shown.lapsing == [Pledger { school: "Elm School", slot: slot_on(6, :afternoon) }]
 
-    _ = ash.send(pledge(id, 6, :morning, 625))
+    _ = ash.send(pledge(id, april(6), :morning, 625))
     expect look(ada, id, terms => { terms.days = [april(5)] }).lapsing.map(it => it.school)
       == ["Ash School", "Elm School"]
   })
@@ -86,7 +86,10 @@ test "dropping a day shows the pledges that it would lapse, but not one that has
 test "any cut names the pledges that keep their day, and no other edit does" {
   play(() => {
     UsualTour { id, ada, oak, elm, .. } = empty_tour()
-    _ = (elm.send(pledge(id, 6, :morning, 625)), oak.send(pledge(id, 5, :morning, 625)))
+    _ = (
+      elm.send(pledge(id, april(6), :morning, 625)),
+      oak.send(pledge(id, april(5), :morning, 625)),
+    )
     cuts = [
       look(ada, id, terms => { terms.costs.fee = 399.99 }),
       look(ada, id, terms => { terms.costs.travel = 599.99 }),
@@ -174,16 +177,16 @@ test "a confirmation is refused just when something that was shown has changed" 
 
   play(() => {
     UsualTour { id, ada, oak, elm, ash, fir } = empty_tour()
-    _ = oak.send(book(id, 5, :morning))
-    _ = elm.send(pledge(id, 6, :morning, 625, until: march(1)))
+    _ = oak.send(book(id, april(5), :morning))
+    _ = elm.send(pledge(id, april(6), :morning, 625, until: march(1)))
     dropping = confirming(ada, id, terms => { terms.days = [april(5)] })
     match event {
       "withdrawal" => leave(oak, id)
       "another school at the same time and price" => {
         leave(oak, id)
-        _ = ash.send(book(id, 5, :morning))
+        _ = ash.send(book(id, april(5), :morning))
       }
-      "new pledge" => _ = fir.send(pledge(id, 6, :afternoon, 625))
+      "new pledge" => _ = fir.send(pledge(id, april(6), :afternoon, 625))
       "pledge taken back" => elm.send(taking_back(elm, id))
       "pledge run out" => wait(24h)
       "new last day" => _ = elm.send(new_last_day(elm, id, march(9)))
@@ -206,7 +209,7 @@ test "when a school commits just as a cut is confirmed, the cut comes first or i
     cut = confirming(ada, id, terms => { terms.costs.fee = 375 })
     simulate(only: [], () => {
       replies = tasks.map_index(2, i => {
-        if i == 0 { ada.post_call(cut) } else { fir.post_call(book(id, 6, :afternoon)) }
+        if i == 0 { ada.post_call(cut) } else { fir.post_call(book(id, april(6), :afternoon)) }
       })
 
       is_saved = replies[0].status() == 200
@@ -272,7 +275,7 @@ test "looking at an edit changes nothing and sends nothing" with test_tabs {
   play(() => {
     UsualTour { id, ada, fir, .. } = three_schools()
     edit_tour(ada, id, terms => terms.days.push(april(7)))
-    _ = fir.send(pledge(id, 7, :morning, 600))
+    _ = fir.send(pledge(id, april(7), :morning, 600))
     wait(1m)
     (rows, since) = (rows_but_sessions(), checkpoint())
     tab = try_fee(ada, id, "40")
@@ -337,7 +340,7 @@ test "a day is added, and a pledge to it only lapses once dropping it is confirm
     expect tab.count(css(".falls, .lapsing")) == 0
     tab.click("Confirm and save")
 
-    expect fir.send(pledge(id, 7, :morning, 600)) is none
+    expect fir.send(pledge(id, april(7), :morning, 600)) is none
     since = checkpoint()
     tab.click("Edit tour")
     tab.click("Wed, Apr 7")
@@ -362,8 +365,8 @@ test "a cut reads the same whether or not it would commit a pledge" with test_ta
   limit: Usd = each(699.99, 700)
   play(() => {
     UsualTour { id, ada, oak, elm, fir, .. } = empty_tour()
-    _ = (oak.send(book(id, 5, :morning)), elm.send(book(id, 5, :afternoon)))
-    expect fir.send(pledge(id, 6, :morning, limit)) is none
+    _ = (oak.send(book(id, april(5), :morning)), elm.send(book(id, april(5), :afternoon)))
+    expect fir.send(pledge(id, april(6), :morning, limit)) is none
     tab = try_fee(ada, id, "350")
     expect column(tab, 3) == ["$725", "$725"] and tab.texts(css(".falls")) == falls_of("$100")
     expect tab.texts(css(".may-join li")) == ["Fir School Morning on Tue, Apr 6, 2027"]
@@ -377,8 +380,11 @@ test "a slip in the fee shows what's at stake, though the schools have only pled
     with test_tabs {
   play(() => {
     UsualTour { id, ada, oak, elm, ash, .. } = empty_tour()
-    _ = (oak.send(pledge(id, 5, :morning, 625)), elm.send(pledge(id, 5, :afternoon, 625)))
-    _ = ash.send(pledge(id, 6, :morning, 700))
+    _ = (
+      oak.send(pledge(id, april(5), :morning, 625)),
+      elm.send(pledge(id, april(5), :afternoon, 625)),
+    )
+    _ = ash.send(pledge(id, april(6), :morning, 700))
     tab = try_fee(ada, id, "40")
     expect tab.texts(css(".may-join li")) == [
       "Oak School Morning on Mon, Apr 5, 2027",
@@ -403,8 +409,8 @@ test "a pledge's share reads the same whether or not the cut would commit it" wi
     cases: List<(Usd, Usd?)> = [(625, none), (760, 750)]
     for (limit, booked_at) in cases {
       id = post_tour(ada)
-      expect oak.send(book(id, 5, :morning)) == 1150
-      expect elm.send(pledge(id, 5, :afternoon, limit)) is none
+      expect oak.send(book(id, april(5), :morning)) == 1150
+      expect elm.send(pledge(id, april(5), :afternoon, limit)) is none
       tab = try_fee(ada, id, "375")
       expect column(tab, 3) == ["$1,125"] and tab.has_text(css(".unknown"), "by up to $400 in all")
       expect tab.texts(css(".shares")) == shares_of("$775", "$750")
@@ -458,7 +464,7 @@ test "if a school commits meanwhile, nothing is saved, and the new figures are s
   play(() => {
     UsualTour { id, ada, fir, .. } = three_schools()
     tab = try_fee(ada, id, "375")
-    expect fir.send(book(id, 6, :afternoon)) == 625
+    expect fir.send(book(id, april(6), :afternoon)) == 625
     wait(pause)
     expect column(tab, 3) == ["$650", "$650", "$725"] and tab.count(css(".renewed")) == 0
     tab.double_click("Confirm and save")
@@ -534,7 +540,7 @@ test "the longest tour, the highest costs and the longest name fit a phone" with
       if day < 19 {
         _ = school.send(Server.visits.commit(id, slot_on(day, session), 300_000))
       } else {
-        expect school.send(pledge(id, day, session, 152_500)) is none
+        expect school.send(pledge(id, april(day), session, 152_500)) is none
       }
     }
 

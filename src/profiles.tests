@@ -2,7 +2,7 @@ import test_tabs { css }
 import server/scenarios { TestClient }
 import ./main { play }
 import ./posting { Terms }
-import ./testing/samples { usual_terms }
+import ./testing/samples { april, usual_terms }
 import ./testing/scenes { SharedMonday, book, leave, pledge, post_tour, shared_monday, taking_back }
 import ./testing/users { author, edit_profile, joined, librarian, with_profile }
 import ./tour { Listing }
@@ -48,7 +48,7 @@ test "an account can switch kinds only until it has been part of a tour" with sc
 test "a pledge fixes an account as a school" with scenarios {
   play(() => {
     (id, oak) = (post_tour(author()), librarian("Oak"))
-    _ = oak.send(pledge(id, 5, :morning, 700))
+    _ = oak.send(pledge(id, april(5), :morning, 700))
     expect switch_kind(oak) fails e and e.message.starts_with("You've been part of a tour")
     oak.send(taking_back(oak, id))
     expect switch_kind(oak) fails e and e.message.starts_with("You've been part of a tour")
@@ -80,9 +80,9 @@ test "no text that people write runs off a phone's screen" with scenarios, test_
     (ada, oak) = (with_profile("Ada", widest(:author)), with_profile("Oak", widest(:school)))
     listing = Listing { title: "W".repeat(80), region: "W".repeat(80), about: "W".repeat(1_000) }
     id = ada.send(Server.posting.post(Terms { ..usual_terms(), listing }, :eastern))
-    _ = oak.send(book(id, 5, :morning))
-    _ = librarian("Elm").send(book(id, 5, :afternoon))
-    _ = with_profile("Fir", widest(:school)).send(pledge(id, 6, :afternoon, 700))
+    _ = oak.send(book(id, april(5), :morning))
+    _ = librarian("Elm").send(book(id, april(5), :afternoon))
+    _ = with_profile("Fir", widest(:school)).send(pledge(id, april(6), :afternoon, 700))
 
     tab = match sight {
       :first_screen => oak.open_tab("/")

@@ -616,8 +616,8 @@ fn Pair.repeat(edit self, chores: [Chore], rounds: Int) {
 fn Pair.attempt(edit self, chore: Chore) {
   match chore {
     :post => @newest = post_tour(@ada)
-    :commit => _ = @oak.send(book(@newest, 5, :morning))
-    :pledge => _ = @oak.send(pledge(@newest, 6, :morning, 700))
+    :commit => _ = @oak.send(book(@newest, april(5), :morning))
+    :pledge => _ = @oak.send(pledge(@newest, april(6), :morning, 700))
     :take_back => {
       waiting = standing(@oak, @newest).waiting else return
       @oak.send(Server.pledging.take_back(@newest, waiting.id))

@@ -13,7 +13,7 @@ with scenarios, test_tabs
 test "a librarian sees who is coming and what each time costs, and commits" {
   play(() => {
     id = post_tour(author())
-    _ = librarian("Oak").send(book(id, 5, :morning))
+    _ = librarian("Oak").send(book(id, april(5), :morning))
     tab = librarian("Elm").open_tab("/")
     expect tab.is_visible("Join from $775")
     tab.click("Moon Soup")
@@ -76,7 +76,7 @@ test "a commitment from an old screen gets the lower price, once, whatever the n
     ash = librarian("Ash")
     tab = ash.open_tab("/tours/{id}")
     tab.click("Morning on Tue, Apr 6, $750")
-    _ = librarian("Fir").send(book(id, 6, :afternoon))
+    _ = librarian("Fir").send(book(id, april(6), :afternoon))
     tab.set_network(each(:ok, :lost_request(1), :lost_reply(1), :repeat(5s)))
     tab.click("Commit at $750")
     expect becomes_true(45s, () => {
@@ -109,7 +109,7 @@ test "a librarian is told if a time is taken while they decide" {
     id = post_tour(author())
     tab = librarian("Oak").open_tab("/tours/{id}")
     tab.click("Full day on Mon, Apr 5, $1,550")
-    _ = librarian("Elm").send(book(id, 5, :afternoon))
+    _ = librarian("Elm").send(book(id, april(5), :afternoon))
     expect becomes_true(15s, () => tab.is_visible("This time is no longer free."))
     expect tab.texts(css("dialog button")) == ["Not now"]
   })
@@ -136,9 +136,9 @@ test "everyone sees who has pledged to which time, and only its school sees its 
   set_time_limit(2m)
   play(() => {
     (UsualTour { id, ada, oak, elm, ash, fir }, admin) = (empty_tour(), signed_in("admin"))
-    _ = elm.send(pledge(id, 5, :afternoon, 650))
-    _ = oak.send(pledge(id, 5, :morning, 812.34, until: march(17)))
-    _ = ash.send(pledge(id, 6, :full_day, 1150, until: march(1)))
+    _ = elm.send(pledge(id, april(5), :afternoon, 650))
+    _ = oak.send(pledge(id, april(5), :morning, 812.34, until: march(17)))
+    _ = ash.send(pledge(id, april(6), :full_day, 1150, until: march(1)))
     for person in [fir, ada, admin] {
       tab = person.open_tab("/")
       expect tab.texts(css(".facts li"))[2..] == ["0 schools", "3 pledges waiting"]
@@ -175,7 +175,7 @@ test "everyone sees who has pledged to which time, and only its school sees its 
 test "a suspended tour still shows its pledges, and a librarian can take one back" {
   play(() => {
     UsualTour { id, oak, .. } = empty_tour()
-    _ = oak.send(pledge(id, 5, :morning, 700))
+    _ = oak.send(pledge(id, april(5), :morning, 700))
     set_ada_disabled(signed_in("admin"), true)
     tab = oak.open_tab("/tours/{id}")
     expect tab.is_visible("1 pledge waiting") and tab.count(css(".pledged")) == 1
@@ -192,8 +192,8 @@ const last_day_field = "Last day to wait, Eastern time"
 test "a librarian sees three prices, is refused too low a limit, and completes a group" {
   play(() => {
     UsualTour { id, oak, elm, ash, fir, .. } = empty_tour()
-    _ = oak.send(pledge(id, 5, :morning, 700))
-    _ = elm.send(pledge(id, 5, :afternoon, 700))
+    _ = oak.send(pledge(id, april(5), :morning, 700))
+    _ = elm.send(pledge(id, april(5), :afternoon, 700))
     (tab, oaks) = (fir.open_tab("/tours/{id}"), oak.open_tab("/tours/{id}"))
     tab.click("Afternoon on Tue, Apr 6, $1,150")
     tab.click("Pledge instead")
@@ -203,7 +203,7 @@ test "a librarian sees three prices, is refused too low a limit, and completes a
       "The least, if each other free half-day is taken $625",
     ]
 
-    _ = ash.send(pledge(id, 6, :morning, 700))
+    _ = ash.send(pledge(id, april(6), :morning, 700))
     expect becomes_true(15s, () => tab.texts(css("dialog dd")) == ["$1,150", "$625", "$625"])
     expect tab.has_text(css("dialog"), "Afternoon on Tue, Apr 6, 2027")
     expect tab.has_text(css("dialog"), "can book your school without asking you again")
@@ -255,7 +255,7 @@ test "a time that another school has pledged to can be booked, but not pledged t
     tab = elm.open_tab("/tours/{id}")
     tab.click("Full day on Mon, Apr 5, $1,550")
     tab.click("Pledge instead")
-    _ = oak.send(pledge(id, 5, :morning, 700))
+    _ = oak.send(pledge(id, april(5), :morning, 700))
     expect becomes_true(15s, () => tab.is_visible("This time is no longer free to pledge to."))
     expect tab.texts(css("dialog button")) == ["Not now"]
     tab.click("Not now")
@@ -272,12 +272,12 @@ test "a slow change or taking back is refused if the pledge is committed on the 
   is_change = each(false, true)
   play(() => {
     UsualTour { id, oak, elm, .. } = empty_tour()
-    _ = oak.send(pledge(id, 5, :morning, 812.34))
+    _ = oak.send(pledge(id, april(5), :morning, 812.34))
     tab = oak.open_tab("/tours/{id}")
     if is_change { tab.click("Change pledge") }
     tab.set_network(:late_request(2s))
     tab.click(if is_change { "Save pledge" } else { "Take it back" })
-    _ = elm.send(pledge(id, 5, :afternoon, 775))
+    _ = elm.send(pledge(id, april(5), :afternoon, 775))
     wait(15s)
     expect tab.screen()
       .contains("Your school has been committed to this tour, and its visit stays.")

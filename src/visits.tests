@@ -35,7 +35,7 @@ test "a commitment from an old screen goes through only at the same price or a l
       and e.message == "The price has gone up to $850, so you haven't been committed."
     expect ash.send(Server.visits.mine_on(id)) is none
 
-    _ = elm.send(book(id, 5, :afternoon))
+    _ = elm.send(book(id, april(5), :afternoon))
     expect ash.send(Server.visits.commit(id, slot_on(6, :morning), 850)) == 750
   })
 }
@@ -46,7 +46,7 @@ test "of four schools that race for one morning, exactly one gets it" {
     id = post_tour(author())
     schools = ["Oak", "Elm", "Ash", "Fir"].map(name => librarian(name))
     simulate(only: [], () => {
-      replies = tasks.map_index(4, i => schools[i].post_call(book(id, 5, :morning)))
+      replies = tasks.map_index(4, i => schools[i].post_call(book(id, april(5), :morning)))
       expect replies.count(reply => reply.status() == 200) == 1
       expect replies.count(reply => reply.contains("Another school has just booked")) == 3
     })
@@ -73,8 +73,8 @@ test "a commitment is saved once, even if the server crashes or its disk fails" 
   play(() => {
     SharedMonday { id, oak, .. } = shared_monday()
     ash = librarian("Ash").with_header("idempotency-key", "one-press")
-    _ = simulate(() => ash.post_call(book(id, 6, :morning)))
-    expect ash.send(book(id, 6, :morning)) == 750
+    _ = simulate(() => ash.post_call(book(id, april(6), :morning)))
+    expect ash.send(book(id, april(6), :morning)) == 750
     expect visit_of(oak, id).price == 675
   })
 }
@@ -82,7 +82,7 @@ test "a commitment is saved once, even if the server crashes or its disk fails" 
 test "only a school commits, and only once to a tour" {
   play(() => {
     SharedMonday { id, ada, oak, .. } = shared_monday()
-    tuesday = book(id, 6, :morning)
+    tuesday = book(id, april(6), :morning)
     expect anonymous().send(tuesday) fails e and e.kind is :signed_out
     for other in [ada, joined("new")] {
       expect other.send(tuesday) fails e and e.message == "Only a school can commit to a tour."
@@ -99,7 +99,7 @@ test "a withdrawal reaches only the caller's own visit, and only the one that th
     expect oak.send(withdrawal) fails e and e.kind is :invalid
     elm.send(withdrawal)
     expect elm.send(withdrawal) fails e and e.message == "Your school isn't on this tour."
-    _ = elm.send(book(id, 6, :morning))
+    _ = elm.send(book(id, april(6), :morning))
     expect elm.send(withdrawal) fails e and e.message.contains("has booked again")
     expect visit_of(oak, id).share.on_tour == 2
   })
@@ -109,9 +109,10 @@ test "a school can't keep hopping from day to day" {
   play(() => {
     SharedMonday { id, elm, .. } = shared_monday()
     leave(elm, id)
-    _ = elm.send(book(id, 6, :morning))
+    _ = elm.send(book(id, april(6), :morning))
     leave(elm, id)
-    expect elm.send(book(id, 5, :afternoon)) fails e and e.message.contains("left this tour twice")
+    expect elm.send(book(id, april(5), :afternoon)) fails e
+      and e.message.contains("left this tour twice")
   })
 }
 
@@ -121,7 +122,7 @@ test "an author can drop an empty day, but not one that a school has booked" {
     expect edit_tour(ada, id, terms => { terms.days = [april(6)] }) fails e
       and e.message == "A school has booked Mon, Apr 5, so that day has to stay."
     edit_tour(ada, id, terms => { terms.days = [april(5)] })
-    expect librarian("Ash").send(book(id, 6, :morning)) fails e
+    expect librarian("Ash").send(book(id, april(6), :morning)) fails e
       and e.message == "The author isn't offering that day any more."
   })
 }
@@ -130,11 +131,11 @@ test "committing and withdrawing stop at midnight where the schools are" {
   play(() => {
     (id, oak, elm) = (post_tour_for_tomorrow(author()), librarian("Oak"), librarian("Elm"))
     wait(19h)
-    _ = oak.send(Server.visits.commit(id, Slot { day: march(2), session: :morning }, 1150))
+    expect oak.send(book(id, march(2), :morning)) == 1150
     expect visit_of(oak, id).may_withdraw
 
     wait(1h)
-    too_late = Server.visits.commit(id, Slot { day: march(2), session: :afternoon }, 1150)
+    too_late = book(id, march(2), :afternoon)
     expect elm.send(too_late) fails e and e.message == "It's too late to book Tue, Mar 2, 2027."
     expect not visit_of(oak, id).may_withdraw
     expect leave(oak, id) fails e and e.message.starts_with("It's too late to withdraw.")
@@ -149,11 +150,11 @@ test "committing and withdrawing stop at midnight where the schools are" {
 test "a librarian watches their price fall, and then hold when a neighbor leaves" with test_tabs {
   play(() => {
     (id, oak, elm) = (post_tour(author()), librarian("Oak"), librarian("Elm"))
-    _ = oak.send(book(id, 5, :morning))
+    _ = oak.send(book(id, april(5), :morning))
     tab = oak.open_tab("/tours/{id}")
     expect tab.texts(css(".figure")) == ["$1,150"] and tab.count(css(".price-card .badge")) == 0
 
-    _ = elm.send(book(id, 5, :afternoon))
+    _ = elm.send(book(id, april(5), :afternoon))
     expect becomes_true(15s, () => tab.texts(css(".figure")) == ["$775"])
     expect tab.is_visible("Down $375")
     expect (tab.attribute(css(".price-card .gauge div"), "style") else "").contains("67%")
@@ -190,7 +191,7 @@ test "a librarian is warned before a withdrawal that bars their school" with tes
   play(() => {
     SharedMonday { id, ada, elm, .. } = shared_monday()
     ada.send(Server.canceling.cancel_visit(id, visit_of(elm, id).id))
-    _ = elm.send(book(id, 6, :morning))
+    _ = elm.send(book(id, april(6), :morning))
     tab = elm.open_tab("/tours/{id}")
     tab.click("Withdraw from this tour")
     expect tab.has_text(css("dialog"), "it won't be able to join again")
@@ -207,13 +208,13 @@ test "a school is told that it can rejoin exactly when it then can" with test_ta
       ada.send(Server.canceling.cancel_visit(id, visit_of(elm, id).id))
     }
 
-    if earlier != "never left" { _ = elm.send(book(id, 6, :morning)) }
+    if earlier != "never left" { _ = elm.send(book(id, april(6), :morning)) }
     tab = elm.open_tab("/tours/{id}")
     tab.click("Withdraw from this tour")
     was_promised = tab.has_text(css("dialog"), "can rejoin")
     tab.click("Withdraw")
     expect tab.is_visible("Your school has withdrawn, and owes nothing.")
-    has_rejoined = elm.post_call(book(id, 6, :afternoon)).status() == 200
+    has_rejoined = elm.post_call(book(id, april(6), :afternoon)).status() == 200
     expect was_promised == has_rejoined
   })
 }
@@ -221,7 +222,7 @@ test "a school is told that it can rejoin exactly when it then can" with test_ta
 test "once a tour has ended, its price is final" with test_tabs {
   play(() => {
     (id, oak) = (post_tour_for_tomorrow(author()), librarian("Oak"))
-    _ = oak.send(Server.visits.commit(id, Slot { day: march(2), session: :morning }, 1150))
+    expect oak.send(book(id, march(2), :morning)) == 1150
     wait(68h)
     tab = oak.open_tab("/tours/{id}")
     expect tab.is_visible("Your final price") and tab.is_visible("You committed at $1,150.")
@@ -252,7 +253,7 @@ test "a librarian invites a neighbor, and opens a statement for the office" with
 test "a statement has its own school's fee and night, and not the first school's" with test_tabs {
   play(() => {
     (id, ash) = (shared_monday().id, librarian("Ash"))
-    _ = ash.send(book(id, 6, :full_day))
+    _ = ash.send(book(id, april(6), :full_day))
     expect ash.open_tab("/tours/{id}/statement").texts(css(".sum div")) == [
       "Author's fee $800",
       "Travel, split 3 ways $200",

@@ -12,6 +12,7 @@ pub fn march(day: Int) -> Date { Date.of(2027, 3, day) else panic("that's a day 
 
 pub fn april(day: Int) -> Date { Date.of(2027, 4, day) else panic("that's a day in April") }
 
+// A time in April.
 pub fn slot_on(day: Int, session: Session) -> Slot { Slot { day: april(day), session } }
 
 // Travel is $600, a night is $150 and a half-day is $400. The tour is on April 5 and 6.

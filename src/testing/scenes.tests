@@ -5,14 +5,14 @@ import test_tabs { BrowserTab, css }
 import time { Date }
 import server/scenarios { Checkpoint, TestClient, last_as_reply, wait }
 import ../../share/money { Usd }
-import ../../share/slots { Session }
+import ../../share/slots { Session, Slot }
 import ../canceling
 import ../news
 import ../pledging { OwnPledge, Standing }
 import ../posting { Terms }
 import ../schedule
 import ../visits { OwnVisit }
-import ./samples { march, slot_on, usual_terms }
+import ./samples { april, march, usual_terms }
 import ./users { author, librarian }
 
 // ## Tours to start from
@@ -37,9 +37,9 @@ pub fn empty_tour() -> UsualTour {
 // Oak and Elm share Monday at $675, and Ash has Tuesday morning at $750.
 pub fn three_schools() -> UsualTour {
   scene = empty_tour()
-  _ = scene.oak.send(book(scene.id, 5, :morning))
-  _ = scene.elm.send(book(scene.id, 5, :afternoon))
-  _ = scene.ash.send(book(scene.id, 6, :morning))
+  _ = scene.oak.send(book(scene.id, april(5), :morning))
+  _ = scene.elm.send(book(scene.id, april(5), :afternoon))
+  _ = scene.ash.send(book(scene.id, april(6), :morning))
   scene
 }
 
@@ -50,8 +50,8 @@ pub data SharedMonday { id: Text, ada: TestClient, oak: TestClient, elm: TestCli
 pub fn shared_monday() -> SharedMonday {
   (ada, oak, elm) = (author(), librarian("Oak"), librarian("Elm"))
   id = post_tour(ada)
-  expect oak.send(book(id, 5, :morning)) == 1150
-  expect elm.send(book(id, 5, :afternoon)) == 775
+  expect oak.send(book(id, april(5), :morning)) == 1150
+  expect elm.send(book(id, april(5), :afternoon)) == 775
   SharedMonday { id, ada, oak, elm }
 }
 
@@ -96,24 +96,23 @@ pub fn cancellation(owner: TestClient, id: Str) -> ExportCall<()> {
 
 // ## What a school does
 
-// Commits to a day in April, whatever it costs.
-pub fn book(tour_id: Str, day: Int, session: Session) -> ExportCall<Usd> {
-  Server.visits.commit(tour_id, slot_on(day, session), 9999)
+// Commits to a time, whatever it costs.
+pub fn book(tour_id: Str, day: Date, session: Session) -> ExportCall<Usd> {
+  Server.visits.commit(tour_id, Slot { day, session }, 9999)
 }
 
 pub fn leave(school: TestClient, tour_id: Str) {
   school.send(Server.visits.withdraw(tour_id, visit_of(school, tour_id).id))
 }
 
-// Pledges to a day in April.
 pub fn pledge(
   tour_id: Str,
-  day: Int,
+  day: Date,
   session: Session,
   limit: Usd,
   until: Date = march(31),
 ) -> ExportCall<Usd?> {
-  Server.pledging.make(tour_id, slot_on(day, session), limit, until)
+  Server.pledging.make(tour_id, Slot { day, session }, limit, until)
 }
 
 // Changes only the last day of the pledge that the school has now.
