@@ -1,4 +1,3 @@
-import calls { Edit }
 import server/access_test { Customer }
 import server/scenarios { Reply, TestClient, anonymous }
 import server/two_worlds
@@ -7,14 +6,16 @@ import ./account
 import ./main { play }
 import ./people
 import ./posting
-import ./profiles { Details }
+import ./profiles
 import ./state { ShortText }
 import ./testing/samples { april, march, slot_on }
 import ./testing/scenes {
   SharedMonday, book, cancel_school, edit_of, edit_tour, new_last_day, pledge, post_tour,
   shared_monday, taking_back,
 }
-import ./testing/users { author, invited, joined, librarian, set_ada_disabled, signed_in }
+import ./testing/users {
+  author, invited, joined, librarian, profile_edit, set_ada_disabled, signed_in,
+}
 import ./visits
 
 // This fails if a user can see or change what's another's, or use what's only for staff. It finds
@@ -56,12 +57,11 @@ test "a school's phone number is hidden from all but its author" with scenarios 
   set_time_limit(5m)
   two_worlds.run(play, worlds => {
     (SharedMonday { id, oak, elm, .. }, ash) = (shared_monday(), librarian("Ash"))
-    saved = oak.send(Server.profiles.mine()) else panic("Oak has a profile")
     _ = worlds.secretly_either(
       owner: oak,
       outsiders: [elm, ash, author("Bea"), anonymous()],
-      () => set_phone(oak, saved, "555-0101"),
-      () => set_phone(oak, saved, "555-0199"),
+      () => set_phone(oak, "555-0101"),
+      () => set_phone(oak, "555-0199"),
     )
 
     expect ash.send(pledge(id, april(6), :morning, 700)) is none
@@ -72,12 +72,11 @@ test "a disabled author's phone number is hidden even from their schools" with s
   set_time_limit(5m)
   two_worlds.run(play, worlds => {
     SharedMonday { ada, oak, .. } = shared_monday()
-    saved = ada.send(Server.profiles.mine()) else panic("Ada has a profile")
     _ = worlds.secretly_either(
       owner: ada,
       outsiders: [oak, librarian("Ash")],
-      () => set_phone(ada, saved, "555-0101"),
-      () => set_phone(ada, saved, "555-0199"),
+      () => set_phone(ada, "555-0101"),
+      () => set_phone(ada, "555-0199"),
     )
 
     _ = ada.send(Server.profiles.mine())  // Its owner has to read it while she still can.
@@ -85,8 +84,8 @@ test "a disabled author's phone number is hidden even from their schools" with s
   })
 }
 
-fn set_phone(person: TestClient, saved: Details, phone: ShortText) -> Reply {
-  person.post_call(Server.profiles.save(Edit<Details?>.of(saved, Details { ..saved, phone })))
+fn set_phone(person: TestClient, phone: ShortText) -> Reply {
+  person.post_call(profile_edit(person, it => { it.phone = phone }))
 }
 
 // Someone who watched the costs change could work these out, so the outsiders only look afterward.

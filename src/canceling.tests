@@ -7,7 +7,7 @@ import ./schedule
 import ./testing/samples { adas_tour, april, march, slot_on }
 import ./testing/scenes {
   SharedMonday, book, cancel_school, cancellation, edit_tour, leave, mail_to,
-  post_tour_for_tomorrow, shared_monday, story, visit_of,
+  post_tour_for_tomorrow, shared_monday, story, visit_cancellation, visit_of,
 }
 import ./testing/users { author, invited, librarian }
 import ./tours
@@ -38,7 +38,7 @@ test "an author cancels a visit, and then the tour" with test_tabs {
 test "staff can cancel a tour, but other people can cancel nothing" {
   play(() => {
     SharedMonday { id, ada, oak, elm } = shared_monday()
-    elms_visit = Server.canceling.cancel_visit(id, visit_of(elm, id).id)
+    elms_visit = visit_cancellation(elm, id)
     for other in [oak, author("Bea")] {
       shown = other.send(Server.schedule.of_tour(id))
       expect shown.if_canceled is none and not shown.may_edit
@@ -71,8 +71,7 @@ test "canceling partway through calls off today's visit, but yesterday's is stil
     wait(44h)
     entries = ada.send(Server.ledger.of_tour(id))?.entries else []
     expect entries.map(entry => entry.may_cancel) == [false, true]
-    expect ada.send(Server.canceling.cancel_visit(id, visit_of(oak, id).id)) fails e
-      and e.message.contains("has passed")
+    expect cancel_school(ada, oak, id) fails e and e.message.contains("has passed")
 
     ada.send(cancellation(ada, id))
     expect visit_of(oak, id).price == 850 and elm.send(Server.visits.mine_on(id)) is none

@@ -1,18 +1,15 @@
-import calls { Edit }
 import test_tabs { css }
 import server/scenarios { TestClient, checkpoint, wait }
 import ../share/money { Usd, dollars }
-import ./canceling
 import ./main { play }
 import ./plan { Costs }
-import ./profiles { Details }
 import ./roles { Role }
 import ./testing/samples { april }
 import ./testing/scenes {
-  SharedMonday, book, cancellation, edit_tour, leave, mail_to, post_tour, shared_monday, story,
-  visit_of,
+  Ending, SharedMonday, book, cancellation, edit_tour, end_visit, leave, mail_to, post_tour,
+  shared_monday, story, visit_of,
 }
-import ./testing/users { author, invited, librarian, signed_in }
+import ./testing/users { author, invited, librarian, school_called, signed_in, with_profile }
 
 with scenarios
 
@@ -136,10 +133,7 @@ test "notices of higher costs stop at 100 too, even when each edit also cuts the
 
 // A librarian who also has this role on the site.
 fn librarian_with(role: Role) -> TestClient {
-  (person, _) = invited("fir", role)
-  details = Details { name: "Fir School", town: "Hudson, NY" }
-  _ = person.send(Server.profiles.save(Edit<Details?>.of(none, details)))
-  person
+  with_profile(invited("fir", role).0, school_called("Fir"))
 }
 
 test "when staff take down a tour that their own school is on, it isn't called a withdrawal" {
@@ -155,23 +149,14 @@ test "when staff take down a tour that their own school is on, it isn't called a
   })
 }
 
-type Ending = withdrawal | visit_canceled | tour_canceled | own_takedown | other_takedown
-
 test "both sides are told that a school withdrew exactly when it did" {
-  (role, ending) = (each(Role.all), each(Ending.all))
-  if role is :member and ending is :own_takedown { return }
+  (role, ending, is_own_takedown) = (each(Role.all), each(Ending.all), each(false, true))
+  if is_own_takedown and (role is :member or ending is not :takedown) { return }
   play(() => {
     (ada, fir) = (author(), librarian_with(role))
     id = post_tour(ada)
     _ = fir.send(book(id, april(5), :morning))
-    match ending {
-      :withdrawal => leave(fir, id)
-      :visit_canceled => ada.send(Server.canceling.cancel_visit(id, visit_of(fir, id).id))
-      :tour_canceled => ada.send(cancellation(ada, id))
-      :own_takedown => fir.send(cancellation(ada, id))
-      :other_takedown => signed_in("admin").send(cancellation(ada, id))
-    }
-
+    end_visit(ending, ada, fir, id, staff: if is_own_takedown { fir } else { none })
     word = if ending is :withdrawal { "withdrew" } else { "was canceled" }
     for reader in [ada, fir] { expect story(reader, id)[1].contains(word) }
   })

@@ -1,16 +1,14 @@
 import test_tabs { css }
 import time { Date }
 import server/scenarios { checkpoint, set_peer, wait }
-import ./canceling
 import ./main { play }
 import ./posting { Terms }
 import ./testing/samples { april, march, usual_terms }
 import ./testing/scenes {
-  SharedMonday, UsualTour, book, cancel_school, cancellation, edit_tour, empty_tour, leave,
-  mail_count, mail_to, post_tour, shared_monday, story, visit_of,
+  Ending, SharedMonday, UsualTour, book, cancellation, edit_tour, empty_tour, end_visit, leave,
+  mail_count, mail_to, post_tour, shared_monday, story, visit_cancellation,
 }
 import ./testing/users { author, disabling, edit_profile, librarian, signed_in }
-import ./visits
 
 with scenarios
 
@@ -49,11 +47,11 @@ test "a disabled school or author is mailed once when the other side calls off a
   play(() => {
     (UsualTour { id, ada, oak, elm, .. }, admin) = (empty_tour(), signed_in("admin"))
     _ = (oak.send(book(id, april(5), :morning)), elm.send(book(id, april(6), :morning)))
-    ending = Server.canceling.cancel_visit(id, visit_of(oak, id).id)
+    canceling_oak = visit_cancellation(oak, id)
     wait(20s)
     since = checkpoint()
     admin.send(disabling(admin, "Oak", true))
-    ada.send(ending)
+    ada.send(canceling_oak)
     expect mail_count("Oak", since) == 1
     expect mail_to("Oak", since)[2].starts_with("Your visit was canceled")
     admin.send(disabling(admin, "Oak", false))
@@ -71,7 +69,7 @@ type Disabled = nobody | school | author | both
 
 test "whoever is disabled, and whenever, each mail about a tour goes out just once" {
   (who, is_held_up) = (each(Disabled.all), each(false, true))
-  ending = each("withdrawal", "visit canceled", "tour canceled", "takedown")
+  ending = each(Ending.all)
   play(() => {
     (ada, oak, admin) = (author(), librarian("Oak"), signed_in("admin"))
     (id, since) = (post_tour(ada), checkpoint())
@@ -86,11 +84,11 @@ test "whoever is disabled, and whenever, each mail about a tour goes out just on
     _ = oak.send(book(id, april(5), :morning))
     edit_tour(ada, id, terms => { terms.listing.about = "By video" })
     edit_profile(ada, it => { it.notes = "Pay by check." })
-    (actor, person, call) = match ending {
-      "withdrawal" => ("Oak", oak, Server.visits.withdraw(id, visit_of(oak, id).id))
-      "visit canceled" => ("Ada", ada, Server.canceling.cancel_visit(id, visit_of(oak, id).id))
-      "tour canceled" => ("Ada", ada, cancellation(ada, id))
-      else => ("admin", admin, cancellation(ada, id))
+    call = ending.call(ada, oak, id)
+    (actor, person) = match ending {
+      :withdrawal => ("Oak", oak)
+      :visit_canceled | :tour_canceled => ("Ada", ada)
+      :takedown => ("admin", admin)
     }
 
     for name in names.filter(it => it != actor) { admin.send(disabling(admin, name, true)) }
@@ -99,10 +97,10 @@ test "whoever is disabled, and whenever, each mail about a tour goes out just on
     set_peer("smtp", :ok, optional: true)
 
     // Oak has its booking and two changes, and Ada has the booking. Staff's takedown is one more.
-    due = match actor {
-      "Oak" => [3, 2]
-      "Ada" => [4, 1]
-      else => [4, 3]
+    due = match ending {
+      :withdrawal => [3, 2]
+      :visit_canceled | :tour_canceled => [4, 1]
+      :takedown => [4, 3]
     }
 
     for _ in ["disabled", "enabled again"] {
@@ -156,7 +154,7 @@ test "a booking for next spring is given with its year" with test_tabs {
 
 test "however a visit goes, no notice, mail or refusal names its day without the year" {
   (day, named) = each((march(9), "Mar 9"), (next_spring, "Apr 6"))
-  ending = each("withdrawal", "visit canceled", "tour canceled", "takedown")
+  ending = each(Ending.all)
   play(() => {
     (ada, oak, elm) = (author(), librarian("Oak"), librarian("Elm"))
     id = ada.send(Server.posting.post(Terms { ..usual_terms(), days: [day] }, :eastern))
@@ -167,13 +165,7 @@ test "however a visit goes, no notice, mail or refusal names its day without the
     too_late = book(id, Date { ..day, year: 2026 }, :morning)
     expect elm.send(too_late) fails e and e.message.contains("{named}, 2026")
 
-    match ending {
-      "withdrawal" => leave(oak, id)
-      "visit canceled" => cancel_school(ada, oak, id)
-      "tour canceled" => ada.send(cancellation(ada, id))
-      else => signed_in("admin").send(cancellation(ada, id))
-    }
-
+    end_visit(ending, ada, oak, id)
     wait(1m)
     texts = story(ada, id) + story(oak, id) + since.outgoing_calls("MAIL").map(mail => mail.body)
     endings = texts.flat_map(text => text.split_text(named).list()[1..].map(rest => Text(rest)))
@@ -209,12 +201,8 @@ test "whatever the relay does, no mail ends on older news than the mail before i
     (id, since) = (post_tour(ada), checkpoint())
     for i, stay in [first, second] {
       stay.on_joining.during(() => { _ = oak.send(book(id, april(5 + i), :morning)) })
-      ending = Server.canceling.cancel_visit(id, visit_of(oak, id).id)
-      stay.on_leaving.during(() => if stay.is_withdrawal {
-        leave(oak, id)
-      } else {
-        ada.send(ending)
-      })
+      ending: Ending = if stay.is_withdrawal { :withdrawal } else { :visit_canceled }
+      stay.on_leaving.during(() => end_visit(ending, ada, oak, id))
     }
 
     set_peer("smtp", :ok, optional: true)

@@ -1,16 +1,15 @@
-import calls { Edit }
 import tasks
 import test_tabs { css }
 import server/scenarios { TestClient, anonymous, becomes_true, checkpoint, wait }
 import ./contacts
 import ./main { play }
 import ./people
-import ./profiles { Details }
 import ./reset
 import ./testing/samples { april, march }
 import ./testing/scenes { book, cancellation, post_tour, post_tour_for_tomorrow, visit_of }
 import ./testing/users {
-  author, disabling, id_of, invited, librarian, mailed_code, set_ada_disabled, signed_in,
+  author, disabling, edit_profile, id_of, invited, librarian, mailed_code, set_ada_disabled,
+  signed_in,
 }
 import ./visits
 
@@ -60,15 +59,10 @@ const adas_details: List<Text> = ["Ada@example.com", "555-0142", "9 Inkwell Road
 
 fn ada_with_details() -> TestClient {
   ada = author()
-  saved = ada.send(Server.profiles.mine()) else panic("Ada has a profile")
-  details = Details {
-    ..saved,
-    phone: "555-0142",
-    address: "9 Inkwell Road",
-    notes: "Pay by check.",
-  }
+  edit_profile(ada, it => {
+    (it.phone, it.address, it.notes) = ("555-0142", "9 Inkwell Road", "Pay by check.")
+  })
 
-  _ = ada.send(Server.profiles.save(Edit<Details?>.of(saved, details)))
   ada
 }
 

@@ -1,4 +1,3 @@
-import calls { Edit }
 import tasks
 import test_tabs { BrowserTab, css }
 import server/scenarios {
@@ -6,7 +5,6 @@ import server/scenarios {
 }
 import ./main { play }
 import ./posting { Terms }
-import ./profiles { Details }
 import ./state { UserName }
 import ./testing/samples { april, march, slot_on, usual_terms }
 import ./testing/scenes {
@@ -14,7 +12,7 @@ import ./testing/scenes {
   mail_count, new_last_day, pledge, post_tour, shares_of, standing, story, taking_back,
   three_schools, visit_of,
 }
-import ./testing/users { author, librarian, signed_in }
+import ./testing/users { author, edit_profile, librarian, signed_in }
 import ./visits
 
 with scenarios
@@ -535,8 +533,7 @@ test "the longest tour, the highest costs and the longest name fit a phone" with
     name = UserName.of("W".repeat(100)) else panic("that's the longest name")
     for i in 0..39 {
       (school, day, session) = (librarian("s{i}"), 1 + i / 2, Session.all[i % 2])
-      saved = school.send(Server.profiles.mine()) else panic("it has a profile")
-      _ = school.send(Server.profiles.save(Edit<Details?>.of(saved, Details { ..saved, name })))
+      edit_profile(school, it => { it.name = name })
       if day < 19 {
         _ = school.send(Server.visits.commit(id, slot_on(day, session), 300_000))
       } else {

@@ -77,12 +77,13 @@ type Sight =
 test "no text that people write runs off a phone's screen" with scenarios, test_tabs {
   sight = each(Sight.all)
   play(() => {
-    (ada, oak) = (with_profile("Ada", widest(:author)), with_profile("Oak", widest(:school)))
+    (ada, oak) =
+      (with_profile(joined("Ada"), widest(:author)), with_profile(joined("Oak"), widest(:school)))
     listing = Listing { title: "W".repeat(80), region: "W".repeat(80), about: "W".repeat(1_000) }
     id = ada.send(Server.posting.post(Terms { ..usual_terms(), listing }, :eastern))
     _ = oak.send(book(id, april(5), :morning))
     _ = librarian("Elm").send(book(id, april(5), :afternoon))
-    _ = with_profile("Fir", widest(:school)).send(pledge(id, april(6), :afternoon, 700))
+    _ = with_profile(joined("Fir"), widest(:school)).send(pledge(id, april(6), :afternoon, 700))
 
     tab = match sight {
       :first_screen => oak.open_tab("/")

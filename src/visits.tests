@@ -2,11 +2,11 @@ import tasks
 import test_tabs { css }
 import server/scenarios { anonymous, becomes_true, kill, start, wait }
 import ../share/slots { Session }
-import ./canceling
 import ./main { play }
 import ./testing/samples { april, march, slot_on }
 import ./testing/scenes {
-  SharedMonday, book, edit_tour, leave, post_tour, post_tour_for_tomorrow, shared_monday, visit_of,
+  Ending, SharedMonday, book, cancel_school, edit_tour, end_visit, leave, post_tour,
+  post_tour_for_tomorrow, shared_monday, visit_of, withdrawal,
 }
 import ./testing/users { author, joined, librarian }
 import ./tour { Title }
@@ -95,12 +95,12 @@ test "only a school commits, and only once to a tour" {
 test "a withdrawal reaches only the caller's own visit, and only the one that they saw" {
   play(() => {
     SharedMonday { id, oak, elm, .. } = shared_monday()
-    withdrawal = Server.visits.withdraw(id, visit_of(elm, id).id)
-    expect oak.send(withdrawal) fails e and e.kind is :invalid
-    elm.send(withdrawal)
-    expect elm.send(withdrawal) fails e and e.message == "Your school isn't on this tour."
+    leaving = withdrawal(elm, id)
+    expect oak.send(leaving) fails e and e.kind is :invalid
+    elm.send(leaving)
+    expect elm.send(leaving) fails e and e.message == "Your school isn't on this tour."
     _ = elm.send(book(id, april(6), :morning))
-    expect elm.send(withdrawal) fails e and e.message.contains("has booked again")
+    expect elm.send(leaving) fails e and e.message.contains("has booked again")
     expect visit_of(oak, id).share.on_tour == 2
   })
 }
@@ -190,7 +190,7 @@ test "a librarian is asked before withdrawing" with test_tabs {
 test "a librarian is warned before a withdrawal that bars their school" with test_tabs {
   play(() => {
     SharedMonday { id, ada, elm, .. } = shared_monday()
-    ada.send(Server.canceling.cancel_visit(id, visit_of(elm, id).id))
+    cancel_school(ada, elm, id)
     _ = elm.send(book(id, april(6), :morning))
     tab = elm.open_tab("/tours/{id}")
     tab.click("Withdraw from this tour")
@@ -199,16 +199,15 @@ test "a librarian is warned before a withdrawal that bars their school" with tes
 }
 
 test "a school is told that it can rejoin exactly when it then can" with test_tabs {
-  earlier = each("never left", "withdrew", "was canceled")
+  earlier: Ending? = each(none, some(:withdrawal), some(:visit_canceled))
   play(() => {
     SharedMonday { id, ada, oak, elm } = shared_monday()
     leave(oak, id)  // Another school's leaving doesn't count.
-    if earlier == "withdrew" { leave(elm, id) }
-    if earlier == "was canceled" {
-      ada.send(Server.canceling.cancel_visit(id, visit_of(elm, id).id))
+    if earlier is some(ending) {
+      end_visit(ending, ada, elm, id)
+      _ = elm.send(book(id, april(6), :morning))
     }
 
-    if earlier != "never left" { _ = elm.send(book(id, april(6), :morning)) }
     tab = elm.open_tab("/tours/{id}")
     tab.click("Withdraw from this tour")
     was_promised = tab.has_text(css("dialog"), "can rejoin")

@@ -13,7 +13,7 @@ import ../posting { Terms }
 import ../schedule
 import ../visits { OwnVisit }
 import ./samples { april, march, usual_terms }
-import ./users { author, librarian }
+import ./users { author, librarian, signed_in }
 
 // ## Tours to start from
 
@@ -84,8 +84,13 @@ pub fn edit_tour(owner: TestClient, id: Str, change: fn(edit Terms)) {
   _ = owner.send(confirming(owner, id, change))
 }
 
+// The call that cancels the visit that the school has now.
+pub fn visit_cancellation(school: TestClient, id: Str) -> ExportCall<()> {
+  Server.canceling.cancel_visit(id, visit_of(school, id).id)
+}
+
 pub fn cancel_school(owner: TestClient, school: TestClient, id: Str) {
-  owner.send(Server.canceling.cancel_visit(id, visit_of(school, id).id))
+  owner.send(visit_cancellation(school, id))
 }
 
 // The call that cancels the tour, as `owner` sees it now.
@@ -101,9 +106,11 @@ pub fn book(tour_id: Str, day: Date, session: Session) -> ExportCall<Usd> {
   Server.visits.commit(tour_id, Slot { day, session }, 9999)
 }
 
-pub fn leave(school: TestClient, tour_id: Str) {
-  school.send(Server.visits.withdraw(tour_id, visit_of(school, tour_id).id))
+pub fn withdrawal(school: TestClient, tour_id: Str) -> ExportCall<()> {
+  Server.visits.withdraw(tour_id, visit_of(school, tour_id).id)
 }
+
+pub fn leave(school: TestClient, tour_id: Str) { school.send(withdrawal(school, tour_id)) }
 
 pub fn pledge(
   tour_id: Str,
@@ -123,6 +130,36 @@ pub fn new_last_day(school: TestClient, id: Str, day: Date) -> ExportCall<Usd?> 
 
 pub fn taking_back(school: TestClient, id: Str) -> ExportCall<()> {
   Server.pledging.take_back(id, pledge_of(school, id).id)
+}
+
+// ## How a visit ends
+
+// In a `takedown`, staff cancel the tour.
+pub type Ending = withdrawal | visit_canceled | tour_canceled | takedown
+
+// The call that ends the school's visit in this way.
+pub fn Ending.call(self, owner: TestClient, school: TestClient, id: Str) -> ExportCall<()> {
+  match self {
+    :withdrawal => withdrawal(school, id)
+    :visit_canceled => visit_cancellation(school, id)
+    :tour_canceled | :takedown => cancellation(owner, id)
+  }
+}
+
+// Has the right person send that call. For a takedown that's the admin, unless `staff` is given.
+pub fn end_visit(
+  ending: Ending,
+  owner: TestClient,
+  school: TestClient,
+  id: Str,
+  staff: TestClient? = none,
+) {
+  call = ending.call(owner, school, id)
+  match ending {
+    :withdrawal => school.send(call)
+    :visit_canceled | :tour_canceled => owner.send(call)
+    :takedown => (staff else signed_in("admin")).send(call)
+  }
 }
 
 // ## What people see

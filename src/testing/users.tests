@@ -66,25 +66,32 @@ pub fn sign_in_by_form(tab: BrowserTab, name: Str, password: Str) {
 // ## Profiles
 
 // Joins as name@example.com, for a school such as "Oak School".
-pub fn librarian(name: Str) -> TestClient {
-  with_profile(name, Details { kind: :school, name: "{name} School", town: "Hudson, NY" })
+pub fn librarian(name: Str) -> TestClient { with_profile(joined(name), school_called(name)) }
+
+pub fn school_called(name: Str) -> Details {
+  Details { kind: :school, name: "{name} School", town: "Hudson, NY" }
 }
 
 pub fn author(name: Str = "Ada") -> TestClient {
-  with_profile(name, Details { kind: :author, name: "{name} Quill", town: "Portland, ME" })
+  with_profile(joined(name), Details { kind: :author, name: "{name} Quill", town: "Portland, ME" })
 }
 
-pub fn with_profile(name: Str, details: Details) -> TestClient {
-  person = joined(name)
+// Saves their first profile.
+pub fn with_profile(take person: TestClient, details: Details) -> TestClient {
   _ = person.send(Server.profiles.save(Edit<Details?>.of(none, details)))
   person
 }
 
-pub fn edit_profile(person: TestClient, change: fn(edit Details)) {
+// The call that the profile's form would send.
+pub fn profile_edit(person: TestClient, change: fn(edit Details)) -> ExportCall<Details?> {
   saved = person.send(Server.profiles.mine()) else panic("they have a profile")
   var edited = copy saved
   change(edit edited)
-  _ = person.send(Server.profiles.save(Edit<Details?>.of(saved, edited)))
+  Server.profiles.save(Edit<Details?>.of(saved, edited))
+}
+
+pub fn edit_profile(person: TestClient, change: fn(edit Details)) {
+  _ = person.send(profile_edit(person, change))
 }
 
 // ## Staff
