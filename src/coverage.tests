@@ -1,5 +1,5 @@
 import ../share/slots { Session }
-import ./plan { Costs }
+import ./model/prices { Booked, Cents, Model, School, TourDay }
 import ./testing/samples { april, empty_plan, plan_for_three, slot_on }
 
 test "before any school commits, travel and every night are uncovered" {
@@ -31,56 +31,9 @@ test "a withdrawal leaves the author that school's travel and night" {
   }
 }
 
-// ## Against a plain model
+// ## Against the plain model
 
-pub type School = oak | elm | ash | fir | yew | bay
-pub type TourDay = Int where 5 <= it <= 7
-pub type Cents = Int where 0 <= it <= 500
 type Step = commit(School, TourDay, Session) | withdraw(School) | set_costs(Cents, Cents, Cents)
-
-pub data Booked { school: School, day: Int, session: Session, cents: Int, ceiling: Int }
-pub data Model { travel: Int, night: Int, fee: Int, booked: List<Booked> = [] }
-
-pub fn Model.has_room(self, school: School, day: Int, session: Session) -> Bool {
-  that_day = @booked.filter(it => it.day == day).map(it => it.session)
-  fits = match that_day {
-    [] => true
-    [:morning] => session is :afternoon
-    [:afternoon] => session is :morning
-    else => false
-  }
-
-  fits and not @booked.any(it => it.school == school)
-}
-
-// Deals each cost out a cent at a time, like cards.
-pub fn Model.hands(self) -> List<Int> {
-  if @booked.is_empty() { return [] }
-  var hands = @booked.map(it => if it.session is :full_day { 2 * @fee } else { @fee })
-  for cent in 0..@travel { hands[cent % hands.size] += 1 }
-  for day in 5..=7 {
-    players = List.filled_by(hands.size, i => i).filter(i => @booked[i].day == day)
-    if players.is_empty() { continue }
-    for cent in 0..@night { hands[players[cent % players.size]] += 1 }
-  }
-
-  hands
-}
-
-// Each school keeps the best hand that it has had.
-pub fn Model.deal(edit self) {
-  for i, hand in @hands() { @booked[i].cents = min(@booked[i].cents, hand) }
-}
-
-// The hand that one more school would be dealt.
-pub fn Model.quote(self, day: Int, session: Session) -> Int {
-  newcomer = Booked { school: :oak, day, session, cents: 0, ceiling: 0 }
-  Model { ..self, booked: @booked + [newcomer] }.hands()[@booked.size]
-}
-
-pub fn Model.costs(self) -> Costs {
-  Costs { travel: Usd.units(@travel), night: Usd.units(@night), fee: Usd.units(@fee) }
-}
 
 test "after any steps, quotes, ceilings and prices match a plain model, and the gap adds up" (
   steps: List<Step>,

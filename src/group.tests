@@ -1,6 +1,6 @@
 import ../share/money { Usd }
 import ../share/slots { Session }
-import ./coverage { Booked, Cents, Model, School, TourDay }
+import ./model/prices { Booked, Cents, Model, School, TourDay, subsets }
 import ./plan { Costs }
 import ./testing/samples { april, empty_plan, pledge_by, slot_on }
 
@@ -41,7 +41,7 @@ test "a held price counts for its own school, and only for a visit that's no lon
   expect schools_in(plan, [pledge_by("ash", 6, :morning, 775)]).is_empty()
 }
 
-// ## Against a plain model
+// ## Against the plain model
 
 type Spare = Int where -1 <= it <= 1
 type Company = Int where 1 <= it <= 6
@@ -81,11 +81,4 @@ test "the group that's found has every group that fits, at the prices that are d
   expect plan.visits.map(it => it.school_id) == best.booked.map(it => Text(it.school.name))
   expect plan.visits.map(it => it.ceiling.units) == best.hands()
   expect plan.visits.all(it => it.price == it.ceiling)
-}
-
-// Each keeps the order of the items.
-pub fn subsets<T: Copy + Owned>(items: [T]) -> List<List<T>> {
-  var found: List<List<T>> = [[]]
-  for item in items { found += found.map(subset => subset + [item]) }
-  found
 }

@@ -1,21 +1,23 @@
-// Plays random histories on the real server, and on the plain model from coverage.tests. The proofs
-// say nothing of a panic, the calendar or a restart, and this does.
+// A plain model of the whole server, and the tests that play the same histories on both. The proofs
+// say nothing of a panic, the calendar or a restart, and these do. Its prices are in prices.tests.
 import calls { ExportCall, Seen }
 import test_tabs { css }
-import server/scenarios { TestClient, kill, start, stored_rows, wait }
-import ../share/money { Usd, dollars }
-import ../share/slots { Session, Slot }
-import ./canceling { Stakes }
-import ./coverage { Booked, Cents, Model, School, TourDay }
-import ./group { subsets }
-import ./main { play }
-import ./pledging { Standing }
-import ./posting { Terms }
-import ./preview { Preview }
-import ./testing/samples { april, march, usual_terms }
-import ./testing/scenes { book, edit_of, edit_tour, pledge, post_tour, shares_of, standing }
-import ./testing/users { author, disabling, edit_profile, librarian, set_ada_disabled, signed_in }
-import ./tour { Title }
+import server/scenarios { TestClient, kill, start, wait }
+import ../../share/money { Usd, dollars }
+import ../../share/slots { Session, Slot }
+import ../canceling { Stakes }
+import ../contacts
+import ../ledger
+import ../main { play }
+import ../pledging { Standing }
+import ../posting { Terms }
+import ../preview { Preview }
+import ../schedule
+import ../testing/samples { march, usual_terms }
+import ../testing/scenes { edit_of, edit_tour, shares_of, standing }
+import ../testing/users { author, disabling, librarian, set_ada_disabled, signed_in }
+import ../visits
+import ./prices { Booked, Cents, Model, School, TourDay, subsets }
 
 // `spare` is how many cents the accepted price is above the true one.
 data Request { school: School, day: TourDay, session: Session, spare: Int } where -1 <= spare <= 2
@@ -402,6 +404,8 @@ fn World.compare(self) {
   expect @ada.send(Server.ledger.of_tour(@id))?.coverage.uncovered.units == totals(@model, nights).1
 }
 
+// ## Histories
+
 // Some schools book first, and the days then pass until `first_day`, or few histories would get as
 // far as a deadline.
 test "the server accepts, refuses and charges as a plain model does" (
@@ -584,98 +588,4 @@ test "whichever pledges an edit could book, its dialog first says what their sha
     expect tab.texts(css(".shares"))
       == if at_stake.is_empty() { [] } else { shares_of(sums[0], sums[1]) }
   })
-}
-
-// ## Filling the store
-
-// Each is done to the newest tour, by its author or by one school.
-type Chore =
-  | post
-  | commit
-  | cut_costs
-  | raise_costs
-  | withdraw
-  | cancel_visit
-  | cancel_tour
-  | pledge
-  | take_back
-  | drop_day
-  | retitle
-  | rename
-
-data Pair { ada: TestClient, oak: TestClient, newest: Text }
-
-fn Pair.repeat(edit self, chores: [Chore], rounds: Int) {
-  for _ in 0..rounds {
-    for chore in chores {
-      @attempt(chore) catch refusal { expect refusal.kind is :invalid | :forbidden | :not_found }
-    }
-  }
-}
-
-fn Pair.attempt(edit self, chore: Chore) {
-  match chore {
-    :post => @newest = post_tour(@ada)
-    :commit => _ = @oak.send(book(@newest, april(5), :morning))
-    :pledge => _ = @oak.send(pledge(@newest, april(6), :morning, 700))
-    :take_back => {
-      waiting = standing(@oak, @newest).waiting else return
-      @oak.send(Server.pledging.take_back(@newest, waiting.id))
-    }
-    :drop_day => {
-      edit_tour(@ada, @newest, terms => { terms.days = [april(5)] })
-      edit_tour(@ada, @newest, terms => terms.days.push(april(6)))
-    }
-    :retitle =>
-      edit_tour(@ada, @newest, terms => { terms.listing.title = other_name(terms.listing.title) })
-    :rename => edit_profile(@ada, it => { it.name = other_name(it.name) })
-    :cut_costs => edit_tour(@ada, @newest, terms => { terms.costs.fee -= 0.01 })
-    :raise_costs => edit_tour(@ada, @newest, terms => { terms.costs.fee += 0.01 })
-    :withdraw => @oak.send(Server.visits.withdraw(@newest, @visit_id()))
-    :cancel_visit => @ada.send(Server.canceling.cancel_visit(@newest, @visit_id()))
-    :cancel_tour => {
-      stakes = @ada.send(Server.schedule.of_tour(@newest)).if_canceled else return
-      @ada.send(Server.canceling.cancel_tour(Seen.of(stakes)))
-    }
-  }
-}
-
-fn other_name(name: Str) -> Title {
-  if name == "Soup" { "Stew" } else { "Soup" }
-}
-
-fn Pair.visit_id(self) -> Text { @oak.send(Server.visits.mine_on(@newest))?.id else "none" }
-
-// This covers tables that are added later. The library's own have its limits.
-fn row_count() -> Int {
-  stored_rows().count(row => not row.table.starts_with("kit_"))
-}
-
-test "whatever an author and a school keep doing all day, the store stops growing" with scenarios {
-  set_time_limit(5m)
-  start_with: List<Chore> = each([:commit], [:post, :commit])
-  chores =
-    start_with + [each(Chore.cut_costs, :raise_costs, :withdraw, :cancel_visit, :cancel_tour)]
-  play(() => expect_no_growth(chores))
-}
-
-test "however a school's pledges keep ending, the store stops growing" with scenarios {
-  set_time_limit(5m)
-  ending = each(Chore.take_back, :drop_day)
-  play(() => expect_no_growth([:pledge, ending]))
-}
-
-test "however often a listing or a profile changes, the store stops growing" with scenarios {
-  set_time_limit(5m)
-  chores: List<Chore> = each([:commit, :retitle], [:pledge, :retitle], [:commit, :rename])
-  play(() => expect_no_growth(chores))
-}
-
-fn expect_no_growth(chores: [Chore]) {
-  ada = author()
-  var pair = Pair { ada, oak: librarian("Oak"), newest: post_tour(ada) }
-  pair.repeat(chores, 300)
-  before = row_count()
-  pair.repeat(chores, 20)
-  expect row_count() == before
 }
