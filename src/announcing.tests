@@ -9,7 +9,7 @@ import ./schedule
 import ./testing/samples { april, march }
 import ./testing/scenes {
   UsualTour, book, cancel_school, cancellation, edit_tour, empty_tour, figures, leave, mail_count,
-  mail_to, pledge, post_tour, standing, story,
+  mail_to, pledge, post_tour, standing, story, visit_of,
 }
 import ./testing/users { author, edit_profile, signed_in }
 import ./tour { Title }
@@ -72,6 +72,26 @@ test "a school is told of 50 such changes on a tour, however many other notices 
   })
 }
 
+test "those changes count toward a school's 100 notices too" {
+  set_time_limit(2m)
+  play(() => {
+    UsualTour { id, ada, oak, elm, .. } = empty_tour()
+    _ = oak.send(book(id, april(5), :morning))
+    for count in 0..50 {
+      edit_tour(ada, id, terms => { terms.listing.title = "Soup {count}" })
+    }
+
+    for _ in 0..49 {
+      edit_tour(ada, id, terms => { terms.costs.fee += 0.01 })
+    }
+
+    expect story(oak, id).size == 100
+
+    _ = elm.send(book(id, april(5), :afternoon))
+    expect visit_of(oak, id).price == 775.49 and story(oak, id).size == 100
+  })
+}
+
 test "new payment details are told until 90 days after the last day, where the schools are" {
   set_time_limit(2m)
   is_late = each(false, true)
@@ -128,6 +148,34 @@ test "a school whose pledge an edit commits or lapses is told of its new listing
     told = "The author changed the title, the area and what a visit is like. Please check that the tour still suits your school."
     expect story(oak, id) == [told, "You committed at $550 (Morning on Mon, Apr 5, 2027)."]
     expect story(elm, id).size == 2 and story(elm, id)[0] == told
+  })
+}
+
+test "an edit that does everything at once tells each school in order, and mails what it should" {
+  play(() => {
+    UsualTour { id, ada, oak, elm, ash, .. } = empty_tour()
+    _ = oak.send(book(id, april(5), :morning))
+    expect elm.send(pledge(id, april(5), :afternoon, 760)) is none
+    expect ash.send(pledge(id, april(6), :morning, 625)) is none
+    wait(20s)
+    since = checkpoint()
+    edit_tour(ada, id, terms => {
+      (terms.listing.title, terms.days) = ("Star Stew", [april(5)])
+      (terms.costs.fee, terms.costs.night) = (350, 170)
+    })
+
+    new_title = "The author changed the title. Please check that the tour still suits your school."
+    expect story(oak, id)[1..] == [
+      new_title,
+      "The author changed the costs and Elm School joined, so your price fell by $415.",
+      "The author raised each night's lodging from $150 to $170. Your price won't rise, but it may fall less as others join.",
+    ]
+    expect story(elm, id) == [new_title, "You committed at $735 (Afternoon on Mon, Apr 5, 2027)."]
+    expect story(ash, id) == [
+      new_title,
+      "Your pledge (Morning on Tue, Apr 6, 2027) has lapsed, because the author dropped that day.",
+    ]
+    expect ["Oak", "Elm", "Ash", "Ada"].map(it => mail_count(it, since)) == [1, 2, 2, 1]
   })
 }
 

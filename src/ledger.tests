@@ -5,7 +5,9 @@ import ./main { play }
 import ./plan { Costs }
 import ./posting { Terms }
 import ./testing/samples { april, slot_on, usual_terms }
-import ./testing/scenes { SharedMonday, book, column, leave, post_tour, shared_monday }
+import ./testing/scenes {
+  SharedMonday, UsualTour, book, column, leave, post_tour, shared_monday, three_schools, visit_of,
+}
 import ./testing/users { author, librarian, signed_in }
 import ./visits
 
@@ -46,6 +48,19 @@ test "an author watches their costs get covered, and sees the gap that a withdra
     tab.click("Save changes")
     tab.click("Confirm and save")
     expect tab.texts(css(".figure")) == ["$200"]
+  })
+}
+
+test "schools that join and withdraw lower a price for good, at the author's cost" {
+  play(() => {
+    UsualTour { id, ada, oak, elm, ash, fir } = three_schools()
+    _ = fir.send(book(id, april(6), :afternoon))
+    for school in [elm, ash, fir] { leave(school, id) }
+    expect visit_of(oak, id).price == 625
+    tab = ada.open_tab("/tours/{id}")
+    expect tab.texts(css(".figure")) == ["$675"]
+    expect tab.texts(css(".reasons div"))
+      == ["Nights with no school $150", "Keeping prices from rising $525"]
   })
 }
 

@@ -1,5 +1,5 @@
 import tasks
-import server/scenarios { TestClient, anonymous, checkpoint, kill, start }
+import server/scenarios { TestClient, anonymous, checkpoint, kill, start, wait }
 import ../share/slots { Session }
 import ./contacts
 import ./ledger
@@ -80,6 +80,22 @@ test "a cut in the costs brings a group in, at the very cent" {
     expect [oak, elm].all(it => figures(it, id) is none)
     edit_tour(ada, id, terms => { terms.costs.fee = 325 })
     expect [oak, elm].all(it => figures(it, id) == (700, 700))
+  })
+}
+
+test "a pledge can book a school minutes before withdrawals close" {
+  set_time_limit(2m)
+  play(() => {
+    UsualTour { id, elm, .. } = empty_tour()
+    expect elm.send(pledge(id, april(5), :morning, 800, until: april(4))) is none
+    midnight = april(5).start_of_day() + 4h
+    wait(midnight - 2m - Clock.now())
+    edit_tour(signed_in("Ada"), id, terms => { terms.costs.fee = 50 })
+    back = signed_in("Elm")
+    expect figures(back, id) == (800, 800) and visit_of(back, id).may_withdraw
+
+    wait(3m)
+    expect leave(back, id) fails e and e.message.starts_with("It's too late to withdraw.")
   })
 }
 

@@ -1,4 +1,4 @@
-import test_tabs { BrowserTab, css, open_blank_tab }
+import test_tabs { BrowserTab, css, open_blank_tab, open_tab }
 import server/scenarios { anonymous, wait }
 import ./main { play }
 import ./schedule
@@ -257,6 +257,21 @@ test "in any browser, the calendar offers just the days that the server takes" w
   })
 }
 
+test "a new tour starts in the browser's zone or else as Eastern, and an edit offers no zone"
+    with test_tabs {
+  (browser_zone, offered) = each(("America/Boise", "eastern"), ("America/Denver", "mountain"))
+  play(() => {
+    id = post_tour(author())
+    tab = open_blank_tab()
+    tab.set_time_zone(browser_zone)
+    tab.visit("/post")
+    sign_in_by_form(tab, "Ada", "a-password")
+    expect tab.value(zone_field) == offered
+    tab.visit("/tours/{id}/edit")
+    expect tab.is_visible("Save changes") and tab.count(css("select")) == 0
+  })
+}
+
 test "a librarian isn't given the form to post a tour" with test_tabs {
   play(() => {
     tab = librarian("Oak").open_tab("/post")
@@ -313,6 +328,52 @@ test "a new tour's form comes back whole after a reload, and is blank once it's 
     expect ada.send(Server.schedule.of_tour(posted.id)).zone is :pacific
     tab.visit("/post")
     expect held_by(tab) == blank and tab.value(zone_field) == "eastern"
+  })
+}
+
+test "a draft waits through a sign-out, for its own author alone, until it's discarded"
+    with test_tabs {
+  play(() => {
+    _ = (author(), author("Bea"))
+    tab = open_tab("/post")
+    sign_in_by_form(tab, "Ada", "a-password")
+    blank = held_by(tab)
+    tab.type("Title", "Star Stew")
+    switch_author(tab, "Bea")
+    expect held_by(tab) == blank
+    switch_author(tab, "Ada")
+    expect tab.value("Title") == "Star Stew"
+
+    tab.click("Discard")
+    expect held_by(tab) == blank
+    tab.reload()
+    expect held_by(tab) == blank
+  })
+}
+
+fn switch_author(tab: BrowserTab, name: Str) {
+  tab.click("Sign out")
+  sign_in_by_form(tab, name, "a-password")
+  tab.click("Post a tour")
+}
+
+test "a draft's day that has since begun is refused, and can be unticked" with test_tabs {
+  play(() => {
+    ada = author()
+    tab = ada.open_tab("/post")
+    for field in text_fields { tab.type(field, "400") }
+    tab.click("Tue, Mar 2")
+    tab.click("Next month")
+    tab.click("Mon, Apr 5")
+    tab.visit("/")
+    wait(72h)
+
+    tab.visit("/post")
+    tab.click("Post tour")
+    expect tab.is_visible("Tue, Mar 2 has already begun. Pick a later day.")
+    tab.click("Tue, Mar 2")
+    tab.click("Post tour")
+    expect tab.texts(css(".date")) == ["Mon Apr 5"]
   })
 }
 

@@ -422,6 +422,28 @@ test "a pledge's share reads the same whether or not the cut would commit it" wi
   })
 }
 
+test "with a full day among them, pledges at the least all wait, until a cut books them"
+    with test_tabs {
+  play(() => {
+    UsualTour { id, ada, oak, elm, ash, .. } = empty_tour()
+    pledges: List<(TestClient, Slot, Usd)> = [
+      (oak, slot_on(5, :full_day), 1150),
+      (elm, slot_on(6, :morning), 625),
+      (ash, slot_on(6, :afternoon), 625),
+    ]
+
+    for (school, slot, limit) in pledges {
+      expect standing(school, id).choices.first_where(it => it.slot == slot)?.least == limit
+      expect school.send(pledge(id, slot.day, slot.session, limit)) is none
+    }
+
+    tab = try_fee(ada, id, "350")
+    expect tab.texts(css(".shares")) == shares_of("$2,500", "$2,300")
+    tab.click("Confirm and save")
+    expect [oak, elm, ash].map(it => visit_of(it, id).price) == [1050, 625, 625]
+  })
+}
+
 test "a title alone is saved at once, and a refusal comes at once" with test_tabs {
   play(() => {
     UsualTour { id, ada, .. } = three_schools()
