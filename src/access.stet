@@ -78,7 +78,7 @@ fn hide_prices(take saved: Tour, user_id: Str) -> Tour {
     if visit.school_id != user_id { (visit.price, visit.ceiling) = (0, 0) }
   }
 
-  for edit visit in saved.plan.canceled {
+  for edit visit in saved.plan.held {
     if visit.school_id != user_id { (visit.price, visit.ceiling) = (0, 0) }
   }
 
@@ -87,9 +87,9 @@ fn hide_prices(take saved: Tour, user_id: Str) -> Tour {
 
 pub spec fn seen_by(saved: Tour, user_id: Str) -> Tour {
   visits = saved.plan.visits.map(visit => visit_seen_by(visit, saved.author_id, user_id))
-  canceled = saved.plan.canceled.map(visit => visit_seen_by(visit, saved.author_id, user_id))
+  held = saved.plan.held.map(visit => visit_seen_by(visit, saved.author_id, user_id))
   pledges = saved.pledges.map(it => pledge_seen_by(it, user_id))
-  Tour { ..saved, plan: Plan { ..saved.plan, visits, canceled }, pledges }
+  Tour { ..saved, plan: Plan { ..saved.plan, visits, held }, pledges }
 }
 
 spec fn pledge_seen_by(made: Pledge, user_id: Str) -> Pledge {

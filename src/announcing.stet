@@ -186,7 +186,7 @@ fn on_leaving(db: State, actor_id: Str, after: Tour, visit: Visit) -> List<Messa
     ("Your visit was canceled ({when}).", "The visit to {school} was canceled ({when}).")
   }
 
-  is_held = after.plan.canceled.has(visit) and not access.is_barred(after, visit.school_id)
+  is_held = after.plan.held.has(visit) and not access.is_barred(after, visit.school_id)
   promise = if is_held {
     " Your price is held: if you rejoin this tour for a visit that isn't longer, you'll pay {dollars(visit.price)} at most."
   } else {

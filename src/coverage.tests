@@ -9,7 +9,7 @@ test "before any school commits, travel and every night are uncovered" {
     uncovered: 900,
     unshared_travel: 600,
     empty_nights: 300,
-    held_prices: 0,
+    guarantee_cost: 0,
   }
 }
 
@@ -27,7 +27,7 @@ test "a withdrawal leaves the author that school's travel and night" {
     uncovered: 350,
     unshared_travel: 0,
     empty_nights: 150,
-    held_prices: 200,
+    guarantee_cost: 200,
   }
 }
 
@@ -65,7 +65,7 @@ test "after any steps, quotes, ceilings and prices match a plain model, and the 
     expect plan.visits.map(visit => visit.price.units) == model.booked.map(it => it.cents)
     expect plan.visits.map(visit => visit.ceiling.units) == model.booked.map(it => it.ceiling)
     expect List.filled_by(plan.visits.size, i => plan.share(i).total.units) == model.hands()
-    Coverage { uncovered, unshared_travel, empty_nights, held_prices, .. } = coverage_of(plan)
-    expect held_prices >= 0 and uncovered == unshared_travel + empty_nights + held_prices
+    Coverage { uncovered, unshared_travel, empty_nights, guarantee_cost, .. } = coverage_of(plan)
+    expect guarantee_cost >= 0 and uncovered == unshared_travel + empty_nights + guarantee_cost
   }
 }

@@ -62,21 +62,21 @@ pub fn is_held(canceled: Visit, school_id: Str, slot: Slot) -> Bool {
 
 // A school joins at the lowest of a newcomer's share and any price that's held for it.
 pub fn is_joining_price(plan: Plan, school_id: Str, slot: Slot, cents: Int) -> Bool {
-  is_lowest(plan.canceled, school_id, slot, quote(plan, slot), cents)
+  is_lowest(plan.held, school_id, slot, quote(plan, slot), cents)
 }
 
 // Whether `cents` is the lowest of a school's `full_share` and any price that's held for it.
 pub fn is_lowest(
-  canceled: [Visit],
+  held: [Visit],
   school_id: Str,
   slot: Slot,
   full_share: Int,
   cents: Int,
 ) -> Bool {
   cents <= full_share
-    and canceled.all(was => not is_held(was, school_id, slot) or cents <= was.price.units)
+    and held.all(was => not is_held(was, school_id, slot) or cents <= was.price.units)
     and (cents == full_share
-      or canceled.any(was => is_held(was, school_id, slot) and cents == was.price.units))
+      or held.any(was => is_held(was, school_id, slot) and cents == was.price.units))
 }
 
 // ## Groups
@@ -110,7 +110,7 @@ pub spec fn is_within_limit(plan: Plan, group: [Pledge], index: Size) -> Bool {
 
   Pledge { school_id, slot, limit, .. } = group[index]
   share_in(plan, group, index) <= limit.units
-    or any was in plan.canceled { is_held(was, school_id, slot) and was.price <= limit }
+    or any was in plan.held { is_held(was, school_id, slot) and was.price <= limit }
 }
 
 pub spec fn can_join(plan: Plan, group: [Pledge]) -> Bool {
@@ -122,7 +122,7 @@ pub fn has_ceiling_among(plan: Plan, index: Size, count: Size) -> Bool {
   require index < count <= plan.visits.size
 
   Visit { school_id, slot, ceiling, .. } = plan.visits[index]
-  is_lowest(plan.canceled, school_id, slot, share_among(plan, index, count), ceiling.units)
+  is_lowest(plan.held, school_id, slot, share_among(plan, index, count), ceiling.units)
 }
 
 // A newcomer's ceiling counts its own group. A later one in the same change may lower its price.
@@ -137,7 +137,7 @@ pub spec fn has_fair_prices(plan: Plan, index: Size) -> Bool {
 
 // Whether `after` keeps each visit, and adds only new schools, at fair prices.
 pub spec fn has_grown(before: Plan, after: Plan) -> Bool {
-  identical(before.canceled, after.canceled)
+  identical(before.held, after.held)
     and before.visits.size <= after.visits.size
     and (every i, was in before.visits { after.visits[i].honors(was) })
     and every i in before.visits.size..after.visits.size {
@@ -171,7 +171,7 @@ pub spec fn empty_nights(plan: Plan) -> Int {
 }
 
 // What the guarantee costs the author.
-pub spec fn held_prices(plan: Plan) -> Int { first_shares(plan, plan.visits.size) - owed(plan) }
+pub spec fn guarantee_cost(plan: Plan) -> Int { first_shares(plan, plan.visits.size) - owed(plan) }
 
 pub spec fn first_shares(plan: Plan, count: Size) -> Int {
   require count <= plan.visits.size

@@ -35,7 +35,7 @@ test "a held price counts for its own school, and only for a visit that's no lon
   var plan = empty_plan()
   _ = plan.commit("1", "oak", slot_on(5, :morning), 1150)
   _ = plan.commit("2", "elm", slot_on(5, :afternoon), 775)
-  plan.canceled = [plan.visits.remove(0)]
+  plan.held = [plan.visits.remove(0)]
   expect schools_in(plan, [pledge_by("oak", 6, :morning, 775)]) == ["oak"]
   expect schools_in(plan, [pledge_by("oak", 6, :full_day, 775)]).is_empty()
   expect schools_in(plan, [pledge_by("ash", 6, :morning, 775)]).is_empty()

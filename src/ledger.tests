@@ -64,6 +64,14 @@ test "schools that join and withdraw lower a price for good, at the author's cos
   })
 }
 
+test "a tab from an earlier release still finds the guarantee's cost under its old name" {
+  play(() => {
+    SharedMonday { id, ada, elm, .. } = shared_monday()
+    leave(elm, id)
+    expect ada.post_call(Server.ledger.of_tour(id)).contains(`"held_prices":375`)
+  })
+}
+
 test "nobody but its author gets a tour's ledger" {
   play(() => {
     SharedMonday { id, oak, .. } = shared_monday()

@@ -1,6 +1,7 @@
 // A tour's costs, days and visits, and what each school owes. Nothing here knows the time or who
 // is asking.
 import time { Date }
+import server/store
 import ../share/money { Cost, Usd, part_of }
 import ../share/slots { Slot }
 import ./fair
@@ -19,8 +20,11 @@ pub data Plan {
   visits: List<Visit> = [],  // In the order in which the schools committed.
 
   // Each visit that the author canceled, as it was then. Its price is held for its school.
-  canceled: List<Visit> = [],
+  held: List<Visit> = [],
 }
+
+// Saved tours have the field's first name.
+pub Plan is store.Row { held as "canceled" }
 
 // ## Dividing the costs
 
@@ -108,7 +112,7 @@ pub fn Plan.enough_beside(self, school_id: Str, slot: Slot, others: [Slot]) -> U
 pub fn Plan.price_in(self, group: [Pledge], index: Size) -> Usd {
   require index < group.size
   claim fair.is_lowest(
-    @canceled,
+    @held,
     group[index].school_id,
     group[index].slot,
     fair.share_in(self, group, index),
@@ -140,10 +144,10 @@ fn pledges_on(group: [Pledge], day: Date) -> Size {
 
 // The lower of a school's `share` and any price that's held for it.
 fn Plan.held_down(self, school_id: Str, slot: Slot, share: Usd) -> Usd {
-  claim fair.is_lowest(@canceled, school_id, slot, share.units, result.units)
+  claim fair.is_lowest(@held, school_id, slot, share.units, result.units)
 
   var price = share
-  for was in @canceled {
+  for was in @held {
     is_no_longer = slot.session.half_days <= was.slot.session.half_days
     if was.school_id == school_id and is_no_longer { price = min(price, was.price) }
   }

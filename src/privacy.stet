@@ -15,9 +15,9 @@ import ./schedule
 import ./state { State }
 import ./visits
 
-pub type Source = visits | canceled | pledges
+pub type Source = visits | held | pledges
 
-// Any other ceiling and price for the visit at `index`, among the booked or the canceled ones. For
+// Any other ceiling and price for the visit at `index`, among the booked or the held ones. For
 // a pledge, `ceiling` is any other limit.
 pub data Secret { tour_id: Text, source: Source, index: Size, ceiling: Usd, price: Usd }
   where 0 <= price <= ceiling
@@ -44,7 +44,7 @@ fn swap_in(edit db: State, secret: Secret, viewer_id: Str) {
   }
 
   if viewer_id == saved.author_id { return }
-  edit listed = if source is :canceled { saved.plan.canceled } else { saved.plan.visits }
+  edit listed = if source is :held { saved.plan.held } else { saved.plan.visits }
   visit = copy listed.get(index) else return
   if viewer_id == visit.school_id { return }
   listed[index] = Visit { ..visit, ceiling, price }

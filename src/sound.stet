@@ -144,7 +144,7 @@ pub fn has_no_profit(plan: Plan) -> Bool {
   claim result == (fair.owed(plan) <= fair.cost(plan))
   claim if is_sound(plan) { result } by { fair.gap_adds_up(plan) }
 
-  Plan { costs, days, visits, canceled: _ } = plan
+  Plan { costs, days, visits, held: _ } = plan
   fees = visits.sum(visit => fair.fee(costs, visit.slot))
   visits.sum(visit => visit.price.units)
     <= costs.travel.units + costs.night.units * days.size + fees

@@ -193,7 +193,7 @@ pub State is saved_state.Stored {
 
     fair_holds = tours.all_changes(before.tours, (_, old_tour, new_tour) => {
       current = new_tour else return true
-      earlier = old_tour else return current.plan.canceled.is_empty()
+      earlier = old_tour else return current.plan.held.is_empty()
       tour_rules.holds_prices(earlier, current, tx.user_id)
         and tour_rules.holds_nothing_else(earlier, current.plan, tx.user_id)
     })

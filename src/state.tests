@@ -164,14 +164,14 @@ test "a price is held just when the author cancels a visit" {
   expect by("ada").change(it => it.cancel_school("oak")) == allowed
   expect by("ada").change(it => it.remove_school("oak")) == rule
   expect by("oak").change(it => it.cancel_school("oak")) == rule
-  expect by("ada").change(it => it.plan.canceled.push(copy it.plan.visits[0])) == rule
+  expect by("ada").change(it => it.plan.held.push(copy it.plan.visits[0])) == rule
   expect rule == by("ada").change(it => {
     it.cancel_school("oak")
-    it.plan.canceled[0].price = 675.01
+    it.plan.held[0].price = 675.01
   })
 
   afterward = by("ada").given(it => it.cancel_school("oak"))
-  expect afterward.change(it => it.plan.canceled.clear()) == rule
+  expect afterward.change(it => it.plan.held.clear()) == rule
 }
 
 test "a price falls to its school's share, and no further" {

@@ -65,7 +65,7 @@ pub fn Tour.cancel_school(edit self, school_id: Str) {
     fair.leaving_readies_no_group(old @plan, @plan, visit => visit.school_id != school_id, @pledges)
   }
 
-  @plan.canceled += @plan.visits.filter(visit => visit.school_id == school_id)
+  @plan.held += @plan.visits.filter(visit => visit.school_id == school_id)
   @remove_school(school_id)
 }
 

@@ -99,19 +99,18 @@ pub fn may_end(made: Pledge, current: Tour, today: Date) -> Bool {
 // A visit that the author ends has its price held for good, unless the whole tour is off.
 pub fn holds_prices(earlier: Tour, current: Tour, user_id: Str) -> Bool {
   is_by_author = user_id == earlier.author_id and not current.is_canceled
-  earlier.plan.canceled.all(was => current.plan.canceled.has(was))
-    and earlier.plan.visits.all(was => {
-      not is_by_author
-        or was.school_id == user_id
-        or current.plan.has_school(was.school_id)
-        or current.plan.canceled.has(was)
-    })
+  earlier.plan.held.all(was => current.plan.held.has(was)) and earlier.plan.visits.all(was => {
+    not is_by_author
+      or was.school_id == user_id
+      or current.plan.has_school(was.school_id)
+      or current.plan.held.has(was)
+  })
 }
 
 // So a school can't hold a price for itself, as by withdrawing.
 pub fn holds_nothing_else(earlier: Tour, current: Plan, user_id: Str) -> Bool {
-  current.canceled.all(was => {
-    earlier.plan.canceled.has(was)
+  current.held.all(was => {
+    earlier.plan.held.has(was)
       or (user_id == earlier.author_id
         and earlier.plan.visits.has(was)
         and not current.has_school(was.school_id))

@@ -73,9 +73,8 @@ spec fn may_commit(
     and saved.leavers.count(id => id == user_id) < 2
     and saved.plan.days.has(slot.day)
     and slot.day > saved.today(now)
-    and (fair.quote(saved.plan, slot) <= accepted.units or any was in saved.plan.canceled {
-      fair.is_held(was, user_id, slot) and was.price <= accepted
-    })
+    and (fair.quote(saved.plan, slot) <= accepted.units
+      or any was in saved.plan.held { fair.is_held(was, user_id, slot) and was.price <= accepted })
     and every visit in saved.plan.visits {
       visit.school_id != user_id and sound.can_both_be_booked(visit.slot, slot)
     }
@@ -105,7 +104,7 @@ export mutation commit(
 
   // A school whose visit the author canceled pays no more than it did, unless it stays longer.
   claim if succeeds and (old db).tours.row(tour_id) is some(row) {
-    every was in row.plan.canceled {
+    every was in row.plan.held {
       was.school_id != tx.user_id
         or slot.session.half_days > was.slot.session.half_days
         or result <= was.price

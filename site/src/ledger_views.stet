@@ -24,8 +24,8 @@ pub view CoverageCard(coverage: Coverage) {
         if coverage.empty_nights > 0 {
           <Line label="Nights with no school" amount={coverage.empty_nights}/>
         }
-        if coverage.held_prices > 0 {
-          <Line label="Keeping prices from rising" amount={coverage.held_prices}/>
+        if coverage.guarantee_cost > 0 {
+          <Line label="Keeping prices from rising" amount={coverage.guarantee_cost}/>
         }
       </dl>
     }

@@ -17,8 +17,8 @@ pub proof fn shares_add_up(plan: Plan) {
 
 pub proof fn gap_adds_up(plan: Plan) {
   require is_sound(plan)
-  claim cost(plan) - owed(plan) == unshared_travel(plan) + empty_nights(plan) + held_prices(plan)
-  claim held_prices(plan) >= 0 and owed(plan) <= cost(plan)
+  claim cost(plan) - owed(plan) == unshared_travel(plan) + empty_nights(plan) + guarantee_cost(plan)
+  claim guarantee_cost(plan) >= 0 and owed(plan) <= cost(plan)
 
   shares_add_up(plan)
   first_prices_fit(plan, plan.visits.size)

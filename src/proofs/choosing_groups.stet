@@ -140,7 +140,7 @@ pub proof fn fewer_pledges_stay_settled(plan: Plan, pledges: [Pledge], stays: fn
 
 // Nor after an edit that lowers no cost.
 pub proof fn no_cut_readies_no_group(before: Plan, after: Plan, pledges: [Pledge]) {
-  require identical(after.canceled, before.canceled) and after.visits.size == before.visits.size
+  require identical(after.held, before.held) and after.visits.size == before.visits.size
   require every i, was in before.visits { after.visits[i].slot == was.slot }
   claim if are_settled(before, pledges) and not has_cut(before.costs, after.costs) {
     are_settled(after, pledges)
@@ -176,8 +176,8 @@ pub proof fn leaving_readies_no_group(
   pledges: [Pledge],
 ) {
   require after.costs == before.costs and identical(after.visits, before.visits.filter(stays))
-  require every was in after.canceled {
-    before.canceled.has(was) or every it in pledges { it.school_id != was.school_id }
+  require every was in after.held {
+    before.held.has(was) or every it in pledges { it.school_id != was.school_id }
   }
 
   require are_settled(before, pledges)
