@@ -224,7 +224,7 @@ pub fn tour_to_pledge_to(db: State, user_id: Str, id: Str) -> Tour {
   tour_to_join(db, user_id, id)
 }
 
-pub fn own_pledge(saved: Tour, user_id: Str, today: Date) -> Pledge? {
+pub fn find_waiting_pledge(saved: Tour, user_id: Str, today: Date) -> Pledge? {
   saved.waiting(today).first_where(it => it.school_id == user_id)
 }
 

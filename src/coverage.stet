@@ -2,7 +2,7 @@
 import json { Json }
 import ../share/money { Usd }
 import ./fair
-import ./plan { Plan, schools_on }
+import ./plan { Plan, school_count_on }
 import ./sound { is_sound }
 
 pub data Coverage {
@@ -54,7 +54,7 @@ pub fn coverage_of(plan: Plan) -> Coverage {
     owed,
     uncovered: cost - owed,
     unshared_travel: if visits.is_empty() { costs.travel } else { 0 },
-    empty_nights: costs.night * days.count(day => schools_on(visits, day) == 0),
+    empty_nights: costs.night * days.count(day => school_count_on(visits, day) == 0),
     guarantee_cost,
   }
 }

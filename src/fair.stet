@@ -66,13 +66,7 @@ pub fn is_joining_price(plan: Plan, school_id: Str, slot: Slot, cents: Int) -> B
 }
 
 // Whether `cents` is the lowest of a school's `full_share` and any price that's held for it.
-pub fn is_lowest(
-  held: [Visit],
-  school_id: Str,
-  slot: Slot,
-  full_share: Int,
-  cents: Int,
-) -> Bool {
+pub fn is_lowest(held: [Visit], school_id: Str, slot: Slot, full_share: Int, cents: Int) -> Bool {
   cents <= full_share
     and held.all(was => not is_held(was, school_id, slot) or cents <= was.price.units)
     and (cents == full_share

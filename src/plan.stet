@@ -42,7 +42,7 @@ fn Costs.share(self, slot: Slot, on_tour: Turn, on_day: Turn) -> Share {
   Share { fee, travel, night, total, on_tour: on_tour.count, on_day: on_day.count }
 }
 
-pub fn schools_on(visits: [Visit], day: Date) -> Size {
+pub fn school_count_on(visits: [Visit], day: Date) -> Size {
   visits.count(visit => visit.slot.day == day)
 }
 
@@ -56,8 +56,8 @@ pub fn Plan.share(self, index: Size) -> Share {
   claim result.total.units == fair.share(self, index)
 
   slot = @visits[index].slot
-  earlier = schools_on(@visits[..index], slot.day)
-  on_day = Turn { count: schools_on(@visits, slot.day), place: earlier }
+  earlier = school_count_on(@visits[..index], slot.day)
+  on_day = Turn { count: school_count_on(@visits, slot.day), place: earlier }
   @costs.share(slot, Turn { count: @visits.size, place: index }, on_day)
 }
 
@@ -66,7 +66,7 @@ pub fn Plan.share(self, index: Size) -> Share {
 pub fn Plan.quote(self, slot: Slot) -> Share {
   claim result.total.units == fair.quote(self, slot)
 
-  @costs.share(slot, last_after(@visits.size), last_after(schools_on(@visits, slot.day)))
+  @costs.share(slot, last_after(@visits.size), last_after(school_count_on(@visits, slot.day)))
 }
 
 // What a school would commit at, which is less than the quote if a lower price is held for it.
@@ -101,7 +101,7 @@ pub fn Plan.enough_beside(self, school_id: Str, slot: Slot, others: [Slot]) -> U
 
   // The first in line pays any odd cent, so its parts are rounded up.
   on_tour = first_before(@visits.size + others.size)
-  on_day = first_before(schools_on(@visits, slot.day) + others.count(it => it.day == slot.day))
+  on_day = first_before(school_count_on(@visits, slot.day) + others.count(it => it.day == slot.day))
   share = @costs.share(slot, on_tour, on_day)
   prove share.travel.units == fair.part(@costs.travel, 0, on_tour.count - 1)
   prove share.night.units == fair.part(@costs.night, 0, on_day.count - 1)
@@ -122,11 +122,11 @@ pub fn Plan.price_in(self, group: [Pledge], index: Size) -> Usd {
   Pledge { school_id, slot, .. } = group[index]
   prove fair.pledged_on(group, slot.day)
     == fair.pledged_on(group[..index], slot.day) + 1 + fair.pledged_on(group[index + 1..], slot.day)
-  booked = schools_on(@visits, slot.day)
+  booked = school_count_on(@visits, slot.day)
   on_tour = Turn { count: @visits.size + group.size, place: @visits.size + index }
   on_day = Turn {
-    count: booked + pledges_on(group, slot.day),
-    place: booked + pledges_on(group[..index], slot.day),
+    count: booked + pledge_count_on(group, slot.day),
+    place: booked + pledge_count_on(group[..index], slot.day),
   }
 
   share = @costs.share(slot, on_tour, on_day)
@@ -136,7 +136,7 @@ pub fn Plan.price_in(self, group: [Pledge], index: Size) -> Usd {
   @held_down(school_id, slot, share.total)
 }
 
-fn pledges_on(group: [Pledge], day: Date) -> Size {
+fn pledge_count_on(group: [Pledge], day: Date) -> Size {
   claim result == fair.pledged_on(group, day)
 
   group.count(it => it.slot.day == day)
@@ -165,8 +165,14 @@ pub fn Plan.price_if_joined(self, index: Size, slots: [Slot]) -> Usd {
   min(@visits[index].price, @if_taken(slots).share(index).total)
 }
 
+// The total of those other schools' shares, which is the same in any order of joining.
+pub fn Plan.newcomers_shares(self, slots: [Slot]) -> Usd {
+  fuller = @if_taken(slots)
+  List.filled_by(slots.size, index => fuller.share(@visits.size + index).total).sum()
+}
+
 // This plan with a made-up school at each of `slots`. It's only good for working out shares.
-pub fn Plan.if_taken(self, slots: [Slot]) -> Plan {
+fn Plan.if_taken(self, slots: [Slot]) -> Plan {
   newcomers = slots.map(slot => Visit { id: "", school_id: "", slot, ceiling: 0, price: 0 })
   Plan { ..self, visits: @visits + newcomers }
 }

@@ -16,7 +16,7 @@ import ./visits
 pub data OwnPledge { id: Text, slot: Slot, limit: Usd, last_day: Date }
 
 pub fn own_pledge(saved: Tour, user_id: Str, today: Date) -> OwnPledge? {
-  Pledge { id, slot, limit, last_day, .. } = try access.own_pledge(saved, user_id, today)
+  Pledge { id, slot, limit, last_day, .. } = try access.find_waiting_pledge(saved, user_id, today)
   OwnPledge { id, slot, limit, last_day }
 }
 
@@ -41,8 +41,8 @@ export query mine_on(user: User, db: State, now: Now, tour_id: Text) -> Standing
 
 fn choices_for(saved: Tour, school_id: Str, today: Date) -> List<Choice> {
   pledged = saved.rival_pledges(school_id, today).map(it => it.slot)
-  fuller = saved.plan.if_taken(pledged)
-  saved.open_slots(today).filter(slot => fuller.is_free(slot)).map(slot => Choice {
+  unpledged = saved.open_slots(today).filter(slot => not pledged.any(it => it.overlaps(slot)))
+  unpledged.map(slot => Choice {
     slot,
     price: saved.plan.price_for(school_id, slot),
     after_pledges: saved.plan.enough_beside(school_id, slot, pledged),
@@ -83,7 +83,7 @@ export mutation make(
   }
 
   saved = access.tour_to_pledge_to(db, tx.user_id, tour_id)
-  if access.own_pledge(saved, tx.user_id, saved.today(tx.now)) is not none {
+  if access.find_waiting_pledge(saved, tx.user_id, saved.today(tx.now)) is not none {
     fail calls.invalid("Your school already has a pledge on this tour.")
   }
 
@@ -134,7 +134,7 @@ fn check_is_waiting(saved: Tour, school_id: Str, pledge_id: Str, today: Date) {
     fail calls.invalid("Your school has been committed to this tour, and its visit stays.")
   }
 
-  current = access.own_pledge(saved, school_id, today)
+  current = access.find_waiting_pledge(saved, school_id, today)
     else fail calls.not_found("Your school has no pledge waiting on this tour.")
 
   if current.id != pledge_id {

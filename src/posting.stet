@@ -7,7 +7,7 @@ import ../share/zones { Zone }
 import ./access
 import ./announcing { save_tour }
 import ./fair
-import ./plan { Costs, Plan, schools_on }
+import ./plan { Costs, Plan, school_count_on }
 import ./preview { Preview }
 import ./sound { is_sound }
 import ./state { State }
@@ -178,7 +178,7 @@ fn checked_days(current: Plan, wanted: [Date], today: Date) -> List<Date> {
   }
 
   for day in current.days {
-    if not wanted.has(day) and schools_on(current.visits, day) > 0 {
+    if not wanted.has(day) and school_count_on(current.visits, day) > 0 {
       fail bad_days("A school has booked {day_text(day)}, so that day has to stay.")
     }
   }

@@ -111,8 +111,8 @@ pub fn of_edit(db: State, before: Tour, after: Tour, today: Date) -> Preview? {
     lapsing: pledgers(db, waiting.filter(it => not now.days.has(it.slot.day))),
     may_join: pledgers(db, may_join),
     most_falls: totals_before.coverage.owed - owed_if_joined(now, slots),
-    shares_before: newcomers_shares(was, slots),
-    shares_after: newcomers_shares(now, slots),
+    shares_before: was.newcomers_shares(slots),
+    shares_after: now.newcomers_shares(slots),
   }
 }
 
@@ -123,12 +123,6 @@ pub fn has_cut(before: Costs, after: Costs) -> Bool {
 // What this plan's schools would owe, if others took all of `slots`.
 fn owed_if_joined(plan: Plan, slots: [Slot]) -> Usd {
   List.filled_by(plan.visits.size, index => plan.price_if_joined(index, slots)).sum()
-}
-
-// The total of those others' shares, which is the same in any order of joining.
-fn newcomers_shares(plan: Plan, slots: [Slot]) -> Usd {
-  fuller = plan.if_taken(slots)
-  List.filled_by(slots.size, index => fuller.share(plan.visits.size + index).total).sum()
 }
 
 fn totals_of(saved: Tour) -> Totals {

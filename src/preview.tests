@@ -296,7 +296,8 @@ test "a higher fee has no warning of falls, and is only announced once confirmed
   play(() => {
     UsualTour { id, ada, oak, elm, ash, .. } = three_schools()
     tab = try_fee(ada, id, "450")
-    expect column(tab, 3) == ["$675", "$675", "$750"] and tab.count(css(".falls, .unknown")) == 0
+    expect column(tab, 3) == ["$675", "$675", "$750"]
+      and tab.count(css(".falls, .pledge-warning")) == 0
     expect totals(tab) == ["Schools owe you $2,100 → $2,100", "Left uncovered $0 → $150"]
     expect [oak, elm, ash].all(it => not story(it, id).join("").contains("raised"))
     tab.click("Confirm and save")
@@ -368,7 +369,7 @@ test "a cut reads the same whether or not it would commit a pledge" with test_ta
     tab = try_fee(ada, id, "350")
     expect column(tab, 3) == ["$725", "$725"] and tab.texts(css(".falls")) == falls_of("$100")
     expect tab.texts(css(".may-join li")) == ["Fir School Morning on Tue, Apr 6, 2027"]
-    expect tab.has_text(css(".unknown"), "prices could fall by up to $300 in all, for good.")
+    expect tab.has_text(css(".pledge-warning"), "prices could fall by up to $300 in all, for good.")
     tab.click("Confirm and save")
     expect column(tab, 4) == if limit == 700 { ["$625", "$625", "$700"] } else { ["$725", "$725"] }
   })
@@ -391,7 +392,7 @@ test "a slip in the fee shows what's at stake, though the schools have only pled
     ]
     expect tab.texts(css(".shares")) == shares_of("$2,100", "$1,020")
     expect tab.has_text(
-      css(".unknown"),
+      css(".pledge-warning"),
       "for good. Putting the costs back won't raise the price of a school that this books.",
     )
     expect totals(tab) == ["Schools owe you $0 → $0", "Left uncovered $900 → $900"]
@@ -410,7 +411,8 @@ test "a pledge's share reads the same whether or not the cut would commit it" wi
       expect oak.send(book(id, april(5), :morning)) == 1150
       expect elm.send(pledge(id, april(5), :afternoon, limit)) is none
       tab = try_fee(ada, id, "375")
-      expect column(tab, 3) == ["$1,125"] and tab.has_text(css(".unknown"), "by up to $400 in all")
+      expect column(tab, 3) == ["$1,125"]
+        and tab.has_text(css(".pledge-warning"), "by up to $400 in all")
       expect tab.texts(css(".shares")) == shares_of("$775", "$750")
       dialogs.push(tab.texts(css(".preview")))
       tab.click("Confirm and save")

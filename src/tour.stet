@@ -7,7 +7,7 @@ import ../share/zones { Zone }
 import ./coverage { Coverage, coverage_of }
 import ./fair
 import ./group
-import ./plan { Plan, schools_on }
+import ./plan { Plan, school_count_on }
 import ./pledge { Cause, Lapse, Pledge }
 import ./sound { are_all_compatible, are_open, are_settled, is_sound }
 import ./tour_rules
@@ -95,7 +95,7 @@ pub fn Tour.coverage(self) -> Coverage {
   claim if is_sound(@plan) { @is_summed_up_by(result) }
 
   // The author of a canceled tour doesn't stay for its empty nights.
-  days = @plan.days.filter(day => not @is_canceled or schools_on(@plan.visits, day) > 0)
+  days = @plan.days.filter(day => not @is_canceled or school_count_on(@plan.visits, day) > 0)
   stayed = Plan { ..@plan, days }
   spec empty_days = @plan.days.count(day => fair.count_on(@plan.visits, day) == 0)
   prove if not @is_canceled { identical(stayed.days, @plan.days) }

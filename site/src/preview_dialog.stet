@@ -59,7 +59,7 @@ pub view PreviewDialog(preview: Preview, is_renewed: Bool, on.close) {
 }
 
 view PledgeWarning(preview: Preview) {
-  <div class="alert warning stack unknown">
+  <div class="alert warning stack pledge-warning">
     <p>
       "Lower costs may commit the pledges listed below, for good. Putting the costs back won't raise the price of a school that this books."
     </p>
