@@ -78,7 +78,7 @@ A call that's added later would need proofs of its own.
 - *Only tested:* that the right schools and pledges are named, the total of those pledges' shares, the most that prices could fall, that an up-to-date confirmation is accepted, and that looking sends no mail.
 
 **Mail**
-- `announcing.save_tour` queues a mail to each school whose visit someone else has called off, however many notices it has. A queued mail only counts as done once the relay has taken it, whoever is disabled.
+- `saving.save_tour` queues a mail to each school whose visit someone else has called off, however many notices it has. A queued mail only counts as done once the relay has taken it, whoever is disabled.
 - **That doesn't say that it arrives.** A mail is given up, and that's logged, if the relay refuses it or stays down for three days.
 - *Only tested:* that every call which ends a visit saves through that function, a mail's address and words, every other notice and mail, and the limit of 50.
 
@@ -115,7 +115,7 @@ A call that's added later would need proofs of its own.
 - src/plan.stet divides the costs and keeps the guarantee, and src/coverage.stet works out what's left to the author.
 - src/group.stet finds the pledges that can be committed together, src/tour.stet lapses them, and src/pledging.stet makes them.
 - src/posting.stet posts and edits a tour, and src/preview.stet works out what an edit would do.
-- src/announcing.stet works out who is told of each change, and src/notice_mail.stet mails them.
+- src/saving.stet saves every change to a tour. src/announcing.stet works out who is told what, src/telling.stet saves those notices within their limits, and src/notice_mail.stet mails them.
 - src/fair.stet, src/sound.stet and src/tour_rules.stet say what that code has to do, and src/proofs/ has the lemmas.
 - src/state.stet has what's saved and its rules, and src/access.stet says who may see and do what. src/routes.stet lists the files of queries and mutations.
 - site/src/app.stet lists the screens, and share/ has what both sides use.

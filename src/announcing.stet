@@ -1,121 +1,18 @@
-// Works out who needs to hear what when a tour changes, or its author's profile does.
+// Works out who needs to hear what when a tour changes, or its author's profile does. telling.stet
+// then delivers it.
 import time { Date }
 import server/backend { Tx }
-import server/private_rows { Private }
 import ../share/money { Usd, dollars }
 import ./access
-import ./notice_mail { NoticeKey }
 import ./plan { Visit }
-import ./preview { Preview }
-import ./profiles { Details }
-import ./state { Notice, State }
+import ./state { State }
+import ./telling { Message, has_sure_mail, tell }
 import ./tour { Listing, Tour }
 
-// Every change to a posted tour is saved through this, so that none goes unannounced, and no new
-// costs or days go unconfirmed.
-pub fn save_tour(
-  edit db: State,
-  edit tx: Tx,
-  tour_id: Str,
-  before: Tour,
-  after: Tour,
-  confirmed: Preview? = none,
-) {
-  proved require preview.is_confirmed(before.plan, after.plan, confirmed)
+// ## A changed tour
 
-  // A school is mailed whenever someone else calls off its visit.
-  claim if succeeds {
-    every visit in before.plan.visits {
-      after.plan.has_school(visit.school_id)
-        or visit.school_id == old tx.user_id
-        or any notice_mail.send_later(_, key) returned _ {
-          key.reader_id == visit.school_id and key.tour_id == tour_id
-        }
-    }
-  }
-
-  tell(edit db, edit tx, tour_id, messages(db, tx.user_id, before, after, before.today(tx.now)))
-  db.tours.put(tour_id, after)
-}
-
-// A school may pay this long after a tour's last day.
-const days_to_pay = 90
-
-// Tells the schools that may still have to pay the user, if their profile now says to pay
-// otherwise.
-pub fn announce_profile(edit db: State, edit tx: Tx, before: Details, after: Details) {
-  // A new field won't compile until it's listed here.
-  Details { name, address, notes, kind: _, town: _, phone: _ } = after
-  changed = list_changes([
-    ("their name", name != before.name),
-    ("their mailing address", address != before.address),
-    ("how to pay them", notes != before.notes),
-  ]) else return
-
-  text = "The author changed {changed}. Check with the author before you pay."
-  for (tour_id, saved) in access.tours_of(db, tx.user_id) {
-    is_recent = saved.today(tx.now).day_number() - saved.last_day().day_number() <= days_to_pay
-    if not (access.is_author_of(saved, tx.user_id) and is_recent) { continue }
-    news =
-      saved.plan.visits.map(it => Message { reader_id: it.school_id, text, kind: :changed_deal })
-    tell(edit db, edit tx, tour_id, news)
-  }
-}
-
-// A `changed_deal` is about what a school is buying, or whom it pays.
-type Kind = essential | minor | changed_deal
-
-data Message {
-  reader_id: Text,
-  text: Text,
-  price: Usd? = none,
-  is_mailed: Bool = true,
-  kind: Kind = :essential,
-}
-
-// No limit can stop such a mail.
-spec fn Message.is_sure_mail(self) -> Bool { @is_mailed and @kind is :essential }
-
-spec fn has_sure_mail(news: [Message], reader_id: Str) -> Bool {
-  any it in news { it.reader_id == reader_id and it.is_sure_mail() }
-}
-
-// Costs and titles can be changed again and again, and so can a pledge lapse, and no notice is ever
-// erased. Without these limits for each school on a tour, one author could fill the store.
-const enough_notices = 100
-const most_changed_deals = 50
-
-fn tell(edit db: State, edit tx: Tx, tour_id: Str, news: [Message]) {
-  claim if succeeds {
-    every it in news {
-      not it.is_sure_mail() or any notice_mail.send_later(_, key) returned _ {
-        key.reader_id == it.reader_id and key.tour_id == tour_id
-      }
-    }
-  }
-
-  for Message { reader_id, text, price, is_mailed, kind } in news {
-    match kind {
-      :essential => {}
-      :minor => if db.notices.all().under((reader_id, tour_id)).count() >= enough_notices {
-        continue
-      }
-      :changed_deal => {
-        told = db.changed_deals.get((reader_id, tour_id)) else 0
-        if told >= most_changed_deals { continue }
-        db.changed_deals.put((reader_id, tour_id), told + 1)
-      }
-    }
-
-    (id, notice) = (tx.new_id(), Notice { at: tx.now, text, price })
-    db.notices.insert((reader_id, tour_id, id), Private(reader_id, notice))
-    if is_mailed {
-      notice_mail.send_later(edit tx, NoticeKey { reader_id, tour_id, id })
-    }
-  }
-}
-
-fn messages(db: State, actor_id: Str, before: Tour, after: Tour, today: Date) -> List<Message> {
+// All that people are told of a change that `actor_id` made, in the order in which they read it.
+pub fn messages(db: State, actor_id: Str, before: Tour, after: Tour, today: Date) -> List<Message> {
   claim every visit in before.plan.visits {
     after.plan.has_school(visit.school_id)
       or visit.school_id == actor_id
@@ -153,7 +50,7 @@ fn on_new_listing(before: Tour, listing: Listing, today: Date) -> List<Message> 
   text = "The author changed {changed}. Please check that the tour still suits your school."
   readers =
     before.plan.visits.map(it => it.school_id) + before.waiting(today).map(it => it.school_id)
-  readers.map(reader_id => Message { reader_id, text, kind: :changed_deal })
+  readers.map(reader_id => Message { reader_id, text, limit: :max_changed_deals })
 }
 
 // Names the parts that have changed, as in "a, b and c", if any has.
@@ -217,7 +114,7 @@ fn on_falling_prices(db: State, before: Tour, after: Tour) -> List<Message> {
       text: "{cause}, so your price fell by {dollars(fall)}.",
       price: visit.price,
       is_mailed: false,
-      kind: :minor,
+      limit: :max_notices,
     })
   }
 
@@ -253,7 +150,7 @@ fn on_higher_costs(before: Tour, after: Tour) -> List<Message> {
     reader_id: visit.school_id,
     text,
     is_mailed: false,
-    kind: :minor,
+    limit: :max_notices,
   })
 }
 
@@ -265,11 +162,44 @@ fn on_lapsing(before: Tour, after: Tour) -> List<Message> {
   before.pledges.filter_map(it => {
     lapse = try after.lapses.get(it.school_id)
     if lapse.cause is :ran_out | :school_disabled { return none }
-    some(Message { reader_id: it.school_id, text: lapse.explain(), kind: :minor })
+    some(Message { reader_id: it.school_id, text: lapse.explain(), limit: :max_notices })
   })
 }
 
 fn on_takedown(actor_id: Str, before: Tour, after: Tour) -> List<Message> {
   if after.is_canceled == before.is_canceled or actor_id == after.author_id { return [] }
   [Message { reader_id: after.author_id, text: "This site's staff canceled your tour." }]
+}
+
+// ## A changed profile
+
+// A school may pay this long after a tour's last day.
+const days_to_pay = 90
+
+// The parts of an author's profile that a school goes by when it pays.
+pub data Payee { name: Text, address: Text, notes: Text }
+
+// Tells the schools that may still have to pay the user, if their profile now says to pay
+// otherwise.
+pub fn announce_payee(edit db: State, edit tx: Tx, before: Payee, after: Payee) {
+  // A new field won't compile until it's listed here.
+  Payee { name, address, notes } = after
+  changed = list_changes([
+    ("their name", name != before.name),
+    ("their mailing address", address != before.address),
+    ("how to pay them", notes != before.notes),
+  ]) else return
+
+  text = "The author changed {changed}. Check with the author before you pay."
+  for (tour_id, saved) in access.tours_of(db, tx.user_id) {
+    is_recent = saved.today(tx.now).day_number() - saved.last_day().day_number() <= days_to_pay
+    if not (access.is_author_of(saved, tx.user_id) and is_recent) { continue }
+    news = saved.plan.visits.map(it => Message {
+      reader_id: it.school_id,
+      text,
+      limit: :max_changed_deals,
+    })
+
+    tell(edit db, edit tx, tour_id, news)
+  }
 }

@@ -2,7 +2,7 @@
 import calls { Seen }
 import server/backend { Tx }
 import ./access
-import ./announcing { save_tour }
+import ./saving { save_tour }
 import ./state { State }
 import ./tour { Tour }
 

@@ -6,8 +6,8 @@ import ../share/days { day_and_year }
 import ../share/money { Usd, dollars }
 import ../share/slots { Slot }
 import ./access
-import ./announcing { save_tour }
 import ./pledge { Pledge }
+import ./saving { save_tour }
 import ./state { State }
 import ./tour { Tour }
 import ./tour_rules

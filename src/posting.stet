@@ -5,10 +5,10 @@ import server/backend { Now, Tx, User }
 import ../share/days { day_text }
 import ../share/zones { Zone }
 import ./access
-import ./announcing { save_tour }
 import ./fair
 import ./plan { Costs, Plan, school_count_on }
 import ./preview { Preview }
+import ./saving { save_tour }
 import ./sound { is_sound }
 import ./state { State }
 import ./tour { Listing, Tour, max_days, today_in }

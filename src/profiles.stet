@@ -3,7 +3,7 @@ import calls { Edit }
 import server/backend { Tx, User }
 import server/private_rows { Private }
 import ./access
-import ./announcing { announce_profile }
+import ./announcing { Payee, announce_payee }
 import ./state { Contact, Profile, ShortText, State, UserName }
 import ./tour { Paragraph, Place }
 
@@ -16,6 +16,12 @@ pub data Details {
   phone: ShortText = "",
   address: ShortText = "",
   notes: Paragraph = "",
+}
+
+fn Details.payee(self) -> Payee {
+  // A new field won't compile until it's listed here.
+  Details { name, address, notes, kind: _, town: _, phone: _ } = self
+  Payee { name, address, notes }
 }
 
 fn saved_details(db: State, user_id: Str) -> Details? {
@@ -38,6 +44,9 @@ export mutation save(edit db: State, edit tx: Tx, change: Edit<Details?>) -> Det
   email = tx.members.get(id)?.name else panic("whoever is signed in has an account")
   db.profiles.put(id, Profile { kind, name, town })
   db.contacts.put(id, Private(id, Contact { email, phone, address, notes }))
-  if saved is some(earlier) { announce_profile(edit db, edit tx, earlier, details) }
+  if saved is some(earlier) {
+    announce_payee(edit db, edit tx, earlier.payee(), details.payee())
+  }
+
   details
 }

@@ -5,9 +5,9 @@ import ../share/days { day_and_year }
 import ../share/money { Usd, dollars }
 import ../share/slots { Slot }
 import ./access
-import ./announcing { save_tour }
 import ./fair
 import ./plan { Refusal, Share }
+import ./saving { save_tour }
 import ./sound
 import ./state { State }
 import ./tour { Tour }
