@@ -2,16 +2,15 @@
 import calls
 import time { Date }
 import server/backend { Now, Tx, User }
-import ../share/days { day_and_year }
 import ../share/money { Usd, dollars }
 import ../share/slots { Slot }
 import ./access
+import ./booking
 import ./pledge { Pledge }
 import ./saving { save_tour }
 import ./state { State }
 import ./tour { Tour }
 import ./tour_rules
-import ./visits
 
 pub data OwnPledge { id: Text, slot: Slot, limit: Usd, last_day: Date }
 
@@ -194,12 +193,9 @@ fn save_pledge(
 }
 
 fn check_time(saved: Tour, school_id: Str, slot: Slot, today: Date) {
-  if slot.day <= today {
-    fail calls.invalid("It's too late to book {day_and_year(slot.day)}.")
-  }
-
+  booking.check_not_begun(slot, today)
   _ = saved.plan.check_open(school_id, slot) catch refusal {
-    fail calls.invalid(visits.explain(refusal))
+    fail calls.invalid(booking.explain(refusal))
   }
 
   if saved.rival_pledges(school_id, today).any(it => it.slot.overlaps(slot)) {

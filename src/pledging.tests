@@ -13,6 +13,7 @@ import ./testing/scenes {
   visit_of,
 }
 import ./testing/users { disabling, joined, librarian, set_ada_disabled, signed_in }
+import ./visits
 
 with scenarios
 

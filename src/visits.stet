@@ -1,12 +1,12 @@
 // How a school commits to a tour, and how it withdraws.
 import calls
 import server/backend { Now, Tx, User }
-import ../share/days { day_and_year }
-import ../share/money { Usd, dollars }
+import ../share/money { Usd }
 import ../share/slots { Slot }
 import ./access
+import ./booking
 import ./fair
-import ./plan { Refusal, Share }
+import ./plan { Share }
 import ./saving { save_tour }
 import ./sound
 import ./state { State }
@@ -112,33 +112,22 @@ export mutation commit(
   }
 
   saved = access.tour_to_join(db, tx.user_id, tour_id)
-  if slot.day <= saved.today(tx.now) {
-    fail calls.invalid("It's too late to book {day_and_year(slot.day)}.")
-  }
+  today = saved.today(tx.now)
+  booking.check_not_begun(slot, today)
 
   var changed = copy saved
   price = changed.plan.commit(tx.new_id(), tx.user_id, slot, accepted) catch refusal {
-    fail calls.invalid(explain(refusal))
+    fail calls.invalid(booking.explain(refusal))
   }
 
   changed.forget_pledge(tx.user_id)
   spec alone = changed.plan
-  changed.settle_pledges(saved.today(tx.now))
+  changed.settle_pledges(today)
   proof fair.grows_again(saved.plan, alone, changed.plan)
   proof tour_rules.growing_keeps_rules(saved.plan, changed.plan)
-  prove tour_rules.joins_fairly(saved, changed.plan, tx.user_id, saved.today(tx.now))
+  prove tour_rules.joins_fairly(saved, changed.plan, tx.user_id, today)
   save_tour(edit db, edit tx, tour_id, saved, changed)
   price
-}
-
-pub fn explain(refusal: Refusal) -> Text {
-  match refusal {
-    :no_such_day => "The author isn't offering that day any more."
-    :already_on_tour => "Your school is already on this tour."
-    :taken => "Another school has just booked that time."
-    :price_rose(price) =>
-      "The price has gone up to {dollars(price)}, so you haven't been committed."
-  }
 }
 
 spec fn may_withdraw(db: State, user_id: Str, now: Moment, tour_id: Text, visit_id: Str) -> Bool {
