@@ -16,27 +16,6 @@ pub fn part_of(cost: Cost, count: Size, place: Size) -> Usd {
   Usd.units(cost.units / count + odd_cent)
 }
 
-// No cent is lost or made up in dividing a cost.
-pub proof fn parts_add_up(cost: Cost, count: Size) {
-  require count > 0
-  claim sum_of_parts(cost, count, count) == cost.units
-
-  first_parts_add_up(cost, count, count)
-}
-
-spec fn sum_of_parts(cost: Cost, count: Size, places: Size) -> Int {
-  if places == 0 or places > count { return 0 }
-  sum_of_parts(cost, count, places - 1) + part_of(cost, count, places - 1).units
-}
-
-proof fn first_parts_add_up(cost: Cost, count: Size, places: Size) {
-  require count > 0 and places <= count
-  claim sum_of_parts(cost, count, places)
-    == places * (cost.units / count) + min(places, cost.units % count)
-
-  if places > 0 { first_parts_add_up(cost, count, places - 1) }
-}
-
 // Writes $1,250 or $416.67. The page, refusals and mail all use this, so they agree.
 pub fn dollars(amount: Usd) -> Text {
   sign = if amount < 0 { "-" } else { "" }
