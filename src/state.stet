@@ -90,168 +90,34 @@ pub State is saved_state.Stored {
   // This runs after every change, whichever mutation, job or sign-up made it. If a rule is broken,
   // nothing is saved. state.tests breaks each one on purpose.
   fn rules(before: State, after: State, edit tx: saved_state.Tx) {
-    // A new table won't compile until it's listed here. Give it a rule, or write `name: _`.
-    State { names, profiles, contacts, disabled, tours, notices, changed_deals: _ } = after
+    // A new table won't compile until it's listed here, so that its rules aren't forgotten.
+    // `changed_deals` has none, since it's only a count that `telling.tell` keeps for its limit. A
+    // wrong count could move that limit, but no price, visit or pledge depends on it.
+    State {
+      names: _,
+      profiles: _,
+      contacts: _,
+      disabled: _,
+      tours: _,
+      notices: _,
+      changed_deals: _,
+    } = after
 
-    only_own_name = names.all_changes(before.names, (member_id, _, _) => member_id == tx.user_id)
-    kept_names = tx.keeps_rule(
-      "only staff can set someone else's name",
-      only_own_name or tx.role >= Role.staff.rank(),
-    )
-    proved require kept_names
+    account_rules(before, after, edit tx)
+    notice_rules(before, after, edit tx)
+    terms_rules(before, after, edit tx)
+    visit_rules(before, after, edit tx)
+    pledge_rules(before, after, edit tx)
+    canceling_rules(before, after, edit tx)
+    price_rules(before, after, edit tx)
 
-    only_own_profile = profiles.all_changes(before.profiles, (id, _, _) => id == tx.user_id)
-      and contacts.all_changes(before.contacts, (id, _, _) => id == tx.user_id)
-    kept_profiles = tx.keeps_rule("nobody changes someone else's profile", only_own_profile)
-    proved require kept_profiles
-
-    is_true_copy = disabled.all_changes(before.disabled, (id, _, row) => {
-      (row is not none) == (tx.members.get(id)?.disabled == true)
-    })
-
-    tx.guard_rule("an account is only listed as disabled if it is", is_true_copy)
-
-    history_is_fixed = notices.all_old_rows(before.notices, _ => false)
-    kept_history = tx.keeps_rule("a notice is never changed or removed", history_is_fixed)
-    proved require kept_history
-
-    only_own_terms = tours.all_changes(before.tours, (_, old_tour, new_tour) => {
-      current = new_tour else return false
-      earlier = old_tour else return current.author_id == tx.user_id
-      current.author_id == earlier.author_id
-        and (current.author_id == tx.user_id or current.has_terms_of(earlier))
-    })
-
-    kept_terms =
-      tx.keeps_rule("only its author sets a tour's terms, and nobody erases it", only_own_terms)
-    proved require kept_terms
-
-    no_price_rises = all_edited_tours(before, after, (earlier, current) => {
-      tour_rules.keeps_promises(earlier.plan, current.plan)
-    })
-
-    kept_prices = tx.keeps_rule("a price never rises, and a visit never moves", no_price_rises)
-    proved require kept_prices
-
-    fair_joins = tours.all_changes(before.tours, (_, old_tour, new_tour) => {
-      current = new_tour else return true
-      earlier = old_tour else return current.plan.visits.is_empty()
-      tour_rules.joins_fairly(earlier, current.plan, tx.user_id, earlier.today(tx.now))
-    })
-
-    kept_joins = tx.keeps_rule(
-      "a school commits for itself or by its pledge, in time, at its share",
-      fair_joins,
-    )
-    proved require kept_joins
-
-    only_own_pledges = tours.all_changes(before.tours, (_, old_tour, new_tour) => {
-      current = new_tour else return true
-      earlier = old_tour else return current.pledges.is_empty()
-      if before.disabled.has(tx.user_id) or before.disabled.has(earlier.author_id) {
-        return current.pledges.all(it => earlier.pledges.has(it))
-      }
-
-      tour_rules.adds_only_own_pledge(earlier, current, tx.user_id)
-    })
-
-    kept_pledges = tx.keeps_rule(
-      "only its school makes a pledge, while both sides are enabled",
-      only_own_pledges,
-    )
-    proved require kept_pledges
-
-    pledges_wait = all_edited_tours(before, after, (earlier, current) => {
-      earlier.pledges.all(it => {
-        current.pledges.has(it)
-          or it.school_id == tx.user_id
-          or disabled.has(it.school_id)
-          or tour_rules.may_end(it, current, earlier.today(tx.now))
-      })
-    })
-
-    kept_waiting =
-      tx.keeps_rule("a pledge waits until it's committed, lapses or is taken back", pledges_wait)
-    proved require kept_waiting
-
-    none_join = all_edited_tours(before, after, (earlier, current) => {
-      not before.disabled.has(earlier.author_id)
-        or current.plan.visits.all(visit => earlier.plan.has_school(visit.school_id))
-    })
-
-    kept_out = tx.keeps_rule("no school commits to a disabled author's tour", none_join)
-    proved require kept_out
-
-    only_own_visits = all_edited_tours(before, after, (earlier, current) => {
-      earlier.author_id == tx.user_id
-        or tx.role >= Role.staff.rank()
-        or tour_rules.keeps_other_schools(earlier.plan, current.plan, tx.user_id)
-    })
-
-    kept_visits = tx.keeps_rule("only its school, its author or staff end a visit", only_own_visits)
-    proved require kept_visits
-
-    fair_holds = tours.all_changes(before.tours, (_, old_tour, new_tour) => {
-      current = new_tour else return true
-      earlier = old_tour else return current.plan.held.is_empty()
-      tour_rules.holds_prices(earlier, current, tx.user_id)
-        and tour_rules.holds_nothing_else(earlier, current.plan, tx.user_id)
-    })
-
-    kept_holds = tx.keeps_rule("a price is held just when the author cancels a visit", fair_holds)
-    proved require kept_holds
-
-    fair_cancels = all_edited_tours(before, after, (earlier, current) => {
-      may_cancel = earlier.author_id == tx.user_id or tx.role >= Role.staff.rank()
-      current.is_canceled == earlier.is_canceled or (current.is_canceled and may_cancel)
-    })
-
-    kept_cancels = tx.keeps_rule("only its author or staff cancel a tour, for good", fair_cancels)
-    proved require kept_cancels
-
-    none_left = all_edited_tours(before, after, (earlier, current) => {
-      tour_rules.calls_off_the_rest(earlier, current, earlier.today(tx.now))
-    })
-
-    kept_none = tx.keeps_rule("canceling a tour ends its visits from today on", none_left)
-    proved require kept_none
-
-    // Every deadline goes by the zone.
-    same_zone =
-      all_edited_tours(before, after, (earlier, current) => { current.zone == earlier.zone })
-
-    kept_zone = tx.keeps_rule("a tour's time zone never changes", same_zone)
-    proved require kept_zone
-
-    // The rest are only true of valid rows, so they're proved at the end.
-    exact_prices = all_edited_tours(before, after, (earlier, current) => {
-      tour_rules.follows_shares(earlier.plan, current.plan)
-    })
-
-    tx.guard_rule("a price falls to its school's share, and no further", exact_prices)
-
-    in_time = all_edited_tours(before, after, (earlier, current) => {
-      tour_rules.ends_visits_in_time(earlier, current, tx.user_id, earlier.today(tx.now))
-    })
-
-    tx.guard_rule("a visit isn't ended after its deadline", in_time)
-
-    stays_final = all_edited_tours(before, after, (earlier, current) => {
-      tour_rules.stays_final(earlier, current, earlier.today(tx.now))
-    })
-
-    tx.guard_rule("prices are final once a tour has ended or been canceled", stays_final)
-
+    // So `invariants` never has to refuse a change.
     if not tx.skips_proof {
-      proved require if before.is_valid() { exact_prices }
-      proved require if before.is_valid() { in_time }
-      proved require if before.is_valid() { stays_final }
-
-      // So `invariants` never has to refuse a change.
       proved require if before.is_valid() { after.is_valid() }
     }
   }
 
+  // What has to be true of each tour by itself, whatever the change was.
   fn invariants(before: State, after: State, edit checks: saved_state.Checks) {
     no_clashes = all_saved_plans(before, after, sound.has_no_double_booking)
     checks.guard_rule("no half-day and no school is booked twice", no_clashes)
@@ -281,6 +147,180 @@ pub State is saved_state.Stored {
     proved require if before.is_valid() and checks.have_passed() and all_sound { after.is_valid() }
   }
 }
+
+// ## The rules, by subject
+
+fn account_rules(before: State, after: State, edit tx: saved_state.Tx) {
+  only_own_name =
+    after.names.all_changes(before.names, (member_id, _, _) => member_id == tx.user_id)
+  kept_names = tx.keeps_rule(
+    "only staff can set someone else's name",
+    only_own_name or tx.role >= Role.staff.rank(),
+  )
+  proved require kept_names
+
+  only_own_profile = after.profiles.all_changes(before.profiles, (id, _, _) => id == tx.user_id)
+    and after.contacts.all_changes(before.contacts, (id, _, _) => id == tx.user_id)
+  kept_profiles = tx.keeps_rule("nobody changes someone else's profile", only_own_profile)
+  proved require kept_profiles
+
+  is_true_copy = after.disabled.all_changes(before.disabled, (id, _, row) => {
+    (row is not none) == (tx.members.get(id)?.disabled == true)
+  })
+
+  tx.guard_rule("an account is only listed as disabled if it is", is_true_copy)
+}
+
+fn notice_rules(before: State, after: State, edit tx: saved_state.Tx) {
+  history_is_fixed = after.notices.all_old_rows(before.notices, _ => false)
+  kept_history = tx.keeps_rule("a notice is never changed or removed", history_is_fixed)
+  proved require kept_history
+}
+
+fn terms_rules(before: State, after: State, edit tx: saved_state.Tx) {
+  only_own_terms = after.tours.all_changes(before.tours, (_, old_tour, new_tour) => {
+    current = new_tour else return false
+    earlier = old_tour else return current.author_id == tx.user_id
+    current.author_id == earlier.author_id
+      and (current.author_id == tx.user_id or current.has_terms_of(earlier))
+  })
+
+  kept_terms =
+    tx.keeps_rule("only its author sets a tour's terms, and nobody erases it", only_own_terms)
+  proved require kept_terms
+
+  // Every deadline goes by the zone.
+  same_zone =
+    all_edited_tours(before, after, (earlier, current) => { current.zone == earlier.zone })
+
+  kept_zone = tx.keeps_rule("a tour's time zone never changes", same_zone)
+  proved require kept_zone
+}
+
+fn visit_rules(before: State, after: State, edit tx: saved_state.Tx) {
+  fair_joins = after.tours.all_changes(before.tours, (_, old_tour, new_tour) => {
+    current = new_tour else return true
+    earlier = old_tour else return current.plan.visits.is_empty()
+    tour_rules.joins_fairly(earlier, current.plan, tx.user_id, earlier.today(tx.now))
+  })
+
+  kept_joins =
+    tx.keeps_rule("a school commits for itself or by its pledge, in time, at its share", fair_joins)
+  proved require kept_joins
+
+  none_join = all_edited_tours(before, after, (earlier, current) => {
+    not before.disabled.has(earlier.author_id)
+      or current.plan.visits.all(visit => earlier.plan.has_school(visit.school_id))
+  })
+
+  kept_out = tx.keeps_rule("no school commits to a disabled author's tour", none_join)
+  proved require kept_out
+
+  only_own_visits = all_edited_tours(before, after, (earlier, current) => {
+    earlier.author_id == tx.user_id
+      or tx.role >= Role.staff.rank()
+      or tour_rules.keeps_other_schools(earlier.plan, current.plan, tx.user_id)
+  })
+
+  kept_visits = tx.keeps_rule("only its school, its author or staff end a visit", only_own_visits)
+  proved require kept_visits
+
+  in_time = all_edited_tours(before, after, (earlier, current) => {
+    tour_rules.ends_visits_in_time(earlier, current, tx.user_id, earlier.today(tx.now))
+  })
+
+  tx.guard_rule("a visit isn't ended after its deadline", in_time)
+
+  // This is only true of valid rows.
+  if not tx.skips_proof {
+    proved require if before.is_valid() { in_time }
+  }
+}
+
+fn pledge_rules(before: State, after: State, edit tx: saved_state.Tx) {
+  only_own_pledges = after.tours.all_changes(before.tours, (_, old_tour, new_tour) => {
+    current = new_tour else return true
+    earlier = old_tour else return current.pledges.is_empty()
+    if before.disabled.has(tx.user_id) or before.disabled.has(earlier.author_id) {
+      return current.pledges.all(it => earlier.pledges.has(it))
+    }
+
+    tour_rules.adds_only_own_pledge(earlier, current, tx.user_id)
+  })
+
+  kept_pledges =
+    tx.keeps_rule("only its school makes a pledge, while both sides are enabled", only_own_pledges)
+  proved require kept_pledges
+
+  pledges_wait = all_edited_tours(before, after, (earlier, current) => {
+    earlier.pledges.all(it => {
+      current.pledges.has(it)
+        or it.school_id == tx.user_id
+        or after.disabled.has(it.school_id)
+        or tour_rules.may_end(it, current, earlier.today(tx.now))
+    })
+  })
+
+  kept_waiting =
+    tx.keeps_rule("a pledge waits until it's committed, lapses or is taken back", pledges_wait)
+  proved require kept_waiting
+}
+
+fn canceling_rules(before: State, after: State, edit tx: saved_state.Tx) {
+  fair_cancels = all_edited_tours(before, after, (earlier, current) => {
+    may_cancel = earlier.author_id == tx.user_id or tx.role >= Role.staff.rank()
+    current.is_canceled == earlier.is_canceled or (current.is_canceled and may_cancel)
+  })
+
+  kept_cancels = tx.keeps_rule("only its author or staff cancel a tour, for good", fair_cancels)
+  proved require kept_cancels
+
+  none_left = all_edited_tours(before, after, (earlier, current) => {
+    tour_rules.calls_off_the_rest(earlier, current, earlier.today(tx.now))
+  })
+
+  kept_none = tx.keeps_rule("canceling a tour ends its visits from today on", none_left)
+  proved require kept_none
+}
+
+fn price_rules(before: State, after: State, edit tx: saved_state.Tx) {
+  no_price_rises = all_edited_tours(before, after, (earlier, current) => {
+    tour_rules.keeps_promises(earlier.plan, current.plan)
+  })
+
+  kept_prices = tx.keeps_rule("a price never rises, and a visit never moves", no_price_rises)
+  proved require kept_prices
+
+  fair_holds = after.tours.all_changes(before.tours, (_, old_tour, new_tour) => {
+    current = new_tour else return true
+    earlier = old_tour else return current.plan.held.is_empty()
+    tour_rules.holds_prices(earlier, current, tx.user_id)
+      and tour_rules.holds_nothing_else(earlier, current.plan, tx.user_id)
+  })
+
+  kept_holds = tx.keeps_rule("a price is held just when the author cancels a visit", fair_holds)
+  proved require kept_holds
+
+  exact_prices = all_edited_tours(before, after, (earlier, current) => {
+    tour_rules.follows_shares(earlier.plan, current.plan)
+  })
+
+  tx.guard_rule("a price falls to its school's share, and no further", exact_prices)
+
+  stays_final = all_edited_tours(before, after, (earlier, current) => {
+    tour_rules.stays_final(earlier, current, earlier.today(tx.now))
+  })
+
+  tx.guard_rule("prices are final once a tour has ended or been canceled", stays_final)
+
+  // These two are only true of valid rows.
+  if not tx.skips_proof {
+    proved require if before.is_valid() { exact_prices }
+    proved require if before.is_valid() { stays_final }
+  }
+}
+
+// ## What the rules are made of
 
 // Tests each tour that a change has edited, as it was and as it is.
 inline fn all_edited_tours(before: State, after: State, rule: fn(Tour, Tour) -> Bool) -> Bool {

@@ -1,6 +1,6 @@
 // These tests break each rule in `State.rules` on purpose. The mutations never do, so nothing else
 // would notice if a rule were weakened or removed. A bad change often breaks several rules, so each
-// test names the one that has to refuse it.
+// test names the one that has to refuse it first. They're grouped as the rules are.
 import ../share/money { Usd }
 import ../share/slots { Slot }
 import ./plan { Costs, Visit }
@@ -45,6 +45,8 @@ fn Attempt.change(self, make_change: fn(edit Tour)) -> Text {
   @edit_state(it => it.tours.put("1", changed))
 }
 
+// ## Accounts
+
 test "only staff can set someone else's name" {
   rule = "only staff can set someone else's name"
   expect by("ann").edit_state(it => it.names.put("ann", "Ann")) == allowed
@@ -69,6 +71,8 @@ test "an account is only listed as disabled if it is" {
   expect by("clerk", :staff).edit_state(it => it.disabled.put("ada", ())) == rule
 }
 
+// ## Notices
+
 test "a notice is never changed or removed" {
   rule = "a notice is never changed or removed"
   hello = oaks_notice("Hello")
@@ -76,6 +80,8 @@ test "a notice is never changed or removed" {
   expect by("ada").edit_state(it => it.notices.put(("oak", "1", "1"), hello)) == rule
   expect by("oak").edit_state(it => it.notices.remove(("oak", "1", "1"))) == rule
 }
+
+// ## Terms
 
 test "only its author sets a tour's terms, and nobody erases it" {
   rule = "only its author sets a tour's terms, and nobody erases it"
@@ -87,17 +93,11 @@ test "only its author sets a tour's terms, and nobody erases it" {
   expect by("ada").edit_state(it => it.tours.remove("1")) == rule
 }
 
-test "a price never rises, and a visit never moves" {
-  rule = "a price never rises, and a visit never moves"
-  attempt = by(each("ada", "oak", "elm"))
-  expect rule == attempt.change(it => {
-    it.plan.visits[1].price = 600
-    it.plan.visits[0].price = 675.01
-  })
-
-  expect attempt.change(it => { it.plan.visits[0].ceiling = 2000 }) == rule
-  expect attempt.change(it => { it.plan.visits[0].slot = slot_on(6, :afternoon) }) == rule
+test "a tour's time zone never changes" {
+  expect by("ada").change(it => { it.zone = :hawaii }) == "a tour's time zone never changes"
 }
+
+// ## Visits
 
 fn firs_visit(day: Int, ceiling: Usd) -> Visit {
   Visit { id: "4", school_id: "fir", slot: slot_on(day, :afternoon), ceiling, price: ceiling }
@@ -129,15 +129,6 @@ test "a school commits for itself, in time, at the quote" {
   expect on_canceled.change(it => it.plan.visits.push(firs_visit(6, 625))) == rule
 }
 
-test "no school commits to a disabled author's tour" {
-  rule = "no school commits to a disabled author's tour"
-  expect by("fir").change(it => add_fir(edit it, 6, [625; 4])) == allowed
-  expect Attempt { ..by("fir"), disabled_id: "ada" }.change(it => add_fir(edit it, 6, [625; 4]))
-    == rule
-  expect Attempt { ..by("oak"), disabled_id: "ada" }.change(it => it.remove_school("oak"))
-    == allowed
-}
-
 // Oak's morning is canceled at $675, and a newcomer would then pay $975 for it.
 fn cancel_oak_and_raise_fee(edit saved: Tour) {
   saved.cancel_school("oak")
@@ -158,95 +149,6 @@ test "a school commits at its own held price, and only for a visit that's no lon
   fir = by("fir").given(cancel_oak_and_raise_fee)
   expect fir.change(it => add_visit(edit it, "fir", morning, 675)) == rule
 }
-
-test "a price is held just when the author cancels a visit" {
-  rule = "a price is held just when the author cancels a visit"
-  expect by("ada").change(it => it.cancel_school("oak")) == allowed
-  expect by("ada").change(it => it.remove_school("oak")) == rule
-  expect by("oak").change(it => it.cancel_school("oak")) == rule
-  expect by("ada").change(it => it.plan.held.push(copy it.plan.visits[0])) == rule
-  expect rule == by("ada").change(it => {
-    it.cancel_school("oak")
-    it.plan.held[0].price = 675.01
-  })
-
-  afterward = by("ada").given(it => it.cancel_school("oak"))
-  expect afterward.change(it => it.plan.held.clear()) == rule
-}
-
-test "a price falls to its school's share, and no further" {
-  rule = "a price falls to its school's share, and no further"
-  expect by(each("ada", "oak", "elm")).change(it => { it.plan.visits[0].price = 600 }) == rule
-
-  cent: Usd = each(-0.01, 0.01)
-  expect by("fir").change(it => add_fir(edit it, 6, [625, 625, 625 + cent, 625])) == rule
-  expect by("fir").change(it => add_fir(edit it, 6, [675, 675, 750, 625])) == rule
-
-  expect by("ada").change(halve_travel) == allowed
-  expect by("ada").change(it => { it.plan.costs.travel = 599.99 }) == rule
-  expect rule == by("ada").change(it => {
-    halve_travel(edit it)
-    it.plan.visits[0].price += cent
-  })
-
-  expect rule == by("elm").change(it => {
-    it.remove_school("elm")
-    it.plan.visits[0].price = 674.99
-  })
-}
-
-test "only its school, its author or staff end a visit" {
-  rule = "only its school, its author or staff end a visit"
-  expect by("oak").change(it => it.remove_school("oak")) == allowed
-  expect by("ada").change(it => it.cancel_school("oak")) == allowed
-  expect by("clerk", :staff).change(it => it.remove_school("oak")) == allowed
-  expect by("elm").change(it => it.remove_school("oak")) == rule
-}
-
-test "only its author or staff cancel a tour, for good" {
-  rule = "only its author or staff cancel a tour, for good"
-  expect by("ada").change(it => it.cancel_from(april(1))) == allowed
-  expect by("clerk", :staff).change(it => it.cancel_from(april(1))) == allowed
-  expect by(each("oak", "bea")).change(it => { it.is_canceled = true }) == rule
-
-  on_canceled = each(by("ada"), by("clerk", :admin)).given(it => it.cancel_from(april(1)))
-  expect on_canceled.change(it => { it.is_canceled = false }) == rule
-}
-
-test "canceling a tour ends its visits from today on" {
-  rule = "canceling a tour ends its visits from today on"
-  expect by("ada", day: 6).change(it => it.cancel_from(april(6))) == allowed
-  expect by("ada", day: each(5, 6)).change(it => it.cancel_from(april(7))) == rule
-}
-
-test "a visit isn't ended after its deadline" {
-  rule = "a visit isn't ended after its deadline"
-  expect by("oak", day: 4).change(it => it.remove_school("oak")) == allowed
-  expect by("oak", each(Role.all), day: each(5, 6)).change(it => it.remove_school("oak")) == rule
-  expect by("ada", day: 5).change(it => it.cancel_school("oak")) == allowed
-  expect by("ada", day: 6).change(it => it.cancel_school("oak")) == rule
-  expect by("clerk", :staff, day: 5).change(it => it.cancel_from(april(5))) == allowed
-  expect by("clerk", :staff, day: 6).change(it => it.cancel_from(april(5))) == rule
-}
-
-test "a tour's time zone never changes" {
-  expect by("ada").change(it => { it.zone = :hawaii }) == "a tour's time zone never changes"
-}
-
-fn halve_travel(edit saved: Tour) {
-  saved.plan.change_costs(Costs { ..saved.plan.costs, travel: 300 })
-}
-
-test "prices are final once a tour has ended or been canceled" {
-  rule = "prices are final once a tour has ended or been canceled"
-  expect by("ada", day: 6).change(halve_travel) == allowed
-  expect by("ada", day: 7).change(halve_travel) == rule
-  expect by("ada", day: 7).change(it => it.plan.days.push(april(9))) == rule
-  expect by("ada", day: 7).change(it => it.cancel_from(april(7))) == rule
-  expect by("ada", day: 6).given(it => it.cancel_from(april(6))).change(halve_travel) == rule
-}
-
-// ## Pledges
 
 // On an empty tour, Oak has pledged $775 for Monday morning, until April 1.
 fn only_oaks_pledge(edit saved: Tour) {
@@ -282,6 +184,37 @@ test "a pledge commits its school only to its time, within its limit, until its 
   })
 }
 
+test "no school commits to a disabled author's tour" {
+  rule = "no school commits to a disabled author's tour"
+  expect by("fir").change(it => add_fir(edit it, 6, [625; 4])) == allowed
+  expect Attempt { ..by("fir"), disabled_id: "ada" }.change(it => add_fir(edit it, 6, [625; 4]))
+    == rule
+  expect Attempt { ..by("oak"), disabled_id: "ada" }.change(it => it.remove_school("oak"))
+    == allowed
+}
+
+test "only its school, its author or staff end a visit" {
+  rule = "only its school, its author or staff end a visit"
+  expect by("oak").change(it => it.remove_school("oak")) == allowed
+  expect by("ada").change(it => it.cancel_school("oak")) == allowed
+  expect by("clerk", :staff).change(it => it.remove_school("oak")) == allowed
+  expect by("elm").change(it => it.remove_school("oak")) == rule
+}
+
+test "a visit isn't ended after its deadline" {
+  rule = "a visit isn't ended after its deadline"
+  expect by("oak", day: 4).change(it => it.remove_school("oak")) == allowed
+  expect by("oak", each(Role.all), day: each(5, 6)).change(it => it.remove_school("oak")) == rule
+  expect by("ada", day: 5).change(it => it.cancel_school("oak")) == allowed
+  expect by("ada", day: 6).change(it => it.cancel_school("oak")) == rule
+  expect by("clerk", :staff, day: 5).change(it => it.cancel_from(april(5))) == allowed
+  expect by("clerk", :staff, day: 6).change(it => it.cancel_from(april(5))) == rule
+}
+
+// ## Pledges
+
+fn add_firs_pledge(edit saved: Tour) { saved.add_pledge(pledge_by("fir", 6, :afternoon, 600)) }
+
 test "only its school makes a pledge, while both sides are enabled" {
   rule = "only its school makes a pledge, while both sides are enabled"
   expect by("fir").change(add_firs_pledge) == allowed
@@ -292,8 +225,6 @@ test "only its school makes a pledge, while both sides are enabled" {
   pledged = by("ada").given(only_oaks_pledge).saved
   expect by("ada").edit_state(it => it.tours.put("2", pledged)) == rule
 }
-
-fn add_firs_pledge(edit saved: Tour) { saved.add_pledge(pledge_by("fir", 6, :afternoon, 600)) }
 
 test "a pledge waits until it's committed, lapses or is taken back" {
   rule = "a pledge waits until it's committed, lapses or is taken back"
@@ -307,6 +238,87 @@ test "a pledge waits until it's committed, lapses or is taken back" {
   ] {
     expect attempt.given(add_firs_pledge).change(it => it.pledges.clear()) == verdict
   }
+}
+
+// ## Canceling a tour
+
+test "only its author or staff cancel a tour, for good" {
+  rule = "only its author or staff cancel a tour, for good"
+  expect by("ada").change(it => it.cancel_from(april(1))) == allowed
+  expect by("clerk", :staff).change(it => it.cancel_from(april(1))) == allowed
+  expect by(each("oak", "bea")).change(it => { it.is_canceled = true }) == rule
+
+  on_canceled = each(by("ada"), by("clerk", :admin)).given(it => it.cancel_from(april(1)))
+  expect on_canceled.change(it => { it.is_canceled = false }) == rule
+}
+
+test "canceling a tour ends its visits from today on" {
+  rule = "canceling a tour ends its visits from today on"
+  expect by("ada", day: 6).change(it => it.cancel_from(april(6))) == allowed
+  expect by("ada", day: each(5, 6)).change(it => it.cancel_from(april(7))) == rule
+}
+
+// ## Prices
+
+test "a price never rises, and a visit never moves" {
+  rule = "a price never rises, and a visit never moves"
+  attempt = by(each("ada", "oak", "elm"))
+  expect rule == attempt.change(it => {
+    it.plan.visits[1].price = 600
+    it.plan.visits[0].price = 675.01
+  })
+
+  expect attempt.change(it => { it.plan.visits[0].ceiling = 2000 }) == rule
+  expect attempt.change(it => { it.plan.visits[0].slot = slot_on(6, :afternoon) }) == rule
+}
+
+test "a price is held just when the author cancels a visit" {
+  rule = "a price is held just when the author cancels a visit"
+  expect by("ada").change(it => it.cancel_school("oak")) == allowed
+  expect by("ada").change(it => it.remove_school("oak")) == rule
+  expect by("oak").change(it => it.cancel_school("oak")) == rule
+  expect by("ada").change(it => it.plan.held.push(copy it.plan.visits[0])) == rule
+  expect rule == by("ada").change(it => {
+    it.cancel_school("oak")
+    it.plan.held[0].price = 675.01
+  })
+
+  afterward = by("ada").given(it => it.cancel_school("oak"))
+  expect afterward.change(it => it.plan.held.clear()) == rule
+}
+
+fn halve_travel(edit saved: Tour) {
+  saved.plan.change_costs(Costs { ..saved.plan.costs, travel: 300 })
+}
+
+test "a price falls to its school's share, and no further" {
+  rule = "a price falls to its school's share, and no further"
+  expect by(each("ada", "oak", "elm")).change(it => { it.plan.visits[0].price = 600 }) == rule
+
+  cent: Usd = each(-0.01, 0.01)
+  expect by("fir").change(it => add_fir(edit it, 6, [625, 625, 625 + cent, 625])) == rule
+  expect by("fir").change(it => add_fir(edit it, 6, [675, 675, 750, 625])) == rule
+
+  expect by("ada").change(halve_travel) == allowed
+  expect by("ada").change(it => { it.plan.costs.travel = 599.99 }) == rule
+  expect rule == by("ada").change(it => {
+    halve_travel(edit it)
+    it.plan.visits[0].price += cent
+  })
+
+  expect rule == by("elm").change(it => {
+    it.remove_school("elm")
+    it.plan.visits[0].price = 674.99
+  })
+}
+
+test "prices are final once a tour has ended or been canceled" {
+  rule = "prices are final once a tour has ended or been canceled"
+  expect by("ada", day: 6).change(halve_travel) == allowed
+  expect by("ada", day: 7).change(halve_travel) == rule
+  expect by("ada", day: 7).change(it => it.plan.days.push(april(9))) == rule
+  expect by("ada", day: 7).change(it => it.cancel_from(april(7))) == rule
+  expect by("ada", day: 6).given(it => it.cancel_from(april(6))).change(halve_travel) == rule
 }
 
 // ## Invariants
