@@ -502,6 +502,19 @@ test "if a school commits meanwhile, nothing is saved, and the new figures are s
   })
 }
 
+test "new figures are only marked as new until the author goes back" with test_tabs {
+  play(() => {
+    UsualTour { id, ada, fir, .. } = three_schools()
+    tab = try_fee(ada, id, "375")
+    _ = fir.send(book(id, april(6), :afternoon))
+    tab.click("Confirm and save")
+    expect tab.count(css(".renewed")) == 1
+    tab.click("Go back")
+    tab.click("Save changes")
+    expect tab.is_visible("Confirm and save") and tab.count(css(".renewed")) == 0
+  })
+}
+
 test "pressing Enter twice, or Save twice, confirms nothing" with test_tabs {
   play(() => {
     UsualTour { id, ada, .. } = three_schools()

@@ -268,6 +268,18 @@ test "a time that another school has pledged to can be booked, but not pledged t
   })
 }
 
+test "a pledge's dialog says so if its school is booked meanwhile" {
+  play(() => {
+    UsualTour { id, oak, elm, .. } = empty_tour()
+    _ = oak.send(pledge(id, april(5), :morning, 775))
+    tab = oak.open_tab("/tours/{id}")
+    tab.click("Change pledge")
+    _ = elm.send(book(id, april(5), :afternoon))
+    expect becomes_true(15s, () => tab.is_visible("Your school is on this tour."))
+    expect tab.texts(css("dialog button")) == ["Not now"]
+  })
+}
+
 test "a slow change or taking back is refused if the pledge is committed on the way" {
   is_change = each(false, true)
   play(() => {

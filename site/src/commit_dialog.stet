@@ -7,6 +7,7 @@ import ../../src/pledging { Standing }
 import ../../src/schedule { Offer, Schedule }
 import ../../src/visits
 import ./breakdown { Breakdown }
+import ./day_list { has_own_booking }
 
 // `tour` follows other people's changes, but `offer` stays as it was chosen. So a price can't rise
 // under someone's finger: they have to ask for the new one, which `on.review` then gives.
@@ -26,7 +27,7 @@ pub view CommitDialog(
   }))
 
   // If a reply is lost, the schedule can show the commitment before this hears of it.
-  live has_joined = tour.days.any(day => day.bookings.any(booking => booking.is_mine))
+  live has_joined = has_own_booking(tour.days)
 
   <dialog.Dialog aria-label="Commit your school" on.close={on.close()}>
     <form

@@ -5,6 +5,11 @@ import ../../share/money { dollars }
 import ../../share/slots { Session }
 import ../../src/schedule { Booking, Day, Offer }
 
+// Whether the user's school is on the tour.
+pub fn has_own_booking(days: [Day]) -> Bool {
+  days.any(day => day.bookings.any(booking => booking.is_mine))
+}
+
 pub view DayList(days: [Day], may_join: Bool, on.choose: Offer) {
   <ol class="days">
     for day in days {

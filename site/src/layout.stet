@@ -79,3 +79,16 @@ pub view Plain(children: view()) in Layout { <main class="flow narrow">children(
 // An input and its label. If what's typed is refused, Stet puts the reason after the label, inside
 // the div.
 pub view Field(label: Str, ...input) {<div><label>{label} <input .../></label></div>}
+
+// The same for an amount of money, which has to be filled in.
+pub view DollarField(label: Str, ...input) {
+  <div>
+    <label>
+      {label}
+      <span class="input">
+        <span aria-hidden="true">"$"</span>
+        <input inputmode="decimal" aria-label={label} required .../>
+      </span>
+    </label>
+  </div>
+}

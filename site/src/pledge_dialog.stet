@@ -7,6 +7,8 @@ import ../../share/slots { Slot }
 import ../../src/pledging { OwnPledge, Standing }
 import ../../src/schedule { Schedule }
 import ./breakdown { Line }
+import ./day_list { has_own_booking }
+import ./layout { DollarField }
 
 // `earlier` is the pledge that this would change, as it was when the dialog opened.
 pub data Pledging { slot: Slot, earlier: OwnPledge? }
@@ -50,21 +52,7 @@ pub view PledgeDialog(tour: Schedule, standing: Standing, chosen: Pledging, on.c
           <Line label="The least, if each other free half-day is taken" amount={choice.least}/>
         </dl>
       }
-      <div>
-        <label>
-          "The most you'll pay"
-          <span class="input">
-            <span aria-hidden="true">"$"</span>
-            <input
-              name="limit"
-              inputmode="decimal"
-              aria-label="The most you'll pay"
-              value={chosen.earlier?.limit}
-              required
-            />
-          </span>
-        </label>
-      </div>
+      <DollarField label="The most you'll pay" name="limit" value={chosen.earlier?.limit}/>
       <div>
         <label>
           "Last day to wait, {tour.zone.label} time"
@@ -96,7 +84,7 @@ pub view PledgeDialog(tour: Schedule, standing: Standing, chosen: Pledging, on.c
 }
 
 view Obstacle(tour: Schedule) {
-  if tour.days.any(day => day.bookings.any(booking => booking.is_mine)) {
+  if has_own_booking(tour.days) {
     <p class="alert success" role="status">"Your school is on this tour."</p>
   } else {
     <p class="alert warning" role="status">

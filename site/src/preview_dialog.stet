@@ -5,6 +5,7 @@ import ../../share/days { day_and_year }
 import ../../share/money { Usd, dollars }
 import ../../share/slots { Slot }
 import ../../src/preview { Pledger, Preview, PriceChange }
+import ./cost_labels
 
 // Draw this inside the edit's form, which its Confirm button submits.
 pub view PreviewDialog(preview: Preview, is_renewed: Bool, on.close) {
@@ -85,13 +86,13 @@ view TermChanges(preview: Preview) {
 
   <dl class="sum terms">
     if @now.fee != @was.fee {
-      <Change label="Fee per half-day" before={@was.fee} after={@now.fee}/>
+      <Change label={cost_labels.fee} before={@was.fee} after={@now.fee}/>
     }
     if @now.travel != @was.travel {
-      <Change label="Travel, round trip" before={@was.travel} after={@now.travel}/>
+      <Change label={cost_labels.travel} before={@was.travel} after={@now.travel}/>
     }
     if @now.night != @was.night {
-      <Change label="Lodging per night" before={@was.night} after={@now.night}/>
+      <Change label={cost_labels.night} before={@was.night} after={@now.night}/>
     }
     for day in preview.added_days key day.day_number() {
       <div><dt>"Day added "</dt><dd>{day_and_year(day)}</dd></div>

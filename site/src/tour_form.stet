@@ -5,7 +5,7 @@ import editing { Draft }
 import form_state
 import locale
 import router
-import ../../share/money { Cost, part_of }
+import ../../share/money { part_of }
 import ../../share/zones { Zone }
 import ../../src/plan { Costs }
 import ../../src/posting { Terms }
@@ -14,8 +14,9 @@ import ../../src/profiles
 import ../../src/schedule
 import ../../src/tour { Cover, Listing }
 import ./breakdown { Line }
+import ./cost_labels
 import ./day_picker { DayPicker }
-import ./layout { Field, Settings }
+import ./layout { DollarField, Field, Settings }
 import ./preview_dialog { PreviewDialog }
 import ./tour_card { BookCover }
 
@@ -169,9 +170,9 @@ view ListingFields(edit listing: Draft<Listing>) {
 view CostFields(edit costs: Draft<Costs>, day_count: Size) {
   <div class="card stack">
     <div class="columns amounts">
-      <DollarField label="Fee per half-day" amount={edit @costs.fee}/>
-      <DollarField label="Travel, round trip" amount={edit @costs.travel}/>
-      <DollarField label="Lodging per night" amount={edit @costs.night}/>
+      <DollarField label={cost_labels.fee} value={edit @costs.fee}/>
+      <DollarField label={cost_labels.travel} value={edit @costs.travel}/>
+      <DollarField label={cost_labels.night} value={edit @costs.night}/>
     </div>
     if @costs.value() is some(Costs { fee, travel, night }) and day_count > 0 {
       schools = day_count * 2
@@ -183,17 +184,5 @@ view CostFields(edit costs: Draft<Costs>, day_count: Size) {
         />
       </dl>
     }
-  </div>
-}
-
-view DollarField(label: Str, edit amount: Draft<Cost>) {
-  <div>
-    <label>
-      {label}
-      <span class="input">
-        <span aria-hidden="true">"$"</span>
-        <input inputmode="decimal" aria-label={label} value={edit @amount} required/>
-      </span>
-    </label>
   </div>
 }
