@@ -69,34 +69,47 @@ view NewTourForm() {
   </form>
 }
 
+// `is_renewed` says that these replace figures which were out of date when the author confirmed.
+data Figures { preview: Preview, is_renewed: Bool }
+
 view EditTourScreen(id: Text) at "/tours/{id}/edit" in Settings {
   live terms = await Server.posting.terms_of(id)
   live tour = await Server.schedule.of_tour(id)
   var draft = Draft.of(@terms)
 
   // This doesn't follow other people's changes, so a figure can't change under the author's finger.
-  var shown: Preview? = none
-  var is_renewed = false
+  var shown: Figures? = none
 
-  fn save(confirmed: Preview?, change: Edit<Terms>) {
-    @is_renewed = confirmed is not none
-    typed = form_state.typed(change)
-    if confirmed is none and (typed.costs != @terms.costs or typed.days.sorted() != @terms.days) {
-      @shown = await Server.posting.preview_edit(id, change) catch refusal {
-        if refusal.code != "changed_elsewhere" { fail refusal }
-        none  // The save is refused too, and only that brings the other tab's edit into the form.
-      }
-
-      if @shown is not none { return }
+  // Both "Save changes" and the dialog's "Confirm and save" come here.
+  fn submit(confirmed: Preview?, change: Edit<Terms>) {
+    if confirmed is none and await figures_to_confirm(change) is some(preview) {
+      @shown = Figures { preview, is_renewed: false }
+    } else if await try_save(change, confirmed) {
+      router.push("/tours/{id}")
+    } else {
+      latest = await Server.posting.preview_edit(id, change)
+      @shown = latest.map(preview => Figures { preview, is_renewed: confirmed is not none })
     }
+  }
 
+  // This is none if the edit should be sent at once.
+  fn figures_to_confirm(change: Edit<Terms>) -> Preview? {
+    typed = form_state.typed(change)
+    if typed.costs == @terms.costs and typed.days.sorted() == @terms.days { return none }
+    await Server.posting.preview_edit(id, change) catch refusal {
+      if refusal.code != "changed_elsewhere" { fail refusal }
+      none  // The save is refused too, and only that brings the other tab's edit into the form.
+    }
+  }
+
+  // Returns false if nothing was saved, because the figures aren't the ones that were `confirmed`.
+  fn try_save(change: Edit<Terms>, confirmed: Preview?) -> Bool {
     _ = await Server.posting.update(id, change, confirmed) catch refusal {
       if refusal.code != "unconfirmed" { fail refusal }
-      @shown = await Server.posting.preview_edit(id, change)
-      return
+      return false
     }
 
-    router.push("/tours/{id}")
+    true
   }
 
   <title>"Edit {@terms.listing.title}"</title>
@@ -106,8 +119,8 @@ view EditTourScreen(id: Text) at "/tours/{id}/edit" in Settings {
     key={id}
     on.submit={
       // The dialog closes first, since it would hide a refusal or someone else's change.
-      confirmed = @shown.take()
-      await save(confirmed, form)
+      confirmed = @shown.take()?.preview
+      await submit(confirmed, form)
     }
   >
     <drafts.Autosave name="edit"/>
@@ -133,8 +146,8 @@ view EditTourScreen(id: Text) at "/tours/{id}/edit" in Settings {
       </button>
       <button class="primary">"Save changes"</button>
     </footer>
-    if @shown is some(preview) {
-      <PreviewDialog preview={preview} is_renewed={@is_renewed} on.close={@shown = none}/>
+    if @shown is some(Figures { preview, is_renewed }) {
+      <PreviewDialog preview={preview} is_renewed={is_renewed} on.close={@shown = none}/>
     }
   </form>
 }
