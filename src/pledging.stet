@@ -7,7 +7,7 @@ import ../share/slots { Slot }
 import ./access
 import ./booking
 import ./pledge { Pledge }
-import ./saving { save_tour }
+import ./saving { save_tour, settle_and_save }
 import ./state { State }
 import ./tour { Tour }
 import ./tour_rules
@@ -182,13 +182,10 @@ fn save_pledge(
   prove if saved.is_valid() { changed.has_no_rivals(today) }
   spec made = changed.pledges[changed.pledges.size - 1]
   prove changed.pledges.has(made)
-  changed.settle_pledges(today)
+  settle_and_save(edit db, edit tx, tour_id, saved, edit changed, today)
   prove changed.pledges.has(made) or changed.plan.has_school(tx.user_id)
   prove if saved.is_valid() { changed.is_valid() }
-  proof tour_rules.growing_keeps_rules(saved.plan, changed.plan)
-  prove tour_rules.joins_fairly(saved, changed.plan, tx.user_id, today)
   prove has_as_given(changed, tx.user_id, slot, limit, last_day)
-  save_tour(edit db, edit tx, tour_id, saved, changed)
   changed.plan.visits.first_where(it => it.school_id == tx.user_id)?.ceiling
 }
 

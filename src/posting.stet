@@ -8,11 +8,10 @@ import ./access
 import ./fair
 import ./plan { Costs, Plan, school_count_on }
 import ./preview { Preview }
-import ./saving { save_tour }
-import ./sound { is_sound }
+import ./saving { settle_and_save }
+import ./sound { are_settled, is_sound }
 import ./state { State }
 import ./tour { Listing, Tour, max_days, today_in }
-import ./tour_rules
 
 // All that an author can edit.
 pub data Terms { listing: Listing, costs: Costs, days: List<Date> = [] }
@@ -99,33 +98,20 @@ export mutation update(
   var edited = with_edit(saved, change, today)
   figures = preview.of_edit(db, saved, edited, today)
   if figures is not none and figures != confirmed { fail unconfirmed() }
-  spec recosted = edited.plan
-  proof fair.no_cut_readies_no_group(saved.plan, recosted, saved.pledges)
-  edited.settle_pledges(today)
-  proof fair.grows_again(saved.plan, recosted, edited.plan)
-  proof tour_rules.growing_keeps_rules(saved.plan, edited.plan)
-  prove tour_rules.joins_fairly(saved, edited.plan, tx.user_id, today)
-  prove if saved.is_valid() { edited.is_valid() }
-
-  // A newcomer means that there was a cut, and a waiting pledge that kept its day.
-  prove if saved.is_valid() and edited.plan.visits.size > recosted.visits.size {
-    newcomer = edited.plan.visits[recosted.visits.size]
-    preview.has_cut(saved.plan.costs, recosted.costs)
-      and recosted.days.has(newcomer.slot.day)
-      and any it in saved.pledges { it.slot == newcomer.slot and today <= it.last_day }
-  }
-
-  prove if saved.is_valid() and edited.plan.visits.size > recosted.visits.size {
-    figures is some(shown) and shown.may_join.size > 0
-  }
-
-  save_tour(edit db, edit tx, id, saved, edited, confirmed)
+  settle_and_save(edit db, edit tx, id, saved, edit edited, today, confirmed)
   Terms(edited)
 }
 
 // The tour with its new terms and prices. Its pledges still have to be settled.
 fn with_edit(saved: Tour, change: Edit<Terms>, today: Date) -> Tour {
   claim if succeeds and is_sound(saved.plan) { is_sound(result.plan) }
+
+  // Only a cut can commit a pledge.
+  claim if succeeds
+      and saved.is_valid()
+      and not preview.has_cut(saved.plan.costs, result.plan.costs) {
+    are_settled(result.plan, result.pledges)
+  }
 
   check_not_over(saved, today)
   terms = change.over(Terms(saved))
@@ -134,6 +120,7 @@ fn with_edit(saved: Tour, change: Edit<Terms>, today: Date) -> Tour {
   edited.plan.days = checked_days(saved.plan, terms.days, today)
   prove if is_sound(saved.plan) { is_sound(edited.plan) }  // No share depends on the empty days.
   edited.plan.change_costs(terms.costs)
+  proof fair.no_cut_readies_no_group(saved.plan, edited.plan, saved.pledges)
   edited
 }
 

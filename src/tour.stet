@@ -201,6 +201,14 @@ pub fn Tour.settle_pledges(edit self, today: Date) {
   claim fair.has_grown(old @plan, @plan)
   claim if @plan.visits.size == (old @plan).visits.size { identical(@plan, old @plan) }
   claim if are_settled(old @plan, old @pledges) { identical(@plan, old @plan) }
+
+  // Pledges lapse first, so nobody joins if each has run out or lost its day.
+  claim if every it in old @pledges {
+    it.last_day < today or not (old @plan).days.has(it.slot.day)
+  } {
+    identical(@plan, old @plan)
+  }
+
   claim if sound.is_within_shares(old @plan) { fair.has_fallen(old @plan, @plan) }
   claim every i in (old @plan).visits.size..@plan.visits.size {
     any it in old @pledges { it.allows(@plan.visits[i]) and today <= it.last_day }

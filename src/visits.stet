@@ -7,11 +7,10 @@ import ./access
 import ./booking
 import ./fair
 import ./plan { Share }
-import ./saving { save_tour }
+import ./saving { save_tour, settle_and_save }
 import ./sound
 import ./state { State }
 import ./tour { Tour }
-import ./tour_rules
 
 pub data OwnVisit {
   id: Text,
@@ -121,12 +120,7 @@ export mutation commit(
   }
 
   changed.forget_pledge(tx.user_id)
-  spec alone = changed.plan
-  changed.settle_pledges(today)
-  proof fair.grows_again(saved.plan, alone, changed.plan)
-  proof tour_rules.growing_keeps_rules(saved.plan, changed.plan)
-  prove tour_rules.joins_fairly(saved, changed.plan, tx.user_id, today)
-  save_tour(edit db, edit tx, tour_id, saved, changed)
+  settle_and_save(edit db, edit tx, tour_id, saved, edit changed, today)
   price
 }
 
