@@ -1,24 +1,47 @@
 # Share an Author
 
-Neighboring schools share a visiting author's travel and lodging. An author posts a tour, and a librarian sees what each morning, afternoon or full day would cost, and commits at that price. It falls as other schools join, and never rises, even if the author cancels the visit and the school comes back for one that's no longer. If today's price is too high, a school can pledge the most that it can pay, and pledges are committed together as soon as they all fit. The author sees what each school owes and what's left uncovered, and confirms what new costs or days would do to those before they're saved. A cut that could commit pledges also shows what those schools' shares would total, but never which of them it would commit. Each side gets the other's contact details, and a librarian can print a statement for the business office. [NOTES.md](NOTES.md) has the rules.
+Share an Author lets neighboring schools split the cost of a visiting author. It's a web page and its server, written in Stet.
 
-It's a web page and its server, written in Stet. These need Node 22.15 or later, and some of the tests need Chromium.
+An author posts a tour, with a travel cost, a nightly lodging cost and a fee for each half-day visit. A librarian sees what a morning, an afternoon or a full day would cost, and commits their school at that price. The price falls as other schools join, and it never rises. The author sees what each school owes, and covers whatever is left. The two sides get each other's contact details, and a librarian can print a statement for the business office.
 
-    stet run --watch        # serves it at http://127.0.0.1:8081, and prints the mail that it would send
+If today's price is too high, a school can *pledge* the most that it can pay. Pledges are committed together as soon as they all fit.
+
+[SPEC.md](SPEC.md) is the owner's brief, and [NOTES.md](NOTES.md) has the rules.
+
+## Trying it
+You need Stet, and Node 22.15 or later. Start the server from this folder:
+
+    stet run --watch
+
+It prints each mail instead of sending it. Open http://127.0.0.1:8081, and play three people in turn.
+
+1. **Join as Ada.** Choose "Create an account", enter ada@example.com, a name and an uncommon password of at least 8 characters, and choose "Join". Enter the code that the server prints, and choose "Join" again.
+2. **Say that she's an author.** Choose "Tell us who you are" and then "I'm an author". Enter a name and a town, and choose "Save profile".
+3. **Post a tour.** Choose "Post a tour", enter a title and an area, and tick any two days that the calendar offers. Enter 400 as the fee, 600 for travel and 150 for lodging, and choose "Post tour". It shows **$900** left uncovered, which is the travel and both nights.
+4. **Commit a school.** Sign out, and join as oak@example.com. This time choose "I'm a school librarian", and call the school Oak School. Open the tour, pick the first morning, and choose "Commit at **$1,150**". That's the fee, all of the travel and the whole night.
+5. **Commit a second school.** Sign out, and join in the same way as elm@example.com, for Elm School. Pick that day's afternoon, and choose "Commit at **$775**". That's the fee, half of the travel and half of the night.
+6. **See the first price fall.** Sign out, sign in as oak@example.com, and open the tour. Oak now owes **$775** too, and is told "Elm School joined, so your price fell by $375."
+
+If you sign in as Ada again, the tour shows that the schools owe her **$1,550**, and that the empty night leaves **$150** uncovered.
+
+These commands check the program. Some of the tests need Chromium.
+
     stet test --scripts     # runs the tests
     stet prove              # proves the claims
     stet accept             # records the stored types, after they change
-
-To try it, create an account with the code that's printed, say that you're an author, and post a tour. Then join as a librarian in a private window. Anyone can join. Admins give out roles, and can demote or disable each other.
 
 ## Limits
 - **Nobody vouches for a school,** or for an author. Anyone with an email address can be either. Extra accounts that join a tour and withdraw lower a price for good, at the author's cost.
 - **A pledge can leave almost no time to withdraw.** If its last day is the eve of its visit, it can book a school minutes before withdrawals close at midnight.
 - **A tour is in one of seven US time zones.** A new tour starts as Eastern if the browser's zone isn't one of the seven, and a posted tour's zone can't be changed.
 - **Pledging the least only fills a tour if each half-day has its own school.** The least is the lowest limit that a pledge may have. A full-day pledge leaves fewer schools to share the travel, so pledges at the least can cover every half-day and still all wait.
+- **An edit's figures never say which pledges it would commit.** An author confirms what new costs or days would do before they're saved. For a cut, that only gives what the pledges' shares would total if they all joined.
 - **A school is told of at most 50 changes to what it's buying or whom it pays** on one tour, however many other notices it has there.
+- **Any admin can demote or disable another.** Admins also give out the roles.
 
 ## What's proved, and what's tested
+In short, it's proved that the server divides the costs as the brief says, never raises a school's price, and never commits a school above the price or the limit that it accepted. The page, the wording of notices and mail, and working out today's date are only tested. The rest of this section says just where that line is.
+
 A school's *share* is its fee, its part of the travel among all the schools, and its part of the night among that day's. Its *ceiling* is the price that it committed at. When an author cancels a visit, its price is *held*, in case the school comes back. src/fair.stet states shares without any of the code that sets prices, and the proofs judge that code by it.
 
 These limits apply to all the proofs:
@@ -113,12 +136,18 @@ A call that's added later would need proofs of its own.
 
 ## Reading the code
 - src/plan.stet divides the costs and keeps the guarantee, and src/coverage.stet works out what's left to the author.
+- src/visits.stet commits and withdraws a school, and src/canceling.stet calls off a visit or a tour.
 - src/group.stet finds the pledges that can be committed together, src/tour.stet lapses them, and src/pledging.stet makes them.
 - src/posting.stet posts and edits a tour, and src/preview.stet works out what an edit would do.
 - src/saving.stet saves every change to a tour. src/announcing.stet works out who is told what, src/telling.stet saves those notices within their limits, and src/notice_mail.stet mails them.
 - src/fair.stet, src/sound.stet and src/tour_rules.stet say what that code has to do, and src/proofs/ has the lemmas.
 - src/state.stet has what's saved and its rules, and src/access.stet says who may see and do what. src/routes.stet lists the files of queries and mutations.
 - site/src/app.stet lists the screens, and share/ has what both sides use.
+
+A server file's tests are beside it, in a .tests file of the same name. Their scenes test the page too.
+- src/testing/ has what the tests share: plain values in samples.tests, people in users.tests, and tours, steps and what people see in scenes.tests.
+- src/model/ has the plain model: the prices in prices.tests, and the whole server, with its random histories, in server.tests.
+- src/store_growth.tests tries to fill the store, and src/readme.tests follows the example above.
 
 The page uses Stet's look, icons, dialogs, toasts, drafts and data table. The schedule is a list of tiles and not a data table, since a full day spans both halves and there's nothing to sort. The pledges in an edit's dialog are a plain list, since each is just a school and its time. We left out tabs, so that a tour's schedule and prices can be watched together. Stet has no calendar here, so the one for picking days is our own, and a pledge's last day is the browser's date field.
 
