@@ -56,7 +56,7 @@ export query mine_on(user: User, db: State, now: Now, tour_id: Text) -> OwnVisit
   own_visit(access.tour_to_show(db, user.id, tour_id), user, now)
 }
 
-// All that NOTES.md asks of a commitment. This calls none of the code that decides.
+// All that the rules ask of a commitment. This calls none of the code that decides.
 spec fn may_commit(
   db: State,
   user_id: Str,
